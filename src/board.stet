@@ -1,0 +1,88 @@
+// Where each task stands. Every change of stage happens here, so this is the module that keeps a
+// task from being released or skipped out of turn.
+
+import ./conditions { Condition, Tally, Verdict }
+import ./links { Id, Links }
+
+pub type Outcome = succeeded | failed
+
+// An open task hasn't been released or skipped. It's ready if its condition is met.
+pub type Stage = open | running | succeeded | failed | skipped
+
+pub type Board {
+  pub readonly links: Links,
+  pub readonly stages: List<Stage> = [],
+  pub readonly conditions: List<Condition> = [],
+  // How many times each task has been released.
+  pub readonly attempts: List<Int> = [],
+  // These are kept up to date so that a task with many predecessors isn't counted again for each.
+  pub readonly tallies: List<Tally> = [],
+}
+
+pub fn Board.new() -> Board { Board { links: Links.new() } }
+
+pub fn Board.verdict(self, id: Id) -> Verdict { conditions.verdict(@conditions[id], @tallies[id]) }
+
+pub fn Board.is_ready(self, id: Id) -> Bool { @stages[id] is :open and @verdict(id) is :met }
+
+pub fn Board.add_task(edit self, condition: Condition) -> Id {
+  @links.add_task()
+  @stages.push(:open)
+  @conditions.push(condition)
+  @attempts.push(0)
+  @tallies.push(Tally {})
+  @stages.size - 1
+}
+
+pub fn Board.link(edit self, from: Id, to: Id) {
+  @links.link(from, to)
+  adjust(edit @tallies[to], @stages[from], 1)
+}
+
+// Starts a task's next attempt, or returns false if it isn't ready.
+pub fn Board.release(edit self, id: Id) -> Bool {
+  if not @is_ready(id) { return false }
+  @attempts[id] += 1
+  @set_stage(id, :running)
+  true
+}
+
+pub fn Board.finish(edit self, id: Id, outcome: Outcome) {
+  require @stages[id] is :running
+
+  @set_stage(id, match outcome {
+    :succeeded => :succeeded
+    :failed => :failed
+  })
+}
+
+// Skips the suspects whose conditions can no longer be met, and then the tasks that those skips
+// rule out in turn. Returns all that it skipped.
+pub fn Board.spread_skips(edit self, take suspects: List<Id>) -> List<Id> {
+  var skipped = List<Id>()
+  while suspects.pop() is some(id) {
+    if @stages[id] is :open and @verdict(id) is :impossible {
+      @set_stage(id, :skipped)
+      skipped.push(id)
+      suspects.extend(@links.successors[id])
+    }
+  }
+
+  skipped
+}
+
+fn Board.set_stage(edit self, id: Id, stage: Stage) {
+  previous = replace(edit @stages[id], stage)
+  for successor in @links.successors[id] {
+    adjust(edit @tallies[successor], previous, -1)
+    adjust(edit @tallies[successor], stage, 1)
+  }
+}
+
+fn adjust(edit tally: Tally, stage: Stage, change: Int) {
+  match stage {
+    :succeeded => tally.succeeded += change
+    :failed | :skipped => tally.unsuccessful += change
+    :open | :running => tally.pending += change
+  }
+}
