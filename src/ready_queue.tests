@@ -1,0 +1,30 @@
+type Schedule { board: Board, queue: ReadyQueue }
+
+fn Schedule.new(costs: [u32], edges: [(Id, Id)]) -> Schedule {
+  var schedule = Schedule { board: Board.new(), queue: ReadyQueue.new() }
+  for cost in costs {
+    _ = schedule.board.add_task(:all_succeeded)
+    schedule.queue.add_task(cost)
+  }
+
+  for (from, to) in edges { schedule.board.link(from, to) }
+  for id in 0..costs.size { schedule.queue.notice(schedule.board, id) }
+  schedule
+}
+
+fn Schedule.pop(edit self) -> Id? { @queue.pop(@board) }
+
+test "the longest chain goes first, and the earlier task wins a tie" {
+  var schedule = Schedule([2, 2, 1, 1, 1], [(2, 3), (3, 4), (2, 4)])
+  expect List.filled_by(4, _ => schedule.pop()) == [2, 0, 1, none]
+}
+
+test "a skipped task no longer counts toward a chain" {
+  var schedule = Schedule([9, 1, 3, 1, 5], [(0, 4), (1, 3), (3, 4)])
+  expect schedule.pop() == 0
+  expect schedule.board.release(0)
+  schedule.board.finish(0, :failed)
+  expect schedule.board.spread_skips([4]) == [4]
+  schedule.queue.notice(schedule.board, 4)
+  expect List.filled_by(3, _ => schedule.pop()) == [2, 1, none]
+}
