@@ -7,12 +7,16 @@ part src/additions
 
 import graph
 import ./src/board { Board }
+import ./src/causes
 import ./src/conditions { Tally }
 import ./src/links { Id }
 import ./src/ready_queue { ReadyQueue }
 
 // :all_succeeded, :any_succeeded, :at_least(count) or :all_ended.
 pub type Condition = conditions.Condition
+
+// :succeeded or :failed.
+pub type Outcome = board.Outcome
 
 pub data Task {
   name: Text,
@@ -26,6 +30,13 @@ pub data Task {
 // One run of a task. A task's first attempt has the number 1.
 pub data Attempt { name: Text, number: Int }
 
+// A task that won't run. Its causes are the failed tasks that lead to it, either directly or
+// through other skipped tasks.
+pub data Skip { name: Text, causes: List<Text> }
+
+// A skipped task's status holds its causes.
+pub type Status = waiting | ready | running | succeeded | failed | skipped(List<Text>)
+
 // Why a call was refused. It has then changed nothing.
 pub type Refusal =
   | unknown_task(Text)
@@ -34,6 +45,8 @@ pub type Refusal =
   | too_few_predecessors(Text)
   // Each of these tasks would wait for the next, and the last for the first.
   | cycle(List<Text>)
+  // The attempt has already ended, was canceled by a retry, or was never released.
+  | not_running(Attempt)
 
 Refusal is Shown {
   fn text(self) -> Text {
@@ -42,6 +55,7 @@ Refusal is Shown {
       :duplicate_task(name) => "there's already a task named {name}"
       :too_few_predecessors(name) => "{name} waits for more successes than it has predecessors"
       :cycle(names) => "these tasks would wait for each other in a loop: {names.join(", ")}"
+      :not_running(attempt) => "attempt {attempt.number} of {attempt.name} isn't running"
     }
   }
 }
@@ -71,6 +85,65 @@ pub fn Tracker.release(edit self) -> Attempt? {
   if not @board.release(id) { panic("the queue only holds tasks that are ready") }
   @latest_attempt(id)
 }
+
+// Records how a running attempt ended, and returns the tasks that this has skipped.
+pub fn Tracker.finish(edit self, attempt: Attempt, outcome: Outcome) -> ignorable List<Skip>
+    fails Refusal {
+  id = @running_id(attempt)
+  @board.finish(id, outcome)
+  @settle(@board.links.successors[id])
+}
+
+// Whether every task has succeeded, failed or been skipped.
+pub fn Tracker.is_finished(self) -> Bool { @board.unfinished == 0 }
+
+// Returns none if there's no such task. To look at many skipped tasks, `statuses` is faster.
+pub fn Tracker.status(self, name: Str) -> Status? {
+  id = try @ids.get(name)
+  @status_of(id, @failures_behind([id]))
+}
+
+// Returns every task's status, by its name.
+pub fn Tracker.statuses(self) -> Map<Text, Status> {
+  ids = @ids.values()
+  failures = @failures_behind(ids)
+  Map.of(ids, id => (@records[id].name, @status_of(id, failures)))
+}
+
+fn Tracker.running_id(self, attempt: Attempt) -> Id fails Refusal {
+  id = @ids.get(attempt.name) else fail :not_running(attempt)
+  is_current = @board.stages[id] is :running and @board.attempts[id] == attempt.number
+  if is_current { id } else { fail :not_running(attempt) }
+}
+
+// Acts on the tasks whose verdicts may have changed, by queueing or skipping them and what follows.
+fn Tracker.settle(edit self, affected: [Id]) -> List<Skip> {
+  skipped = @board.spread_skips(affected).sorted()
+  for id in affected { @queue.notice(@board, id) }
+  for id in skipped {
+    for successor in @board.links.successors[id] { @queue.notice(@board, successor) }
+  }
+
+  failures = @failures_behind(skipped)
+  skipped.map(id => Skip { name: @records[id].name, causes: @names(failures[id]) })
+}
+
+// Returns the original failures for those of these tasks that are skipped.
+fn Tracker.failures_behind(self, ids: [Id]) -> Map<Id, List<Id>> {
+  causes.original_failures(@board, ids.filter(id => @board.stages[id] is :skipped))
+}
+
+fn Tracker.status_of(self, id: Id, failures: Map<Id, List<Id>>) -> Status {
+  match @board.stages[id] {
+    :open => if @board.is_ready(id) { :ready } else { :waiting }
+    :running => :running
+    :succeeded => :succeeded
+    :failed => :failed
+    :skipped => :skipped(@names(failures[id]))
+  }
+}
+
+fn Tracker.names(self, ids: [Id]) -> List<Text> { ids.map(id => @records[id].name) }
 
 fn Tracker.latest_attempt(self, id: Id) -> Attempt {
   Attempt { name: @records[id].name, number: @board.attempts[id] }

@@ -5,6 +5,18 @@ fn Tracker.release_all(edit self) -> List<Text> {
   names
 }
 
+// Releases the next task, which has to be this one.
+fn Tracker.start(edit self, name: Str) -> Attempt {
+  attempt = @release() else panic("{name} isn't ready")
+  expect attempt.name == name
+  attempt
+}
+
+fn Tracker.run(edit self, name: Str, outcome: Outcome) -> ignorable List<Skip> {
+  attempt = @start(name)
+  @finish(attempt, outcome)
+}
+
 test "tasks with nothing to wait for are released once, longest chain first" {
   var tracker = Tracker([
     Task { name: "link", after: ["compile"] },
@@ -39,4 +51,72 @@ test "a refusal lists the tasks in the loop, and no others" {
   ]
 
   expect Tracker(tasks) fails :cycle(["a", "b", "c"])
+}
+
+test "an empty graph is finished at once" {
+  var tracker = Tracker([])
+  expect tracker.is_finished() and tracker.release() is none and tracker.status("a") is none
+}
+
+// Three tasks, and one named "join" that waits for them.
+fn fan_in(condition: Condition) -> Tracker {
+  sources: List<Text> = ["a", "b", "c"]
+  Tracker(sources.map(name => Task { name }) + [Task { name: "join", after: sources, condition }])
+}
+
+// The status of "join" after each of these outcomes, for a, b and c.
+fn join_statuses(condition: Condition, outcomes: [Outcome]) -> List<Status> {
+  var tracker = fan_in(condition), statuses = List<Status>()
+  for at, name in ["a", "b", "c"] {
+    tracker.run(name, outcomes[at])
+    statuses.push(tracker.status("join") else panic("fan_in has a join"))
+  }
+
+  statuses
+}
+
+test join_statuses {
+  :all_succeeded, [:succeeded, :succeeded, :succeeded] => [:waiting, :waiting, :ready]
+  :all_succeeded, [:succeeded, :failed, :failed]       => [:waiting, :skipped(["b"]), :skipped(["b", "c"])]
+  :any_succeeded, [:failed, :succeeded, :failed]       => [:waiting, :ready, :ready]
+  :any_succeeded, [:failed, :failed, :failed]          => [:waiting, :waiting, :skipped(["a", "b", "c"])]
+  :at_least(2), [:succeeded, :failed, :succeeded]      => [:waiting, :waiting, :ready]
+  :at_least(2), [:failed, :failed, :succeeded]         => [:waiting, :skipped(["a", "b"]), :skipped(["a", "b"])]
+  :all_ended, [:failed, :succeeded, :failed]           => [:waiting, :waiting, :ready]
+}
+
+fn pipeline() -> Tracker {
+  Tracker([
+    Task { name: "build" },
+    Task { name: "test", after: ["build"] },
+    Task { name: "deploy", after: ["test"] },
+    Task { name: "clean up", after: ["deploy"], condition: :all_ended },
+  ])
+}
+
+test "a failure skips what needed it, and the clean-up still runs" {
+  var tracker = pipeline()
+  expect tracker.run("build", :failed)
+    == [Skip { name: "test", causes: ["build"] }, Skip { name: "deploy", causes: ["build"] }]
+  expect not tracker.is_finished()
+  tracker.run("clean up", :succeeded)
+  expect tracker.is_finished()
+  expect tracker.statuses().values()
+    == [:failed, :skipped(["build"]), :skipped(["build"]), :succeeded]
+}
+
+test "an outcome counts only for an attempt that's running" {
+  var tracker = pipeline()
+  build = tracker.start("build")
+  for made_up in [
+    Attempt { name: "build", number: 2 },
+    Attempt { name: "test", number: 0 },
+    Attempt { name: "x", number: 1 },
+  ] {
+    expect tracker.finish(made_up, :failed) fails :not_running(_)
+  }
+
+  tracker.finish(build, :succeeded)
+  expect tracker.finish(build, :failed) fails :not_running(_)
+  expect tracker.status("build") == :succeeded
 }

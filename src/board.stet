@@ -17,6 +17,8 @@ pub type Board {
   pub readonly attempts: List<Int> = [],
   // These are kept up to date so that a task with many predecessors isn't counted again for each.
   pub readonly tallies: List<Tally> = [],
+  // How many tasks are open or running.
+  pub readonly unfinished: Size = 0,
 }
 
 pub fn Board.new() -> Board { Board { links: Links.new() } }
@@ -31,6 +33,7 @@ pub fn Board.add_task(edit self, condition: Condition) -> Id {
   @conditions.push(condition)
   @attempts.push(0)
   @tallies.push(Tally {})
+  @unfinished += 1
   @stages.size - 1
 }
 
@@ -73,11 +76,14 @@ pub fn Board.spread_skips(edit self, take suspects: List<Id>) -> List<Id> {
 
 fn Board.set_stage(edit self, id: Id, stage: Stage) {
   previous = replace(edit @stages[id], stage)
+  @unfinished += Int(is_unfinished(stage)) - Int(is_unfinished(previous))
   for successor in @links.successors[id] {
     adjust(edit @tallies[successor], previous, -1)
     adjust(edit @tallies[successor], stage, 1)
   }
 }
+
+fn is_unfinished(stage: Stage) -> Bool { stage is :open | :running }
 
 fn adjust(edit tally: Tally, stage: Stage, change: Int) {
   match stage {
