@@ -1,0 +1,100 @@
+// A slow, plain tracker, written from SPEC.md and NOTES.md. It keeps no counts, queue or skips, and
+// works each answer out from the outcomes.
+
+import readytasks { Attempt, Condition, Outcome, Skip, Status, Task }
+
+type Run = not_released | running | ended(Outcome)
+
+type ModelTask { after: List<Text>, condition: Condition, cost: Int, run: Run = :not_released }
+
+pub type Model {
+  tasks: Map<Text, ModelTask> = Map(),
+  // This also holds the order in which names were first added.
+  attempts: Map<Text, Int> = Map(),
+}
+
+pub fn Model.new(tasks: [Task]) -> Model {
+  var model = Model {}
+  for task in tasks {
+    model.tasks[task.name] = ModelTask {
+      after: Set.of(task.after).keys(),
+      condition: task.condition,
+      cost: task.cost,
+    }
+
+    model.attempts[task.name] = 0
+  }
+
+  model
+}
+
+pub fn Model.names(self) -> List<Text> { @attempts.keys().filter(name => @tasks.has(name)) }
+
+pub fn Model.status(self, name: Str) -> Status {
+  match @tasks[name].run {
+    :running => return :running
+    :ended(:succeeded) => return :succeeded
+    :ended(:failed) => return :failed
+    :not_released => {}
+  }
+
+  task = @tasks[name]
+  before = task.after.map(predecessor => @status(predecessor))
+  if is_met(task.condition, before) { return :ready }
+  at_best = before.map(status => if has_ended(status) { status } else { Status.succeeded })
+  if is_met(task.condition, at_best) { return :waiting }
+
+  var causes = List<Text>()
+  for at, status in before {
+    if status is :failed { causes.push(task.after[at]) }
+    if status is :skipped(earlier) { causes.extend(earlier) }
+  }
+
+  :skipped(@names().filter(other => causes.has(other)))
+}
+
+pub fn has_ended(status: Status) -> Bool { status is :succeeded | :failed | :skipped(_) }
+
+fn is_met(condition: Condition, before: [Status]) -> Bool {
+  match condition {
+    :all_succeeded => before.all(status => status is :succeeded)
+    :any_succeeded => before.any(status => status is :succeeded)
+    :at_least(count) => before.count(status => status is :succeeded) >= count
+    :all_ended => before.all(has_ended)
+  }
+}
+
+fn Model.chain(self, name: Str) -> Int {
+  waiting = @names().filter(other => @tasks[other].after.has(name) and @status(other) is :waiting)
+  @tasks[name].cost + (waiting.map(other => @chain(other)).max() else 0)
+}
+
+pub fn Model.release(edit self) -> Attempt? {
+  ready = @names().filter(name => @status(name) is :ready)
+  name = try ready.sorted_by(name => -@chain(name)).first()
+  @tasks[name].run = :running
+  @attempts[name] += 1
+  Attempt { name, number: @attempts[name] }
+}
+
+pub fn Model.is_running(self, attempt: Attempt) -> Bool {
+  @tasks.get(attempt.name)?.run == :running and @attempts[attempt.name] == attempt.number
+}
+
+pub fn Model.finish(edit self, attempt: Attempt, outcome: Outcome) -> List<Skip> {
+  earlier = @skips()
+  @tasks[attempt.name].run = :ended(outcome)
+  @skips_since(earlier)
+}
+
+fn Model.skips(self) -> List<Skip> {
+  @names().filter_map(name => if @status(name) is :skipped(causes) {
+    Skip { name, causes }
+  } else {
+    none
+  })
+}
+
+fn Model.skips_since(self, earlier: [Skip]) -> List<Skip> {
+  @skips().filter(skip => not earlier.any(old_skip => old_skip.name == skip.name))
+}

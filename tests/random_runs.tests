@@ -1,0 +1,94 @@
+// Runs the tracker and the model side by side on small random graphs, with several tasks running at
+// once and ending in any order.
+
+import random
+import readytasks { Attempt, Condition, Outcome, Task, Tracker }
+import ./model { Model, has_ended }
+
+type Trial {
+  rng: random.Rng,
+  tracker: Tracker,
+  model: Model,
+  // Every attempt so far, including those that are no longer running.
+  released: List<Attempt> = [],
+}
+
+fn Trial.new(seed: u64) -> Trial {
+  var rng = random.new(seed), tasks = List<Task>()
+  for number in 0..1 + rng.below(8) {
+    after = some_of(edit rng, tasks.map(task => task.name), 3)
+    condition = random_condition(edit rng, after.size)
+    tasks.push(Task { name: "task {number}", after, condition, cost: u32(rng.below(4)) })
+  }
+
+  rng.shuffle(edit tasks)
+  Trial { rng, tracker: Tracker(tasks), model: Model(tasks) }
+}
+
+fn some_of(edit rng: random.Rng, names: [Text], one_in: Int) -> List<Text> {
+  var chosen = List<Text>()
+  for name in names {
+    if rng.below(one_in) == 0 { chosen.push(name) }
+  }
+
+  chosen
+}
+
+fn random_condition(edit rng: random.Rng, predecessors: Size) -> Condition {
+  match rng.below(4) {
+    0 => :all_ended
+    1 => :at_least(rng.below(predecessors + 1))
+    2 if predecessors > 0 => :any_succeeded
+    else => :all_succeeded
+  }
+}
+
+fn Trial.release(edit self) {
+  attempt = @tracker.release()
+  expect attempt == @model.release()
+  if attempt is some(started) {
+    expect not @released.has(started)
+    @released.push(started)
+  }
+}
+
+// Usually picks an attempt that's running, and sometimes one that may be stale.
+fn Trial.pick_attempt(edit self) -> Attempt? {
+  may_be_stale = @rng.below(8) == 0
+  attempts = @released.filter(attempt => may_be_stale or @model.is_running(attempt))
+  @rng.choice(attempts)
+}
+
+fn Trial.finish(edit self) {
+  attempt = @pick_attempt() else return
+  outcome: Outcome = if @rng.below(3) == 0 { :failed } else { :succeeded }
+  if @model.is_running(attempt) {
+    expect @tracker.finish(attempt, outcome) == @model.finish(attempt, outcome)
+  } else {
+    expect @tracker.finish(attempt, outcome) fails :not_running(_)
+  }
+}
+
+fn Trial.compare(self) {
+  expected = Map.of(@model.names(), name => (name, @model.status(name)))
+  expect @tracker.statuses() == expected
+  for name, status in expected { expect @tracker.status(name) == status }
+
+  statuses = expected.values()
+  expect @tracker.is_finished() == statuses.all(has_ended)
+  expect @tracker.is_finished() or statuses.any(status => status is :ready | :running)
+  expect statuses.all(status => status != :skipped([]))
+}
+
+fn run_trial(seed: u64) {
+  var trial = Trial(seed)
+  for _ in 0..60 {
+    if trial.rng.below(2) == 0 { trial.release() } else { trial.finish() }
+    trial.compare()
+  }
+}
+
+test "the tracker agrees with the model" (seed: u64) {
+  set_time_limit(120s)
+  for offset in 0..10 { run_trial(seed +% u64(offset)) }
+}
