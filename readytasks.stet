@@ -3,7 +3,7 @@
 
 pub module
 
-part src/additions
+part src/additions, src/retries
 
 import graph
 import ./src/board { Board }
@@ -37,6 +37,14 @@ pub data Skip { name: Text, causes: List<Text> }
 // A skipped task's status holds its causes.
 pub type Status = waiting | ready | running | succeeded | failed | skipped(List<Text>)
 
+// What a retry has undone.
+pub data Retry {
+  // The task itself, and the others that had been released or skipped, and now wait or are ready.
+  reopened: List<Text>,
+  // The attempts that were still running. Stop them, since `finish` will refuse their outcomes.
+  canceled: List<Attempt> = [],
+}
+
 // Why a call was refused. It has then changed nothing.
 pub type Refusal =
   | unknown_task(Text)
@@ -47,6 +55,8 @@ pub type Refusal =
   | cycle(List<Text>)
   // The attempt has already ended, was canceled by a retry, or was never released.
   | not_running(Attempt)
+  // The task is waiting, ready or skipped, so it has no attempt to retry.
+  | not_released(Text)
 
 Refusal is Shown {
   fn text(self) -> Text {
@@ -56,18 +66,25 @@ Refusal is Shown {
       :too_few_predecessors(name) => "{name} waits for more successes than it has predecessors"
       :cycle(names) => "these tasks would wait for each other in a loop: {names.join(", ")}"
       :not_running(attempt) => "attempt {attempt.number} of {attempt.name} isn't running"
+      :not_released(name) => "{name} is waiting, ready or skipped, so it can't be retried"
     }
   }
 }
 
 // What's kept about a task, apart from its place on the board and in the queue.
-type Record { name: Text }
+type Record {
+  name: Text,
+  // When its latest attempt was released and ended, by the tracker's count of events.
+  released_at: Int = 0,
+  ended_at: Int = 0,
+}
 
 pub type Tracker {
   board: Board,
   queue: ReadyQueue,
   records: List<Record> = [],
   ids: Map<Text, Id> = Map(),
+  event_count: Int = 0,
 }
 
 // Starts tracking a graph, whose tasks may be listed in any order.
@@ -83,6 +100,7 @@ pub fn Tracker.new(tasks: [Task]) -> Tracker fails Refusal {
 pub fn Tracker.release(edit self) -> Attempt? {
   id = try @queue.pop(@board)
   if not @board.release(id) { panic("the queue only holds tasks that are ready") }
+  @records[id].released_at = @count_event()
   @latest_attempt(id)
 }
 
@@ -91,7 +109,24 @@ pub fn Tracker.finish(edit self, attempt: Attempt, outcome: Outcome) -> ignorabl
     fails Refusal {
   id = @running_id(attempt)
   @board.finish(id, outcome)
+  @records[id].ended_at = @count_event()
   @settle(@board.links.successors[id])
+}
+
+// Reopens a task that has failed, has succeeded or is still running, and whatever depended on its
+// outcome. To revive a skipped task, retry its causes.
+pub fn Tracker.retry(edit self, name: Str) -> Retry fails Refusal {
+  id = @ids.get(name) else fail :unknown_task(name)
+  if not @is_released(id) { fail :not_released(name) }
+  @redo(id)
+}
+
+// Returns the predecessors whose outcomes a running attempt may use. They're those that had
+// succeeded when it was released, or for :all_ended, all of them. Retrying one of them reopens the
+// task.
+pub fn Tracker.inputs(self, attempt: Attempt) -> List<Text> fails Refusal {
+  id = @running_id(attempt)
+  @names(@board.links.predecessors[id].filter(predecessor => @is_input(predecessor, id)).sorted())
 }
 
 // Whether every task has succeeded, failed or been skipped.
@@ -108,6 +143,11 @@ pub fn Tracker.statuses(self) -> Map<Text, Status> {
   ids = @ids.values()
   failures = @failures_behind(ids)
   Map.of(ids, id => (@records[id].name, @status_of(id, failures)))
+}
+
+fn Tracker.count_event(edit self) -> Int {
+  @event_count += 1
+  @event_count
 }
 
 fn Tracker.running_id(self, attempt: Attempt) -> Id fails Refusal {

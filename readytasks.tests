@@ -120,3 +120,48 @@ test "an outcome counts only for an attempt that's running" {
   expect tracker.finish(build, :failed) fails :not_running(_)
   expect tracker.status("build") == :succeeded
 }
+
+test "retrying a failure revives its skips, and redoes the clean-up" {
+  var tracker = pipeline()
+  tracker.run("build", :succeeded)
+  tracker.run("test", :failed)
+  clean_up = tracker.start("clean up")
+  expect tracker.retry("deploy") fails :not_released("deploy")
+  expect tracker.retry("x") fails :unknown_task("x")
+  expect tracker.retry("test")
+    == Retry { reopened: ["test", "deploy", "clean up"], canceled: [clean_up] }
+  expect tracker.finish(clean_up, :succeeded) fails :not_running(_)
+  expect tracker.statuses().values() == [:succeeded, :ready, :waiting, :waiting]
+  expect tracker.release() == Attempt { name: "test", number: 2 }
+}
+
+test "a lost worker's late result doesn't count for the attempt that replaced it" {
+  var tracker = pipeline()
+  lost = tracker.start("build")
+  expect tracker.retry("build") == Retry { reopened: ["build"], canceled: [lost] }
+  second = tracker.start("build")
+  expect tracker.finish(lost, :failed) fails :not_running(_)
+  expect tracker.finish(second, :succeeded) == []
+}
+
+test "a retry leaves alone a task that started without the outcome" {
+  var tracker = fan_in(:any_succeeded)
+  tracker.run("a", :failed)
+  tracker.run("b", :succeeded)
+  slow = tracker.start("c")
+  join = tracker.start("join")
+  tracker.finish(slow, :succeeded)
+  expect tracker.inputs(join) == ["b"]
+  expect tracker.retry("a").reopened == ["a"]
+  expect tracker.retry("c").reopened == ["c"]
+  expect tracker.retry("b").reopened == ["b", "join"]
+}
+
+test "a skip stands until its last cause is retried" {
+  var tracker = fan_in(:all_succeeded)
+  tracker.run("a", :failed)
+  tracker.run("b", :failed)
+  expect tracker.retry("a").reopened == ["a"]
+  expect tracker.status("join") == :skipped(["b"])
+  expect tracker.retry("b").reopened == ["b", "join"]
+}

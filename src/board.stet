@@ -59,6 +59,8 @@ pub fn Board.finish(edit self, id: Id, outcome: Outcome) {
   })
 }
 
+pub fn Board.reopen(edit self, id: Id) { @set_stage(id, :open) }
+
 // Skips the suspects whose conditions can no longer be met, and then the tasks that those skips
 // rule out in turn. Returns all that it skipped.
 pub fn Board.spread_skips(edit self, take suspects: List<Id>) -> List<Id> {

@@ -1,11 +1,18 @@
 // A slow, plain tracker, written from SPEC.md and NOTES.md. It keeps no counts, queue or skips, and
 // works each answer out from the outcomes.
 
-import readytasks { Attempt, Condition, Outcome, Skip, Status, Task }
+import readytasks { Attempt, Condition, Outcome, Retry, Skip, Status, Task }
 
 type Run = not_released | running | ended(Outcome)
 
-type ModelTask { after: List<Text>, condition: Condition, cost: Int, run: Run = :not_released }
+type ModelTask {
+  after: List<Text>,
+  condition: Condition,
+  cost: Int,
+  run: Run = :not_released,
+  // The predecessors whose outcomes its attempt was given.
+  inputs: List<Text> = [],
+}
 
 pub type Model {
   tasks: Map<Text, ModelTask> = Map(),
@@ -72,6 +79,11 @@ fn Model.chain(self, name: Str) -> Int {
 pub fn Model.release(edit self) -> Attempt? {
   ready = @names().filter(name => @status(name) is :ready)
   name = try ready.sorted_by(name => -@chain(name)).first()
+  task = @tasks[name]
+  @tasks[name].inputs = @names().filter(other => {
+    task.after.has(other) and (task.condition is :all_ended or @status(other) is :succeeded)
+  })
+
   @tasks[name].run = :running
   @attempts[name] += 1
   Attempt { name, number: @attempts[name] }
@@ -86,6 +98,30 @@ pub fn Model.finish(edit self, attempt: Attempt, outcome: Outcome) -> List<Skip>
   @tasks[attempt.name].run = :ended(outcome)
   @skips_since(earlier)
 }
+
+pub fn Model.inputs(self, name: Str) -> List<Text> { @tasks[name].inputs }
+
+pub fn Model.retry(edit self, name: Str) -> Retry {
+  was = copy self
+  @tasks[name].run = :not_released
+  while @names().first_where(other => @has_lost_an_input(other)) is some(stale) {
+    @tasks[stale].run = :not_released
+  }
+
+  reopened = @names().filter(other => is_open(@status(other)) and not is_open(was.status(other)))
+  canceled = reopened.filter(other => was.status(other) is :running)
+  Retry {
+    reopened,
+    canceled: canceled.map(other => Attempt { name: other, number: @attempts[other] }),
+  }
+}
+
+fn Model.has_lost_an_input(self, name: Str) -> Bool {
+  task = @tasks[name]
+  task.run is not :not_released and task.inputs.any(input => not has_ended(@status(input)))
+}
+
+fn is_open(status: Status) -> Bool { status is :waiting | :ready }
 
 fn Model.skips(self) -> List<Skip> {
   @names().filter_map(name => if @status(name) is :skipped(causes) {

@@ -69,7 +69,20 @@ fn Trial.finish(edit self) {
   }
 }
 
+fn Trial.retry(edit self) {
+  name = @rng.choice(@model.names()) else panic("a trial has a task")
+  if @model.status(name) is :running | :succeeded | :failed {
+    expect @tracker.retry(name) == @model.retry(name)
+  } else {
+    expect @tracker.retry(name) fails :not_released(_)
+  }
+}
+
 fn Trial.compare(self) {
+  for attempt in @released.filter(attempt => @model.is_running(attempt)) {
+    expect @tracker.inputs(attempt) == @model.inputs(attempt.name)
+  }
+
   expected = Map.of(@model.names(), name => (name, @model.status(name)))
   expect @tracker.statuses() == expected
   for name, status in expected { expect @tracker.status(name) == status }
@@ -83,7 +96,12 @@ fn Trial.compare(self) {
 fn run_trial(seed: u64) {
   var trial = Trial(seed)
   for _ in 0..60 {
-    if trial.rng.below(2) == 0 { trial.release() } else { trial.finish() }
+    match trial.rng.below(10) {
+      0..=3 => trial.release()
+      4..=7 => trial.finish()
+      else => trial.retry()
+    }
+
     trial.compare()
   }
 }
