@@ -22,6 +22,8 @@ pub data Task {
   name: Text,
   // The task's predecessors. A name that's listed twice counts once.
   after: List<Text> = [],
+  // Tasks that get this one as a further predecessor. That's how a child holds up an existing task.
+  before: List<Text> = [],
   condition: Condition = :all_succeeded,
   // How much the task adds to a chain's length, such as its usual time in seconds.
   cost: u32 = 1,
@@ -53,6 +55,8 @@ pub type Refusal =
   | too_few_predecessors(Text)
   // Each of these tasks would wait for the next, and the last for the first.
   | cycle(List<Text>)
+  // The task has been released or skipped, and wouldn't have been with the new predecessors.
+  | too_late_for(Text)
   // The attempt has already ended, was canceled by a retry, or was never released.
   | not_running(Attempt)
   // The task is waiting, ready or skipped, so it has no attempt to retry.
@@ -65,6 +69,7 @@ Refusal is Shown {
       :duplicate_task(name) => "there's already a task named {name}"
       :too_few_predecessors(name) => "{name} waits for more successes than it has predecessors"
       :cycle(names) => "these tasks would wait for each other in a loop: {names.join(", ")}"
+      :too_late_for(name) => "{name} has been released or skipped, so it can't wait for more tasks"
       :not_running(attempt) => "attempt {attempt.number} of {attempt.name} isn't running"
       :not_released(name) => "{name} is waiting, ready or skipped, so it can't be retried"
     }
@@ -91,7 +96,7 @@ pub type Tracker {
 pub fn Tracker.new(tasks: [Task]) -> Tracker fails Refusal {
   var tracker = Tracker { board: Board.new(), queue: ReadyQueue.new() }
   edges = tracker.check_addition(tasks)
-  tracker.add(tasks, edges)
+  _ = tracker.add(tasks, edges)
   tracker
 }
 
@@ -111,6 +116,16 @@ pub fn Tracker.finish(edit self, attempt: Attempt, outcome: Outcome) -> ignorabl
   @board.finish(id, outcome)
   @records[id].ended_at = @count_event()
   @settle(@board.links.successors[id])
+}
+
+// Adds tasks for a running attempt: either all of them, or none. They may name each other and any
+// existing task, and only wait for their parent if they list it in `after`. Returns the tasks that
+// are skipped at once, because of earlier failures.
+pub fn Tracker.add_children(edit self, parent: Attempt, children: [Task]) -> ignorable List<Skip>
+    fails Refusal {
+  _ = @running_id(parent)
+  edges = @check_addition(children)
+  @add(children, edges)
 }
 
 // Reopens a task that has failed, has succeeded or is still running, and whatever depended on its

@@ -165,3 +165,59 @@ test "a skip stands until its last cause is retried" {
   expect tracker.status("join") == :skipped(["b"])
   expect tracker.retry("b").reopened == ["b", "join"]
 }
+
+fn scan_then_link() -> Tracker {
+  Tracker([
+    Task { name: "scan" },
+    Task { name: "link", after: ["scan"] },
+    Task { name: "publish", after: ["link"] },
+  ])
+}
+
+fn compile(name: Str) -> Task { Task { name, after: ["scan"], before: ["link"] } }
+
+test "children hold up the tasks that they come before" {
+  var tracker = scan_then_link()
+  scan = tracker.start("scan")
+  expect tracker.add_children(scan, [compile("a.c"), Task { ..compile("b.c"), cost: 5 }]) == []
+  expect tracker.release() is none
+  tracker.finish(scan, :succeeded)
+  expect tracker.add_children(scan, [compile("c.c")]) fails :not_running(_)
+  tracker.run("b.c", :succeeded)
+  expect tracker.status("link") == :waiting
+  tracker.run("a.c", :succeeded)
+  expect tracker.release_all() == ["link"]
+}
+
+test "an addition that would create a loop changes nothing" {
+  var tracker = scan_then_link()
+  scan = tracker.start("scan")
+  earlier = tracker.statuses()
+  children = [compile("a.c"), Task { name: "b.c", after: ["publish"], before: ["link"] }]
+  expect tracker.add_children(scan, children) fails :cycle(["b.c", "publish", "link"])
+  expect tracker.statuses() == earlier
+  tracker.finish(scan, :succeeded)
+  expect tracker.release_all() == ["link"]
+}
+
+test "a child can hold up a task that's ready, but not one that has started" {
+  var tracker = Tracker([Task { name: "a" }, Task { name: "b" }])
+  a = tracker.start("a")
+  expect tracker.add_children(a, [Task { name: "c", before: ["a"] }]) fails :too_late_for("a")
+  tracker.add_children(a, [Task { name: "c", before: ["b"] }])
+  expect tracker.release_all() == ["c"]
+}
+
+test "a child that needs a task that has already failed is skipped at once" {
+  var tracker = fan_in(:all_ended)
+  tracker.run("a", :failed)
+  b = tracker.start("b")
+  expect tracker.add_children(b, [Task { name: "d", after: ["a"] }])
+    == [Skip { name: "d", causes: ["a"] }]
+}
+
+test "a child can't take the name of an existing task" {
+  var tracker = scan_then_link()
+  scan = tracker.start("scan")
+  expect tracker.add_children(scan, [Task { name: "link" }]) fails :duplicate_task("link")
+}

@@ -13,6 +13,7 @@ fn Tracker.check_addition(self, tasks: [Task]) -> List<Edge> fails Refusal {
   for task in tasks {
     id = @resolve(task.name, new_ids)
     for name in task.after { edges.add(Edge { from: @resolve(name, new_ids), to: id }) }
+    for name in task.before { edges.add(Edge { from: id, to: @resolve(name, new_ids) }) }
   }
 
   new_edges = edges.keys()
@@ -25,7 +26,7 @@ fn Tracker.check_addition(self, tasks: [Task]) -> List<Edge> fails Refusal {
 fn Tracker.assign_ids(self, tasks: [Task]) -> Map<Text, Id> fails Refusal {
   var new_ids = Map<Text, Id>()
   for task in tasks {
-    if new_ids.has(task.name) { fail :duplicate_task(task.name) }
+    if new_ids.has(task.name) or @ids.has(task.name) { fail :duplicate_task(task.name) }
     id = @records.size + new_ids.size
     new_ids[task.name] = id
   }
@@ -37,11 +38,22 @@ fn Tracker.resolve(self, name: Str, new_ids: Map<Text, Id>) -> Id fails Refusal 
   new_ids.get(name) else @ids.get(name) else fail :unknown_task(name)
 }
 
+fn Tracker.exists(self, id: Id) -> Bool { id < @records.size }
+
 fn Tracker.check_for_cycle(self, new_ids: Map<Text, Id>, edges: [Edge]) fails Refusal {
-  waits = edges.map(edge => (edge.to, edge.from))
+  waits = (edges + @existing_edges_at_risk(edges)).map(edge => (edge.to, edge.from))
   :cycle(ids) = graph.dependency_order(new_ids.values(), waits) else return
   new_names = Map.of(new_ids.entry_list(), entry => (entry.value, entry.key))
   fail :cycle(ids.map(id => new_names.get(id) else @records[id].name))
+}
+
+// A loop can only use existing edges to get from a task that a new edge enters to one that a new
+// edge leaves. Tasks that have ended count too, since a retry can reopen them.
+fn Tracker.existing_edges_at_risk(self, edges: [Edge]) -> List<Edge> {
+  entered = edges.map(edge => edge.to).filter(id => @exists(id))
+  downstream = graph.reachable(entered, id => @board.links.successors[id])
+  if not edges.any(edge => downstream.has(edge.from)) { return [] }
+  downstream.keys().flat_map(from => @board.links.successors[from].map(to => Edge { from, to }))
 }
 
 fn Tracker.check_conditions(self, tasks: [Task], new_ids: Map<Text, Id>, edges: [Edge])
@@ -56,13 +68,24 @@ fn Tracker.check_conditions(self, tasks: [Task], new_ids: Map<Text, Id>, edges: 
       fail :too_few_predecessors(task.name)
     }
   }
+
+  for id, count in new_predecessors {
+    if @exists(id) and @is_too_late_for(id, count) { fail :too_late_for(@records[id].name) }
+  }
+}
+
+// Whether more predecessors would take away the reason that a task was released or skipped.
+fn Tracker.is_too_late_for(self, id: Id, more: Int) -> Bool {
+  if @board.stages[id] is :open { return false }
+  tally = Tally { ..@board.tallies[id], pending: @board.tallies[id].pending + more }
+  conditions.verdict(@board.conditions[id], tally) != @board.verdict(id)
 }
 
 // Adds tasks that `check_addition` has accepted, with the edges that it returned.
-fn Tracker.add(edit self, tasks: [Task], edges: [Edge]) {
+fn Tracker.add(edit self, tasks: [Task], edges: [Edge]) -> List<Skip> {
   ids = tasks.map(task => @add_task(task))
   for edge in edges { @board.link(edge.from, edge.to) }
-  for id in ids { @queue.notice(@board, id) }
+  @settle(ids + edges.map(edge => edge.to))
 }
 
 fn Tracker.add_task(edit self, task: Task) -> Id {

@@ -1,7 +1,7 @@
 // A slow, plain tracker, written from SPEC.md and NOTES.md. It keeps no counts, queue or skips, and
 // works each answer out from the outcomes.
 
-import readytasks { Attempt, Condition, Outcome, Retry, Skip, Status, Task }
+import readytasks { Attempt, Condition, Outcome, Refusal, Retry, Skip, Status, Task }
 
 type Run = not_released | running | ended(Outcome)
 
@@ -22,17 +22,87 @@ pub type Model {
 
 pub fn Model.new(tasks: [Task]) -> Model {
   var model = Model {}
+  _ = model.add(tasks)
+  model
+}
+
+pub fn Model.add(edit self, tasks: [Task]) -> List<Skip> {
+  earlier = @skips()
+  @insert(tasks)
+  @skips_since(earlier)
+}
+
+fn Model.insert(edit self, tasks: [Task]) {
   for task in tasks {
-    model.tasks[task.name] = ModelTask {
+    @tasks[task.name] = ModelTask {
       after: Set.of(task.after).keys(),
       condition: task.condition,
       cost: task.cost,
     }
 
-    model.attempts[task.name] = 0
+    _ = @attempts.get_or_insert(task.name, 0)
   }
 
-  model
+  for task in tasks {
+    for name in task.before { _ = @tasks[name].after.push_unique(task.name) }
+  }
+}
+
+// Whether these tasks can't be added, for this reason.
+pub fn Model.refuses(self, tasks: [Task], refusal: Refusal) -> Bool {
+  names = @names() + tasks.map(task => task.name)
+  match refusal {
+    :duplicate_task(name) => names.count(other => other == name) > 1
+    :unknown_task(name) =>
+      not names.has(name) and tasks.any(task => (task.after + task.before).has(name))
+    :cycle(cycle) => {
+      grown = @grown_by(tasks)
+      cycle.size > 0
+        and every at, name in cycle { grown.tasks[name].after.has(cycle[(at + 1) % cycle.size]) }
+    }
+    :too_few_predecessors(name) => {
+      task = @grown_by(tasks).tasks[name]
+      not is_met(task.condition, task.after.map(_ => Status.succeeded))
+    }
+    :too_late_for(name) => {
+      if not @tasks.has(name) or is_open(@status(name)) { return false }
+      task = @grown_by(tasks).tasks[name]
+      if @status(name) is :skipped(_) {
+        is_met(task.condition, task.after.map(other => at_best(@status_if_added(other))))
+      } else {
+        not is_met(task.condition, task.after.map(other => @status_if_added(other)))
+      }
+    }
+    :not_running(_) | :not_released(_) => false
+  }
+}
+
+pub fn Model.accepts(self, tasks: [Task]) -> Bool {
+  mentioned = tasks.flat_map(task => [task.name] + task.after + task.before)
+  mentioned.all(name => not @refuses(tasks, :duplicate_task(name)))
+    and mentioned.all(name => not @refuses(tasks, :unknown_task(name)))
+    and not @grown_by(tasks).has_cycle()
+    and mentioned.all(name => not @refuses(tasks, :too_few_predecessors(name)))
+    and mentioned.all(name => not @refuses(tasks, :too_late_for(name)))
+}
+
+fn Model.grown_by(self, tasks: [Task]) -> Model {
+  var grown = copy self
+  grown.insert(tasks)
+  grown
+}
+
+fn Model.status_if_added(self, name: Str) -> Status {
+  if @tasks.has(name) { @status(name) } else { :waiting }
+}
+
+fn Model.has_cycle(self) -> Bool {
+  var left = @names()
+  while left.find_where(name => not @tasks[name].after.any(other => left.has(other))) is some(at) {
+    _ = left.remove(at)
+  }
+
+  not left.is_empty()
 }
 
 pub fn Model.names(self) -> List<Text> { @attempts.keys().filter(name => @tasks.has(name)) }
@@ -48,8 +118,7 @@ pub fn Model.status(self, name: Str) -> Status {
   task = @tasks[name]
   before = task.after.map(predecessor => @status(predecessor))
   if is_met(task.condition, before) { return :ready }
-  at_best = before.map(status => if has_ended(status) { status } else { Status.succeeded })
-  if is_met(task.condition, at_best) { return :waiting }
+  if is_met(task.condition, before.map(at_best)) { return :waiting }
 
   var causes = List<Text>()
   for at, status in before {
@@ -61,6 +130,10 @@ pub fn Model.status(self, name: Str) -> Status {
 }
 
 pub fn has_ended(status: Status) -> Bool { status is :succeeded | :failed | :skipped(_) }
+
+fn at_best(status: Status) -> Status {
+  if has_ended(status) { status } else { :succeeded }
+}
 
 fn is_met(condition: Condition, before: [Status]) -> Bool {
   match condition {

@@ -69,6 +69,34 @@ fn Trial.finish(edit self) {
   }
 }
 
+// There are only a few names for children, so that they clash, refer to each other and come back.
+fn Trial.random_child(edit self, siblings: [Text], name: Str) -> Task {
+  others = @model.names() + siblings.filter(other => other != name or @rng.below(20) == 0)
+  var after = some_of(edit @rng, others, others.size + 1)
+  if @rng.below(30) == 0 { after.push("child {@rng.below(6)}") }
+  before = some_of(edit @rng, others, others.size + 1)
+  condition = random_condition(edit @rng, after.size + Int(@rng.below(10) == 0))
+  Task { name, after, before, condition, cost: u32(@rng.below(4)) }
+}
+
+fn Trial.add_children(edit self) {
+  parent = @pick_attempt() else return
+  names = List.filled_by(1 + @rng.below(2), _ => "child {@rng.below(6)}")
+  children = names.map(name => @random_child(names, name))
+  if not @model.is_running(parent) {
+    expect @tracker.add_children(parent, children) fails :not_running(_)
+    return
+  }
+
+  skips = @tracker.add_children(parent, children) catch refusal {
+    expect @model.refuses(children, refusal)
+    return
+  }
+
+  expect @model.accepts(children)
+  expect skips == @model.add(children)
+}
+
 fn Trial.retry(edit self) {
   name = @rng.choice(@model.names()) else panic("a trial has a task")
   if @model.status(name) is :running | :succeeded | :failed {
@@ -96,9 +124,10 @@ fn Trial.compare(self) {
 fn run_trial(seed: u64) {
   var trial = Trial(seed)
   for _ in 0..60 {
-    match trial.rng.below(10) {
+    match trial.rng.below(14) {
       0..=3 => trial.release()
       4..=7 => trial.finish()
+      8..=11 => trial.add_children()
       else => trial.retry()
     }
 
