@@ -41,10 +41,14 @@ pub type Status = waiting | ready | running | succeeded | failed | skipped(List<
 
 // What a retry has undone.
 pub data Retry {
-  // The task itself, and the others that had been released or skipped, and now wait or are ready.
+  // The task itself, and the others whose release or skip has been taken back.
   reopened: List<Text>,
   // The attempts that were still running. Stop them, since `finish` will refuse their outcomes.
   canceled: List<Attempt> = [],
+  // The children of the attempts that were undone, which have left the graph.
+  withdrawn: List<Text> = [],
+  // The tasks whose conditions can't be met without those children. They may be in `reopened` too.
+  skipped: List<Skip> = [],
 }
 
 // Why a call was refused. It has then changed nothing.
@@ -79,7 +83,11 @@ Refusal is Shown {
 // What's kept about a task, apart from its place on the board and in the queue.
 type Record {
   name: Text,
-  // When its latest attempt was released and ended, by the tracker's count of events.
+  parent: Id? = none,
+  // Those that its latest attempt has added.
+  children: List<Id> = [],
+  // When it was added, and its latest attempt was released and ended, by the count of events.
+  added_at: Int,
   released_at: Int = 0,
   ended_at: Int = 0,
 }
@@ -88,6 +96,7 @@ pub type Tracker {
   board: Board,
   queue: ReadyQueue,
   records: List<Record> = [],
+  // This has the withdrawn tasks too.
   ids: Map<Text, Id> = Map(),
   event_count: Int = 0,
 }
@@ -96,7 +105,7 @@ pub type Tracker {
 pub fn Tracker.new(tasks: [Task]) -> Tracker fails Refusal {
   var tracker = Tracker { board: Board.new(), queue: ReadyQueue.new() }
   edges = tracker.check_addition(tasks)
-  _ = tracker.add(tasks, edges)
+  _ = tracker.add(tasks, edges, none)
   tracker
 }
 
@@ -123,15 +132,15 @@ pub fn Tracker.finish(edit self, attempt: Attempt, outcome: Outcome) -> ignorabl
 // are skipped at once, because of earlier failures.
 pub fn Tracker.add_children(edit self, parent: Attempt, children: [Task]) -> ignorable List<Skip>
     fails Refusal {
-  _ = @running_id(parent)
+  parent_id = @running_id(parent)
   edges = @check_addition(children)
-  @add(children, edges)
+  @add(children, edges, parent_id)
 }
 
 // Reopens a task that has failed, has succeeded or is still running, and whatever depended on its
 // outcome. To revive a skipped task, retry its causes.
 pub fn Tracker.retry(edit self, name: Str) -> Retry fails Refusal {
-  id = @ids.get(name) else fail :unknown_task(name)
+  id = @find(name) else fail :unknown_task(name)
   if not @is_released(id) { fail :not_released(name) }
   @redo(id)
 }
@@ -149,15 +158,24 @@ pub fn Tracker.is_finished(self) -> Bool { @board.unfinished == 0 }
 
 // Returns none if there's no such task. To look at many skipped tasks, `statuses` is faster.
 pub fn Tracker.status(self, name: Str) -> Status? {
-  id = try @ids.get(name)
+  id = try @find(name)
   @status_of(id, @failures_behind([id]))
 }
 
 // Returns every task's status, by its name.
 pub fn Tracker.statuses(self) -> Map<Text, Status> {
-  ids = @ids.values()
+  ids = @ids.values().filter(id => @exists(id))
   failures = @failures_behind(ids)
   Map.of(ids, id => (@records[id].name, @status_of(id, failures)))
+}
+
+fn Tracker.find(self, name: Str) -> Id? {
+  id = try @ids.get(name)
+  if @exists(id) { id } else { none }
+}
+
+fn Tracker.exists(self, id: Id) -> Bool {
+  id < @records.size and @board.stages[id] is not :withdrawn
 }
 
 fn Tracker.count_event(edit self) -> Int {
@@ -166,7 +184,7 @@ fn Tracker.count_event(edit self) -> Int {
 }
 
 fn Tracker.running_id(self, attempt: Attempt) -> Id fails Refusal {
-  id = @ids.get(attempt.name) else fail :not_running(attempt)
+  id = @find(attempt.name) else fail :not_running(attempt)
   is_current = @board.stages[id] is :running and @board.attempts[id] == attempt.number
   if is_current { id } else { fail :not_running(attempt) }
 }
@@ -195,6 +213,7 @@ fn Tracker.status_of(self, id: Id, failures: Map<Id, List<Id>>) -> Status {
     :succeeded => :succeeded
     :failed => :failed
     :skipped => :skipped(@names(failures[id]))
+    :withdrawn => panic("only a task that exists has a status")
   }
 }
 

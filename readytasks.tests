@@ -221,3 +221,49 @@ test "a child can't take the name of an existing task" {
   scan = tracker.start("scan")
   expect tracker.add_children(scan, [Task { name: "link" }]) fails :duplicate_task("link")
 }
+
+test "a parent's new attempt replaces its children, and their old attempts stay stale" {
+  var tracker = scan_then_link()
+  first = tracker.start("scan")
+  tracker.add_children(first, [compile("a.c"), compile("gone.c")])
+  tracker.finish(first, :succeeded)
+  stale = tracker.start("a.c")
+  expect tracker.retry("scan")
+    == Retry { reopened: ["scan"], canceled: [stale], withdrawn: ["a.c", "gone.c"] }
+  expect tracker.status("gone.c") is none
+  expect tracker.retry("a.c") fails :unknown_task("a.c")
+
+  second = tracker.start("scan")
+  tracker.add_children(second, [compile("a.c")])
+  tracker.finish(second, :succeeded)
+  fresh = tracker.start("a.c")
+  expect tracker.finish(stale, :failed) fails :not_running(_)
+  tracker.finish(fresh, :succeeded)
+  expect tracker.release_all() == ["link"]
+}
+
+test "a task is redone if its children named a child that's withdrawn" {
+  var tracker = Tracker([Task { name: "a" }, Task { name: "b" }])
+  a = tracker.start("a")
+  b = tracker.start("b")
+  tracker.add_children(a, [Task { name: "library" }])
+  tracker.add_children(b, [Task { name: "app", after: ["library"] }])
+  var other = copy tracker
+  expect tracker.retry("a")
+    == Retry { reopened: ["a", "b"], canceled: [a, b], withdrawn: ["library", "app"] }
+  expect other.retry("b") == Retry { reopened: ["b"], canceled: [b], withdrawn: ["app"] }
+}
+
+test "a task is skipped if a withdrawn child was its last hope" {
+  var tracker = Tracker([
+    Task { name: "mirror" },
+    Task { name: "search" },
+    Task { name: "unpack", after: ["mirror"], condition: :any_succeeded },
+  ])
+
+  mirror = tracker.start("mirror")
+  search = tracker.start("search")
+  tracker.add_children(search, [Task { name: "other mirror", before: ["unpack"] }])
+  expect tracker.finish(mirror, :failed) == []
+  expect tracker.retry("search").skipped == [Skip { name: "unpack", causes: ["mirror"] }]
+}

@@ -24,10 +24,11 @@ fn Tracker.check_addition(self, tasks: [Task]) -> List<Edge> fails Refusal {
 
 // Returns the ids that `add` will give these tasks.
 fn Tracker.assign_ids(self, tasks: [Task]) -> Map<Text, Id> fails Refusal {
-  var new_ids = Map<Text, Id>()
+  var new_ids = Map<Text, Id>(), next_id = @records.size
   for task in tasks {
-    if new_ids.has(task.name) or @ids.has(task.name) { fail :duplicate_task(task.name) }
-    id = @records.size + new_ids.size
+    if new_ids.has(task.name) or @find(task.name) is not none { fail :duplicate_task(task.name) }
+    id = @ids.get(task.name) else next_id
+    if id == next_id { next_id += 1 }
     new_ids[task.name] = id
   }
 
@@ -35,10 +36,8 @@ fn Tracker.assign_ids(self, tasks: [Task]) -> Map<Text, Id> fails Refusal {
 }
 
 fn Tracker.resolve(self, name: Str, new_ids: Map<Text, Id>) -> Id fails Refusal {
-  new_ids.get(name) else @ids.get(name) else fail :unknown_task(name)
+  new_ids.get(name) else @find(name) else fail :unknown_task(name)
 }
-
-fn Tracker.exists(self, id: Id) -> Bool { id < @records.size }
 
 fn Tracker.check_for_cycle(self, new_ids: Map<Text, Id>, edges: [Edge]) fails Refusal {
   waits = (edges + @existing_edges_at_risk(edges)).map(edge => (edge.to, edge.from))
@@ -82,16 +81,25 @@ fn Tracker.is_too_late_for(self, id: Id, more: Int) -> Bool {
 }
 
 // Adds tasks that `check_addition` has accepted, with the edges that it returned.
-fn Tracker.add(edit self, tasks: [Task], edges: [Edge]) -> List<Skip> {
-  ids = tasks.map(task => @add_task(task))
+fn Tracker.add(edit self, tasks: [Task], edges: [Edge], parent: Id?) -> List<Skip> {
+  ids = tasks.map(task => @add_task(task, parent))
+  if parent is some(parent_id) { @records[parent_id].children.extend(ids) }
   for edge in edges { @board.link(edge.from, edge.to) }
   @settle(ids + edges.map(edge => edge.to))
 }
 
-fn Tracker.add_task(edit self, task: Task) -> Id {
+fn Tracker.add_task(edit self, task: Task, parent: Id?) -> Id {
+  record = Record { name: task.name, parent, added_at: @count_event() }
+  if @ids.get(task.name) is some(id) {
+    @board.add_again(id, task.condition)
+    @queue.add_again(id, task.cost)
+    @records[id] = record
+    return id
+  }
+
   id = @board.add_task(task.condition)
   @queue.add_task(task.cost)
-  @records.push(Record { name: task.name })
+  @records.push(record)
   @ids[task.name] = id
   id
 }

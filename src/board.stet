@@ -6,8 +6,10 @@ import ./links { Id, Links }
 
 pub type Outcome = succeeded | failed
 
-// An open task hasn't been released or skipped. It's ready if its condition is met.
-pub type Stage = open | running | succeeded | failed | skipped
+// An open task hasn't been released or skipped. It's ready if its condition is met. A withdrawn
+// one has left the graph, but keeps its id, so that its attempts go on counting if it's added
+// again.
+pub type Stage = open | running | succeeded | failed | skipped | withdrawn
 
 pub type Board {
   pub readonly links: Links,
@@ -37,6 +39,13 @@ pub fn Board.add_task(edit self, condition: Condition) -> Id {
   @stages.size - 1
 }
 
+pub fn Board.add_again(edit self, id: Id, condition: Condition) {
+  require @stages[id] is :withdrawn
+
+  @conditions[id] = condition
+  @set_stage(id, :open)
+}
+
 pub fn Board.link(edit self, from: Id, to: Id) {
   @links.link(from, to)
   adjust(edit @tallies[to], @stages[from], 1)
@@ -60,6 +69,18 @@ pub fn Board.finish(edit self, id: Id, outcome: Outcome) {
 }
 
 pub fn Board.reopen(edit self, id: Id) { @set_stage(id, :open) }
+
+// Its successors count the task as pending until it's isolated.
+pub fn Board.withdraw(edit self, id: Id) { @set_stage(id, :withdrawn) }
+
+// Removes every edge of these tasks.
+pub fn Board.isolate(edit self, ids: Set<Id>) {
+  for id in @links.isolate(ids) {
+    var tally = Tally {}
+    for predecessor in @links.predecessors[id] { adjust(edit tally, @stages[predecessor], 1) }
+    @tallies[id] = tally
+  }
+}
 
 // Skips the suspects whose conditions can no longer be met, and then the tasks that those skips
 // rule out in turn. Returns all that it skipped.
@@ -91,6 +112,6 @@ fn adjust(edit tally: Tally, stage: Stage, change: Int) {
   match stage {
     :succeeded => tally.succeeded += change
     :failed | :skipped => tally.unsuccessful += change
-    :open | :running => tally.pending += change
+    :open | :running | :withdrawn => tally.pending += change
   }
 }

@@ -39,7 +39,7 @@ fn trace_back(board: Board, start: Id, known: Map<Id, List<Id>>) -> List<Id> {
       :skipped => if seen.add(id) {
         stack.extend(known.get(id) else board.links.predecessors[id])
       }
-      :open | :running | :succeeded => {}
+      :open | :running | :succeeded | :withdrawn => {}
     }
   }
 

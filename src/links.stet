@@ -19,3 +19,19 @@ pub fn Links.link(edit self, from: Id, to: Id) {
   @successors[from].push(to)
   @predecessors[to].push(from)
 }
+
+// Removes every edge of these tasks, and returns them with their former neighbors.
+pub fn Links.isolate(edit self, ids: Set<Id>) -> Set<Id> {
+  var touched = copy ids
+  for id in ids {
+    touched.extend(@predecessors[id])
+    touched.extend(@successors[id])
+  }
+
+  for id in touched {
+    @predecessors[id].retain(other => not ids.has(id) and not ids.has(other))
+    @successors[id].retain(other => not ids.has(id) and not ids.has(other))
+  }
+
+  touched
+}

@@ -26,6 +26,8 @@ pub fn ReadyQueue.new() -> ReadyQueue { ReadyQueue {} }
 
 pub fn ReadyQueue.add_task(edit self, cost: u32) { @ranks.push(Rank { cost }) }
 
+pub fn ReadyQueue.add_again(edit self, id: Id, cost: u32) { @ranks[id] = Rank { cost } }
+
 // Catches up with the board. Call it for each task whose stage or verdict may have changed.
 pub fn ReadyQueue.notice(edit self, board: Board, id: Id) {
   phase = phase_of(board, id)

@@ -12,6 +12,11 @@ type ModelTask {
   run: Run = :not_released,
   // The predecessors whose outcomes its attempt was given.
   inputs: List<Text> = [],
+  parent: Text?,
+  // The tasks that it listed in `after` or `before`.
+  named: List<Text>,
+  // This is only set during a retry, in which the task counts as not having ended.
+  is_leaving: Bool = false,
 }
 
 pub type Model {
@@ -22,22 +27,24 @@ pub type Model {
 
 pub fn Model.new(tasks: [Task]) -> Model {
   var model = Model {}
-  _ = model.add(tasks)
+  _ = model.add(tasks, none)
   model
 }
 
-pub fn Model.add(edit self, tasks: [Task]) -> List<Skip> {
+pub fn Model.add(edit self, tasks: [Task], parent: Str?) -> List<Skip> {
   earlier = @skips()
-  @insert(tasks)
+  @insert(tasks, parent)
   @skips_since(earlier)
 }
 
-fn Model.insert(edit self, tasks: [Task]) {
+fn Model.insert(edit self, tasks: [Task], parent: Str?) {
   for task in tasks {
     @tasks[task.name] = ModelTask {
       after: Set.of(task.after).keys(),
       condition: task.condition,
       cost: task.cost,
+      parent,
+      named: task.after + task.before,
     }
 
     _ = @attempts.get_or_insert(task.name, 0)
@@ -88,7 +95,7 @@ pub fn Model.accepts(self, tasks: [Task]) -> Bool {
 
 fn Model.grown_by(self, tasks: [Task]) -> Model {
   var grown = copy self
-  grown.insert(tasks)
+  grown.insert(tasks, none)
   grown
 }
 
@@ -108,6 +115,7 @@ fn Model.has_cycle(self) -> Bool {
 pub fn Model.names(self) -> List<Text> { @attempts.keys().filter(name => @tasks.has(name)) }
 
 pub fn Model.status(self, name: Str) -> Status {
+  if @tasks[name].is_leaving { return :waiting }
   match @tasks[name].run {
     :running => return :running
     :ended(:succeeded) => return :succeeded
@@ -177,21 +185,49 @@ pub fn Model.inputs(self, name: Str) -> List<Text> { @tasks[name].inputs }
 pub fn Model.retry(edit self, name: Str) -> Retry {
   was = copy self
   @tasks[name].run = :not_released
-  while @names().first_where(other => @has_lost_an_input(other)) is some(stale) {
-    @tasks[stale].run = :not_released
+  while @undo_one() {}
+
+  withdrawn = @names().filter(other => @tasks[other].is_leaving)
+  undone = @names().filter(other => is_open(@status(other)) and not is_open(was.status(other)))
+  canceled = undone.filter(other => was.status(other) is :running)
+
+  earlier = @skips()
+  @tasks.retain((_, task) => not task.is_leaving)
+  for other in @names() {
+    @tasks[other].after.retain(predecessor => not withdrawn.has(predecessor))
   }
 
-  reopened = @names().filter(other => is_open(@status(other)) and not is_open(was.status(other)))
-  canceled = reopened.filter(other => was.status(other) is :running)
   Retry {
-    reopened,
+    reopened: undone.filter(other => not withdrawn.has(other)),
     canceled: canceled.map(other => Attempt { name: other, number: @attempts[other] }),
+    withdrawn,
+    skipped: @skips_since(earlier),
   }
 }
 
-fn Model.has_lost_an_input(self, name: Str) -> Bool {
-  task = @tasks[name]
-  task.run is not :not_released and task.inputs.any(input => not has_ended(@status(input)))
+// Undoes one thing that rests on what has been undone, or returns false if there's none.
+fn Model.undo_one(edit self) -> Bool {
+  for name in @names() {
+    task = @tasks[name]
+    if task.parent is some(parent) and @tasks[parent].run is :not_released and not task.is_leaving {
+      @tasks[name].is_leaving = true
+      return true
+    }
+
+    has_lost_an_input =
+      task.run is not :not_released and task.inputs.any(input => not has_ended(@status(input)))
+    has_broken_child = @tasks.any((_, child) => {
+      child.parent == name and child.named.any(other => @tasks[other].is_leaving)
+    })
+
+    if task.run is not :not_released
+        and (task.is_leaving or has_lost_an_input or has_broken_child) {
+      @tasks[name].run = :not_released
+      return true
+    }
+  }
+
+  false
 }
 
 fn is_open(status: Status) -> Bool { status is :waiting | :ready }

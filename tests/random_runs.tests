@@ -94,7 +94,7 @@ fn Trial.add_children(edit self) {
   }
 
   expect @model.accepts(children)
-  expect skips == @model.add(children)
+  expect skips == @model.add(children, parent.name)
 }
 
 fn Trial.retry(edit self) {
