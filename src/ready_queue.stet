@@ -9,8 +9,16 @@ import ./links { Id }
 
 type Phase = waiting | ready | closed
 
-// If a task's chain is known, then so are the chains of its waiting successors.
-type Rank { cost: u32, phase: Phase = :closed, chain: Int? = none }
+// If a task's chain is known, then so are those of its waiting successors, unless they're newly
+// waiting.
+type Rank {
+  cost: u32,
+  phase: Phase = :closed,
+  chain: Int? = none,
+  // At least this many successors give it that chain, so it stands until they've all stopped
+  // waiting.
+  ties: Int = 0,
+}
 
 type Entry { chain: Int, id: Id }
 
@@ -20,6 +28,8 @@ pub type ReadyQueue {
   entries: Heap<Entry> = Heap(),
   // The ready tasks that need a new entry.
   unranked: List<Id> = [],
+  // The tasks that have begun to wait since the last pop.
+  newly_waiting: List<Id> = [],
 }
 
 pub fn ReadyQueue.new() -> ReadyQueue { ReadyQueue {} }
@@ -34,20 +44,18 @@ pub fn ReadyQueue.notice(edit self, board: Board, id: Id) {
   previous = replace(edit @ranks[id].phase, phase)
   if phase == previous { return }
   if phase is :ready { @unranked.push(id) }
-  if phase is :waiting or previous is :waiting {
-    @forget_chains(board, board.links.predecessors[id])
+  if phase is :waiting {
+    @ranks[id].chain = none
+    @newly_waiting.push(id)
   }
+
+  if previous is :waiting { @shorten_chains(board, id) }
 }
 
 // Removes the ready task that has the longest chain.
 pub fn ReadyQueue.pop(edit self, board: Board) -> Id? {
-  while @unranked.pop() is some(id) {
-    if @ranks[id].phase is :ready {
-      chain = @measure(board, id)
-      @entries.push(Entry { chain, id }, goes_before)
-    }
-  }
-
+  @lengthen_chains(board)
+  @add_entries(board)
   while @entries.pop(goes_before) is some(entry) {
     edit rank = @ranks[entry.id]
     if rank.phase is :ready and rank.chain == entry.chain {
@@ -63,6 +71,49 @@ fn goes_before(a: Entry, b: Entry) -> Bool { (-a.chain, a.id) < (-b.chain, b.id)
 
 fn phase_of(board: Board, id: Id) -> Phase {
   if board.is_ready(id) { :ready } else if board.stages[id] is :open { :waiting } else { :closed }
+}
+
+// Forgets the chains that relied on a task that has stopped waiting.
+fn ReadyQueue.shorten_chains(edit self, board: Board, id: Id) {
+  chain = @ranks[id].chain else return
+  for predecessor in board.links.predecessors[id] {
+    edit rank = @ranks[predecessor]
+    if rank.chain != chain + rank.cost { continue }
+    rank.ties -= 1
+    if rank.ties <= 0 { @forget_chains(board, [predecessor]) }
+  }
+}
+
+// Forgets the chains that the newly waiting tasks make longer.
+fn ReadyQueue.lengthen_chains(edit self, board: Board) {
+  ids = replace(edit @newly_waiting, []).filter(id => @ranks[id].phase is :waiting)
+
+  // All are measured first, or a chain could be measured and forgotten once for each of them.
+  for id in ids { _ = @measure(board, id) }
+  for id in ids {
+    // If this chain has been forgotten again, then so have its predecessors'.
+    chain = @ranks[id].chain else continue
+    outgrown = board.links.predecessors[id].filter(predecessor => {
+      @ranks[predecessor].chain is some(known) and known < chain + @ranks[predecessor].cost
+    })
+
+    @forget_chains(board, outgrown)
+  }
+}
+
+fn ReadyQueue.add_entries(edit self, board: Board) {
+  // Starts afresh if most entries are out of date, so that they can't fill the memory.
+  if @entries.size > 2 * @ranks.size {
+    @entries.clear()
+    @unranked = List.filled_by(@ranks.size, id => id)
+  }
+
+  while @unranked.pop() is some(id) {
+    if @ranks[id].phase is :ready {
+      chain = @measure(board, id)
+      @entries.push(Entry { chain, id }, goes_before)
+    }
+  }
 }
 
 // Forgets the chains of these tasks, and the chains that run through them.
@@ -86,16 +137,20 @@ fn ReadyQueue.measure(edit self, board: Board, start: Id) -> Int {
 
     // The task is visited again after any successors that haven't been measured.
     stack.push(id)
-    var longest = 0
+    var longest = 0, ties = 0
     for successor in board.links.successors[id] {
       if @ranks[successor].phase is not :waiting { continue }
       match @ranks[successor].chain {
-        some(chain) => longest = max(longest, chain)
         none => stack.push(successor)
+        some(chain) if chain > longest => (longest, ties) = (chain, 1)
+        some(chain) => ties += Int(chain == longest)
       }
     }
 
-    if stack.last() == id { @ranks[id].chain = longest + @ranks[id].cost }
+    if stack.last() == id {
+      @ranks[id].chain = longest + @ranks[id].cost
+      @ranks[id].ties = ties
+    }
   }
 
   @ranks[start].chain else panic("the start is measured before it leaves the stack")

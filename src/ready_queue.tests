@@ -28,3 +28,20 @@ test "a skipped task no longer counts toward a chain" {
   schedule.queue.notice(schedule.board, 4)
   expect List.filled_by(3, _ => schedule.pop()) == [2, 1, none]
 }
+
+test "entries that are out of date don't pile up" {
+  // Ten sources lead to the hub 10, whose chain changes whenever 11 leaves or comes back.
+  edges = List.filled_by(10, source => (Id(source), Id(10))) + [(Id(10), Id(11))]
+  var schedule = Schedule(List.filled(12, u32(1)), edges)
+  for source in 0..10 {
+    if source % 2 == 0 {
+      schedule.board.withdraw(11)
+    } else {
+      schedule.board.add_again(11, :all_succeeded)
+    }
+
+    schedule.queue.notice(schedule.board, 11)
+    expect schedule.pop() == source
+    expect schedule.queue.entries.size <= 3 * 12
+  }
+}
