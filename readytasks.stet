@@ -10,6 +10,7 @@ import ./src/board { Board }
 import ./src/causes
 import ./src/conditions { Tally }
 import ./src/links { Id }
+import ./src/paths
 import ./src/ready_queue { ReadyQueue }
 
 // :all_succeeded, :any_succeeded, :at_least(count) or :all_ended.

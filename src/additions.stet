@@ -50,8 +50,9 @@ fn Tracker.check_for_cycle(self, new_ids: Map<Text, Id>, edges: [Edge]) fails Re
 // edge leaves. Tasks that have ended count too, since a retry can reopen them.
 fn Tracker.existing_edges_at_risk(self, edges: [Edge]) -> List<Edge> {
   entered = edges.map(edge => edge.to).filter(id => @exists(id))
+  left = edges.map(edge => edge.from).filter(id => @exists(id))
+  if not paths.has_path(@board.links, entered, left) { return [] }
   downstream = graph.reachable(entered, id => @board.links.successors[id])
-  if not edges.any(edge => downstream.has(edge.from)) { return [] }
   downstream.keys().flat_map(from => @board.links.successors[from].map(to => Edge { from, to }))
 }
 
