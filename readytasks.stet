@@ -37,8 +37,7 @@ pub data Attempt { name: Text, number: Int }
 // through other skipped tasks.
 pub data Skip { name: Text, causes: List<Text> }
 
-// A skipped task's status holds its causes.
-pub type Status = waiting | ready | running | succeeded | failed | skipped(List<Text>)
+pub type Status = waiting | ready | running | succeeded | failed | skipped
 
 // What a retry has undone.
 pub data Retry {
@@ -157,17 +156,24 @@ pub fn Tracker.inputs(self, attempt: Attempt) -> List<Text> fails Refusal {
 // Whether every task has succeeded, failed or been skipped.
 pub fn Tracker.is_finished(self) -> Bool { @board.unfinished == 0 }
 
-// Returns none if there's no such task. To look at many skipped tasks, `statuses` is faster.
-pub fn Tracker.status(self, name: Str) -> Status? {
-  id = try @find(name)
-  @status_of(id, @failures_behind([id]))
-}
+// Returns none if there's no such task.
+pub fn Tracker.status(self, name: Str) -> Status? { @status_of(try @find(name)) }
 
 // Returns every task's status, by its name.
 pub fn Tracker.statuses(self) -> Map<Text, Status> {
-  ids = @ids.values().filter(id => @exists(id))
-  failures = @failures_behind(ids)
-  Map.of(ids, id => (@records[id].name, @status_of(id, failures)))
+  Map.of(@ids.values().filter(id => @exists(id)), id => (@records[id].name, @status_of(id)))
+}
+
+// Returns the failures behind a skip as they stand now, or none if the task isn't skipped. This
+// searches the skipped tasks before it, so for many tasks, `skips` is faster.
+pub fn Tracker.causes(self, name: Str) -> List<Text>? {
+  id = try @find(name)
+  if @board.stages[id] is :skipped { @explain([id])[0].causes } else { none }
+}
+
+// Returns every task that's skipped, with its causes as they stand now.
+pub fn Tracker.skips(self) -> List<Skip> {
+  @explain(@ids.values().filter(id => @board.stages[id] is :skipped))
 }
 
 fn Tracker.find(self, name: Str) -> Id? {
@@ -198,22 +204,21 @@ fn Tracker.settle(edit self, affected: [Id]) -> List<Skip> {
     for successor in @board.links.successors[id] { @queue.notice(@board, successor) }
   }
 
-  failures = @failures_behind(skipped)
+  @explain(skipped)
+}
+
+fn Tracker.explain(self, skipped: [Id]) -> List<Skip> {
+  failures = causes.original_failures(@board, skipped)
   skipped.map(id => Skip { name: @records[id].name, causes: @names(failures[id]) })
 }
 
-// Returns the original failures for those of these tasks that are skipped.
-fn Tracker.failures_behind(self, ids: [Id]) -> Map<Id, List<Id>> {
-  causes.original_failures(@board, ids.filter(id => @board.stages[id] is :skipped))
-}
-
-fn Tracker.status_of(self, id: Id, failures: Map<Id, List<Id>>) -> Status {
+fn Tracker.status_of(self, id: Id) -> Status {
   match @board.stages[id] {
     :open => if @board.is_ready(id) { :ready } else { :waiting }
     :running => :running
     :succeeded => :succeeded
     :failed => :failed
-    :skipped => :skipped(@names(failures[id]))
+    :skipped => :skipped
     :withdrawn => panic("only a task that exists has a status")
   }
 }

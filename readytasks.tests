@@ -77,11 +77,11 @@ fn join_statuses(condition: Condition, outcomes: [Outcome]) -> List<Status> {
 
 test join_statuses {
   :all_succeeded, [:succeeded, :succeeded, :succeeded] => [:waiting, :waiting, :ready]
-  :all_succeeded, [:succeeded, :failed, :failed]       => [:waiting, :skipped(["b"]), :skipped(["b", "c"])]
+  :all_succeeded, [:succeeded, :failed, :failed]       => [:waiting, :skipped, :skipped]
   :any_succeeded, [:failed, :succeeded, :failed]       => [:waiting, :ready, :ready]
-  :any_succeeded, [:failed, :failed, :failed]          => [:waiting, :waiting, :skipped(["a", "b", "c"])]
+  :any_succeeded, [:failed, :failed, :failed]          => [:waiting, :waiting, :skipped]
   :at_least(2), [:succeeded, :failed, :succeeded]      => [:waiting, :waiting, :ready]
-  :at_least(2), [:failed, :failed, :succeeded]         => [:waiting, :skipped(["a", "b"]), :skipped(["a", "b"])]
+  :at_least(2), [:failed, :failed, :succeeded]         => [:waiting, :skipped, :skipped]
   :all_ended, [:failed, :succeeded, :failed]           => [:waiting, :waiting, :ready]
 }
 
@@ -101,8 +101,7 @@ test "a failure skips what needed it, and the clean-up still runs" {
   expect not tracker.is_finished()
   tracker.run("clean up", :succeeded)
   expect tracker.is_finished()
-  expect tracker.statuses().values()
-    == [:failed, :skipped(["build"]), :skipped(["build"]), :succeeded]
+  expect tracker.statuses().values() == [:failed, :skipped, :skipped, :succeeded]
 }
 
 test "an outcome counts only for an attempt that's running" {
@@ -161,8 +160,9 @@ test "a skip stands until its last cause is retried" {
   var tracker = fan_in(:all_succeeded)
   tracker.run("a", :failed)
   tracker.run("b", :failed)
+  expect tracker.causes("join") == ["a", "b"] and tracker.causes("a") is none
   expect tracker.retry("a").reopened == ["a"]
-  expect tracker.status("join") == :skipped(["b"])
+  expect tracker.causes("join") == ["b"]
   expect tracker.retry("b").reopened == ["b", "join"]
 }
 

@@ -74,7 +74,7 @@ pub fn Model.refuses(self, tasks: [Task], refusal: Refusal) -> Bool {
     :too_late_for(name) => {
       if not @tasks.has(name) or is_open(@status(name)) { return false }
       task = @grown_by(tasks).tasks[name]
-      if @status(name) is :skipped(_) {
+      if @status(name) is :skipped {
         is_met(task.condition, task.after.map(other => at_best(@status_if_added(other))))
       } else {
         not is_met(task.condition, task.after.map(other => @status_if_added(other)))
@@ -126,18 +126,21 @@ pub fn Model.status(self, name: Str) -> Status {
   task = @tasks[name]
   before = task.after.map(predecessor => @status(predecessor))
   if is_met(task.condition, before) { return :ready }
-  if is_met(task.condition, before.map(at_best)) { return :waiting }
-
-  var causes = List<Text>()
-  for at, status in before {
-    if status is :failed { causes.push(task.after[at]) }
-    if status is :skipped(earlier) { causes.extend(earlier) }
-  }
-
-  :skipped(@names().filter(other => causes.has(other)))
+  if is_met(task.condition, before.map(at_best)) { :waiting } else { :skipped }
 }
 
-pub fn has_ended(status: Status) -> Bool { status is :succeeded | :failed | :skipped(_) }
+pub fn Model.causes(self, name: Str) -> List<Text>? {
+  if @status(name) is not :skipped { return none }
+  found = @tasks[name].after.flat_map(other => if @status(other) is :failed {
+    [other]
+  } else {
+    @causes(other) else []
+  })
+
+  @names().filter(other => found.has(other))
+}
+
+pub fn has_ended(status: Status) -> Bool { status is :succeeded | :failed | :skipped }
 
 fn at_best(status: Status) -> Status {
   if has_ended(status) { status } else { :succeeded }
@@ -232,12 +235,8 @@ fn Model.undo_one(edit self) -> Bool {
 
 fn is_open(status: Status) -> Bool { status is :waiting | :ready }
 
-fn Model.skips(self) -> List<Skip> {
-  @names().filter_map(name => if @status(name) is :skipped(causes) {
-    Skip { name, causes }
-  } else {
-    none
-  })
+pub fn Model.skips(self) -> List<Skip> {
+  @names().filter_map(name => Skip { name, causes: try @causes(name) })
 }
 
 fn Model.skips_since(self, earlier: [Skip]) -> List<Skip> {

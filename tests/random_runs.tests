@@ -113,12 +113,16 @@ fn Trial.compare(self) {
 
   expected = Map.of(@model.names(), name => (name, @model.status(name)))
   expect @tracker.statuses() == expected
-  for name, status in expected { expect @tracker.status(name) == status }
+  for name, status in expected {
+    expect @tracker.status(name) == status
+    expect @tracker.causes(name) == @model.causes(name)
+  }
 
   statuses = expected.values()
   expect @tracker.is_finished() == statuses.all(has_ended)
   expect @tracker.is_finished() or statuses.any(status => status is :ready | :running)
-  expect statuses.all(status => status != :skipped([]))
+  expect @tracker.skips() == @model.skips()
+  expect @tracker.skips().all(skip => not skip.causes.is_empty())
 }
 
 fn run_trial(seed: u64) {
