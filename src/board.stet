@@ -22,6 +22,10 @@ pub type Board {
   // How many tasks are open or running.
   pub readonly unfinished: Size = 0,
 }
+  claim @stages.size == @links.predecessors.size and @stages.size == @conditions.size
+  claim @stages.size == @attempts.size and @stages.size == @tallies.size
+  claim @unfinished == @stages.count(stage => is_unfinished(stage))
+  claim every id in 0..@stages.size { is_tally_of(@tallies[id], @links.predecessors[id], @stages) }
 
 pub fn Board.new() -> Board { Board { links: Links.new() } }
 
@@ -75,10 +79,14 @@ pub fn Board.withdraw(edit self, id: Id) { @set_stage(id, :withdrawn) }
 
 // Removes every edge of these tasks.
 pub fn Board.isolate(edit self, ids: Set<Id>) {
-  for id in @links.isolate(ids) {
-    var tally = Tally {}
-    for predecessor in @links.predecessors[id] { adjust(edit tally, @stages[predecessor], 1) }
-    @tallies[id] = tally
+  touched = @links.isolate(ids)
+  for id in touched {
+    invariant @tallies.size == @stages.size
+    invariant every other in 0..@stages.size {
+      _rest.has(other) or is_tally_of(@tallies[other], @links.predecessors[other], @stages)
+    }
+
+    @tallies[id] = count_stages(@links.predecessors[id], @stages)
   }
 }
 
@@ -100,13 +108,43 @@ pub fn Board.spread_skips(edit self, take suspects: List<Id>) -> List<Id> {
 fn Board.set_stage(edit self, id: Id, stage: Stage) {
   previous = replace(edit @stages[id], stage)
   @unfinished += Int(is_unfinished(stage)) - Int(is_unfinished(previous))
-  for successor in @links.successors[id] {
+  for at, successor in @links.successors[id] {
+    invariant @tallies.size == old @tallies.size
+    invariant every other in 0..@tallies.size {
+      is_moved(
+        (old @tallies)[other],
+        @tallies[other],
+        previous,
+        stage,
+        @links.successors[id][..at].count_of(other),
+      )
+    }
+
     adjust(edit @tallies[successor], previous, -1)
     adjust(edit @tallies[successor], stage, 1)
+  }
+
+  prove every other in 0..@stages.size {
+    is_tally_of(@tallies[other], @links.predecessors[other], @stages)
+  } by {
+    recount(@links.predecessors[other], old @stages, id, stage)
   }
 }
 
 fn is_unfinished(stage: Stage) -> Bool { stage is :open | :running }
+
+fn count_stages(ids: [Id], stages: [Stage]) -> Tally {
+  claim is_tally_of(result, ids, stages)
+
+  var tally = Tally {}
+  for at, id in ids {
+    invariant is_tally_of(tally, ids[..at], stages)
+
+    adjust(edit tally, stages[id], 1)
+  }
+
+  tally
+}
 
 fn adjust(edit tally: Tally, stage: Stage, change: Int) {
   match stage {
@@ -114,4 +152,46 @@ fn adjust(edit tally: Tally, stage: Stage, change: Int) {
     :failed | :skipped => tally.unsuccessful += change
     :open | :running | :withdrawn => tally.pending += change
   }
+}
+
+// The claims are written in terms of these definitions.
+
+spec fn successes(ids: [Id], stages: [Stage]) -> Int {
+  ids.count(id => stages.get(id) is some(:succeeded))
+}
+
+spec fn setbacks(ids: [Id], stages: [Stage]) -> Int {
+  ids.count(id => stages.get(id) is some(:failed | :skipped))
+}
+
+spec fn is_tally_of(tally: Tally, ids: [Id], stages: [Stage]) -> Bool {
+  tally.succeeded == successes(ids, stages)
+    and tally.unsuccessful == setbacks(ids, stages)
+    and tally.succeeded + tally.unsuccessful + tally.pending == ids.size
+}
+
+// Whether a tally has had this many predecessors move from one stage to another.
+spec fn is_moved(before: Tally, after: Tally, from: Stage, to: Stage, count: Int) -> Bool {
+  after.succeeded == before.succeeded + moved(from is :succeeded, to is :succeeded, count)
+    and after.unsuccessful
+      == before.unsuccessful + moved(from is :failed | :skipped, to is :failed | :skipped, count)
+    and after.succeeded + after.unsuccessful + after.pending
+      == before.succeeded + before.unsuccessful + before.pending
+}
+
+spec fn moved(was_counted: Bool, is_counted: Bool, count: Int) -> Int {
+  if was_counted == is_counted { 0 } else if is_counted { count } else { -count }
+}
+
+// How the counts change when one task's stage does.
+proof fn recount(ids: [Id], stages: [Stage], id: Id, stage: Stage) {
+  require id < stages.size
+  claim successes(ids, stages.with_item_at(id, stage))
+    == successes(ids, stages)
+      + moved(stages[id] is :succeeded, stage is :succeeded, ids.count_of(id))
+  claim setbacks(ids, stages.with_item_at(id, stage))
+    == setbacks(ids, stages)
+      + moved(stages[id] is :failed | :skipped, stage is :failed | :skipped, ids.count_of(id))
+
+  if ids.size > 0 { recount(ids[..ids.size - 1], stages, id, stage) }
 }

@@ -7,31 +7,112 @@ pub type Links {
   pub readonly predecessors: List<List<Id>> = [],
   pub readonly successors: List<List<Id>> = [],
 }
+  claim @predecessors.size == @successors.size
+  claim every ids in @predecessors {
+    every id in ids { id < @successors.size }
+  }
+  claim every ids in @successors {
+    every id in ids { id < @successors.size }
+  }
+  // Both directions have the same edges.
+  claim every from in 0..@successors.size {
+    every to in 0..@successors.size {
+      @successors[from].count_of(to) == @predecessors[to].count_of(from)
+    }
+  }
 
-pub fn Links.new() -> Links { Links {} }
+pub fn Links.new() -> Links {
+  claim result.successors.is_empty()
+
+  Links {}
+}
 
 pub fn Links.add_task(edit self) {
+  claim @predecessors.size == old @predecessors.size + 1
+    and @predecessors[old @predecessors.size].is_empty()
+  claim every id in 0..old @predecessors.size { @predecessors[id] == (old @predecessors)[id] }
+
   @predecessors.push([])
   @successors.push([])
 }
 
 pub fn Links.link(edit self, from: Id, to: Id) {
+  require from < @successors.size and to < @predecessors.size
+  claim @predecessors.size == old @predecessors.size
+  claim @predecessors[to] == (old @predecessors)[to] + [from]
+  claim every id in 0..@predecessors.size {
+    id == to or @predecessors[id] == (old @predecessors)[id]
+  }
+
   @successors[from].push(to)
   @predecessors[to].push(from)
 }
 
 // Removes every edge of these tasks, and returns them with their former neighbors.
 pub fn Links.isolate(edit self, ids: Set<Id>) -> Set<Id> {
-  var touched = copy ids
-  for id in ids {
-    touched.extend(@predecessors[id])
-    touched.extend(@successors[id])
+  claim @predecessors.size == old @predecessors.size
+  claim every id in 0..@predecessors.size {
+    result.has(id) or @predecessors[id] == (old @predecessors)[id]
   }
 
+  touched = @with_neighbors(ids)
   for id in touched {
+    invariant @predecessors.size == old @predecessors.size
+      and @successors.size == old @successors.size
+    invariant every task in 0..@successors.size {
+      if touched.has(task) and not _rest.has(task) {
+        @predecessors[task] == spared((old @predecessors)[task], task, ids)
+          and @successors[task] == spared((old @successors)[task], task, ids)
+      } else {
+        @predecessors[task] == (old @predecessors)[task]
+          and @successors[task] == (old @successors)[task]
+      }
+    }
+
     @predecessors[id].retain(other => not ids.has(id) and not ids.has(other))
     @successors[id].retain(other => not ids.has(id) and not ids.has(other))
   }
 
+  prove every from in 0..@successors.size {
+    every to in 0..@successors.size {
+      @successors[from].count_of(to)
+        == if ids.has(from) or ids.has(to) { 0 } else { (old @successors)[from].count_of(to) }
+    }
+  }
+
+  prove every from in 0..@successors.size {
+    every to in 0..@successors.size {
+      @predecessors[to].count_of(from)
+        == if ids.has(from) or ids.has(to) { 0 } else { (old @predecessors)[to].count_of(from) }
+    }
+  }
+
   touched
+}
+
+fn Links.with_neighbors(self, ids: Set<Id>) -> Set<Id> {
+  claim every id in ids {
+    result.has(id)
+      and id < @successors.size
+      and (every other in @predecessors[id] { result.has(other) })
+      and every other in @successors[id] { result.has(other) }
+  }
+
+  var found = copy ids
+  for id in ids {
+    found.extend(@predecessors[id])
+    found.extend(@successors[id])
+  }
+
+  found
+}
+
+// The neighbors that a task keeps when `ids` are isolated.
+spec fn spared(neighbors: [Id], id: Id, ids: Set<Id>) -> [Id] {
+  claim every other: Id {
+    result.count_of(other)
+      == if ids.has(id) or ids.has(other) { 0 } else { neighbors.count_of(other) }
+  }
+
+  neighbors.filter(other => not ids.has(id) and not ids.has(other))
 }
