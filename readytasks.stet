@@ -100,6 +100,17 @@ pub type Tracker {
   ids: Map<Text, Id> = Map(),
   event_count: Int = 0,
 }
+  // Names and ids correspond, one to one.
+  claim @records.size == @board.stages.size
+  claim every id, record in @records { @ids.get(record.name) == id }
+  claim every name, id in @ids { @records.get(id) is some(record) and record.name == name }
+  // A name keeps its id, and so its count of attempts, which only `release` changes.
+  claim every pub method {
+    every name, id in old @ids { @ids.get(name) == id }
+  }
+  claim every pub method except [release] { board.starts_nothing(old @board, @board) }
+  // A task is only skipped when its condition can no longer be met.
+  claim every pub method { board.skips_only_the_hopeless(old @board, @board) }
 
 // Starts tracking a graph, whose tasks may be listed in any order.
 pub fn Tracker.new(tasks: [Task]) -> Tracker fails Refusal {
@@ -112,6 +123,16 @@ pub fn Tracker.new(tasks: [Task]) -> Tracker fails Refusal {
 // Hands out the ready task that has the longest remaining chain, which then counts as running.
 // Returns none if no task is ready now.
 pub fn Tracker.release(edit self) -> Attempt? {
+  // The task's condition was met, and the attempt has a number that the task has never had.
+  claim if result is some(attempt) {
+    @ids.get(attempt.name) is some(id)
+      and (old @board).may_start(id)
+      and board.starts_only(old @board, @board, id)
+      and attempt.number == @board.attempts[id]
+  } else {
+    identical(@board, old @board)
+  }
+
   id = try @queue.pop(@board)
   if not @board.release(id) { panic("the queue only holds tasks that are ready") }
   @records[id].released_at = @count_event()
@@ -121,6 +142,11 @@ pub fn Tracker.release(edit self) -> Attempt? {
 // Records how a running attempt ended, and returns the tasks that this has skipped.
 pub fn Tracker.finish(edit self, attempt: Attempt, outcome: Outcome) -> ignorable List<Skip>
     fails Refusal {
+  // An outcome is accepted exactly when its attempt is running, and so only once.
+  claim succeeds == (old self).is_running(attempt)
+  claim not @is_running(attempt)
+  claim if succeeds { @are_true(result) } else { identical(self, old self) }
+
   id = @running_id(attempt)
   @board.finish(id, outcome)
   @records[id].ended_at = @count_event()
@@ -132,6 +158,12 @@ pub fn Tracker.finish(edit self, attempt: Attempt, outcome: Outcome) -> ignorabl
 // are skipped at once, because of earlier failures.
 pub fn Tracker.add_children(edit self, parent: Attempt, children: [Task]) -> ignorable List<Skip>
     fails Refusal {
+  claim if succeeds {
+    (old self).is_running(parent) and @are_true(result)
+  } else {
+    identical(self, old self)
+  }
+
   parent_id = @running_id(parent)
   edges = @check_addition(children)
   @add(children, edges, parent_id)
@@ -140,6 +172,8 @@ pub fn Tracker.add_children(edit self, parent: Attempt, children: [Task]) -> ign
 // Reopens a task that has failed, has succeeded or is still running, and whatever depended on its
 // outcome. To revive a skipped task, retry its causes.
 pub fn Tracker.retry(edit self, name: Str) -> Retry fails Refusal {
+  claim if succeeds { @are_true(result.skipped) } else { identical(self, old self) }
+
   id = @find(name) else fail :unknown_task(name)
   if not @is_released(id) { fail :not_released(name) }
   @redo(id)
@@ -173,6 +207,8 @@ pub fn Tracker.causes(self, name: Str) -> List<Text>? {
 
 // Returns every task that's skipped, with its causes as they stand now.
 pub fn Tracker.skips(self) -> List<Skip> {
+  claim @are_true(result)
+
   @explain(@ids.values().filter(id => @board.stages[id] is :skipped))
 }
 
@@ -198,6 +234,10 @@ fn Tracker.running_id(self, attempt: Attempt) -> Id fails Refusal {
 
 // Acts on the tasks whose verdicts may have changed, by queueing or skipping them and what follows.
 fn Tracker.settle(edit self, affected: [Id]) -> List<Skip> {
+  claim @are_true(result)
+  claim board.starts_nothing(old @board, @board)
+    and board.skips_only_the_hopeless(old @board, @board)
+
   skipped = @board.spread_skips(affected).sorted()
   for id in affected { @queue.notice(@board, id) }
   for id in skipped {
@@ -208,6 +248,8 @@ fn Tracker.settle(edit self, affected: [Id]) -> List<Skip> {
 }
 
 fn Tracker.explain(self, skipped: [Id]) -> List<Skip> {
+  claim if every id in skipped { @board.stages.get(id) == :skipped } { @are_true(result) }
+
   failures = causes.original_failures(@board, skipped)
   skipped.map(id => Skip { name: @records[id].name, causes: @names(failures[id]) })
 }
@@ -227,4 +269,21 @@ fn Tracker.names(self, ids: [Id]) -> List<Text> { ids.map(id => @records[id].nam
 
 fn Tracker.latest_attempt(self, id: Id) -> Attempt {
   Attempt { name: @records[id].name, number: @board.attempts[id] }
+}
+
+spec fn Tracker.is_running(self, attempt: Attempt) -> Bool {
+  @ids.get(attempt.name) is some(id)
+    and @board.stages[id] is :running
+    and @board.attempts[id] == attempt.number
+}
+
+// Each of these tasks is skipped, and each task that's blamed has itself failed.
+spec fn Tracker.are_true(self, skips: [Skip]) -> Bool {
+  every skip in skips {
+    @is_at(skip.name, :skipped) and every cause in skip.causes { @is_at(cause, :failed) }
+  }
+}
+
+spec fn Tracker.is_at(self, name: Text, stage: board.Stage) -> Bool {
+  @ids.get(name) is some(id) and @board.stages[id] == stage
 }

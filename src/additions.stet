@@ -83,9 +83,26 @@ fn Tracker.is_too_late_for(self, id: Id, more: Int) -> Bool {
 
 // Adds tasks that `check_addition` has accepted, with the edges that it returned.
 fn Tracker.add(edit self, tasks: [Task], edges: [Edge], parent: Id?) -> List<Skip> {
-  ids = tasks.map(task => @add_task(task, parent))
+  claim board.starts_nothing(old @board, @board)
+    and board.skips_only_the_hopeless(old @board, @board)
+  claim @are_true(result)
+  claim every name, id in old @ids { @ids.get(name) == id }
+
+  var ids = List<Id>()
+  for task in tasks {
+    invariant board.starts_nothing(old @board, @board) and board.skips_nothing(old @board, @board)
+    invariant every name, id in old @ids { @ids.get(name) == id }
+
+    ids.push(@add_task(task, parent))
+  }
+
   if parent is some(parent_id) { @records[parent_id].children.extend(ids) }
-  for edge in edges { @board.link(edge.from, edge.to) }
+  for edge in edges {
+    invariant board.starts_nothing(old @board, @board) and board.skips_nothing(old @board, @board)
+
+    @board.link(edge.from, edge.to)
+  }
+
   @settle(ids + edges.map(edge => edge.to))
 }
 

@@ -26,6 +26,8 @@ pub type Board {
   claim @stages.size == @attempts.size and @stages.size == @tallies.size
   claim @unfinished == @stages.count(stage => is_unfinished(stage))
   claim every id in 0..@stages.size { is_tally_of(@tallies[id], @links.predecessors[id], @stages) }
+  claim every pub method except [release] { starts_nothing(old self, self) }
+  claim every pub method except [spread_skips] { skips_nothing(old self, self) }
 
 pub fn Board.new() -> Board { Board { links: Links.new() } }
 
@@ -57,6 +59,10 @@ pub fn Board.link(edit self, from: Id, to: Id) {
 
 // Starts a task's next attempt, or returns false if it isn't ready.
 pub fn Board.release(edit self, id: Id) -> Bool {
+  require id < @stages.size
+  claim result == (old self).may_start(id)
+  claim if result { starts_only(old self, self, id) } else { identical(self, old self) }
+
   if not @is_ready(id) { return false }
   @attempts[id] += 1
   @set_stage(id, :running)
@@ -93,8 +99,14 @@ pub fn Board.isolate(edit self, ids: Set<Id>) {
 // Skips the suspects whose conditions can no longer be met, and then the tasks that those skips
 // rule out in turn. Returns all that it skipped.
 pub fn Board.spread_skips(edit self, take suspects: List<Id>) -> List<Id> {
+  claim skips_only_the_hopeless(old self, self)
+  claim every id in result { @stages.get(id) == :skipped and not @can_be_met(id) }
+
   var skipped = List<Id>()
   while suspects.pop() is some(id) {
+    invariant starts_nothing(old self, self) and skips_only_the_hopeless(old self, self)
+    invariant every done in skipped { @stages.get(done) == :skipped and not @can_be_met(done) }
+
     if @stages[id] is :open and @verdict(id) is :impossible {
       @set_stage(id, :skipped)
       skipped.push(id)
@@ -106,6 +118,15 @@ pub fn Board.spread_skips(edit self, take suspects: List<Id>) -> List<Id> {
 }
 
 fn Board.set_stage(edit self, id: Id, stage: Stage) {
+  require id < @stages.size
+  claim @stages == (old @stages).with_item_at(id, stage)
+  claim identical(self, Board {
+    ..old self,
+    stages: @stages,
+    tallies: @tallies,
+    unfinished: @unfinished,
+  })
+
   previous = replace(edit @stages[id], stage)
   @unfinished += Int(is_unfinished(stage)) - Int(is_unfinished(previous))
   for at, successor in @links.successors[id] {
@@ -155,6 +176,49 @@ fn adjust(edit tally: Tally, stage: Stage, change: Int) {
 }
 
 // The claims are written in terms of these definitions.
+
+// Whether a task is open, and its predecessors' stages meet its condition.
+pub spec fn Board.may_start(self, id: Id) -> Bool {
+  if @stages.get(id) != :open { return false }
+  ids = @links.predecessors[id]
+  (succeeded, unsuccessful) = (successes(ids, @stages), setbacks(ids, @stages))
+  conditions.is_met(@conditions[id], succeeded, unsuccessful, ids.size - succeeded - unsuccessful)
+}
+
+// Whether a task's condition would be met if every predecessor that hasn't ended were to succeed.
+pub spec fn Board.can_be_met(self, id: Id) -> Bool {
+  if id >= @stages.size { return true }
+  ids = @links.predecessors[id]
+  unsuccessful = setbacks(ids, @stages)
+  conditions.is_met(@conditions[id], ids.size - unsuccessful, unsuccessful, 0)
+}
+
+// No task has begun to run, and no attempt's number has been given back.
+pub spec fn starts_nothing(before: Board, after: Board) -> Bool {
+  after.attempts.size >= before.attempts.size
+    and (every id, count in before.attempts { after.attempts[id] == count })
+    and every id, stage in after.stages {
+      stage is not :running or before.stages.get(id) == :running
+    }
+}
+
+// This task has begun its next attempt, and no other has moved.
+pub spec fn starts_only(before: Board, after: Board, id: Id) -> Bool {
+  id < before.stages.size
+    and after.stages == before.stages.with_item_at(id, :running)
+    and after.attempts.size == before.attempts.size
+    and every other, count in before.attempts { after.attempts[other] == count + Int(other == id) }
+}
+
+pub spec fn skips_nothing(before: Board, after: Board) -> Bool {
+  every id, stage in after.stages { stage is not :skipped or before.stages.get(id) == :skipped }
+}
+
+pub spec fn skips_only_the_hopeless(before: Board, after: Board) -> Bool {
+  every id, stage in after.stages {
+    stage is not :skipped or before.stages.get(id) == :skipped or not after.can_be_met(id)
+  }
+}
 
 spec fn successes(ids: [Id], stages: [Stage]) -> Int {
   ids.count(id => stages.get(id) is some(:succeeded))

@@ -8,6 +8,10 @@ import ./links { Id }
 // For each of these skipped tasks, finds the failed tasks that lead to it, either directly or
 // through other skipped tasks. Each list is sorted.
 pub fn original_failures(board: Board, skipped: [Id]) -> Map<Id, List<Id>> {
+  claim every _, failures in result {
+    every id in failures { board.stages.get(id) == :failed }
+  }
+
   var known = Map<Id, List<Id>>()
   for id in upstream_first(board, skipped) {
     failures = trace_back(board, id, known)
@@ -32,6 +36,8 @@ fn upstream_first(board: Board, ids: [Id]) -> List<Id> {
 }
 
 fn trace_back(board: Board, start: Id, known: Map<Id, List<Id>>) -> List<Id> {
+  claim every id in result { board.stages.get(id) == :failed }
+
   var failures = List<Id>(), seen = Set<Id>(), stack = copy board.links.predecessors[start]
   while stack.pop() is some(id) {
     match board.stages[id] {

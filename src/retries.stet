@@ -9,6 +9,10 @@ type Undone { reopened: List<Id> = [], canceled: List<Id> = [], withdrawn: List<
 
 // Reopens a task and all that depended on its outcome.
 fn Tracker.redo(edit self, start: Id) -> Retry {
+  claim board.starts_nothing(old @board, @board)
+    and board.skips_only_the_hopeless(old @board, @board)
+  claim @are_true(result.skipped)
+
   undone = @undo_from(start)
   changed = undone.reopened + undone.withdrawn
   affected = changed + changed.flat_map(id => @board.links.successors[id])
@@ -27,8 +31,12 @@ fn Tracker.redo(edit self, start: Id) -> Retry {
 // This only takes outcomes back, and leaves edges and new skips for later, so the order of its
 // steps doesn't matter.
 fn Tracker.undo_from(edit self, start: Id) -> Undone {
+  claim board.starts_nothing(old @board, @board) and board.skips_nothing(old @board, @board)
+
   var undone = Undone {}, steps: List<Undo> = [:reopen(start)]
   while steps.pop() is some(step) {
+    invariant board.starts_nothing(old @board, @board) and board.skips_nothing(old @board, @board)
+
     id = match step {
       :reopen(task) | :withdraw(task) => task
     }
