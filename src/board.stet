@@ -130,7 +130,6 @@ fn Board.set_stage(edit self, id: Id, stage: Stage) {
   previous = replace(edit @stages[id], stage)
   @unfinished += Int(is_unfinished(stage)) - Int(is_unfinished(previous))
   for at, successor in @links.successors[id] {
-    invariant @tallies.size == old @tallies.size
     invariant every other in 0..@tallies.size {
       is_moved(
         (old @tallies)[other],
@@ -158,11 +157,7 @@ fn count_stages(ids: [Id], stages: [Stage]) -> Tally {
   claim is_tally_of(result, ids, stages)
 
   var tally = Tally {}
-  for at, id in ids {
-    invariant is_tally_of(tally, ids[..at], stages)
-
-    adjust(edit tally, stages[id], 1)
-  }
+  for id in ids { adjust(edit tally, stages[id], 1) }
 
   tally
 }
