@@ -267,3 +267,38 @@ test "a task is skipped if a withdrawn child was its last hope" {
   expect tracker.finish(mirror, :failed) == []
   expect tracker.retry("search").skipped == [Skip { name: "unpack", causes: ["mirror"] }]
 }
+
+test "a refusal explains itself" {
+  refusals: List<Refusal> = [
+    :unknown_task("a"),
+    :duplicate_task("a"),
+    :too_few_predecessors("a"),
+    :cycle(["a", "b"]),
+    :too_late_for("a"),
+    :not_running(Attempt { name: "a", number: 2 }),
+    :not_released("a"),
+  ]
+
+  expect refusals.map(refusal => "{refusal}") == [
+    "there's no task named a",
+    "there's already a task named a",
+    "a waits for more successes than it has predecessors",
+    "these tasks would wait for each other in a loop: a, b",
+    "a has been released or skipped, so it can't wait for more tasks",
+    "attempt 2 of a isn't running",
+    "a is waiting, ready or skipped, so it can't be retried",
+  ]
+}
+
+test "the largest costs and counts don't overflow" {
+  cost = u32.max_value()
+  var tracker = Tracker([
+    Task { name: "a", cost },
+    Task { name: "b", cost },
+    Task { name: "c", after: ["b"], cost },
+  ])
+  expect tracker.release_all() == ["b", "a"]
+  expect Tracker([Task { name: "a", condition: :at_least(1 << 56) }]) fails :too_few_predecessors(
+    "a"
+  )
+}
