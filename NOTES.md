@@ -6,7 +6,11 @@
   lists it in `before`.
 - **What becomes of the children when their parent is redone?** They're withdrawn, and the new
   attempt adds its own. Keeping them would run work that the new attempt may not want.
-- **How long is a chain?** It's the sum of its tasks' costs, which are 1 unless they're given.
+- **How long is a remaining chain?** It's the sum of its tasks' costs, and only runs through tasks that
+  are still waiting. One that's skipped, or is already ready or released, adds nothing.
+- **Did a task that needed only some of its predecessors depend on all of them?** No, only on those that
+  had succeeded when it was released. Retrying one of those reopens it, even if the rest would still
+  meet its condition. Retrying another doesn't.
 
 ## Rules that must always hold
 1. No task is handed out twice for one attempt, and a late result from an old attempt never counts.
@@ -17,3 +21,20 @@
 5. After a retry, nothing stands that depended on the old outcome, and no other work is lost.
 6. Of the tasks that are ready, the one with the longest remaining chain goes first.
 7. The work never stalls: until every task has ended, one is ready or running.
+
+## Other rules
+- Of two ready tasks with equal chains, the one whose name was first added goes first. Lists of tasks
+  come in that order too, apart from a loop's.
+- A task that waits for more successes than it has predecessors is refused, since its skip would have
+  no failure to name. That includes `:any_succeeded` with none. `:at_least(0)` is met at once.
+- A skip's causes grow if more of the tasks before it fail, and shrink as they're retried. It stands
+  while its condition can't be met, and so does the work that ran because of it.
+- A skipped, waiting or ready task can't be retried. A failed task is never retried unless the caller
+  asks, and there's no limit on attempts.
+- A child can come before a task that has been released or skipped only if that decision would still
+  be right with the child unfinished. Otherwise the whole addition is refused.
+- A loop is refused even if it runs through tasks that have ended.
+- Children stay, and can run, if their parent fails. They go when it's reopened or withdrawn.
+- If a withdrawn child was named by another task's children, that task is reopened too.
+- A task is skipped if its condition can't be met without the children that a retry withdrew.
+- A withdrawn task's name is remembered, and if it's added again, its attempt numbers carry on.
