@@ -104,40 +104,66 @@ fn Model.status_if_added(self, name: Str) -> Status {
 }
 
 fn Model.has_cycle(self) -> Bool {
-  var left = @names()
-  while left.find_where(name => not @tasks[name].after.any(other => left.has(other))) is some(at) {
-    _ = left.remove(at)
+  var earlier = Set<Text>()
+  for name in @upstream_first() {
+    if not @tasks[name].after.all(other => earlier.has(other)) { return true }
+    earlier.add(name)
   }
 
-  not left.is_empty()
+  false
+}
+
+// Lists each task after its predecessors, unless they're in a loop with it.
+fn Model.upstream_first(self) -> List<Text> {
+  var seen = Set<Text>(), order = List<Text>()
+  for name, _ in @tasks { @visit(name, edit seen, edit order) }
+  order
+}
+
+fn Model.visit(self, name: Str, edit seen: Set<Text>, edit order: List<Text>) {
+  if not seen.add(name) { return }
+  for other in @tasks[name].after { @visit(other, edit seen, edit order) }
+  order.push(name)
 }
 
 pub fn Model.names(self) -> List<Text> { @attempts.keys().filter(name => @tasks.has(name)) }
 
-pub fn Model.status(self, name: Str) -> Status {
-  if @tasks[name].is_leaving { return :waiting }
-  match @tasks[name].run {
+pub fn Model.status(self, name: Str) -> Status { @statuses()[name] }
+
+pub fn Model.statuses(self) -> Map<Text, Status> {
+  var statuses = Map<Text, Status>()
+  for name in @upstream_first() {
+    task = @tasks[name]
+    statuses[name] = task.status(task.after.map(other => statuses[other]))
+  }
+
+  statuses
+}
+
+fn ModelTask.status(self, before: [Status]) -> Status {
+  if @is_leaving { return :waiting }
+  match @run {
     :running => return :running
     :ended(:succeeded) => return :succeeded
     :ended(:failed) => return :failed
     :not_released => {}
   }
 
-  task = @tasks[name]
-  before = task.after.map(predecessor => @status(predecessor))
-  if is_met(task.condition, before) { return :ready }
-  if is_met(task.condition, before.map(at_best)) { :waiting } else { :skipped }
+  if is_met(@condition, before) { return :ready }
+  if is_met(@condition, before.map(at_best)) { :waiting } else { :skipped }
 }
 
-pub fn Model.causes(self, name: Str) -> List<Text>? {
-  if @status(name) is not :skipped { return none }
-  found = @tasks[name].after.flat_map(other => if @status(other) is :failed {
-    [other]
-  } else {
-    @causes(other) else []
-  })
+// The original failures behind each task that's skipped.
+fn Model.causes(self) -> Map<Text, List<Text>> {
+  statuses = @statuses()
+  failed = @names().filter(name => statuses[name] is :failed)
+  var causes = Map<Text, List<Text>>()
+  for name in @upstream_first().filter(name => statuses[name] is :skipped) {
+    found = @tasks[name].after.flat_map(other => causes.get(other) else [other])
+    causes[name] = failed.filter(other => found.has(other))
+  }
 
-  @names().filter(other => found.has(other))
+  causes
 }
 
 pub fn has_ended(status: Status) -> Bool { status is :succeeded | :failed | :skipped }
@@ -155,17 +181,25 @@ fn is_met(condition: Condition, before: [Status]) -> Bool {
   }
 }
 
-fn Model.chain(self, name: Str) -> Int {
-  waiting = @names().filter(other => @tasks[other].after.has(name) and @status(other) is :waiting)
-  @tasks[name].cost + (waiting.map(other => @chain(other)).max() else 0)
+fn Model.chains(self) -> Map<Text, Int> {
+  statuses = @statuses()
+  var chains = Map.of(@names(), name => (name, @tasks[name].cost))
+  for name in @upstream_first().reversed().filter(name => statuses[name] is :waiting) {
+    for other in @tasks[name].after {
+      chains[other] = max(chains[other], @tasks[other].cost + chains[name])
+    }
+  }
+
+  chains
 }
 
 pub fn Model.release(edit self) -> Attempt? {
-  ready = @names().filter(name => @status(name) is :ready)
-  name = try ready.sorted_by(name => -@chain(name)).first()
+  (statuses, chains) = (@statuses(), @chains())
+  ready = @names().filter(name => statuses[name] is :ready)
+  name = try ready.sorted_by(name => -chains[name]).first()
   task = @tasks[name]
   @tasks[name].inputs = @names().filter(other => {
-    task.after.has(other) and (task.condition is :all_ended or @status(other) is :succeeded)
+    task.after.has(other) and (task.condition is :all_ended or statuses[other] is :succeeded)
   })
 
   @tasks[name].run = :running
@@ -186,13 +220,14 @@ pub fn Model.finish(edit self, attempt: Attempt, outcome: Outcome) -> List<Skip>
 pub fn Model.inputs(self, name: Str) -> List<Text> { @tasks[name].inputs }
 
 pub fn Model.retry(edit self, name: Str) -> Retry {
-  was = copy self
+  was = @statuses()
   @tasks[name].run = :not_released
   while @undo_one() {}
 
   withdrawn = @names().filter(other => @tasks[other].is_leaving)
-  undone = @names().filter(other => is_open(@status(other)) and not is_open(was.status(other)))
-  canceled = undone.filter(other => was.status(other) is :running)
+  now = @statuses()
+  undone = @names().filter(other => is_open(now[other]) and not is_open(was[other]))
+  canceled = undone.filter(other => was[other] is :running)
 
   earlier = @skips()
   @tasks.retain((_, task) => not task.is_leaving)
@@ -210,6 +245,7 @@ pub fn Model.retry(edit self, name: Str) -> Retry {
 
 // Undoes one thing that rests on what has been undone, or returns false if there's none.
 fn Model.undo_one(edit self) -> Bool {
+  statuses = @statuses()
   for name in @names() {
     task = @tasks[name]
     if task.parent is some(parent) and @tasks[parent].run is :not_released and not task.is_leaving {
@@ -218,7 +254,7 @@ fn Model.undo_one(edit self) -> Bool {
     }
 
     has_lost_an_input =
-      task.run is not :not_released and task.inputs.any(input => not has_ended(@status(input)))
+      task.run is not :not_released and task.inputs.any(input => not has_ended(statuses[input]))
     has_broken_child = @tasks.any((_, child) => {
       child.parent == name and child.named.any(other => @tasks[other].is_leaving)
     })
@@ -236,7 +272,8 @@ fn Model.undo_one(edit self) -> Bool {
 fn is_open(status: Status) -> Bool { status is :waiting | :ready }
 
 pub fn Model.skips(self) -> List<Skip> {
-  @names().filter_map(name => Skip { name, causes: try @causes(name) })
+  causes = @causes()
+  @names().filter_map(name => Skip { name, causes: try causes.get(name) })
 }
 
 fn Model.skips_since(self, earlier: [Skip]) -> List<Skip> {

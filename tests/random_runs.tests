@@ -1,11 +1,12 @@
-// Runs the tracker and the model side by side on small random graphs, with several tasks running at
-// once and ending in any order.
+// Runs the tracker and the model side by side on random graphs, with several tasks running at once
+// and ending in any order.
 
 import random
 import readytasks { Attempt, Condition, Outcome, Task, Tracker }
 import ./model { Model, has_ended }
 
 type Trial {
+  scale: Scale,
   rng: random.Rng,
   tracker: Tracker,
   model: Model,
@@ -13,16 +14,44 @@ type Trial {
   released: List<Attempt> = [],
 }
 
-fn Trial.new(seed: u64) -> Trial {
+type Scale {
+  // Each cost is below this.
+  cost_limit: Size,
+  // There are only so many names for children, so that they clash, refer to each other and come
+  // back.
+  child_names: Size,
+  children_at_once: Size,
+  attempts_per_failure: Size,
+}
+
+// A few tasks with many edges, where every rule meets every other.
+fn Trial.small(seed: u64) -> Trial {
+  scale = Scale { cost_limit: 4, child_names: 6, children_at_once: 2, attempts_per_failure: 3 }
   var rng = random.new(seed), tasks = List<Task>()
   for number in 0..1 + rng.below(8) {
     after = some_of(edit rng, tasks.map(task => task.name), 3)
     condition = random_condition(edit rng, after.size)
-    tasks.push(Task { name: "task {number}", after, condition, cost: u32(rng.below(4)) })
+    cost = u32(rng.below(scale.cost_limit))
+    tasks.push(Task { name: "task {number}", after, condition, cost })
   }
 
   rng.shuffle(edit tasks)
-  Trial { rng, tracker: Tracker(tasks), model: Model(tasks) }
+  Trial { scale, rng, tracker: Tracker(tasks), model: Model(tasks) }
+}
+
+// Each task waits for a few of the `span` before it, so a short span makes long chains, and a long
+// one makes many tasks ready at once.
+fn Trial.large(seed: u64, size: Size, span: Size, cost_limit: Size) -> Trial {
+  scale = Scale { cost_limit, child_names: size, children_at_once: 5, attempts_per_failure: 12 }
+  var rng = random.new(seed), tasks = List<Task>()
+  for number in 0..size {
+    after = some_of(edit rng, tasks.last_items(span).map(task => task.name), span / 2)
+    condition = random_condition(edit rng, after.size)
+    tasks.push(Task { name: "task {number}", after, condition, cost: u32(rng.below(cost_limit)) })
+  }
+
+  rng.shuffle(edit tasks)
+  Trial { scale, rng, tracker: Tracker(tasks), model: Model(tasks) }
 }
 
 fn some_of(edit rng: random.Rng, names: [Text], one_in: Int) -> List<Text> {
@@ -61,7 +90,7 @@ fn Trial.pick_attempt(edit self) -> Attempt? {
 
 fn Trial.finish(edit self) {
   attempt = @pick_attempt() else return
-  outcome: Outcome = if @rng.below(3) == 0 { :failed } else { :succeeded }
+  outcome: Outcome = if @rng.below(@scale.attempts_per_failure) == 0 { :failed } else { :succeeded }
   if @model.is_running(attempt) {
     expect @tracker.finish(attempt, outcome) == @model.finish(attempt, outcome)
   } else {
@@ -69,19 +98,20 @@ fn Trial.finish(edit self) {
   }
 }
 
-// There are only a few names for children, so that they clash, refer to each other and come back.
+fn Trial.child_name(edit self) -> Text { "child {@rng.below(@scale.child_names)}" }
+
 fn Trial.random_child(edit self, siblings: [Text], name: Str) -> Task {
   others = @model.names() + siblings.filter(other => other != name or @rng.below(20) == 0)
   var after = some_of(edit @rng, others, others.size + 1)
-  if @rng.below(30) == 0 { after.push("child {@rng.below(6)}") }
+  if @rng.below(30) == 0 { after.push(@child_name()) }
   before = some_of(edit @rng, others, others.size + 1)
   condition = random_condition(edit @rng, after.size + Int(@rng.below(10) == 0))
-  Task { name, after, before, condition, cost: u32(@rng.below(4)) }
+  Task { name, after, before, condition, cost: u32(@rng.below(@scale.cost_limit)) }
 }
 
 fn Trial.add_children(edit self) {
   parent = @pick_attempt() else return
-  names = List.filled_by(1 + @rng.below(2), _ => "child {@rng.below(6)}")
+  names = List.filled_by(1 + @rng.below(@scale.children_at_once), _ => @child_name())
   children = names.map(name => @random_child(names, name))
   if not @model.is_running(parent) {
     expect @tracker.add_children(parent, children) fails :not_running(_)
@@ -111,22 +141,22 @@ fn Trial.compare(self) {
     expect @tracker.inputs(attempt) == @model.inputs(attempt.name)
   }
 
-  expected = Map.of(@model.names(), name => (name, @model.status(name)))
+  (expected, skips) = (@model.statuses(), @model.skips())
   expect @tracker.statuses() == expected
   for name, status in expected {
     expect @tracker.status(name) == status
-    expect @tracker.causes(name) == @model.causes(name)
+    expect @tracker.causes(name) == skips.first_where(skip => skip.name == name)?.causes
   }
 
   statuses = expected.values()
   expect @tracker.is_finished() == statuses.all(has_ended)
   expect @tracker.is_finished() or statuses.any(status => status is :ready | :running)
-  expect @tracker.skips() == @model.skips()
+  expect @tracker.skips() == skips
   expect @tracker.skips().all(skip => not skip.causes.is_empty())
 }
 
 fn run_trial(seed: u64) {
-  var trial = Trial(seed)
+  var trial = Trial.small(seed)
   for _ in 0..60 {
     match trial.rng.below(14) {
       0..=3 => trial.release()
@@ -142,4 +172,37 @@ fn run_trial(seed: u64) {
 test "the tracker agrees with the model" (seed: u64) {
   set_time_limit(120s)
   for offset in 0..10 { run_trial(seed +% u64(offset)) }
+}
+
+// Retries and additions are rarer here, and then stop, so that the run gets to the graph's end.
+fn Trial.run_to_end(edit self) {
+  for _ in 0..3 * @model.names().size {
+    match @rng.below(20) {
+      0..=7 => @release()
+      8..=14 => @finish()
+      15..=18 => @add_children()
+      else => @retry()
+    }
+
+    @compare()
+  }
+
+  while not @tracker.is_finished() {
+    @release()
+    @finish()
+    @compare()
+  }
+}
+
+test "it agrees on dozens of tasks" (seed: u64) {
+  set_time_limit(120s)
+  var rng = random.new(seed)
+  var trial = Trial.large(seed, 10 + rng.below(40), 4 + rng.below(20), 2 << rng.below(32))
+  trial.run_to_end()
+}
+
+test "it agrees on deep and wide graphs, with costs that often tie or that fill a u32" {
+  set_time_limit(120s)
+  var trial = Trial.large(1, 200, each(4, 80), each(3, 1 << 32))
+  trial.run_to_end()
 }
