@@ -3,7 +3,7 @@
 
 pub module
 
-part src/additions, src/retries
+part src/additions, src/retries, src/rules, src/state
 
 import graph
 import ./src/board { Board }
@@ -80,44 +80,23 @@ Refusal is Shown {
   }
 }
 
-// What's kept about a task, apart from its place on the board and in the queue.
-type Record {
-  name: Text,
-  parent: Id? = none,
-  // Those that its latest attempt has added.
-  children: List<Id> = [],
-  // When it was added, and its latest attempt was released and ended, by the count of events.
-  added_at: Int,
-  released_at: Int = 0,
-  ended_at: Int = 0,
-}
-
-pub type Tracker {
-  board: Board,
-  queue: ReadyQueue,
-  records: List<Record> = [],
-  // This has the withdrawn tasks too.
-  ids: Map<Text, Id> = Map(),
-  event_count: Int = 0,
-}
-  // Names and ids correspond, one to one.
-  claim @records.size == @board.stages.size
-  claim every id, record in @records { @ids.get(record.name) == id }
-  claim every name, id in @ids { @records.get(id) is some(record) and record.name == name }
+pub type Tracker { state: State }
   // A name keeps its id, and so its count of attempts, which only `release` changes.
   claim every pub method {
-    every name, id in old @ids { @ids.get(name) == id }
+    every name, id in old @state.ids { @state.ids.get(name) == id }
   }
-  claim every pub method except [release] { board.starts_nothing(old @board, @board) }
+  claim every pub method except [release] { board.starts_nothing(old @state.board, @state.board) }
   // A task is only skipped when its condition can no longer be met.
-  claim every pub method { board.skips_only_the_hopeless(old @board, @board) }
+  claim every pub method {
+    board.skips_only_the_hopeless(old @state.board, @state.board)
+  }
 
 // Starts tracking a graph, whose tasks may be listed in any order.
 pub fn Tracker.new(tasks: [Task]) -> Tracker fails Refusal {
-  var tracker = Tracker { board: Board.new(), queue: ReadyQueue.new() }
-  edges = tracker.check_addition(tasks)
-  _ = tracker.add(tasks, edges, none)
-  tracker
+  var state = State { board: Board.new(), queue: ReadyQueue.new() }
+  edges = state.check_addition(tasks)
+  _ = state.add(tasks, edges, none)
+  Tracker { state }
 }
 
 // Hands out the ready task that has the longest remaining chain, which then counts as running.
@@ -125,32 +104,32 @@ pub fn Tracker.new(tasks: [Task]) -> Tracker fails Refusal {
 pub fn Tracker.release(edit self) -> Attempt? {
   // The task's condition was met, and the attempt has a number that the task has never had.
   claim if result is some(attempt) {
-    @ids.get(attempt.name) is some(id)
-      and (old @board).may_start(id)
-      and board.starts_only(old @board, @board, id)
-      and attempt.number == @board.attempts[id]
+    @state.ids.get(attempt.name) is some(id)
+      and (old @state.board).may_start(id)
+      and board.starts_only(old @state.board, @state.board, id)
+      and attempt.number == @state.board.attempts[id]
   } else {
-    identical(@board, old @board)
+    identical(@state.board, old @state.board)
   }
 
-  id = try @queue.pop(@board)
-  if not @board.release(id) { panic("the queue only holds tasks that are ready") }
-  @records[id].released_at = @count_event()
-  @latest_attempt(id)
+  id = try @state.queue.pop(@state.board)
+  if not @state.board.release(id) { panic("the queue only holds tasks that are ready") }
+  @state.records[id].released_at = @state.count_event()
+  @state.latest_attempt(id)
 }
 
 // Records how a running attempt ended, and returns the tasks that this has skipped.
 pub fn Tracker.finish(edit self, attempt: Attempt, outcome: Outcome) -> ignorable List<Skip>
     fails Refusal {
   // An outcome is accepted exactly when its attempt is running, and so only once.
-  claim succeeds == (old self).is_running(attempt)
-  claim not @is_running(attempt)
-  claim if succeeds { @are_true(result) } else { identical(self, old self) }
+  claim succeeds == (old @state).is_running(attempt)
+  claim not @state.is_running(attempt)
+  claim if succeeds { @state.are_true(result) } else { identical(self, old self) }
 
-  id = @running_id(attempt)
-  @board.finish(id, outcome)
-  @records[id].ended_at = @count_event()
-  @settle(@board.links.successors[id])
+  id = @state.running_id(attempt)
+  @state.board.finish(id, outcome)
+  @state.records[id].ended_at = @state.count_event()
+  @state.settle(@state.board.links.successors[id])
 }
 
 // Adds tasks for a running attempt: either all of them, or none. They may name each other and any
@@ -159,131 +138,62 @@ pub fn Tracker.finish(edit self, attempt: Attempt, outcome: Outcome) -> ignorabl
 pub fn Tracker.add_children(edit self, parent: Attempt, children: [Task]) -> ignorable List<Skip>
     fails Refusal {
   claim if succeeds {
-    (old self).is_running(parent) and @are_true(result)
+    (old @state).is_running(parent) and @state.are_true(result)
   } else {
     identical(self, old self)
   }
 
-  parent_id = @running_id(parent)
-  edges = @check_addition(children)
-  @add(children, edges, parent_id)
+  parent_id = @state.running_id(parent)
+  edges = @state.check_addition(children)
+  @state.add(children, edges, parent_id)
 }
 
 // Reopens a task that has failed, has succeeded or is still running, and whatever depended on its
 // outcome. To revive a skipped task, retry its causes.
 pub fn Tracker.retry(edit self, name: Str) -> Retry fails Refusal {
-  claim if succeeds { @are_true(result.skipped) } else { identical(self, old self) }
+  claim if succeeds { @state.are_true(result.skipped) } else { identical(self, old self) }
 
-  id = @find(name) else fail :unknown_task(name)
-  if not @is_released(id) { fail :not_released(name) }
-  @redo(id)
+  id = @state.find(name) else fail :unknown_task(name)
+  if not @state.is_released(id) { fail :not_released(name) }
+  @state.redo(id)
 }
 
 // Returns the predecessors whose outcomes a running attempt may use. They're those that had
 // succeeded when it was released, or for :all_ended, all of them. Retrying one of them reopens the
 // task.
 pub fn Tracker.inputs(self, attempt: Attempt) -> List<Text> fails Refusal {
-  id = @running_id(attempt)
-  @names(@board.links.predecessors[id].filter(predecessor => @is_input(predecessor, id)).sorted())
+  id = @state.running_id(attempt)
+  @state.names(
+    @state.board.links.predecessors[id]
+      .filter(predecessor => @state.is_input(predecessor, id))
+      .sorted()
+  )
 }
 
 // Whether every task has succeeded, failed or been skipped.
-pub fn Tracker.is_finished(self) -> Bool { @board.unfinished == 0 }
+pub fn Tracker.is_finished(self) -> Bool { @state.board.unfinished == 0 }
 
 // Returns none if there's no such task.
-pub fn Tracker.status(self, name: Str) -> Status? { @status_of(try @find(name)) }
+pub fn Tracker.status(self, name: Str) -> Status? { @state.status_of(try @state.find(name)) }
 
 // Returns every task's status, by its name.
 pub fn Tracker.statuses(self) -> Map<Text, Status> {
-  Map.of(@ids.values().filter(id => @exists(id)), id => (@records[id].name, @status_of(id)))
+  Map.of(
+    @state.ids.values().filter(id => @state.exists(id)),
+    id => (@state.records[id].name, @state.status_of(id)),
+  )
 }
 
 // Returns the failures behind a skip as they stand now, or none if the task isn't skipped. This
 // searches the skipped tasks before it, so for many tasks, `skips` is faster.
 pub fn Tracker.causes(self, name: Str) -> List<Text>? {
-  id = try @find(name)
-  if @board.stages[id] is :skipped { @explain([id])[0].causes } else { none }
+  id = try @state.find(name)
+  if @state.board.stages[id] is :skipped { @state.explain([id])[0].causes } else { none }
 }
 
 // Returns every task that's skipped, with its causes as they stand now.
 pub fn Tracker.skips(self) -> List<Skip> {
-  claim @are_true(result)
+  claim @state.are_true(result)
 
-  @explain(@ids.values().filter(id => @board.stages[id] is :skipped))
-}
-
-fn Tracker.find(self, name: Str) -> Id? {
-  id = try @ids.get(name)
-  if @exists(id) { id } else { none }
-}
-
-fn Tracker.exists(self, id: Id) -> Bool {
-  id < @records.size and @board.stages[id] is not :withdrawn
-}
-
-fn Tracker.count_event(edit self) -> Int {
-  @event_count += 1
-  @event_count
-}
-
-fn Tracker.running_id(self, attempt: Attempt) -> Id fails Refusal {
-  id = @find(attempt.name) else fail :not_running(attempt)
-  is_current = @board.stages[id] is :running and @board.attempts[id] == attempt.number
-  if is_current { id } else { fail :not_running(attempt) }
-}
-
-// Acts on the tasks whose verdicts may have changed, by queueing or skipping them and what follows.
-fn Tracker.settle(edit self, affected: [Id]) -> List<Skip> {
-  claim @are_true(result)
-  claim board.starts_nothing(old @board, @board)
-    and board.skips_only_the_hopeless(old @board, @board)
-
-  skipped = @board.spread_skips(affected).sorted()
-  for id in affected { @queue.notice(@board, id) }
-  for id in skipped {
-    for successor in @board.links.successors[id] { @queue.notice(@board, successor) }
-  }
-
-  @explain(skipped)
-}
-
-fn Tracker.explain(self, skipped: [Id]) -> List<Skip> {
-  claim if every id in skipped { @board.stages.get(id) == :skipped } { @are_true(result) }
-
-  failures = causes.original_failures(@board, skipped)
-  skipped.map(id => Skip { name: @records[id].name, causes: @names(failures[id]) })
-}
-
-fn Tracker.status_of(self, id: Id) -> Status {
-  match @board.stages[id] {
-    :open => if @board.is_ready(id) { :ready } else { :waiting }
-    :running => :running
-    :succeeded => :succeeded
-    :failed => :failed
-    :skipped => :skipped
-    :withdrawn => panic("only a task that exists has a status")
-  }
-}
-
-fn Tracker.names(self, ids: [Id]) -> List<Text> { ids.map(id => @records[id].name) }
-
-fn Tracker.latest_attempt(self, id: Id) -> Attempt {
-  Attempt { name: @records[id].name, number: @board.attempts[id] }
-}
-
-spec fn Tracker.is_running(self, attempt: Attempt) -> Bool {
-  @ids.get(attempt.name) is some(id)
-    and @board.stages[id] is :running
-    and @board.attempts[id] == attempt.number
-}
-
-// Each of these tasks is skipped, and each task that's blamed has itself failed.
-spec fn Tracker.are_true(self, skips: [Skip]) -> Bool {
-  every skip in skips {
-    @is_at(skip.name, :skipped) and every cause in skip.causes { @is_at(cause, :failed) }
-  }
-}
-
-spec fn Tracker.is_at(self, name: Text, stage: board.Stage) -> Bool {
-  @ids.get(name) is some(id) and @board.stages[id] == stage
+  @state.explain(@state.ids.values().filter(id => @state.board.stages[id] is :skipped))
 }

@@ -7,7 +7,7 @@ part of readytasks
 type Edge { from: Id, to: Id }
 
 // Returns the edges that these tasks would add, each once.
-fn Tracker.check_addition(self, tasks: [Task]) -> List<Edge> fails Refusal {
+fn State.check_addition(self, tasks: [Task]) -> List<Edge> fails Refusal {
   new_ids = @assign_ids(tasks)
   var edges = Set<Edge>()
   for task in tasks {
@@ -23,7 +23,7 @@ fn Tracker.check_addition(self, tasks: [Task]) -> List<Edge> fails Refusal {
 }
 
 // Returns the ids that `add` will give these tasks.
-fn Tracker.assign_ids(self, tasks: [Task]) -> Map<Text, Id> fails Refusal {
+fn State.assign_ids(self, tasks: [Task]) -> Map<Text, Id> fails Refusal {
   var new_ids = Map<Text, Id>(), next_id = @records.size
   for task in tasks {
     if new_ids.has(task.name) or @find(task.name) is not none { fail :duplicate_task(task.name) }
@@ -35,11 +35,11 @@ fn Tracker.assign_ids(self, tasks: [Task]) -> Map<Text, Id> fails Refusal {
   new_ids
 }
 
-fn Tracker.resolve(self, name: Str, new_ids: Map<Text, Id>) -> Id fails Refusal {
+fn State.resolve(self, name: Str, new_ids: Map<Text, Id>) -> Id fails Refusal {
   new_ids.get(name) else @find(name) else fail :unknown_task(name)
 }
 
-fn Tracker.check_for_cycle(self, new_ids: Map<Text, Id>, edges: [Edge]) fails Refusal {
+fn State.check_for_cycle(self, new_ids: Map<Text, Id>, edges: [Edge]) fails Refusal {
   waits = (edges + @existing_edges_at_risk(edges)).map(edge => (edge.to, edge.from))
   :cycle(ids) = graph.dependency_order(new_ids.values(), waits) else return
   new_names = Map.of(new_ids.entry_list(), entry => (entry.value, entry.key))
@@ -48,7 +48,7 @@ fn Tracker.check_for_cycle(self, new_ids: Map<Text, Id>, edges: [Edge]) fails Re
 
 // A loop can only use existing edges to get from a task that a new edge enters to one that a new
 // edge leaves. Tasks that have ended count too, since a retry can reopen them.
-fn Tracker.existing_edges_at_risk(self, edges: [Edge]) -> List<Edge> {
+fn State.existing_edges_at_risk(self, edges: [Edge]) -> List<Edge> {
   entered = edges.map(edge => edge.to).filter(id => @exists(id))
   left = edges.map(edge => edge.from).filter(id => @exists(id))
   if not paths.has_path(@board.links, entered, left) { return [] }
@@ -56,7 +56,7 @@ fn Tracker.existing_edges_at_risk(self, edges: [Edge]) -> List<Edge> {
   downstream.keys().flat_map(from => @board.links.successors[from].map(to => Edge { from, to }))
 }
 
-fn Tracker.check_conditions(self, tasks: [Task], new_ids: Map<Text, Id>, edges: [Edge])
+fn State.check_conditions(self, tasks: [Task], new_ids: Map<Text, Id>, edges: [Edge])
     fails Refusal {
   var new_predecessors = Map<Id, Int>()
   for edge in edges { new_predecessors.increment(edge.to) }
@@ -75,14 +75,14 @@ fn Tracker.check_conditions(self, tasks: [Task], new_ids: Map<Text, Id>, edges: 
 }
 
 // Whether more predecessors would take away the reason that a task was released or skipped.
-fn Tracker.is_too_late_for(self, id: Id, more: Int) -> Bool {
+fn State.is_too_late_for(self, id: Id, more: Int) -> Bool {
   if @board.stages[id] is :open { return false }
   tally = Tally { ..@board.tallies[id], pending: @board.tallies[id].pending + more }
   conditions.verdict(@board.conditions[id], tally) != @board.verdict(id)
 }
 
 // Adds tasks that `check_addition` has accepted, with the edges that it returned.
-fn Tracker.add(edit self, tasks: [Task], edges: [Edge], parent: Id?) -> List<Skip> {
+fn State.add(edit self, tasks: [Task], edges: [Edge], parent: Id?) -> List<Skip> {
   claim board.starts_nothing(old @board, @board)
     and board.skips_only_the_hopeless(old @board, @board)
   claim @are_true(result)
@@ -106,7 +106,7 @@ fn Tracker.add(edit self, tasks: [Task], edges: [Edge], parent: Id?) -> List<Ski
   @settle(ids + edges.map(edge => edge.to))
 }
 
-fn Tracker.add_task(edit self, task: Task, parent: Id?) -> Id {
+fn State.add_task(edit self, task: Task, parent: Id?) -> Id {
   record = Record { name: task.name, parent, added_at: @count_event() }
   if @ids.get(task.name) is some(id) {
     @board.add_again(id, task.condition)

@@ -8,7 +8,7 @@ type Undo = reopen(Id) | withdraw(Id)
 type Undone { reopened: List<Id> = [], canceled: List<Id> = [], withdrawn: List<Id> = [] }
 
 // Reopens a task and all that depended on its outcome.
-fn Tracker.redo(edit self, start: Id) -> Retry {
+fn State.redo(edit self, start: Id) -> Retry {
   claim board.starts_nothing(old @board, @board)
     and board.skips_only_the_hopeless(old @board, @board)
   claim @are_true(result.skipped)
@@ -30,7 +30,7 @@ fn Tracker.redo(edit self, start: Id) -> Retry {
 
 // This only takes outcomes back, and leaves edges and new skips for later, so the order of its
 // steps doesn't matter.
-fn Tracker.undo_from(edit self, start: Id) -> Undone {
+fn State.undo_from(edit self, start: Id) -> Undone {
   claim board.starts_nothing(old @board, @board) and board.skips_nothing(old @board, @board)
 
   var undone = Undone {}, steps: List<Undo> = [:reopen(start)]
@@ -68,7 +68,7 @@ fn Tracker.undo_from(edit self, start: Id) -> Undone {
 // Returns the tasks whose children list this one in `after` or `before`. If it's withdrawn, those
 // children can't stay as they were declared, so their parents have to add them again. Of the two
 // tasks on an edge, it's the later one that named the other, unless they were added together.
-fn Tracker.parents_that_named(self, id: Id) -> List<Id> {
+fn State.parents_that_named(self, id: Id) -> List<Id> {
   neighbors = @board.links.predecessors[id] + @board.links.successors[id]
   neighbors
     .filter(neighbor => @records[neighbor].added_at > @records[id].added_at)
@@ -77,17 +77,15 @@ fn Tracker.parents_that_named(self, id: Id) -> List<Id> {
 
 // Whether a task was released on the strength of this predecessor's outcome. A success that came
 // after the release doesn't count, since the task had started without it.
-fn Tracker.is_input(self, predecessor: Id, id: Id) -> Bool {
+fn State.is_input(self, predecessor: Id, id: Id) -> Bool {
   if not @is_released(id) { return false }
   if @board.conditions[id] is :all_ended { return true }
   @board.stages[predecessor] is :succeeded
     and @records[predecessor].ended_at < @records[id].released_at
 }
 
-fn Tracker.has_needless_skip(self, id: Id) -> Bool {
+fn State.has_needless_skip(self, id: Id) -> Bool {
   @board.stages[id] is :skipped and @board.verdict(id) is not :impossible
 }
 
-fn Tracker.is_released(self, id: Id) -> Bool {
-  @board.stages[id] is :running | :succeeded | :failed
-}
+fn State.is_released(self, id: Id) -> Bool { @board.stages[id] is :running | :succeeded | :failed }
