@@ -125,6 +125,8 @@ pub fn Tracker.finish(edit self, attempt: Attempt, outcome: Outcome) -> ignorabl
   claim succeeds == (old @state).is_running(attempt)
   claim not @state.is_running(attempt)
   claim if succeeds { @state.are_true(result) } else { identical(self, old self) }
+  claim if succeeds { @state.are_the_new_skips(result, old @state.board.stages) }
+  claim if succeeds { records_outcome(old @state, @state, attempt.name, outcome) }
 
   id = @state.running_id(attempt)
   @state.board.finish(id, outcome)
@@ -143,6 +145,8 @@ pub fn Tracker.add_children(edit self, parent: Attempt, children: [Task]) -> ign
     identical(self, old self)
   }
 
+  claim if succeeds { @state.are_the_new_skips(result, old @state.board.stages) }
+
   parent_id = @state.running_id(parent)
   edges = @state.check_addition(children)
   @state.add(children, edges, parent_id)
@@ -152,6 +156,9 @@ pub fn Tracker.add_children(edit self, parent: Attempt, children: [Task]) -> ign
 // outcome. To revive a skipped task, retry its causes.
 pub fn Tracker.retry(edit self, name: Str) -> Retry fails Refusal {
   claim if succeeds { @state.are_true(result.skipped) } else { identical(self, old self) }
+  claim if succeeds {
+    @state.has_the_new_skips(result.skipped, old @state.board.stages)
+  }
 
   id = @state.find(name) else fail :unknown_task(name)
   if not @state.is_released(id) { fail :not_released(name) }
@@ -171,10 +178,18 @@ pub fn Tracker.inputs(self, attempt: Attempt) -> List<Text> fails Refusal {
 }
 
 // Whether every task has succeeded, failed or been skipped.
-pub fn Tracker.is_finished(self) -> Bool { @state.board.unfinished == 0 }
+pub fn Tracker.is_finished(self) -> Bool {
+  claim result == every stage in @state.board.stages { stage is not :open | :running }
+
+  @state.board.unfinished == 0
+}
 
 // Returns none if there's no such task.
-pub fn Tracker.status(self, name: Str) -> Status? { @state.status_of(try @state.find(name)) }
+pub fn Tracker.status(self, name: Str) -> Status? {
+  claim result == @state.status_by_rule(name)
+
+  @state.status_of(try @state.find(name))
+}
 
 // Returns every task's status, by its name.
 pub fn Tracker.statuses(self) -> Map<Text, Status> {
@@ -193,7 +208,7 @@ pub fn Tracker.causes(self, name: Str) -> List<Text>? {
 
 // Returns every task that's skipped, with its causes as they stand now.
 pub fn Tracker.skips(self) -> List<Skip> {
-  claim @state.are_true(result)
+  claim @state.are_true(result) and @state.are_the_new_skips(result, [])
 
   @state.explain(@state.ids.values().filter(id => @state.board.stages[id] is :skipped))
 }

@@ -85,12 +85,16 @@ fn State.is_too_late_for(self, id: Id, more: Int) -> Bool {
 fn State.add(edit self, tasks: [Task], edges: [Edge], parent: Id?) -> List<Skip> {
   claim board.starts_nothing(old @board, @board)
     and board.skips_only_the_hopeless(old @board, @board)
-  claim @are_true(result)
+  claim @are_true(result) and @are_the_new_skips(result, old @board.stages)
   claim every name, id in old @ids { @ids.get(name) == id }
 
   var ids = List<Id>()
   for task in tasks {
     invariant board.starts_nothing(old @board, @board) and board.skips_nothing(old @board, @board)
+    invariant every id, stage in old @board.stages {
+      stage is :withdrawn or @board.stages[id] == stage
+    }
+
     invariant every name, id in old @ids { @ids.get(name) == id }
 
     ids.push(@add_task(task, parent))

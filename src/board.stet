@@ -71,6 +71,7 @@ pub fn Board.release(edit self, id: Id) -> Bool {
 
 pub fn Board.finish(edit self, id: Id, outcome: Outcome) {
   require @stages[id] is :running
+  claim moves_only(old self, self, id, if outcome is :succeeded { :succeeded } else { :failed })
 
   @set_stage(id, match outcome {
     :succeeded => :succeeded
@@ -99,12 +100,18 @@ pub fn Board.isolate(edit self, ids: Set<Id>) {
 // Skips the suspects whose conditions can no longer be met, and then the tasks that those skips
 // rule out in turn. Returns all that it skipped.
 pub fn Board.spread_skips(edit self, take suspects: List<Id>) -> List<Id> {
-  claim skips_only_the_hopeless(old self, self)
+  claim skips_only_the_hopeless(old self, self) and only_skips(old self, self)
+  claim every id, stage in @stages { result.has(id) == (stage != (old @stages)[id]) }
   claim every id in result { @stages.get(id) == :skipped and not @can_be_met(id) }
 
   var skipped = List<Id>()
   while suspects.pop() is some(id) {
     invariant starts_nothing(old self, self) and skips_only_the_hopeless(old self, self)
+    invariant only_skips(old self, self)
+    invariant every other, stage in @stages {
+      skipped.has(other) == (stage != (old @stages)[other])
+    }
+
     invariant every done in skipped { @stages.get(done) == :skipped and not @can_be_met(done) }
 
     if @stages[id] is :open and @verdict(id) is :impossible {
@@ -203,6 +210,27 @@ pub spec fn starts_only(before: Board, after: Board, id: Id) -> Bool {
     and after.stages == before.stages.with_item_at(id, :running)
     and after.attempts.size == before.attempts.size
     and every other, count in before.attempts { after.attempts[other] == count + Int(other == id) }
+}
+
+pub spec fn has_same_graph(before: Board, after: Board) -> Bool {
+  identical(after.links, before.links) and after.conditions == before.conditions
+}
+
+// This task has moved to this stage, and the other tasks and the graph are as they were.
+pub spec fn moves_only(before: Board, after: Board, id: Id, stage: Stage) -> Bool {
+  id < before.stages.size
+    and after.stages == before.stages.with_item_at(id, stage)
+    and has_same_graph(before, after)
+}
+
+// Some open tasks may have been skipped, and the other tasks and the graph are as they were.
+pub spec fn only_skips(before: Board, after: Board) -> Bool {
+  has_same_graph(before, after)
+    and every id, stage in before.stages { stays_or_is_skipped(stage, after.stages[id]) }
+}
+
+pub spec fn stays_or_is_skipped(before: Stage, after: Stage) -> Bool {
+  after == before or (before is :open and after is :skipped)
 }
 
 pub spec fn skips_nothing(before: Board, after: Board) -> Bool {

@@ -11,7 +11,7 @@ type Undone { reopened: List<Id> = [], canceled: List<Id> = [], withdrawn: List<
 fn State.redo(edit self, start: Id) -> Retry {
   claim board.starts_nothing(old @board, @board)
     and board.skips_only_the_hopeless(old @board, @board)
-  claim @are_true(result.skipped)
+  claim @are_true(result.skipped) and @has_the_new_skips(result.skipped, old @board.stages)
 
   undone = @undo_from(start)
   changed = undone.reopened + undone.withdrawn

@@ -18,3 +18,43 @@ spec fn State.are_true(self, skips: [Skip]) -> Bool {
 spec fn State.is_at(self, name: Text, stage: board.Stage) -> Bool {
   @ids.get(name) is some(id) and @board.stages[id] == stage
 }
+
+spec fn has_skip(skips: [Skip], name: Text) -> Bool {
+  any skip in skips { skip.name == name }
+}
+
+// Every task that has been skipped since these stages is in the list.
+spec fn State.has_the_new_skips(self, skips: [Skip], earlier: [board.Stage]) -> Bool {
+  every id, stage in @board.stages {
+    if stage is :skipped and earlier.get(id) != :skipped { has_skip(skips, @records[id].name) }
+  }
+}
+
+// It has those, and none that was skipped already.
+spec fn State.are_the_new_skips(self, skips: [Skip], earlier: [board.Stage]) -> Bool {
+  every id, stage in @board.stages {
+    has_skip(skips, @records[id].name) == (stage is :skipped and earlier.get(id) != :skipped)
+  }
+}
+
+spec fn State.status_by_rule(self, name: Str) -> Status? {
+  id = try @ids.get(name)
+  match @board.stages[id] {
+    :open => if @board.may_start(id) { :ready } else { :waiting }
+    :running => :running
+    :succeeded => :succeeded
+    :failed => :failed
+    :skipped => :skipped
+    :withdrawn => none
+  }
+}
+
+// This task has ended with this outcome. The graph is the same, and so are the other tasks, apart
+// from new skips.
+spec fn records_outcome(before: State, after: State, name: Text, outcome: Outcome) -> Bool {
+  board.has_same_graph(before.board, after.board)
+    and after.is_at(name, if outcome is :succeeded { :succeeded } else { :failed })
+    and every id, stage in before.board.stages {
+      before.records[id].name == name or board.stays_or_is_skipped(stage, after.board.stages[id])
+    }
+}

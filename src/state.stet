@@ -48,7 +48,8 @@ fn State.running_id(self, attempt: Attempt) -> Id fails Refusal {
 
 // Acts on the tasks whose verdicts may have changed, by queueing or skipping them and what follows.
 fn State.settle(edit self, affected: [Id]) -> List<Skip> {
-  claim @are_true(result)
+  claim @are_true(result) and @are_the_new_skips(result, old @board.stages)
+  claim board.only_skips(old @board, @board)
   claim board.starts_nothing(old @board, @board)
     and board.skips_only_the_hopeless(old @board, @board)
 
@@ -63,6 +64,7 @@ fn State.settle(edit self, affected: [Id]) -> List<Skip> {
 
 fn State.explain(self, skipped: [Id]) -> List<Skip> {
   claim if every id in skipped { @board.stages.get(id) == :skipped } { @are_true(result) }
+  claim every id, record in @records { has_skip(result, record.name) == skipped.has(id) }
 
   failures = causes.original_failures(@board, skipped)
   skipped.map(id => Skip { name: @records[id].name, causes: @names(failures[id]) })
