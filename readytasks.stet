@@ -4,12 +4,13 @@
 pub module
 
 part src/additions, src/retries, src/rules, src/state
+part proofs/additions
 
 import graph
 import ./src/board { Board }
 import ./src/causes
 import ./src/conditions { Tally }
-import ./src/links { Id }
+import ./src/links { Edge, Id }
 import ./src/paths
 import ./src/ready_queue { ReadyQueue }
 
@@ -93,9 +94,11 @@ pub type Tracker { state: State }
 
 // Starts tracking a graph, whose tasks may be listed in any order.
 pub fn Tracker.new(tasks: [Task]) -> Tracker fails Refusal {
+  claim if succeeds { result.state.holds_just(tasks) }
+
   var state = State { board: Board.new(), queue: ReadyQueue.new() }
-  edges = state.check_addition(tasks)
-  _ = state.add(tasks, edges, none)
+  addition = state.check_addition(tasks)
+  _ = state.add(tasks, addition, none)
   Tracker { state }
 }
 
@@ -146,10 +149,11 @@ pub fn Tracker.add_children(edit self, parent: Attempt, children: [Task]) -> ign
   }
 
   claim if succeeds { @state.are_the_new_skips(result, old @state.board.stages) }
+  claim if succeeds { adds_just(old @state, @state, children) }
 
   parent_id = @state.running_id(parent)
-  edges = @state.check_addition(children)
-  @state.add(children, edges, parent_id)
+  addition = @state.check_addition(children)
+  @state.add(children, addition, parent_id)
 }
 
 // Reopens a task that has failed, has succeeded or is still running, and whatever depended on its

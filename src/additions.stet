@@ -3,29 +3,76 @@
 
 part of readytasks
 
-// `to` waits for `from`.
-type Edge { from: Id, to: Id }
+// The ids that some new tasks will get, and the edges that they'll add, each once.
+type Addition { new_ids: Map<Text, Id>, edges: List<Edge> }
 
-// Returns the edges that these tasks would add, each once.
-fn State.check_addition(self, tasks: [Task]) -> List<Edge> fails Refusal {
+fn State.check_addition(self, tasks: [Task]) -> Addition fails Refusal {
+  claim if succeeds { @is_plan_for(tasks, result) }
+
   new_ids = @assign_ids(tasks)
+  edges = @declared_edges(tasks, new_ids)
+  @check_for_cycle(new_ids, edges)
+  @check_conditions(tasks, new_ids, edges)
+  Addition { new_ids, edges }
+}
+
+fn State.declared_edges(self, tasks: [Task], new_ids: Map<Text, Id>) -> List<Edge> fails Refusal {
+  claim if succeeds { @are_declared_edges(tasks, new_ids, result) }
+
   var edges = Set<Edge>()
-  for task in tasks {
-    id = @resolve(task.name, new_ids)
-    for name in task.after { edges.add(Edge { from: @resolve(name, new_ids), to: id }) }
-    for name in task.before { edges.add(Edge { from: id, to: @resolve(name, new_ids) }) }
+  for at, task in tasks {
+    invariant every done in tasks[..at] { @knows_neighbors(done, new_ids) }
+    invariant every edge: Edge {
+      edges.has(edge) == any done in tasks[..at] { @is_edge_of(done, new_ids, edge) }
+    }
+
+    @collect_edges(task, new_ids, edit edges)
   }
 
-  new_edges = edges.keys()
-  @check_for_cycle(new_ids, new_edges)
-  @check_conditions(tasks, new_ids, new_edges)
-  new_edges
+  edges.keys()
+}
+
+fn State.collect_edges(self, task: Task, new_ids: Map<Text, Id>, edit edges: Set<Edge>)
+    fails Refusal {
+  claim if succeeds { @knows_neighbors(task, new_ids) }
+  claim if succeeds {
+    every edge: Edge {
+      edges.has(edge) == ((old edges).has(edge) or @is_edge_of(task, new_ids, edge))
+    }
+  }
+
+  id = @resolve(task.name, new_ids)
+  for at, name in task.after {
+    invariant every edge: Edge {
+      edges.has(edge)
+        == ((old edges).has(edge)
+          or (edge.to == id and @is_named(edge.from, task.after[..at], new_ids)))
+    }
+
+    edges.add(Edge { from: @resolve(name, new_ids), to: id })
+  }
+
+  spec halfway = edges
+  for at, name in task.before {
+    invariant every edge: Edge {
+      edges.has(edge)
+        == (halfway.has(edge)
+          or (edge.from == id and @is_named(edge.to, task.before[..at], new_ids)))
+    }
+
+    edges.add(Edge { from: id, to: @resolve(name, new_ids) })
+  }
 }
 
 // Returns the ids that `add` will give these tasks.
 fn State.assign_ids(self, tasks: [Task]) -> Map<Text, Id> fails Refusal {
+  claim if succeeds { @are_next_ids(tasks, result) }
+
   var new_ids = Map<Text, Id>(), next_id = @records.size
-  for task in tasks {
+  for at, task in tasks {
+    invariant next_id == @records.size + @count_new_names(tasks[..at])
+    invariant @are_next_ids(tasks[..at], new_ids)
+
     if new_ids.has(task.name) or @find(task.name) is not none { fail :duplicate_task(task.name) }
     id = @ids.get(task.name) else next_id
     if id == next_id { next_id += 1 }
@@ -81,36 +128,60 @@ fn State.is_too_late_for(self, id: Id, more: Int) -> Bool {
   conditions.verdict(@board.conditions[id], tally) != @board.verdict(id)
 }
 
-// Adds tasks that `check_addition` has accepted, with the edges that it returned.
-fn State.add(edit self, tasks: [Task], edges: [Edge], parent: Id?) -> List<Skip> {
+// Adds tasks that `check_addition` has accepted.
+fn State.add(edit self, tasks: [Task], addition: Addition, parent: Id?) -> List<Skip> {
+  proved require @is_plan_for(tasks, addition)
+  claim adds_just(old self, self, tasks)
   claim board.starts_nothing(old @board, @board)
     and board.skips_only_the_hopeless(old @board, @board)
   claim @are_true(result) and @are_the_new_skips(result, old @board.stages)
   claim every name, id in old @ids { @ids.get(name) == id }
 
-  var ids = List<Id>()
-  for task in tasks {
-    invariant board.starts_nothing(old @board, @board) and board.skips_nothing(old @board, @board)
-    invariant every id, stage in old @board.stages {
-      stage is :withdrawn or @board.stages[id] == stage
-    }
+  ids = @add_tasks(tasks, proof_only(addition.new_ids), parent)
+  if parent is some(parent_id) { @records[parent_id].children.extend(ids) }
+  @board.link_all(addition.edges)
+  proof edges_are_as_declared(old self, self, tasks, addition)
+  @settle(ids + addition.edges.map(edge => edge.to))
+}
 
-    invariant every name, id in old @ids { @ids.get(name) == id }
+fn State.add_tasks(
+  edit self,
+  tasks: [Task],
+  new_ids: ProofOnly<Map<Text, Id>>,
+  parent: Id?,
+) -> List<Id> {
+  proved require @are_next_ids(tasks, new_ids)
+  claim has_added(old self, self, tasks, result)
+  claim every at, task in tasks { new_ids.get(task.name) == result[at] }
+
+  var ids = List<Id>()
+  for at, task in tasks {
+    invariant has_added(old self, self, tasks[..at], ids)
+    invariant @records.size == old @records.size + (old self).count_new_names(tasks[..at])
+    invariant every done in 0..at { new_ids.get(tasks[done].name) == ids[done] }
+    invariant every later in at..tasks.size {
+      @ids.get(tasks[later].name) == (old @ids).get(tasks[later].name)
+    }
 
     ids.push(@add_task(task, parent))
   }
 
-  if parent is some(parent_id) { @records[parent_id].children.extend(ids) }
-  for edge in edges {
-    invariant board.starts_nothing(old @board, @board) and board.skips_nothing(old @board, @board)
-
-    @board.link(edge.from, edge.to)
-  }
-
-  @settle(ids + edges.map(edge => edge.to))
+  ids
 }
 
 fn State.add_task(edit self, task: Task, parent: Id?) -> Id {
+  claim result == ((old @ids).get(task.name) else old @records.size)
+  claim @records.size == max(old @records.size, result + 1)
+  claim every name: Text {
+    @ids.get(name) == if name == task.name { result } else { (old @ids).get(name) }
+  }
+
+  claim not (old self).exists(result)
+  claim @board.stages[result] is :open and @board.conditions[result] == task.condition
+  claim every id in 0..old @records.size { id == result or is_unchanged(old self, self, id) }
+  claim every id, ids in @board.links.predecessors { ids == (old @board.links).predecessors_of(id) }
+  claim board.starts_nothing(old @board, @board)
+
   record = Record { name: task.name, parent, added_at: @count_event() }
   if @ids.get(task.name) is some(id) {
     @board.add_again(id, task.condition)

@@ -2,7 +2,7 @@
 // task from being released or skipped out of turn.
 
 import ./conditions { Condition, Tally, Verdict }
-import ./links { Id, Links }
+import ./links { Edge, Id, Links }
 
 pub type Outcome = succeeded | failed
 
@@ -55,6 +55,24 @@ pub fn Board.add_again(edit self, id: Id, condition: Condition) {
 pub fn Board.link(edit self, from: Id, to: Id) {
   @links.link(from, to)
   adjust(edit @tallies[to], @stages[from], 1)
+}
+
+pub fn Board.link_all(edit self, edges: [Edge]) {
+  claim @stages == old @stages and @conditions == old @conditions
+  claim every id, ids in @links.predecessors {
+    ids == (old @links.predecessors)[id] + links.sources(edges, id)
+  }
+
+  for at, edge in edges {
+    invariant @stages == old @stages
+      and @conditions == old @conditions
+      and @attempts == old @attempts
+    invariant every id, ids in @links.predecessors {
+      ids == (old @links.predecessors)[id] + links.sources(edges[..at], id)
+    }
+
+    @link(edge.from, edge.to)
+  }
 }
 
 // Starts a task's next attempt, or returns false if it isn't ready.

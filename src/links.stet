@@ -3,6 +3,9 @@
 // Tasks are numbered from 0, in the order that they were first added.
 pub type Id = Size
 
+// `to` waits for `from`.
+pub data Edge { from: Id, to: Id }
+
 pub type Links {
   pub readonly predecessors: List<List<Id>> = [],
   pub readonly successors: List<List<Id>> = [],
@@ -105,6 +108,22 @@ fn Links.with_neighbors(self, ids: Set<Id>) -> Set<Id> {
   }
 
   found
+}
+
+pub spec fn Links.predecessors_of(self, id: Int) -> [Id] {
+  if 0 <= id < @predecessors.size { @predecessors[id] } else { [] }
+}
+
+// The tasks that these edges make a task wait for.
+pub spec fn sources(edges: [Edge], to: Int) -> [Id] {
+  edges.filter(edge => edge.to == to).map(edge => edge.from)
+}
+
+pub proof fn count_sources(edges: [Edge], from: Id, to: Id) {
+  require edges.all_distinct(edge => edge)
+  claim sources(edges, to).count_of(from) == Int(edges.has(Edge { from, to }))
+
+  if edges.size > 0 { count_sources(edges[..edges.size - 1], from, to) }
 }
 
 // The neighbors that a task keeps when `ids` are isolated.

@@ -58,3 +58,52 @@ spec fn records_outcome(before: State, after: State, name: Text, outcome: Outcom
       before.records[id].name == name or board.stays_or_is_skipped(stage, after.board.stages[id])
     }
 }
+
+// Whether this task says that `later` waits for `earlier`.
+spec fn Task.declares(self, earlier: Text, later: Text) -> Bool {
+  (@name == later and @after.has(earlier)) or (@name == earlier and @before.has(later))
+}
+
+spec fn declares(tasks: [Task], earlier: Text, later: Text) -> Bool {
+  any task in tasks { task.declares(earlier, later) }
+}
+
+// The task is in the graph with its condition, and hasn't been released.
+spec fn State.holds(self, task: Task) -> Bool {
+  @ids.get(task.name) is some(id)
+    and @board.conditions[id] == task.condition
+    and @board.stages[id] is :open | :skipped
+}
+
+// The graph has these tasks, and each edge that they declare once, and nothing else.
+spec fn State.holds_just(self, tasks: [Task]) -> Bool {
+  (every task in tasks { @holds(task) })
+    and (every record in @records {
+      any task in tasks { task.name == record.name }
+    })
+    and every to, later in @records {
+      every from, earlier in @records {
+        @board.links.predecessors[to].count_of(from)
+          == Int(declares(tasks, earlier.name, later.name))
+      }
+    }
+}
+
+// The graph has gained these tasks, and each edge that they declare once. The other tasks are as
+// they were, apart from new skips.
+spec fn adds_just(before: State, after: State, tasks: [Task]) -> Bool {
+  (every task in tasks { before.find(task.name) is none and after.holds(task) })
+    and (every id, record in after.records {
+      (any task in tasks { task.name == record.name })
+        or (id < before.records.size
+          and after.board.conditions[id] == before.board.conditions[id]
+          and board.stays_or_is_skipped(before.board.stages[id], after.board.stages[id]))
+    })
+    and every to, later in after.records {
+      every from, earlier in after.records {
+        after.board.links.predecessors[to].count_of(from)
+          == before.board.links.predecessors_of(to).count_of(from)
+            + Int(declares(tasks, earlier.name, later.name))
+      }
+    }
+}

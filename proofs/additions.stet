@@ -1,0 +1,103 @@
+// What the steps of an addition promise each other, and the lemmas that join them.
+
+part of readytasks
+
+spec fn State.is_plan_for(self, tasks: [Task], addition: Addition) -> Bool {
+  @are_next_ids(tasks, addition.new_ids)
+    and @are_declared_edges(tasks, addition.new_ids, addition.edges)
+}
+
+spec fn State.count_new_names(self, tasks: [Task]) -> Int {
+  tasks.count(task => not @ids.has(task.name))
+}
+
+// The names are free and distinct. Each has the id that it had before, or else the next unused one.
+spec fn State.are_next_ids(self, tasks: [Task], new_ids: Map<Text, Id>) -> Bool {
+  tasks.all_distinct(task => task.name)
+    and (every name, _ in new_ids {
+      any task in tasks { task.name == name }
+    })
+    and every at, task in tasks {
+      new_ids.get(task.name) is some(id)
+        and not @exists(id)
+        and if @ids.get(task.name) is some(former) {
+          id == former
+        } else {
+          id == @records.size + @count_new_names(tasks[..at])
+        }
+    }
+}
+
+spec fn State.are_declared_edges(
+  self,
+  tasks: [Task],
+  new_ids: Map<Text, Id>,
+  edges: [Edge],
+) -> Bool {
+  edges.all_distinct(edge => edge)
+    and (every task in tasks { @knows_neighbors(task, new_ids) })
+    and every edge: Edge {
+      edges.has(edge) == any task in tasks { @is_edge_of(task, new_ids, edge) }
+    }
+}
+
+spec fn State.planned_id(self, name: Text, new_ids: Map<Text, Id>) -> Id? {
+  new_ids.get(name) else @find(name)
+}
+
+spec fn State.is_named(self, id: Id, names: [Text], new_ids: Map<Text, Id>) -> Bool {
+  any name in names { @planned_id(name, new_ids) == id }
+}
+
+spec fn State.knows_neighbors(self, task: Task, new_ids: Map<Text, Id>) -> Bool {
+  (every name in task.after { @planned_id(name, new_ids) is not none })
+    and every name in task.before { @planned_id(name, new_ids) is not none }
+}
+
+spec fn State.is_edge_of(self, task: Task, new_ids: Map<Text, Id>, edge: Edge) -> Bool {
+  id = @planned_id(task.name, new_ids)
+  (id == edge.to and @is_named(edge.from, task.after, new_ids))
+    or (id == edge.from and @is_named(edge.to, task.before, new_ids))
+}
+
+spec fn is_unchanged(before: State, after: State, id: Int) -> Bool {
+  after.board.stages.get(id) == before.board.stages.get(id)
+    and after.board.conditions.get(id) == before.board.conditions.get(id)
+    and after.records.get(id) == before.records.get(id)
+}
+
+// These tasks have been given these ids, and have no edges yet.
+spec fn has_added(before: State, after: State, tasks: [Task], ids: [Id]) -> Bool {
+  ids.size == tasks.size
+    and after.records.size >= before.records.size
+    and board.starts_nothing(before.board, after.board)
+    and (every name, id in before.ids { after.ids.get(name) == id })
+    and (every at, id in ids {
+      after.ids.get(tasks[at].name) == id
+        and not before.exists(id)
+        and after.board.stages[id] is :open
+        and after.board.conditions[id] == tasks[at].condition
+    })
+    and (every id in 0..after.records.size { ids.has(id) or is_unchanged(before, after, id) })
+    and every id, others in after.board.links.predecessors {
+      others == before.board.links.predecessors_of(id)
+    }
+}
+
+proof fn edges_are_as_declared(before: State, after: State, tasks: [Task], addition: Addition) {
+  require before.is_plan_for(tasks, addition)
+  require every name, id in before.ids { after.ids.get(name) == id }
+  require every name, id in addition.new_ids { after.ids.get(name) == id }
+  claim every to, later in after.records {
+    every from, earlier in after.records {
+      links.sources(addition.edges, to).count_of(from)
+        == Int(declares(tasks, earlier.name, later.name))
+    }
+  } by {
+    links.count_sources(addition.edges, from, to)
+    prove every task in tasks {
+      before.is_edge_of(task, addition.new_ids, Edge { from, to })
+        == task.declares(earlier.name, later.name)
+    }
+  }
+}
