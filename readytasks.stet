@@ -4,13 +4,12 @@
 pub module
 
 part src/additions, src/retries, src/rules, src/state
-part proofs/additions
+part src/proofs/additions
 
-import graph
 import ./src/board { Board }
 import ./src/causes
 import ./src/conditions { Tally }
-import ./src/links { Edge, Id }
+import ./src/links { Edge, Id, Levels }
 import ./src/paths
 import ./src/ready_queue { ReadyQueue }
 
@@ -95,10 +94,18 @@ pub type Tracker { state: State }
 // Starts tracking a graph, whose tasks may be listed in any order.
 pub fn Tracker.new(tasks: [Task]) -> Tracker fails Refusal {
   claim if succeeds { result.state.holds_just(tasks) }
+  claim every names: List<Text> {
+    if is_declared_loop(tasks, names) { fails }
+  }
 
   var state = State { board: Board.new(), queue: ReadyQueue.new() }
+  spec empty = state
   addition = state.check_addition(tasks)
   _ = state.add(tasks, addition, none)
+  prove every names: List<Text> { not is_declared_loop(tasks, names) } by {
+    no_loop_was_added(empty, state, tasks, names)
+  }
+
   Tracker { state }
 }
 
@@ -150,6 +157,11 @@ pub fn Tracker.add_children(edit self, parent: Attempt, children: [Task]) -> ign
 
   claim if succeeds { @state.are_the_new_skips(result, old @state.board.stages) }
   claim if succeeds { adds_just(old @state, @state, children) }
+  claim every names: List<Text> {
+    if (old @state).is_loop(children, names) { fails }
+  } by {
+    if succeeds { no_loop_was_added(old @state, @state, children, names) }
+  }
 
   parent_id = @state.running_id(parent)
   addition = @state.check_addition(children)

@@ -4,16 +4,16 @@
 part of readytasks
 
 // The ids that some new tasks will get, and the edges that they'll add, each once.
-type Addition { new_ids: Map<Text, Id>, edges: List<Edge> }
+type Addition { new_ids: Map<Text, Id>, edges: List<Edge>, levels: ProofOnly<Levels> }
 
 fn State.check_addition(self, tasks: [Task]) -> Addition fails Refusal {
   claim if succeeds { @is_plan_for(tasks, result) }
 
   new_ids = @assign_ids(tasks)
   edges = @declared_edges(tasks, new_ids)
-  @check_for_cycle(new_ids, edges)
+  levels = @check_for_cycle(new_ids, edges)
   @check_conditions(tasks, new_ids, edges)
-  Addition { new_ids, edges }
+  Addition { new_ids, edges, levels }
 }
 
 fn State.declared_edges(self, tasks: [Task], new_ids: Map<Text, Id>) -> List<Edge> fails Refusal {
@@ -86,21 +86,14 @@ fn State.resolve(self, name: Str, new_ids: Map<Text, Id>) -> Id fails Refusal {
   new_ids.get(name) else @find(name) else fail :unknown_task(name)
 }
 
-fn State.check_for_cycle(self, new_ids: Map<Text, Id>, edges: [Edge]) fails Refusal {
-  waits = (edges + @existing_edges_at_risk(edges)).map(edge => (edge.to, edge.from))
-  :cycle(ids) = graph.dependency_order(new_ids.values(), waits) else return
-  new_names = Map.of(new_ids.entry_list(), entry => (entry.value, entry.key))
-  fail :cycle(ids.map(id => new_names.get(id) else @records[id].name))
-}
+fn State.check_for_cycle(self, new_ids: Map<Text, Id>, edges: [Edge]) -> ProofOnly<Levels>
+    fails Refusal {
+  claim if succeeds { result.allow(@board.links, edges) }
 
-// A loop can only use existing edges to get from a task that a new edge enters to one that a new
-// edge leaves. Tasks that have ended count too, since a retry can reopen them.
-fn State.existing_edges_at_risk(self, edges: [Edge]) -> List<Edge> {
-  entered = edges.map(edge => edge.to).filter(id => @exists(id))
-  left = edges.map(edge => edge.from).filter(id => @exists(id))
-  if not paths.has_path(@board.links, entered, left) { return [] }
-  downstream = graph.reachable(entered, id => @board.links.successors[id])
-  downstream.keys().flat_map(from => @board.links.successors[from].map(to => Edge { from, to }))
+  paths.check_for_loop(@board.links, new_ids.values(), edges) catch found {
+    new_names = Map.of(new_ids.entry_list(), entry => (entry.value, entry.key))
+    fail :cycle(found.ids.map(id => new_names.get(id) else @records[id].name))
+  }
 }
 
 fn State.check_conditions(self, tasks: [Task], new_ids: Map<Text, Id>, edges: [Edge])
@@ -139,8 +132,10 @@ fn State.add(edit self, tasks: [Task], addition: Addition, parent: Id?) -> List<
 
   ids = @add_tasks(tasks, proof_only(addition.new_ids), parent)
   if parent is some(parent_id) { @records[parent_id].children.extend(ids) }
-  @board.link_all(addition.edges)
+  @board.link_all(addition.edges, addition.levels)
+  proof neighbors_exist(old self, self, tasks, addition.new_ids)
   proof edges_are_as_declared(old self, self, tasks, addition)
+  prove every task in tasks { @holds(task) }
   @settle(ids + addition.edges.map(edge => edge.to))
 }
 

@@ -2,7 +2,7 @@
 // task from being released or skipped out of turn.
 
 import ./conditions { Condition, Tally, Verdict }
-import ./links { Edge, Id, Links }
+import ./links { Edge, Id, Levels, Links }
 
 pub type Outcome = succeeded | failed
 
@@ -53,17 +53,22 @@ pub fn Board.add_again(edit self, id: Id, condition: Condition) {
 }
 
 pub fn Board.link(edit self, from: Id, to: Id) {
+  proved require @links.levels.at(from) < @links.levels.at(to)
+
   @links.link(from, to)
   adjust(edit @tallies[to], @stages[from], 1)
 }
 
-pub fn Board.link_all(edit self, edges: [Edge]) {
+pub fn Board.link_all(edit self, edges: [Edge], take levels: ProofOnly<Levels>) {
+  proved require levels.allow(@links, edges)
   claim @stages == old @stages and @conditions == old @conditions
   claim every id, ids in @links.predecessors {
     ids == (old @links.predecessors)[id] + links.sources(edges, id)
   }
 
+  @links.set_levels(levels)
   for at, edge in edges {
+    invariant @links.levels == old levels
     invariant @stages == old @stages
       and @conditions == old @conditions
       and @attempts == old @attempts

@@ -6,9 +6,13 @@ pub type Id = Size
 // `to` waits for `from`.
 pub data Edge { from: Id, to: Id }
 
+// A number for each task. If every edge leads to a higher one, there's no loop.
+pub spec data Levels { values: List<Int> = [] }
+
 pub type Links {
   pub readonly predecessors: List<List<Id>> = [],
   pub readonly successors: List<List<Id>> = [],
+  pub readonly levels: ProofOnly<Levels> = proof_only(Levels {}),
 }
   claim @predecessors.size == @successors.size
   claim every ids in @predecessors {
@@ -23,6 +27,14 @@ pub type Links {
       @successors[from].count_of(to) == @predecessors[to].count_of(from)
     }
   }
+  claim every from, ids in @successors {
+    every to in ids { @predecessors[to].has(from) }
+  }
+  claim every to, ids in @predecessors {
+    every from in ids { @successors[from].has(to) }
+  }
+  // There's never a loop.
+  claim @levels.rise_along(@predecessors)
 
 pub fn Links.new() -> Links {
   claim result.successors.is_empty()
@@ -39,8 +51,16 @@ pub fn Links.add_task(edit self) {
   @successors.push([])
 }
 
+pub fn Links.set_levels(edit self, take levels: ProofOnly<Levels>) {
+  proved require levels.rise_along(@predecessors)
+  claim @levels == levels
+
+  @levels = levels
+}
+
 pub fn Links.link(edit self, from: Id, to: Id) {
   require from < @successors.size and to < @predecessors.size
+  proved require @levels.at(from) < @levels.at(to)
   claim @predecessors.size == old @predecessors.size
   claim @predecessors[to] == (old @predecessors)[to] + [from]
   claim every id in 0..@predecessors.size {
@@ -108,6 +128,19 @@ fn Links.with_neighbors(self, ids: Set<Id>) -> Set<Id> {
   }
 
   found
+}
+
+pub spec fn Levels.at(self, id: Int) -> Int { max(@values.get(id) else 0, 0) }
+
+pub spec fn Levels.rise_along(self, predecessors: [List<Id>]) -> Bool {
+  every to, ids in predecessors {
+    every from in ids { @at(from) < @at(to) }
+  }
+}
+
+// Whether they rise along the existing edges and these new ones.
+pub spec fn Levels.allow(self, links: Links, edges: [Edge]) -> Bool {
+  @rise_along(links.predecessors) and every edge in edges { @at(edge.from) < @at(edge.to) }
 }
 
 pub spec fn Links.predecessors_of(self, id: Int) -> [Id] {

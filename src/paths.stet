@@ -1,21 +1,134 @@
-// Searches along edges.
+// Checks whether new edges would make a loop.
 
-import ./links { Id, Links }
+part proofs/paths
 
-// Whether one of `ends` is among `starts`, or can be reached from them.
+import graph { Graph }
+import ./links { Edge, Id, Levels, Links }
+
+// Each of these tasks would wait for the next, and the last for the first.
+pub data Loop { ids: List<Id> }
+
+// Splits the tasks in two, with no edge from the downstream side to the upstream one. It lists
+// whichever side was found first.
+type Cut = downstream(Set<Id>) | upstream(Set<Id>)
+
+// Returns levels that show there's no loop with these edges added. Otherwise it fails with the
+// first loop that it finds, searching from `new_ids` in order.
+pub fn check_for_loop(links: Links, new_ids: [Id], edges: [Edge]) -> ProofOnly<Levels> fails Loop {
+  claim if succeeds { result.allow(links, edges) }
+
+  // A loop can only use existing edges to get from a task that a new edge enters to one that a new
+  // edge leaves. Tasks that have ended count too, since a retry can reopen them.
+  entered = edges.map(edge => edge.to).filter(id => is_linked(links, id))
+  left = edges.map(edge => edge.from).filter(id => is_linked(links, id))
+  if find_cut(links, entered, left) is some(cut) {
+    order = sort(new_ids, edges)
+    proof levels_across_allow(links, edges, cut, order)
+    return proof_only(levels_across(links, cut, order))
+  }
+
+  downstream =
+    reach(links.successors, entered, Int.max_value()) else panic("that budget has no limit")
+  order = sort(new_ids, with_edges_from(links, downstream, edges))
+  proof levels_below_allow(links, edges, downstream, order)
+  proof_only(levels_below(links, downstream, order))
+}
+
+fn is_linked(links: Links, id: Id) -> Bool {
+  id < links.successors.size and links.successors[id].size + links.predecessors[id].size > 0
+}
+
+// Returns these edges, and the existing ones that leave these tasks.
+fn with_edges_from(links: Links, ids: Set<Id>, take edges: List<Edge>) -> List<Edge> {
+  claim every edge in edges { result.has(edge) }
+  claim every to, predecessors in links.predecessors {
+    every from in predecessors {
+      if ids.has(from) { result.has(Edge { from, to }) }
+    }
+  }
+
+  for from in ids {
+    invariant every edge in old edges { edges.has(edge) }
+    invariant every done, successors in links.successors {
+      every to in successors {
+        if ids.has(done) and not _rest.has(done) { edges.has(Edge { from: done, to }) }
+      }
+    }
+
+    edges.append(links.successors[from].map(to => Edge { from, to }))
+  }
+
+  edges
+}
+
+// Lists these tasks and the others that the edges name, each after those that it waits for. Unlike
+// `graph.dependency_order`, the calls here have proved claims.
+fn sort(ids: [Id], edges: [Edge]) -> List<Id> fails Loop {
+  claim if succeeds {
+    every edge in edges { comes_before(result, edge.from, edge.to) }
+  }
+
+  var nodes = Nodes {}, waits = List<(Int, Int)>()
+  for id in ids { _ = nodes.number(id) }
+  for at, edge in edges {
+    invariant waits.size == at
+    invariant every done, wait in waits {
+      nodes.ids.get(wait.0) == edges[done].to and nodes.ids.get(wait.1) == edges[done].from
+    }
+
+    waits.push((nodes.number(edge.to), nodes.number(edge.from)))
+  }
+
+  numbered =
+    Graph.from_edges(nodes.ids.size, waits) else panic("there are over 2^30 tasks or edges")
+  order = numbered.reverse_toposort() catch cycle {
+    fail Loop { ids: cycle.nodes.map(node => nodes.ids[node]) }
+  }
+
+  sorted = order.map(node => nodes.ids[node])
+  prove every at, edge in edges { comes_before(sorted, edge.from, edge.to) } by {
+    prove numbered.has_edge(waits[at].0, u32(waits[at].1))
+    prove order.has(u32(waits[at].0))
+    prove order[position(sorted, edge.to)] == waits[at].0
+  }
+
+  sorted
+}
+
+// Numbers tasks from 0, in the order that they're met.
+type Nodes { ids: List<Id> = [], numbers: Map<Id, Size> = Map() }
+  claim every number, id in @ids { @numbers.get(id) == number }
+  claim every id, number in @numbers { @ids.get(number) == id }
+
+fn Nodes.number(edit self, id: Id) -> Size {
+  claim @ids.get(result) == id and (old @ids).is_prefix_of(@ids)
+
+  number = @numbers.get_or_insert(id, @ids.size)
+  if number == @ids.size { @ids.push(id) }
+  number
+}
+
+// Finds a cut that has `starts` downstream and `ends` upstream. Returns none if one of `ends` is
+// among `starts`, or can be reached from them.
 //
 // One side of the graph is often far smaller than the other, as when a task near the top adds a
 // child. So this searches forward and backward by turns, with a growing budget, until one search is
 // complete.
-pub fn has_path(links: Links, starts: [Id], ends: [Id]) -> Bool {
+fn find_cut(links: Links, starts: [Id], ends: [Id]) -> Cut? {
+  claim if result is some(cut) {
+    cut.splits(links)
+      and (every id in starts { cut.is_downstream(id) })
+      and every id in ends { not cut.is_downstream(id) }
+  }
+
   var budget = 16
   loop {
     if reach(links.successors, starts, budget) is some(found) {
-      return ends.any(id => found.has(id))
+      return if ends.any(id => found.has(id)) { none } else { :downstream(found) }
     }
 
     if reach(links.predecessors, ends, budget) is some(found) {
-      return starts.any(id => found.has(id))
+      return if starts.any(id => found.has(id)) { none } else { :upstream(found) }
     }
 
     budget *= 4
@@ -24,8 +137,12 @@ pub fn has_path(links: Links, starts: [Id], ends: [Id]) -> Bool {
 
 // Returns the starts and all that they lead to, or none if that has more edges than the budget.
 fn reach(neighbors: [List<Id>], starts: [Id], budget: Int) -> Set<Id>? {
+  claim if result is some(found) { is_closed_but_for([], found, neighbors, starts) }
+
   var found = Set<Id>(), stack = copy starts, spent = 0
   while stack.pop() is some(id) {
+    invariant is_closed_but_for(stack, found, neighbors, starts)
+
     if not found.add(id) { continue }
     spent += neighbors[id].size
     if spent > budget { return none }

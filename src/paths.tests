@@ -8,6 +8,6 @@ test "a path is found whichever side of it is the smaller" {
 
   start = each(0, 5, 30, 50, 70, 95, 99)
   end = each(0, 5, 30, 50, 70, 95, 99)
-  expect has_path(row, [start], [end]) == (start <= end)
-  expect not has_path(row, [start], []) and not has_path(row, [], [end])
+  expect (find_cut(row, [start], [end]) is none) == (start <= end)
+  expect find_cut(row, [start], []) is not none and find_cut(row, [], [end]) is not none
 }

@@ -68,11 +68,18 @@ spec fn declares(tasks: [Task], earlier: Text, later: Text) -> Bool {
   any task in tasks { task.declares(earlier, later) }
 }
 
-// The task is in the graph with its condition, and hasn't been released.
+// The task is in the graph with its condition, and hasn't been released. The tasks that it names
+// are there too.
 spec fn State.holds(self, task: Task) -> Bool {
   @ids.get(task.name) is some(id)
     and @board.conditions[id] == task.condition
     and @board.stages[id] is :open | :skipped
+    and @has_neighbors_of(task)
+}
+
+spec fn State.has_neighbors_of(self, task: Task) -> Bool {
+  (every name in task.after { @find(name) is not none })
+    and every name in task.before { @find(name) is not none }
 }
 
 // The graph has these tasks, and each edge that they declare once, and nothing else.
@@ -106,4 +113,30 @@ spec fn adds_just(before: State, after: State, tasks: [Task]) -> Bool {
             + Int(declares(tasks, earlier.name, later.name))
       }
     }
+}
+
+spec fn State.waits_for(self, later: Text, earlier: Text) -> Bool {
+  @ids.get(later) is some(to)
+    and @ids.get(earlier) is some(from)
+    and @board.links.predecessors[to].has(from)
+}
+
+// With these tasks added, each name would wait for the next, and the last for the first.
+spec fn State.is_loop(self, tasks: [Task], names: [Text]) -> Bool {
+  names.size > 0 and every at, name in names {
+    next = names.get(at + 1) else names[0]
+    @waits_for(name, next) or declares(tasks, next, name)
+  }
+}
+
+spec fn is_declared_loop(tasks: [Task], names: [Text]) -> Bool {
+  names.size > 0
+    and every at, name in names { declares(tasks, names.get(at + 1) else names[0], name) }
+}
+
+// The graph never has a loop.
+pub proof fn there_is_no_loop(tracker: Tracker, names: [Text]) {
+  claim not tracker.state.is_loop([], names)
+
+  if tracker.state.is_loop([], names) { levels_fall(tracker.state, names, names.size - 1) }
 }

@@ -4,6 +4,7 @@ part of readytasks
 
 spec fn State.is_plan_for(self, tasks: [Task], addition: Addition) -> Bool {
   @are_next_ids(tasks, addition.new_ids)
+    and addition.levels.allow(@board.links, addition.edges)
     and @are_declared_edges(tasks, addition.new_ids, addition.edges)
 }
 
@@ -100,4 +101,43 @@ proof fn edges_are_as_declared(before: State, after: State, tasks: [Task], addit
         == task.declares(earlier.name, later.name)
     }
   }
+}
+
+proof fn levels_fall(state: State, names: [Text], last: Int) {
+  require state.is_loop([], names) and 0 <= last < names.size
+  claim state.board.links.levels.at(state.ids[names[last]])
+    <= state.board.links.levels.at(state.ids[names[0]])
+
+  if last > 0 { levels_fall(state, names, last - 1) }
+}
+
+proof fn no_loop_was_added(before: State, after: State, tasks: [Task], names: [Text]) {
+  require adds_just(before, after, tasks)
+  require every name, id in before.ids { after.ids.get(name) == id }
+  claim not before.is_loop(tasks, names)
+
+  if before.is_loop(tasks, names) {
+    prove every at, name in names { after.waits_for(name, names.get(at + 1) else names[0]) } by {
+      edge_is_held(before, after, tasks, names.get(at + 1) else names[0], name)
+    }
+
+    levels_fall(after, names, names.size - 1)
+  }
+}
+
+proof fn edge_is_held(before: State, after: State, tasks: [Task], earlier: Text, later: Text) {
+  require adds_just(before, after, tasks)
+  require every name, id in before.ids { after.ids.get(name) == id }
+  require before.waits_for(later, earlier) or declares(tasks, earlier, later)
+  claim after.waits_for(later, earlier)
+}
+
+proof fn neighbors_exist(before: State, after: State, tasks: [Task], new_ids: Map<Text, Id>) {
+  require every task in tasks { before.knows_neighbors(task, new_ids) }
+  require every name, id in before.ids {
+    after.ids.get(name) == id and (after.exists(id) or not before.exists(id))
+  }
+
+  require every name, id in new_ids { after.ids.get(name) == id and after.exists(id) }
+  claim every task in tasks { after.has_neighbors_of(task) }
 }
