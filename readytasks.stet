@@ -218,6 +218,12 @@ pub fn Tracker.statuses(self) -> Map<Text, Status> {
 // Returns the failures behind a skip as they stand now, or none if the task isn't skipped. This
 // searches the skipped tasks before it, so for many tasks, `skips` is faster.
 pub fn Tracker.causes(self, name: Str) -> List<Text>? {
+  claim if result is some(blamed) {
+    @state.is_skipped_for(name, blamed)
+  } else {
+    not @state.is_at(name, :skipped)
+  }
+
   id = try @state.find(name)
   if @state.board.stages[id] is :skipped { @state.explain([id])[0].causes } else { none }
 }

@@ -12,8 +12,12 @@ pub fn original_failures(board: Board, skipped: [Id]) -> Map<Id, List<Id>> {
     every id in failures { board.stages.get(id) == :failed }
   }
 
+  claim are_known(board, result)
+
   var known = Map<Id, List<Id>>()
   for id in upstream_first(board, skipped) {
+    invariant are_known(board, known)
+
     failures = trace_back(board, id, known)
     known[id] = failures
   }
@@ -36,10 +40,33 @@ fn upstream_first(board: Board, ids: [Id]) -> List<Id> {
 }
 
 fn trace_back(board: Board, start: Id, known: Map<Id, List<Id>>) -> List<Id> {
+  proved require are_known(board, known)
   claim every id in result { board.stages.get(id) == :failed }
+  claim every failure: Id {
+    result.has(failure) == is_behind_any(board, failure, board.links.predecessors[start])
+  }
 
   var failures = List<Id>(), seen = Set<Id>(), stack = copy board.links.predecessors[start]
   while stack.pop() is some(id) {
+    invariant every other: Id {
+      failures.has(other) == (seen.has(other) and board.stages.get(other) == :failed)
+    }
+
+    // Nothing is found that isn't behind the start.
+    invariant every failure: Id {
+      if failures.has(failure) or is_behind_any(board, failure, stack) {
+        is_behind_any(board, failure, board.links.predecessors[start])
+      }
+    }
+
+    // Nothing is passed over.
+    invariant are_reached(board, board.links.predecessors[start], seen, stack)
+    invariant every other in seen {
+      if board.stages.get(other) == :skipped {
+        are_reached(board, known.get(other) else board.links.predecessors[other], seen, stack)
+      }
+    }
+
     match board.stages[id] {
       :failed => if seen.add(id) { failures.push(id) }
       :skipped => if seen.add(id) {
@@ -49,6 +76,69 @@ fn trace_back(board: Board, start: Id, known: Map<Id, List<Id>>) -> List<Id> {
     }
   }
 
+  prove every failure: Id {
+    every id in board.links.predecessors[start] {
+      if is_behind(board, failure, id) { failures.has(failure) }
+    }
+  } by {
+    search_is_complete(board, known, seen, failure, id)
+  }
+
   failures.sort()
   failures
+}
+
+// Whether `failure` has failed, and either is this task or leads to it through skipped tasks alone.
+pub spec fn is_behind(board: Board, failure: Int, id: Id) -> Bool {
+  decreases board.links.levels.at(id)
+  claim if result { board.stages.get(failure) == :failed }
+
+  match board.stages.get(id) {
+    some(:failed) => id == failure
+    some(:skipped) => any other in board.links.predecessors[id] { is_behind(board, failure, other) }
+    else => false
+  }
+}
+
+spec fn is_behind_any(board: Board, failure: Int, ids: [Id]) -> Bool {
+  any id in ids { is_behind(board, failure, id) }
+}
+
+// Each skipped task here has exactly the failures that are behind it.
+pub spec fn are_known(board: Board, known: Map<Id, List<Id>>) -> Bool {
+  every id, failures in known {
+    if board.stages.get(id) == :skipped {
+      every failure: Id { failures.has(failure) == is_behind(board, failure, id) }
+    }
+  }
+}
+
+spec fn are_reached(board: Board, ids: [Id], seen: Set<Id>, stack: [Id]) -> Bool {
+  every id in ids {
+    if board.stages.get(id) is some(:failed | :skipped) { seen.has(id) or stack.has(id) }
+  }
+}
+
+proof fn search_is_complete(
+  board: Board,
+  known: Map<Id, List<Id>>,
+  seen: Set<Id>,
+  failure: Id,
+  id: Id,
+) {
+  require are_known(board, known)
+  require every other in seen {
+    if board.stages.get(other) == :skipped {
+      are_reached(board, known.get(other) else board.links.predecessors[other], seen, [])
+    }
+  }
+
+  decreases board.links.levels.at(id)
+  claim if seen.has(id) and is_behind(board, failure, id) { seen.has(failure) }
+
+  prove every other in board.links.predecessors_of(id) {
+    if seen.has(other) and is_behind(board, failure, other) { seen.has(failure) }
+  } by {
+    search_is_complete(board, known, seen, failure, other)
+  }
 }

@@ -8,14 +8,21 @@ spec fn State.is_running(self, attempt: Attempt) -> Bool {
     and @board.attempts[id] == attempt.number
 }
 
-// Each of these tasks is skipped, and each task that's blamed has itself failed.
 spec fn State.are_true(self, skips: [Skip]) -> Bool {
-  every skip in skips {
-    @is_at(skip.name, :skipped) and every cause in skip.causes { @is_at(cause, :failed) }
-  }
+  every skip in skips { @is_skipped_for(skip.name, skip.causes) }
 }
 
-spec fn State.is_at(self, name: Text, stage: board.Stage) -> Bool {
+// The task is skipped, each task that's blamed has itself failed, and they're exactly the failures
+// behind it.
+spec fn State.is_skipped_for(self, name: Str, blamed: [Text]) -> Bool {
+  @is_at(name, :skipped)
+    and (every cause in blamed { @is_at(cause, :failed) })
+    and every id, record in @records {
+      blamed.has(record.name) == causes.is_behind(@board, id, @ids[name])
+    }
+}
+
+spec fn State.is_at(self, name: Str, stage: board.Stage) -> Bool {
   @ids.get(name) is some(id) and @board.stages[id] == stage
 }
 

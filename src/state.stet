@@ -81,7 +81,12 @@ fn State.status_of(self, id: Id) -> Status {
   }
 }
 
-fn State.names(self, ids: [Id]) -> List<Text> { ids.map(id => @records[id].name) }
+fn State.names(self, ids: [Id]) -> List<Text> {
+  claim every id, record in @records { result.has(record.name) == ids.has(id) }
+  claim every name in result { @ids.get(name) is some(id) and ids.has(id) }
+
+  ids.map(id => @records[id].name)
+}
 
 fn State.latest_attempt(self, id: Id) -> Attempt {
   Attempt { name: @records[id].name, number: @board.attempts[id] }
