@@ -4,7 +4,7 @@
 pub module
 
 part src/additions, src/retries, src/rules, src/state
-part src/proofs/additions
+part src/proofs/additions, src/proofs/retries
 
 import ./src/board { Board }
 import ./src/causes
@@ -81,6 +81,8 @@ Refusal is Shown {
 }
 
 pub type Tracker { state: State }
+  claim @state.board.has_only_hopeless_skips()
+  claim @state.board.has_no_loose_edges()
   // A name keeps its id, and so its count of attempts, which only `release` changes.
   claim every pub method {
     every name, id in old @state.ids { @state.ids.get(name) == id }

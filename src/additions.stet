@@ -98,8 +98,9 @@ fn State.check_for_cycle(self, new_ids: Map<Text, Id>, edges: [Edge]) -> ProofOn
 
 fn State.check_conditions(self, tasks: [Task], new_ids: Map<Text, Id>, edges: [Edge])
     fails Refusal {
-  var new_predecessors = Map<Id, Int>()
-  for edge in edges { new_predecessors.increment(edge.to) }
+  claim if succeeds { @keeps_verdicts(edges) }
+
+  new_predecessors = count_predecessors(edges)
 
   // Such a task could only be skipped, with no failure to name.
   for task in tasks {
@@ -114,6 +115,21 @@ fn State.check_conditions(self, tasks: [Task], new_ids: Map<Text, Id>, edges: [E
   }
 }
 
+fn count_predecessors(edges: [Edge]) -> Map<Id, Int> {
+  claim every id: Id { (result.get(id) else 0) == links.sources(edges, id).size }
+
+  var counts = Map<Id, Int>()
+  for at, edge in edges {
+    invariant every id: Id {
+      (counts.get(id) else 0) == edges[..at].count(done => done.to == id)
+    }
+
+    counts.increment(edge.to)
+  }
+
+  counts
+}
+
 // Whether more predecessors would take away the reason that a task was released or skipped.
 fn State.is_too_late_for(self, id: Id, more: Int) -> Bool {
   if @board.stages[id] is :open { return false }
@@ -124,6 +140,9 @@ fn State.is_too_late_for(self, id: Id, more: Int) -> Bool {
 // Adds tasks that `check_addition` has accepted.
 fn State.add(edit self, tasks: [Task], addition: Addition, parent: Id?) -> List<Skip> {
   proved require @is_plan_for(tasks, addition)
+  proved require @board.has_only_hopeless_skips() and @board.has_no_loose_edges()
+  claim @board.has_only_hopeless_skips()
+  claim @board.has_no_loose_edges()
   claim adds_just(old self, self, tasks)
   claim board.starts_nothing(old @board, @board)
     and board.skips_only_the_hopeless(old @board, @board)
@@ -132,10 +151,21 @@ fn State.add(edit self, tasks: [Task], addition: Addition, parent: Id?) -> List<
 
   ids = @add_tasks(tasks, proof_only(addition.new_ids), parent)
   if parent is some(parent_id) { @records[parent_id].children.extend(ids) }
+  proof edges_join_new_tasks(old self, self, tasks, addition, ids)
+  spec unlinked = self
   @board.link_all(addition.edges, addition.levels)
   proof neighbors_exist(old self, self, tasks, addition.new_ids)
   proof edges_are_as_declared(old self, self, tasks, addition)
   prove every task in tasks { @holds(task) }
+  prove @board.has_no_loose_edges()
+  prove every id, stage in @board.stages {
+    if stage is :skipped { not @board.can_be_met(id) }
+  } by {
+    prove board.setbacks(links.sources(addition.edges, id), @board.stages) == 0
+    prove board.setbacks((old @board.links.predecessors)[id], @board.stages)
+      == board.setbacks((old @board.links.predecessors)[id], old @board.stages)
+  }
+
   @settle(ids + addition.edges.map(edge => edge.to))
 }
 

@@ -109,6 +109,16 @@ pub fn Board.withdraw(edit self, id: Id) { @set_stage(id, :withdrawn) }
 
 // Removes every edge of these tasks.
 pub fn Board.isolate(edit self, ids: Set<Id>) {
+  claim every id, others in @links.predecessors {
+    others == links.spared((old @links.predecessors)[id], id, ids)
+  }
+
+  claim if every id in ids { @stages.get(id) == :withdrawn } {
+    every id in 0..@stages.size {
+      ids.has(id) or (old self).can_be_met(id) or not @can_be_met(id)
+    }
+  }
+
   touched = @links.isolate(ids)
   for id in touched {
     invariant @tallies.size == @stages.size
@@ -117,6 +127,14 @@ pub fn Board.isolate(edit self, ids: Set<Id>) {
     }
 
     @tallies[id] = count_stages(@links.predecessors[id], @stages)
+  }
+
+  proof if every id in ids { @stages.get(id) == :withdrawn } {
+    prove every id in 0..@stages.size {
+      if not ids.has(id) { (old self).can_be_met(id) or not @can_be_met(id) }
+    } by {
+      spare_the_ended((old @links.predecessors)[id], id, ids, @stages)
+    }
   }
 }
 
@@ -256,6 +274,20 @@ pub spec fn stays_or_is_skipped(before: Stage, after: Stage) -> Bool {
   after == before or (before is :open and after is :skipped)
 }
 
+// No skipped task's condition can be met.
+pub spec fn Board.has_only_hopeless_skips(self) -> Bool {
+  every id, stage in @stages { stage is not :skipped or not @can_be_met(id) }
+}
+
+// No edge joins a task that has been withdrawn.
+pub spec fn Board.has_no_loose_edges(self) -> Bool {
+  every to, ids in @links.predecessors {
+    every from in ids {
+      @stages[from] is not :withdrawn and @stages[to] is not :withdrawn
+    }
+  }
+}
+
 pub spec fn skips_nothing(before: Board, after: Board) -> Bool {
   every id, stage in after.stages { stage is not :skipped or before.stages.get(id) == :skipped }
 }
@@ -266,11 +298,11 @@ pub spec fn skips_only_the_hopeless(before: Board, after: Board) -> Bool {
   }
 }
 
-spec fn successes(ids: [Id], stages: [Stage]) -> Int {
+pub spec fn successes(ids: [Id], stages: [Stage]) -> Int {
   ids.count(id => stages.get(id) is some(:succeeded))
 }
 
-spec fn setbacks(ids: [Id], stages: [Stage]) -> Int {
+pub spec fn setbacks(ids: [Id], stages: [Stage]) -> Int {
   ids.count(id => stages.get(id) is some(:failed | :skipped))
 }
 
@@ -304,4 +336,11 @@ proof fn recount(ids: [Id], stages: [Stage], id: Id, stage: Stage) {
       + moved(stages[id] is :failed | :skipped, stage is :failed | :skipped, ids.count_of(id))
 
   if ids.size > 0 { recount(ids[..ids.size - 1], stages, id, stage) }
+}
+
+// Losing predecessors that are withdrawn gives a task no new hope.
+pub proof fn spare_the_ended(others: [Id], id: Id, ids: Set<Id>, stages: [Stage]) {
+  require not ids.has(id) and every other in ids { stages.get(other) == :withdrawn }
+  claim setbacks(links.spared(others, id, ids), stages) == setbacks(others, stages)
+  claim links.spared(others, id, ids).size <= others.size
 }

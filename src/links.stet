@@ -78,6 +78,8 @@ pub fn Links.isolate(edit self, ids: Set<Id>) -> Set<Id> {
     result.has(id) or @predecessors[id] == (old @predecessors)[id]
   }
 
+  claim every id, others in @predecessors { others == spared((old @predecessors)[id], id, ids) }
+
   touched = @with_neighbors(ids)
   for id in touched {
     invariant @predecessors.size == old @predecessors.size
@@ -149,6 +151,10 @@ pub spec fn Links.predecessors_of(self, id: Int) -> [Id] {
 
 // The tasks that these edges make a task wait for.
 pub spec fn sources(edges: [Edge], to: Int) -> [Id] {
+  claim every from: Id {
+    result.has(from) == any edge in edges { edge.from == from and edge.to == to }
+  }
+
   edges.filter(edge => edge.to == to).map(edge => edge.from)
 }
 
@@ -160,10 +166,18 @@ pub proof fn count_sources(edges: [Edge], from: Id, to: Id) {
 }
 
 // The neighbors that a task keeps when `ids` are isolated.
-spec fn spared(neighbors: [Id], id: Id, ids: Set<Id>) -> [Id] {
+pub spec fn spared(neighbors: [Id], id: Id, ids: Set<Id>) -> [Id] {
   claim every other: Id {
     result.count_of(other)
       == if ids.has(id) or ids.has(other) { 0 } else { neighbors.count_of(other) }
+  }
+
+  claim every other: Id {
+    result.has(other) == (neighbors.has(other) and not ids.has(id) and not ids.has(other))
+  }
+
+  claim if every other in neighbors { not ids.has(id) and not ids.has(other) } {
+    result == neighbors
   }
 
   neighbors.filter(other => not ids.has(id) and not ids.has(other))

@@ -9,6 +9,9 @@ type Undone { reopened: List<Id> = [], canceled: List<Id> = [], withdrawn: List<
 
 // Reopens a task and all that depended on its outcome.
 fn State.redo(edit self, start: Id) -> Retry {
+  proved require @board.has_only_hopeless_skips() and @board.has_no_loose_edges()
+  claim @board.has_only_hopeless_skips()
+  claim @board.has_no_loose_edges()
   claim board.starts_nothing(old @board, @board)
     and board.skips_only_the_hopeless(old @board, @board)
   claim @are_true(result.skipped) and @has_the_new_skips(result.skipped, old @board.stages)
@@ -20,6 +23,7 @@ fn State.redo(edit self, start: Id) -> Retry {
   // The queue has to see these while it can still follow their edges.
   for id in undone.withdrawn { @queue.notice(@board, id) }
   @board.isolate(Set.of(undone.withdrawn))
+  prove @board.has_only_hopeless_skips() and @board.has_no_loose_edges()
   Retry {
     reopened: @names(undone.reopened.filter(id => @exists(id)).sorted()),
     canceled: undone.canceled.sorted().map(id => @latest_attempt(id)),
@@ -31,48 +35,86 @@ fn State.redo(edit self, start: Id) -> Retry {
 // This only takes outcomes back, and leaves edges and new skips for later, so the order of its
 // steps doesn't matter.
 fn State.undo_from(edit self, start: Id) -> Undone {
-  claim board.starts_nothing(old @board, @board) and board.skips_nothing(old @board, @board)
+  proved require @board.has_only_hopeless_skips()
+  claim has_undone(old self, self, result)
+  claim @board.has_only_hopeless_skips()
 
   var undone = Undone {}, steps: List<Undo> = [:reopen(start)]
   while steps.pop() is some(step) {
-    invariant board.starts_nothing(old @board, @board) and board.skips_nothing(old @board, @board)
-
-    id = match step {
-      :reopen(task) | :withdraw(task) => task
+    invariant has_undone(old self, self, undone)
+    invariant every id, stage in @board.stages {
+      if stage is :skipped and @board.can_be_met(id) { steps.has(:reopen(id)) }
     }
 
-    stage = @board.stages[id]
-    if stage is :withdrawn or (stage is :open and step is :reopen(_)) { continue }
-    if stage is :running { undone.canceled.push(id) }
-
-    var dependents = @board.links.successors[id].filter(successor => @is_input(id, successor))
-    if step is :reopen(_) {
-      @board.reopen(id)
-      undone.reopened.push(id)
-    } else {
-      @board.withdraw(id)
-      undone.withdrawn.push(id)
-      dependents.append(@parents_that_named(id))
-    }
-
-    dependents.append(
-      @board.links.successors[id].filter(successor => @has_needless_skip(successor))
-    )
-    for dependent in dependents { steps.push(:reopen(dependent)) }
-    for child in replace(edit @records[id].children, []) { steps.push(:withdraw(child)) }
+    if not step.is_done(@board.stages) { steps.append(@undo(step, edit undone)) }
   }
 
   undone
+}
+
+// Takes one step, and returns the steps that it calls for.
+fn State.undo(edit self, step: Undo, edit undone: Undone) -> List<Undo> {
+  proved require not step.is_done(@board.stages)
+  claim takes_step(old self, self, step)
+  claim notes_step(old undone, undone, step, (old @board.stages)[step.id()])
+  claim every next: Undo { result.has(next) == calls_for(old self, self, step, next) }
+
+  id = step.id()
+  if @board.stages[id] is :running { undone.canceled.push(id) }
+
+  var dependents = @users_of(id)
+  if step is :reopen(_) {
+    @board.reopen(id)
+    undone.reopened.push(id)
+  } else {
+    @board.withdraw(id)
+    undone.withdrawn.push(id)
+    dependents.append(@parents_that_named(id))
+  }
+
+  dependents.append(@needless_skips_after(id))
+  steps_for(dependents, replace(edit @records[id].children, []))
+}
+
+fn steps_for(dependents: [Id], children: [Id]) -> List<Undo> {
+  claim every step: Undo {
+    result.has(step)
+      == if step is :reopen(id) { dependents.has(id) } else { children.has(step.id()) }
+  }
+
+  dependents.map(id => Undo.reopen(id)) + children.map(id => Undo.withdraw(id))
+}
+
+fn Undo.id(self) -> Id {
+  match self {
+    :reopen(id) | :withdraw(id) => id
+  }
+}
+
+fn Undo.is_done(self, stages: [board.Stage]) -> Bool {
+  match self {
+    :reopen(id) => stages.get(id) is some(:open | :withdrawn)
+    :withdraw(id) => stages.get(id) == :withdrawn
+  }
 }
 
 // Returns the tasks whose children list this one in `after` or `before`. If it's withdrawn, those
 // children can't stay as they were declared, so their parents have to add them again. Of the two
 // tasks on an edge, it's the later one that named the other, unless they were added together.
 fn State.parents_that_named(self, id: Id) -> List<Id> {
+  claim every parent: Id { result.has(parent) == @has_child_that_named(parent, id) }
+
   neighbors = @board.links.predecessors[id] + @board.links.successors[id]
   neighbors
     .filter(neighbor => @records[neighbor].added_at > @records[id].added_at)
     .filter_map(neighbor => @records[neighbor].parent)
+}
+
+// Returns the tasks that have this one as an input.
+fn State.users_of(self, id: Id) -> List<Id> {
+  claim every user: Id { result.has(user) == @was_given(user, id) }
+
+  @board.links.successors[id].filter(successor => @is_input(id, successor))
 }
 
 // Whether a task was released on the strength of this predecessor's outcome. A success that came
@@ -84,8 +126,12 @@ fn State.is_input(self, predecessor: Id, id: Id) -> Bool {
     and @records[predecessor].ended_at < @records[id].released_at
 }
 
-fn State.has_needless_skip(self, id: Id) -> Bool {
-  @board.stages[id] is :skipped and @board.verdict(id) is not :impossible
+fn State.needless_skips_after(self, id: Id) -> List<Id> {
+  claim every other: Id { result.has(other) == @is_needless_skip_after(id, other) }
+
+  @board.links.successors[id].filter(successor => {
+    @board.stages[successor] is :skipped and @board.verdict(successor) is not :impossible
+  })
 }
 
 fn State.is_released(self, id: Id) -> Bool { @board.stages[id] is :running | :succeeded | :failed }

@@ -147,3 +147,25 @@ pub proof fn there_is_no_loop(tracker: Tracker, names: [Text]) {
 
   if tracker.state.is_loop([], names) { levels_fall(tracker.state, names, names.size - 1) }
 }
+
+spec fn State.has_started(self, id: Id) -> Bool {
+  @board.stages.get(id) is some(:running | :succeeded | :failed)
+}
+
+// Whether a task has been released, and was given this predecessor's outcome.
+spec fn State.was_given(self, id: Id, predecessor: Id) -> Bool {
+  @has_started(id)
+    and @board.links.predecessors[id].has(predecessor)
+    and (@board.conditions[id] is :all_ended
+      or (@board.stages[predecessor] is :succeeded
+        and @records[predecessor].ended_at < @records[id].released_at))
+}
+
+// Whether one of this parent's children has an edge to or from a task that was there before it.
+spec fn State.has_child_that_named(self, parent: Id, id: Id) -> Bool {
+  id < @records.size and any child, record in @records {
+    record.parent == parent
+      and record.added_at > @records[id].added_at
+      and (@board.links.predecessors[id].has(child) or @board.links.predecessors[child].has(id))
+  }
+}

@@ -50,6 +50,7 @@ fn State.running_id(self, attempt: Attempt) -> Id fails Refusal {
 fn State.settle(edit self, affected: [Id]) -> List<Skip> {
   claim @are_true(result) and @are_the_new_skips(result, old @board.stages)
   claim board.only_skips(old @board, @board)
+  claim if (old @board).has_only_hopeless_skips() { @board.has_only_hopeless_skips() }
   claim board.starts_nothing(old @board, @board)
     and board.skips_only_the_hopeless(old @board, @board)
 

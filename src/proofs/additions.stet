@@ -4,6 +4,7 @@ part of readytasks
 
 spec fn State.is_plan_for(self, tasks: [Task], addition: Addition) -> Bool {
   @are_next_ids(tasks, addition.new_ids)
+    and @keeps_verdicts(addition.edges)
     and addition.levels.allow(@board.links, addition.edges)
     and @are_declared_edges(tasks, addition.new_ids, addition.edges)
 }
@@ -140,4 +141,38 @@ proof fn neighbors_exist(before: State, after: State, tasks: [Task], new_ids: Ma
 
   require every name, id in new_ids { after.ids.get(name) == id and after.exists(id) }
   claim every task in tasks { after.has_neighbors_of(task) }
+}
+
+// A task that has been released or skipped would have the same verdict with these edges pending.
+spec fn State.keeps_verdicts(self, edges: [Edge]) -> Bool {
+  every id, stage in @board.stages {
+    stage is :open | :withdrawn or @keeps_verdict(id, links.sources(edges, id).size)
+  }
+}
+
+spec fn State.keeps_verdict(self, id: Id, more: Int) -> Bool {
+  if id >= @records.size { return true }
+  condition = @board.conditions[id]
+  Tally { succeeded, unsuccessful, pending } = @board.tallies[id]
+  conditions.is_met(condition, succeeded, unsuccessful, pending + more)
+      == conditions.is_met(condition, succeeded, unsuccessful, pending)
+    and conditions.is_met(condition, succeeded + pending + more, unsuccessful, 0)
+      == conditions.is_met(condition, succeeded + pending, unsuccessful, 0)
+}
+
+// Each new edge joins two tasks that exist, and one of them is new.
+proof fn edges_join_new_tasks(
+  before: State,
+  after: State,
+  tasks: [Task],
+  addition: Addition,
+  ids: [Id],
+) {
+  require before.is_plan_for(tasks, addition)
+  require ids.size == tasks.size
+    and every at, task in tasks { addition.new_ids.get(task.name) == ids[at] }
+  require every id: Id { after.exists(id) == (before.exists(id) or ids.has(id)) }
+  claim every edge in addition.edges {
+    after.exists(edge.from) and after.exists(edge.to) and (ids.has(edge.from) or ids.has(edge.to))
+  }
 }
