@@ -6,7 +6,7 @@ pub module
 part src/additions, src/retries, src/rules, src/state
 part src/proofs/additions, src/proofs/retries
 
-import ./src/board { Board }
+import ./src/board { Board, Stage }
 import ./src/causes
 import ./src/conditions { Tally }
 import ./src/links { Edge, Id, Levels }
@@ -81,8 +81,7 @@ Refusal is Shown {
 }
 
 pub type Tracker { state: State }
-  claim @state.board.has_only_hopeless_skips()
-  claim @state.board.has_no_loose_edges()
+  claim @state.is_consistent()
   // A name keeps its id, and so its count of attempts, which only `release` changes.
   claim every pub method {
     every name, id in old @state.ids { @state.ids.get(name) == id }
@@ -165,6 +164,10 @@ pub fn Tracker.add_children(edit self, parent: Attempt, children: [Task]) -> ign
     if succeeds { no_loop_was_added(old @state, @state, children, names) }
   }
 
+  claim if succeeds {
+    are_newest_children(old @state, @state, children, (old @state).ids.get(parent.name))
+  }
+
   parent_id = @state.running_id(parent)
   addition = @state.check_addition(children)
   @state.add(children, addition, parent_id)
@@ -177,6 +180,10 @@ pub fn Tracker.retry(edit self, name: Str) -> Retry fails Refusal {
   claim if succeeds {
     @state.has_the_new_skips(result.skipped, old @state.board.stages)
   }
+
+  claim succeeds == (old @state).can_retry(name)
+  claim if succeeds { is_exact_retry(old @state, name, result) }
+  claim if succeeds { carries_out(old @state, @state, result) }
 
   id = @state.find(name) else fail :unknown_task(name)
   if not @state.is_released(id) { fail :not_released(name) }

@@ -139,34 +139,37 @@ fn State.is_too_late_for(self, id: Id, more: Int) -> Bool {
 
 // Adds tasks that `check_addition` has accepted.
 fn State.add(edit self, tasks: [Task], addition: Addition, parent: Id?) -> List<Skip> {
-  proved require @is_plan_for(tasks, addition)
-  proved require @board.has_only_hopeless_skips() and @board.has_no_loose_edges()
-  claim @board.has_only_hopeless_skips()
-  claim @board.has_no_loose_edges()
-  claim adds_just(old self, self, tasks)
+  proved require @is_plan_for(tasks, addition) and @can_add_for(parent)
+  claim @is_consistent()
+  claim adds_just(old self, self, tasks) and are_newest_children(old self, self, tasks, parent)
   claim board.starts_nothing(old @board, @board)
     and board.skips_only_the_hopeless(old @board, @board)
   claim @are_true(result) and @are_the_new_skips(result, old @board.stages)
   claim every name, id in old @ids { @ids.get(name) == id }
 
+  ids = @grow(tasks, addition, parent)
+  proof skips_outlast_growth(old self, self, addition.edges)
+  @settle(ids + addition.edges.map(edge => edge.to))
+}
+
+// Adds the tasks and their edges, and returns their ids.
+fn State.grow(edit self, tasks: [Task], addition: Addition, parent: Id?) -> List<Id> {
+  proved require @is_plan_for(tasks, addition) and @can_add_for(parent)
+  claim has_grown(old self, self, addition.edges)
+  claim @knows_its_children() and @board.has_no_loose_edges()
+  claim adds_just(old self, self, tasks) and are_newest_children(old self, self, tasks, parent)
+  claim board.starts_nothing(old @board, @board)
+  claim every name, id in old @ids { @ids.get(name) == id }
+
   ids = @add_tasks(tasks, proof_only(addition.new_ids), parent)
   if parent is some(parent_id) { @records[parent_id].children.extend(ids) }
   proof edges_join_new_tasks(old self, self, tasks, addition, ids)
-  spec unlinked = self
+  prove @knows_its_children()
   @board.link_all(addition.edges, addition.levels)
   proof neighbors_exist(old self, self, tasks, addition.new_ids)
   proof edges_are_as_declared(old self, self, tasks, addition)
   prove every task in tasks { @holds(task) }
-  prove @board.has_no_loose_edges()
-  prove every id, stage in @board.stages {
-    if stage is :skipped { not @board.can_be_met(id) }
-  } by {
-    prove board.setbacks(links.sources(addition.edges, id), @board.stages) == 0
-    prove board.setbacks((old @board.links.predecessors)[id], @board.stages)
-      == board.setbacks((old @board.links.predecessors)[id], old @board.stages)
-  }
-
-  @settle(ids + addition.edges.map(edge => edge.to))
+  ids
 }
 
 fn State.add_tasks(
@@ -176,12 +179,12 @@ fn State.add_tasks(
   parent: Id?,
 ) -> List<Id> {
   proved require @are_next_ids(tasks, new_ids)
-  claim has_added(old self, self, tasks, result)
+  claim has_added(old self, self, tasks, result, parent)
   claim every at, task in tasks { new_ids.get(task.name) == result[at] }
 
   var ids = List<Id>()
   for at, task in tasks {
-    invariant has_added(old self, self, tasks[..at], ids)
+    invariant has_added(old self, self, tasks[..at], ids, parent)
     invariant @records.size == old @records.size + (old self).count_new_names(tasks[..at])
     invariant every done in 0..at { new_ids.get(tasks[done].name) == ids[done] }
     invariant every later in at..tasks.size {
@@ -202,6 +205,7 @@ fn State.add_task(edit self, task: Task, parent: Id?) -> Id {
   }
 
   claim not (old self).exists(result)
+  claim @records[result].is_new(parent, old @event_count) and @event_count > old @event_count
   claim @board.stages[result] is :open and @board.conditions[result] == task.condition
   claim every id in 0..old @records.size { id == result or is_unchanged(old self, self, id) }
   claim every id, ids in @board.links.predecessors { ids == (old @board.links).predecessors_of(id) }

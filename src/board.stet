@@ -94,6 +94,10 @@ pub fn Board.release(edit self, id: Id) -> Bool {
 
 pub fn Board.finish(edit self, id: Id, outcome: Outcome) {
   require @stages[id] is :running
+  claim if (old self).has_only_hopeless_skips() { @has_only_hopeless_skips() } by {
+    hope_never_returns(old self, self)
+  }
+
   claim moves_only(old self, self, id, if outcome is :succeeded { :succeeded } else { :failed })
 
   @set_stage(id, match outcome {
@@ -107,17 +111,22 @@ pub fn Board.reopen(edit self, id: Id) { @set_stage(id, :open) }
 // Its successors count the task as pending until it's isolated.
 pub fn Board.withdraw(edit self, id: Id) { @set_stage(id, :withdrawn) }
 
-// Removes every edge of these tasks.
+// Removes every edge of the tasks that have just been withdrawn.
 pub fn Board.isolate(edit self, ids: Set<Id>) {
+  proved require every id in ids { @stages.get(id) == :withdrawn }
+  proved require every to, others in @links.predecessors {
+    every from in others {
+      (@stages[from] is not :withdrawn or ids.has(from))
+        and (@stages[to] is not :withdrawn or ids.has(to))
+    }
+  }
+
   claim every id, others in @links.predecessors {
     others == links.spared((old @links.predecessors)[id], id, ids)
   }
 
-  claim if every id in ids { @stages.get(id) == :withdrawn } {
-    every id in 0..@stages.size {
-      ids.has(id) or (old self).can_be_met(id) or not @can_be_met(id)
-    }
-  }
+  claim @has_no_loose_edges() and keeps_other_edges(old self, self)
+  claim if (old self).has_only_hopeless_skips() { @has_only_hopeless_skips() }
 
   touched = @links.isolate(ids)
   for id in touched {
@@ -129,18 +138,20 @@ pub fn Board.isolate(edit self, ids: Set<Id>) {
     @tallies[id] = count_stages(@links.predecessors[id], @stages)
   }
 
-  proof if every id in ids { @stages.get(id) == :withdrawn } {
-    prove every id in 0..@stages.size {
-      if not ids.has(id) { (old self).can_be_met(id) or not @can_be_met(id) }
-    } by {
-      spare_the_ended((old @links.predecessors)[id], id, ids, @stages)
-    }
+  prove every id in 0..@stages.size {
+    if not ids.has(id) { (old self).can_be_met(id) or not @can_be_met(id) }
+  } by {
+    spare_the_ended((old @links.predecessors)[id], id, ids, @stages)
   }
 }
 
 // Skips the suspects whose conditions can no longer be met, and then the tasks that those skips
 // rule out in turn. Returns all that it skipped.
 pub fn Board.spread_skips(edit self, take suspects: List<Id>) -> List<Id> {
+  claim if (old self).has_only_hopeless_skips() { @has_only_hopeless_skips() } by {
+    hope_never_returns(old self, self)
+  }
+
   claim skips_only_the_hopeless(old self, self) and only_skips(old self, self)
   claim every id, stage in @stages { result.has(id) == (stage != (old @stages)[id]) }
   claim every id in result { @stages.get(id) == :skipped and not @can_be_met(id) }
@@ -229,10 +240,13 @@ pub spec fn Board.may_start(self, id: Id) -> Bool {
 }
 
 // Whether a task's condition would be met if every predecessor that hasn't ended were to succeed.
-pub spec fn Board.can_be_met(self, id: Id) -> Bool {
+pub spec fn Board.can_be_met(self, id: Id) -> Bool { @could_be_met(id, @stages) }
+
+// The same, if the tasks were at these stages.
+pub spec fn Board.could_be_met(self, id: Id, stages: [Stage]) -> Bool {
   if id >= @stages.size { return true }
   ids = @links.predecessors[id]
-  unsuccessful = setbacks(ids, @stages)
+  unsuccessful = setbacks(ids, stages)
   conditions.is_met(@conditions[id], ids.size - unsuccessful, unsuccessful, 0)
 }
 
@@ -284,6 +298,20 @@ pub spec fn Board.has_no_loose_edges(self) -> Bool {
   every to, ids in @links.predecessors {
     every from in ids {
       @stages[from] is not :withdrawn and @stages[to] is not :withdrawn
+    }
+  }
+}
+
+// The only edges that have gone are those of withdrawn tasks.
+pub spec fn keeps_other_edges(before: Board, after: Board) -> Bool {
+  every to, ids in after.links.predecessors {
+    every from, stage in after.stages {
+      ids.count_of(from)
+        == if stage is :withdrawn or after.stages[to] is :withdrawn {
+          0
+        } else {
+          before.links.predecessors_of(to).count_of(from)
+        }
     }
   }
 }
@@ -343,4 +371,23 @@ pub proof fn spare_the_ended(others: [Id], id: Id, ids: Set<Id>, stages: [Stage]
   require not ids.has(id) and every other in ids { stages.get(other) == :withdrawn }
   claim setbacks(links.spared(others, id, ids), stages) == setbacks(others, stages)
   claim links.spared(others, id, ids).size <= others.size
+}
+
+pub proof fn fewer_setbacks(ids: [Id], before: [Stage], after: [Stage]) {
+  require every id, stage in after {
+    if stage is :failed | :skipped { before.get(id) == stage }
+  }
+
+  claim setbacks(ids, after) <= setbacks(ids, before)
+}
+
+proof fn hope_never_returns(before: Board, after: Board) {
+  require has_same_graph(before, after)
+  require every id, stage in before.stages {
+    if stage is :failed | :skipped { after.stages[id] == stage }
+  }
+
+  claim every id in 0..before.stages.size { before.can_be_met(id) or not after.can_be_met(id) } by {
+    fewer_setbacks(before.links.predecessors[id], after.stages, before.stages)
+  }
 }

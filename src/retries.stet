@@ -9,34 +9,47 @@ type Undone { reopened: List<Id> = [], canceled: List<Id> = [], withdrawn: List<
 
 // Reopens a task and all that depended on its outcome.
 fn State.redo(edit self, start: Id) -> Retry {
-  proved require @board.has_only_hopeless_skips() and @board.has_no_loose_edges()
-  claim @board.has_only_hopeless_skips()
-  claim @board.has_no_loose_edges()
+  proved require @is_consistent() and @has_started(start)
+  claim @is_consistent()
+  claim (old self).undoes_just_enough(start, (old self).stages_after(result))
+  claim carries_out(old self, self, result)
   claim board.starts_nothing(old @board, @board)
     and board.skips_only_the_hopeless(old @board, @board)
   claim @are_true(result.skipped) and @has_the_new_skips(result.skipped, old @board.stages)
 
   undone = @undo_from(start)
+  var report = @report(undone)
+  prove (old self).stages_after(report) == @board.stages and (old self).is_accurate(report) by {
+    report_is_accurate(old self, self, undone, report)
+  }
+
   changed = undone.reopened + undone.withdrawn
   affected = changed + changed.flat_map(id => @board.links.successors[id])
 
   // The queue has to see these while it can still follow their edges.
   for id in undone.withdrawn { @queue.notice(@board, id) }
   @board.isolate(Set.of(undone.withdrawn))
-  prove @board.has_only_hopeless_skips() and @board.has_no_loose_edges()
+  report.skipped = @settle(affected)
+  report
+}
+
+fn State.report(self, undone: Undone) -> Retry {
+  claim @is_report_of(undone, result)
+
   Retry {
     reopened: @names(undone.reopened.filter(id => @exists(id)).sorted()),
     canceled: undone.canceled.sorted().map(id => @latest_attempt(id)),
     withdrawn: @names(undone.withdrawn.sorted()),
-    skipped: @settle(affected),
   }
 }
 
 // This only takes outcomes back, and leaves edges and new skips for later, so the order of its
 // steps doesn't matter.
 fn State.undo_from(edit self, start: Id) -> Undone {
-  proved require @board.has_only_hopeless_skips()
+  proved require @is_consistent() and @has_started(start)
   claim has_undone(old self, self, result)
+  claim @knows_its_children()
+  claim (old self).undoes_just_enough(start, @board.stages)
   claim @board.has_only_hopeless_skips()
 
   var undone = Undone {}, steps: List<Undo> = [:reopen(start)]
@@ -46,8 +59,21 @@ fn State.undo_from(edit self, start: Id) -> Undone {
       if stage is :skipped and @board.can_be_met(id) { steps.has(:reopen(id)) }
     }
 
-    if not step.is_done(@board.stages) { steps.append(@undo(step, edit undone)) }
+    invariant (old self).will_undo_enough(start, @board.stages, steps)
+    invariant (old self).only_withdraws_children(@board.stages, steps)
+    invariant (old self).is_all_needed(start, @board.stages, steps)
+
+    if step.is_done(@board.stages) { continue }
+    spec earlier = self
+    spec earlier_undone = undone
+    next = @undo(step, edit undone)
+    proof step_leaves_nothing_out(old self, earlier, self, earlier_undone, start, steps, step, next)
+    proof step_is_needed(old self, earlier, self, earlier_undone, start, steps, step, next)
+    steps.append(next)
   }
+
+  prove (old self).undoes_enough(start, @board.stages)
+  proof children_are_still_known(old self, self, undone, start)
 
   undone
 }
@@ -91,7 +117,7 @@ fn Undo.id(self) -> Id {
   }
 }
 
-fn Undo.is_done(self, stages: [board.Stage]) -> Bool {
+fn Undo.is_done(self, stages: [Stage]) -> Bool {
   match self {
     :reopen(id) => stages.get(id) is some(:open | :withdrawn)
     :withdraw(id) => stages.get(id) == :withdrawn

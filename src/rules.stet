@@ -2,6 +2,11 @@
 
 part of readytasks
 
+// What's true between calls.
+spec fn State.is_consistent(self) -> Bool {
+  @board.has_only_hopeless_skips() and @board.has_no_loose_edges() and @knows_its_children()
+}
+
 spec fn State.is_running(self, attempt: Attempt) -> Bool {
   @ids.get(attempt.name) is some(id)
     and @board.stages[id] is :running
@@ -22,7 +27,7 @@ spec fn State.is_skipped_for(self, name: Str, blamed: [Text]) -> Bool {
     }
 }
 
-spec fn State.is_at(self, name: Str, stage: board.Stage) -> Bool {
+spec fn State.is_at(self, name: Str, stage: Stage) -> Bool {
   @ids.get(name) is some(id) and @board.stages[id] == stage
 }
 
@@ -31,14 +36,14 @@ spec fn has_skip(skips: [Skip], name: Text) -> Bool {
 }
 
 // Every task that has been skipped since these stages is in the list.
-spec fn State.has_the_new_skips(self, skips: [Skip], earlier: [board.Stage]) -> Bool {
+spec fn State.has_the_new_skips(self, skips: [Skip], earlier: [Stage]) -> Bool {
   every id, stage in @board.stages {
     if stage is :skipped and earlier.get(id) != :skipped { has_skip(skips, @records[id].name) }
   }
 }
 
 // It has those, and none that was skipped already.
-spec fn State.are_the_new_skips(self, skips: [Skip], earlier: [board.Stage]) -> Bool {
+spec fn State.are_the_new_skips(self, skips: [Skip], earlier: [Stage]) -> Bool {
   every id, stage in @board.stages {
     has_skip(skips, @records[id].name) == (stage is :skipped and earlier.get(id) != :skipped)
   }
@@ -168,4 +173,109 @@ spec fn State.has_child_that_named(self, parent: Id, id: Id) -> Bool {
       and record.added_at > @records[id].added_at
       and (@board.links.predecessors[id].has(child) or @board.links.predecessors[child].has(id))
   }
+}
+
+// Each child is listed by its parent alone, and that parent has been released.
+spec fn State.knows_its_children(self) -> Bool {
+  every id, record in @records {
+    (every child in record.children { @is_child(child, id) })
+      and if @exists(id) and record.parent is some(parent) {
+        @has_started(parent) and @records[parent].children.has(id)
+      }
+  }
+}
+
+spec fn State.is_child(self, id: Id, parent: Id) -> Bool {
+  @exists(id) and @records[id].parent == parent
+}
+
+// These tasks have this parent, and count as added after all the others.
+spec fn are_newest_children(before: State, after: State, tasks: [Task], parent: Id?) -> Bool {
+  every task in tasks {
+    after.ids.get(task.name) is some(id)
+      and after.records[id].parent == parent
+      and after.records[id].added_at > before.event_count
+  }
+}
+
+spec fn State.can_retry(self, name: Str) -> Bool { @ids.get(name) is some(id) and @has_started(id) }
+
+spec fn is_exact_retry(before: State, name: Str, retry: Retry) -> Bool {
+  before.ids.get(name) is some(id) and before.undoes_just_enough(id, before.stages_after(retry))
+}
+
+// The stages that a retry says that it leaves, before any new skips.
+spec fn State.stages_after(self, retry: Retry) -> [Stage] {
+  range_list(0, @records.size).map(id => @stage_after(retry.reopened, retry.withdrawn, id))
+}
+
+spec fn State.stage_after(self, reopened: [Text], withdrawn: [Text], id: Int) -> Stage {
+  record = @records.get(id) else return :withdrawn
+  if withdrawn.has(record.name) {
+    :withdrawn
+  } else if reopened.has(record.name) {
+    :open
+  } else {
+    @board.stages[id]
+  }
+}
+
+spec fn is_taken_back(stages: [Stage], id: Id) -> Bool {
+  stages.get(id) is some(:open | :withdrawn)
+}
+
+// Moving to these stages would leave nothing standing that depended on the outcome of `start`.
+spec fn State.undoes_enough(self, start: Id, stages: [Stage]) -> Bool {
+  stages.size == @records.size
+    and is_taken_back(stages, start)
+    and (every id, stage in stages {
+      stage == @board.stages[id] or (is_taken_back(stages, id) and @undoes_dependents(id, stages))
+    })
+    and every id, stage in stages { stage is not :skipped or not @board.could_be_met(id, stages) }
+}
+
+spec fn State.undoes_dependents(self, id: Id, stages: [Stage]) -> Bool {
+  every other, stage in stages {
+    (if @was_given(other, id) { is_taken_back(stages, other) })
+      and (if @is_child(other, id) { stage is :withdrawn })
+      and if stages.get(id) == :withdrawn and @has_child_that_named(other, id) {
+        is_taken_back(stages, other)
+      }
+  }
+}
+
+// They undo enough, and any others that do also undo all that these do.
+spec fn State.undoes_just_enough(self, start: Id, stages: [Stage]) -> Bool {
+  @undoes_enough(start, stages) and every others: List<Stage> {
+    if @undoes_enough(start, others) { @undoes_no_more(stages, others) }
+  }
+}
+
+spec fn State.undoes_no_more(self, stages: [Stage], others: [Stage]) -> Bool {
+  every id, stage in stages {
+    @board.stages.get(id) == stage or others.get(id) == stage or others.get(id) == :withdrawn
+  }
+}
+
+// The tracker has changed just as the retry says.
+spec fn carries_out(before: State, after: State, retry: Retry) -> Bool {
+  stages = before.stages_after(retry)
+  before.is_accurate(retry)
+    and after.board.conditions == before.board.conditions
+    and (every id, stage in stages { board.stays_or_is_skipped(stage, after.board.stages[id]) })
+    and after.are_the_new_skips(retry.skipped, stages)
+    and board.keeps_other_edges(before.board, after.board)
+}
+
+// The retry only lists tasks that it changes, and cancels exactly the running attempts among them.
+spec fn State.is_accurate(self, retry: Retry) -> Bool {
+  (every name in retry.withdrawn { @find(name) is not none })
+    and (every name in retry.reopened {
+      @find(name) is not none and not @is_at(name, :open) and not retry.withdrawn.has(name)
+    })
+    and every attempt: Attempt {
+      retry.canceled.has(attempt)
+        == (@is_running(attempt)
+          and (retry.reopened.has(attempt.name) or retry.withdrawn.has(attempt.name)))
+    }
 }

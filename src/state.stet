@@ -23,6 +23,10 @@ type State {
   ids: Map<Text, Id> = Map(),
   event_count: Int = 0,
 }
+  claim every record in @records {
+    max(record.added_at, max(record.released_at, record.ended_at)) <= @event_count
+  }
+  claim @event_count >= 0
   // Names and ids correspond, one to one.
   claim @records.size == @board.stages.size
   claim every id, record in @records { @ids.get(record.name) == id }
@@ -50,7 +54,7 @@ fn State.running_id(self, attempt: Attempt) -> Id fails Refusal {
 fn State.settle(edit self, affected: [Id]) -> List<Skip> {
   claim @are_true(result) and @are_the_new_skips(result, old @board.stages)
   claim board.only_skips(old @board, @board)
-  claim if (old @board).has_only_hopeless_skips() { @board.has_only_hopeless_skips() }
+  claim if (old self).is_consistent() { @is_consistent() }
   claim board.starts_nothing(old @board, @board)
     and board.skips_only_the_hopeless(old @board, @board)
 

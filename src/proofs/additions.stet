@@ -62,6 +62,10 @@ spec fn State.is_edge_of(self, task: Task, new_ids: Map<Text, Id>, edge: Edge) -
     or (id == edge.from and @is_named(edge.to, task.before, new_ids))
 }
 
+spec fn Record.is_new(self, parent: Id?, since: Int) -> Bool {
+  @parent == parent and @children.is_empty() and @added_at > since
+}
+
 spec fn is_unchanged(before: State, after: State, id: Int) -> Bool {
   after.board.stages.get(id) == before.board.stages.get(id)
     and after.board.conditions.get(id) == before.board.conditions.get(id)
@@ -69,14 +73,16 @@ spec fn is_unchanged(before: State, after: State, id: Int) -> Bool {
 }
 
 // These tasks have been given these ids, and have no edges yet.
-spec fn has_added(before: State, after: State, tasks: [Task], ids: [Id]) -> Bool {
+spec fn has_added(before: State, after: State, tasks: [Task], ids: [Id], parent: Id?) -> Bool {
   ids.size == tasks.size
+    and after.event_count >= before.event_count
     and after.records.size >= before.records.size
     and board.starts_nothing(before.board, after.board)
     and (every name, id in before.ids { after.ids.get(name) == id })
     and (every at, id in ids {
       after.ids.get(tasks[at].name) == id
         and not before.exists(id)
+        and after.records[id].is_new(parent, before.event_count)
         and after.board.stages[id] is :open
         and after.board.conditions[id] == tasks[at].condition
     })
@@ -174,5 +180,46 @@ proof fn edges_join_new_tasks(
   require every id: Id { after.exists(id) == (before.exists(id) or ids.has(id)) }
   claim every edge in addition.edges {
     after.exists(edge.from) and after.exists(edge.to) and (ids.has(edge.from) or ids.has(edge.to))
+  }
+}
+
+// Only the first tasks have no parent.
+spec fn State.can_add_for(self, parent: Id?) -> Bool {
+  @is_consistent() and if parent is some(id) { @has_started(id) } else { @records.is_empty() }
+}
+
+// The existing tasks are as they were, except that they may wait for new ones.
+spec fn has_grown(before: State, after: State, edges: [Edge]) -> Bool {
+  after.records.size >= before.records.size and every id, stage in after.board.stages {
+    after.board.links.predecessors[id]
+        == before.board.links.predecessors_of(id) + links.sources(edges, id)
+      and if before.exists(id) {
+        stage == before.board.stages[id]
+          and after.board.conditions[id] == before.board.conditions[id]
+          and after.records[id]
+            == Record { ..before.records[id], children: after.records[id].children }
+          and every other in links.sources(edges, id) { not before.exists(other) }
+      } else {
+        stage is :open | :withdrawn
+      }
+  }
+}
+
+proof fn skips_outlast_growth(before: State, after: State, edges: [Edge]) {
+  require has_grown(before, after, edges) and before.keeps_verdicts(edges)
+  require before.board.has_only_hopeless_skips()
+  claim every id, stage in after.board.stages {
+    if stage is :skipped { not after.board.can_be_met(id) }
+  } by {
+    prove before.exists(id)
+      and before.keeps_verdict(id, links.sources(edges, id).size)
+      and not before.board.can_be_met(id)
+    board.fewer_setbacks(
+      before.board.links.predecessors[id],
+      after.board.stages,
+      before.board.stages,
+    )
+    prove board.setbacks(after.board.links.predecessors[id], after.board.stages)
+      >= before.board.tallies[id].unsuccessful
   }
 }
