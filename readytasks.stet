@@ -4,7 +4,7 @@
 pub module
 
 part src/additions, src/retries, src/rules, src/state
-part src/proofs/additions, src/proofs/retries
+part src/proofs/additions, src/proofs/releases, src/proofs/retries
 
 import ./src/board { Board, Stage }
 import ./src/causes
@@ -87,6 +87,7 @@ pub type Tracker { state: State }
     every name, id in old @state.ids { @state.ids.get(name) == id }
   }
   claim every pub method except [release] { board.starts_nothing(old @state.board, @state.board) }
+  claim every pub method { keeps_history(old @state, @state) }
   // A task is only skipped when its condition can no longer be met.
   claim every pub method {
     board.skips_only_the_hopeless(old @state.board, @state.board)
@@ -123,9 +124,12 @@ pub fn Tracker.release(edit self) -> Attempt? {
     identical(@state.board, old @state.board)
   }
 
+  claim if result is some(attempt) { @state.has_fresh_inputs(attempt.name) }
+
   id = try @state.queue.pop(@state.board)
   if not @state.board.release(id) { panic("the queue only holds tasks that are ready") }
   @state.records[id].released_at = @state.count_event()
+  proof release_stands(old @state, @state, id)
   @state.latest_attempt(id)
 }
 
@@ -142,6 +146,7 @@ pub fn Tracker.finish(edit self, attempt: Attempt, outcome: Outcome) -> ignorabl
   id = @state.running_id(attempt)
   @state.board.finish(id, outcome)
   @state.records[id].ended_at = @state.count_event()
+  proof releases_outlast_progress(old @state, @state)
   @state.settle(@state.board.links.successors[id])
 }
 
@@ -194,6 +199,9 @@ pub fn Tracker.retry(edit self, name: Str) -> Retry fails Refusal {
 // succeeded when it was released, or for :all_ended, all of them. Retrying one of them reopens the
 // task.
 pub fn Tracker.inputs(self, attempt: Attempt) -> List<Text> fails Refusal {
+  claim succeeds == @state.is_running(attempt)
+  claim if succeeds { @state.are_inputs_of(result, attempt.name) }
+
   id = @state.running_id(attempt)
   @state.names(
     @state.board.links.predecessors[id]

@@ -140,7 +140,7 @@ fn State.is_too_late_for(self, id: Id, more: Int) -> Bool {
 // Adds tasks that `check_addition` has accepted.
 fn State.add(edit self, tasks: [Task], addition: Addition, parent: Id?) -> List<Skip> {
   proved require @is_plan_for(tasks, addition) and @can_add_for(parent)
-  claim @is_consistent()
+  claim @is_consistent() and keeps_history(old self, self)
   claim adds_just(old self, self, tasks) and are_newest_children(old self, self, tasks, parent)
   claim board.starts_nothing(old @board, @board)
     and board.skips_only_the_hopeless(old @board, @board)
@@ -149,6 +149,7 @@ fn State.add(edit self, tasks: [Task], addition: Addition, parent: Id?) -> List<
 
   ids = @grow(tasks, addition, parent)
   proof skips_outlast_growth(old self, self, addition.edges)
+  proof releases_outlast_growth(old self, self, addition.edges)
   @settle(ids + addition.edges.map(edge => edge.to))
 }
 

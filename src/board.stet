@@ -232,8 +232,10 @@ fn adjust(edit tally: Tally, stage: Stage, change: Int) {
 // The claims are written in terms of these definitions.
 
 // Whether a task is open, and its predecessors' stages meet its condition.
-pub spec fn Board.may_start(self, id: Id) -> Bool {
-  if @stages.get(id) != :open { return false }
+pub spec fn Board.may_start(self, id: Id) -> Bool { @stages.get(id) == :open and @is_met(id) }
+
+pub spec fn Board.is_met(self, id: Id) -> Bool {
+  if id >= @stages.size { return false }
   ids = @links.predecessors[id]
   (succeeded, unsuccessful) = (successes(ids, @stages), setbacks(ids, @stages))
   conditions.is_met(@conditions[id], succeeded, unsuccessful, ids.size - succeeded - unsuccessful)
@@ -390,4 +392,9 @@ proof fn hope_never_returns(before: Board, after: Board) {
   claim every id in 0..before.stages.size { before.can_be_met(id) or not after.can_be_met(id) } by {
     fewer_setbacks(before.links.predecessors[id], after.stages, before.stages)
   }
+}
+
+pub proof fn none_is_pending(ids: [Id], stages: [Stage]) {
+  claim (successes(ids, stages) + setbacks(ids, stages) == ids.size)
+    == every id in ids { stages.get(id) is some(:succeeded | :failed | :skipped) }
 }

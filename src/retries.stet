@@ -10,7 +10,7 @@ type Undone { reopened: List<Id> = [], canceled: List<Id> = [], withdrawn: List<
 // Reopens a task and all that depended on its outcome.
 fn State.redo(edit self, start: Id) -> Retry {
   proved require @is_consistent() and @has_started(start)
-  claim @is_consistent()
+  claim @is_consistent() and keeps_history(old self, self)
   claim (old self).undoes_just_enough(start, (old self).stages_after(result))
   claim carries_out(old self, self, result)
   claim board.starts_nothing(old @board, @board)
@@ -28,7 +28,10 @@ fn State.redo(edit self, start: Id) -> Retry {
 
   // The queue has to see these while it can still follow their edges.
   for id in undone.withdrawn { @queue.notice(@board, id) }
-  @board.isolate(Set.of(undone.withdrawn))
+  withdrawn = Set.of(undone.withdrawn)
+  @board.isolate(withdrawn)
+  prove has_shrunk(old self, self, start, withdrawn)
+  proof releases_outlast_retry(old self, self, start, withdrawn)
   report.skipped = @settle(affected)
   report
 }

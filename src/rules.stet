@@ -4,7 +4,10 @@ part of readytasks
 
 // What's true between calls.
 spec fn State.is_consistent(self) -> Bool {
-  @board.has_only_hopeless_skips() and @board.has_no_loose_edges() and @knows_its_children()
+  @board.has_only_hopeless_skips()
+    and @board.has_no_loose_edges()
+    and @knows_its_children()
+    and @has_only_justified_releases()
 }
 
 spec fn State.is_running(self, attempt: Attempt) -> Bool {
@@ -278,4 +281,66 @@ spec fn State.is_accurate(self, retry: Retry) -> Bool {
         == (@is_running(attempt)
           and (retry.reopened.has(attempt.name) or retry.withdrawn.has(attempt.name)))
     }
+}
+
+spec fn State.are_inputs_of(self, names: [Text], name: Text) -> Bool {
+  @ids.get(name) is some(id) and every other: Text {
+    names.has(other) == (@ids.get(other) is some(input) and @was_given(id, input))
+  }
+}
+
+// The task's inputs are its predecessors that have succeeded by now, or for :all_ended, all of
+// them.
+spec fn State.has_fresh_inputs(self, name: Text) -> Bool {
+  @ids.get(name) is some(id) and every other in @board.links.predecessors[id] {
+    @was_given(id, other)
+      == (@board.conditions[id] is :all_ended or @board.stages[other] is :succeeded)
+  }
+}
+
+// A task keeps its parent and its place in the order of additions, and an attempt keeps its inputs.
+spec fn keeps_history(before: State, after: State) -> Bool {
+  after.records.size >= before.records.size and every id, record in before.records {
+    (if before.exists(id) {
+      after.records[id].parent == record.parent and after.records[id].added_at == record.added_at
+    })
+      and if before.has_started(id) and after.has_started(id) { has_same_inputs(before, after, id) }
+  }
+}
+
+spec fn has_same_inputs(before: State, after: State, id: Id) -> Bool {
+  every other: Id { after.was_given(id, other) == before.was_given(id, other) }
+}
+
+spec fn State.has_only_justified_releases(self) -> Bool {
+  every id in 0..@records.size {
+    if @has_started(id) { @is_justified(id) }
+  }
+}
+
+// Whether the outcomes that a task was given are enough to meet its condition.
+spec fn State.is_justified(self, id: Id) -> Bool {
+  ids = @board.links.predecessors_of(id)
+  match @board.conditions.get(id) {
+    some(:all_succeeded) => every other in ids { @was_given(id, other) }
+    some(:any_succeeded) => any other in ids { @was_given(id, other) }
+    some(:at_least(count)) => @count_inputs(id, ids) >= count
+    some(:all_ended) => every other in ids {
+      @board.stages[other] is :succeeded | :failed | :skipped
+    }
+    none => false
+  }
+}
+
+spec fn State.count_inputs(self, id: Id, among: [Id]) -> Int {
+  among.count(other => @was_given(id, other))
+}
+
+// After any calls, a released task's condition is still met, and a skipped task's still can't be.
+pub proof fn decisions_stand(tracker: Tracker, id: Id) {
+  spec state = tracker.state
+  claim if state.has_started(id) { state.board.is_met(id) }
+  claim if state.board.stages.get(id) == :skipped { not state.board.can_be_met(id) }
+
+  if state.has_started(id) { justified_is_met(state, id) }
 }

@@ -53,12 +53,14 @@ fn State.running_id(self, attempt: Attempt) -> Id fails Refusal {
 // Acts on the tasks whose verdicts may have changed, by queueing or skipping them and what follows.
 fn State.settle(edit self, affected: [Id]) -> List<Skip> {
   claim @are_true(result) and @are_the_new_skips(result, old @board.stages)
+  claim keeps_history(old self, self)
   claim board.only_skips(old @board, @board)
   claim if (old self).is_consistent() { @is_consistent() }
   claim board.starts_nothing(old @board, @board)
     and board.skips_only_the_hopeless(old @board, @board)
 
   skipped = @board.spread_skips(affected).sorted()
+  proof releases_outlast_progress(old self, self)
   for id in affected { @queue.notice(@board, id) }
   for id in skipped {
     for successor in @board.links.successors[id] { @queue.notice(@board, successor) }

@@ -216,3 +216,16 @@ proof fn children_are_still_known(before: State, after: State, undone: Undone, s
     and before.only_withdraws_children(after.board.stages, [])
   claim after.knows_its_children()
 }
+
+// A retry has undone enough and removed the withdrawn tasks' edges, but hasn't yet skipped
+// anything.
+spec fn has_shrunk(before: State, after: State, start: Id, withdrawn: Set<Id>) -> Bool {
+  before.undoes_enough(start, after.board.stages)
+    and after.board.conditions == before.board.conditions
+    and every id, record in after.records {
+      record == Record { ..before.records[id], children: record.children }
+        and withdrawn.has(id) == (before.exists(id) and not after.exists(id))
+        and after.board.links.predecessors[id]
+          == links.spared(before.board.links.predecessors[id], id, withdrawn)
+    }
+}
