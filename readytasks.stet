@@ -4,7 +4,7 @@
 pub module
 
 part src/additions, src/retries, src/rules, src/state
-part src/proofs/additions, src/proofs/releases, src/proofs/retries
+part src/proofs/additions, src/proofs/first_causes, src/proofs/releases, src/proofs/retries
 
 import ./src/board { Board, Stage }
 import ./src/causes
@@ -130,6 +130,7 @@ pub fn Tracker.release(edit self) -> Attempt? {
   if not @state.board.release(id) { panic("the queue only holds tasks that are ready") }
   @state.records[id].released_at = @state.count_event()
   proof release_stands(old @state, @state, id)
+  proof founders_outlast_progress(old @state, @state)
   @state.latest_attempt(id)
 }
 
@@ -147,6 +148,7 @@ pub fn Tracker.finish(edit self, attempt: Attempt, outcome: Outcome) -> ignorabl
   @state.board.finish(id, outcome)
   @state.records[id].ended_at = @state.count_event()
   proof releases_outlast_progress(old @state, @state)
+  proof founders_outlast_progress(old @state, @state)
   @state.settle(@state.board.links.successors[id])
 }
 

@@ -99,6 +99,9 @@ fn State.check_for_cycle(self, new_ids: Map<Text, Id>, edges: [Edge]) -> ProofOn
 fn State.check_conditions(self, tasks: [Task], new_ids: Map<Text, Id>, edges: [Edge])
     fails Refusal {
   claim if succeeds { @keeps_verdicts(edges) }
+  claim if succeeds {
+    every task in tasks { gets_enough_edges(task, new_ids, edges) }
+  }
 
   new_predecessors = count_predecessors(edges)
 
@@ -150,6 +153,7 @@ fn State.add(edit self, tasks: [Task], addition: Addition, parent: Id?) -> List<
   ids = @grow(tasks, addition, parent)
   proof skips_outlast_growth(old self, self, addition.edges)
   proof releases_outlast_growth(old self, self, addition.edges)
+  proof founders_outlast_growth(old self, self, addition.edges, parent)
   @settle(ids + addition.edges.map(edge => edge.to))
 }
 
@@ -157,6 +161,7 @@ fn State.add(edit self, tasks: [Task], addition: Addition, parent: Id?) -> List<
 fn State.grow(edit self, tasks: [Task], addition: Addition, parent: Id?) -> List<Id> {
   proved require @is_plan_for(tasks, addition) and @can_add_for(parent)
   claim has_grown(old self, self, addition.edges)
+  claim can_new_tasks_run(old self, self, addition.edges, parent)
   claim @knows_its_children() and @board.has_no_loose_edges()
   claim adds_just(old self, self, tasks) and are_newest_children(old self, self, tasks, parent)
   claim board.starts_nothing(old @board, @board)

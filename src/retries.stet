@@ -32,6 +32,7 @@ fn State.redo(edit self, start: Id) -> Retry {
   @board.isolate(withdrawn)
   prove has_shrunk(old self, self, start, withdrawn)
   proof releases_outlast_retry(old self, self, start, withdrawn)
+  proof founders_outlast_retry(old self, self, start, withdrawn)
   report.skipped = @settle(affected)
   report
 }
@@ -51,7 +52,7 @@ fn State.report(self, undone: Undone) -> Retry {
 fn State.undo_from(edit self, start: Id) -> Undone {
   proved require @is_consistent() and @has_started(start)
   claim has_undone(old self, self, result)
-  claim @knows_its_children()
+  claim @knows_its_children() and (old self).only_withdraws_children(@board.stages, [])
   claim (old self).undoes_just_enough(start, @board.stages)
   claim @board.has_only_hopeless_skips()
 

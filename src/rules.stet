@@ -7,6 +7,7 @@ spec fn State.is_consistent(self) -> Bool {
   @board.has_only_hopeless_skips()
     and @board.has_no_loose_edges()
     and @knows_its_children()
+    and @all_have_enough_founders()
     and @has_only_justified_releases()
 }
 
@@ -343,4 +344,13 @@ pub proof fn decisions_stand(tracker: Tracker, id: Id) {
   claim if state.board.stages.get(id) == :skipped { not state.board.can_be_met(id) }
 
   if state.has_started(id) { justified_is_met(state, id) }
+}
+
+// A skip always names at least one failure.
+pub proof fn every_skip_has_a_cause(tracker: Tracker, name: Str, blamed: [Text]) {
+  claim if tracker.state.is_skipped_for(name, blamed) { not blamed.is_empty() }
+
+  if tracker.state.is_skipped_for(name, blamed) {
+    failure_is_behind(tracker.state, tracker.state.ids[name])
+  }
 }

@@ -61,6 +61,7 @@ fn State.settle(edit self, affected: [Id]) -> List<Skip> {
 
   skipped = @board.spread_skips(affected).sorted()
   proof releases_outlast_progress(old self, self)
+  proof founders_outlast_progress(old self, self)
   for id in affected { @queue.notice(@board, id) }
   for id in skipped {
     for successor in @board.links.successors[id] { @queue.notice(@board, successor) }

@@ -4,6 +4,7 @@ part of readytasks
 
 spec fn State.is_plan_for(self, tasks: [Task], addition: Addition) -> Bool {
   @are_next_ids(tasks, addition.new_ids)
+    and (every task in tasks { gets_enough_edges(task, addition.new_ids, addition.edges) })
     and @keeps_verdicts(addition.edges)
     and addition.levels.allow(@board.links, addition.edges)
     and @are_declared_edges(tasks, addition.new_ids, addition.edges)

@@ -224,6 +224,7 @@ spec fn has_shrunk(before: State, after: State, start: Id, withdrawn: Set<Id>) -
     and after.board.conditions == before.board.conditions
     and every id, record in after.records {
       record == Record { ..before.records[id], children: record.children }
+        and (before.exists(id) or not after.exists(id))
         and withdrawn.has(id) == (before.exists(id) and not after.exists(id))
         and after.board.links.predecessors[id]
           == links.spared(before.board.links.predecessors[id], id, withdrawn)
