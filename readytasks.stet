@@ -82,6 +82,7 @@ Refusal is Shown {
 
 pub type Tracker { state: State }
   claim @state.is_consistent()
+  claim @state.is_settled_but_for([])
   // A name keeps its id, and so its count of attempts, which only `release` changes.
   claim every pub method {
     every name, id in old @state.ids { @state.ids.get(name) == id }
@@ -125,6 +126,7 @@ pub fn Tracker.release(edit self) -> Attempt? {
   }
 
   claim if result is some(attempt) { @state.has_fresh_inputs(attempt.name) }
+  claim (result is none) == every id: Id { not (old @state.board).may_start(id) }
 
   id = try @state.queue.pop(@state.board)
   if not @state.board.release(id) { panic("the queue only holds tasks that are ready") }
@@ -149,6 +151,11 @@ pub fn Tracker.finish(edit self, attempt: Attempt, outcome: Outcome) -> ignorabl
   @state.records[id].ended_at = @state.count_event()
   proof releases_outlast_progress(old @state, @state)
   proof founders_outlast_progress(old @state, @state)
+  proof board.others_look_the_same(
+    old @state.board,
+    @state.board,
+    @state.board.links.successors[id] + [id],
+  )
   @state.settle(@state.board.links.successors[id])
 }
 

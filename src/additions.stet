@@ -143,6 +143,8 @@ fn State.is_too_late_for(self, id: Id, more: Int) -> Bool {
 // Adds tasks that `check_addition` has accepted.
 fn State.add(edit self, tasks: [Task], addition: Addition, parent: Id?) -> List<Skip> {
   proved require @is_plan_for(tasks, addition) and @can_add_for(parent)
+  proved require @is_settled_but_for([])
+  claim @is_settled_but_for([])
   claim @is_consistent() and keeps_history(old self, self)
   claim adds_just(old self, self, tasks) and are_newest_children(old self, self, tasks, parent)
   claim board.starts_nothing(old @board, @board)
@@ -154,13 +156,23 @@ fn State.add(edit self, tasks: [Task], addition: Addition, parent: Id?) -> List<
   proof skips_outlast_growth(old self, self, addition.edges)
   proof releases_outlast_growth(old self, self, addition.edges)
   proof founders_outlast_growth(old self, self, addition.edges, parent)
-  @settle(ids + addition.edges.map(edge => edge.to))
+  spec new_ids = ids
+  affected = ids + addition.edges.map(edge => edge.to)
+  proof growth_only_affects(old self, self, new_ids, addition.edges, affected)
+  @settle(affected)
 }
 
 // Adds the tasks and their edges, and returns their ids.
 fn State.grow(edit self, tasks: [Task], addition: Addition, parent: Id?) -> List<Id> {
   proved require @is_plan_for(tasks, addition) and @can_add_for(parent)
   claim has_grown(old self, self, addition.edges)
+  claim queue_keeps_up(old self, self)
+  claim every id in 0..@records.size {
+    result.has(id)
+      or ((old @board.stages).get(id) == @board.stages[id]
+        and (old @board.conditions).get(id) == @board.conditions[id])
+  }
+
   claim can_new_tasks_run(old self, self, addition.edges, parent)
   claim @knows_its_children() and @board.has_no_loose_edges()
   claim adds_just(old self, self, tasks) and are_newest_children(old self, self, tasks, parent)
@@ -185,12 +197,12 @@ fn State.add_tasks(
   parent: Id?,
 ) -> List<Id> {
   proved require @are_next_ids(tasks, new_ids)
-  claim has_added(old self, self, tasks, result, parent)
+  claim has_added(old self, self, tasks, result, parent) and queue_keeps_up(old self, self)
   claim every at, task in tasks { new_ids.get(task.name) == result[at] }
 
   var ids = List<Id>()
   for at, task in tasks {
-    invariant has_added(old self, self, tasks[..at], ids, parent)
+    invariant has_added(old self, self, tasks[..at], ids, parent) and queue_keeps_up(old self, self)
     invariant @records.size == old @records.size + (old self).count_new_names(tasks[..at])
     invariant every done in 0..at { new_ids.get(tasks[done].name) == ids[done] }
     invariant every later in at..tasks.size {
@@ -210,7 +222,7 @@ fn State.add_task(edit self, task: Task, parent: Id?) -> Id {
     @ids.get(name) == if name == task.name { result } else { (old @ids).get(name) }
   }
 
-  claim not (old self).exists(result)
+  claim not (old self).exists(result) and queue_keeps_up(old self, self)
   claim @records[result].is_new(parent, old @event_count) and @event_count > old @event_count
   claim @board.stages[result] is :open and @board.conditions[result] == task.condition
   claim every id in 0..old @records.size { id == result or is_unchanged(old self, self, id) }

@@ -85,6 +85,7 @@ pub fn Board.release(edit self, id: Id) -> Bool {
   require id < @stages.size
   claim result == (old self).may_start(id)
   claim if result { starts_only(old self, self, id) } else { identical(self, old self) }
+  claim @tallies == old @tallies
 
   if not @is_ready(id) { return false }
   @attempts[id] += 1
@@ -152,6 +153,8 @@ pub fn Board.spread_skips(edit self, take suspects: List<Id>) -> List<Id> {
     hope_never_returns(old self, self)
   }
 
+  claim if (old self).has_hope_but_for(suspects) { @has_hope_but_for([]) }
+  claim @have_spread_from(result, suspects)
   claim skips_only_the_hopeless(old self, self) and only_skips(old self, self)
   claim every id, stage in @stages { result.has(id) == (stage != (old @stages)[id]) }
   claim every id in result { @stages.get(id) == :skipped and not @can_be_met(id) }
@@ -160,6 +163,13 @@ pub fn Board.spread_skips(edit self, take suspects: List<Id>) -> List<Id> {
   while suspects.pop() is some(id) {
     invariant starts_nothing(old self, self) and skips_only_the_hopeless(old self, self)
     invariant only_skips(old self, self)
+    invariant every other: Id {
+      if skipped.has(other) or suspects.has(other) {
+        (old suspects).has(other) or @follows_any(other, skipped)
+      }
+    }
+
+    invariant if (old self).has_hope_but_for(old suspects) { @has_hope_but_for(suspects) }
     invariant every other, stage in @stages {
       skipped.has(other) == (stage != (old @stages)[other])
     }
@@ -185,6 +195,16 @@ fn Board.set_stage(edit self, id: Id, stage: Stage) {
     tallies: @tallies,
     unfinished: @unfinished,
   })
+
+  claim every other, tally in @tallies {
+    is_moved(
+      (old @tallies)[other],
+      tally,
+      (old @stages)[id],
+      stage,
+      @links.successors[id].count_of(other),
+    )
+  }
 
   previous = replace(edit @stages[id], stage)
   @unfinished += Int(is_unfinished(stage)) - Int(is_unfinished(previous))
@@ -318,6 +338,27 @@ pub spec fn keeps_other_edges(before: Board, after: Board) -> Bool {
   }
 }
 
+// Apart from these, each open task's condition can still be met.
+pub spec fn Board.has_hope_but_for(self, ids: [Id]) -> Bool {
+  every id, stage in @stages { stage is not :open or @can_be_met(id) or ids.has(id) }
+}
+
+// Nothing has changed that the task's status depends on.
+pub spec fn looks_the_same(before: Board, after: Board, id: Id) -> Bool {
+  after.stages.get(id) == before.stages.get(id)
+    and after.conditions.get(id) == before.conditions.get(id)
+    and after.tallies.get(id) == before.tallies.get(id)
+}
+
+// Each of these skips was a suspect, or is the successor of another.
+pub spec fn Board.have_spread_from(self, skipped: [Id], suspects: [Id]) -> Bool {
+  every id in skipped { suspects.has(id) or @follows_any(id, skipped) }
+}
+
+spec fn Board.follows_any(self, id: Id, others: [Id]) -> Bool {
+  any other in others { @links.predecessors_of(id).has(other) }
+}
+
 pub spec fn skips_nothing(before: Board, after: Board) -> Bool {
   every id, stage in after.stages { stage is not :skipped or before.stages.get(id) == :skipped }
 }
@@ -397,4 +438,41 @@ proof fn hope_never_returns(before: Board, after: Board) {
 pub proof fn none_is_pending(ids: [Id], stages: [Stage]) {
   claim (successes(ids, stages) + setbacks(ids, stages) == ids.size)
     == every id in ids { stages.get(id) is some(:succeeded | :failed | :skipped) }
+}
+
+// Apart from these tasks, each has the same stage, condition and predecessors, and those have the
+// same stages.
+pub spec fn only_affects(before: Board, after: Board, affected: [Id]) -> Bool {
+  every id, ids in after.links.predecessors {
+    affected.has(id)
+      or (before.stages.get(id) == after.stages[id]
+        and before.conditions[id] == after.conditions[id]
+        and before.links.predecessors[id] == ids
+        and every other in ids { before.stages.get(other) == after.stages[other] })
+  }
+}
+
+pub proof fn others_look_the_same(before: Board, after: Board, affected: [Id]) {
+  require only_affects(before, after, affected)
+  claim every id, ids in after.links.predecessors {
+    if not affected.has(id) { looks_the_same(before, after, id) }
+  } by {
+    prove successes(ids, before.stages) == successes(ids, after.stages)
+    prove setbacks(ids, before.stages) == setbacks(ids, after.stages)
+  }
+}
+
+// A task that's waiting has a predecessor that hasn't ended, and that can't go on forever.
+pub proof fn something_is_active(board: Board, id: Id) {
+  require board.has_hope_but_for([])
+    and board.has_no_loose_edges()
+    and board.stages.get(id) == :open
+  decreases board.links.levels.at(id)
+  claim any other, stage in board.stages { stage is :running or board.may_start(other) }
+
+  ids = board.links.predecessors[id]
+  none_is_pending(ids, board.stages)
+  if ids.first_where(other => board.stages[other] is :open) is some(other) {
+    something_is_active(board, other)
+  }
 }

@@ -115,6 +115,18 @@ pub fn Links.isolate(edit self, ids: Set<Id>) -> Set<Id> {
   touched
 }
 
+pub fn Links.with_successors(self, ids: [Id]) -> List<Id> {
+  claim every id, others in @successors {
+    if ids.has(id) {
+      result.has(id) and every other in others { result.has(other) }
+    }
+  }
+
+  var found = copy ids
+  for id in ids { found.extend(@successors[id]) }
+  found
+}
+
 fn Links.with_neighbors(self, ids: Set<Id>) -> Set<Id> {
   claim every id in ids {
     result.has(id)

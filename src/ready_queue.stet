@@ -4,10 +4,12 @@
 // waiting. So chains change as tasks are added, skipped or reopened. A change only forgets the
 // chains that it may affect, and they're measured again when a ready task needs them.
 
+part proofs/ready_queue
+
 import ./board { Board }
 import ./links { Id }
 
-type Phase = waiting | ready | closed
+pub type Phase = waiting | ready | closed
 
 // If a task's chain is known, then so are those of its waiting successors, unless they're newly
 // waiting.
@@ -34,12 +36,27 @@ pub type ReadyQueue {
 
 pub fn ReadyQueue.new() -> ReadyQueue { ReadyQueue {} }
 
-pub fn ReadyQueue.add_task(edit self, cost: u32) { @ranks.push(Rank { cost }) }
+pub fn ReadyQueue.add_task(edit self, cost: u32) {
+  claim if (old self).is_valid() { @is_valid() }
+  claim @size() == (old self).size() + 1 and every id: Id { @phase(id) == (old self).phase(id) }
 
-pub fn ReadyQueue.add_again(edit self, id: Id, cost: u32) { @ranks[id] = Rank { cost } }
+  @ranks.push(Rank { cost })
+}
+
+pub fn ReadyQueue.add_again(edit self, id: Id, cost: u32) {
+  claim if (old self).is_valid() { @is_valid() }
+  claim @size() == (old self).size() and every other: Id {
+    @phase(other) == if other == id { :closed } else { (old self).phase(other) }
+  }
+
+  @ranks[id] = Rank { cost }
+}
 
 // Catches up with the board. Call it for each task whose stage or verdict may have changed.
 pub fn ReadyQueue.notice(edit self, board: Board, id: Id) {
+  proved require @is_valid()
+  claim @is_valid() and sets_phase(old self, self, id, phase_by_rule(board, id))
+
   phase = phase_of(board, id)
   previous = replace(edit @ranks[id].phase, phase)
   if phase == previous { return }
@@ -52,11 +69,39 @@ pub fn ReadyQueue.notice(edit self, board: Board, id: Id) {
   if previous is :waiting { @shorten_chains(board, id) }
 }
 
+pub fn ReadyQueue.notice_all(edit self, board: Board, ids: [Id]) {
+  proved require @is_valid()
+  claim @is_valid() and catches_up(old self, self, board)
+  claim every id: Id {
+    @phase(id) == if ids.has(id) { phase_by_rule(board, id) } else { (old self).phase(id) }
+  }
+
+  for at, id in ids {
+    invariant @is_valid() and catches_up(old self, self, board)
+    invariant every other: Id {
+      @phase(other)
+        == if ids[..at].has(other) { phase_by_rule(board, other) } else { (old self).phase(other) }
+    }
+
+    @notice(board, id)
+  }
+}
+
 // Removes the ready task that has the longest chain.
 pub fn ReadyQueue.pop(edit self, board: Board) -> Id? {
+  proved require @is_valid()
+  claim @is_valid()
+  claim if result is some(id) {
+    (old self).phase(id) is :ready and sets_phase(old self, self, id, :closed)
+  } else {
+    keeps_phases(old self, self) and every id: Id { @phase(id) is not :ready }
+  }
+
   @lengthen_chains(board)
   @add_entries(board)
   while @entries.pop(goes_before) is some(entry) {
+    invariant keeps_phases(old self, self) and @has_every_ready_task()
+
     edit rank = @ranks[entry.id]
     if rank.phase is :ready and rank.chain == entry.chain {
       rank.phase = :closed
@@ -75,8 +120,12 @@ fn phase_of(board: Board, id: Id) -> Phase {
 
 // Forgets the chains that relied on a task that has stopped waiting.
 fn ReadyQueue.shorten_chains(edit self, board: Board, id: Id) {
+  claim keeps_tasks(old self, self)
+
   chain = @ranks[id].chain else return
   for predecessor in board.links.predecessors[id] {
+    invariant keeps_tasks(old self, self)
+
     edit rank = @ranks[predecessor]
     if rank.chain != chain + rank.cost { continue }
     rank.ties -= 1
@@ -86,11 +135,20 @@ fn ReadyQueue.shorten_chains(edit self, board: Board, id: Id) {
 
 // Forgets the chains that the newly waiting tasks make longer.
 fn ReadyQueue.lengthen_chains(edit self, board: Board) {
+  claim keeps_tasks(old self, self)
+
   ids = replace(edit @newly_waiting, []).filter(id => @ranks[id].phase is :waiting)
 
   // All are measured first, or a chain could be measured and forgotten once for each of them.
-  for id in ids { _ = @measure(board, id) }
   for id in ids {
+    invariant only_measures(old self, self)
+
+    _ = @measure(board, id)
+  }
+
+  for id in ids {
+    invariant keeps_tasks(old self, self)
+
     // If this chain has been forgotten again, then so have its predecessors'.
     chain = @ranks[id].chain else continue
     outgrown = board.links.predecessors[id].filter(predecessor => {
@@ -102,6 +160,9 @@ fn ReadyQueue.lengthen_chains(edit self, board: Board) {
 }
 
 fn ReadyQueue.add_entries(edit self, board: Board) {
+  proved require @has_every_ready_task()
+  claim keeps_tasks(old self, self) and @unranked.is_empty()
+
   // Starts afresh if most entries are out of date, so that they can't fill the memory.
   if @entries.size > 2 * @ranks.size {
     @entries.clear()
@@ -109,6 +170,8 @@ fn ReadyQueue.add_entries(edit self, board: Board) {
   }
 
   while @unranked.pop() is some(id) {
+    invariant keeps_phases(old self, self) and @has_every_ready_task()
+
     if @ranks[id].phase is :ready {
       chain = @measure(board, id)
       @entries.push(Entry { chain, id }, goes_before)
@@ -118,7 +181,11 @@ fn ReadyQueue.add_entries(edit self, board: Board) {
 
 // Forgets the chains of these tasks, and the chains that run through them.
 fn ReadyQueue.forget_chains(edit self, board: Board, take ids: List<Id>) {
+  claim keeps_tasks(old self, self)
+
   while ids.pop() is some(id) {
+    invariant keeps_tasks(old self, self)
+
     if @ranks[id].chain.take() is none { continue }
     match @ranks[id].phase {
       :waiting => ids.extend(board.links.predecessors[id])
@@ -131,8 +198,12 @@ fn ReadyQueue.forget_chains(edit self, board: Board, take ids: List<Id>) {
 // Returns a task's chain. This keeps its own stack, since a chain can be deeper than the call
 // stack.
 fn ReadyQueue.measure(edit self, board: Board, start: Id) -> Int {
+  claim only_measures(old self, self) and @ranks.get(start)?.chain == result
+
   var stack: List<Id> = [start]
   while stack.pop() is some(id) {
+    invariant only_measures(old self, self)
+
     if @ranks[id].chain is not none { continue }
 
     // The task is visited again after any successors that haven't been measured.
@@ -154,4 +225,46 @@ fn ReadyQueue.measure(edit self, board: Board, start: Id) -> Int {
   }
 
   @ranks[start].chain else panic("the start is measured before it leaves the stack")
+}
+
+// The claims are written in terms of these definitions.
+
+pub spec fn ReadyQueue.size(self) -> Int { @ranks.size }
+
+pub spec fn ReadyQueue.phase(self, id: Int) -> Phase { @ranks.get(id)?.phase else :closed }
+
+pub spec fn phase_by_rule(board: Board, id: Id) -> Phase {
+  if board.may_start(id) {
+    :ready
+  } else if board.stages.get(id) == :open {
+    :waiting
+  } else {
+    :closed
+  }
+}
+
+// The queue has caught up with the board, apart from these tasks.
+pub spec fn ReadyQueue.is_current_but_for(self, board: Board, ids: [Id]) -> Bool {
+  @size() == board.stages.size
+    and every id in 0..@size() { ids.has(id) or @phase(id) == phase_by_rule(board, id) }
+}
+
+pub spec fn keeps_phases(before: ReadyQueue, after: ReadyQueue) -> Bool {
+  after.ranks.size == before.ranks.size and every id, rank in after.ranks {
+    rank.phase == before.ranks[id].phase and rank.cost == before.ranks[id].cost
+  }
+}
+
+pub spec fn sets_phase(before: ReadyQueue, after: ReadyQueue, id: Id, phase: Phase) -> Bool {
+  after.ranks.size == before.ranks.size and every other, rank in after.ranks {
+    rank.cost == before.ranks[other].cost
+      and rank.phase == if other == id { phase } else { before.ranks[other].phase }
+  }
+}
+
+pub spec fn catches_up(before: ReadyQueue, after: ReadyQueue, board: Board) -> Bool {
+  after.ranks.size == before.ranks.size and every id, rank in after.ranks {
+    rank.cost == before.ranks[id].cost
+      and (rank.phase == before.ranks[id].phase or rank.phase == phase_by_rule(board, id))
+  }
 }

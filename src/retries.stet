@@ -10,6 +10,8 @@ type Undone { reopened: List<Id> = [], canceled: List<Id> = [], withdrawn: List<
 // Reopens a task and all that depended on its outcome.
 fn State.redo(edit self, start: Id) -> Retry {
   proved require @is_consistent() and @has_started(start)
+  proved require @is_settled_but_for([])
+  claim @is_settled_but_for([])
   claim @is_consistent() and keeps_history(old self, self)
   claim (old self).undoes_just_enough(start, (old self).stages_after(result))
   claim carries_out(old self, self, result)
@@ -23,16 +25,16 @@ fn State.redo(edit self, start: Id) -> Retry {
     report_is_accurate(old self, self, undone, report)
   }
 
-  changed = undone.reopened + undone.withdrawn
-  affected = changed + changed.flat_map(id => @board.links.successors[id])
+  affected = @board.links.with_successors(undone.reopened + undone.withdrawn)
 
   // The queue has to see these while it can still follow their edges.
-  for id in undone.withdrawn { @queue.notice(@board, id) }
+  @queue.notice_all(@board, undone.withdrawn)
   withdrawn = Set.of(undone.withdrawn)
   @board.isolate(withdrawn)
   prove has_shrunk(old self, self, start, withdrawn)
   proof releases_outlast_retry(old self, self, start, withdrawn)
   proof founders_outlast_retry(old self, self, start, withdrawn)
+  proof retry_only_affects(old self, self, start, withdrawn, affected)
   report.skipped = @settle(affected)
   report
 }

@@ -11,6 +11,11 @@ spec fn State.is_consistent(self) -> Bool {
     and @has_only_justified_releases()
 }
 
+// Apart from these tasks, the queue is up to date, and every hopeless task has been skipped.
+spec fn State.is_settled_but_for(self, ids: [Id]) -> Bool {
+  @queue.is_valid() and @queue.is_current_but_for(@board, ids) and @board.has_hope_but_for(ids)
+}
+
 spec fn State.is_running(self, attempt: Attempt) -> Bool {
   @ids.get(attempt.name) is some(id)
     and @board.stages[id] is :running
@@ -352,5 +357,16 @@ pub proof fn every_skip_has_a_cause(tracker: Tracker, name: Str, blamed: [Text])
 
   if tracker.state.is_skipped_for(name, blamed) {
     failure_is_behind(tracker.state, tracker.state.ids[name])
+  }
+}
+
+// While any task hasn't ended, one is ready or running.
+pub proof fn the_work_never_stalls(tracker: Tracker) {
+  spec now = tracker.state.board
+  claim tracker.is_finished()
+    or any id, stage in now.stages { stage is :running or now.may_start(id) }
+
+  if now.stages.find_where(stage => stage is :open) is some(id) {
+    board.something_is_active(now, id)
   }
 }

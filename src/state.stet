@@ -52,6 +52,8 @@ fn State.running_id(self, attempt: Attempt) -> Id fails Refusal {
 
 // Acts on the tasks whose verdicts may have changed, by queueing or skipping them and what follows.
 fn State.settle(edit self, affected: [Id]) -> List<Skip> {
+  proved require @is_settled_but_for(affected)
+  claim @is_settled_but_for([])
   claim @are_true(result) and @are_the_new_skips(result, old @board.stages)
   claim keeps_history(old self, self)
   claim board.only_skips(old @board, @board)
@@ -62,12 +64,42 @@ fn State.settle(edit self, affected: [Id]) -> List<Skip> {
   skipped = @board.spread_skips(affected).sorted()
   proof releases_outlast_progress(old self, self)
   proof founders_outlast_progress(old self, self)
-  for id in affected { @queue.notice(@board, id) }
-  for id in skipped {
-    for successor in @board.links.successors[id] { @queue.notice(@board, successor) }
+  notice_skips(edit @queue, proof_only(old @board), @board, affected, skipped)
+  @explain(skipped)
+}
+
+fn notice_skips(
+  edit queue: ReadyQueue,
+  before: ProofOnly<Board>,
+  after: Board,
+  affected: [Id],
+  skipped: [Id],
+) {
+  proved require queue.is_valid() and queue.is_current_but_for(before, affected)
+  proved require board.only_skips(before, after) and after.have_spread_from(skipped, affected)
+  proved require every id, stage in after.stages { skipped.has(id) == (stage != before.stages[id]) }
+  claim queue.is_valid() and ready_queue.catches_up(old queue, queue, after)
+  claim queue.is_current_but_for(after, [])
+
+  queue.notice_all(after, affected)
+  spec var noticed = affected
+  for at, id in skipped {
+    invariant queue.is_valid() and ready_queue.catches_up(old queue, queue, after)
+    invariant every other in noticed {
+      queue.phase(other) == ready_queue.phase_by_rule(after, other)
+    }
+
+    invariant every other in affected { noticed.has(other) }
+    invariant every done in skipped[..at] {
+      done < after.stages.size
+        and every other in after.links.successors[done] { noticed.has(other) }
+    }
+
+    queue.notice_all(after, after.links.successors[id])
+    spec noticed += after.links.successors[id]
   }
 
-  @explain(skipped)
+  proof board.others_look_the_same(before, after, noticed)
 }
 
 fn State.explain(self, skipped: [Id]) -> List<Skip> {

@@ -224,3 +224,42 @@ proof fn skips_outlast_growth(before: State, after: State, edges: [Edge]) {
       >= before.board.tallies[id].unsuccessful
   }
 }
+
+spec fn State.can_queue_grow(self) -> Bool {
+  @queue.is_valid()
+    and @queue.size() == @records.size
+    and every id: Id { @exists(id) or @queue.phase(id) is :closed }
+}
+
+// The queue has a place for each new task, but hasn't noticed it yet.
+spec fn queue_keeps_up(before: State, after: State) -> Bool {
+  if before.can_queue_grow() {
+    after.can_queue_grow() and every id: Id { after.queue.phase(id) == before.queue.phase(id) }
+  }
+}
+
+proof fn growth_only_affects(
+  before: State,
+  after: State,
+  ids: [Id],
+  edges: [Edge],
+  affected: [Id],
+) {
+  require has_grown(before, after, edges) and before.board.has_no_loose_edges()
+  require every id in 0..after.records.size {
+    ids.has(id)
+      or (before.board.stages.get(id) == after.board.stages[id]
+        and before.board.conditions.get(id) == after.board.conditions[id])
+  }
+
+  require affected == ids + edges.map(edge => edge.to)
+  require before.is_settled_but_for([]) and queue_keeps_up(before, after)
+  claim after.is_settled_but_for(affected)
+
+  prove every at, edge in edges { affected[ids.size + at] == edge.to }
+  prove every id in 0..after.records.size {
+    affected.has(id) or links.sources(edges, id).is_empty()
+  }
+
+  board.others_look_the_same(before.board, after.board, affected)
+}

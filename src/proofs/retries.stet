@@ -230,3 +230,27 @@ spec fn has_shrunk(before: State, after: State, start: Id, withdrawn: Set<Id>) -
           == links.spared(before.board.links.predecessors[id], id, withdrawn)
     }
 }
+
+proof fn retry_only_affects(
+  before: State,
+  after: State,
+  start: Id,
+  withdrawn: Set<Id>,
+  affected: [Id],
+) {
+  require has_shrunk(before, after, start, withdrawn) and before.is_settled_but_for([])
+  require every id, stage in after.board.stages {
+    if stage != before.board.stages[id] {
+      affected.has(id) and every other in before.board.links.successors[id] { affected.has(other) }
+    }
+  }
+
+  require after.queue.size() == before.queue.size() and every id in 0..after.records.size {
+    withdrawn.has(id) or after.queue.phase(id) == before.queue.phase(id)
+  }
+
+  claim after.queue.is_current_but_for(after.board, affected)
+    and after.board.has_hope_but_for(affected)
+
+  board.others_look_the_same(before.board, after.board, affected)
+}
