@@ -12,6 +12,7 @@ import ./src/conditions { Tally }
 import ./src/links { Edge, Id, Levels }
 import ./src/paths
 import ./src/ready_queue { ReadyQueue }
+import ./src/totals
 
 // :all_succeeded, :any_succeeded, :at_least(count) or :all_ended.
 pub type Condition = conditions.Condition
@@ -127,6 +128,7 @@ pub fn Tracker.release(edit self) -> Attempt? {
 
   claim if result is some(attempt) { @state.has_fresh_inputs(attempt.name) }
   claim (result is none) == every id: Id { not (old @state.board).may_start(id) }
+  claim never panics except [totals.add]
 
   id = try @state.queue.pop(@state.board)
   if not @state.board.release(id) { panic("the queue only holds tasks that are ready") }

@@ -3,6 +3,7 @@
 
 import ./conditions { Condition, Tally, Verdict }
 import ./links { Edge, Id, Levels, Links }
+import ./totals
 
 pub type Outcome = succeeded | failed
 
@@ -86,9 +87,10 @@ pub fn Board.release(edit self, id: Id) -> Bool {
   claim result == (old self).may_start(id)
   claim if result { starts_only(old self, self, id) } else { identical(self, old self) }
   claim @tallies == old @tallies
+  claim never panics except [totals.add]
 
   if not @is_ready(id) { return false }
-  @attempts[id] += 1
+  @attempts[id] = totals.add(@attempts[id], 1)
   @set_stage(id, :running)
   true
 }
@@ -206,6 +208,8 @@ fn Board.set_stage(edit self, id: Id, stage: Stage) {
     )
   }
 
+  claim never panics
+
   previous = replace(edit @stages[id], stage)
   @unfinished += Int(is_unfinished(stage)) - Int(is_unfinished(previous))
   for at, successor in @links.successors[id] {
@@ -219,6 +223,9 @@ fn Board.set_stage(edit self, id: Id, stage: Stage) {
       )
     }
 
+    prove @links.successors[id][..at].count_of(successor)
+      < @links.predecessors[successor].count_of(id)
+    proof counts_include(@links.predecessors[successor], old @stages, id)
     adjust(edit @tallies[successor], previous, -1)
     adjust(edit @tallies[successor], stage, 1)
   }
@@ -475,4 +482,16 @@ pub proof fn something_is_active(board: Board, id: Id) {
   if ids.first_where(other => board.stages[other] is :open) is some(other) {
     something_is_active(board, other)
   }
+}
+
+// A predecessor is in the count for its stage.
+proof fn counts_include(ids: [Id], stages: [Stage], id: Id) {
+  require id < stages.size
+  claim ids.count_of(id) <= match stages[id] {
+    :succeeded => successes(ids, stages)
+    :failed | :skipped => setbacks(ids, stages)
+    :open | :running | :withdrawn => ids.size - successes(ids, stages) - setbacks(ids, stages)
+  }
+
+  if ids.size > 0 { counts_include(ids[..ids.size - 1], stages, id) }
 }

@@ -8,6 +8,7 @@ part proofs/ready_queue
 
 import ./board { Board }
 import ./links { Id }
+import ./totals
 
 pub type Phase = waiting | ready | closed
 
@@ -33,6 +34,9 @@ pub type ReadyQueue {
   // The tasks that have begun to wait since the last pop.
   newly_waiting: List<Id> = [],
 }
+  claim every entry in @entries.items() { entry.id < @ranks.size }
+  claim every id in @unranked { id < @ranks.size }
+  claim every id in @newly_waiting { id < @ranks.size }
 
 pub fn ReadyQueue.new() -> ReadyQueue { ReadyQueue {} }
 
@@ -54,7 +58,7 @@ pub fn ReadyQueue.add_again(edit self, id: Id, cost: u32) {
 
 // Catches up with the board. Call it for each task whose stage or verdict may have changed.
 pub fn ReadyQueue.notice(edit self, board: Board, id: Id) {
-  proved require @is_valid()
+  proved require @is_valid() and @size() == board.stages.size
   claim @is_valid() and sets_phase(old self, self, id, phase_by_rule(board, id))
 
   phase = phase_of(board, id)
@@ -70,7 +74,7 @@ pub fn ReadyQueue.notice(edit self, board: Board, id: Id) {
 }
 
 pub fn ReadyQueue.notice_all(edit self, board: Board, ids: [Id]) {
-  proved require @is_valid()
+  proved require @is_valid() and @size() == board.stages.size
   claim @is_valid() and catches_up(old self, self, board)
   claim every id: Id {
     @phase(id) == if ids.has(id) { phase_by_rule(board, id) } else { (old self).phase(id) }
@@ -89,7 +93,8 @@ pub fn ReadyQueue.notice_all(edit self, board: Board, ids: [Id]) {
 
 // Removes the ready task that has the longest chain.
 pub fn ReadyQueue.pop(edit self, board: Board) -> Id? {
-  proved require @is_valid()
+  proved require @is_valid() and @size() == board.stages.size
+  claim never panics except [totals.add]
   claim @is_valid()
   claim if result is some(id) {
     (old self).phase(id) is :ready and sets_phase(old self, self, id, :closed)
@@ -112,7 +117,9 @@ pub fn ReadyQueue.pop(edit self, board: Board) -> Id? {
   none
 }
 
-fn goes_before(a: Entry, b: Entry) -> Bool { (-a.chain, a.id) < (-b.chain, b.id) }
+fn goes_before(a: Entry, b: Entry) -> Bool {
+  a.chain > b.chain or (a.chain == b.chain and a.id < b.id)
+}
 
 fn phase_of(board: Board, id: Id) -> Phase {
   if board.is_ready(id) { :ready } else if board.stages[id] is :open { :waiting } else { :closed }
@@ -120,6 +127,7 @@ fn phase_of(board: Board, id: Id) -> Phase {
 
 // Forgets the chains that relied on a task that has stopped waiting.
 fn ReadyQueue.shorten_chains(edit self, board: Board, id: Id) {
+  proved require @size() == board.stages.size
   claim keeps_tasks(old self, self)
 
   chain = @ranks[id].chain else return
@@ -135,6 +143,8 @@ fn ReadyQueue.shorten_chains(edit self, board: Board, id: Id) {
 
 // Forgets the chains that the newly waiting tasks make longer.
 fn ReadyQueue.lengthen_chains(edit self, board: Board) {
+  proved require @size() == board.stages.size
+  claim never panics except [totals.add]
   claim keeps_tasks(old self, self)
 
   ids = replace(edit @newly_waiting, []).filter(id => @ranks[id].phase is :waiting)
@@ -152,7 +162,8 @@ fn ReadyQueue.lengthen_chains(edit self, board: Board) {
     // If this chain has been forgotten again, then so have its predecessors'.
     chain = @ranks[id].chain else continue
     outgrown = board.links.predecessors[id].filter(predecessor => {
-      @ranks[predecessor].chain is some(known) and known < chain + @ranks[predecessor].cost
+      @ranks[predecessor].chain is some(known)
+        and known < totals.add(chain, @ranks[predecessor].cost)
     })
 
     @forget_chains(board, outgrown)
@@ -160,7 +171,8 @@ fn ReadyQueue.lengthen_chains(edit self, board: Board) {
 }
 
 fn ReadyQueue.add_entries(edit self, board: Board) {
-  proved require @has_every_ready_task()
+  proved require @size() == board.stages.size and @has_every_ready_task()
+  claim never panics except [totals.add]
   claim keeps_tasks(old self, self) and @unranked.is_empty()
 
   // Starts afresh if most entries are out of date, so that they can't fill the memory.
@@ -181,9 +193,12 @@ fn ReadyQueue.add_entries(edit self, board: Board) {
 
 // Forgets the chains of these tasks, and the chains that run through them.
 fn ReadyQueue.forget_chains(edit self, board: Board, take ids: List<Id>) {
+  proved require @size() == board.stages.size and @has_all(ids)
+  claim never panics
   claim keeps_tasks(old self, self)
 
   while ids.pop() is some(id) {
+    invariant @has_all(ids)
     invariant keeps_tasks(old self, self)
 
     if @ranks[id].chain.take() is none { continue }
@@ -198,11 +213,15 @@ fn ReadyQueue.forget_chains(edit self, board: Board, take ids: List<Id>) {
 // Returns a task's chain. This keeps its own stack, since a chain can be deeper than the call
 // stack.
 fn ReadyQueue.measure(edit self, board: Board, start: Id) -> Int {
+  proved require @size() == board.stages.size and start < @size()
+  claim never panics except [totals.add]
   claim only_measures(old self, self) and @ranks.get(start)?.chain == result
 
   var stack: List<Id> = [start]
   while stack.pop() is some(id) {
     invariant only_measures(old self, self)
+    invariant @ranks.get(start)?.chain is not none or stack.has(start)
+    invariant @has_all(stack)
 
     if @ranks[id].chain is not none { continue }
 
@@ -219,7 +238,7 @@ fn ReadyQueue.measure(edit self, board: Board, start: Id) -> Int {
     }
 
     if stack.last() == id {
-      @ranks[id].chain = longest + @ranks[id].cost
+      @ranks[id].chain = totals.add(longest, @ranks[id].cost)
       @ranks[id].ties = ties
     }
   }

@@ -40,7 +40,7 @@ fn State.find(self, name: Str) -> Id? {
 fn State.exists(self, id: Id) -> Bool { id < @records.size and @board.stages[id] is not :withdrawn }
 
 fn State.count_event(edit self) -> Int {
-  @event_count += 1
+  @event_count = totals.add(@event_count, 1)
   @event_count
 }
 

@@ -21,3 +21,7 @@ spec fn only_measures(before: ReadyQueue, after: ReadyQueue) -> Bool {
   keeps_phases(before, after)
     and every id, rank in before.ranks { rank.chain is none or after.ranks[id] == rank }
 }
+
+spec fn ReadyQueue.has_all(self, ids: [Id]) -> Bool {
+  every id in ids { id < @ranks.size }
+}
