@@ -89,7 +89,9 @@ pub type Tracker { state: State }
     every name, id in old @state.ids { @state.ids.get(name) == id }
   }
   claim every pub method except [release] { board.starts_nothing(old @state.board, @state.board) }
-  claim every pub method { keeps_history(old @state, @state) }
+  claim every pub method {
+    keeps_history(old @state, @state) and keeps_costs(old @state, @state)
+  }
   // A task is only skipped when its condition can no longer be met.
   claim every pub method {
     board.skips_only_the_hopeless(old @state.board, @state.board)
@@ -128,6 +130,7 @@ pub fn Tracker.release(edit self) -> Attempt? {
 
   claim if result is some(attempt) { @state.has_fresh_inputs(attempt.name) }
   claim (result is none) == every id: Id { not (old @state.board).may_start(id) }
+  claim if result is some(attempt) { (old @state).goes_first(attempt.name) }
   claim never panics except [totals.add]
 
   id = try @state.queue.pop(@state.board)

@@ -145,7 +145,7 @@ fn State.add(edit self, tasks: [Task], addition: Addition, parent: Id?) -> List<
   proved require @is_plan_for(tasks, addition) and @can_add_for(parent)
   proved require @is_settled_but_for([])
   claim @is_settled_but_for([])
-  claim @is_consistent() and keeps_history(old self, self)
+  claim @is_consistent() and keeps_history(old self, self) and keeps_costs(old self, self)
   claim adds_just(old self, self, tasks) and are_newest_children(old self, self, tasks, parent)
   claim board.starts_nothing(old @board, @board)
     and board.skips_only_the_hopeless(old @board, @board)
@@ -166,7 +166,7 @@ fn State.add(edit self, tasks: [Task], addition: Addition, parent: Id?) -> List<
 fn State.grow(edit self, tasks: [Task], addition: Addition, parent: Id?) -> List<Id> {
   proved require @is_plan_for(tasks, addition) and @can_add_for(parent)
   claim has_grown(old self, self, addition.edges)
-  claim queue_keeps_up(old self, self)
+  claim queue_keeps_up(old self, self) and keeps_costs(old self, self)
   claim every id in 0..@records.size {
     result.has(id)
       or ((old @board.stages).get(id) == @board.stages[id]
@@ -224,7 +224,9 @@ fn State.add_task(edit self, task: Task, parent: Id?) -> Id {
 
   claim not (old self).exists(result) and queue_keeps_up(old self, self)
   claim @records[result].is_new(parent, old @event_count) and @event_count > old @event_count
-  claim @board.stages[result] is :open and @board.conditions[result] == task.condition
+  claim @board.stages[result] is :open
+    and @board.conditions[result] == task.condition
+    and @queue.cost(result) == task.cost
   claim every id in 0..old @records.size { id == result or is_unchanged(old self, self, id) }
   claim every id, ids in @board.links.predecessors { ids == (old @board.links).predecessors_of(id) }
   claim board.starts_nothing(old @board, @board)

@@ -62,6 +62,7 @@ pub fn Board.link(edit self, from: Id, to: Id) {
 
 pub fn Board.link_all(edit self, edges: [Edge], take levels: ProofOnly<Levels>) {
   proved require levels.allow(@links, edges)
+  claim links.keeps_successors(old @links, @links)
   claim @stages == old @stages and @conditions == old @conditions
   claim every id, ids in @links.predecessors {
     ids == (old @links.predecessors)[id] + links.sources(edges, id)
@@ -69,7 +70,7 @@ pub fn Board.link_all(edit self, edges: [Edge], take levels: ProofOnly<Levels>) 
 
   @links.set_levels(levels)
   for at, edge in edges {
-    invariant @links.levels == old levels
+    invariant @links.levels == old levels and links.keeps_successors(old @links, @links)
     invariant @stages == old @stages
       and @conditions == old @conditions
       and @attempts == old @attempts
@@ -126,6 +127,10 @@ pub fn Board.isolate(edit self, ids: Set<Id>) {
 
   claim every id, others in @links.predecessors {
     others == links.spared((old @links.predecessors)[id], id, ids)
+  }
+
+  claim every id, others in @links.successors {
+    others == links.spared((old @links.successors)[id], id, ids)
   }
 
   claim @has_no_loose_edges() and keeps_other_edges(old self, self)

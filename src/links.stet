@@ -43,6 +43,7 @@ pub fn Links.new() -> Links {
 }
 
 pub fn Links.add_task(edit self) {
+  claim keeps_successors(old self, self)
   claim @predecessors.size == old @predecessors.size + 1
     and @predecessors[old @predecessors.size].is_empty()
   claim every id in 0..old @predecessors.size { @predecessors[id] == (old @predecessors)[id] }
@@ -62,6 +63,7 @@ pub fn Links.link(edit self, from: Id, to: Id) {
   require from < @successors.size and to < @predecessors.size
   proved require @levels.at(from) < @levels.at(to)
   claim @predecessors.size == old @predecessors.size
+  claim keeps_successors(old self, self)
   claim @predecessors[to] == (old @predecessors)[to] + [from]
   claim every id in 0..@predecessors.size {
     id == to or @predecessors[id] == (old @predecessors)[id]
@@ -79,6 +81,7 @@ pub fn Links.isolate(edit self, ids: Set<Id>) -> Set<Id> {
   }
 
   claim every id, others in @predecessors { others == spared((old @predecessors)[id], id, ids) }
+  claim every id, others in @successors { others == spared((old @successors)[id], id, ids) }
 
   touched = @with_neighbors(ids)
   for id in touched {
@@ -146,6 +149,13 @@ fn Links.with_neighbors(self, ids: Set<Id>) -> Set<Id> {
 
 pub spec fn Levels.at(self, id: Int) -> Int { max(@values.get(id) else 0, 0) }
 
+// This falls along every edge, so a recursion over successors ends.
+pub spec fn Levels.headroom(self, id: Int) -> Int {
+  claim result >= 0
+
+  highest(@values) - @at(id)
+}
+
 pub spec fn Levels.rise_along(self, predecessors: [List<Id>]) -> Bool {
   every to, ids in predecessors {
     every from in ids { @at(from) < @at(to) }
@@ -193,4 +203,18 @@ pub spec fn spared(neighbors: [Id], id: Id, ids: Set<Id>) -> [Id] {
   }
 
   neighbors.filter(other => not ids.has(id) and not ids.has(other))
+}
+
+// The largest of these values and 0.
+pub spec fn highest(values: [Int]) -> Int {
+  claim result >= 0 and every value in values { value <= result }
+  claim result == 0 or values.has(result)
+
+  last = values.last() else return 0
+  max(highest(values[..values.size - 1]), last)
+}
+
+pub spec fn keeps_successors(before: Links, after: Links) -> Bool {
+  after.successors.size >= before.successors.size
+    and every id, ids in before.successors { ids.is_prefix_of(after.successors[id]) }
 }

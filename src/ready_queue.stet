@@ -4,10 +4,10 @@
 // waiting. So chains change as tasks are added, skipped or reopened. A change only forgets the
 // chains that it may affect, and they're measured again when a ready task needs them.
 
-part proofs/ready_queue
+part proofs/chains, proofs/ready_queue
 
 import ./board { Board }
-import ./links { Id }
+import ./links { Id, Links }
 import ./totals
 
 pub type Phase = waiting | ready | closed
@@ -35,6 +35,7 @@ pub type ReadyQueue {
   newly_waiting: List<Id> = [],
 }
   claim every entry in @entries.items() { entry.id < @ranks.size }
+  claim is_heap(@entries.items(), goes_before)
   claim every id in @unranked { id < @ranks.size }
   claim every id in @newly_waiting { id < @ranks.size }
 
@@ -43,6 +44,7 @@ pub fn ReadyQueue.new() -> ReadyQueue { ReadyQueue {} }
 pub fn ReadyQueue.add_task(edit self, cost: u32) {
   claim if (old self).is_valid() { @is_valid() }
   claim @size() == (old self).size() + 1 and every id: Id { @phase(id) == (old self).phase(id) }
+  claim keeps_other_ranks(old self, self, (old self).size()) and @cost((old self).size()) == cost
 
   @ranks.push(Rank { cost })
 }
@@ -53,35 +55,40 @@ pub fn ReadyQueue.add_again(edit self, id: Id, cost: u32) {
     @phase(other) == if other == id { :closed } else { (old self).phase(other) }
   }
 
+  claim keeps_other_ranks(old self, self, id) and @cost(id) == cost
+
   @ranks[id] = Rank { cost }
 }
 
 // Catches up with the board. Call it for each task whose stage or verdict may have changed.
 pub fn ReadyQueue.notice(edit self, board: Board, id: Id) {
   proved require @is_valid() and @size() == board.stages.size
+  proved require @has_sound_chains(board.links)
+  claim @has_sound_chains(board.links)
   claim @is_valid() and sets_phase(old self, self, id, phase_by_rule(board, id))
 
   phase = phase_of(board, id)
   previous = replace(edit @ranks[id].phase, phase)
   if phase == previous { return }
   if phase is :ready { @unranked.push(id) }
-  if phase is :waiting {
-    @ranks[id].chain = none
-    @newly_waiting.push(id)
-  }
+  if phase is :waiting { @newly_waiting.push(id) }
+  if phase is :waiting or previous is :closed { @ranks[id].chain = none }
 
+  proof recount_ties(old self, self, board.links, id)
   if previous is :waiting { @shorten_chains(board, id) }
 }
 
 pub fn ReadyQueue.notice_all(edit self, board: Board, ids: [Id]) {
   proved require @is_valid() and @size() == board.stages.size
+  proved require @has_sound_chains(board.links)
+  claim @has_sound_chains(board.links)
   claim @is_valid() and catches_up(old self, self, board)
   claim every id: Id {
     @phase(id) == if ids.has(id) { phase_by_rule(board, id) } else { (old self).phase(id) }
   }
 
   for at, id in ids {
-    invariant @is_valid() and catches_up(old self, self, board)
+    invariant @is_valid() and @has_sound_chains(board.links) and catches_up(old self, self, board)
     invariant every other: Id {
       @phase(other)
         == if ids[..at].has(other) { phase_by_rule(board, other) } else { (old self).phase(other) }
@@ -94,8 +101,10 @@ pub fn ReadyQueue.notice_all(edit self, board: Board, ids: [Id]) {
 // Removes the ready task that has the longest chain.
 pub fn ReadyQueue.pop(edit self, board: Board) -> Id? {
   proved require @is_valid() and @size() == board.stages.size
+  proved require @has_sound_chains(board.links) and @is_current_but_for(board, [])
   claim never panics except [totals.add]
-  claim @is_valid()
+  claim @is_valid() and @has_sound_chains(board.links)
+  claim if result is some(id) { (old self).goes_first(board, id) }
   claim if result is some(id) {
     (old self).phase(id) is :ready and sets_phase(old self, self, id, :closed)
   } else {
@@ -104,12 +113,22 @@ pub fn ReadyQueue.pop(edit self, board: Board) -> Id? {
 
   @lengthen_chains(board)
   @add_entries(board)
+  spec measured = self
+  prove every id in 0..@size() {
+    if @known(id) is some(chain) { chain == (old self).chain(board, id) }
+  } by {
+    known_chain_is_right(old self, self, board, id)
+  }
+
   while @entries.pop(goes_before) is some(entry) {
     invariant keeps_phases(old self, self) and @has_every_ready_task()
+    invariant @ranks == measured.ranks and @unranked.is_empty()
 
-    edit rank = @ranks[entry.id]
-    if rank.phase is :ready and rank.chain == entry.chain {
-      rank.phase = :closed
+    if @ranks[entry.id].phase is :ready and @ranks[entry.id].chain == entry.chain {
+      prove every other in @entries.items() { not goes_before(other, entry) }
+      prove (old self).goes_first(board, entry.id)
+      @ranks[entry.id].phase = :closed
+      proof recount_ties(measured, self, board.links, entry.id)
       return entry.id
     }
   }
@@ -128,36 +147,44 @@ fn phase_of(board: Board, id: Id) -> Phase {
 // Forgets the chains that relied on a task that has stopped waiting.
 fn ReadyQueue.shorten_chains(edit self, board: Board, id: Id) {
   proved require @size() == board.stages.size
-  claim keeps_tasks(old self, self)
+  proved require id < @size() and @phase(id) is not :waiting
+  proved require @are_reached_with(board.links, @ranks[id].chain, board.links.predecessors[id])
+  claim keeps_tasks(old self, self) and keeps_bounds(old self, self, board.links)
+  claim @are_reached_with(board.links, none, [])
 
   chain = @ranks[id].chain else return
-  for predecessor in board.links.predecessors[id] {
-    invariant keeps_tasks(old self, self)
+  for at, predecessor in board.links.predecessors[id] {
+    invariant keeps_tasks(old self, self) and keeps_bounds(old self, self, board.links)
+    invariant @are_reached_with(board.links, chain, board.links.predecessors[id][at..])
 
-    edit rank = @ranks[predecessor]
-    if rank.chain != chain + rank.cost { continue }
-    rank.ties -= 1
-    if rank.ties <= 0 { @forget_chains(board, [predecessor]) }
+    if @ranks[predecessor].chain != chain + @ranks[predecessor].cost { continue }
+    spec earlier = self
+    @ranks[predecessor].ties -= 1
+    proof recount_ties(earlier, self, board.links, id)
+    if @ranks[predecessor].ties <= 0 { @forget_chains(board, [predecessor]) }
   }
 }
 
 // Forgets the chains that the newly waiting tasks make longer.
 fn ReadyQueue.lengthen_chains(edit self, board: Board) {
-  proved require @size() == board.stages.size
+  proved require @size() == board.stages.size and @has_sound_chains(board.links)
   claim never panics except [totals.add]
   claim keeps_tasks(old self, self)
+  claim @has_sound_chains(board.links) and @newly_waiting.is_empty()
 
   ids = replace(edit @newly_waiting, []).filter(id => @ranks[id].phase is :waiting)
 
   // All are measured first, or a chain could be measured and forgotten once for each of them.
-  for id in ids {
-    invariant only_measures(old self, self)
+  for at, id in ids {
+    invariant only_measures(old self, self) and @is_sound_but_for(board.links, ids)
+    invariant every done in ids[..at] { @offer(done) is not none }
 
     _ = @measure(board, id)
   }
 
-  for id in ids {
-    invariant keeps_tasks(old self, self)
+  for at, id in ids {
+    invariant keeps_tasks(old self, self) and @is_sound_but_for(board.links, ids[at..])
+    invariant @knows_successors(board.links)
 
     // If this chain has been forgotten again, then so have its predecessors'.
     chain = @ranks[id].chain else continue
@@ -165,6 +192,10 @@ fn ReadyQueue.lengthen_chains(edit self, board: Board) {
       @ranks[predecessor].chain is some(known)
         and known < totals.add(chain, @ranks[predecessor].cost)
     })
+
+    prove every other in board.links.predecessors[id] {
+      outgrown.has(other) or @allows_for(other, id)
+    }
 
     @forget_chains(board, outgrown)
   }
@@ -174,6 +205,7 @@ fn ReadyQueue.add_entries(edit self, board: Board) {
   proved require @size() == board.stages.size and @has_every_ready_task()
   claim never panics except [totals.add]
   claim keeps_tasks(old self, self) and @unranked.is_empty()
+  claim stays_sound(old self, self, board.links)
 
   // Starts afresh if most entries are out of date, so that they can't fill the memory.
   if @entries.size > 2 * @ranks.size {
@@ -183,6 +215,7 @@ fn ReadyQueue.add_entries(edit self, board: Board) {
 
   while @unranked.pop() is some(id) {
     invariant keeps_phases(old self, self) and @has_every_ready_task()
+    invariant stays_sound(old self, self, board.links)
 
     if @ranks[id].phase is :ready {
       chain = @measure(board, id)
@@ -196,8 +229,12 @@ fn ReadyQueue.forget_chains(edit self, board: Board, take ids: List<Id>) {
   proved require @size() == board.stages.size and @has_all(ids)
   claim never panics
   claim keeps_tasks(old self, self)
+  claim keeps_known_chains(old self, self, board.links)
+  claim every id in ids { @known(id) is none }
 
   while ids.pop() is some(id) {
+    invariant only_forgets(old self, self, board.links, ids)
+    invariant every other in old ids { @known(other) is none or ids.has(other) }
     invariant @has_all(ids)
     invariant keeps_tasks(old self, self)
 
@@ -208,6 +245,8 @@ fn ReadyQueue.forget_chains(edit self, board: Board, take ids: List<Id>) {
       :closed => {}
     }
   }
+
+  proof forgetting_is_safe(old self, self, board.links)
 }
 
 // Returns a task's chain. This keeps its own stack, since a chain can be deeper than the call
@@ -216,19 +255,23 @@ fn ReadyQueue.measure(edit self, board: Board, start: Id) -> Int {
   proved require @size() == board.stages.size and start < @size()
   claim never panics except [totals.add]
   claim only_measures(old self, self) and @ranks.get(start)?.chain == result
+  claim stays_sound(old self, self, board.links)
 
   var stack: List<Id> = [start]
   while stack.pop() is some(id) {
     invariant only_measures(old self, self)
     invariant @ranks.get(start)?.chain is not none or stack.has(start)
-    invariant @has_all(stack)
+    invariant @has_all(stack) and stays_sound(old self, self, board.links)
 
     if @ranks[id].chain is not none { continue }
 
     // The task is visited again after any successors that haven't been measured.
     stack.push(id)
     var longest = 0, ties = 0
-    for successor in board.links.successors[id] {
+    for at, successor in board.links.successors[id] {
+      invariant @is_longest(longest, ties, board.links.successors[id][..at])
+      invariant if stack.last() == id { @are_measured(board.links.successors[id][..at]) }
+
       if @ranks[successor].phase is not :waiting { continue }
       match @ranks[successor].chain {
         none => stack.push(successor)
@@ -238,8 +281,10 @@ fn ReadyQueue.measure(edit self, board: Board, start: Id) -> Int {
     }
 
     if stack.last() == id {
+      spec earlier = self
       @ranks[id].chain = totals.add(longest, @ranks[id].cost)
       @ranks[id].ties = ties
+      proof measuring_is_safe(earlier, self, board.links, id, longest)
     }
   }
 
@@ -285,5 +330,33 @@ pub spec fn catches_up(before: ReadyQueue, after: ReadyQueue, board: Board) -> B
   after.ranks.size == before.ranks.size and every id, rank in after.ranks {
     rank.cost == before.ranks[id].cost
       and (rank.phase == before.ranks[id].phase or rank.phase == phase_by_rule(board, id))
+  }
+}
+
+pub spec fn ReadyQueue.cost(self, id: Int) -> Int { @ranks.get(id)?.cost else 0 }
+
+// A task's remaining chain, worked out from the board and the costs alone.
+pub spec fn ReadyQueue.chain(self, board: Board, id: Id) -> Int {
+  @cost(id) + @longest_after(board, id, board.links.successors.get(id)?.size else 0)
+}
+
+// The longest chain among those of a task's first `count` successors that are waiting.
+spec fn ReadyQueue.longest_after(self, board: Board, id: Id, count: Int) -> Int {
+  decreases (board.links.levels.headroom(id), max(count, 0))
+
+  successors = board.links.successors.get(id) else return 0
+  next = successors.get(count - 1) else return 0
+  others = @longest_after(board, id, count - 1)
+  if phase_by_rule(board, next) is not :waiting { return others }
+  max(others, @cost(next) + @longest_after(board, next, board.links.successors[next].size))
+}
+
+// No ready task has a longer chain, or an equal one and an earlier id.
+pub spec fn ReadyQueue.goes_first(self, board: Board, id: Id) -> Bool {
+  every other in 0..board.stages.size {
+    if board.may_start(other) {
+      @chain(board, other) < @chain(board, id)
+        or (@chain(board, other) == @chain(board, id) and id <= other)
+    }
   }
 }

@@ -12,7 +12,7 @@ fn State.redo(edit self, start: Id) -> Retry {
   proved require @is_consistent() and @has_started(start)
   proved require @is_settled_but_for([])
   claim @is_settled_but_for([])
-  claim @is_consistent() and keeps_history(old self, self)
+  claim @is_consistent() and keeps_history(old self, self) and keeps_costs(old self, self)
   claim (old self).undoes_just_enough(start, (old self).stages_after(result))
   claim carries_out(old self, self, result)
   claim board.starts_nothing(old @board, @board)
@@ -35,6 +35,7 @@ fn State.redo(edit self, start: Id) -> Retry {
   proof releases_outlast_retry(old self, self, start, withdrawn)
   proof founders_outlast_retry(old self, self, start, withdrawn)
   proof retry_only_affects(old self, self, start, withdrawn, affected)
+  proof ready_queue.isolating_is_safe(@queue, old @board.links, @board.links, withdrawn)
   report.skipped = @settle(affected)
   report
 }

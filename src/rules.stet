@@ -13,7 +13,10 @@ spec fn State.is_consistent(self) -> Bool {
 
 // Apart from these tasks, the queue is up to date, and every hopeless task has been skipped.
 spec fn State.is_settled_but_for(self, ids: [Id]) -> Bool {
-  @queue.is_valid() and @queue.is_current_but_for(@board, ids) and @board.has_hope_but_for(ids)
+  @queue.is_valid()
+    and @queue.has_sound_chains(@board.links)
+    and @queue.is_current_but_for(@board, ids)
+    and @board.has_hope_but_for(ids)
 }
 
 spec fn State.is_running(self, attempt: Attempt) -> Bool {
@@ -89,11 +92,12 @@ spec fn declares(tasks: [Task], earlier: Text, later: Text) -> Bool {
   any task in tasks { task.declares(earlier, later) }
 }
 
-// The task is in the graph with its condition, and hasn't been released. The tasks that it names
-// are there too.
+// The task is in the graph with its condition and cost, and hasn't been released. The tasks that it
+// names are there too.
 spec fn State.holds(self, task: Task) -> Bool {
   @ids.get(task.name) is some(id)
     and @board.conditions[id] == task.condition
+    and @queue.cost(id) == task.cost
     and @board.stages[id] is :open | :skipped
     and @has_neighbors_of(task)
 }
@@ -368,5 +372,15 @@ pub proof fn the_work_never_stalls(tracker: Tracker) {
 
   if now.stages.find_where(stage => stage is :open) is some(id) {
     board.something_is_active(now, id)
+  }
+}
+
+spec fn State.goes_first(self, name: Text) -> Bool {
+  @ids.get(name) is some(id) and @queue.goes_first(@board, id)
+}
+
+spec fn keeps_costs(before: State, after: State) -> Bool {
+  every id: Id {
+    if before.exists(id) { after.queue.cost(id) == before.queue.cost(id) }
   }
 }

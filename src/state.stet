@@ -28,7 +28,7 @@ type State {
   }
   claim @event_count >= 0
   // Names and ids correspond, one to one.
-  claim @records.size == @board.stages.size
+  claim @records.size == @board.stages.size and @records.size == @queue.size()
   claim every id, record in @records { @ids.get(record.name) == id }
   claim every name, id in @ids { @records.get(id) is some(record) and record.name == name }
 
@@ -55,7 +55,7 @@ fn State.settle(edit self, affected: [Id]) -> List<Skip> {
   proved require @is_settled_but_for(affected)
   claim @is_settled_but_for([])
   claim @are_true(result) and @are_the_new_skips(result, old @board.stages)
-  claim keeps_history(old self, self)
+  claim keeps_history(old self, self) and keeps_costs(old self, self)
   claim board.only_skips(old @board, @board)
   claim if (old self).is_consistent() { @is_consistent() }
   claim board.starts_nothing(old @board, @board)
@@ -75,16 +75,22 @@ fn notice_skips(
   affected: [Id],
   skipped: [Id],
 ) {
-  proved require queue.is_valid() and queue.is_current_but_for(before, affected)
+  proved require queue.is_valid()
+    and queue.has_sound_chains(after.links)
+    and queue.is_current_but_for(before, affected)
   proved require board.only_skips(before, after) and after.have_spread_from(skipped, affected)
   proved require every id, stage in after.stages { skipped.has(id) == (stage != before.stages[id]) }
-  claim queue.is_valid() and ready_queue.catches_up(old queue, queue, after)
+  claim queue.is_valid()
+    and queue.has_sound_chains(after.links)
+    and ready_queue.catches_up(old queue, queue, after)
   claim queue.is_current_but_for(after, [])
 
   queue.notice_all(after, affected)
   spec var noticed = affected
   for at, id in skipped {
-    invariant queue.is_valid() and ready_queue.catches_up(old queue, queue, after)
+    invariant queue.is_valid()
+      and queue.has_sound_chains(after.links)
+      and ready_queue.catches_up(old queue, queue, after)
     invariant every other in noticed {
       queue.phase(other) == ready_queue.phase_by_rule(after, other)
     }

@@ -70,6 +70,7 @@ spec fn Record.is_new(self, parent: Id?, since: Int) -> Bool {
 spec fn is_unchanged(before: State, after: State, id: Int) -> Bool {
   after.board.stages.get(id) == before.board.stages.get(id)
     and after.board.conditions.get(id) == before.board.conditions.get(id)
+    and after.queue.cost(id) == before.queue.cost(id)
     and after.records.get(id) == before.records.get(id)
 }
 
@@ -86,6 +87,7 @@ spec fn has_added(before: State, after: State, tasks: [Task], ids: [Id], parent:
         and after.records[id].is_new(parent, before.event_count)
         and after.board.stages[id] is :open
         and after.board.conditions[id] == tasks[at].condition
+        and after.queue.cost(id) == tasks[at].cost
     })
     and (every id in 0..after.records.size { ids.has(id) or is_unchanged(before, after, id) })
     and every id, others in after.board.links.predecessors {
@@ -233,9 +235,10 @@ spec fn State.can_queue_grow(self) -> Bool {
 
 // The queue has a place for each new task, but hasn't noticed it yet.
 spec fn queue_keeps_up(before: State, after: State) -> Bool {
-  if before.can_queue_grow() {
-    after.can_queue_grow() and every id: Id { after.queue.phase(id) == before.queue.phase(id) }
-  }
+  links.keeps_successors(before.board.links, after.board.links)
+    and if before.can_queue_grow() {
+      after.can_queue_grow() and ready_queue.keeps_open_ranks(before.queue, after.queue)
+    }
 }
 
 proof fn growth_only_affects(
@@ -261,5 +264,6 @@ proof fn growth_only_affects(
     affected.has(id) or links.sources(edges, id).is_empty()
   }
 
+  ready_queue.linking_is_safe(before.queue, after.queue, before.board.links, after.board.links)
   board.others_look_the_same(before.board, after.board, affected)
 }

@@ -35,12 +35,7 @@ spec fn position(order: [Id], id: Int) -> Int {
   order.find_where(other => other == id) else order.size
 }
 
-spec fn above(values: [Int]) -> Int {
-  claim result > 0 and every value in values { value < result }
-
-  last = values.last() else return 1
-  max(above(values[..values.size - 1]), last + 1)
-}
+spec fn above(values: [Int]) -> Int { links.highest(values) + 1 }
 
 // The tasks that have no edges yet go between the cut's two sides, in this order.
 spec fn levels_across(links: Links, cut: Cut, order: [Id]) -> Levels {
