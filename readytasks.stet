@@ -240,6 +240,8 @@ pub fn Tracker.status(self, name: Str) -> Status? {
 
 // Returns every task's status, by its name.
 pub fn Tracker.statuses(self) -> Map<Text, Status> {
+  claim every name: Text { result.get(name) == @state.status_by_rule(name) }
+
   Map.of(
     @state.ids.values().filter(id => @state.exists(id)),
     id => (@state.records[id].name, @state.status_of(id)),

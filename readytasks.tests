@@ -268,6 +268,31 @@ test "a task is skipped if a withdrawn child was its last hope" {
   expect tracker.retry("search").skipped == [Skip { name: "unpack", causes: ["mirror"] }]
 }
 
+test "a retry can come back round and withdraw the task itself" {
+  var tracker = Tracker([Task { name: "root" }])
+  root = tracker.start("root")
+  tracker.add_children(root, [Task { name: "scan" }])
+  scan = tracker.start("scan")
+  tracker.add_children(scan, [Task { name: "a.c" }])
+  tracker.add_children(root, [Task { name: "link", after: ["a.c"] }])
+  expect tracker.retry("scan")
+    == Retry { reopened: ["root"], canceled: [root, scan], withdrawn: ["scan", "a.c", "link"] }
+}
+
+test "a loop is refused however long it is, even through tasks that have ended" {
+  names = List.filled_by(100, at => "step {at}")
+  var tracker =
+    Tracker(List.filled_by(100, at => Task { name: names[at], after: names[max(0, at - 1)..at] }))
+  for name in names[..40] { tracker.run(name, :succeeded) }
+  parent = tracker.start("step 40")
+  first = each(0, 39, 41)
+  last = each(41, 60, 99)
+  child = Task { name: "child", after: [names[last]], before: [names[first]] }
+  ring = [child.name] + names[first..=last].reversed()
+  expect tracker.add_children(parent, [child]) fails :cycle(ring)
+  expect tracker.status("child") is none
+}
+
 test "a refusal explains itself" {
   refusals: List<Refusal> = [
     :unknown_task("a"),

@@ -293,10 +293,9 @@ pub spec fn starts_nothing(before: Board, after: Board) -> Bool {
     }
 }
 
-// This task has begun its next attempt, and no other has moved.
+// This task has begun its next attempt, and the other tasks and the graph are as they were.
 pub spec fn starts_only(before: Board, after: Board, id: Id) -> Bool {
-  id < before.stages.size
-    and after.stages == before.stages.with_item_at(id, :running)
+  moves_only(before, after, id, :running)
     and after.attempts.size == before.attempts.size
     and every other, count in before.attempts { after.attempts[other] == count + Int(other == id) }
 }

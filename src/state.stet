@@ -33,11 +33,18 @@ type State {
   claim every name, id in @ids { @records.get(id) is some(record) and record.name == name }
 
 fn State.find(self, name: Str) -> Id? {
+  claim result == if @is_at(name, :withdrawn) { none } else { @ids.get(name) }
+
   id = try @ids.get(name)
   if @exists(id) { id } else { none }
 }
 
-fn State.exists(self, id: Id) -> Bool { id < @records.size and @board.stages[id] is not :withdrawn }
+fn State.exists(self, id: Id) -> Bool {
+  claim result
+    == (@board.stages.get(id) is some(:open | :running | :succeeded | :failed | :skipped))
+
+  id < @records.size and @board.stages[id] is not :withdrawn
+}
 
 fn State.count_event(edit self) -> Int {
   @event_count = totals.add(@event_count, 1)
@@ -117,6 +124,8 @@ fn State.explain(self, skipped: [Id]) -> List<Skip> {
 }
 
 fn State.status_of(self, id: Id) -> Status {
+  claim @records.get(id) is some(record) and @status_by_rule(record.name) == result
+
   match @board.stages[id] {
     :open => if @board.is_ready(id) { :ready } else { :waiting }
     :running => :running
