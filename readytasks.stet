@@ -3,7 +3,7 @@
 
 pub module
 
-part src/additions, src/retries, src/rules, src/state
+part src/additions, src/laws, src/retries, src/rules, src/state
 part src/proofs/additions, src/proofs/first_causes, src/proofs/releases, src/proofs/retries
 
 import ./src/board { Board, Stage }
@@ -82,6 +82,7 @@ Refusal is Shown {
 }
 
 pub type Tracker { state: State }
+  // src/laws.stet has what follows from these two.
   claim @state.is_consistent()
   claim @state.is_settled_but_for([])
   // A name keeps its id, and so its count of attempts, which only `release` changes.
@@ -129,6 +130,8 @@ pub fn Tracker.release(edit self) -> Attempt? {
   }
 
   claim if result is some(attempt) { @state.has_fresh_inputs(attempt.name) }
+
+  // No ready task is held back, or passed over for one with a shorter chain.
   claim (result is none) == every id: Id { not (old @state.board).may_start(id) }
   claim if result is some(attempt) { (old @state).goes_first(attempt.name) }
   claim never panics except [totals.add]
@@ -177,6 +180,8 @@ pub fn Tracker.add_children(edit self, parent: Attempt, children: [Task]) -> ign
 
   claim if succeeds { @state.are_the_new_skips(result, old @state.board.stages) }
   claim if succeeds { adds_just(old @state, @state, children) }
+
+  // An addition that would create a loop is refused.
   claim every names: List<Text> {
     if (old @state).is_loop(children, names) { fails }
   } by {
@@ -201,6 +206,8 @@ pub fn Tracker.retry(edit self, name: Str) -> Retry fails Refusal {
   }
 
   claim succeeds == (old @state).can_retry(name)
+
+  // Nothing stands that depended on the old outcome, and no other work is lost.
   claim if succeeds { is_exact_retry(old @state, name, result) }
   claim if succeeds { carries_out(old @state, @state, result) }
 

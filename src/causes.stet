@@ -1,6 +1,8 @@
 // Traces skips back to the failures that began them. Causes aren't stored, so a later failure or a
 // retry can't leave them out of date.
 
+part proofs/causes
+
 import graph
 import ./board { Board }
 import ./links { Id }
@@ -100,45 +102,11 @@ pub spec fn is_behind(board: Board, failure: Int, id: Id) -> Bool {
   }
 }
 
-spec fn is_behind_any(board: Board, failure: Int, ids: [Id]) -> Bool {
-  any id in ids { is_behind(board, failure, id) }
-}
-
 // Each skipped task here has exactly the failures that are behind it.
 pub spec fn are_known(board: Board, known: Map<Id, List<Id>>) -> Bool {
   every id, failures in known {
     if board.stages.get(id) == :skipped {
       every failure: Id { failures.has(failure) == is_behind(board, failure, id) }
     }
-  }
-}
-
-spec fn are_reached(board: Board, ids: [Id], seen: Set<Id>, stack: [Id]) -> Bool {
-  every id in ids {
-    if board.stages.get(id) is some(:failed | :skipped) { seen.has(id) or stack.has(id) }
-  }
-}
-
-proof fn search_is_complete(
-  board: Board,
-  known: Map<Id, List<Id>>,
-  seen: Set<Id>,
-  failure: Id,
-  id: Id,
-) {
-  require are_known(board, known)
-  require every other in seen {
-    if board.stages.get(other) == :skipped {
-      are_reached(board, known.get(other) else board.links.predecessors[other], seen, [])
-    }
-  }
-
-  decreases board.links.levels.at(id)
-  claim if seen.has(id) and is_behind(board, failure, id) { seen.has(failure) }
-
-  prove every other in board.links.predecessors_of(id) {
-    if seen.has(other) and is_behind(board, failure, other) { seen.has(failure) }
-  } by {
-    search_is_complete(board, known, seen, failure, other)
   }
 }

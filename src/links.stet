@@ -147,6 +147,8 @@ fn Links.with_neighbors(self, ids: Set<Id>) -> Set<Id> {
   found
 }
 
+// The claims are written in terms of these definitions.
+
 pub spec fn Levels.at(self, id: Int) -> Int { max(@values.get(id) else 0, 0) }
 
 // This falls along every edge, so a recursion over successors ends.

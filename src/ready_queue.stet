@@ -72,6 +72,8 @@ pub fn ReadyQueue.notice(edit self, board: Board, id: Id) {
   if phase == previous { return }
   if phase is :ready { @unranked.push(id) }
   if phase is :waiting { @newly_waiting.push(id) }
+
+  // A closed task's chain isn't kept up to date.
   if phase is :waiting or previous is :closed { @ranks[id].chain = none }
 
   proof recount_ties(old self, self, board.links, id)

@@ -2,6 +2,8 @@
 
 part of readytasks
 
+// ## Between calls
+
 // What's true between calls.
 spec fn State.is_consistent(self) -> Bool {
   @board.has_only_hopeless_skips()
@@ -19,46 +21,50 @@ spec fn State.is_settled_but_for(self, ids: [Id]) -> Bool {
     and @board.has_hope_but_for(ids)
 }
 
+// Each child is listed by its parent alone, and that parent has been released.
+spec fn State.knows_its_children(self) -> Bool {
+  every id, record in @records {
+    (every child in record.children { @is_child(child, id) })
+      and if @exists(id) and record.parent is some(parent) {
+        @has_started(parent) and @records[parent].children.has(id)
+      }
+  }
+}
+
+spec fn State.is_child(self, id: Id, parent: Id) -> Bool {
+  @exists(id) and @records[id].parent == parent
+}
+
+// A task keeps its parent and its place in the order of additions, and an attempt keeps its inputs.
+spec fn keeps_history(before: State, after: State) -> Bool {
+  after.records.size >= before.records.size and every id, record in before.records {
+    (if before.exists(id) {
+      after.records[id].parent == record.parent and after.records[id].added_at == record.added_at
+    })
+      and if before.has_started(id) and after.has_started(id) { has_same_inputs(before, after, id) }
+  }
+}
+
+spec fn keeps_costs(before: State, after: State) -> Bool {
+  every id: Id {
+    if before.exists(id) { after.queue.cost(id) == before.queue.cost(id) }
+  }
+}
+
+// ## Statuses and outcomes
+
+spec fn State.is_at(self, name: Str, stage: Stage) -> Bool {
+  @ids.get(name) is some(id) and @board.stages[id] == stage
+}
+
 spec fn State.is_running(self, attempt: Attempt) -> Bool {
   @ids.get(attempt.name) is some(id)
     and @board.stages[id] is :running
     and @board.attempts[id] == attempt.number
 }
 
-spec fn State.are_true(self, skips: [Skip]) -> Bool {
-  every skip in skips { @is_skipped_for(skip.name, skip.causes) }
-}
-
-// The task is skipped, each task that's blamed has itself failed, and they're exactly the failures
-// behind it.
-spec fn State.is_skipped_for(self, name: Str, blamed: [Text]) -> Bool {
-  @is_at(name, :skipped)
-    and (every cause in blamed { @is_at(cause, :failed) })
-    and every id, record in @records {
-      blamed.has(record.name) == causes.is_behind(@board, id, @ids[name])
-    }
-}
-
-spec fn State.is_at(self, name: Str, stage: Stage) -> Bool {
-  @ids.get(name) is some(id) and @board.stages[id] == stage
-}
-
-spec fn has_skip(skips: [Skip], name: Text) -> Bool {
-  any skip in skips { skip.name == name }
-}
-
-// Every task that has been skipped since these stages is in the list.
-spec fn State.has_the_new_skips(self, skips: [Skip], earlier: [Stage]) -> Bool {
-  every id, stage in @board.stages {
-    if stage is :skipped and earlier.get(id) != :skipped { has_skip(skips, @records[id].name) }
-  }
-}
-
-// It has those, and none that was skipped already.
-spec fn State.are_the_new_skips(self, skips: [Skip], earlier: [Stage]) -> Bool {
-  every id, stage in @board.stages {
-    has_skip(skips, @records[id].name) == (stage is :skipped and earlier.get(id) != :skipped)
-  }
+spec fn State.has_started(self, id: Id) -> Bool {
+  @board.stages.get(id) is some(:running | :succeeded | :failed)
 }
 
 spec fn State.status_by_rule(self, name: Str) -> Status? {
@@ -82,6 +88,100 @@ spec fn records_outcome(before: State, after: State, name: Text, outcome: Outcom
       before.records[id].name == name or board.stays_or_is_skipped(stage, after.board.stages[id])
     }
 }
+
+// ## Releases and their inputs
+
+spec fn State.goes_first(self, name: Text) -> Bool {
+  @ids.get(name) is some(id) and @queue.goes_first(@board, id)
+}
+
+// Whether a task has been released, and was given this predecessor's outcome.
+spec fn State.was_given(self, id: Id, predecessor: Id) -> Bool {
+  @has_started(id)
+    and @board.links.predecessors[id].has(predecessor)
+    and (@board.conditions[id] is :all_ended
+      or (@board.stages[predecessor] is :succeeded
+        and @records[predecessor].ended_at < @records[id].released_at))
+}
+
+spec fn State.are_inputs_of(self, names: [Text], name: Text) -> Bool {
+  @ids.get(name) is some(id) and every other: Text {
+    names.has(other) == (@ids.get(other) is some(input) and @was_given(id, input))
+  }
+}
+
+// The task's inputs are its predecessors that have succeeded by now, or for :all_ended, all of
+// them.
+spec fn State.has_fresh_inputs(self, name: Text) -> Bool {
+  @ids.get(name) is some(id) and every other in @board.links.predecessors[id] {
+    @was_given(id, other)
+      == (@board.conditions[id] is :all_ended or @board.stages[other] is :succeeded)
+  }
+}
+
+spec fn has_same_inputs(before: State, after: State, id: Id) -> Bool {
+  every other: Id { after.was_given(id, other) == before.was_given(id, other) }
+}
+
+spec fn State.has_only_justified_releases(self) -> Bool {
+  every id in 0..@records.size {
+    if @has_started(id) { @is_justified(id) }
+  }
+}
+
+// Whether the outcomes that a task was given are enough to meet its condition.
+spec fn State.is_justified(self, id: Id) -> Bool {
+  ids = @board.links.predecessors_of(id)
+  match @board.conditions.get(id) {
+    some(:all_succeeded) => every other in ids { @was_given(id, other) }
+    some(:any_succeeded) => any other in ids { @was_given(id, other) }
+    some(:at_least(count)) => @count_inputs(id, ids) >= count
+    some(:all_ended) => every other in ids {
+      @board.stages[other] is :succeeded | :failed | :skipped
+    }
+    none => false
+  }
+}
+
+spec fn State.count_inputs(self, id: Id, among: [Id]) -> Int {
+  among.count(other => @was_given(id, other))
+}
+
+// ## Skips
+
+spec fn State.are_true(self, skips: [Skip]) -> Bool {
+  every skip in skips { @is_skipped_for(skip.name, skip.causes) }
+}
+
+// The task is skipped, each task that's blamed has itself failed, and they're exactly the failures
+// behind it.
+spec fn State.is_skipped_for(self, name: Str, blamed: [Text]) -> Bool {
+  @is_at(name, :skipped)
+    and (every cause in blamed { @is_at(cause, :failed) })
+    and every id, record in @records {
+      blamed.has(record.name) == causes.is_behind(@board, id, @ids[name])
+    }
+}
+
+spec fn has_skip(skips: [Skip], name: Text) -> Bool {
+  any skip in skips { skip.name == name }
+}
+
+// Every task that has been skipped since these stages is in the list.
+spec fn State.has_the_new_skips(self, skips: [Skip], earlier: [Stage]) -> Bool {
+  every id, stage in @board.stages {
+    if stage is :skipped and earlier.get(id) != :skipped { has_skip(skips, @records[id].name) }
+  }
+}
+
+// It has those, and none that was skipped already.
+spec fn State.are_the_new_skips(self, skips: [Skip], earlier: [Stage]) -> Bool {
+  every id, stage in @board.stages {
+    has_skip(skips, @records[id].name) == (stage is :skipped and earlier.get(id) != :skipped)
+  }
+}
+
+// ## Additions and loops
 
 // Whether this task says that `later` waits for `earlier`.
 spec fn Task.declares(self, earlier: Text, later: Text) -> Bool {
@@ -140,6 +240,15 @@ spec fn adds_just(before: State, after: State, tasks: [Task]) -> Bool {
     }
 }
 
+// These tasks have this parent, and count as added after all the others.
+spec fn are_newest_children(before: State, after: State, tasks: [Task], parent: Id?) -> Bool {
+  every task in tasks {
+    after.ids.get(task.name) is some(id)
+      and after.records[id].parent == parent
+      and after.records[id].added_at > before.event_count
+  }
+}
+
 spec fn State.waits_for(self, later: Text, earlier: Text) -> Bool {
   @ids.get(later) is some(to)
     and @ids.get(earlier) is some(from)
@@ -159,57 +268,7 @@ spec fn is_declared_loop(tasks: [Task], names: [Text]) -> Bool {
     and every at, name in names { declares(tasks, names.get(at + 1) else names[0], name) }
 }
 
-// The graph never has a loop.
-pub proof fn there_is_no_loop(tracker: Tracker, names: [Text]) {
-  claim not tracker.state.is_loop([], names)
-
-  if tracker.state.is_loop([], names) { levels_fall(tracker.state, names, names.size - 1) }
-}
-
-spec fn State.has_started(self, id: Id) -> Bool {
-  @board.stages.get(id) is some(:running | :succeeded | :failed)
-}
-
-// Whether a task has been released, and was given this predecessor's outcome.
-spec fn State.was_given(self, id: Id, predecessor: Id) -> Bool {
-  @has_started(id)
-    and @board.links.predecessors[id].has(predecessor)
-    and (@board.conditions[id] is :all_ended
-      or (@board.stages[predecessor] is :succeeded
-        and @records[predecessor].ended_at < @records[id].released_at))
-}
-
-// Whether one of this parent's children has an edge to or from a task that was there before it.
-spec fn State.has_child_that_named(self, parent: Id, id: Id) -> Bool {
-  id < @records.size and any child, record in @records {
-    record.parent == parent
-      and record.added_at > @records[id].added_at
-      and (@board.links.predecessors[id].has(child) or @board.links.predecessors[child].has(id))
-  }
-}
-
-// Each child is listed by its parent alone, and that parent has been released.
-spec fn State.knows_its_children(self) -> Bool {
-  every id, record in @records {
-    (every child in record.children { @is_child(child, id) })
-      and if @exists(id) and record.parent is some(parent) {
-        @has_started(parent) and @records[parent].children.has(id)
-      }
-  }
-}
-
-spec fn State.is_child(self, id: Id, parent: Id) -> Bool {
-  @exists(id) and @records[id].parent == parent
-}
-
-// These tasks have this parent, and count as added after all the others.
-spec fn are_newest_children(before: State, after: State, tasks: [Task], parent: Id?) -> Bool {
-  every task in tasks {
-    after.ids.get(task.name) is some(id)
-      and after.records[id].parent == parent
-      and after.records[id].added_at > before.event_count
-  }
-}
+// ## Retries
 
 spec fn State.can_retry(self, name: Str) -> Bool { @ids.get(name) is some(id) and @has_started(id) }
 
@@ -217,24 +276,11 @@ spec fn is_exact_retry(before: State, name: Str, retry: Retry) -> Bool {
   before.ids.get(name) is some(id) and before.undoes_just_enough(id, before.stages_after(retry))
 }
 
-// The stages that a retry says that it leaves, before any new skips.
-spec fn State.stages_after(self, retry: Retry) -> [Stage] {
-  range_list(0, @records.size).map(id => @stage_after(retry.reopened, retry.withdrawn, id))
-}
-
-spec fn State.stage_after(self, reopened: [Text], withdrawn: [Text], id: Int) -> Stage {
-  record = @records.get(id) else return :withdrawn
-  if withdrawn.has(record.name) {
-    :withdrawn
-  } else if reopened.has(record.name) {
-    :open
-  } else {
-    @board.stages[id]
+// They undo enough, and any others that do also undo all that these do.
+spec fn State.undoes_just_enough(self, start: Id, stages: [Stage]) -> Bool {
+  @undoes_enough(start, stages) and every others: List<Stage> {
+    if @undoes_enough(start, others) { @undoes_no_more(stages, others) }
   }
-}
-
-spec fn is_taken_back(stages: [Stage], id: Id) -> Bool {
-  stages.get(id) is some(:open | :withdrawn)
 }
 
 // Moving to these stages would leave nothing standing that depended on the outcome of `start`.
@@ -257,16 +303,38 @@ spec fn State.undoes_dependents(self, id: Id, stages: [Stage]) -> Bool {
   }
 }
 
-// They undo enough, and any others that do also undo all that these do.
-spec fn State.undoes_just_enough(self, start: Id, stages: [Stage]) -> Bool {
-  @undoes_enough(start, stages) and every others: List<Stage> {
-    if @undoes_enough(start, others) { @undoes_no_more(stages, others) }
+// Whether one of this parent's children has an edge to or from a task that was there before it.
+spec fn State.has_child_that_named(self, parent: Id, id: Id) -> Bool {
+  id < @records.size and any child, record in @records {
+    record.parent == parent
+      and record.added_at > @records[id].added_at
+      and (@board.links.predecessors[id].has(child) or @board.links.predecessors[child].has(id))
   }
 }
 
 spec fn State.undoes_no_more(self, stages: [Stage], others: [Stage]) -> Bool {
   every id, stage in stages {
     @board.stages.get(id) == stage or others.get(id) == stage or others.get(id) == :withdrawn
+  }
+}
+
+spec fn is_taken_back(stages: [Stage], id: Id) -> Bool {
+  stages.get(id) is some(:open | :withdrawn)
+}
+
+// The stages that a retry says that it leaves, before any new skips.
+spec fn State.stages_after(self, retry: Retry) -> [Stage] {
+  range_list(0, @records.size).map(id => @stage_after(retry.reopened, retry.withdrawn, id))
+}
+
+spec fn State.stage_after(self, reopened: [Text], withdrawn: [Text], id: Int) -> Stage {
+  record = @records.get(id) else return :withdrawn
+  if withdrawn.has(record.name) {
+    :withdrawn
+  } else if reopened.has(record.name) {
+    :open
+  } else {
+    @board.stages[id]
   }
 }
 
@@ -291,96 +359,4 @@ spec fn State.is_accurate(self, retry: Retry) -> Bool {
         == (@is_running(attempt)
           and (retry.reopened.has(attempt.name) or retry.withdrawn.has(attempt.name)))
     }
-}
-
-spec fn State.are_inputs_of(self, names: [Text], name: Text) -> Bool {
-  @ids.get(name) is some(id) and every other: Text {
-    names.has(other) == (@ids.get(other) is some(input) and @was_given(id, input))
-  }
-}
-
-// The task's inputs are its predecessors that have succeeded by now, or for :all_ended, all of
-// them.
-spec fn State.has_fresh_inputs(self, name: Text) -> Bool {
-  @ids.get(name) is some(id) and every other in @board.links.predecessors[id] {
-    @was_given(id, other)
-      == (@board.conditions[id] is :all_ended or @board.stages[other] is :succeeded)
-  }
-}
-
-// A task keeps its parent and its place in the order of additions, and an attempt keeps its inputs.
-spec fn keeps_history(before: State, after: State) -> Bool {
-  after.records.size >= before.records.size and every id, record in before.records {
-    (if before.exists(id) {
-      after.records[id].parent == record.parent and after.records[id].added_at == record.added_at
-    })
-      and if before.has_started(id) and after.has_started(id) { has_same_inputs(before, after, id) }
-  }
-}
-
-spec fn has_same_inputs(before: State, after: State, id: Id) -> Bool {
-  every other: Id { after.was_given(id, other) == before.was_given(id, other) }
-}
-
-spec fn State.has_only_justified_releases(self) -> Bool {
-  every id in 0..@records.size {
-    if @has_started(id) { @is_justified(id) }
-  }
-}
-
-// Whether the outcomes that a task was given are enough to meet its condition.
-spec fn State.is_justified(self, id: Id) -> Bool {
-  ids = @board.links.predecessors_of(id)
-  match @board.conditions.get(id) {
-    some(:all_succeeded) => every other in ids { @was_given(id, other) }
-    some(:any_succeeded) => any other in ids { @was_given(id, other) }
-    some(:at_least(count)) => @count_inputs(id, ids) >= count
-    some(:all_ended) => every other in ids {
-      @board.stages[other] is :succeeded | :failed | :skipped
-    }
-    none => false
-  }
-}
-
-spec fn State.count_inputs(self, id: Id, among: [Id]) -> Int {
-  among.count(other => @was_given(id, other))
-}
-
-// After any calls, a released task's condition is still met, and a skipped task's still can't be.
-pub proof fn decisions_stand(tracker: Tracker, id: Id) {
-  spec state = tracker.state
-  claim if state.has_started(id) { state.board.is_met(id) }
-  claim if state.board.stages.get(id) == :skipped { not state.board.can_be_met(id) }
-
-  if state.has_started(id) { justified_is_met(state, id) }
-}
-
-// A skip always names at least one failure.
-pub proof fn every_skip_has_a_cause(tracker: Tracker, name: Str, blamed: [Text]) {
-  claim if tracker.state.is_skipped_for(name, blamed) { not blamed.is_empty() }
-
-  if tracker.state.is_skipped_for(name, blamed) {
-    failure_is_behind(tracker.state, tracker.state.ids[name])
-  }
-}
-
-// While any task hasn't ended, one is ready or running.
-pub proof fn the_work_never_stalls(tracker: Tracker) {
-  spec now = tracker.state.board
-  claim tracker.is_finished()
-    or any id, stage in now.stages { stage is :running or now.may_start(id) }
-
-  if now.stages.find_where(stage => stage is :open) is some(id) {
-    board.something_is_active(now, id)
-  }
-}
-
-spec fn State.goes_first(self, name: Text) -> Bool {
-  @ids.get(name) is some(id) and @queue.goes_first(@board, id)
-}
-
-spec fn keeps_costs(before: State, after: State) -> Bool {
-  every id: Id {
-    if before.exists(id) { after.queue.cost(id) == before.queue.cost(id) }
-  }
 }

@@ -75,6 +75,7 @@ fn State.settle(edit self, affected: [Id]) -> List<Skip> {
   @explain(skipped)
 }
 
+// Has the queue catch up with the affected tasks, and with the successors of the new skips.
 fn notice_skips(
   edit queue: ReadyQueue,
   before: ProofOnly<Board>,
