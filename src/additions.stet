@@ -122,13 +122,7 @@ fn count_predecessors(edges: [Edge]) -> Map<Id, Int> {
   claim every id: Id { (result.get(id) else 0) == links.sources(edges, id).size }
 
   var counts = Map<Id, Int>()
-  for at, edge in edges {
-    invariant every id: Id {
-      (counts.get(id) else 0) == edges[..at].count(done => done.to == id)
-    }
-
-    counts.increment(edge.to)
-  }
+  for edge in edges { counts.increment(edge.to) }
 
   counts
 }

@@ -72,10 +72,6 @@ pub fn Board.link_all(edit self, edges: [Edge], take levels: ProofOnly<Levels>) 
 
   @links.set_levels(levels)
   for at, edge in edges {
-    invariant @links.levels == old levels and links.keeps_successors(old @links, @links)
-    invariant @stages == old @stages
-      and @conditions == old @conditions
-      and @attempts == old @attempts
     invariant every id, ids in @links.predecessors {
       ids == (old @links.predecessors)[id] + links.sources(edges[..at], id)
     }
@@ -100,9 +96,7 @@ pub fn Board.release(edit self, id: Id) -> Bool {
 
 pub fn Board.finish(edit self, id: Id, outcome: Outcome) {
   require @stages[id] is :running
-  claim if (old self).has_only_hopeless_skips() { @has_only_hopeless_skips() } by {
-    hope_never_returns(old self, self)
-  }
+  claim if (old self).has_only_hopeless_skips() { @has_only_hopeless_skips() }
 
   claim moves_only(old self, self, id, if outcome is :succeeded { :succeeded } else { :failed })
 

@@ -8,6 +8,7 @@ pub proof fn decisions_stand(tracker: Tracker, id: Id) {
   claim if state.has_started(id) { state.board.is_met(id) }
   claim if state.board.stages.get(id) == :skipped { not state.board.can_be_met(id) }
 
+  // What the tracker keeps true is stronger: the task's inputs alone meet its condition.
   if state.has_started(id) { justified_is_met(state, id) }
 }
 

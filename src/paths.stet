@@ -23,7 +23,6 @@ pub fn check_for_loop(links: Links, new_ids: [Id], edges: [Edge]) -> ProofOnly<L
   left = edges.map(edge => edge.from).filter(id => is_linked(links, id))
   if find_cut(links, entered, left) is some(cut) {
     order = sort(new_ids, edges)
-    proof levels_across_allow(links, edges, cut, order)
     return proof_only(levels_across(links, cut, order))
   }
 
@@ -48,7 +47,6 @@ fn with_edges_from(links: Links, ids: Set<Id>, take edges: List<Edge>) -> List<E
   }
 
   for from in ids {
-    invariant every edge in old edges { edges.has(edge) }
     invariant every done, successors in links.successors {
       every to in successors {
         if ids.has(done) and not _rest.has(done) { edges.has(Edge { from: done, to }) }

@@ -89,15 +89,7 @@ pub fn ReadyQueue.notice_all(edit self, board: Board, ids: [Id]) {
     @phase(id) == if ids.has(id) { phase_by_rule(board, id) } else { (old self).phase(id) }
   }
 
-  for at, id in ids {
-    invariant @is_valid() and @has_sound_chains(board.links) and catches_up(old self, self, board)
-    invariant every other: Id {
-      @phase(other)
-        == if ids[..at].has(other) { phase_by_rule(board, other) } else { (old self).phase(other) }
-    }
-
-    @notice(board, id)
-  }
+  for id in ids { @notice(board, id) }
 }
 
 // Removes the ready task that has the longest chain.
@@ -115,7 +107,6 @@ pub fn ReadyQueue.pop(edit self, board: Board) -> Id? {
 
   @lengthen_chains(board)
   @add_entries(board)
-  spec measured = self
   prove every id in 0..@size() {
     if @known(id) is some(chain) { chain == (old self).chain(board, id) }
   } by {
@@ -124,13 +115,10 @@ pub fn ReadyQueue.pop(edit self, board: Board) -> Id? {
 
   while @entries.pop(goes_before) is some(entry) {
     invariant keeps_phases(old self, self) and @has_every_ready_task()
-    invariant @ranks == measured.ranks and @unranked.is_empty()
 
     if @ranks[entry.id].phase is :ready and @ranks[entry.id].chain == entry.chain {
-      prove every other in @entries.items() { not goes_before(other, entry) }
       prove (old self).goes_first(board, entry.id)
       @ranks[entry.id].phase = :closed
-      proof recount_ties(measured, self, board.links, entry.id)
       return entry.id
     }
   }
@@ -216,7 +204,6 @@ fn ReadyQueue.add_entries(edit self, board: Board) {
   }
 
   while @unranked.pop() is some(id) {
-    invariant keeps_phases(old self, self) and @has_every_ready_task()
     invariant stays_sound(old self, self, board.links)
 
     if @ranks[id].phase is :ready {

@@ -31,7 +31,6 @@ fn State.redo(edit self, start: Id) -> Retry {
   @queue.notice_all(@board, undone.withdrawn)
   withdrawn = Set.of(undone.withdrawn)
   @board.isolate(withdrawn)
-  prove has_shrunk(old self, self, start, withdrawn)
   proof releases_outlast_retry(old self, self, start, withdrawn)
   proof founders_outlast_retry(old self, self, start, withdrawn)
   proof retry_only_affects(old self, self, start, withdrawn, affected)

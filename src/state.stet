@@ -70,7 +70,6 @@ fn State.settle(edit self, affected: [Id]) -> List<Skip> {
 
   skipped = @board.spread_skips(affected).sorted()
   proof releases_outlast_progress(old self, self)
-  proof founders_outlast_progress(old self, self)
   notice_skips(edit @queue, proof_only(old @board), @board, affected, skipped)
   @explain(skipped)
 }

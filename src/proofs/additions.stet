@@ -214,16 +214,11 @@ proof fn skips_outlast_growth(before: State, after: State, edges: [Edge]) {
   claim every id, stage in after.board.stages {
     if stage is :skipped { not after.board.can_be_met(id) }
   } by {
-    prove before.exists(id)
-      and before.keeps_verdict(id, links.sources(edges, id).size)
-      and not before.board.can_be_met(id)
     board.fewer_setbacks(
       before.board.links.predecessors[id],
       after.board.stages,
       before.board.stages,
     )
-    prove board.setbacks(after.board.links.predecessors[id], after.board.stages)
-      >= before.board.tallies[id].unsuccessful
   }
 }
 

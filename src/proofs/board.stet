@@ -59,9 +59,7 @@ proof fn hope_never_returns(before: Board, after: Board) {
     if stage is :failed | :skipped { after.stages[id] == stage }
   }
 
-  claim every id in 0..before.stages.size { before.can_be_met(id) or not after.can_be_met(id) } by {
-    fewer_setbacks(before.links.predecessors[id], after.stages, before.stages)
-  }
+  claim every id in 0..before.stages.size { before.can_be_met(id) or not after.can_be_met(id) }
 }
 
 // Losing predecessors that are withdrawn gives a task no new hope.
@@ -96,7 +94,6 @@ pub proof fn others_look_the_same(before: Board, after: Board, affected: [Id]) {
     if not affected.has(id) { looks_the_same(before, after, id) }
   } by {
     prove successes(ids, before.stages) == successes(ids, after.stages)
-    prove setbacks(ids, before.stages) == setbacks(ids, after.stages)
   }
 }
 
@@ -109,7 +106,6 @@ pub proof fn something_is_active(board: Board, id: Id) {
   claim any other, stage in board.stages { stage is :running or board.may_start(other) }
 
   ids = board.links.predecessors[id]
-  none_is_pending(ids, board.stages)
   if ids.first_where(other => board.stages[other] is :open) is some(other) {
     something_is_active(board, other)
   }

@@ -181,7 +181,6 @@ proof fn measuring_is_safe(
   claim stays_sound(before, after, links)
 
   recount_ties(before, after, links, id)
-  lose_one_offer(before.ranks, after.ranks, links.successors[id], longest, id)
 }
 
 proof fn longest_is_the_maximum(queue: ReadyQueue, board: Board, id: Id, count: Int) {

@@ -72,7 +72,6 @@ proof fn founders_outlast_growth(before: State, after: State, edges: [Edge], par
       same_founder_count(before, after, id, before.board.links.predecessors[id])
     } else {
       prove every other in ids { after.is_founder(other, id) }
-      prove after.count_founders(id, ids) == ids.size
     }
   }
 }
@@ -85,7 +84,6 @@ proof fn founders_outlast_retry(before: State, after: State, start: Id, withdraw
     if after.exists(id) { after.has_enough_founders(id) }
   } by {
     ids = before.board.links.predecessors[id]
-    prove before.exists(id)
     if before.records[id].parent is some(parent) {
       prove before.is_child(id, parent) and not is_taken_back(after.board.stages, parent)
       prove every other in ids {
@@ -111,10 +109,10 @@ proof fn failure_is_behind(state: State, id: Id) {
   decreases state.board.links.levels.at(id)
   claim any failure in 0..state.records.size { causes.is_behind(state.board, failure, id) }
 
-  if state.board.stages[id] is :failed {
-    prove causes.is_behind(state.board, id, id)
-  } else {
+  if state.board.stages[id] is :skipped {
     ids = state.board.links.predecessors[id]
+
+    // With no setback, its founders could still meet its condition.
     prove state.has_enough_founders(id) and board.setbacks(ids, state.board.stages) > 0
     if ids.first_where(other => state.board.stages.get(other) is some(:failed | :skipped))
         is some(other) {

@@ -48,21 +48,6 @@ spec fn level_across(links: Links, cut: Cut, order: [Id], id: Int) -> Int {
   links.levels.at(id) + if cut.is_downstream(id) { top + order.size + 1 } else { 0 }
 }
 
-proof fn levels_across_allow(links: Links, edges: [Edge], cut: Cut, order: [Id]) {
-  require cut.splits(links)
-  require every edge in edges {
-    comes_before(order, edge.from, edge.to)
-      and (cut.is_downstream(edge.to) or not has_edges(links, edge.to))
-      and not (cut.is_downstream(edge.from) and has_edges(links, edge.from))
-  }
-
-  claim levels_across(links, cut, order).allow(links, edges)
-
-  prove every id in 0..all_ids(links, order).size {
-    levels_across(links, cut, order).at(id) == level_across(links, cut, order, id)
-  }
-}
-
 // The tasks that are downstream or have no edges yet go after all the others, in this order.
 spec fn levels_below(links: Links, downstream: Set<Id>, order: [Id]) -> Levels {
   Levels { values: all_ids(links, order).map(id => level_below(links, downstream, order, id)) }
@@ -81,10 +66,6 @@ proof fn levels_below_allow(links: Links, edges: [Edge], downstream: Set<Id>, or
 
   require is_in_order_from(links, downstream, order)
   claim levels_below(links, downstream, order).allow(links, edges)
-
-  prove every id in 0..all_ids(links, order).size {
-    levels_below(links, downstream, order).at(id) == level_below(links, downstream, order, id)
-  }
 }
 
 spec fn is_in_order_from(links: Links, downstream: Set<Id>, order: [Id]) -> Bool {

@@ -32,8 +32,6 @@ proof fn releases_outlast_progress(before: State, after: State) {
   claim keeps_history(before, after)
   claim every id in 0..before.records.size {
     if before.has_started(id) and before.is_justified(id) { after.is_justified(id) }
-  } by {
-    same_input_count(before, after, id, before.board.links.predecessors[id])
   }
 }
 
@@ -55,7 +53,6 @@ proof fn release_stands(before: State, after: State, id: Id) {
   }
 
   board.none_is_pending(ids, before.board.stages)
-  prove after.is_justified(id) by { cases before.board.conditions[id] }
 }
 
 proof fn releases_outlast_growth(before: State, after: State, edges: [Edge]) {
@@ -69,13 +66,13 @@ proof fn releases_outlast_growth(before: State, after: State, edges: [Edge]) {
     }
   } by {
     justified_is_met(before, id)
-    prove before.keeps_verdict(id, links.sources(edges, id).size)
+
+    // One more predecessor would have made it too late for a task that waits for all of them.
     prove if before.board.conditions[id] is :all_succeeded | :all_ended {
       links.sources(edges, id).size == 0
     }
 
     same_input_count(before, after, id, before.board.links.predecessors[id])
-    cases before.board.conditions[id]
   }
 }
 
