@@ -14,10 +14,10 @@
 
 ## Rules that must always hold
 1. No task is handed out twice for one attempt, and a late result from an old attempt never counts.
-2. No task starts before its condition is met.
-3. A task is skipped only when its condition can no longer be met, and the skip names the tasks that
-   really failed, not the skipped ones in between.
-4. A call that's refused, such as an addition that would create a loop, changes nothing.
+2. No task starts before its condition is met, and that stays met until the task is undone.
+3. A task is skipped only while its condition can't be met. Each skip is reported, and names the tasks
+   that really failed, at least one, and not the skipped ones in between.
+4. An addition that would create a loop is refused, and a call that's refused changes nothing.
 5. After a retry, nothing stands that depended on the old outcome, and no other work is lost.
 6. Of the tasks that are ready, the one with the longest remaining chain goes first.
 7. The work never stalls: until every task has ended, one is ready or running.
@@ -35,6 +35,7 @@
   be right with the child unfinished. Otherwise the whole addition is refused.
 - A loop is refused even if it runs through tasks that have ended.
 - Children stay, and can run, if their parent fails. They go when it's reopened or withdrawn.
-- If a withdrawn child was named by another task's children, that task is reopened too.
+- If a withdrawn child was named by another task's children, that task is reopened too. That may be
+  the retried task's own parent, and then the retried task is withdrawn, not reopened.
 - A task is skipped if its condition can't be met without the children that a retry withdrew.
 - A withdrawn task's name is remembered, and if it's added again, its attempt numbers carry on.

@@ -74,29 +74,63 @@ released again at once. If one reports late, `finish` refuses it with `:not_runn
 to catch and ignore.
 
 ## What's proved
-- A task is released only when its predecessors' outcomes meet its condition. That's checked on every
-  call: an unproved queue picks the task, and a proved check would panic at a wrong pick.
-- No attempt is released twice, even if its task is withdrawn and added again.
-- An outcome is accepted exactly when its attempt is running, and so only once.
-- At the moment that a task is skipped, its condition couldn't be met even if all its unfinished
-  predecessors succeeded.
-- Each skip that `finish`, `add_children`, `retry` or `skips` returns is of a task that's skipped,
-  and blames only tasks that have themselves failed.
-- A refused `finish`, `add_children` or `retry` changes nothing.
+These hold for any graph, after any calls. The claims are in readytasks.stet and src/laws.stet, and
+src/rules.stet defines their terms.
 
-The proofs are about the edges and outcomes that the tracker holds, and about calls that return.
-They don't rule out a panic.
+**What it holds**
+- The tracker holds just the tasks, conditions, costs and edges that it was given, each edge once.
+  They stay until a retry withdraws their task.
+- An outcome is accepted exactly when its attempt is running, and so only once. It's recorded as
+  given, and the only other tasks that end are those that it skips.
+- `status`, `statuses`, `inputs` and `is_finished` report what it holds.
+- A refused `finish`, `add_children` or `retry` changes nothing.
+- The graph never has a loop, and `Tracker` and `add_children` refuse tasks that would make one.
+
+**Releases**
+- A task is released only when its predecessors' outcomes meet its condition. They go on meeting it
+  until the task is reopened or withdrawn.
+- No attempt is released twice, even if its task is withdrawn and added again.
+- No ready task has a longer remaining chain than the one that's released.
+- `release` returns none exactly when no task is ready. Until every task has ended, one is ready or
+  running.
+- `release` can't panic, unless a count of calls or a chain's length overflows 64 bits.
+
+**Skips**
+- A task that hasn't been released is skipped exactly when its condition couldn't be met even if all
+  its unfinished predecessors succeeded.
+- `finish`, `add_children` and `retry` return all the skips that they make, and no others. `skips`
+  returns all that there are.
+- Those calls and `causes` name exactly the failed tasks that lead to a skip, directly or through
+  other skipped tasks. There's always at least one.
+
+**Retries**
+- A retry is accepted exactly when its task is running, has succeeded or has failed.
+- It undoes that task, and then, for each task that it undoes: the attempts that had it as an input,
+  the skips that could now run, and its children. If it withdraws a task, it also undoes the parents of
+  later children that named that task.
+- It undoes nothing else: no smaller set of tasks would meet those rules.
+- Its result lists exactly what it has reopened, withdrawn and canceled.
+
+Apart from `release`, the proofs don't rule out a panic. They don't show that any call ends, or how
+long it takes. None of the rules above rests on a check at run time.
 
 ## What's only tested
-The tests compare every call with a slow, plain model, on random graphs whose tasks overlap. That's
-what checks that:
-- The tracker holds the graph and the outcomes that it was given, and reports them rightly.
-- Every ready task is released, in the right order, and every hopeless one is skipped.
-- A skip names all of its causes, and no unrelated failure.
-- Loops and other bad additions are refused, and good ones aren't.
-- A retry undoes all that depended on the outcome, and nothing else.
+- A good graph or addition is accepted. A tracker that refused them all would pass the proofs.
+- A refusal gives the right reason, and `:cycle` lists a real loop.
+- Of two equal chains, the task whose name was first added goes first. Lists come in that order, with
+  no repeats.
+- Calls end, and the other calls don't panic.
+
+The tests compare every call with a slow, plain model, on random runs in which tasks overlap. Their
+graphs start with 1 to 200 tasks, with costs up to the largest. test/release_order.stet runs 100,000
+tasks with failures, children and retries, and every 2,500 attempts it checks the order of all that's
+ready.
 
 ## Speed
 test/large_graphs.stet runs six awkward shapes of 100,000 tasks, each in about a second or less. With
 a million tasks, five take 1 to 3 seconds, and the peak memory is 800 MB. The sixth takes about 100
 seconds, since 40% of its tasks are skipped, and each new skip is traced back through the older ones.
+
+A child that has both `after` and `before` has the graph searched for a loop, from whichever side is
+smaller. That's slow if both sides are large: 10,000 such children in the middle of 100,000 tasks take
+about 100 seconds.

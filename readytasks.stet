@@ -42,7 +42,8 @@ pub type Status = waiting | ready | running | succeeded | failed | skipped
 
 // What a retry has undone.
 pub data Retry {
-  // The task itself, and the others whose release or skip has been taken back.
+  // The tasks whose release or skip has been taken back. That includes the retried task, unless
+  // it's withdrawn.
   reopened: List<Text>,
   // The attempts that were still running. Stop them, since `finish` will refuse their outcomes.
   canceled: List<Attempt> = [],
