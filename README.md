@@ -112,7 +112,8 @@ src/rules.stet defines their terms.
 - Its result lists exactly what it has reopened, withdrawn and canceled.
 
 Apart from `release`, the proofs don't rule out a panic. They don't show that any call ends, or how
-long it takes. None of the rules above rests on a check at run time.
+long it takes. They assume the claims of Stet's own libraries, and that memory doesn't run out. None of
+the rules above rests on a check at run time.
 
 ## What's only tested
 - A good graph or addition is accepted. A tracker that refused them all would pass the proofs.
@@ -127,8 +128,8 @@ tasks with failures, children and retries, and every 2,500 attempts it checks th
 ready.
 
 ## Speed
-test/large_graphs.stet runs six awkward shapes of 100,000 tasks, each in about a second or less. With
-a million tasks, five take 1 to 3 seconds, and the peak memory is 800 MB. The sixth takes about 100
+test/large_graphs.stet runs six awkward shapes of 100,000 tasks, each in two seconds or less. With
+a million tasks, five take 3 to 4 seconds, and the peak memory is 850 MB. The sixth takes about 130
 seconds, since 40% of its tasks are skipped, and each new skip is traced back through the older ones.
 
 A child that has both `after` and `before` has the graph searched for a loop, from whichever side is
