@@ -1,6 +1,7 @@
 // Checks that calls don't search a large graph again and again. Their time is compared with the
 // time that it takes to build the graph, so the machine's speed doesn't matter.
 
+import random
 import readytasks { Attempt, Refusal, Task, Tracker }
 
 const size = 20_000
@@ -8,7 +9,17 @@ const size = 20_000
 // Work that grows with the square of the size takes a hundred times as long as the build, or more.
 const slowest_ratio = 20
 
-fn main() { children_along_a_chain() }
+// How the graph gets into the tracker: at the start, or as the children of one task.
+type Origin = given | added_at_once | added_one_by_one
+
+fn main() {
+  var rng = random.new(1)
+  for origin in Origin.all {
+    for span in [2, 5, 20] { children_between_neighbors(edit rng, origin, span) }
+  }
+
+  children_along_a_chain()
+}
 
 // The work gets three tries, in case the machine was busy.
 fn check_speed(title: Str, tasks: [Task], tracker: Tracker, work: fn(edit Tracker) fails Refusal) {
@@ -47,4 +58,71 @@ fn children_along_a_chain() {
       tracker.finish(attempt, :succeeded)
     }
   })
+}
+
+// Each task is named by its position, and waits for up to three of the `span` before it.
+fn random_graph(edit rng: random.Rng, span: Size) -> List<Task> {
+  List.filled_by(size, at => Task {
+    name: "{at}",
+    after: List.filled_by(min(at, 3), _ => "{at - 1 - rng.below(min(at, span))}"),
+  })
+}
+
+// Returns a tracker of these tasks, and a running attempt that can add more.
+fn track(tasks: [Task], origin: Origin) -> (Tracker, Attempt) {
+  frame: List<Task> = [Task { name: "root", cost: 2 * size }, Task { name: "end", after: ["root"] }]
+  var tracker = Tracker(if origin is :given { frame + tasks } else { frame })
+  root = start(edit tracker)
+  children = tasks.map(task => Task { ..task, before: ["end"] })
+  match origin {
+    :given => {}
+    :added_at_once => _ = tracker.add_children(root, children)
+    :added_one_by_one => for child in children { tracker.add_children(root, [child]) }
+  }
+
+  (tracker, root)
+}
+
+// An addition that only names tasks that are close together is quick, wherever they are, and
+// whether or not it would make a loop.
+fn children_between_neighbors(edit rng: random.Rng, origin: Origin, span: Size) {
+  tasks = random_graph(edit rng, span)
+  (tracker, root) = track(tasks, origin)
+  additions = List.filled_by(size / 10, number => random_addition(edit rng, tasks, number))
+  check_speed("children in a graph of span {span}, {origin}", tasks, tracker, (edit trial) => {
+    for addition in additions {
+      var is_refused = false
+      _ = trial.add_children(root, addition.children) catch :cycle(_) { is_refused = true }
+      if is_refused != addition.is_loop { panic("the wrong additions were refused") }
+    }
+  })
+}
+
+type Addition { children: List<Task>, is_loop: Bool = false }
+
+fn random_addition(edit rng: random.Rng, tasks: [Task], number: Int) -> Addition {
+  var at = 1 + rng.below(tasks.size - 1)
+  later = tasks[at].name
+  for _ in 0..1 + rng.below(3) {
+    if rng.choice(tasks[at].after)?.to_int() is some(predecessor) { at = predecessor }
+  }
+
+  earlier = tasks[at].name
+  (first, second) = (Task { name: "first {number}" }, Task { name: "second {number}" })
+  match rng.below(4) {
+    0 => Addition { children: [Task { ..first, after: [earlier], before: [later] }] }
+    1 => Addition {
+      children: [
+        Task { ..first, after: [earlier] },
+        Task { ..second, after: [first.name], before: [later] },
+      ],
+    }
+    2 => Addition {
+      children: [Task { ..first, before: [earlier] }, Task { ..second, after: [later] }],
+    }
+    else => Addition {
+      children: [Task { ..first, after: [later], before: [earlier] }],
+      is_loop: true,
+    }
+  }
 }
