@@ -132,6 +132,5 @@ test/large_graphs.stet runs six awkward shapes of 100,000 tasks, each in two sec
 a million tasks, five take 3 to 4 seconds, and the peak memory is 850 MB. The sixth takes about 130
 seconds, since 40% of its tasks are skipped, and each new skip is traced back through the older ones.
 
-A child that has both `after` and `before` has the graph searched for a loop, from whichever side is
-smaller. That's slow if both sides are large: 10,000 such children in the middle of 100,000 tasks take
-about 100 seconds.
+An addition is only searched for a loop in the stretch of the graph between the tasks that it names,
+so one that names tasks that are close together is quick. test/growth.stet checks that.

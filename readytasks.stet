@@ -9,7 +9,7 @@ part src/proofs/additions, src/proofs/first_causes, src/proofs/releases, src/pro
 import ./src/board { Board, Stage }
 import ./src/causes
 import ./src/conditions { Tally }
-import ./src/links { Edge, Id, Levels }
+import ./src/links { Edge, Id, Placement }
 import ./src/paths
 import ./src/ready_queue { ReadyQueue }
 import ./src/totals

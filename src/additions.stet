@@ -4,16 +4,16 @@
 part of readytasks
 
 // The ids that some new tasks will get, and the edges that they'll add, each once.
-type Addition { new_ids: Map<Text, Id>, edges: List<Edge>, levels: ProofOnly<Levels> }
+type Addition { new_ids: Map<Text, Id>, edges: List<Edge>, placement: Placement }
 
 fn State.check_addition(self, tasks: [Task]) -> Addition fails Refusal {
   claim if succeeds { @is_plan_for(tasks, result) }
 
   new_ids = @assign_ids(tasks)
   edges = @declared_edges(tasks, new_ids)
-  levels = @check_for_cycle(new_ids, edges)
+  placement = @check_for_cycle(new_ids, edges)
   @check_conditions(tasks, new_ids, edges)
-  Addition { new_ids, edges, levels }
+  Addition { new_ids, edges, placement }
 }
 
 fn State.declared_edges(self, tasks: [Task], new_ids: Map<Text, Id>) -> List<Edge> fails Refusal {
@@ -86,9 +86,8 @@ fn State.resolve(self, name: Str, new_ids: Map<Text, Id>) -> Id fails Refusal {
   new_ids.get(name) else @find(name) else fail :unknown_task(name)
 }
 
-fn State.check_for_cycle(self, new_ids: Map<Text, Id>, edges: [Edge]) -> ProofOnly<Levels>
-    fails Refusal {
-  claim if succeeds { result.allow(@board.links, edges) }
+fn State.check_for_cycle(self, new_ids: Map<Text, Id>, edges: [Edge]) -> Placement fails Refusal {
+  claim if succeeds { result.allows(@board.links, edges) }
 
   paths.check_for_loop(@board.links, new_ids.values(), edges) catch found {
     new_names = Map.of(new_ids.entry_list(), entry => (entry.value, entry.key))
@@ -177,7 +176,7 @@ fn State.grow(edit self, tasks: [Task], addition: Addition, parent: Id?) -> List
   if parent is some(parent_id) { @records[parent_id].children.extend(ids) }
   proof edges_join_new_tasks(old self, self, tasks, addition, ids)
   prove @knows_its_children()
-  @board.link_all(addition.edges, addition.levels)
+  @board.link_all(addition.edges, addition.placement)
   proof neighbors_exist(old self, self, tasks, addition.new_ids)
   proof edges_are_as_declared(old self, self, tasks, addition)
   prove every task in tasks { @holds(task) }
@@ -223,6 +222,7 @@ fn State.add_task(edit self, task: Task, parent: Id?) -> Id {
     and @queue.cost(result) == task.cost
   claim every id in 0..old @records.size { id == result or is_unchanged(old self, self, id) }
   claim every id, ids in @board.links.predecessors { ids == (old @board.links).predecessors_of(id) }
+  claim links.keeps_depths(old @board.links, @board.links)
   claim board.starts_nothing(old @board, @board)
 
   record = Record { name: task.name, parent, added_at: @count_event() }

@@ -4,7 +4,7 @@
 part proofs/board
 
 import ./conditions { Condition, Tally, Verdict }
-import ./links { Edge, Id, Levels, Links }
+import ./links { Edge, Id, Links, Placement }
 import ./totals
 
 pub type Outcome = succeeded | failed
@@ -57,20 +57,22 @@ pub fn Board.add_again(edit self, id: Id, condition: Condition) {
 
 pub fn Board.link(edit self, from: Id, to: Id) {
   proved require @links.levels.at(from) < @links.levels.at(to)
+  proved require @links.depth(from) <= @links.depth(to)
 
   @links.link(from, to)
   adjust(edit @tallies[to], @stages[from], 1)
 }
 
-pub fn Board.link_all(edit self, edges: [Edge], take levels: ProofOnly<Levels>) {
-  proved require levels.allow(@links, edges)
+pub fn Board.link_all(edit self, edges: [Edge], placement: Placement) {
+  proved require placement.allows(@links, edges)
+  proved require every edge in edges { max(edge.from, edge.to) < @stages.size }
   claim links.keeps_successors(old @links, @links)
   claim @stages == old @stages and @conditions == old @conditions
   claim every id, ids in @links.predecessors {
     ids == (old @links.predecessors)[id] + links.sources(edges, id)
   }
 
-  @links.set_levels(levels)
+  @links.place(placement)
   for at, edge in edges {
     invariant every id, ids in @links.predecessors {
       ids == (old @links.predecessors)[id] + links.sources(edges[..at], id)

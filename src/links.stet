@@ -9,12 +9,22 @@ pub data Edge { from: Id, to: Id }
 // A number for each task. If every edge leads to a higher one, there's no loop.
 pub spec data Levels { values: List<Int> = [] }
 
+// A task is never shallower than its predecessors, so a search for a path needn't go deeper than
+// the path's end. Unlike levels, depths exist at run time, and may tie.
+pub type Depth = Int where 0 <= it <= greatest_depth
+
+pub const greatest_depth = 1 << 60
+
+// Makes room for new edges. It only lists the depths that change.
+pub data Placement { depths: Map<Id, Depth>, levels: ProofOnly<Levels> }
+
 pub type Links {
   pub readonly predecessors: List<List<Id>> = [],
   pub readonly successors: List<List<Id>> = [],
+  pub readonly depths: List<Depth> = [],
   pub readonly levels: ProofOnly<Levels> = proof_only(Levels {}),
 }
-  claim @predecessors.size == @successors.size
+  claim @predecessors.size == @successors.size and @depths.size == @successors.size
   claim every ids in @predecessors {
     every id in ids { id < @successors.size }
   }
@@ -35,6 +45,9 @@ pub type Links {
   }
   // There's never a loop.
   claim @levels.rise_along(@predecessors)
+  claim every to, ids in @predecessors {
+    every from in ids { @depths[from] <= @depths[to] }
+  }
 
 pub fn Links.new() -> Links {
   claim result.successors.is_empty()
@@ -43,25 +56,28 @@ pub fn Links.new() -> Links {
 }
 
 pub fn Links.add_task(edit self) {
-  claim keeps_successors(old self, self)
+  claim keeps_successors(old self, self) and keeps_depths(old self, self)
   claim @predecessors.size == old @predecessors.size + 1
     and @predecessors[old @predecessors.size].is_empty()
   claim every id in 0..old @predecessors.size { @predecessors[id] == (old @predecessors)[id] }
 
   @predecessors.push([])
   @successors.push([])
+  @depths.push(0)
 }
 
-pub fn Links.set_levels(edit self, take levels: ProofOnly<Levels>) {
-  proved require levels.rise_along(@predecessors)
-  claim @levels == levels
+pub fn Links.place(edit self, placement: Placement) {
+  proved require placement.allows(self, [])
+  claim @levels == placement.levels
+  claim every id, depth in @depths { depth == (old self).depth_with(placement.depths, id) }
 
-  @levels = levels
+  for id, depth in placement.depths { @depths[id] = depth }
+  @levels = placement.levels
 }
 
 pub fn Links.link(edit self, from: Id, to: Id) {
   require from < @successors.size and to < @predecessors.size
-  proved require @levels.at(from) < @levels.at(to)
+  proved require @levels.at(from) < @levels.at(to) and @depth(from) <= @depth(to)
   claim @predecessors.size == old @predecessors.size
   claim keeps_successors(old self, self)
   claim @predecessors[to] == (old @predecessors)[to] + [from]
@@ -167,6 +183,30 @@ pub spec fn Levels.rise_along(self, predecessors: [List<Id>]) -> Bool {
 // Whether they rise along the existing edges and these new ones.
 pub spec fn Levels.allow(self, links: Links, edges: [Edge]) -> Bool {
   @rise_along(links.predecessors) and every edge in edges { @at(edge.from) < @at(edge.to) }
+}
+
+pub spec fn Placement.allows(self, links: Links, edges: [Edge]) -> Bool {
+  @levels.allow(links, edges) and links.has_room_with(@depths, edges)
+}
+
+// With these depths changed, neither an existing edge nor a new one would lead to a shallower task.
+pub spec fn Links.has_room_with(self, changes: Map<Id, Depth>, edges: [Edge]) -> Bool {
+  (every to, ids in @predecessors {
+    every from in ids { @depth_with(changes, from) <= @depth_with(changes, to) }
+  })
+    and every edge in edges {
+      @depth_with(changes, edge.from) <= @depth_with(changes, edge.to)
+    }
+}
+
+pub spec fn Links.depth(self, id: Int) -> Int { @depths.get(id) else 0 }
+
+pub spec fn Links.depth_with(self, changes: Map<Id, Depth>, id: Id) -> Int {
+  changes.get(id) else @depth(id)
+}
+
+pub spec fn keeps_depths(before: Links, after: Links) -> Bool {
+  every id: Id { after.depth(id) == before.depth(id) }
 }
 
 pub spec fn Links.predecessors_of(self, id: Int) -> [Id] {

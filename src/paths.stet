@@ -3,34 +3,120 @@
 part proofs/paths
 
 import graph { Graph }
-import ./links { Edge, Id, Levels, Links }
+import ./links { Depth, Edge, Id, Levels, Links, Placement, greatest_depth }
 
 // Each of these tasks would wait for the next, and the last for the first.
 pub data Loop { ids: List<Id> }
 
-// Splits the tasks in two, with no edge from the downstream side to the upstream one. It lists
+// The depths that a search keeps to. There are none if `shallowest` is the greater.
+type Band { shallowest: Depth, deepest: Depth }
+
+fn Band.has(self, depth: Depth) -> Bool { @shallowest <= depth <= @deepest }
+
+// Splits a band's tasks in two, with no edge from the downstream side to the upstream one. It lists
 // whichever side was found first.
 type Cut = downstream(Set<Id>) | upstream(Set<Id>)
 
-// Returns levels that show there's no loop with these edges added. Otherwise it fails with the
-// first loop that it finds, searching from `new_ids` in order.
-pub fn check_for_loop(links: Links, new_ids: [Id], edges: [Edge]) -> ProofOnly<Levels> fails Loop {
-  claim if succeeds { result.allow(links, edges) }
+// Returns a placement that shows there's no loop with these edges added. Otherwise it fails with
+// the first loop that it finds, searching from `new_ids` in order.
+pub fn check_for_loop(links: Links, new_ids: [Id], edges: [Edge]) -> Placement fails Loop {
+  claim if succeeds { result.allows(links, edges) }
 
   // A loop can only use existing edges to get from a task that a new edge enters to one that a new
   // edge leaves. Tasks that have ended count too, since a retry can reopen them.
   entered = edges.map(edge => edge.to).filter(id => is_linked(links, id))
   left = edges.map(edge => edge.from).filter(id => is_linked(links, id))
-  if find_cut(links, entered, left) is some(cut) {
-    order = sort(new_ids, edges)
-    return proof_only(levels_across(links, cut, order))
+  band = band_between(links, entered, left)
+  match find_cut(links, band, entered, left) {
+    some(cut) => place_across(links, band, cut, new_ids, edges)
+    none => place_below(links, band, entered, new_ids, edges)
+  }
+}
+
+// Any path from one of `starts` to one of `ends` stays in this band.
+fn band_between(links: Links, starts: [Id], ends: [Id]) -> Band {
+  claim every id in starts { links.depth(id) >= result.shallowest }
+  claim every id in ends { links.depth(id) <= result.deepest }
+
+  Band {
+    shallowest: starts.map(id => links.depths[id]).min() else greatest_depth,
+    deepest: ends.map(id => links.depths[id]).max() else 0,
+  }
+}
+
+// Puts the new tasks between a cut's two sides, and moves the side that's listed out of their way.
+fn place_across(links: Links, band: Band, cut: Cut, new_ids: [Id], edges: [Edge]) -> Placement
+    fails Loop {
+  proved require band.spans(links, edges)
+    and cut.splits(links, band)
+    and cut.is_crossed_by(links, band, edges)
+  claim if succeeds { result.allows(links, edges) }
+
+  order = sort(new_ids, edges)
+  (:downstream(moved) | :upstream(moved)) = cut
+  low = if cut is :downstream(_) { band.deepest } else { band.shallowest }
+  Placement {
+    depths: depths_from(links, moved, order, low, max(low, band.shallowest)),
+    levels: proof_only(levels_across(links, band, cut, order)),
+  }
+}
+
+// Sorts the new tasks together with all that they lead to in the band, and puts them at its bottom.
+fn place_below(links: Links, band: Band, entered: [Id], new_ids: [Id], edges: [Edge]) -> Placement
+    fails Loop {
+  proved require band.spans(links, edges)
+  proved require every edge in edges { entered.has(edge.to) or not has_edges(links, edge.to) }
+  claim if succeeds { result.allows(links, edges) }
+
+  downstream = reach(links.successors, links.depths, band, entered, Int.max_value())
+    else panic("that budget has no limit")
+  order = sort(new_ids, with_edges_from(links, downstream, edges))
+  proof levels_below_allow(links, band, edges, downstream, order)
+  Placement {
+    depths: depths_from(links, downstream, order, band.deepest, band.deepest),
+    levels: proof_only(levels_below(links, band, downstream, order)),
+  }
+}
+
+// Gives the moved tasks the depth `low`. Those that have no edges yet follow in order, up to
+// `high`.
+fn depths_from(
+  links: Links,
+  moved: Set<Id>,
+  order: [Id],
+  low: Depth,
+  high: Depth,
+) -> Map<Id, Depth> {
+  proved require low <= high
+  claim are_depths_from(links, moved, order, low, high, result)
+
+  // Each task takes little of the room, and so leaves plenty both after it and before it. If the
+  // room runs out, depths tie, which only makes later searches longer.
+  step = max((high - low) >> 24, 1)
+  var depths = Map<Id, Depth>(), depth = low
+  for at, id in order {
+    invariant low <= depth <= high
+    invariant every other: Id {
+      depths.has(other) == (not has_edges(links, other) and position(order, other) < at)
+    }
+
+    invariant every _, given in depths { low <= given <= depth }
+    invariant every first, shallower in depths {
+      every second, deeper in depths {
+        if position(order, first) < position(order, second) { shallower <= deeper }
+      }
+    }
+
+    if is_linked(links, id) { continue }
+    depth = min(depth + step, high)
+    _ = depths.get_or_insert(id, depth)
   }
 
-  downstream =
-    reach(links.successors, entered, Int.max_value()) else panic("that budget has no limit")
-  order = sort(new_ids, with_edges_from(links, downstream, edges))
-  proof levels_below_allow(links, edges, downstream, order)
-  proof_only(levels_below(links, downstream, order))
+  for id in moved {
+    if is_linked(links, id) { depths[id] = low }
+  }
+
+  depths
 }
 
 fn is_linked(links: Links, id: Id) -> Bool {
@@ -109,23 +195,25 @@ fn Nodes.number(edit self, id: Id) -> Size {
 // Finds a cut that has `starts` downstream and `ends` upstream. Returns none if one of `ends` is
 // among `starts`, or can be reached from them.
 //
-// One side of the graph is often far smaller than the other, as when a task near the top adds a
+// One side of the band is often far smaller than the other, as when a task near the top adds a
 // child. So this searches forward and backward by turns, with a growing budget, until one search is
 // complete.
-fn find_cut(links: Links, starts: [Id], ends: [Id]) -> Cut? {
+fn find_cut(links: Links, band: Band, starts: [Id], ends: [Id]) -> Cut? {
+  proved require every id in starts { links.depth(id) >= band.shallowest }
+  proved require every id in ends { links.depth(id) <= band.deepest }
   claim if result is some(cut) {
-    cut.splits(links)
-      and (every id in starts { cut.is_downstream(id) })
-      and every id in ends { not cut.is_downstream(id) }
+    cut.splits(links, band)
+      and (every id in starts { cut.is_downstream(links, band, id) })
+      and every id in ends { not cut.is_downstream(links, band, id) }
   }
 
   var budget = 16
   loop {
-    if reach(links.successors, starts, budget) is some(found) {
+    if reach(links.successors, links.depths, band, starts, budget) is some(found) {
       return if ends.any(id => found.has(id)) { none } else { :downstream(found) }
     }
 
-    if reach(links.predecessors, ends, budget) is some(found) {
+    if reach(links.predecessors, links.depths, band, ends, budget) is some(found) {
       return if starts.any(id => found.has(id)) { none } else { :upstream(found) }
     }
 
@@ -133,15 +221,24 @@ fn find_cut(links: Links, starts: [Id], ends: [Id]) -> Cut? {
   }
 }
 
-// Returns the starts and all that they lead to, or none if that has more edges than the budget.
-fn reach(neighbors: [List<Id>], starts: [Id], budget: Int) -> Set<Id>? {
-  claim if result is some(found) { is_closed_but_for([], found, neighbors, starts) }
+// Returns the starts and all that they lead to within the band, or none if those have more edges
+// than the budget.
+fn reach(
+  neighbors: [List<Id>],
+  depths: [Depth],
+  band: Band,
+  starts: [Id],
+  budget: Int,
+) -> Set<Id>? {
+  claim if result is some(found) {
+    is_closed_but_for([], found, neighbors, depths, band, starts)
+  }
 
   var found = Set<Id>(), stack = copy starts, spent = 0
   while stack.pop() is some(id) {
-    invariant is_closed_but_for(stack, found, neighbors, starts)
+    invariant is_closed_but_for(stack, found, neighbors, depths, band, starts)
 
-    if not found.add(id) { continue }
+    if not band.has(depths[id]) or not found.add(id) { continue }
     spent += neighbors[id].size
     if spent > budget { return none }
     stack.extend(neighbors[id])

@@ -22,7 +22,6 @@ fn main() {
     while running.size < 8 and tracker.release() is some(attempt) { running.push_back(attempt) }
     attempt = running.pop_front() else panic("the work has stalled")
 
-    // Children are rare, since each one has much of the graph searched for a loop.
     if rng.below(200) == 0 { add_child(edit tracker, attempt, edit nodes, ended.size) }
     tracker.finish(attempt, if rng.below(50) == 0 { :failed } else { :succeeded })
     ended.push(attempt.name)

@@ -6,7 +6,7 @@ spec fn State.is_plan_for(self, tasks: [Task], addition: Addition) -> Bool {
   @are_next_ids(tasks, addition.new_ids)
     and (every task in tasks { gets_enough_edges(task, addition.new_ids, addition.edges) })
     and @keeps_verdicts(addition.edges)
-    and addition.levels.allow(@board.links, addition.edges)
+    and addition.placement.allows(@board.links, addition.edges)
     and @are_declared_edges(tasks, addition.new_ids, addition.edges)
 }
 
@@ -80,6 +80,7 @@ spec fn has_added(before: State, after: State, tasks: [Task], ids: [Id], parent:
     and after.event_count >= before.event_count
     and after.records.size >= before.records.size
     and board.starts_nothing(before.board, after.board)
+    and links.keeps_depths(before.board.links, after.board.links)
     and (every name, id in before.ids { after.ids.get(name) == id })
     and (every at, id in ids {
       after.ids.get(tasks[at].name) == id

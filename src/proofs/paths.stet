@@ -1,34 +1,84 @@
-// The levels that show there's no loop.
+// The levels that show there's no loop, and what the searches promise.
 
 part of paths
 
-// The starts, and the neighbors of all that's found, are either found or on the stack.
+// Within the band, the starts and the neighbors of all that's found are either found or on the
+// stack. Nothing outside it is found.
 spec fn is_closed_but_for(
   stack: [Id],
   found: Set<Id>,
   neighbors: [List<Id>],
+  depths: [Depth],
+  band: Band,
   starts: [Id],
 ) -> Bool {
-  (every id in starts { found.has(id) or stack.has(id) }) and every id, others in neighbors {
-    every other in others {
-      if found.has(id) { found.has(other) or stack.has(other) }
+  (every id in found { band.has(depths.get(id) else 0) })
+    and (every id in starts {
+      found.has(id) or stack.has(id) or not band.has(depths.get(id) else 0)
+    })
+    and every id, others in neighbors {
+      every other in others {
+        if found.has(id) and band.has(depths.get(other) else 0) {
+          found.has(other) or stack.has(other)
+        }
+      }
     }
+}
+
+// No new edge enters the existing graph above the band, or leaves it below.
+spec fn Band.spans(self, links: Links, edges: [Edge]) -> Bool {
+  every edge in edges {
+    (if has_edges(links, edge.to) { links.depth(edge.to) >= @shallowest })
+      and if has_edges(links, edge.from) { links.depth(edge.from) <= @deepest }
   }
 }
 
-spec fn Cut.is_downstream(self, id: Int) -> Bool {
+// The side that's listed also has all that's beyond the band.
+spec fn Cut.is_downstream(self, links: Links, band: Band, id: Int) -> Bool {
   match self {
-    :downstream(ids) => ids.has(id)
-    :upstream(ids) => not ids.has(id)
+    :downstream(ids) => ids.has(id) or links.depth(id) > band.deepest
+    :upstream(ids) => not (ids.has(id) or links.depth(id) < band.shallowest)
   }
 }
 
-spec fn Cut.splits(self, links: Links) -> Bool {
-  every to, ids in links.predecessors {
-    every from in ids {
-      if @is_downstream(from) { @is_downstream(to) }
+spec fn Cut.splits(self, links: Links, band: Band) -> Bool {
+  (:downstream(listed) | :upstream(listed)) = self
+  (every id in listed { band.shallowest <= links.depth(id) <= band.deepest })
+    and every to, ids in links.predecessors {
+      every from in ids {
+        if @is_downstream(links, band, from) { @is_downstream(links, band, to) }
+      }
     }
+}
+
+// The new edges only leave the upstream side, and only enter the downstream one.
+spec fn Cut.is_crossed_by(self, links: Links, band: Band, edges: [Edge]) -> Bool {
+  every edge in edges {
+    (if has_edges(links, edge.to) { @is_downstream(links, band, edge.to) })
+      and if has_edges(links, edge.from) { not @is_downstream(links, band, edge.from) }
   }
+}
+
+spec fn are_depths_from(
+  links: Links,
+  moved: Set<Id>,
+  order: [Id],
+  low: Depth,
+  high: Depth,
+  depths: Map<Id, Depth>,
+) -> Bool {
+  (every id: Id {
+    if has_edges(links, id) {
+      links.depth_with(depths, id) == if moved.has(id) { low } else { links.depth(id) }
+    } else {
+      if position(order, id) < order.size { low <= links.depth_with(depths, id) <= high }
+    }
+  })
+    and every from: Id, to: Id {
+      if not has_edges(links, from) and not has_edges(links, to) and comes_before(order, from, to) {
+        links.depth_with(depths, from) <= links.depth_with(depths, to)
+      }
+    }
 }
 
 spec fn position(order: [Id], id: Int) -> Int {
@@ -38,40 +88,54 @@ spec fn position(order: [Id], id: Int) -> Int {
 spec fn above(values: [Int]) -> Int { links.highest(values) + 1 }
 
 // The tasks that have no edges yet go between the cut's two sides, in this order.
-spec fn levels_across(links: Links, cut: Cut, order: [Id]) -> Levels {
-  Levels { values: all_ids(links, order).map(id => level_across(links, cut, order, id)) }
+spec fn levels_across(links: Links, band: Band, cut: Cut, order: [Id]) -> Levels {
+  Levels { values: all_ids(links, order).map(id => level_across(links, band, cut, order, id)) }
 }
 
-spec fn level_across(links: Links, cut: Cut, order: [Id], id: Int) -> Int {
+spec fn level_across(links: Links, band: Band, cut: Cut, order: [Id], id: Int) -> Int {
   top = above(links.levels.values)
   if not has_edges(links, id) { return top + position(order, id) }
-  links.levels.at(id) + if cut.is_downstream(id) { top + order.size + 1 } else { 0 }
+  links.levels.at(id) + if cut.is_downstream(links, band, id) { top + order.size + 1 } else { 0 }
 }
 
-// The tasks that are downstream or have no edges yet go after all the others, in this order.
-spec fn levels_below(links: Links, downstream: Set<Id>, order: [Id]) -> Levels {
-  Levels { values: all_ids(links, order).map(id => level_below(links, downstream, order, id)) }
+// The tasks that are downstream or have no edges yet go after the rest of the band, in this order.
+spec fn levels_below(links: Links, band: Band, downstream: Set<Id>, order: [Id]) -> Levels {
+  Levels {
+    values: all_ids(links, order).map(id => level_below(links, band, downstream, order, id)),
+  }
 }
 
-spec fn level_below(links: Links, downstream: Set<Id>, order: [Id], id: Int) -> Int {
-  if has_edges(links, id) and not downstream.has(id) { return links.levels.at(id) }
-  above(links.levels.values) + position(order, id)
+spec fn level_below(links: Links, band: Band, downstream: Set<Id>, order: [Id], id: Int) -> Int {
+  top = above(links.levels.values)
+  if downstream.has(id) or not has_edges(links, id) { return top + position(order, id) }
+  links.levels.at(id) + if links.depth(id) > band.deepest { top + order.size + 1 } else { 0 }
 }
 
-proof fn levels_below_allow(links: Links, edges: [Edge], downstream: Set<Id>, order: [Id]) {
+proof fn levels_below_allow(
+  links: Links,
+  band: Band,
+  edges: [Edge],
+  downstream: Set<Id>,
+  order: [Id],
+) {
+  require band.spans(links, edges) and every id in downstream { links.depth(id) <= band.deepest }
   require every edge in edges {
     comes_before(order, edge.from, edge.to)
-      and (downstream.has(edge.to) or not has_edges(links, edge.to))
+      and (downstream.has(edge.to)
+        or links.depth(edge.to) > band.deepest
+        or not has_edges(links, edge.to))
   }
 
-  require is_in_order_from(links, downstream, order)
-  claim levels_below(links, downstream, order).allow(links, edges)
+  require is_in_order_from(links, band, downstream, order)
+  claim levels_below(links, band, downstream, order).allow(links, edges)
 }
 
-spec fn is_in_order_from(links: Links, downstream: Set<Id>, order: [Id]) -> Bool {
+spec fn is_in_order_from(links: Links, band: Band, downstream: Set<Id>, order: [Id]) -> Bool {
   every to, ids in links.predecessors {
     every from in ids {
-      if downstream.has(from) { downstream.has(to) and comes_before(order, from, to) }
+      if downstream.has(from) {
+        (downstream.has(to) or links.depth(to) > band.deepest) and comes_before(order, from, to)
+      }
     }
   }
 }
