@@ -19,6 +19,7 @@ fn main() {
   }
 
   children_along_a_chain()
+  fallbacks_after_a_skipped_chain()
 }
 
 // The work gets three tries, in case the machine was busy.
@@ -125,4 +126,22 @@ fn random_addition(edit rng: random.Rng, tasks: [Task], number: Int) -> Addition
       is_loop: true,
     }
   }
+}
+
+fn fallbacks_after_a_skipped_chain() {
+  fallbacks = List.filled_by(size, number => Task {
+    name: "fallback {number}",
+    after: ["{size - 1}", "cache"],
+    condition: :any_succeeded,
+  })
+
+  tasks = chain() + [Task { name: "cache" }] + fallbacks
+  var tracker = Tracker(tasks)
+  first = start(edit tracker)
+  tracker.finish(first, :failed)
+  cache = start(edit tracker)
+  check_speed("one failure skips many fallbacks", tasks, tracker, (edit trial) => {
+    skips = trial.finish(cache, :failed)
+    if skips.count(skip => skip.causes == ["0", "cache"]) != size { panic("the skips are wrong") }
+  })
 }
