@@ -12,10 +12,17 @@ const slowest_ratio = 20
 // How the graph gets into the tracker: at the start, or as the children of one task.
 type Origin = given | added_at_once | added_one_by_one
 
+// The calls that can skip tasks.
+type Call = finish | add_children | retry
+
 fn main() {
   var rng = random.new(1)
   for origin in Origin.all {
     for span in [2, 5, 20] { children_between_neighbors(edit rng, origin, span) }
+  }
+
+  for call in Call.all {
+    for failures in [1, 4, 16] { skips_after_older_skips(edit rng, call, failures) }
   }
 
   children_along_a_chain()
@@ -144,4 +151,44 @@ fn fallbacks_after_a_skipped_chain() {
     skips = trial.finish(cache, :failed)
     if skips.count(skip => skip.causes == ["0", "cache"]) != size { panic("the skips are wrong") }
   })
+}
+
+// A call that skips many tasks is quick, wherever among the older skips their predecessors are.
+fn skips_after_older_skips(edit rng: random.Rng, call: Call, failures: Size) {
+  sources = List.filled_by(failures, number => Task { name: "source {number}", before: ["0"] })
+  fallbacks = List.filled_by(size / 10, number => Task {
+    name: "fallback {number}",
+    after: List.filled_by(2, _ => "{rng.below(size)}"),
+    condition: :any_succeeded,
+  })
+
+  // The fallbacks' last hope is a child, so that a retry can take it away.
+  tasks = sources + random_graph(edit rng, 1 + rng.below(20)) + fallbacks
+  var (tracker, root) = track(tasks, :given)
+  tracker.add_children(root, [Task { name: "cache", before: fallbacks.map(task => task.name) }])
+  for _ in sources {
+    source = start(edit tracker)
+    tracker.finish(source, :failed)
+  }
+
+  cache = start(edit tracker)
+  check_speed(
+    "{call} after {failures.with_noun("failure", "failures")}",
+    tasks,
+    tracker,
+    (edit trial) => {
+      skips = match call {
+        :finish => trial.finish(cache, :failed)
+        :add_children =>
+          trial.add_children(root, fallbacks.map(task => Task { ..task, name: "late {task.name}" }))
+        :retry => trial.retry(root.name).skipped
+      }
+
+      blamed = sources.map(task => task.name)
+        + if call is :finish { [cache.name] } else { List<Text>() }
+      if skips.count(skip => skip.causes == blamed) != fallbacks.size {
+        panic("the skips are wrong")
+      }
+    },
+  )
 }
