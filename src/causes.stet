@@ -7,8 +7,16 @@ import graph
 import ./board { Board }
 import ./links { Id }
 
+// Up to this many skips each search the older skips for themselves. With more, it pays to work out
+// the older ones' causes first.
+const most_separate_searches = 16
+
+// An older skip's causes are only kept if there are no more than this. Otherwise a chain that gains
+// a cause at each step would take memory that grows with the square of its length.
+const most_kept_causes = 64
+
 // For each of these skipped tasks, finds the failed tasks that lead to it, either directly or
-// through other skipped tasks. Each list is sorted.
+// through other skipped tasks. Each list is sorted. The result may have other skips too.
 pub fn original_failures(board: Board, skipped: [Id]) -> Map<Id, List<Id>> {
   claim every _, failures in result {
     every id in failures { board.stages.get(id) == :failed }
@@ -16,15 +24,36 @@ pub fn original_failures(board: Board, skipped: [Id]) -> Map<Id, List<Id>> {
 
   claim are_known(board, result)
 
+  wanted = Set.of(skipped)
+  ids = if skipped.size > most_separate_searches {
+    with_older_skips(board, skipped)
+  } else {
+    copy skipped
+  }
+
   var known = Map<Id, List<Id>>()
-  for id in upstream_first(board, skipped) {
+  for id in upstream_first(board, ids) {
     invariant are_known(board, known)
 
+    if not wanted.has(id) and needs_a_search(board, id, known) { continue }
     failures = trace_back(board, id, known)
-    known[id] = failures
+    if wanted.has(id) or failures.size <= most_kept_causes { known[id] = failures }
   }
 
   known
+}
+
+// Returns these tasks, and the skips that lead to them through skipped tasks alone.
+fn with_older_skips(board: Board, ids: [Id]) -> List<Id> {
+  graph.reachable(ids, id => skipped_predecessors(board, id)).keys()
+}
+
+fn needs_a_search(board: Board, id: Id, known: Map<Id, List<Id>>) -> Bool {
+  skipped_predecessors(board, id).any(other => not known.has(other))
+}
+
+fn skipped_predecessors(board: Board, id: Id) -> List<Id> {
+  board.links.predecessors[id].filter(other => board.stages[other] is :skipped)
 }
 
 // In this order, each task in a long run of skips can reuse its predecessors' answers.

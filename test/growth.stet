@@ -166,10 +166,8 @@ fn skips_after_older_skips(edit rng: random.Rng, call: Call, failures: Size) {
   tasks = sources + random_graph(edit rng, 1 + rng.below(20)) + fallbacks
   var (tracker, root) = track(tasks, :given)
   tracker.add_children(root, [Task { name: "cache", before: fallbacks.map(task => task.name) }])
-  for _ in sources {
-    source = start(edit tracker)
-    tracker.finish(source, :failed)
-  }
+  attempts = sources.map(_ => start(edit tracker))
+  for attempt in attempts { tracker.finish(attempt, :failed) }
 
   cache = start(edit tracker)
   check_speed(
