@@ -83,8 +83,12 @@ src/rules.stet defines their terms.
 - An outcome is accepted exactly when its attempt is running, and so only once. It's recorded as
   given, and the only other tasks that end are those that it skips.
 - `status`, `statuses`, `inputs` and `is_finished` report what it holds.
-- A refused `finish`, `add_children` or `retry` changes nothing.
 - The graph never has a loop, and `Tracker` and `add_children` refuse tasks that would make one.
+
+**Refusals**
+- A refusal's reason is true. So a good graph is never refused, and nor is a running attempt's good
+  addition.
+- A refused `finish`, `add_children` or `retry` changes nothing.
 
 **Releases**
 - A task is released only when its predecessors' outcomes meet its condition. They go on meeting it
@@ -112,12 +116,12 @@ src/rules.stet defines their terms.
 - Its result lists exactly what it has reopened, withdrawn and canceled.
 
 Apart from `release`, the proofs don't rule out a panic. They don't show that any call ends, or how
-long it takes. They assume the claims of Stet's own libraries, and that memory doesn't run out. None of
-the rules above rests on a check at run time.
+long it takes. They assume the claims of Stet's own libraries, and that memory doesn't run out. One rule
+rests on a check at run time: each loop is checked before `:cycle` reports it, and a false one would
+panic.
 
 ## What's only tested
-- A good graph or addition is accepted. A tracker that refused them all would pass the proofs.
-- A refusal gives the right reason, and `:cycle` lists a real loop.
+- A task's first attempt has the number 1.
 - Of two equal chains, the task whose name was first added goes first. Lists come in that order, with
   no repeats.
 - Calls end, and the other calls don't panic.

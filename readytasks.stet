@@ -4,7 +4,8 @@
 pub module
 
 part src/additions, src/laws, src/retries, src/rules, src/state
-part src/proofs/additions, src/proofs/first_causes, src/proofs/releases, src/proofs/retries
+part src/proofs/additions, src/proofs/first_causes, src/proofs/refusals
+part src/proofs/releases, src/proofs/retries
 
 import ./src/board { Board, Stage }
 import ./src/causes
@@ -106,7 +107,10 @@ pub fn Tracker.new(tasks: [Task]) -> Tracker fails Refusal {
     if is_declared_loop(tasks, names) { fails }
   }
 
-  var state = State { board: Board.new(), queue: ReadyQueue.new() }
+  // A graph is only refused for a fault that it has.
+  claim if fails refusal { State.new().has_fault(tasks, refusal) }
+
+  var state = State.new()
   spec empty = state
   addition = state.check_addition(tasks)
   _ = state.add(tasks, addition, none)
@@ -151,6 +155,7 @@ pub fn Tracker.finish(edit self, attempt: Attempt, outcome: Outcome) -> ignorabl
   // An outcome is accepted exactly when its attempt is running, and so only once.
   claim succeeds == (old @state).is_running(attempt)
   claim not @state.is_running(attempt)
+  claim succeeds or fails :not_running(attempt)
   claim if succeeds { @state.are_true(result) } else { identical(self, old self) }
   claim if succeeds { @state.are_the_new_skips(result, old @state.board.stages) }
   claim if succeeds { records_outcome(old @state, @state, attempt.name, outcome) }
@@ -182,6 +187,15 @@ pub fn Tracker.add_children(edit self, parent: Attempt, children: [Task]) -> ign
   claim if succeeds { @state.are_the_new_skips(result, old @state.board.stages) }
   claim if succeeds { adds_just(old @state, @state, children) }
 
+  // A running attempt's children are only refused for a fault that they have.
+  claim if fails refusal {
+    if (old @state).is_running(parent) {
+      (old @state).has_fault(children, refusal)
+    } else {
+      refusal == :not_running(parent)
+    }
+  }
+
   // An addition that would create a loop is refused.
   claim every names: List<Text> {
     if (old @state).is_loop(children, names) { fails }
@@ -207,6 +221,13 @@ pub fn Tracker.retry(edit self, name: Str) -> Retry fails Refusal {
   }
 
   claim succeeds == (old @state).can_retry(name)
+  claim if fails {
+    if (old @state).find(name) is none {
+      fails :unknown_task(name)
+    } else {
+      fails :not_released(name)
+    }
+  }
 
   // Nothing stands that depended on the old outcome, and no other work is lost.
   claim if succeeds { is_exact_retry(old @state, name, result) }
@@ -222,6 +243,7 @@ pub fn Tracker.retry(edit self, name: Str) -> Retry fails Refusal {
 // task.
 pub fn Tracker.inputs(self, attempt: Attempt) -> List<Text> fails Refusal {
   claim succeeds == @state.is_running(attempt)
+  claim succeeds or fails :not_running(attempt)
   claim if succeeds { @state.are_inputs_of(result, attempt.name) }
 
   id = @state.running_id(attempt)

@@ -7,17 +7,21 @@ part of readytasks
 type Addition { new_ids: Map<Text, Id>, edges: List<Edge>, placement: Placement }
 
 fn State.check_addition(self, tasks: [Task]) -> Addition fails Refusal {
+  proved require @is_consistent()
   claim if succeeds { @is_plan_for(tasks, result) }
+  claim if fails refusal { @has_fault(tasks, refusal) }
 
   new_ids = @assign_ids(tasks)
   edges = @declared_edges(tasks, new_ids)
-  placement = @check_for_cycle(new_ids, edges)
+  placement = @check_for_cycle(tasks, new_ids, edges)
   @check_conditions(tasks, new_ids, edges)
   Addition { new_ids, edges, placement }
 }
 
 fn State.declared_edges(self, tasks: [Task], new_ids: Map<Text, Id>) -> List<Edge> fails Refusal {
+  proved require @are_next_ids(tasks, new_ids)
   claim if succeeds { @are_declared_edges(tasks, new_ids, result) }
+  claim if fails refusal { @has_fault(tasks, refusal) }
 
   var edges = Set<Edge>()
   for at, task in tasks {
@@ -35,6 +39,10 @@ fn State.declared_edges(self, tasks: [Task], new_ids: Map<Text, Id>) -> List<Edg
 fn State.collect_edges(self, task: Task, new_ids: Map<Text, Id>, edit edges: Set<Edge>)
     fails Refusal {
   claim if succeeds { @knows_neighbors(task, new_ids) }
+  claim succeeds
+    or (fails :unknown_task(name)
+      and @planned_id(name, new_ids) is none
+      and (name == task.name or task.mentions(name)))
   claim if succeeds {
     every edge: Edge {
       edges.has(edge) == ((old edges).has(edge) or @is_edge_of(task, new_ids, edge))
@@ -66,12 +74,14 @@ fn State.collect_edges(self, task: Task, new_ids: Map<Text, Id>, edit edges: Set
 
 // Returns the ids that `add` will give these tasks.
 fn State.assign_ids(self, tasks: [Task]) -> Map<Text, Id> fails Refusal {
-  claim if succeeds { @are_next_ids(tasks, result) }
+  claim if succeeds { @are_next_ids(tasks, result) and has_distinct_ids(result) }
+  claim if fails refusal { @has_fault(tasks, refusal) }
 
   var new_ids = Map<Text, Id>(), next_id = @records.size
   for at, task in tasks {
     invariant next_id == @records.size + @count_new_names(tasks[..at])
     invariant @are_next_ids(tasks[..at], new_ids)
+    invariant has_distinct_ids(new_ids) and every _, id in new_ids { id < next_id }
 
     if new_ids.has(task.name) or @find(task.name) is not none { fail :duplicate_task(task.name) }
     id = @ids.get(task.name) else next_id
@@ -86,17 +96,24 @@ fn State.resolve(self, name: Str, new_ids: Map<Text, Id>) -> Id fails Refusal {
   new_ids.get(name) else @find(name) else fail :unknown_task(name)
 }
 
-fn State.check_for_cycle(self, new_ids: Map<Text, Id>, edges: [Edge]) -> Placement fails Refusal {
+fn State.check_for_cycle(self, tasks: [Task], new_ids: Map<Text, Id>, edges: [Edge]) -> Placement
+    fails Refusal {
+  proved require @is_numbering_of(tasks, new_ids, edges)
   claim if succeeds { result.allows(@board.links, edges) }
+  claim if fails refusal { @has_fault(tasks, refusal) }
 
   paths.check_for_loop(@board.links, new_ids.values(), edges) catch found {
-    new_names = Map.of(new_ids.entry_list(), entry => (entry.value, entry.key))
-    fail :cycle(found.ids.map(id => new_names.get(id) else @records[id].name))
+    new_names = Map.of(tasks, task => (new_ids[task.name], task.name))
+    names = found.ids.map(id => new_names.get(id) else @records[id].name)
+    proof loop_has_these_names(self, tasks, new_ids, edges, found.ids, names)
+    fail :cycle(names)
   }
 }
 
 fn State.check_conditions(self, tasks: [Task], new_ids: Map<Text, Id>, edges: [Edge])
     fails Refusal {
+  proved require @is_consistent() and @is_numbering_of(tasks, new_ids, edges)
+  claim if fails refusal { @has_fault(tasks, refusal) }
   claim if succeeds { @keeps_verdicts(edges) }
   claim if succeeds {
     every task in tasks { gets_enough_edges(task, new_ids, edges) }
@@ -108,12 +125,16 @@ fn State.check_conditions(self, tasks: [Task], new_ids: Map<Text, Id>, edges: [E
   for task in tasks {
     pending = new_predecessors.get(@resolve(task.name, new_ids)) else 0
     if conditions.verdict(task.condition, Tally { pending }) is :impossible {
+      proof edges_count_predecessors(self, tasks, new_ids, edges, task.name)
       fail :too_few_predecessors(task.name)
     }
   }
 
   for id, count in new_predecessors {
-    if @exists(id) and @is_too_late_for(id, count) { fail :too_late_for(@records[id].name) }
+    if @exists(id) and @is_too_late_for(id, count) {
+      proof it_is_too_late(self, tasks, new_ids, edges, id)
+      fail :too_late_for(@records[id].name)
+    }
   }
 }
 

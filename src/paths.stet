@@ -21,6 +21,7 @@ type Cut = downstream(Set<Id>) | upstream(Set<Id>)
 // the first loop that it finds, searching from `new_ids` in order.
 pub fn check_for_loop(links: Links, new_ids: [Id], edges: [Edge]) -> Placement fails Loop {
   claim if succeeds { result.allows(links, edges) }
+  claim if fails found { is_loop(links, edges, found.ids) }
 
   // A loop can only use existing edges to get from a task that a new edge enters to one that a new
   // edge leaves. Tasks that have ended count too, since a retry can reopen them.
@@ -51,6 +52,7 @@ fn place_across(links: Links, band: Band, cut: Cut, new_ids: [Id], edges: [Edge]
     and cut.splits(links, band)
     and cut.is_crossed_by(links, band, edges)
   claim if succeeds { result.allows(links, edges) }
+  claim if fails found { is_loop(links, edges, found.ids) }
 
   order = sort(new_ids, edges)
   (:downstream(moved) | :upstream(moved)) = cut
@@ -67,6 +69,7 @@ fn place_below(links: Links, band: Band, entered: [Id], new_ids: [Id], edges: [E
   proved require band.spans(links, edges)
   proved require every edge in edges { entered.has(edge.to) or not has_edges(links, edge.to) }
   claim if succeeds { result.allows(links, edges) }
+  claim if fails found { is_loop(links, edges, found.ids) }
 
   downstream = reach(links.successors, links.depths, band, entered, Int.max_value())
     else panic("that budget has no limit")
@@ -126,6 +129,10 @@ fn is_linked(links: Links, id: Id) -> Bool {
 // Returns these edges, and the existing ones that leave these tasks.
 fn with_edges_from(links: Links, ids: Set<Id>, take edges: List<Edge>) -> List<Edge> {
   claim every edge in edges { result.has(edge) }
+  claim every edge in result {
+    edges.has(edge) or links.predecessors_of(edge.to).has(edge.from)
+  }
+
   claim every to, predecessors in links.predecessors {
     every from in predecessors {
       if ids.has(from) { result.has(Edge { from, to }) }
@@ -133,6 +140,10 @@ fn with_edges_from(links: Links, ids: Set<Id>, take edges: List<Edge>) -> List<E
   }
 
   for from in ids {
+    invariant every edge in edges {
+      (old edges).has(edge) or links.predecessors_of(edge.to).has(edge.from)
+    }
+
     invariant every done, successors in links.successors {
       every to in successors {
         if ids.has(done) and not _rest.has(done) { edges.has(Edge { from: done, to }) }
@@ -152,6 +163,8 @@ fn sort(ids: [Id], edges: [Edge]) -> List<Id> fails Loop {
     every edge in edges { comes_before(result, edge.from, edge.to) }
   }
 
+  claim if fails found { goes_round(edges, found.ids) }
+
   var nodes = Nodes {}, waits = List<(Int, Int)>()
   for id in ids { _ = nodes.number(id) }
   for at, edge in edges {
@@ -166,7 +179,7 @@ fn sort(ids: [Id], edges: [Edge]) -> List<Id> fails Loop {
   numbered =
     Graph.from_edges(nodes.ids.size, waits) else panic("there are over 2^30 tasks or edges")
   order = numbered.reverse_toposort() catch cycle {
-    fail Loop { ids: cycle.nodes.map(node => nodes.ids[node]) }
+    fail checked_loop(edges, cycle.nodes.map(node => nodes.ids[node]))
   }
 
   sorted = order.map(node => nodes.ids[node])
@@ -177,6 +190,16 @@ fn sort(ids: [Id], edges: [Edge]) -> List<Id> fails Loop {
   }
 
   sorted
+}
+
+// The package `graph` claims nothing of the cycle that it fails with, so that's checked here.
+fn checked_loop(edges: [Edge], take ids: List<Id>) -> Loop {
+  claim goes_round(edges, result.ids)
+
+  known = Set.of(edges)
+  is_real = ids.size > 0
+    and every at, to in ids { known.has(Edge { from: ids[(at + 1) % ids.size], to }) }
+  if is_real { Loop { ids } } else { panic("a sort only fails with a real cycle") }
 }
 
 // Numbers tasks from 0, in the order that they're met.

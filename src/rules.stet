@@ -268,6 +268,52 @@ spec fn is_declared_loop(tasks: [Task], names: [Text]) -> Bool {
     and every at, name in names { declares(tasks, names.get(at + 1) else names[0], name) }
 }
 
+// Whether adding these tasks has the fault that a refusal names.
+spec fn State.has_fault(self, tasks: [Task], refusal: Refusal) -> Bool {
+  match refusal {
+    :duplicate_task(name) => any at, task in tasks {
+      task.name == name and (@find(name) is not none or has_task(tasks[..at], name))
+    }
+    :unknown_task(name) => @find(name) is none
+      and not has_task(tasks, name)
+      and any task in tasks { task.mentions(name) }
+    :cycle(names) => @is_loop(tasks, names)
+    :too_few_predecessors(name) => any names: List<Text> {
+      are_new_predecessors(tasks, name, names) and any task in tasks {
+        task.name == name and not conditions.is_met(task.condition, names.size, 0, 0)
+      }
+    }
+    :too_late_for(name) => any names: List<Text> {
+      are_new_predecessors(tasks, name, names) and @would_regret(name, names.size)
+    }
+    :not_running(_) | :not_released(_) => false
+  }
+}
+
+spec fn has_task(tasks: [Task], name: Text) -> Bool {
+  any task in tasks { task.name == name }
+}
+
+spec fn Task.mentions(self, name: Text) -> Bool { @after.has(name) or @before.has(name) }
+
+spec fn are_new_predecessors(tasks: [Task], later: Text, names: [Text]) -> Bool {
+  names.all_distinct(name => name)
+    and every name: Text { names.has(name) == declares(tasks, name, later) }
+}
+
+// The task has been released or skipped, and wouldn't have been with more unfinished predecessors.
+spec fn State.would_regret(self, name: Text, more: Int) -> Bool {
+  id = @ids.get(name) else return false
+  condition = @board.conditions[id]
+  Tally { succeeded, unsuccessful, pending } = @board.tallies[id]
+  match @board.stages[id] {
+    :running | :succeeded | :failed =>
+      not conditions.is_met(condition, succeeded, unsuccessful, pending + more)
+    :skipped => conditions.is_met(condition, succeeded + pending + more, unsuccessful, 0)
+    :open | :withdrawn => false
+  }
+}
+
 // ## Retries
 
 spec fn State.can_retry(self, name: Str) -> Bool { @ids.get(name) is some(id) and @has_started(id) }

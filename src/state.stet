@@ -32,6 +32,8 @@ type State {
   claim every id, record in @records { @ids.get(record.name) == id }
   claim every name, id in @ids { @records.get(id) is some(record) and record.name == name }
 
+fn State.new() -> State { State { board: Board.new(), queue: ReadyQueue.new() } }
+
 fn State.find(self, name: Str) -> Id? {
   claim result == if @is_at(name, :withdrawn) { none } else { @ids.get(name) }
 

@@ -2,6 +2,19 @@
 
 part of paths
 
+// With these edges added, each task would wait for the next, and the last for the first.
+pub spec fn is_loop(links: Links, edges: [Edge], ids: [Id]) -> Bool {
+  ids.size > 0 and every at, to in ids {
+    from = ids.get(at + 1) else ids[0]
+    edges.has(Edge { from, to }) or links.predecessors_of(to).has(from)
+  }
+}
+
+// The same, by these edges alone.
+spec fn goes_round(edges: [Edge], ids: [Id]) -> Bool {
+  ids.size > 0 and every at, to in ids { edges.has(Edge { from: ids.get(at + 1) else ids[0], to }) }
+}
+
 // Within the band, the starts and the neighbors of all that's found are either found or on the
 // stack. Nothing outside it is found.
 spec fn is_closed_but_for(
