@@ -24,9 +24,16 @@ type Scale {
   attempts_per_failure: Size,
 }
 
+const small_scale = Scale {
+  cost_limit: 4,
+  child_names: 6,
+  children_at_once: 2,
+  attempts_per_failure: 3,
+}
+
 // A few tasks with many edges, where every rule meets every other.
 fn Trial.small(seed: u64) -> Trial {
-  scale = Scale { cost_limit: 4, child_names: 6, children_at_once: 2, attempts_per_failure: 3 }
+  scale = small_scale
   var rng = random.new(seed), tasks = List<Task>()
   for number in 0..1 + rng.below(8) {
     after = some_of(edit rng, tasks.map(task => task.name), 3)
@@ -155,8 +162,7 @@ fn Trial.compare(self) {
   expect @tracker.skips().all(skip => not skip.causes.is_empty())
 }
 
-fn run_trial(seed: u64) {
-  var trial = Trial.small(seed)
+fn run_trial(take trial: Trial) {
   for _ in 0..60 {
     match trial.rng.below(14) {
       0..=3 => trial.release()
@@ -171,7 +177,35 @@ fn run_trial(seed: u64) {
 
 test "the tracker agrees with the model" (seed: u64) {
   set_time_limit(120s)
-  for offset in 0..10 { run_trial(seed +% u64(offset)) }
+  for offset in 0..10 { run_trial(Trial.small(seed +% u64(offset))) }
+}
+
+// These may have any fault: a repeated or unknown name, a loop, or too few predecessors.
+fn careless_tasks(edit rng: random.Rng) -> List<Task> {
+  pool: List<Text> = ["", " ", "a", "A", "é", "a, b"]
+  var names = pool[..1] + some_of(edit rng, pool[1..], 2)
+  if rng.below(10) == 0 { names.push(names[rng.below(names.size)]) }
+  names.map(name => {
+    others = pool.filter(other => (names.has(other) and other != name) or rng.below(10) == 0)
+    after = some_of(edit rng, others + others, 10)
+    before = some_of(edit rng, others + others, 10)
+    Task { name, after, before, condition: random_condition(edit rng, after.size + rng.below(2)) }
+  })
+}
+
+test "it agrees on which graphs to refuse, and runs the rest" (seed: u64) {
+  set_time_limit(120s)
+  var rng = random.new(seed)
+  for _ in 0..10 {
+    tasks = careless_tasks(edit rng)
+    tracker = Tracker(tasks) catch refusal {
+      expect Model([]).refuses(tasks, refusal)
+      continue
+    }
+
+    expect Model([]).accepts(tasks)
+    run_trial(Trial { scale: small_scale, rng: copy rng, tracker, model: Model(tasks) })
+  }
 }
 
 // Retries and additions are rarer here, and then stop, so that the run gets to the graph's end.
