@@ -1,6 +1,19 @@
 # Notes
 
 ## Open questions about the spec
+- **Should a task that children held up wait for their parent's new attempt?** It doesn't. If only
+  scan's children hold up link, retrying scan makes link ready with nothing compiled. If a child was a
+  task's last hope, the task is skipped. Either way, the new attempt's children may come too late. The
+  alternative is to hold the task until that attempt ends, by an edge that nobody declared.
+- **Should work be redone when a skip is undone and made again by one retry?** It is. If a skip needed
+  a child's failure, withdrawing the child reopens the skip and any clean-up after it, though the task
+  still can't run. The alternative keeps the clean-up, and only changes the skip's causes.
+- **Should a task be redone because its children named another task's withdrawn child?** It is. That
+  may be the retried task's own parent, and then the retried task is withdrawn, not reopened. The
+  alternative is to keep those children waiting for the name to come back, which it may never do.
+- **How large do graphs get?** The spec gives no size. README's Speed lists the shapes whose time grows
+  with the square of their size. Two of them come from keeping the order of release exact after every
+  skip and addition. Ranking a task once, when it becomes ready, would avoid ranking the rest again.
 - **Does a child wait for the task that added it?** Only if it lists that task in `after`. That lets
   a task stream out work while it runs. In the same way, a task waits for a child only if the child
   lists it in `before`.
@@ -28,14 +41,11 @@
 - A task that waits for more successes than it has predecessors is refused, since its skip would have
   no failure to name. That includes `:any_succeeded` with none. `:at_least(0)` is met at once.
 - A skip's causes grow if more of the tasks before it fail, and shrink as they're retried. It stands
-  while its condition can't be met, and so does the work that ran because of it.
+  unless a retry undoes outcomes that it needed, and so does the work that ran because of it.
 - A skipped, waiting or ready task can't be retried. A failed task is never retried unless the caller
   asks, and there's no limit on attempts.
 - A child can come before a task that has been released or skipped only if that decision would still
   be right with the child unfinished. Otherwise the whole addition is refused.
 - A loop is refused even if it runs through tasks that have ended.
 - Children stay, and can run, if their parent fails. They go when it's reopened or withdrawn.
-- If a withdrawn child was named by another task's children, that task is reopened too. That may be
-  the retried task's own parent, and then the retried task is withdrawn, not reopened.
-- A task is skipped if its condition can't be met without the children that a retry withdrew.
 - A withdrawn task's name is remembered, and if it's added again, its attempt numbers carry on.

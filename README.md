@@ -73,6 +73,10 @@ afresh. Stop the attempts in its `canceled` list before you release more, since 
 released again at once. If one reports late, `finish` refuses it with `:not_running`, which is safe
 to catch and ignore.
 
+A task that withdrawn children held up is judged without them at once. Unless it needs their parent
+too, it may be released or skipped before the new attempt adds them, and that addition is then refused
+with `:too_late_for`. If the retry's `skipped` lists such a task, retry its causes too.
+
 ## What's proved
 These hold for any graph, after any calls. The claims are in readytasks.stet and src/laws.stet, and
 src/rules.stet defines their terms.
@@ -110,8 +114,9 @@ src/rules.stet defines their terms.
 **Retries**
 - A retry is accepted exactly when its task is running, has succeeded or has failed.
 - It undoes that task, and then, for each task that it undoes: the attempts that had it as an input,
-  the skips that could now run, and its children. If it withdraws a task, it also undoes the parents of
-  later children that named that task.
+  the skips whose conditions could be met if the undone tasks succeeded, and its children. If it
+  withdraws a task, it also undoes the parents of later children that named that task. Withdrawn tasks
+  count as undone, so a skip may be undone and then made again without them.
 - It undoes nothing else: no smaller set of tasks would meet those rules.
 - Its result lists exactly what it has reopened, withdrawn and canceled.
 

@@ -266,6 +266,45 @@ test "a task is skipped if a withdrawn child was its last hope" {
   tracker.add_children(search, [Task { name: "other mirror", before: ["unpack"] }])
   expect tracker.finish(mirror, :failed) == []
   expect tracker.retry("search").skipped == [Skip { name: "unpack", causes: ["mirror"] }]
+
+  // The new attempt can only add the child again once the skip's cause has been retried too.
+  again = tracker.start("search")
+  children = [Task { name: "other mirror", before: ["unpack"] }]
+  expect tracker.add_children(again, children) fails :too_late_for("unpack")
+  expect tracker.retry("mirror").reopened == ["mirror", "unpack"]
+  expect tracker.add_children(again, children) == []
+}
+
+test "a task that only withdrawn children held up is ready at once" {
+  var tracker = Tracker([Task { name: "scan" }, Task { name: "link" }])
+  scan = tracker.start("scan")
+  tracker.add_children(scan, [compile("a.c")])
+  tracker.finish(scan, :succeeded)
+  expect tracker.run("a.c", :failed) == [Skip { name: "link", causes: ["a.c"] }]
+  expect tracker.retry("scan") == Retry { reopened: ["scan", "link"], withdrawn: ["a.c"] }
+  expect tracker.release_all() == ["scan", "link"]
+}
+
+test "a skip that needed a withdrawn child's failure is undone, even if it's then made again" {
+  var tracker = Tracker([
+    Task { name: "mirror" },
+    Task { name: "search" },
+    Task { name: "unpack", after: ["mirror"], condition: :any_succeeded },
+    Task { name: "clean up", after: ["unpack"], condition: :all_ended },
+  ])
+
+  mirror = tracker.start("mirror")
+  search = tracker.start("search")
+  tracker.add_children(search, [Task { name: "other mirror", before: ["unpack"] }])
+  tracker.finish(mirror, :failed)
+  tracker.run("other mirror", :failed)
+  tracker.run("clean up", :succeeded)
+  expect tracker.retry("search") == Retry {
+    reopened: ["search", "unpack", "clean up"],
+    canceled: [search],
+    withdrawn: ["other mirror"],
+    skipped: [Skip { name: "unpack", causes: ["mirror"] }],
+  }
 }
 
 test "a retry can come back round and withdraw the task itself" {
