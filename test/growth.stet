@@ -56,10 +56,15 @@ fn chain() -> List<Task> {
 
 fn children_along_a_chain() {
   tasks = chain()
-  check_speed("each step of a chain adds a child", tasks, Tracker(tasks), (edit tracker) => {
-    for next in 1..size {
+  children = List.filled_by(size - 1, at => Task {
+    name: "child of {at}",
+    after: ["{at}"],
+    before: ["{at + 1}"],
+  })
+
+  check_speed("each step adds a child", tasks + children, Tracker(tasks), (edit tracker) => {
+    for child in children {
       step = start(edit tracker)
-      child = Task { name: "child of {step.name}", after: [step.name], before: ["{next}"] }
       tracker.add_children(step, [child])
       tracker.finish(step, :succeeded)
       attempt = start(edit tracker)
