@@ -137,9 +137,23 @@ tasks with failures, children and retries, and every 2,500 attempts it checks th
 ready.
 
 ## Speed
-test/large_graphs.stet runs six awkward shapes of 100,000 tasks, each in two seconds or less. With
-a million tasks, five take 3 to 4 seconds, and the peak memory is 850 MB. The sixth takes about 130
-seconds, since 40% of its tasks are skipped, and each new skip is traced back through the older ones.
+test/large_graphs.stet runs six awkward shapes of 100,000 tasks, each in about a second or less. With
+a million tasks, five take 2 to 4 seconds, and the peak memory is about 900 MB. The sixth takes about
+100 seconds, since 40% of its tasks are skipped, as in the table's first row.
 
-An addition is only searched for a loop in the stretch of the graph between the tasks that it names,
-so one that names tasks that are close together is quick. test/growth.stet checks that.
+test/growth.stet checks that two kinds of call stay quick in a large graph: an addition that names
+tasks that are close together, and a call that skips many tasks with few causes each.
+
+A call can still cost a pass over much of the graph, so a run that keeps making such calls takes time
+that grows with the square of its size. These were measured with 100,000 tasks:
+
+| The run | Seconds | Why |
+|-|-|-|
+| 33,000 separate failures each skip a task at the end of a long skipped chain | 50 | Each call traces back through the older skips. |
+| One task needs all the others, and 1% of them fail and are retried | 4 to 11 | Each skip and retry has all the ready tasks ranked again. |
+| 50,000 ready tasks each add a child to the chain that they all lead to | 100 | Each addition has them all ranked again. |
+| 50,000 parents' children hold up one task, and every parent is retried | 23 | Each withdrawal goes through that task's edges. |
+
+An addition that names tasks that are far apart may search all that's between them for a loop, and so
+may later ones in that stretch. Older skips that have over 64 causes are searched once for each new
+skip, even within one call.
