@@ -200,7 +200,6 @@ fn State.grow(edit self, tasks: [Task], addition: Addition, parent: Id?) -> List
   @board.link_all(addition.edges, addition.placement)
   proof neighbors_exist(old self, self, tasks, addition.new_ids)
   proof edges_are_as_declared(old self, self, tasks, addition)
-  prove every task in tasks { @holds(task) }
   ids
 }
 

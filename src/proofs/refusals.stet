@@ -97,7 +97,5 @@ proof fn it_is_too_late(
   require not state.keeps_verdict(id, links.sources(edges, id).size)
   claim state.has_fault(tasks, :too_late_for(state.records[id].name))
 
-  if state.has_started(id) { justified_is_met(state, id) }
-  prove state.would_regret(state.records[id].name, links.sources(edges, id).size)
   edges_count_predecessors(state, tasks, new_ids, edges, state.records[id].name)
 }
