@@ -12,7 +12,11 @@ fn Schedule.new(costs: [u32], edges: [(Id, Id)]) -> Schedule {
   schedule
 }
 
-fn Schedule.pop(edit self) -> Id? { @queue.pop(@board) }
+fn Schedule.pop(edit self) -> Id? {
+  id = try @queue.pop(@board)
+  expect @board.release(id)
+  id
+}
 
 test "the longest chain goes first, and the earlier task wins a tie" {
   var schedule = Schedule([2, 2, 1, 1, 1], [(2, 3), (3, 4), (2, 4)])
@@ -22,7 +26,6 @@ test "the longest chain goes first, and the earlier task wins a tie" {
 test "a skipped task no longer counts toward a chain" {
   var schedule = Schedule([9, 1, 3, 1, 5], [(0, 4), (1, 3), (3, 4)])
   expect schedule.pop() == 0
-  expect schedule.board.release(0)
   schedule.board.finish(0, :failed)
   expect schedule.board.spread_skips([4]) == [4]
   schedule.queue.notice(schedule.board, 4)
