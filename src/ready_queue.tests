@@ -48,3 +48,17 @@ test "entries that are out of date don't pile up" {
     expect schedule.queue.entries.size <= 3 * 12
   }
 }
+
+test "nor do they when chains only grow, so that the old entries never come up" {
+  // Twenty sources lead to a row that gains a task before each pop.
+  edges = List.filled_by(20, source => (Id(source), Id(20)))
+  var schedule = Schedule(List.filled(21, u32(1)), edges)
+  for source in 0..20 {
+    last = schedule.board.add_task(:all_succeeded)
+    schedule.queue.add_task(1)
+    schedule.board.link(last - 1, last)
+    schedule.queue.notice(schedule.board, last)
+    expect schedule.pop() == source
+    expect schedule.queue.entries.size <= 3 * schedule.board.stages.size
+  }
+}
