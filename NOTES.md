@@ -5,25 +5,6 @@
   scan's children hold up link, retrying scan makes link ready with nothing compiled. If a child was a
   task's last hope, the task is skipped. Either way, the new attempt's children may come too late. The
   alternative is to hold the task until that attempt ends, by an edge that nobody declared.
-- **Should work be redone when a skip is undone and made again by one retry?** It is. If a skip needed
-  a child's failure, withdrawing the child reopens the skip and any clean-up after it, though the task
-  still can't run. The alternative keeps the clean-up, and only changes the skip's causes.
-- **Should a task be redone because its children named another task's withdrawn child?** It is. That
-  may be the retried task's own parent, and then the retried task is withdrawn, not reopened. The
-  alternative is to keep those children waiting for the name to come back, which it may never do.
-- **How large do graphs get?** The spec gives no size. README's Speed lists the shapes whose time grows
-  with the square of their size. Two of them come from keeping the order of release exact after every
-  skip and addition. Ranking a task once, when it becomes ready, would avoid ranking the rest again.
-- **Does a child wait for the task that added it?** Only if it lists that task in `after`. That lets
-  a task stream out work while it runs. In the same way, a task waits for a child only if the child
-  lists it in `before`.
-- **What becomes of the children when their parent is redone?** They're withdrawn, and the new
-  attempt adds its own. Keeping them would run work that the new attempt may not want.
-- **How long is a remaining chain?** It's the sum of its tasks' costs, and only runs through tasks that
-  are still waiting. One that's skipped, or is already ready or released, adds nothing.
-- **Did a task that needed only some of its predecessors depend on all of them?** No, only on those that
-  had succeeded when it was released. Retrying one of those reopens it, even if the rest would still
-  meet its condition. Retrying another doesn't.
 
 ## Rules that must always hold
 1. No task is handed out twice for one attempt, and a late result from an old attempt never counts.
@@ -47,5 +28,17 @@
 - A child can come before a task that has been released or skipped only if that decision would still
   be right with the child unfinished. Otherwise the whole addition is refused.
 - A loop is refused even if it runs through tasks that have ended.
-- Children stay, and can run, if their parent fails. They go when it's reopened or withdrawn.
+- Children stay, and can run, if their parent fails. They're withdrawn when it's reopened or withdrawn,
+  and a new attempt adds its own.
 - A withdrawn task's name is remembered, and if it's added again, its attempt numbers carry on.
+- A child waits for the task that added it only if it lists that task in `after`, so a task can stream
+  out work while it runs. A task waits for a child only if the child lists it in `before`.
+- A task whose children named a withdrawn task is redone, even where that withdraws the retried task.
+- One retry may undo a skip and make it again, and the clean-up after it is then redone.
+- A task depends only on its inputs. If it needed only some of its predecessors, those are the ones that
+  had succeeded when it was released. Retrying one of them reopens it, even if the rest would still
+  meet its condition. Retrying another doesn't.
+- A remaining chain is the sum of its tasks' costs, and only runs through tasks that are still waiting.
+  One that's skipped, or is already ready or released, adds nothing.
+- Graphs have up to about 100,000 tasks, and the order of release is exact at any size. The slow runs
+  in README.md's table are acceptable, but mustn't get slower.
