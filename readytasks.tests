@@ -285,6 +285,40 @@ test "a task that only withdrawn children held up is ready at once" {
   expect tracker.release_all() == ["scan", "link"]
 }
 
+// Only scan's child holds link up. Everything succeeds, and then scan is retried.
+fn scan_again(link_condition: Condition) -> (Tracker, Attempt) {
+  var tracker = Tracker([
+    Task { name: "libs" },
+    Task { name: "scan" },
+    Task { name: "link", after: ["libs"], condition: link_condition },
+    Task { name: "deploy", after: ["link"] },
+  ])
+
+  libs = tracker.start("libs")
+  first = tracker.start("scan")
+  tracker.add_children(first, [compile("a.c")])
+  for attempt in [libs, first] { tracker.finish(attempt, :succeeded) }
+  for name in ["a.c", "link", "deploy"] { tracker.run(name, :succeeded) }
+
+  expect tracker.retry("scan") == Retry { reopened: ["scan", "link", "deploy"], withdrawn: ["a.c"] }
+  second = Attempt { name: "scan", number: 2 }
+  expect tracker.release() == second
+  expect tracker.release() is none
+  (tracker, second)
+}
+
+test "a task that withdrawn children held up waits for their parent, and for its new children" {
+  var (tracker, scan) = scan_again(:all_succeeded)
+  expect tracker.add_children(scan, [compile("a.c"), compile("b.c")]) == []
+  tracker.finish(scan, :succeeded)
+  compiles = [Attempt { name: "a.c", number: 2 }, Attempt { name: "b.c", number: 1 }]
+  for attempt in compiles { expect tracker.release() == attempt }
+  expect tracker.release() is none
+  for attempt in compiles { tracker.finish(attempt, :succeeded) }
+  link = tracker.start("link")
+  expect link.number == 2 and tracker.inputs(link) == ["libs", "scan", "a.c", "b.c"]
+}
+
 test "a skip that needed a withdrawn child's failure is undone, even if it's then made again" {
   var tracker = Tracker([
     Task { name: "mirror" },
