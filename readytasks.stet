@@ -233,6 +233,9 @@ pub fn Tracker.retry(edit self, name: Str) -> Retry fails Refusal {
   claim if succeeds { is_exact_retry(old @state, name, result) }
   claim if succeeds { carries_out(old @state, @state, result) }
 
+  // A task that withdrawn children held up doesn't get ahead of their parent.
+  claim if succeeds { keeps_holding_up(old @state, @state) }
+
   id = @state.find(name) else fail :unknown_task(name)
   if not @state.is_released(id) { fail :not_released(name) }
   @state.redo(id)

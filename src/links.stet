@@ -213,6 +213,13 @@ pub spec fn Links.predecessors_of(self, id: Int) -> [Id] {
   if 0 <= id < @predecessors.size { @predecessors[id] } else { [] }
 }
 
+// Whether `to` is `from`, or waits for it, directly or through other tasks.
+pub spec fn Links.leads_to(self, from: Id, to: Id) -> Bool {
+  decreases @levels.at(to)
+
+  from == to or any other in @predecessors_of(to) { @leads_to(from, other) }
+}
+
 // The tasks that these edges make a task wait for.
 pub spec fn sources(edges: [Edge], to: Int) -> [Id] {
   claim every from: Id {

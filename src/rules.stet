@@ -394,6 +394,44 @@ spec fn carries_out(before: State, after: State, retry: Retry) -> Bool {
     and board.keeps_other_edges(before.board, after.board)
 }
 
+// Each task that has lost a predecessor, and needs all of them, now waits for that one's stand-in,
+// unless that would make a loop. Neither of the two has started.
+spec fn keeps_holding_up(before: State, after: State) -> Bool {
+  stages = after.board.stages
+  every id, ids in before.board.links.predecessors {
+    every child in ids {
+      if stages.get(child) == :withdrawn and after.needs_all(id) {
+        before.stand_in(child, stages) is some(parent)
+          and not after.has_started(parent)
+          and not after.has_started(id)
+          and (after.board.links.predecessors[id].has(parent)
+            or after.board.links.leads_to(id, parent))
+      }
+    }
+  }
+}
+
+// The task is in the graph, and waits for every one of its predecessors.
+spec fn State.needs_all(self, id: Id) -> Bool {
+  @exists(id) and @board.conditions[id] is :all_succeeded | :all_ended
+}
+
+// The nearest task above this child that isn't withdrawn at these stages.
+spec fn State.stand_in(self, child: Id, stages: [Stage]) -> Id? {
+  decreases max(@records.get(child)?.added_at else 0, 0)
+
+  record = try @records.get(child)
+  parent = try record.parent
+  if stages.get(parent) != :withdrawn { return parent }
+
+  // A parent is always added before its children. Testing that shows that the recursion ends.
+  if 0 <= (try @records.get(parent)).added_at < record.added_at {
+    @stand_in(parent, stages)
+  } else {
+    none
+  }
+}
+
 // The retry only lists tasks that it changes, and cancels exactly the running attempts among them.
 spec fn State.is_accurate(self, retry: Retry) -> Bool {
   (every name in retry.withdrawn { @find(name) is not none })

@@ -126,6 +126,25 @@ fn Model.visit(self, name: Str, edit seen: Set<Text>, edit order: List<Text>) {
   order.push(name)
 }
 
+// Whether `later` is `earlier`, or waits for it, directly or through other tasks.
+pub fn Model.leads_to(self, earlier: Str, later: Str) -> Bool {
+  var seen = Set<Text>(), order = List<Text>()
+  @visit(later, edit seen, edit order)
+  seen.has(earlier)
+}
+
+// The predecessors of a task that needs all of them. For any other task, it's empty.
+pub fn Model.needs(self, name: Str) -> List<Text> {
+  task = @tasks[name]
+  if task.condition is :all_succeeded | :all_ended { task.after } else { [] }
+}
+
+// The task's parent, that one's parent, and so on.
+pub fn Model.ancestors(self, name: Str) -> List<Text> {
+  parent = @tasks[name].parent else return []
+  [parent] + @ancestors(parent)
+}
+
 pub fn Model.names(self) -> List<Text> { @attempts.keys().filter(name => @tasks.has(name)) }
 
 pub fn Model.status(self, name: Str) -> Status { @statuses()[name] }

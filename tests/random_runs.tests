@@ -12,7 +12,11 @@ type Trial {
   model: Model,
   // Every attempt so far, including those that are no longer running.
   released: List<Attempt> = [],
+  holds: List<Hold> = [],
 }
+
+// The task was held up by a descendant of this parent, until a retry withdrew it.
+type Hold { task: Text, parent: Text }
 
 type Scale {
   // Each cost is below this.
@@ -137,13 +141,36 @@ fn Trial.add_children(edit self) {
 fn Trial.retry(edit self) {
   name = @rng.choice(@model.names()) else panic("a trial has a task")
   if @model.status(name) is :running | :succeeded | :failed {
-    expect @tracker.retry(name) == @model.retry(name)
+    earlier = copy @model
+    retry = @tracker.retry(name)
+    expect retry == @model.retry(name)
+    @note_holds(earlier, retry.withdrawn)
   } else {
     expect @tracker.retry(name) fails :not_released(_)
   }
 }
 
+fn Trial.note_holds(edit self, earlier: Model, withdrawn: [Text]) {
+  @holds.retain(hold => not withdrawn.has(hold.task) and not withdrawn.has(hold.parent))
+  for task in @model.names() {
+    for child in earlier.needs(task).filter(other => withdrawn.has(other)) {
+      parent = earlier.ancestors(child).first_where(other => not withdrawn.has(other))
+        else panic("the first tasks are never withdrawn")
+      if not @model.leads_to(task, parent) { @holds.push(Hold { task, parent }) }
+    }
+  }
+}
+
+// Whatever the model says, no task gets ahead of the parent whose children held it up.
+fn Trial.check_holds(self) {
+  statuses = @tracker.statuses()
+  for hold in @holds {
+    expect statuses[hold.task] is :waiting | :skipped or has_ended(statuses[hold.parent])
+  }
+}
+
 fn Trial.compare(self) {
+  @check_holds()
   for attempt in @released.filter(attempt => @model.is_running(attempt)) {
     expect @tracker.inputs(attempt) == @model.inputs(attempt.name)
   }
