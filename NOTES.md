@@ -1,10 +1,7 @@
 # Notes
 
 ## Open questions about the spec
-- **Should a task that children held up wait for their parent's new attempt?** It doesn't. If only
-  scan's children hold up link, retrying scan makes link ready with nothing compiled. If a child was a
-  task's last hope, the task is skipped. Either way, the new attempt's children may come too late. The
-  alternative is to hold the task until that attempt ends, by an edge that nobody declared.
+None.
 
 ## Rules that must always hold
 1. No task is handed out twice for one attempt, and a late result from an old attempt never counts.
@@ -15,6 +12,9 @@
 5. After a retry, nothing stands that depended on the old outcome, and no other work is lost.
 6. Of the tasks that are ready, the one with the longest remaining chain goes first.
 7. The work never stalls: until every task has ended, one is ready or running.
+8. A task that needs all its predecessors never starts, after a retry, ahead of the parent whose
+   withdrawn children held it up, unless waiting would make a loop.
+9. A retry never creates a loop or stalls the work.
 
 ## Other rules
 - Of two ready tasks with equal chains, the one whose name was first added goes first. Lists of tasks
@@ -33,6 +33,13 @@
 - A withdrawn task's name is remembered, and if it's added again, its attempt numbers carry on.
 - A child waits for the task that added it only if it lists that task in `after`, so a task can stream
   out work while it runs. A task waits for a child only if the child lists it in `before`.
+- When a retry withdraws a predecessor of an `:all_succeeded` or `:all_ended` task that stays, the
+  nearest task above the child that stays takes its place, even if the task is skipped and stays so.
+  That comes after the retry's undoing, and before any task is judged ready or skipped.
+- That edge is an ordinary one, isn't doubled, and stays until one of its tasks is withdrawn. If that's
+  the parent, the rule applies again. No child named it, so it never has a task redone by the rule below.
+- If that edge would make a loop, it's left out, and the retry still succeeds. The edges are tried in the
+  list order of the task that would wait, and then of the parent.
 - A task whose children named a withdrawn task is redone, even where that withdraws the retried task.
 - One retry may undo a skip and make it again, and the clean-up after it is then redone.
 - A task depends only on its inputs. If it needed only some of its predecessors, those are the ones that

@@ -3,7 +3,7 @@
 
 pub module
 
-part src/additions, src/laws, src/retries, src/rules, src/state
+part src/additions, src/laws, src/retries, src/rules, src/stand_ins, src/state
 part src/proofs/additions, src/proofs/first_causes, src/proofs/refusals
 part src/proofs/releases, src/proofs/retries
 
@@ -213,7 +213,8 @@ pub fn Tracker.add_children(edit self, parent: Attempt, children: [Task]) -> ign
 }
 
 // Reopens a task that has failed, has succeeded or is still running, and whatever depended on its
-// outcome. To revive a skipped task, retry its causes.
+// outcome. To revive a skipped task, retry its causes. If a withdrawn child held up an
+// :all_succeeded or :all_ended task, that task now waits for the child's parent.
 pub fn Tracker.retry(edit self, name: Str) -> Retry fails Refusal {
   claim if succeeds { @state.are_true(result.skipped) } else { identical(self, old self) }
   claim if succeeds {

@@ -275,14 +275,14 @@ test "a task is skipped if a withdrawn child was its last hope" {
   expect tracker.add_children(again, children) == []
 }
 
-test "a task that only withdrawn children held up is ready at once" {
+test "a task that only withdrawn children held up is no longer skipped, and waits" {
   var tracker = Tracker([Task { name: "scan" }, Task { name: "link" }])
   scan = tracker.start("scan")
   tracker.add_children(scan, [compile("a.c")])
   tracker.finish(scan, :succeeded)
   expect tracker.run("a.c", :failed) == [Skip { name: "link", causes: ["a.c"] }]
   expect tracker.retry("scan") == Retry { reopened: ["scan", "link"], withdrawn: ["a.c"] }
-  expect tracker.release_all() == ["scan", "link"]
+  expect tracker.release_all() == ["scan"] and tracker.status("link") == :waiting
 }
 
 // Only scan's child holds link up. Everything succeeds, and then scan is retried.
@@ -317,6 +317,140 @@ test "a task that withdrawn children held up waits for their parent, and for its
   for attempt in compiles { tracker.finish(attempt, :succeeded) }
   link = tracker.start("link")
   expect link.number == 2 and tracker.inputs(link) == ["libs", "scan", "a.c", "b.c"]
+}
+
+test "a parent that stands in for its children is a cause of skips" {
+  var (tracker, scan) = scan_again(:all_succeeded)
+  expect tracker.finish(scan, :failed)
+    == [Skip { name: "link", causes: ["scan"] }, Skip { name: "deploy", causes: ["scan"] }]
+  expect tracker.retry("scan") == Retry { reopened: ["scan", "link", "deploy"] }
+}
+
+test "a parent that stands in is an input, even if it adds nothing" {
+  (condition, outcome): (Condition, Outcome) =
+    each((:all_succeeded, :succeeded), (:all_ended, :failed))
+  var (tracker, scan) = scan_again(condition)
+  expect tracker.finish(scan, outcome) == []
+  link = tracker.start("link")
+  expect link.number == 2 and tracker.inputs(link) == ["libs", "scan"]
+  expect tracker.retry("scan") == Retry { reopened: ["scan", "link"], canceled: [link] }
+}
+
+fn libs_scan_and_link() -> Tracker {
+  Tracker([Task { name: "libs" }, Task { name: "scan" }, Task { name: "link", after: ["libs"] }])
+}
+
+// Ends scan's second attempt, which has to be all that link is still waiting for.
+fn Tracker.expect_link_after(edit self, scan: Attempt) {
+  expect scan == Attempt { name: "scan", number: 2 } and @release() is none
+  @finish(scan, :succeeded)
+  link = @start("link")
+  expect link.number == 1 and @inputs(link) == ["libs", "scan"]
+}
+
+test "if the parent is withdrawn too, the nearest task above it stands in" {
+  var tracker = libs_scan_and_link()
+  libs = tracker.start("libs")
+  scan = tracker.start("scan")
+  tracker.add_children(scan, [Task { name: "sub", after: ["scan"] }])
+  tracker.finish(scan, :succeeded)
+  sub = tracker.start("sub")
+  tracker.add_children(sub, [Task { name: "a.c", after: ["sub"], before: ["link"] }])
+  tracker.finish(libs, :succeeded)
+  expect tracker.retry("scan")
+    == Retry { reopened: ["scan"], canceled: [sub], withdrawn: ["sub", "a.c"] }
+  expect tracker.status("link") == :waiting
+  again = tracker.start("scan")
+  tracker.expect_link_after(again)
+}
+
+test "a task that stays skipped gains the parent too" {
+  var tracker = libs_scan_and_link()
+  libs = tracker.start("libs")
+  scan = tracker.start("scan")
+  tracker.add_children(scan, [compile("a.c")])
+  expect tracker.finish(libs, :failed) == [Skip { name: "link", causes: ["libs"] }]
+  expect tracker.retry("scan") == Retry { reopened: ["scan"], canceled: [scan], withdrawn: ["a.c"] }
+  expect tracker.causes("link") == ["libs"]
+  again = tracker.start("scan")
+  expect tracker.retry("libs").reopened == ["libs", "link"]
+  tracker.run("libs", :succeeded)
+  tracker.expect_link_after(again)
+}
+
+test "a parent doesn't stand in where that would make a loop" {
+  var tracker = Tracker([
+    Task { name: "cache" },
+    Task { name: "libs" },
+    Task { name: "link", after: ["libs"] },
+    Task { name: "scan", after: ["cache", "link"], condition: :any_succeeded },
+  ])
+
+  libs = tracker.start("libs")
+  tracker.run("cache", :succeeded)
+  scan = tracker.start("scan")
+  tracker.add_children(scan, [Task { name: "a.c", before: ["link"] }])
+  expect tracker.retry("scan").withdrawn == ["a.c"]
+  tracker.finish(libs, :succeeded)
+  link = tracker.start("link")
+  expect link.number == 1 and tracker.inputs(link) == ["libs"]
+  expect tracker.release() == Attempt { name: "scan", number: 2 }
+}
+
+test "of two edges that would make a loop together, the task that's listed first gets its own" {
+  (first, second): (Text, Text) = each(("a", "b"), ("b", "a"))
+  var tracker = Tracker([
+    Task { name: "root" },
+    Task { name: "libs" },
+    Task { name: "link {first}", after: ["libs"] },
+    Task { name: "link {second}", after: ["libs"] },
+    Task { name: "scan a", after: ["root", "link b"], condition: :any_succeeded },
+    Task { name: "scan b", after: ["root", "link a"], condition: :any_succeeded },
+  ])
+
+  libs = tracker.start("libs")
+  tracker.run("root", :succeeded)
+  for name in ["a", "b"] {
+    scan = tracker.start("scan {name}")
+    child = Task { name: "{name}.c", after: ["libs"], before: ["link {name}"] }
+    tracker.add_children(scan, [child])
+  }
+
+  expect tracker.retry("root").withdrawn == ["a.c", "b.c"]
+  tracker.finish(libs, :succeeded)
+  expect tracker.status("link {first}") == :waiting and tracker.status("link {second}") == :ready
+}
+
+// Scan's child sub has taken over an edge to link, which is plan's child, and the newer of the two.
+fn sub_stands_in() -> (Tracker, Attempt) {
+  var tracker = Tracker([Task { name: "libs" }, Task { name: "scan" }, Task { name: "plan" }])
+  libs = tracker.start("libs")
+  scan = tracker.start("scan")
+  plan = tracker.start("plan")
+  tracker.add_children(scan, [Task { name: "sub" }])
+  tracker.add_children(plan, [Task { name: "link", after: ["libs"] }])
+  sub = tracker.start("sub")
+  tracker.add_children(sub, [Task { name: "a.c", before: ["link"] }])
+  expect tracker.retry("sub").withdrawn == ["a.c"]
+  (tracker, libs)
+}
+
+test "an edge that a parent took over passes up again, and has no task redone for naming it" {
+  var (tracker, libs) = sub_stands_in()
+  canceled: List<Attempt> = [Attempt { name: "scan", number: 1 }]
+  expect tracker.retry("scan") == Retry { reopened: ["scan"], canceled, withdrawn: ["sub"] }
+  expect tracker.status("plan") == :running
+  tracker.finish(libs, :succeeded)
+  again = tracker.start("scan")
+  tracker.expect_link_after(again)
+}
+
+test "an edge that was once taken over counts as named when it's later declared" {
+  var (tracker, _) = sub_stands_in()
+  expect tracker.retry("plan").withdrawn == ["link"]
+  plan = tracker.start("plan")
+  tracker.add_children(plan, [Task { name: "link", after: ["sub"] }])
+  expect tracker.retry("scan").withdrawn == ["sub", "link"]
 }
 
 test "a skip that needed a withdrawn child's failure is undone, even if it's then made again" {

@@ -5,6 +5,7 @@ part proofs/board
 
 import ./conditions { Condition, Tally, Verdict }
 import ./links { Edge, Id, Links, Placement }
+import ./paths
 import ./totals
 
 pub type Outcome = succeeded | failed
@@ -80,6 +81,19 @@ pub fn Board.link_all(edit self, edges: [Edge], placement: Placement) {
 
     @link(edge.from, edge.to)
   }
+}
+
+// Adds each edge in turn, unless it's there already or would make a loop. Returns those it added.
+pub fn Board.link_unless_looping(edit self, edges: [Edge]) -> List<Edge> {
+  var added = List<Edge>()
+  for edge in edges {
+    if @links.has(edge) { continue }
+    placement = paths.check_for_loop(@links, [], [edge]) catch _ { continue }
+    @link_all([edge], placement)
+    added.push(edge)
+  }
+
+  added
 }
 
 // Starts a task's next attempt, or returns false if it isn't ready.

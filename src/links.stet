@@ -134,6 +134,15 @@ pub fn Links.isolate(edit self, ids: Set<Id>) -> Set<Id> {
   touched
 }
 
+pub fn Links.has(self, edge: Edge) -> Bool {
+  // Either task may have a great many edges, so this searches the shorter list.
+  if @successors[edge.from].size < @predecessors[edge.to].size {
+    @successors[edge.from].has(edge.to)
+  } else {
+    @predecessors[edge.to].has(edge.from)
+  }
+}
+
 pub fn Links.with_successors(self, ids: [Id]) -> List<Id> {
   claim every id, others in @successors {
     if ids.has(id) {

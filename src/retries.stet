@@ -26,6 +26,8 @@ fn State.redo(edit self, start: Id) -> Retry {
   }
 
   affected = @board.links.with_successors(undone.reopened + undone.withdrawn)
+  edges = @stand_in_edges(undone.withdrawn)
+  @forget_inherited(undone.withdrawn)
 
   // The queue has to see these while it can still follow their edges.
   @queue.notice_all(@board, undone.withdrawn)
@@ -35,6 +37,7 @@ fn State.redo(edit self, start: Id) -> Retry {
   proof founders_outlast_retry(old self, self, start, withdrawn)
   proof retry_only_affects(old self, self, start, withdrawn, affected)
   proof ready_queue.isolating_is_safe(@queue, old @board.links, @board.links, withdrawn)
+  @inherited.extend(@board.link_unless_looping(edges))
   report.skipped = @settle(affected)
   report
 }
@@ -132,11 +135,16 @@ fn Undo.is_done(self, stages: [Stage]) -> Bool {
 
 // Returns the tasks whose children list this one in `after` or `before`. If it's withdrawn, those
 // children can't stay as they were declared, so their parents have to add them again. Of the two
-// tasks on an edge, it's the later one that named the other, unless they were added together.
+// tasks on a declared edge, it's the later one that named the other, unless they were added
+// together.
 fn State.parents_that_named(self, id: Id) -> List<Id> {
   claim every parent: Id { result.has(parent) == @has_child_that_named(parent, id) }
 
-  neighbors = @board.links.predecessors[id] + @board.links.successors[id]
+  neighbors = @board.links.predecessors[id].filter(from => not @inherited.has(Edge {
+    from,
+    to: id,
+  })) + @board.links.successors[id].filter(to => not @inherited.has(Edge { from: id, to }))
+
   neighbors
     .filter(neighbor => @records[neighbor].added_at > @records[id].added_at)
     .filter_map(neighbor => @records[neighbor].parent)

@@ -349,13 +349,18 @@ spec fn State.undoes_dependents(self, id: Id, stages: [Stage]) -> Bool {
   }
 }
 
-// Whether one of this parent's children has an edge to or from a task that was there before it.
+// Whether one of this parent's children has a declared edge to or from a task that was there before
+// it.
 spec fn State.has_child_that_named(self, parent: Id, id: Id) -> Bool {
   id < @records.size and any child, record in @records {
     record.parent == parent
       and record.added_at > @records[id].added_at
-      and (@board.links.predecessors[id].has(child) or @board.links.predecessors[child].has(id))
+      and (@has_declared_edge(child, id) or @has_declared_edge(id, child))
   }
+}
+
+spec fn State.has_declared_edge(self, from: Id, to: Id) -> Bool {
+  @board.links.predecessors_of(to).has(from) and not @inherited.has(Edge { from, to })
 }
 
 spec fn State.undoes_no_more(self, stages: [Stage], others: [Stage]) -> Bool {
@@ -391,7 +396,33 @@ spec fn carries_out(before: State, after: State, retry: Retry) -> Bool {
     and after.board.conditions == before.board.conditions
     and (every id, stage in stages { board.stays_or_is_skipped(stage, after.board.stages[id]) })
     and after.are_the_new_skips(retry.skipped, stages)
-    and board.keeps_other_edges(before.board, after.board)
+    and only_adds_stand_ins(before, after)
+}
+
+// The withdrawn tasks' edges have gone. The others stay, declared or inherited as they were. Each
+// new edge is there once, takes the place of a withdrawn child's, and counts as inherited.
+spec fn only_adds_stand_ins(before: State, after: State) -> Bool {
+  every to, ids in after.board.links.predecessors {
+    every from in 0..after.records.size {
+      edge = Edge { from, to }
+      earlier = before.board.links.predecessors_of(to)
+      stays = after.exists(from) and after.exists(to)
+      if stays and earlier.has(from) {
+        ids.count_of(from) == earlier.count_of(from)
+          and after.inherited.has(edge) == before.inherited.has(edge)
+      } else {
+        ids.count_of(from) == Int(after.inherited.has(edge))
+          and if ids.has(from) { stays and stands_in(before, after, edge) }
+      }
+    }
+  }
+}
+
+// Whether the edge would take the place of a withdrawn child's.
+spec fn stands_in(before: State, after: State, edge: Edge) -> Bool {
+  after.needs_all(edge.to) and any child in before.board.links.predecessors_of(edge.to) {
+    not after.exists(child) and before.stand_in(child, after.board.stages) == edge.from
+  }
 }
 
 // Each task that has lost a predecessor, and needs all of them, now waits for that one's stand-in,

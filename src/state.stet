@@ -21,6 +21,8 @@ type State {
   records: List<Record> = [],
   // This has the withdrawn tasks too.
   ids: Map<Text, Id> = Map(),
+  // The edges that parents have taken over from their withdrawn children. No task named these.
+  inherited: Set<Edge> = Set(),
   event_count: Int = 0,
 }
   claim every record in @records {

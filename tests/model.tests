@@ -249,16 +249,32 @@ pub fn Model.retry(edit self, name: Str) -> Retry {
   canceled = undone.filter(other => was[other] is :running)
 
   earlier = @skips()
-  @tasks.retain((_, task) => not task.is_leaving)
-  for other in @names() {
-    @tasks[other].after.retain(predecessor => not withdrawn.has(predecessor))
-  }
+  @withdraw(withdrawn)
 
   Retry {
     reopened: undone.filter(other => not withdrawn.has(other)),
     canceled: canceled.map(other => Attempt { name: other, number: @attempts[other] }),
     withdrawn,
     skipped: @skips_since(earlier),
+  }
+}
+
+// Removes these tasks, and has their parents take their places.
+fn Model.withdraw(edit self, withdrawn: [Text]) {
+  whole = copy self
+  @tasks.retain((_, task) => not task.is_leaving)
+  for name in @names() { @tasks[name].after.retain(other => not withdrawn.has(other)) }
+
+  for name in @names() {
+    parents = whole.needs(name).filter(other => withdrawn.has(other)).filter_map(child => {
+      whole.ancestors(child).filter(other => not withdrawn.has(other)).first()
+    })
+
+    for parent in @names().filter(other => parents.has(other)) {
+      var trial = copy self
+      _ = trial.tasks[name].after.push_unique(parent)
+      if not trial.has_cycle() { self = trial }
+    }
   }
 }
 
