@@ -85,12 +85,18 @@ pub fn Board.link_all(edit self, edges: [Edge], placement: Placement) {
 
 // Adds each edge in turn, unless it's there already or would make a loop. Returns those it added.
 pub fn Board.link_unless_looping(edit self, edges: [Edge]) -> List<Edge> {
-  var added = List<Edge>()
+  by_source = edges.group_by(edge => edge.from)
+  var added = List<Edge>(), looping = Set<Edge>()
   for edge in edges {
-    if @links.has(edge) { continue }
-    placement = paths.check_for_loop(@links, [], [edge]) catch _ { continue }
-    @link_all([edge], placement)
-    added.push(edge)
+    if @links.has(edge) or looping.has(edge) { continue }
+    if paths.place_edge(@links, edge) is some(placement) {
+      @link_all([edge], placement)
+      added.push(edge)
+    } else {
+      // One search finds all the loops from this task, which may be many and long.
+      upstream = paths.leading_to(@links, by_source[edge.from].map(other => other.to), edge.from)
+      looping.extend(upstream.map(to => Edge { from: edge.from, to }))
+    }
   }
 
   added

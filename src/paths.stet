@@ -34,6 +34,41 @@ pub fn check_for_loop(links: Links, new_ids: [Id], edges: [Edge]) -> Placement f
   }
 }
 
+// Makes room for one more edge between existing tasks, or returns none if it would make a loop.
+pub fn place_edge(links: Links, edge: Edge) -> Placement? {
+  claim if result is some(placement) {
+    placement.allows(links, [edge])
+  } else {
+    links.leads_to(edge.to, edge.from)
+  }
+
+  band = band_between(links, [edge.to], [edge.from])
+  cut = try find_cut(links, band, [edge.to], [edge.from])
+
+  // The side that's listed moves right out of the band, so that the next edge to or from the same
+  // task doesn't search it again.
+  (:downstream(moved) | :upstream(moved)) = cut
+  depth: Depth = match cut {
+    :downstream(_) => min(band.deepest + 1, greatest_depth)
+    :upstream(_) => max(band.shallowest - 1, 0)
+  }
+
+  Placement {
+    depths: Map.of(moved.keys(), id => (id, depth)),
+    levels: proof_only(levels_apart(links, band, cut)),
+  }
+}
+
+// Returns those of `ids` that lead to `end`.
+pub fn leading_to(links: Links, ids: [Id], end: Id) -> List<Id> {
+  claim every id in result { links.leads_to(id, end) }
+
+  band = band_between(links, ids, [end])
+  upstream = reach(links.predecessors, links.depths, band, [end], Int.max_value())
+    else panic("that budget has no limit")
+  ids.filter(id => upstream.has(id))
+}
+
 // Any path from one of `starts` to one of `ends` stays in this band.
 fn band_between(links: Links, starts: [Id], ends: [Id]) -> Band {
   claim every id in starts { links.depth(id) >= result.shallowest }

@@ -15,6 +15,9 @@ type Origin = given | added_at_once | added_one_by_one
 // The calls that can skip tasks.
 type Call = finish | add_children | retry
 
+// Where the tasks that children hold up are, in relation to the children's parents.
+type Held = apart | upstream
+
 fn main() {
   var rng = random.new(1)
   for origin in Origin.all {
@@ -24,6 +27,9 @@ fn main() {
   for call in Call.all {
     for failures in [1, 4, 16] { skips_after_older_skips(edit rng, call, failures) }
   }
+
+  for parents in [1, 4, size] { parents_stand_in(edit rng, :apart, parents) }
+  for parents in [1, 4] { parents_stand_in(edit rng, :upstream, parents) }
 
   children_along_a_chain()
   fallbacks_after_a_skipped_chain()
@@ -194,4 +200,45 @@ fn skips_after_older_skips(edit rng: random.Rng, call: Call, failures: Size) {
       }
     },
   )
+}
+
+// A retry that has parents stand in for many children is quick, whether or not that makes loops,
+// and however the tasks are listed. The parents come after one long chain, and their children hold
+// up each step of another.
+fn parents_stand_in(edit rng: random.Rng, held: Held, parent_count: Size) {
+  setup = List.filled_by(size, at => Task {
+    name: "setup {at}",
+    after: if at > 0 { ["setup {at - 1}"] } else { [] },
+    cost: 2 * size,
+  })
+
+  last = "setup {size - 1}"
+  parents = List.filled_by(parent_count, number => Task {
+    name: "parent {number}",
+    after: if held is :upstream { [last, "{size - 1}"] } else { [last] },
+    condition: :any_succeeded,
+    cost: 2 * size,
+  })
+
+  children = List.filled_by(size, at => Task { name: "child {at}", before: ["{at}"] })
+  listed = chain() + setup + parents
+  whole = listed + children
+  var shuffled = copy listed
+  rng.shuffle(edit shuffled)
+  for tasks in [listed, listed.reversed(), chain().reversed() + setup + parents, shuffled] {
+    var tracker = Tracker(tasks)
+    for _ in setup {
+      attempt = start(edit tracker)
+      tracker.finish(attempt, :succeeded)
+    }
+
+    attempts = parents.map(_ => start(edit tracker))
+    for at, child in children { tracker.add_children(attempts[at % parent_count], [child]) }
+
+    title = "a retry of {parent_count.with_noun("parent", "parents")}, {held}"
+    check_speed(title, whole, tracker, (edit trial) => {
+      if trial.retry(last).withdrawn.size != size { panic("the wrong tasks were withdrawn") }
+      if (trial.status("0") == :ready) != (held is :upstream) { panic("the wrong tasks wait") }
+    })
+  }
 }

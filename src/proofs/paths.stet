@@ -111,6 +111,15 @@ spec fn level_across(links: Links, band: Band, cut: Cut, order: [Id], id: Int) -
   links.levels.at(id) + if cut.is_downstream(links, band, id) { top + order.size + 1 } else { 0 }
 }
 
+// The cut's downstream side goes after all of the other.
+spec fn levels_apart(links: Links, band: Band, cut: Cut) -> Levels {
+  top = above(links.levels.values)
+  Levels {
+    values: range_list(0, links.successors.size)
+      .map(id => links.levels.at(id) + if cut.is_downstream(links, band, id) { top } else { 0 }),
+  }
+}
+
 // The tasks that are downstream or have no edges yet go after the rest of the band, in this order.
 spec fn levels_below(links: Links, band: Band, downstream: Set<Id>, order: [Id]) -> Levels {
   Levels {
