@@ -161,7 +161,10 @@ pub fn Board.isolate(edit self, ids: Set<Id>) {
       _rest.has(other) or is_tally_of(@tallies[other], @links.predecessors[other], @stages)
     }
 
-    @tallies[id] = count_stages(@links.predecessors[id], @stages)
+    // The predecessors that a task has lost were all pending, so the rest needn't be counted again.
+    edit tally = @tallies[id]
+    if ids.has(id) { tally = Tally {} }
+    tally.pending = @links.predecessors[id].size - tally.succeeded - tally.unsuccessful
   }
 
   prove every id in 0..@stages.size {
@@ -261,15 +264,6 @@ fn Board.set_stage(edit self, id: Id, stage: Stage) {
 }
 
 fn is_unfinished(stage: Stage) -> Bool { stage is :open | :running }
-
-fn count_stages(ids: [Id], stages: [Stage]) -> Tally {
-  claim is_tally_of(result, ids, stages)
-
-  var tally = Tally {}
-  for id in ids { adjust(edit tally, stages[id], 1) }
-
-  tally
-}
 
 fn adjust(edit tally: Tally, stage: Stage, change: Int) {
   match stage {

@@ -113,8 +113,13 @@ pub fn Links.isolate(edit self, ids: Set<Id>) -> Set<Id> {
       }
     }
 
-    @predecessors[id].retain(other => not ids.has(id) and not ids.has(other))
-    @successors[id].retain(other => not ids.has(id) and not ids.has(other))
+    if ids.has(id) {
+      @predecessors[id].clear()
+      @successors[id].clear()
+    } else {
+      @predecessors[id].retain(other => not ids.has(other))
+      @successors[id].retain(other => not ids.has(other))
+    }
   }
 
   prove every from in 0..@successors.size {
