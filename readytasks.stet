@@ -5,7 +5,7 @@ pub module
 
 part src/additions, src/laws, src/retries, src/rules, src/stand_ins, src/state
 part src/proofs/additions, src/proofs/first_causes, src/proofs/refusals
-part src/proofs/releases, src/proofs/retries
+part src/proofs/releases, src/proofs/retries, src/proofs/stand_ins
 
 import ./src/board { Board, Stage }
 import ./src/causes
@@ -95,6 +95,8 @@ pub type Tracker { state: State }
   claim every pub method {
     keeps_history(old @state, @state) and keeps_costs(old @state, @state)
   }
+  // An edge only counts as inherited if a retry added it.
+  claim every pub method except [retry] { identical(@state.inherited, old @state.inherited) }
   // A task is only skipped when its condition can no longer be met.
   claim every pub method {
     board.skips_only_the_hopeless(old @state.board, @state.board)
@@ -102,7 +104,10 @@ pub type Tracker { state: State }
 
 // Starts tracking a graph, whose tasks may be listed in any order.
 pub fn Tracker.new(tasks: [Task]) -> Tracker fails Refusal {
-  claim if succeeds { result.state.holds_just(tasks) }
+  claim if succeeds {
+    result.state.holds_just(tasks) and result.state.inherited.is_empty()
+  }
+
   claim every names: List<Text> {
     if is_declared_loop(tasks, names) { fails }
   }

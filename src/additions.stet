@@ -104,6 +104,7 @@ fn State.check_for_cycle(self, tasks: [Task], new_ids: Map<Text, Id>, edges: [Ed
 
   paths.check_for_loop(@board.links, new_ids.values(), edges) catch found {
     new_names = Map.of(tasks, task => (new_ids[task.name], task.name))
+    proof new_names_are_planned(self, tasks, new_ids, new_names)
     names = found.ids.map(id => new_names.get(id) else @records[id].name)
     proof loop_has_these_names(self, tasks, new_ids, edges, found.ids, names)
     fail :cycle(names)

@@ -85,12 +85,27 @@ pub fn Board.link_all(edit self, edges: [Edge], placement: Placement) {
 
 // Adds each edge in turn, unless it's there already or would make a loop. Returns those it added.
 pub fn Board.link_unless_looping(edit self, edges: [Edge]) -> List<Edge> {
+  proved require every edge in edges { max(edge.from, edge.to) < @stages.size }
+  claim has_linked(old self, self, result) and every edge in result { edges.has(edge) }
+  claim every edge in edges { @links.has_if_possible(edge) }
+
   by_source = edges.group_by(edge => edge.from)
   var added = List<Edge>(), looping = Set<Edge>()
-  for edge in edges {
+  for at, edge in edges {
+    invariant has_linked(old self, self, added) and every other in added { edges.has(other) }
+    invariant every done in edges[..at] { @links.has_if_possible(done) }
+    invariant every other in looping { @links.leads_to(other.to, other.from) }
+
     if @links.has(edge) or looping.has(edge) { continue }
     if paths.place_edge(@links, edge) is some(placement) {
+      spec earlier = @links
       @link_all([edge], placement)
+      prove every from: Id, to: Id {
+        if earlier.leads_to(from, to) { @links.leads_to(from, to) }
+      } by {
+        links.path_remains(earlier, @links, from, to)
+      }
+
       added.push(edge)
     } else {
       // One search finds all the loops from this task, which may be many and long.
@@ -158,10 +173,15 @@ pub fn Board.isolate(edit self, ids: Set<Id>) {
   for id in touched {
     invariant @tallies.size == @stages.size
     invariant every other in 0..@stages.size {
-      _rest.has(other) or is_tally_of(@tallies[other], @links.predecessors[other], @stages)
+      if _rest.has(other) {
+        @tallies[other] == (old @tallies)[other]
+      } else {
+        is_tally_of(@tallies[other], @links.predecessors[other], @stages)
+      }
     }
 
     // The predecessors that a task has lost were all pending, so the rest needn't be counted again.
+    proof spare_the_ended((old @links).predecessors_of(id), id, ids, @stages)
     edit tally = @tallies[id]
     if ids.has(id) { tally = Tally {} }
     tally.pending = @links.predecessors[id].size - tally.succeeded - tally.unsuccessful
@@ -331,6 +351,18 @@ pub spec fn only_skips(before: Board, after: Board) -> Bool {
 
 pub spec fn stays_or_is_skipped(before: Stage, after: Stage) -> Bool {
   after == before or (before is :open and after is :skipped)
+}
+
+// The graph has gained these edges, each once, and had none of them before.
+pub spec fn has_linked(before: Board, after: Board, edges: [Edge]) -> Bool {
+  after.stages == before.stages
+    and after.conditions == before.conditions
+    and links.keeps_successors(before.links, after.links)
+    and edges.all_distinct(edge => edge)
+    and (every edge in edges { not before.links.predecessors_of(edge.to).has(edge.from) })
+    and every id, ids in after.links.predecessors {
+      ids == before.links.predecessors[id] + links.sources(edges, id)
+    }
 }
 
 // No skipped task's condition can be met.

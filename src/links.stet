@@ -140,12 +140,24 @@ pub fn Links.isolate(edit self, ids: Set<Id>) -> Set<Id> {
 }
 
 pub fn Links.has(self, edge: Edge) -> Bool {
+  claim result == @predecessors_of(edge.to).has(edge.from)
+
   // Either task may have a great many edges, so this searches the shorter list.
   if @successors[edge.from].size < @predecessors[edge.to].size {
     @successors[edge.from].has(edge.to)
   } else {
     @predecessors[edge.to].has(edge.from)
   }
+}
+
+pub fn Links.edges_of(self, id: Id) -> List<Edge> {
+  claim every edge: Edge {
+    result.has(edge)
+      == (@predecessors_of(edge.to).has(edge.from) and (edge.from == id or edge.to == id))
+  }
+
+  @predecessors[id].map(from => Edge { from, to: id })
+    + @successors[id].map(to => Edge { from: id, to })
 }
 
 pub fn Links.with_successors(self, ids: [Id]) -> List<Id> {
@@ -232,6 +244,25 @@ pub spec fn Links.leads_to(self, from: Id, to: Id) -> Bool {
   decreases @levels.at(to)
 
   from == to or any other in @predecessors_of(to) { @leads_to(from, other) }
+}
+
+// The edge is there, or would make a loop.
+pub spec fn Links.has_if_possible(self, edge: Edge) -> Bool {
+  @predecessors_of(edge.to).has(edge.from) or @leads_to(edge.to, edge.from)
+}
+
+// More edges don't break a path.
+pub proof fn path_remains(before: Links, after: Links, from: Id, to: Id) {
+  require every id, ids in before.predecessors {
+    every other in ids { after.predecessors_of(id).has(other) }
+  }
+
+  decreases before.levels.at(to)
+  claim if before.leads_to(from, to) { after.leads_to(from, to) }
+
+  if before.predecessors_of(to).first_where(other => before.leads_to(from, other)) is some(other) {
+    path_remains(before, after, from, other)
+  }
 }
 
 // The tasks that these edges make a task wait for.

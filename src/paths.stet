@@ -66,6 +66,7 @@ pub fn leading_to(links: Links, ids: [Id], end: Id) -> List<Id> {
   band = band_between(links, ids, [end])
   upstream = reach(links.predecessors, links.depths, band, [end], Int.max_value())
     else panic("that budget has no limit")
+  proof all_are_upstream(links, upstream, [end])
   ids.filter(id => upstream.has(id))
 }
 
@@ -263,15 +264,21 @@ fn find_cut(links: Links, band: Band, starts: [Id], ends: [Id]) -> Cut? {
     cut.splits(links, band)
       and (every id in starts { cut.is_downstream(links, band, id) })
       and every id in ends { not cut.is_downstream(links, band, id) }
+  } else {
+    any start in starts {
+      any end in ends { links.leads_to(start, end) }
+    }
   }
 
   var budget = 16
   loop {
     if reach(links.successors, links.depths, band, starts, budget) is some(found) {
+      proof all_are_downstream(links, found, starts)
       return if ends.any(id => found.has(id)) { none } else { :downstream(found) }
     }
 
     if reach(links.predecessors, links.depths, band, ends, budget) is some(found) {
+      proof all_are_upstream(links, found, ends)
       return if starts.any(id => found.has(id)) { none } else { :upstream(found) }
     }
 
@@ -290,11 +297,15 @@ fn reach(
 ) -> Set<Id>? {
   claim if result is some(found) {
     is_closed_but_for([], found, neighbors, depths, band, starts)
+      and every id in found { is_next(id, found, neighbors, starts) }
   }
 
   var found = Set<Id>(), stack = copy starts, spent = 0
   while stack.pop() is some(id) {
     invariant is_closed_but_for(stack, found, neighbors, depths, band, starts)
+    invariant every other: Id {
+      if found.has(other) or stack.has(other) { is_next(other, found, neighbors, starts) }
+    }
 
     if not band.has(depths[id]) or not found.add(id) { continue }
     spent += neighbors[id].size

@@ -14,7 +14,7 @@ fn State.redo(edit self, start: Id) -> Retry {
   claim @is_settled_but_for([])
   claim @is_consistent() and keeps_history(old self, self) and keeps_costs(old self, self)
   claim (old self).undoes_just_enough(start, (old self).stages_after(result))
-  claim carries_out(old self, self, result)
+  claim carries_out(old self, self, result) and keeps_holding_up(old self, self)
   claim board.starts_nothing(old @board, @board)
     and board.skips_only_the_hopeless(old @board, @board)
   claim @are_true(result.skipped) and @has_the_new_skips(result.skipped, old @board.stages)
@@ -25,8 +25,10 @@ fn State.redo(edit self, start: Id) -> Retry {
     report_is_accurate(old self, self, undone, report)
   }
 
-  affected = @board.links.with_successors(undone.reopened + undone.withdrawn)
   edges = @stand_in_edges(undone.withdrawn)
+  proof stand_ins_are_reopened(old self, self, start, undone, edges)
+  affected = @board.links.with_successors(undone.reopened + undone.withdrawn)
+  prove every edge in edges { affected.has(edge.to) }
   @forget_inherited(undone.withdrawn)
 
   // The queue has to see these while it can still follow their edges.
@@ -37,8 +39,14 @@ fn State.redo(edit self, start: Id) -> Retry {
   proof founders_outlast_retry(old self, self, start, withdrawn)
   proof retry_only_affects(old self, self, start, withdrawn, affected)
   proof ready_queue.isolating_is_safe(@queue, old @board.links, @board.links, withdrawn)
-  @inherited.extend(@board.link_unless_looping(edges))
+  prove @knows_what_is_inherited()
+  prove @is_consistent()
+  prove keeps_history(old self, self)
+  spec isolated = self
+  @inherit(edges, proof_only(affected))
+  spec linked = self
   report.skipped = @settle(affected)
+  proof parents_stand_in(old self, isolated, linked, self, edges)
   report
 }
 
@@ -104,6 +112,10 @@ fn State.undo(edit self, step: Undo, edit undone: Undone) -> List<Undo> {
   } else {
     @board.withdraw(id)
     undone.withdrawn.push(id)
+    prove every parent: Id {
+      @has_child_that_named(parent, id) == (old self).has_child_that_named(parent, id)
+    }
+
     dependents.append(@parents_that_named(id))
   }
 
@@ -140,14 +152,19 @@ fn Undo.is_done(self, stages: [Stage]) -> Bool {
 fn State.parents_that_named(self, id: Id) -> List<Id> {
   claim every parent: Id { result.has(parent) == @has_child_that_named(parent, id) }
 
-  neighbors = @board.links.predecessors[id].filter(from => not @inherited.has(Edge {
-    from,
-    to: id,
-  })) + @board.links.successors[id].filter(to => not @inherited.has(Edge { from: id, to }))
-
-  neighbors
+  @declared_neighbors(id)
     .filter(neighbor => @records[neighbor].added_at > @records[id].added_at)
     .filter_map(neighbor => @records[neighbor].parent)
+}
+
+fn State.declared_neighbors(self, id: Id) -> List<Id> {
+  claim every other: Id {
+    result.has(other) == (@has_declared_edge(other, id) or @has_declared_edge(id, other))
+  }
+
+  @board.links.edges_of(id)
+    .filter(edge => not @inherited.has(edge))
+    .map(edge => if edge.to == id { edge.from } else { edge.to })
 }
 
 // Returns the tasks that have this one as an input.

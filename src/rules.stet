@@ -11,6 +11,7 @@ spec fn State.is_consistent(self) -> Bool {
     and @knows_its_children()
     and @all_have_enough_founders()
     and @has_only_justified_releases()
+    and @knows_what_is_inherited()
 }
 
 // Apart from these tasks, the queue is up to date, and every hopeless task has been skipped.
@@ -21,13 +22,22 @@ spec fn State.is_settled_but_for(self, ids: [Id]) -> Bool {
     and @board.has_hope_but_for(ids)
 }
 
-// Each child is listed by its parent alone, and that parent has been released.
+// Each child is listed by its parent alone, which was added before it and has been released.
 spec fn State.knows_its_children(self) -> Bool {
   every id, record in @records {
     (every child in record.children { @is_child(child, id) })
       and if @exists(id) and record.parent is some(parent) {
-        @has_started(parent) and @records[parent].children.has(id)
+        @has_started(parent)
+          and @records[parent].children.has(id)
+          and @records[parent].added_at < record.added_at
       }
+  }
+}
+
+// Each inherited edge is in the graph, and enters a task that needs all its predecessors.
+spec fn State.knows_what_is_inherited(self) -> Bool {
+  every edge in @inherited {
+    @needs_all(edge.to) and @board.links.predecessors[edge.to].has(edge.from)
   }
 }
 
@@ -435,8 +445,7 @@ spec fn keeps_holding_up(before: State, after: State) -> Bool {
         before.stand_in(child, stages) is some(parent)
           and not after.has_started(parent)
           and not after.has_started(id)
-          and (after.board.links.predecessors[id].has(parent)
-            or after.board.links.leads_to(id, parent))
+          and after.board.links.has_if_possible(Edge { from: parent, to: id })
       }
     }
   }

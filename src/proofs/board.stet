@@ -64,8 +64,10 @@ proof fn hope_never_returns(before: Board, after: Board) {
 
 // Losing predecessors that are withdrawn gives a task no new hope.
 proof fn spare_the_ended(others: [Id], id: Id, ids: Set<Id>, stages: [Stage]) {
-  require not ids.has(id) and every other in ids { stages.get(other) == :withdrawn }
-  claim setbacks(links.spared(others, id, ids), stages) == setbacks(others, stages)
+  require every other in ids { stages.get(other) == :withdrawn }
+  claim ids.has(id) or setbacks(links.spared(others, id, ids), stages) == setbacks(others, stages)
+  claim ids.has(id) or successes(links.spared(others, id, ids), stages) == successes(others, stages)
+  claim if ids.has(id) { links.spared(others, id, ids).is_empty() }
   claim links.spared(others, id, ids).size <= others.size
 }
 

@@ -1,6 +1,7 @@
 // Why there's a failure behind every skip. A task's founders are the predecessors that it was added
 // with. They're enough to meet its condition, and none is withdrawn while the task stays. So it's
-// only skipped if some predecessor has failed or been skipped.
+// only skipped if some predecessor has failed or been skipped. A task that needs all its
+// predecessors has enough with none, so it doesn't matter whether an inherited edge counts.
 
 part of readytasks
 
@@ -80,8 +81,9 @@ proof fn founders_outlast_retry(before: State, after: State, start: Id, withdraw
   require has_shrunk(before, after, start, withdrawn)
     and before.only_withdraws_children(after.board.stages, [])
   require before.all_have_enough_founders() and before.knows_its_children()
+  require before.knows_what_is_inherited()
   claim every id in 0..after.records.size {
-    if after.exists(id) { after.has_enough_founders(id) }
+    if after.exists(id) and not after.needs_all(id) { after.has_enough_founders(id) }
   } by {
     ids = before.board.links.predecessors[id]
     if before.records[id].parent is some(parent) {

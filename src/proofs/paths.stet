@@ -38,6 +38,62 @@ spec fn is_closed_but_for(
     }
 }
 
+// The task is a start, or the neighbor of one that has been found.
+spec fn is_next(id: Id, found: Set<Id>, neighbors: [List<Id>], starts: [Id]) -> Bool {
+  starts.has(id) or any other in found { other < neighbors.size and neighbors[other].has(id) }
+}
+
+proof fn all_are_downstream(links: Links, found: Set<Id>, starts: [Id]) {
+  require every id in found { is_next(id, found, links.successors, starts) }
+  claim every id in found {
+    any start in starts { links.leads_to(start, id) }
+  } by {
+    follows_a_start(links, found, starts, id)
+  }
+}
+
+proof fn follows_a_start(links: Links, found: Set<Id>, starts: [Id], id: Id) {
+  require found.has(id) and every other in found { is_next(other, found, links.successors, starts) }
+  decreases links.levels.at(id)
+  claim any start in starts { links.leads_to(start, id) }
+
+  if links.predecessors_of(id).first_where(other => found.has(other)) is some(other) {
+    follows_a_start(links, found, starts, other)
+  }
+}
+
+proof fn all_are_upstream(links: Links, found: Set<Id>, ends: [Id]) {
+  require every id in found { is_next(id, found, links.predecessors, ends) }
+  claim every id in found {
+    any end in ends { links.leads_to(id, end) }
+  } by {
+    leads_to_an_end(links, found, ends, id)
+  }
+}
+
+proof fn leads_to_an_end(links: Links, found: Set<Id>, ends: [Id], id: Id) {
+  require found.has(id) and every other in found { is_next(other, found, links.predecessors, ends) }
+  decreases links.levels.headroom(id)
+  claim any end in ends { links.leads_to(id, end) }
+
+  if links.successors.get(id)?.first_where(other => found.has(other)) is some(next) {
+    leads_to_an_end(links, found, ends, next)
+    if ends.first_where(end => links.leads_to(next, end)) is some(end) {
+      path_starts_earlier(links, id, next, end)
+    }
+  }
+}
+
+proof fn path_starts_earlier(links: Links, id: Id, next: Id, end: Id) {
+  require links.predecessors_of(next).has(id) and links.leads_to(next, end)
+  decreases links.levels.at(end)
+  claim links.leads_to(id, end)
+
+  if links.predecessors_of(end).first_where(other => links.leads_to(next, other)) is some(other) {
+    path_starts_earlier(links, id, next, other)
+  }
+}
+
 // No new edge enters the existing graph above the band, or leaves it below.
 spec fn Band.spans(self, links: Links, edges: [Edge]) -> Bool {
   every edge in edges {

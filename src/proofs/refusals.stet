@@ -26,6 +26,22 @@ proof fn ids_give_back_names(state: State, tasks: [Task], new_ids: Map<Text, Id>
   }
 }
 
+proof fn new_names_are_planned(
+  state: State,
+  tasks: [Task],
+  new_ids: Map<Text, Id>,
+  new_names: Map<Id, Text>,
+) {
+  require state.are_next_ids(tasks, new_ids) and has_distinct_ids(new_ids)
+  require every task in tasks { new_names.has(new_ids[task.name]) }
+  require every id, name in new_names { new_ids.get(name) == id }
+  claim every id: Id {
+    state.planned_name(id, new_ids) == (new_names.get(id) else state.records.get(id)?.name else "")
+  }
+
+  ids_give_back_names(state, tasks, new_ids)
+}
+
 proof fn edges_have_names(state: State, tasks: [Task], new_ids: Map<Text, Id>, edges: [Edge]) {
   require state.is_numbering_of(tasks, new_ids, edges)
   claim every edge in edges {

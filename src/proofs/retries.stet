@@ -6,6 +6,7 @@ part of readytasks
 // has changed.
 spec fn has_undone(before: State, after: State, undone: Undone) -> Bool {
   board.has_same_graph(before.board, after.board)
+    and identical(after.inherited, before.inherited)
     and board.starts_nothing(before.board, after.board)
     and (every id in undone.reopened { id < before.records.size })
     and (every id in undone.withdrawn { id < before.records.size })
@@ -33,6 +34,7 @@ spec fn takes_step(before: State, after: State, step: Undo) -> Bool {
     if step is :reopen(_) { :open } else { :withdrawn },
   )
     and board.starts_nothing(before.board, after.board)
+    and identical(after.inherited, before.inherited)
     and after.records
       == before.records.with_item_at(id, Record { ..before.records[id], children: [] })
 }
