@@ -453,6 +453,31 @@ test "an edge that was once taken over counts as named when it's later declared"
   expect tracker.retry("scan").withdrawn == ["sub", "link"]
 }
 
+test "alternatives that come before a task in between can be offered again after a retry" {
+  var tracker = Tracker([
+    Task { name: "mirror" },
+    Task { name: "search" },
+    Task { name: "pick", after: ["search"], condition: :all_ended },
+    Task { name: "unpack", after: ["mirror", "pick"], condition: :any_succeeded },
+  ])
+
+  children = [Task { name: "other mirror", before: ["pick"] }]
+  first = tracker.start("search")
+  tracker.add_children(first, children)
+  tracker.run("other mirror", :failed)
+  tracker.run("mirror", :failed)
+  if each(false, true) {
+    tracker.finish(first, :succeeded)
+    expect tracker.run("pick", :failed) == [Skip { name: "unpack", causes: ["mirror", "pick"] }]
+  }
+
+  expect tracker.retry("search").skipped == []
+  second = tracker.start("search")
+  expect tracker.add_children(second, children) == []
+  tracker.finish(second, :succeeded)
+  for name in ["other mirror", "pick", "unpack"] { tracker.run(name, :succeeded) }
+}
+
 test "a skip that needed a withdrawn child's failure is undone, even if it's then made again" {
   var tracker = Tracker([
     Task { name: "mirror" },

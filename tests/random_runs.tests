@@ -124,6 +124,10 @@ fn Trial.add_children(edit self) {
   parent = @pick_attempt() else return
   names = List.filled_by(1 + @rng.below(@scale.children_at_once), _ => @child_name())
   children = names.map(name => @random_child(names, name))
+  @offer(parent, children)
+}
+
+fn Trial.offer(edit self, parent: Attempt, children: [Task]) {
   if not @model.is_running(parent) {
     expect @tracker.add_children(parent, children) fails :not_running(_)
     return
@@ -140,6 +144,10 @@ fn Trial.add_children(edit self) {
 
 fn Trial.retry(edit self) {
   name = @rng.choice(@model.names()) else panic("a trial has a task")
+  @retry_task(name)
+}
+
+fn Trial.retry_task(edit self, name: Str) {
   if @model.status(name) is :running | :succeeded | :failed {
     earlier = copy @model
     retry = @tracker.retry(name)
@@ -266,4 +274,51 @@ test "it agrees on deep and wide graphs, with costs that often tie or that fill 
   set_time_limit(120s)
   var trial = Trial.large(1, 200, each(4, 80), each(3, 1 << 32))
   trial.run_to_end()
+}
+
+// Only root ever ends. That starts the scans, though they also come after some of the links, which
+// the gate keeps waiting. So the edges that parents take over often make loops, alone or together.
+fn Trial.tangled(seed: u64) -> Trial {
+  var rng = random.new(seed)
+  links = List.filled_by(4, number => "link {number}")
+  var tasks = [Task { name: "root" }, Task { name: "gate" }]
+    + links.map(name => Task { name, after: ["gate"] })
+  for number in 0..3 {
+    after = ["root"] + some_of(edit rng, links, 3)
+    tasks.push(Task { name: "scan {number}", after, condition: :any_succeeded })
+  }
+
+  rng.shuffle(edit tasks)
+  scale = Scale { ..small_scale, child_names: 12 }
+  Trial { scale, rng, tracker: Tracker(tasks), model: Model(tasks) }
+}
+
+// Adds a child that holds up some waiting tasks, and that may wait for the gate.
+fn Trial.hold_up(edit self) {
+  parent = @pick_attempt() else return
+  statuses = @model.statuses()
+  waiting = @model.names().filter(name => statuses[name] is :waiting)
+  (after, before) = (some_of(edit @rng, ["gate"], 3), some_of(edit @rng, waiting, 3))
+  name = @child_name()
+  @offer(parent, [Task { name, after, before }])
+}
+
+test "it agrees when many parents stand in for their children" (seed: u64) {
+  set_time_limit(120s)
+  var trial = Trial.tangled(seed)
+  for _ in 0..100 {
+    match trial.rng.below(20) {
+      0..=7 => trial.release()
+      8..=16 => trial.hold_up()
+      17..=18 => trial.retry()
+      else => trial.retry_task("root")
+    }
+
+    root = trial.released.last_where(attempt => attempt.name == "root")
+    if root is some(attempt) and trial.model.is_running(attempt) {
+      expect trial.tracker.finish(attempt, :succeeded) == trial.model.finish(attempt, :succeeded)
+    }
+
+    trial.compare()
+  }
 }
