@@ -1,7 +1,9 @@
 # Notes
 
 ## Open questions about the spec
-None.
+- **Is it acceptable that one retry is slow when thousands of parents can't stand in?** Each parent whose
+  edge would make a loop costs a search along that loop, as README's Speed says. It takes parents that
+  come far downstream of the tasks that their own children hold up, so it's assumed to be rare.
 
 ## Rules that must always hold
 1. No task is handed out twice for one attempt, and a late result from an old attempt never counts.
@@ -32,7 +34,7 @@ None.
   and a new attempt adds its own.
 - A withdrawn task's name is remembered, and if it's added again, its attempt numbers carry on.
 - A child waits for the task that added it only if it lists that task in `after`, so a task can stream
-  out work while it runs. A task waits for a child only if the child lists it in `before`.
+  out work while it runs. A child holds up an existing task only if it lists that task in `before`.
 - When a retry withdraws a predecessor of an `:all_succeeded` or `:all_ended` task that stays, the
   nearest task above the child that stays takes its place, even if the task is skipped and stays so.
   That comes after the retry's undoing, and before any task is judged ready or skipped.

@@ -66,28 +66,51 @@ A call that can't be carried out fails with a `Refusal`, such as `:cycle(names)`
 **Children** are ordinary tasks. One waits for its parent only if it lists it in `after`, and holds
 up the tasks that it lists in `before`, as in
 `Task { name: "compile a.c", after: ["scan"], before: ["link"] }`. Have "link" wait for "scan" too,
-or it may start before the children are added.
+or it may start before the children are first added.
 
 **A retry** withdraws the children of each attempt that it undoes, so the new attempt adds them
 afresh. Stop the attempts in its `canceled` list before you release more, since their tasks can be
 released again at once. If one reports late, `finish` refuses it with `:not_running`, which is safe
 to catch and ignore.
 
-A task that withdrawn children held up is judged without them at once. Unless it needs their parent
-too, it may be released or skipped before the new attempt adds them, and that addition is then refused
-with `:too_late_for`. If the retry's `skipped` lists such a task, retry its causes too.
+**A parent stands in for its withdrawn children.** If "compile a.c" held up "link", retrying "scan"
+makes "link" wait for "scan", and so for the children that its new attempt adds. If the parent is
+withdrawn too, the nearest task above it that stays takes its place. The new edge is an ordinary one:
+"scan" is now an input of "link", and its failure skips "link". It stays until one of the two is
+withdrawn. There are three limits:
+- Only an `:all_succeeded` or `:all_ended` task gains the edge, since a parent's success is no
+  substitute for a child's. An `:any_succeeded` or `:at_least` task is judged without the children at
+  once. It may be skipped, and the new attempt's children are then refused with `:too_late_for`, until
+  you retry the skip's causes too.
+- An edge that would make a loop is left out, and the retry still succeeds. If "scan" comes after
+  "link", directly or not, "link" can start first. The edges are tried in the order in which the tasks
+  that would wait were first added.
+- Nothing holds "link" until a child first names it, unless you list "scan" in its `after`.
+
+**To offer alternatives safely,** put a task in between that waits for the parent:
+
+```stet
+Task { name: "mirror" },
+Task { name: "search" },
+Task { name: "pick", after: ["search"], condition: :all_ended },
+Task { name: "unpack", after: ["mirror", "pick"], condition: :any_succeeded },
+```
+
+"search" adds each mirror that it finds with `before: ["pick"]`, and doesn't name "unpack". Have "pick"
+succeed only if one of those did. Retrying "search" then makes "pick" wait again, so "unpack" isn't
+skipped while there may be more to try.
 
 ## What's proved
 These hold for any graph, after any calls. The claims are in readytasks.stet and src/laws.stet, and
 src/rules.stet defines their terms.
 
 **What it holds**
-- The tracker holds just the tasks, conditions, costs and edges that it was given, each edge once.
-  They stay until a retry withdraws their task.
+- The tracker holds just the tasks, conditions, costs and edges that it was given, and the edges that
+  parents have taken over, each edge once. They stay until a retry withdraws their task.
 - An outcome is accepted exactly when its attempt is running, and so only once. It's recorded as
   given, and the only other tasks that end are those that it skips.
 - `status`, `statuses`, `inputs` and `is_finished` report what it holds.
-- The graph never has a loop, and `Tracker` and `add_children` refuse tasks that would make one.
+- The graph never has a loop, even after a retry, and `Tracker` and `add_children` refuse tasks that would make one.
 
 **Refusals**
 - A refusal's reason is true. So a good graph is never refused, and nor is a running attempt's good
@@ -115,9 +138,14 @@ src/rules.stet defines their terms.
 - A retry is accepted exactly when its task is running, has succeeded or has failed.
 - It undoes that task, and then, for each task that it undoes: the attempts that had it as an input,
   the skips whose conditions could be met if the undone tasks succeeded, and its children. If it
-  withdraws a task, it also undoes the parents of later children that named that task. Withdrawn tasks
-  count as undone, so a skip may be undone and then made again without them.
+  withdraws a task, it also undoes the parents of later children that named that task. An edge that a
+  parent took over doesn't count as named. Withdrawn tasks count as undone, so a skip may be undone and
+  then made again without them.
 - It undoes nothing else: no smaller set of tasks would meet those rules.
+- If an `:all_succeeded` or `:all_ended` task stays and loses a predecessor, it then waits for the
+  nearest task above that one that stays, unless that would make a loop. Neither of the two is left
+  running, succeeded or failed, so the task can't start until that parent has ended afresh.
+- It adds no other edge.
 - Its result lists exactly what it has reopened, withdrawn and canceled.
 
 Apart from `release`, the proofs don't rule out a panic. They don't show that any call ends, or how
@@ -129,6 +157,7 @@ panic.
 - A task's first attempt has the number 1.
 - Of two equal chains, the task whose name was first added goes first. Lists come in that order, with
   no repeats.
+- Where a retry's new edges would make a loop together, which of them is left out.
 - Calls end, and the other calls don't panic.
 
 The tests compare every call with a slow, plain model, on random runs in which tasks overlap. Their
@@ -141,8 +170,9 @@ test/large_graphs.stet runs six awkward shapes of 100,000 tasks, each in about a
 a million tasks, five take 2 to 4 seconds, and the peak memory is about 900 MB. The sixth takes about
 100 seconds, since 40% of its tasks are skipped, as in the table's first row.
 
-test/growth.stet checks that two kinds of call stay quick in a large graph: an addition that names
-tasks that are close together, and a call that skips many tasks with few causes each.
+test/growth.stet checks that three kinds of call stay quick in a large graph: an addition that names
+tasks that are close together, a call that skips many tasks with few causes each, and a retry in which
+parents stand in for many children.
 
 A call can still cost a pass over much of the graph, so a run that keeps making such calls takes time
 that grows with the square of its size. These were measured with 100,000 tasks:
@@ -152,8 +182,9 @@ that grows with the square of its size. These were measured with 100,000 tasks:
 | 33,000 separate failures each skip a task at the end of a long skipped chain | 50 | Each call traces back through the older skips. |
 | One task needs all the others, and 1% of them fail and are retried | 4 to 11 | Each skip and retry has all the ready tasks ranked again. |
 | 50,000 ready tasks each add a child to the chain that they all lead to | 100 | Each addition has them all ranked again. |
-| 50,000 parents' children hold up one task, and every parent is retried | 23 | Each withdrawal goes through that task's edges. |
+| 50,000 parents' children hold up one task, and every parent is retried | 3 to 4 | Each withdrawal goes through that task's edges. |
 
 An addition that names tasks that are far apart may search all that's between them for a loop, and so
-may later ones in that stretch. Older skips that have over 64 causes are searched once for each new
-skip, even within one call.
+may later ones in that stretch. The same goes for an edge that a parent takes over. If those edges would
+make long loops, a retry searches once for each parent, which takes 1 to 10 seconds for 1,000 parents.
+Older skips that have over 64 causes are searched once for each new skip, even within one call.
