@@ -1,9 +1,9 @@
 # Notes
 
 ## Open questions about the spec
-- **Is it acceptable that one retry is slow when thousands of parents can't stand in?** Each parent whose
-  edge would make a loop costs a search along that loop, as README's Speed says. It takes parents that
-  come far downstream of the tasks that their own children hold up, so it's assumed to be rare.
+- **Should a need of 0 units of an unknown pool be refused?** Needing 0 units is the same as not needing
+  the pool, but naming an unknown pool is refused. For now it's refused, so that a misspelled name is
+  caught whatever its amount.
 
 ## Rules that must always hold
 1. No task is handed out twice for one attempt, and a late result from an old attempt never counts.
@@ -12,11 +12,13 @@
    that really failed, at least one, and not the skipped ones in between.
 4. An addition that would create a loop is refused, and a call that's refused changes nothing.
 5. After a retry, nothing stands that depended on the old outcome, and no other work is lost.
-6. Of the tasks that are ready, the one with the longest remaining chain goes first.
-7. The work never stalls: until every task has ended, one is ready or running.
+6. Of the ready tasks that aren't held, the one with the longest remaining chain goes first.
+7. The work never stalls: until every task has ended, one is ready or running. Nor do pools stall it: if
+   nothing is running and a task hasn't ended, `release` gives a task.
 8. A task that needs all its predecessors never starts, after a retry, ahead of the parent whose
    withdrawn children held it up, unless waiting would make a loop.
 9. A retry never creates a loop or stalls the work.
+10. A pool's free units are always its size less what its running attempts need, and never below zero.
 
 ## Other rules
 - Of two ready tasks with equal chains, the one whose name was first added goes first. Lists of tasks
@@ -49,5 +51,22 @@
   meet its condition. Retrying another doesn't.
 - A remaining chain is the sum of its tasks' costs, and only runs through tasks that are still waiting.
   One that's skipped, or is already ready or released, adds nothing.
+- An attempt takes all its units when it's released, and none before. It gives them back when it
+  succeeds, fails or is canceled, even by a retry that withdraws its task.
+- A child has only its own needs, and its parent keeps its units while it runs. A task that's added again
+  has its new needs.
+- A task that names an unknown pool, or needs more than a pool's size, has its whole graph or addition
+  refused. If it lists a pool twice, it needs the sum. A pool's size may be 0.
+- Each release goes through the ready tasks in order, with no pool reserved at first. One that needs a
+  reserved pool is held, and reserves nothing. Otherwise, one that needs more of some pools than is free
+  is held, and reserves just those. Otherwise it's released.
+- A held task is ready for every other rule, and its inputs are fixed only when it's released. Pools never
+  cause a skip, and don't change a chain's length.
+- The pools that hold a task are those of its own that are reserved by the time that it has been gone
+  through. The tasks ahead of it that could be released are passed over, and take no units. Asking changes
+  no later answer.
 - Graphs have up to about 100,000 tasks, and the order of release is exact at any size. The slow runs
-  in README.md's table are acceptable, but mustn't get slower.
+  in README.md's table are acceptable, but mustn't get slower. So is one slow retry, when thousands of
+  parents' edges would make loops.
+- A run of 100,000 tasks, with half of them held at once, takes a few seconds, even if their needs all
+  differ in amount, over 100 combinations of pools.
