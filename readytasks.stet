@@ -12,6 +12,7 @@ import ./src/causes
 import ./src/conditions { Tally }
 import ./src/links { Edge, Id, Placement }
 import ./src/paths
+import ./src/pools { Pools }
 import ./src/ready_queue { ReadyQueue }
 import ./src/totals
 
@@ -20,6 +21,9 @@ pub type Condition = conditions.Condition
 
 // :succeeded or :failed.
 pub type Outcome = board.Outcome
+
+// Some units of a pool, as in `Need { pool: "memory", units: 4 }`. It's 1 unit unless you say.
+pub type Need = pools.Need
 
 pub data Task {
   name: Text,
@@ -30,6 +34,8 @@ pub data Task {
   condition: Condition = :all_succeeded,
   // How much the task adds to a chain's length, such as its usual time in seconds.
   cost: u32 = 1,
+  // The units that each attempt holds while it runs. If a pool is listed twice, they add up.
+  needs: List<Need> = [],
 }
 
 // One run of a task. A task's first attempt has the number 1.
@@ -68,6 +74,10 @@ pub type Refusal =
   | not_running(Attempt)
   // The task is waiting, ready or skipped, so it has no attempt to retry.
   | not_released(Text)
+  // The task names a pool that the tracker wasn't given.
+  | unknown_pool(task: Text, pool: Text)
+  // The task needs more than the pool's size, so it could never be released.
+  | needs_too_much(task: Text, pool: Text)
 
 Refusal is Shown {
   fn text(self) -> Text {
@@ -79,6 +89,8 @@ Refusal is Shown {
       :too_late_for(name) => "{name} has been released or skipped, so it can't wait for more tasks"
       :not_running(attempt) => "attempt {attempt.number} of {attempt.name} isn't running"
       :not_released(name) => "{name} is waiting, ready or skipped, so it can't be retried"
+      :unknown_pool(task, pool) => "{task} names the pool {pool}, but there's no such pool"
+      :needs_too_much(task, pool) => "{task} needs more units than the pool {pool} has"
     }
   }
 }
@@ -102,8 +114,8 @@ pub type Tracker { state: State }
     board.skips_only_the_hopeless(old @state.board, @state.board)
   }
 
-// Starts tracking a graph, whose tasks may be listed in any order.
-pub fn Tracker.new(tasks: [Task]) -> Tracker fails Refusal {
+// Starts tracking a graph, whose tasks may be listed in any order. Each pool has a name and a size.
+pub fn Tracker.new(tasks: [Task], pool_sizes: Map<Text, u32> = Map()) -> Tracker fails Refusal {
   claim if succeeds {
     result.state.holds_just(tasks) and result.state.inherited.is_empty()
   }
@@ -113,9 +125,9 @@ pub fn Tracker.new(tasks: [Task]) -> Tracker fails Refusal {
   }
 
   // A graph is only refused for a fault that it has.
-  claim if fails refusal { State.new().has_fault(tasks, refusal) }
+  claim if fails refusal { State.new(pool_sizes).has_fault(tasks, refusal) }
 
-  var state = State.new()
+  var state = State.new(pool_sizes)
   spec empty = state
   addition = state.check_addition(tasks)
   _ = state.add(tasks, addition, none)

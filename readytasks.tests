@@ -534,6 +534,8 @@ test "a refusal explains itself" {
     :too_late_for("a"),
     :not_running(Attempt { name: "a", number: 2 }),
     :not_released("a"),
+    :unknown_pool("a", "gpu"),
+    :needs_too_much("a", "db"),
   ]
 
   expect refusals.map(refusal => "{refusal}") == [
@@ -544,6 +546,8 @@ test "a refusal explains itself" {
     "a has been released or skipped, so it can't wait for more tasks",
     "attempt 2 of a isn't running",
     "a is waiting, ready or skipped, so it can't be retried",
+    "a names the pool gpu, but there's no such pool",
+    "a needs more units than the pool db has",
   ]
 }
 

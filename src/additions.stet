@@ -15,6 +15,7 @@ fn State.check_addition(self, tasks: [Task]) -> Addition fails Refusal {
   edges = @declared_edges(tasks, new_ids)
   placement = @check_for_cycle(tasks, new_ids, edges)
   @check_conditions(tasks, new_ids, edges)
+  @check_needs(tasks)
   Addition { new_ids, edges, placement }
 }
 
@@ -135,6 +136,17 @@ fn State.check_conditions(self, tasks: [Task], new_ids: Map<Text, Id>, edges: [E
     if @exists(id) and @is_too_late_for(id, count) {
       proof it_is_too_late(self, tasks, new_ids, edges, id)
       fail :too_late_for(@records[id].name)
+    }
+  }
+}
+
+fn State.check_needs(self, tasks: [Task]) fails Refusal {
+  claim if fails refusal { @has_fault(tasks, refusal) }
+
+  for task in tasks {
+    for pool, units in pools.units_by_pool(task.needs) {
+      size = @pools.sizes.get(pool) else fail :unknown_pool(task.name, pool)
+      if units > size { fail :needs_too_much(task.name, pool) }
     }
   }
 }

@@ -296,6 +296,12 @@ spec fn State.has_fault(self, tasks: [Task], refusal: Refusal) -> Bool {
     :too_late_for(name) => any names: List<Text> {
       are_new_predecessors(tasks, name, names) and @would_regret(name, names.size)
     }
+    :unknown_pool(name, pool) => not @pools.sizes.has(pool) and any task in tasks {
+      task.name == name and any need in task.needs { need.pool == pool }
+    }
+    :needs_too_much(name, pool) => @pools.sizes.get(pool) is some(size) and any task in tasks {
+      task.name == name and pools.units_of(task.needs, pool) > size
+    }
     :not_running(_) | :not_released(_) => false
   }
 }

@@ -18,6 +18,7 @@ type Record {
 type State {
   board: Board,
   queue: ReadyQueue,
+  pools: Pools,
   records: List<Record> = [],
   // This has the withdrawn tasks too.
   ids: Map<Text, Id> = Map(),
@@ -34,7 +35,9 @@ type State {
   claim every id, record in @records { @ids.get(record.name) == id }
   claim every name, id in @ids { @records.get(id) is some(record) and record.name == name }
 
-fn State.new() -> State { State { board: Board.new(), queue: ReadyQueue.new() } }
+fn State.new(pool_sizes: Map<Text, u32>) -> State {
+  State { board: Board.new(), queue: ReadyQueue.new(), pools: Pools(pool_sizes) }
+}
 
 fn State.find(self, name: Str) -> Id? {
   claim result == if @is_at(name, :withdrawn) { none } else { @ids.get(name) }

@@ -1,7 +1,7 @@
 // A slow, plain tracker, written from SPEC.md and NOTES.md. It keeps no counts, queue or skips, and
 // works each answer out from the outcomes.
 
-import readytasks { Attempt, Condition, Outcome, Refusal, Retry, Skip, Status, Task }
+import readytasks { Attempt, Condition, Need, Outcome, Refusal, Retry, Skip, Status, Task }
 
 type Run = not_released | running | ended(Outcome)
 
@@ -20,13 +20,14 @@ type ModelTask {
 }
 
 pub type Model {
+  pool_sizes: Map<Text, u32>,
   tasks: Map<Text, ModelTask> = Map(),
   // This also holds the order in which names were first added.
   attempts: Map<Text, Int> = Map(),
 }
 
-pub fn Model.new(tasks: [Task]) -> Model {
-  var model = Model {}
+pub fn Model.new(tasks: [Task], pool_sizes: Map<Text, u32> = Map()) -> Model {
+  var model = Model { pool_sizes }
   _ = model.add(tasks, none)
   model
 }
@@ -80,6 +81,10 @@ pub fn Model.refuses(self, tasks: [Task], refusal: Refusal) -> Bool {
         not is_met(task.condition, task.after.map(other => @status_if_added(other)))
       }
     }
+    :unknown_pool(name, pool) => not @pool_sizes.has(pool)
+      and tasks.any(task => task.name == name and task.needs.any(need => need.pool == pool))
+    :needs_too_much(name, pool) => @pool_sizes.get(pool) is some(size)
+      and tasks.any(task => task.name == name and units(task.needs, pool) > size)
     :not_running(_) | :not_released(_) => false
   }
 }
@@ -91,6 +96,13 @@ pub fn Model.accepts(self, tasks: [Task]) -> Bool {
     and not @grown_by(tasks).has_cycle()
     and mentioned.all(name => not @refuses(tasks, :too_few_predecessors(name)))
     and mentioned.all(name => not @refuses(tasks, :too_late_for(name)))
+    and tasks.all(task => task.needs.all(need => {
+      @pool_sizes.get(need.pool) is some(size) and units(task.needs, need.pool) <= size
+    }))
+}
+
+fn units(needs: [Need], pool: Str) -> Int {
+  needs.filter(need => need.pool == pool).sum(need => Int(need.units))
 }
 
 fn Model.grown_by(self, tasks: [Task]) -> Model {
