@@ -261,13 +261,15 @@ fn State.add_task(edit self, task: Task, parent: Id?) -> Id {
   record = Record { name: task.name, parent, added_at: @count_event() }
   if @ids.get(task.name) is some(id) {
     @board.add_again(id, task.condition)
-    @queue.add_again(id, task.cost)
+    @pools.set_needs(id, task.needs)
+    @queue.add_again(id, task.cost, @pools.needed_by(id))
     @records[id] = record
     return id
   }
 
   id = @board.add_task(task.condition)
-  @queue.add_task(task.cost)
+  @pools.set_needs(id, task.needs)
+  @queue.add_task(task.cost, @pools.needed_by(id))
   @records.push(record)
   @ids[task.name] = id
   id

@@ -4,10 +4,11 @@
 // waiting. So chains change as tasks are added, skipped or reopened. A change only forgets the
 // chains that it may affect, and they're measured again when a ready task needs them.
 
-part proofs/chains, proofs/ready_queue
+part lanes, proofs/chains, proofs/ready_queue
 
 import ./board { Board }
 import ./links { Id, Links }
+import ./pools { PoolId }
 import ./totals
 
 pub type Phase = waiting | ready | closed
@@ -27,29 +28,35 @@ type Entry { chain: Int, id: Id }
 
 pub type ReadyQueue {
   ranks: List<Rank> = [],
-  // An entry stays here when its task's chain or phase changes, and is dropped when it comes up.
-  entries: Heap<Entry> = Heap(),
+  combinations: Set<List<PoolId>> = Set(),
+  // There's a lane for each combination. An entry stays in it when its task's chain, phase
+  // or lane changes, and is dropped when it comes up.
+  lanes: List<Heap<Entry>> = [],
+  lane_by_task: List<Size> = [],
   // The ready tasks that need a new entry.
   unranked: List<Id> = [],
   // The tasks that have begun to wait since the last pop.
   newly_waiting: List<Id> = [],
 }
-  claim every entry in @entries.items() { entry.id < @ranks.size }
-  claim is_heap(@entries.items(), goes_before)
+  claim every lane in @lanes {
+    is_heap(lane.items(), goes_before) and every entry in lane.items() { entry.id < @ranks.size }
+  }
+  claim @lane_by_task.size == @ranks.size and every lane in @lane_by_task { lane < @lanes.size }
   claim every id in @unranked { id < @ranks.size }
   claim every id in @newly_waiting { id < @ranks.size }
 
 pub fn ReadyQueue.new() -> ReadyQueue { ReadyQueue {} }
 
-pub fn ReadyQueue.add_task(edit self, cost: u32) {
+pub fn ReadyQueue.add_task(edit self, cost: u32, needed: [PoolId]) {
   claim if (old self).is_valid() { @is_valid() }
   claim @size() == (old self).size() + 1 and every id: Id { @phase(id) == (old self).phase(id) }
   claim keeps_other_ranks(old self, self, (old self).size()) and @cost((old self).size()) == cost
 
+  @lane_by_task.push(@lane_for(needed))
   @ranks.push(Rank { cost })
 }
 
-pub fn ReadyQueue.add_again(edit self, id: Id, cost: u32) {
+pub fn ReadyQueue.add_again(edit self, id: Id, cost: u32, needed: [PoolId]) {
   claim if (old self).is_valid() { @is_valid() }
   claim @size() == (old self).size() and every other: Id {
     @phase(other) == if other == id { :closed } else { (old self).phase(other) }
@@ -57,6 +64,7 @@ pub fn ReadyQueue.add_again(edit self, id: Id, cost: u32) {
 
   claim keeps_other_ranks(old self, self, id) and @cost(id) == cost
 
+  @lane_by_task[id] = @lane_for(needed)
   @ranks[id] = Rank { cost }
 }
 
@@ -113,17 +121,10 @@ pub fn ReadyQueue.pop(edit self, board: Board) -> Id? {
     known_chain_is_right(old self, self, board, id)
   }
 
-  while @entries.pop(goes_before) is some(entry) {
-    invariant keeps_phases(old self, self) and @has_every_ready_task()
-
-    if @ranks[entry.id].phase is :ready and @ranks[entry.id].chain == entry.chain {
-      prove (old self).goes_first(board, entry.id)
-      @ranks[entry.id].phase = :closed
-      return entry.id
-    }
-  }
-
-  none
+  var line = @line_up()
+  entry = try line.pop(goes_before)
+  @ranks[entry.id].phase = :closed
+  entry.id
 }
 
 fn goes_before(a: Entry, b: Entry) -> Bool {
@@ -198,8 +199,8 @@ fn ReadyQueue.add_entries(edit self, board: Board) {
   claim stays_sound(old self, self, board.links)
 
   // Starts afresh if most entries are out of date, so that they can't fill the memory.
-  if @entries.size > 2 * @ranks.size {
-    @entries.clear()
+  if @count_entries() > 2 * @ranks.size {
+    for edit lane in @lanes { lane.clear() }
     @unranked = List.filled_by(@ranks.size, id => id)
   }
 
@@ -208,7 +209,7 @@ fn ReadyQueue.add_entries(edit self, board: Board) {
 
     if @ranks[id].phase is :ready {
       chain = @measure(board, id)
-      @entries.push(Entry { chain, id }, goes_before)
+      @lanes[@lane_by_task[id]].push(Entry { chain, id }, goes_before)
     }
   }
 }

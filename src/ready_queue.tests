@@ -4,7 +4,7 @@ fn Schedule.new(costs: [u32], edges: [(Id, Id)]) -> Schedule {
   var schedule = Schedule { board: Board.new(), queue: ReadyQueue.new() }
   for cost in costs {
     _ = schedule.board.add_task(:all_succeeded)
-    schedule.queue.add_task(cost)
+    schedule.queue.add_task(cost, [])
   }
 
   for (from, to) in edges { schedule.board.link(from, to) }
@@ -45,7 +45,7 @@ test "entries that are out of date don't pile up" {
 
     schedule.queue.notice(schedule.board, 11)
     expect schedule.pop() == source
-    expect schedule.queue.entries.size <= 3 * 12
+    expect schedule.queue.count_entries() <= 3 * 12
   }
 }
 
@@ -55,10 +55,23 @@ test "nor do they when chains only grow, so that the old entries never come up" 
   var schedule = Schedule(List.filled(21, u32(1)), edges)
   for source in 0..20 {
     last = schedule.board.add_task(:all_succeeded)
-    schedule.queue.add_task(1)
+    schedule.queue.add_task(1, [])
     schedule.board.link(last - 1, last)
     schedule.queue.notice(schedule.board, last)
     expect schedule.pop() == source
-    expect schedule.queue.entries.size <= 3 * schedule.board.stages.size
+    expect schedule.queue.count_entries() <= 3 * schedule.board.stages.size
   }
+}
+
+test "tasks share a lane only if they need the same pools, and the order runs across the lanes" {
+  var schedule = Schedule([], [])
+  needs: List<List<PoolId>> = [[0], [], [0, 1], [0], []]
+  for id, needed in needs {
+    _ = schedule.board.add_task(:all_succeeded)
+    schedule.queue.add_task(u32(id), needed)
+    schedule.queue.notice(schedule.board, id)
+  }
+
+  expect schedule.queue.lane_by_task == [0, 1, 2, 0, 1]
+  expect List.filled_by(6, _ => schedule.pop()) == [4, 3, 2, 1, 0, none]
 }

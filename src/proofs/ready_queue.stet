@@ -9,7 +9,7 @@ spec fn ReadyQueue.has_every_ready_task(self) -> Bool {
   every id, rank in @ranks {
     rank.phase is not :ready
       or @unranked.has(id)
-      or (rank.chain is some(chain) and @entries.items().has(Entry { chain, id }))
+      or (rank.chain is some(chain) and @lanes[@lane_by_task[id]].items().has(Entry { chain, id }))
   }
 }
 

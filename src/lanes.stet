@@ -1,0 +1,36 @@
+// The ready tasks that need the same pools share a lane, whatever their amounts.
+
+part of ready_queue
+
+fn ReadyQueue.lane_for(edit self, needed: [PoolId]) -> Size {
+  if @combinations.position(needed) is some(lane) { return lane }
+  @combinations.add(needed)
+  @lanes.push(Heap())
+  @lanes.size - 1
+}
+
+fn ReadyQueue.count_entries(self) -> Int { @lanes.sum(lane => lane.size) }
+
+// Returns the first task of each lane.
+fn ReadyQueue.line_up(edit self) -> Heap<Entry> {
+  var firsts = List<Entry>()
+  for lane in 0..@lanes.size {
+    if @first_in(lane) is some(entry) { firsts.push(entry) }
+  }
+
+  Heap.of(firsts, goes_before)
+}
+
+fn ReadyQueue.first_in(edit self, lane: Size) -> Entry? {
+  while @lanes[lane].peek() is some(entry) {
+    if @is_up_to_date(entry, lane) { return entry }
+    @lanes[lane].pop(goes_before)
+  }
+
+  none
+}
+
+fn ReadyQueue.is_up_to_date(self, entry: Entry, lane: Size) -> Bool {
+  rank = @ranks[entry.id]
+  rank.phase is :ready and rank.chain == entry.chain and @lane_by_task[entry.id] == lane
+}
