@@ -138,8 +138,8 @@ pub fn Tracker.new(tasks: [Task], pool_sizes: Map<Text, u32> = Map()) -> Tracker
   Tracker { state }
 }
 
-// Hands out the ready task that has the longest remaining chain, which then counts as running.
-// Returns none if no task is ready now.
+// Of the ready tasks that no pool holds, hands out the one that has the longest remaining chain. It
+// then counts as running, and has taken its units. Returns none if there's no such task now.
 pub fn Tracker.release(edit self) -> Attempt? {
   // The task's condition was met, and the attempt has a number that the task has never had.
   claim if result is some(attempt) {
@@ -158,8 +158,9 @@ pub fn Tracker.release(edit self) -> Attempt? {
   claim if result is some(attempt) { (old @state).goes_first(attempt.name) }
   claim never panics except [totals.add]
 
-  id = try @state.queue.pop(@state.board)
+  id = try @state.queue.pop(@state.board, @state.pools)
   if not @state.board.release(id) { panic("the queue only holds tasks that are ready") }
+  @state.pools.take_units(id)
   @state.records[id].released_at = @state.count_event()
   proof release_stands(old @state, @state, id)
   proof founders_outlast_progress(old @state, @state)
@@ -179,6 +180,7 @@ pub fn Tracker.finish(edit self, attempt: Attempt, outcome: Outcome) -> ignorabl
 
   id = @state.running_id(attempt)
   @state.board.finish(id, outcome)
+  @state.pools.give_back(id)
   @state.records[id].ended_at = @state.count_event()
   proof releases_outlast_progress(old @state, @state)
   proof founders_outlast_progress(old @state, @state)

@@ -1,4 +1,6 @@
-// The ready tasks that need the same pools share a lane, whatever their amounts.
+// The ready tasks that need the same pools share a lane, whatever their amounts. Once a task is
+// held, one of those pools is reserved, so the rest of its lane is held too, and reserves nothing.
+// A release therefore only has to look at the first task of each lane.
 
 part of ready_queue
 

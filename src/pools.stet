@@ -1,4 +1,4 @@
-// The pools' units, and what each task needs of them.
+// The pools' units, what each task needs of them, and the rule for which tasks they hold.
 
 import ./links { Id }
 
@@ -7,20 +7,27 @@ pub type PoolId = Size
 
 pub data Need { pool: Text, units: u32 = 1 }
 
+// A pool's units, which are either free or taken by a running task.
+pub data Stock { free: u32, holders: Map<Id, u32> = Map() }
+
 pub type Pools {
   pub readonly sizes: Map<Text, u32>,
+  pub readonly stocks: List<Stock>,
   // This leaves out needs of 0 units, and so has nothing for a task that needs no pool.
-  needs: Map<Id, Map<PoolId, Int>> = Map(),
+  needs: Map<Id, Map<PoolId, u32>> = Map(),
 }
 
-pub fn Pools.new(take sizes: Map<Text, u32>) -> Pools { Pools { sizes } }
+pub fn Pools.new(take sizes: Map<Text, u32>) -> Pools {
+  stocks = sizes.values().map(size => Stock { free: size })
+  Pools { sizes, stocks }
+}
 
 // Replaces any needs that the task had before it was withdrawn.
 pub fn Pools.set_needs(edit self, id: Id, needs: [Need]) {
-  var numbered = Map<PoolId, Int>()
+  var numbered = Map<PoolId, u32>()
   for name, units in units_by_pool(needs) {
     pool = @sizes.position(name) else panic("an unknown pool is refused")
-    if units > 0 { numbered[pool] = units }
+    if units > 0 { numbered[pool] = u32(units) }
   }
 
   if numbered.is_empty() { @needs.swap_remove(id) } else { @needs[id] = numbered }
@@ -30,6 +37,39 @@ pub fn Pools.set_needs(edit self, id: Id, needs: [Need]) {
 pub fn Pools.needed_by(self, id: Id) -> List<PoolId> {
   needs = @needs.get(id) else return []
   needs.keys().sorted()
+}
+
+// Takes the next ready task's turn in a release, and returns whether it's held. There's a flag for
+// each pool, which says whether a task has reserved it.
+pub fn Pools.holds(self, id: Id, edit reserved: [Bool]) -> Bool {
+  needs = @needs.get(id) else return false
+  if needs.any((pool, _) => reserved[pool]) { return true }
+
+  var is_held = false
+  for pool, units in needs {
+    if units > @stocks[pool].free {
+      reserved[pool] = true
+      is_held = true
+    }
+  }
+
+  is_held
+}
+
+pub fn Pools.take_units(edit self, id: Id) {
+  needs = @needs.get(id) else return
+  for pool, units in needs {
+    @stocks[pool].free -= units
+    @stocks[pool].holders[id] = units
+  }
+}
+
+pub fn Pools.give_back(edit self, id: Id) {
+  needs = @needs.get(id) else return
+  for pool, units in needs {
+    @stocks[pool].free += units
+    @stocks[pool].holders.swap_remove(id)
+  }
 }
 
 // Adds up the units that are listed for each pool.

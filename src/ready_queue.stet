@@ -8,7 +8,7 @@ part lanes, proofs/chains, proofs/ready_queue
 
 import ./board { Board }
 import ./links { Id, Links }
-import ./pools { PoolId }
+import ./pools { PoolId, Pools }
 import ./totals
 
 pub type Phase = waiting | ready | closed
@@ -100,8 +100,8 @@ pub fn ReadyQueue.notice_all(edit self, board: Board, ids: [Id]) {
   for id in ids { @notice(board, id) }
 }
 
-// Removes the ready task that has the longest chain.
-pub fn ReadyQueue.pop(edit self, board: Board) -> Id? {
+// Removes the ready task that has the longest chain, among those that no pool holds.
+pub fn ReadyQueue.pop(edit self, board: Board, pools: Pools) -> Id? {
   proved require @is_valid() and @size() == board.stages.size
   proved require @has_sound_chains(board.links) and @is_current_but_for(board, [])
   claim never panics except [totals.add]
@@ -121,10 +121,15 @@ pub fn ReadyQueue.pop(edit self, board: Board) -> Id? {
     known_chain_is_right(old self, self, board, id)
   }
 
-  var line = @line_up()
-  entry = try line.pop(goes_before)
-  @ranks[entry.id].phase = :closed
-  entry.id
+  var line = @line_up(), reserved = List.filled(pools.stocks.size, false)
+  while line.pop(goes_before) is some(entry) {
+    if not pools.holds(entry.id, edit reserved) {
+      @ranks[entry.id].phase = :closed
+      return entry.id
+    }
+  }
+
+  none
 }
 
 fn goes_before(a: Entry, b: Entry) -> Bool {

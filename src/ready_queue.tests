@@ -13,7 +13,7 @@ fn Schedule.new(costs: [u32], edges: [(Id, Id)]) -> Schedule {
 }
 
 fn Schedule.pop(edit self) -> Id? {
-  id = try @queue.pop(@board)
+  id = try @queue.pop(@board, Pools(Map()))
   expect @board.release(id)
   id
 }

@@ -20,6 +20,7 @@ fn State.redo(edit self, start: Id) -> Retry {
   claim @are_true(result.skipped) and @has_the_new_skips(result.skipped, old @board.stages)
 
   undone = @undo_from(start)
+  for id in undone.canceled { @pools.give_back(id) }
   var report = @report(undone)
   prove (old self).stages_after(report) == @board.stages and (old self).is_accurate(report) by {
     report_is_accurate(old self, self, undone, report)

@@ -9,6 +9,7 @@ type ModelTask {
   after: List<Text>,
   condition: Condition,
   cost: Int,
+  needs: List<Need>,
   run: Run = :not_released,
   // The predecessors whose outcomes its attempt was given.
   inputs: List<Text> = [],
@@ -44,6 +45,7 @@ fn Model.insert(edit self, tasks: [Task], parent: Str?) {
       after: Set.of(task.after).keys(),
       condition: task.condition,
       cost: task.cost,
+      needs: task.needs,
       parent,
       named: task.after + task.before,
     }
@@ -224,10 +226,37 @@ fn Model.chains(self) -> Map<Text, Int> {
   chains
 }
 
-pub fn Model.release(edit self) -> Attempt? {
+fn Model.need(self, name: Str, pool: Str) -> Int { units(@tasks[name].needs, pool) }
+
+fn Model.holders(self, pool: Str) -> List<Text> {
+  @names().filter(name => @tasks[name].run is :running and @need(name, pool) > 0)
+}
+
+fn Model.free(self, pool: Str) -> Int {
+  @pool_sizes[pool] - @holders(pool).sum(name => @need(name, pool))
+}
+
+// Goes through every ready task in order, and gives the pools that hold each.
+fn Model.holds(self) -> Map<Text, List<Text>> {
   (statuses, chains) = (@statuses(), @chains())
+  free = Map.of(@pool_sizes.keys(), pool => (pool, @free(pool)))
   ready = @names().filter(name => statuses[name] is :ready)
-  name = try ready.sorted_by(name => -chains[name]).first()
+  var reserved = Set<Text>(), holds = Map<Text, List<Text>>()
+  for name in ready.sorted_by(name => -chains[name]) {
+    needed = @pool_sizes.keys().filter(pool => @need(name, pool) > 0)
+    if not needed.any(pool => reserved.has(pool)) {
+      reserved.extend(needed.filter(pool => @need(name, pool) > free[pool]))
+    }
+
+    holds[name] = needed.filter(pool => reserved.has(pool))
+  }
+
+  holds
+}
+
+pub fn Model.release(edit self) -> Attempt? {
+  statuses = @statuses()
+  name = try @holds().filter((_, pools) => pools.is_empty()).keys().first()
   task = @tasks[name]
   @tasks[name].inputs = @names().filter(other => {
     task.after.has(other) and (task.condition is :all_ended or statuses[other] is :succeeded)

@@ -4,11 +4,22 @@ fn db(units: u32) -> Need { Need { pool: "db", units } }
 
 fn gpu(units: u32) -> Need { Need { pool: "gpu", units } }
 
+fn memory(units: u32) -> Need { Need { pool: "memory", units } }
+
 fn first(name: Str) -> Attempt { Attempt { name, number: 1 } }
 
 // Each pool is given as a need for all of it.
 fn track(pools: [Need], tasks: [Task]) -> Tracker {
   Tracker(tasks, Map.of(pools, whole => (whole.pool, whole.units)))
+}
+
+fn second(name: Str) -> Attempt { Attempt { name, number: 2 } }
+
+// Releases until it's given none.
+fn release_all(edit tracker: Tracker) -> List<Attempt> {
+  var attempts = List<Attempt>()
+  while tracker.release() is some(attempt) { attempts.push(attempt) }
+  attempts
 }
 
 test "a need that could never be met refuses the whole graph or addition" {
@@ -38,4 +49,156 @@ test "a pool that's listed twice is needed for the sum, however large" {
 test "a task that has needs can still be a key" {
   task = Task { name: "a", needs: [db(1)] }
   expect Set.of([task, task, Task { name: "a" }]).size == 2
+}
+
+test "a small task doesn't overtake a big one that's waiting for room" {
+  var tracker = track(
+    [memory(4)],
+    [
+      Task { name: "x", cost: 9, needs: [memory(2)] },
+      Task { name: "link", cost: 8, needs: [memory(4)] },
+      Task { name: "y", cost: 2, needs: [memory(1)] },
+      Task { name: "doc", needs: [memory(0)] },
+    ],
+  )
+
+  expect release_all(edit tracker) == [first("x"), first("doc")]
+  expect tracker.status("link") == :ready and tracker.status("y") == :ready
+  expect tracker.retry("link") fails :not_released("link")
+  expect tracker.finish(first("x"), :failed) == []
+  expect release_all(edit tracker) == [first("link")]
+  tracker.finish(first("link"), :succeeded)
+  expect tracker.release() == first("y")
+}
+
+test "a held task only reserves the pools that it's short of" {
+  var tracker = track(
+    [db(1), gpu(1)],
+    [
+      Task { name: "a", cost: 9, needs: [db(1)] },
+      Task { name: "b", cost: 8, needs: [db(1), gpu(1)] },
+      Task { name: "c", cost: 7, needs: [gpu(1)] },
+    ],
+  )
+
+  expect tracker.release() == first("a")
+  expect release_all(edit tracker) == [first("c")]
+  tracker.finish(first("a"), :succeeded)
+  expect tracker.release() is none
+  tracker.finish(first("c"), :succeeded)
+  expect tracker.release() == first("b")
+}
+
+test "a task that needs a reserved pool reserves nothing" {
+  var tracker = track(
+    [db(1), memory(4)],
+    [
+      Task { name: "a", cost: 9, needs: [db(1), memory(2)] },
+      Task { name: "b", cost: 8, needs: [db(1)] },
+      Task { name: "c", cost: 7, needs: [db(1), memory(4)] },
+      Task { name: "d", cost: 6, needs: [memory(1)] },
+    ],
+  )
+
+  expect tracker.release() == first("a")
+  expect release_all(edit tracker) == [first("d")]
+}
+
+test "a canceled attempt gives its units back once, even if it reports late" {
+  var tracker = track(
+    [db(1)],
+    [
+      Task { name: "extract" },
+      Task { name: "load", after: ["extract"], cost: 5, needs: [db(1)] },
+      Task { name: "report", needs: [db(1)] },
+    ],
+  )
+
+  expect tracker.release() == first("extract")
+  tracker.finish(first("extract"), :succeeded)
+  expect release_all(edit tracker) == [first("load")]
+  expect tracker.retry("extract").canceled == [first("load")]
+  expect release_all(edit tracker) == [second("extract"), first("report")]
+  expect tracker.finish(first("load"), :succeeded) fails :not_running(_)
+  tracker.finish(second("extract"), :succeeded)
+  expect tracker.release() is none
+}
+
+test "a withdrawn child gives its units back, and has its new needs when it's added again" {
+  var tracker = track([db(2)], [Task { name: "scan", needs: [db(1)] }])
+  expect tracker.release() == first("scan")
+  tracker.add_children(first("scan"), [
+    Task { name: "p", needs: [db(1)] },
+    Task { name: "q", needs: [db(1)] },
+  ])
+
+  expect release_all(edit tracker) == [first("p")]
+  retry = tracker.retry("scan")
+  expect retry.canceled == [first("scan"), first("p")] and retry.withdrawn == ["p", "q"]
+  expect tracker.release() == second("scan")
+  tracker.add_children(second("scan"), [Task { name: "p", needs: [db(2)] }])
+  expect tracker.release() is none
+  tracker.finish(second("scan"), :succeeded)
+  expect tracker.release() == second("p")
+}
+
+test "a held task that goes back to waiting no longer reserves its pool" {
+  var tracker = track(
+    [memory(4)],
+    [
+      Task { name: "scan", cost: 9, needs: [memory(1)] },
+      Task { name: "link", cost: 8, needs: [memory(4)] },
+      Task { name: "y", needs: [memory(1)] },
+    ],
+  )
+
+  expect release_all(edit tracker) == [first("scan")]
+  tracker.add_children(first("scan"), [Task { name: "a.c", after: ["scan"], before: ["link"] }])
+  expect tracker.status("link") == :waiting
+  expect tracker.release() == first("y")
+}
+
+test "a held task's chain and inputs are as they stand when it's released" {
+  var tracker = track(
+    [db(1)],
+    [
+      Task { name: "hog", cost: 9, needs: [db(1)] },
+      Task { name: "m1" },
+      Task { name: "m2" },
+      Task { name: "gate" },
+      Task { name: "a", after: ["m1", "m2"], condition: :any_succeeded, cost: 3, needs: [db(1)] },
+      Task { name: "b", needs: [db(1)] },
+      Task { name: "big", after: ["b", "gate"], cost: 5 },
+    ],
+  )
+
+  expect release_all(edit tracker) == [first("hog"), first("gate"), first("m1"), first("m2")]
+  tracker.finish(first("m1"), :succeeded)
+  expect tracker.release() is none
+  tracker.finish(first("m2"), :succeeded)
+  expect tracker.finish(first("gate"), :failed).map(skip => skip.name) == ["big"]
+  tracker.finish(first("hog"), :succeeded)
+  expect tracker.release() == first("a")
+  expect tracker.inputs(first("a")) == ["m1", "m2"]
+}
+
+test "a child that's added again with other pools doesn't keep its old place in line" {
+  var tracker = track(
+    [db(2), gpu(1)],
+    [
+      Task { name: "scan", cost: 9, needs: [gpu(1)] },
+      Task { name: "hog", cost: 8, needs: [db(2)] },
+      Task { name: "early", cost: 7, needs: [db(1)] },
+      Task { name: "late", needs: [db(1)] },
+    ],
+  )
+
+  expect release_all(edit tracker) == [first("scan"), first("hog")]
+  tracker.add_children(first("scan"), [Task { name: "p", cost: 5, needs: [db(1)] }])
+  expect tracker.release() is none
+  _ = tracker.retry("scan")
+  expect tracker.release() == second("scan")
+  tracker.add_children(second("scan"), [Task { name: "p", cost: 5, needs: [gpu(1)] }])
+  tracker.finish(first("hog"), :succeeded)
+  expect release_all(edit tracker) == [first("early"), first("late")]
 }

@@ -2,7 +2,7 @@
 // and ending in any order.
 
 import random
-import readytasks { Attempt, Condition, Outcome, Task, Tracker }
+import readytasks { Attempt, Condition, Need, Outcome, Task, Tracker }
 import ./model { Model, has_ended }
 
 type Trial {
@@ -26,6 +26,7 @@ type Scale {
   child_names: Size,
   children_at_once: Size,
   attempts_per_failure: Size,
+  pool_sizes: Map<Text, u32> = Map(),
 }
 
 const small_scale = Scale {
@@ -36,8 +37,7 @@ const small_scale = Scale {
 }
 
 // A few tasks with many edges, where every rule meets every other.
-fn Trial.small(seed: u64) -> Trial {
-  scale = small_scale
+fn Trial.small(seed: u64, scale: Scale = small_scale) -> Trial {
   var rng = random.new(seed), tasks = List<Task>()
   for number in 0..1 + rng.below(8) {
     after = some_of(edit rng, tasks.map(task => task.name), 3)
@@ -46,14 +46,59 @@ fn Trial.small(seed: u64) -> Trial {
     tasks.push(Task { name: "task {number}", after, condition, cost })
   }
 
+  Trial.start(scale, rng, tasks)
+}
+
+fn Trial.start(scale: Scale, take rng: random.Rng, take tasks: List<Task>) -> Trial {
+  sizes = scale.pool_sizes
+  for edit task in tasks { task.needs = random_needs(edit rng, sizes) }
   rng.shuffle(edit tasks)
-  Trial { scale, rng, tracker: Tracker(tasks), model: Model(tasks) }
+  Trial { scale, rng, tracker: Tracker(tasks, sizes), model: Model(tasks, sizes) }
+}
+
+fn random_pools(seed: u64) -> Map<Text, u32> {
+  var rng = random.new(~seed), sizes = Map<Text, u32>()
+  for _ in 0..1 + rng.below(5) {
+    sizes["pool {rng.below(9)}"] = if rng.below(8) == 0 {
+      u32.max_value()
+    } else {
+      u32(rng.below(7))
+    }
+  }
+
+  sizes
+}
+
+// These fit the pools, and come in any order. Some are for 0 units, and some list a pool twice.
+fn random_needs(edit rng: random.Rng, sizes: Map<Text, u32>) -> List<Need> {
+  var needs = List<Need>()
+  for pool in some_of(edit rng, sizes.keys(), 2) {
+    units = u32(rng.below(Int(sizes[pool]) + 1))
+    parts: List<u32> = if rng.below(8) == 0 { [units / 2, units - units / 2] } else { [units] }
+    for part in parts { needs.push(Need { pool, units: part }) }
+  }
+
+  rng.shuffle(edit needs)
+  needs
 }
 
 // Each task waits for a few of the `span` before it, so a short span makes long chains, and a long
 // one makes many tasks ready at once.
-fn Trial.large(seed: u64, size: Size, span: Size, cost_limit: Size) -> Trial {
-  scale = Scale { cost_limit, child_names: size, children_at_once: 5, attempts_per_failure: 12 }
+fn Trial.large(
+  seed: u64,
+  size: Size,
+  span: Size,
+  cost_limit: Size,
+  pool_sizes: Map<Text, u32> = Map(),
+) -> Trial {
+  scale = Scale {
+    cost_limit,
+    child_names: size,
+    children_at_once: 5,
+    attempts_per_failure: 12,
+    pool_sizes,
+  }
+
   var rng = random.new(seed), tasks = List<Task>()
   for number in 0..size {
     after = some_of(edit rng, tasks.last_items(span).map(task => task.name), span / 2)
@@ -61,8 +106,7 @@ fn Trial.large(seed: u64, size: Size, span: Size, cost_limit: Size) -> Trial {
     tasks.push(Task { name: "task {number}", after, condition, cost: u32(rng.below(cost_limit)) })
   }
 
-  rng.shuffle(edit tasks)
-  Trial { scale, rng, tracker: Tracker(tasks), model: Model(tasks) }
+  Trial.start(scale, rng, tasks)
 }
 
 fn some_of(edit rng: random.Rng, names: [Text], one_in: Int) -> List<Text> {
@@ -89,6 +133,8 @@ fn Trial.release(edit self) {
   if attempt is some(started) {
     expect not @released.has(started)
     @released.push(started)
+  } else {
+    expect @tracker.is_finished() or @tracker.statuses().values().has(:running)
   }
 }
 
@@ -117,7 +163,12 @@ fn Trial.random_child(edit self, siblings: [Text], name: Str) -> Task {
   if @rng.below(30) == 0 { after.push(@child_name()) }
   before = some_of(edit @rng, others, others.size + 1)
   condition = random_condition(edit @rng, after.size + Int(@rng.below(10) == 0))
-  Task { name, after, before, condition, cost: u32(@rng.below(@scale.cost_limit)) }
+  var needs = random_needs(edit @rng, @scale.pool_sizes)
+  if not needs.is_empty() and @rng.below(10) == 0 {
+    needs.push(Need { pool: "pool {@rng.below(9)}" })
+  }
+
+  Task { name, after, before, condition, cost: u32(@rng.below(@scale.cost_limit)), needs }
 }
 
 fn Trial.add_children(edit self) {
@@ -215,6 +266,14 @@ test "the tracker agrees with the model" (seed: u64) {
   for offset in 0..10 { run_trial(Trial.small(seed +% u64(offset))) }
 }
 
+test "it agrees when tasks need pools" (seed: u64) {
+  set_time_limit(120s)
+  for offset in 0..10 {
+    own_seed = seed +% u64(offset)
+    run_trial(Trial.small(own_seed, Scale { ..small_scale, pool_sizes: random_pools(own_seed) }))
+  }
+}
+
 // These may have any fault: a repeated or unknown name, a loop, or too few predecessors.
 fn careless_tasks(edit rng: random.Rng) -> List<Task> {
   pool: List<Text> = ["", " ", "a", "A", "é", "a, b"]
@@ -267,6 +326,14 @@ test "it agrees on dozens of tasks" (seed: u64) {
   set_time_limit(120s)
   var rng = random.new(seed)
   var trial = Trial.large(seed, 10 + rng.below(40), 4 + rng.below(20), 2 << rng.below(32))
+  trial.run_to_end()
+}
+
+test "it agrees on dozens of tasks that compete for pools" (seed: u64) {
+  set_time_limit(120s)
+  var rng = random.new(seed)
+  var trial =
+    Trial.large(seed, 10 + rng.below(30), 4 + rng.below(80), 2 << rng.below(8), random_pools(seed))
   trial.run_to_end()
 }
 
