@@ -12,7 +12,7 @@ import ./src/causes
 import ./src/conditions { Tally }
 import ./src/links { Edge, Id, Placement }
 import ./src/paths
-import ./src/pools { Pools }
+import ./src/pools { PoolId, Pools }
 import ./src/ready_queue { ReadyQueue }
 import ./src/totals
 
@@ -46,6 +46,10 @@ pub data Attempt { name: Text, number: Int }
 pub data Skip { name: Text, causes: List<Text> }
 
 pub type Status = waiting | ready | running | succeeded | failed | skipped
+
+// How a pool's units are used. Its holders are the running attempts that have those that aren't
+// free.
+pub data Pool { name: Text, size: u32, free: u32, holders: List<Attempt> }
 
 // What a retry has undone.
 pub data Retry {
@@ -319,4 +323,9 @@ pub fn Tracker.skips(self) -> List<Skip> {
   claim @state.are_true(result) and @state.are_the_new_skips(result, [])
 
   @state.explain(@state.ids.values().filter(id => @state.board.stages[id] is :skipped))
+}
+
+// Returns every pool, in the order that they were given.
+pub fn Tracker.pools(self) -> List<Pool> {
+  List.filled_by(@state.pools.sizes.size, pool => @state.describe_pool(pool))
 }

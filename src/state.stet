@@ -143,6 +143,16 @@ fn State.status_of(self, id: Id) -> Status {
   }
 }
 
+fn State.describe_pool(self, pool: PoolId) -> Pool {
+  stock = @pools.stocks[pool]
+  Pool {
+    name: @pools.sizes.key_at(pool),
+    size: @pools.sizes.value_at(pool),
+    free: stock.free,
+    holders: stock.holders.keys().sorted().map(id => @latest_attempt(id)),
+  }
+}
+
 fn State.names(self, ids: [Id]) -> List<Text> {
   claim every id, record in @records { result.has(record.name) == ids.has(id) }
   claim every name in result { @ids.get(name) is some(id) and ids.has(id) }

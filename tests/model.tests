@@ -1,7 +1,7 @@
 // A slow, plain tracker, written from SPEC.md and NOTES.md. It keeps no counts, queue or skips, and
 // works each answer out from the outcomes.
 
-import readytasks { Attempt, Condition, Need, Outcome, Refusal, Retry, Skip, Status, Task }
+import readytasks { Attempt, Condition, Need, Outcome, Pool, Refusal, Retry, Skip, Status, Task }
 
 type Run = not_released | running | ended(Outcome)
 
@@ -234,6 +234,13 @@ fn Model.holders(self, pool: Str) -> List<Text> {
 
 fn Model.free(self, pool: Str) -> Int {
   @pool_sizes[pool] - @holders(pool).sum(name => @need(name, pool))
+}
+
+pub fn Model.pools(self) -> List<Pool> {
+  @pool_sizes.map((pool, size) => {
+    holders = @holders(pool).map(name => Attempt { name, number: @attempts[name] })
+    Pool { name: pool, size, free: u32(@free(pool)), holders }
+  })
 }
 
 // Goes through every ready task in order, and gives the pools that hold each.

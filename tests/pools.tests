@@ -1,4 +1,4 @@
-import readytasks { Attempt, Need, Task, Tracker }
+import readytasks { Attempt, Need, Pool, Task, Tracker }
 
 fn db(units: u32) -> Need { Need { pool: "db", units } }
 
@@ -64,6 +64,7 @@ test "a small task doesn't overtake a big one that's waiting for room" {
 
   expect release_all(edit tracker) == [first("x"), first("doc")]
   expect tracker.status("link") == :ready and tracker.status("y") == :ready
+  expect tracker.pools() == [Pool { name: "memory", size: 4, free: 2, holders: [first("x")] }]
   expect tracker.retry("link") fails :not_released("link")
   expect tracker.finish(first("x"), :failed) == []
   expect release_all(edit tracker) == [first("link")]
@@ -118,8 +119,10 @@ test "a canceled attempt gives its units back once, even if it reports late" {
   tracker.finish(first("extract"), :succeeded)
   expect release_all(edit tracker) == [first("load")]
   expect tracker.retry("extract").canceled == [first("load")]
+  expect tracker.pools() == [Pool { name: "db", size: 1, free: 1, holders: [] }]
   expect release_all(edit tracker) == [second("extract"), first("report")]
   expect tracker.finish(first("load"), :succeeded) fails :not_running(_)
+  expect tracker.pools() == [Pool { name: "db", size: 1, free: 0, holders: [first("report")] }]
   tracker.finish(second("extract"), :succeeded)
   expect tracker.release() is none
 }
@@ -135,6 +138,7 @@ test "a withdrawn child gives its units back, and has its new needs when it's ad
   expect release_all(edit tracker) == [first("p")]
   retry = tracker.retry("scan")
   expect retry.canceled == [first("scan"), first("p")] and retry.withdrawn == ["p", "q"]
+  expect tracker.pools()[0].free == 2
   expect tracker.release() == second("scan")
   tracker.add_children(second("scan"), [Task { name: "p", needs: [db(2)] }])
   expect tracker.release() is none
@@ -201,4 +205,21 @@ test "a child that's added again with other pools doesn't keep its old place in 
   tracker.add_children(second("scan"), [Task { name: "p", cost: 5, needs: [gpu(1)] }])
   tracker.finish(first("hog"), :succeeded)
   expect release_all(edit tracker) == [first("early"), first("late")]
+}
+
+test "pools are listed as they were given, and their holders as they were first added" {
+  var tracker = track(
+    [memory(8), db(2), gpu(0)],
+    [
+      Task { name: "a", needs: [db(1), memory(0)] },
+      Task { name: "b", cost: 2, needs: [db(1), memory(2), memory(3)] },
+    ],
+  )
+
+  expect release_all(edit tracker) == [first("b"), first("a")]
+  expect tracker.pools() == [
+    Pool { name: "memory", size: 8, free: 3, holders: [first("b")] },
+    Pool { name: "db", size: 2, free: 0, holders: [first("a"), first("b")] },
+    Pool { name: "gpu", size: 0, free: 0, holders: [] },
+  ]
 }

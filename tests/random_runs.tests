@@ -244,6 +244,7 @@ fn Trial.compare(self) {
   statuses = expected.values()
   expect @tracker.is_finished() == statuses.all(has_ended)
   expect @tracker.is_finished() or statuses.any(status => status is :ready | :running)
+  expect @tracker.pools() == @model.pools()
   expect @tracker.skips() == skips
   expect @tracker.skips().all(skip => not skip.causes.is_empty())
 }
