@@ -329,3 +329,12 @@ pub fn Tracker.skips(self) -> List<Skip> {
 pub fn Tracker.pools(self) -> List<Pool> {
   List.filled_by(@state.pools.sizes.size, pool => @state.describe_pool(pool))
 }
+
+// Returns the pools that keep a ready task from being released, in the order that they were given.
+// That's empty for a task that isn't ready, and none if there's no such task. This changes no later
+// answer, and only edits the tracker to keep the chains that it measures.
+pub fn Tracker.held_by(edit self, name: Str) -> List<Text>? {
+  id = try @state.find(name)
+  holding = @state.queue.pools_holding(@state.board, @state.pools, id)
+  holding.map(pool => @state.pools.sizes.key_at(pool))
+}

@@ -56,6 +56,11 @@ pub fn Pools.holds(self, id: Id, edit reserved: [Bool]) -> Bool {
   is_held
 }
 
+pub fn Pools.has_room_for(self, id: Id) -> Bool {
+  needs = @needs.get(id) else return true
+  needs.all((pool, units) => units <= @stocks[pool].free)
+}
+
 pub fn Pools.take_units(edit self, id: Id) {
   needs = @needs.get(id) else return
   for pool, units in needs {

@@ -113,15 +113,7 @@ pub fn ReadyQueue.pop(edit self, board: Board, pools: Pools) -> Id? {
     keeps_phases(old self, self) and every id: Id { @phase(id) is not :ready }
   }
 
-  @lengthen_chains(board)
-  @add_entries(board)
-  prove every id in 0..@size() {
-    if @known(id) is some(chain) { chain == (old self).chain(board, id) }
-  } by {
-    known_chain_is_right(old self, self, board, id)
-  }
-
-  var line = @line_up(), reserved = List.filled(pools.stocks.size, false)
+  var line = @line_up(board), reserved = List.filled(pools.stocks.size, false)
   while line.pop(goes_before) is some(entry) {
     if not pools.holds(entry.id, edit reserved) {
       @ranks[entry.id].phase = :closed
@@ -130,6 +122,25 @@ pub fn ReadyQueue.pop(edit self, board: Board, pools: Pools) -> Id? {
   }
 
   none
+}
+
+// Goes through the ready tasks up to this one, and returns those of its pools that are then
+// reserved.
+pub fn ReadyQueue.pools_holding(edit self, board: Board, pools: Pools, id: Id) -> List<PoolId> {
+  if @ranks[id].phase is not :ready { return [] }
+
+  var line = @line_up(board), reserved = List.filled(pools.stocks.size, false)
+  last = Entry { chain: @ranks[id].chain else panic("a ready task has been measured"), id }
+  while line.pop(goes_before) is some(entry) and not goes_before(last, entry) {
+    if pools.holds(entry.id, edit reserved) { continue }
+
+    // This task is passed over, so a later one in its lane may still reserve a pool.
+    if @first_misfit(pools, @lane_by_task[entry.id], last) is some(next) {
+      line.push(next, goes_before)
+    }
+  }
+
+  pools.needed_by(id).filter(pool => reserved[pool])
 }
 
 fn goes_before(a: Entry, b: Entry) -> Bool {

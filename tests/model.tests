@@ -244,7 +244,7 @@ pub fn Model.pools(self) -> List<Pool> {
 }
 
 // Goes through every ready task in order, and gives the pools that hold each.
-fn Model.holds(self) -> Map<Text, List<Text>> {
+pub fn Model.holds(self) -> Map<Text, List<Text>> {
   (statuses, chains) = (@statuses(), @chains())
   free = Map.of(@pool_sizes.keys(), pool => (pool, @free(pool)))
   ready = @names().filter(name => statuses[name] is :ready)

@@ -64,6 +64,7 @@ test "a small task doesn't overtake a big one that's waiting for room" {
 
   expect release_all(edit tracker) == [first("x"), first("doc")]
   expect tracker.status("link") == :ready and tracker.status("y") == :ready
+  expect tracker.held_by("link") == ["memory"] and tracker.held_by("y") == ["memory"]
   expect tracker.pools() == [Pool { name: "memory", size: 4, free: 2, holders: [first("x")] }]
   expect tracker.retry("link") fails :not_released("link")
   expect tracker.finish(first("x"), :failed) == []
@@ -83,9 +84,12 @@ test "a held task only reserves the pools that it's short of" {
   )
 
   expect tracker.release() == first("a")
+  expect tracker.held_by("b") == ["db"]
   expect release_all(edit tracker) == [first("c")]
+  expect tracker.held_by("b") == ["db", "gpu"]
   tracker.finish(first("a"), :succeeded)
   expect tracker.release() is none
+  expect tracker.held_by("b") == ["gpu"]
   tracker.finish(first("c"), :succeeded)
   expect tracker.release() == first("b")
 }
@@ -102,6 +106,7 @@ test "a task that needs a reserved pool reserves nothing" {
   )
 
   expect tracker.release() == first("a")
+  expect tracker.held_by("c") == ["db"] and tracker.held_by("d") == []
   expect release_all(edit tracker) == [first("d")]
 }
 
@@ -158,7 +163,7 @@ test "a held task that goes back to waiting no longer reserves its pool" {
 
   expect release_all(edit tracker) == [first("scan")]
   tracker.add_children(first("scan"), [Task { name: "a.c", after: ["scan"], before: ["link"] }])
-  expect tracker.status("link") == :waiting
+  expect tracker.status("link") == :waiting and tracker.held_by("link") == []
   expect tracker.release() == first("y")
 }
 
@@ -222,4 +227,23 @@ test "pools are listed as they were given, and their holders as they were first 
     Pool { name: "db", size: 2, free: 0, holders: [first("a"), first("b")] },
     Pool { name: "gpu", size: 0, free: 0, holders: [] },
   ]
+}
+
+test "asking what holds a task passes over those that could be released, and takes no units" {
+  var tracker = track(
+    [memory(4), db(1)],
+    [
+      Task { name: "x", cost: 9, needs: [memory(2)] },
+      Task { name: "fits", cost: 8, needs: [memory(2)] },
+      Task { name: "also fits", cost: 7, needs: [memory(2)] },
+      Task { name: "big", cost: 6, needs: [memory(3)] },
+      Task { name: "small", cost: 5, needs: [db(1), memory(1)] },
+    ],
+  )
+
+  expect tracker.release() == first("x")
+  expect tracker.held_by("x") == [] and tracker.held_by("nobody") is none
+  expect tracker.held_by("fits") == [] and tracker.held_by("also fits") == []
+  expect tracker.held_by("big") == ["memory"] and tracker.held_by("small") == ["memory"]
+  expect release_all(edit tracker) == [first("fits")]
 }

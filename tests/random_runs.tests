@@ -228,7 +228,8 @@ fn Trial.check_holds(self) {
   }
 }
 
-fn Trial.compare(self) {
+fn Trial.compare(edit self) {
+  if not @scale.pool_sizes.is_empty() { @compare_holds() }
   @check_holds()
   for attempt in @released.filter(attempt => @model.is_running(attempt)) {
     expect @tracker.inputs(attempt) == @model.inputs(attempt.name)
@@ -247,6 +248,19 @@ fn Trial.compare(self) {
   expect @tracker.pools() == @model.pools()
   expect @tracker.skips() == skips
   expect @tracker.skips().all(skip => not skip.causes.is_empty())
+}
+
+// Asking measures the chains early. It's mostly done on a copy, so that releases have to do that
+// too.
+fn Trial.compare_holds(edit self) {
+  var asked = copy @tracker
+  holds = @model.holds()
+  for name in @model.names() { expect asked.held_by(name) == (holds.get(name) else []) }
+  for attempt in @released {
+    expect (asked.held_by(attempt.name) is none) == (asked.status(attempt.name) is none)
+  }
+
+  if @released.size % 3 == 0 { @tracker = asked }
 }
 
 fn run_trial(take trial: Trial) {
