@@ -144,6 +144,7 @@ fn State.check_needs(self, tasks: [Task]) fails Refusal {
   claim if fails refusal { @has_fault(tasks, refusal) }
 
   for task in tasks {
+    if task.needs.is_empty() { continue }
     for pool, units in pools.units_by_pool(task.needs) {
       size = @pools.sizes.get(pool) else fail :unknown_pool(task.name, pool)
       if units > size { fail :needs_too_much(task.name, pool) }

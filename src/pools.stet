@@ -13,7 +13,7 @@ pub data Stock { free: u32, holders: Map<Id, u32> = Map() }
 pub type Pools {
   pub readonly sizes: Map<Text, u32>,
   pub readonly stocks: List<Stock>,
-  // This leaves out needs of 0 units, and so has nothing for a task that needs no pool.
+  // This leaves out needs of 0 units, and tasks that list no needs.
   needs: Map<Id, Map<PoolId, u32>> = Map(),
 }
 
@@ -24,13 +24,16 @@ pub fn Pools.new(take sizes: Map<Text, u32>) -> Pools {
 
 // Replaces any needs that the task had before it was withdrawn.
 pub fn Pools.set_needs(edit self, id: Id, needs: [Need]) {
+  @needs.swap_remove(id)
+  if needs.is_empty() { return }
+
   var numbered = Map<PoolId, u32>()
   for name, units in units_by_pool(needs) {
     pool = @sizes.position(name) else panic("an unknown pool is refused")
     if units > 0 { numbered[pool] = u32(units) }
   }
 
-  if numbered.is_empty() { @needs.swap_remove(id) } else { @needs[id] = numbered }
+  @needs[id] = numbered
 }
 
 // Returns the pools that a task needs, in the order that they were given.
