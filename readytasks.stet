@@ -100,9 +100,10 @@ Refusal is Shown {
 }
 
 pub type Tracker { state: State }
-  // src/laws.stet has what follows from these two.
+  // src/laws.stet has what follows from these three.
   claim @state.is_consistent()
   claim @state.is_settled_but_for([])
+  claim @state.pools.are_taken_by(@state.board.stages)
   // A name keeps its id, and so its count of attempts, which only `release` changes.
   claim every pub method {
     every name, id in old @state.ids { @state.ids.get(name) == id }
@@ -110,6 +111,9 @@ pub type Tracker { state: State }
   claim every pub method except [release] { board.starts_nothing(old @state.board, @state.board) }
   claim every pub method {
     keeps_history(old @state, @state) and keeps_costs(old @state, @state)
+  }
+  claim every pub method {
+    keeps_needs(old @state, @state) and identical(@state.pools.sizes, old @state.pools.sizes)
   }
   // An edge only counts as inherited if a retry added it.
   claim every pub method except [retry] { identical(@state.inherited, old @state.inherited) }
@@ -122,6 +126,10 @@ pub type Tracker { state: State }
 pub fn Tracker.new(tasks: [Task], pool_sizes: Map<Text, u32> = Map()) -> Tracker fails Refusal {
   claim if succeeds {
     result.state.holds_just(tasks) and result.state.inherited.is_empty()
+  }
+
+  claim if succeeds {
+    identical(result.state.pools.sizes, pool_sizes) and result.state.has_needs_of(tasks)
   }
 
   claim every names: List<Text> {
@@ -152,14 +160,30 @@ pub fn Tracker.release(edit self) -> Attempt? {
       and board.starts_only(old @state.board, @state.board, id)
       and attempt.number == @state.board.attempts[id]
   } else {
-    identical(@state.board, old @state.board)
+    identical(@state.board, old @state.board) and identical(@state.pools, old @state.pools)
   }
 
   claim if result is some(attempt) { @state.has_fresh_inputs(attempt.name) }
 
-  // No ready task is held back, or passed over for one with a shorter chain.
-  claim (result is none) == every id: Id { not (old @state.board).may_start(id) }
+  // Unless a pool holds it, no ready task is kept back, or passed over for one with a shorter
+  // chain.
+  claim (result is none) == (old @state).holds_every_ready_task()
   claim if result is some(attempt) { (old @state).goes_first(attempt.name) }
+
+  // Pools never stall the work, or keep back a task that needs none of them.
+  claim if result is none {
+    (old self).is_finished() or (old @state.board.stages).has(:running)
+  } by {
+    the_work_never_stalls(old self)
+    pools.idle_pools_fit_all(old @state.pools, old @state.board.stages)
+  }
+
+  claim every id: Id {
+    if result is none and (old @state.board).may_start(id) {
+      not @state.pools.are_needed_by([], id)
+    }
+  }
+
   claim never panics except [totals.add]
 
   id = try @state.queue.pop(@state.board, @state.pools)
@@ -208,7 +232,9 @@ pub fn Tracker.add_children(edit self, parent: Attempt, children: [Task]) -> ign
   }
 
   claim if succeeds { @state.are_the_new_skips(result, old @state.board.stages) }
-  claim if succeeds { adds_just(old @state, @state, children) }
+  claim if succeeds {
+    adds_just(old @state, @state, children) and @state.has_needs_of(children)
+  }
 
   // A running attempt's children are only refused for a fault that they have.
   claim if fails refusal {
@@ -327,6 +353,9 @@ pub fn Tracker.skips(self) -> List<Skip> {
 
 // Returns every pool, in the order that they were given.
 pub fn Tracker.pools(self) -> List<Pool> {
+  claim result.size == @state.pools.sizes.size
+  claim every pool, report in result { @state.is_described_by(pool, report) }
+
   List.filled_by(@state.pools.sizes.size, pool => @state.describe_pool(pool))
 }
 
@@ -334,6 +363,12 @@ pub fn Tracker.pools(self) -> List<Pool> {
 // That's empty for a task that isn't ready, and none if there's no such task. This changes no later
 // answer, and only edits the tracker to keep the chains that it measures.
 pub fn Tracker.held_by(edit self, name: Str) -> List<Text>? {
+  claim (result is none) == ((old @state).find(name) is none)
+  claim if result is some(names) { (old @state).is_held_by_just(name, names) }
+
+  // The queue keeps its costs, and the other calls' claims read nothing else in it.
+  claim identical(@state, State { ..old @state, queue: @state.queue })
+
   id = try @state.find(name)
   holding = @state.queue.pools_holding(@state.board, @state.pools, id)
   holding.map(pool => @state.pools.sizes.key_at(pool))

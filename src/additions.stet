@@ -142,6 +142,9 @@ fn State.check_conditions(self, tasks: [Task], new_ids: Map<Text, Id>, edges: [E
 
 fn State.check_needs(self, tasks: [Task]) fails Refusal {
   claim if fails refusal { @has_fault(tasks, refusal) }
+  claim if succeeds {
+    every task in tasks { @pools.can_meet(task.needs) }
+  }
 
   for task in tasks {
     if task.needs.is_empty() { continue }
@@ -177,6 +180,7 @@ fn State.add(edit self, tasks: [Task], addition: Addition, parent: Id?) -> List<
   claim adds_just(old self, self, tasks) and are_newest_children(old self, self, tasks, parent)
   claim board.starts_nothing(old @board, @board)
     and board.skips_only_the_hopeless(old @board, @board)
+  claim @has_needs_of(tasks) and keeps_needs(old self, self)
   claim @are_true(result) and @are_the_new_skips(result, old @board.stages)
   claim every name, id in old @ids { @ids.get(name) == id }
 
@@ -195,6 +199,7 @@ fn State.grow(edit self, tasks: [Task], addition: Addition, parent: Id?) -> List
   proved require @is_plan_for(tasks, addition) and @can_add_for(parent)
   claim has_grown(old self, self, addition.edges)
   claim queue_keeps_up(old self, self) and keeps_costs(old self, self)
+  claim @has_needs_of(tasks) and keeps_needs(old self, self)
   claim every id in 0..@records.size {
     result.has(id)
       or ((old @board.stages).get(id) == @board.stages[id]
@@ -224,12 +229,15 @@ fn State.add_tasks(
   parent: Id?,
 ) -> List<Id> {
   proved require @are_next_ids(tasks, new_ids)
+  proved require every task in tasks { @pools.can_meet(task.needs) }
   claim has_added(old self, self, tasks, result, parent) and queue_keeps_up(old self, self)
+  claim @has_needs_of(tasks) and keeps_needs(old self, self)
   claim every at, task in tasks { new_ids.get(task.name) == result[at] }
 
   var ids = List<Id>()
   for at, task in tasks {
     invariant has_added(old self, self, tasks[..at], ids, parent) and queue_keeps_up(old self, self)
+    invariant @has_needs_of(tasks[..at]) and keeps_needs(old self, self)
     invariant @records.size == old @records.size + (old self).count_new_names(tasks[..at])
     invariant every done in 0..at { new_ids.get(tasks[done].name) == ids[done] }
     invariant every later in at..tasks.size {
@@ -243,6 +251,7 @@ fn State.add_tasks(
 }
 
 fn State.add_task(edit self, task: Task, parent: Id?) -> Id {
+  proved require @pools.can_meet(task.needs)
   claim result == ((old @ids).get(task.name) else old @records.size)
   claim @records.size == max(old @records.size, result + 1)
   claim every name: Text {
@@ -254,6 +263,8 @@ fn State.add_task(edit self, task: Task, parent: Id?) -> Id {
   claim @board.stages[result] is :open
     and @board.conditions[result] == task.condition
     and @queue.cost(result) == task.cost
+  claim @pools.has_needs(result, task.needs)
+  claim every id: Id { id == result or pools.keeps_needs(old @pools, @pools, id) }
   claim every id in 0..old @records.size { id == result or is_unchanged(old self, self, id) }
   claim every id, ids in @board.links.predecessors { ids == (old @board.links).predecessors_of(id) }
   claim links.keeps_depths(old @board.links, @board.links)

@@ -5,16 +5,40 @@
 part of ready_queue
 
 fn ReadyQueue.lane_for(edit self, needed: [PoolId]) -> Size {
+  claim result < @lanes.size and @combinations.key_at(result) == needed
+  claim @lanes.size >= old @lanes.size and every lane in 0..old @lanes.size {
+    @combinations.key_at(lane) == (old @combinations).key_at(lane)
+      and @lanes[lane].items() == (old @lanes)[lane].items()
+  }
+
   if @combinations.position(needed) is some(lane) { return lane }
   @combinations.add(needed)
   @lanes.push(Heap())
   @lanes.size - 1
 }
 
-fn ReadyQueue.count_entries(self) -> Int { @lanes.sum(lane => lane.size) }
+fn ReadyQueue.has_more_entries_than(self, limit: Int) -> Bool {
+  require limit >= 0
+
+  var room = limit
+  for lane in @lanes {
+    if lane.size > room { return true }
+    room -= lane.size
+  }
+
+  false
+}
 
 // Brings the chains up to date, and returns the first task of each lane.
 fn ReadyQueue.line_up(edit self, board: Board) -> Heap<Entry> {
+  proved require @is_valid() and @size() == board.stages.size
+  proved require @has_sound_chains(board.links) and @is_current_but_for(board, [])
+  spec order = (old self).line(board)
+  claim never panics except [totals.add]
+  claim @is_valid() and @has_sound_chains(board.links) and keeps_phases(old self, self)
+  claim @is_lined_up(order) and is_heap(result.items(), goes_before)
+  claim @has_firsts(order, result.items(), @lanes.size)
+
   @lengthen_chains(board)
   @add_entries(board)
   prove every id in 0..@size() {
@@ -25,6 +49,8 @@ fn ReadyQueue.line_up(edit self, board: Board) -> Heap<Entry> {
 
   var firsts = List<Entry>()
   for lane in 0..@lanes.size {
+    invariant @is_lined_up(order) and @has_firsts(order, firsts, lane)
+
     if @first_in(lane) is some(entry) { firsts.push(entry) }
   }
 
@@ -32,7 +58,20 @@ fn ReadyQueue.line_up(edit self, board: Board) -> Heap<Entry> {
 }
 
 fn ReadyQueue.first_in(edit self, lane: Size) -> Entry? {
+  proved require lane < @lanes.size
+  claim never panics
+  claim keeps_good_entries(old self, self)
+  claim if result is some(first) {
+    first.id < @size()
+      and @is_up_to_date(first, lane)
+      and every entry in @lanes[lane].items() { not goes_before(entry, first) }
+  } else {
+    @lanes[lane].items().is_empty()
+  }
+
   while @lanes[lane].peek() is some(entry) {
+    invariant keeps_good_entries(old self, self)
+
     if @is_up_to_date(entry, lane) { return entry }
     @lanes[lane].pop(goes_before)
   }
@@ -42,6 +81,17 @@ fn ReadyQueue.first_in(edit self, lane: Size) -> Entry? {
 
 // Returns the lane's first task that needs more than is free, unless that comes after `last`.
 fn ReadyQueue.first_misfit(self, pools: Pools, lane: Size, last: Entry) -> Entry? {
+  proved require lane < @lanes.size and @has_lanes_for(pools)
+  claim if result is some(first) {
+    first.id < @size() and @is_up_to_date(first, lane) and not pools.fits(first.id)
+  }
+
+  claim every entry in @lanes[lane].items() {
+    if @is_up_to_date(entry, lane) and not pools.fits(entry.id) and not goes_before(last, entry) {
+      result is some(first) and not goes_before(entry, first)
+    }
+  }
+
   if @combinations.key_at(lane).is_empty() { return none }
 
   var found: Entry? = none

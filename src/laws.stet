@@ -38,3 +38,22 @@ pub proof fn the_work_never_stalls(tracker: Tracker) {
     board.something_is_active(now, id)
   }
 }
+
+// A pool's free units are its size less what its running attempts need, and never below zero.
+pub proof fn no_pool_is_overdrawn(tracker: Tracker, pool: PoolId) {
+  spec state = tracker.state
+  spec in_use = state.pools.units_in_use(pool, state.board.stages)
+  claim if state.pools.stocks.get(pool) is some(stock) {
+    stock.free == state.pools.sizes.value_at(pool) - in_use and stock.free >= 0
+  }
+
+  pools.holders_add_up(state.pools, pool, state.board.stages)
+}
+
+// `held_by` names a pool for just the ready tasks that `release` has to pass by.
+pub proof fn every_hold_has_a_reason(tracker: Tracker, id: Id) {
+  spec state = tracker.state
+  spec line = state.queue.line(state.board)
+  claim (line.is_ready(id) and not line.may_release(state.pools, id))
+    == any pool in 0..state.pools.sizes.size { line.is_held_by(state.pools, id, pool) }
+}

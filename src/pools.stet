@@ -1,5 +1,8 @@
 // The pools' units, what each task needs of them, and the rule for which tasks they hold.
 
+part proofs/pools
+
+import ./board { Stage }
 import ./links { Id }
 
 // Pools are numbered from 0, in the order that they were given.
@@ -16,19 +19,43 @@ pub type Pools {
   // This leaves out needs of 0 units, and tasks that list no needs.
   needs: Map<Id, Map<PoolId, u32>> = Map(),
 }
+  claim @stocks.size == @sizes.size
+  // No unit is lost, or taken twice.
+  claim every pool, stock in @stocks {
+    stock.free + stock.holders.values().sum() == @sizes.value_at(pool)
+  }
+  claim every _, needs in @needs {
+    every pool, units in needs { pool < @stocks.size and 0 < units <= @sizes.value_at(pool) }
+  }
 
 pub fn Pools.new(take sizes: Map<Text, u32>) -> Pools {
+  claim identical(result.sizes, old sizes) and result.are_taken_by([])
+
   stocks = sizes.values().map(size => Stock { free: size })
   Pools { sizes, stocks }
 }
 
 // Replaces any needs that the task had before it was withdrawn.
 pub fn Pools.set_needs(edit self, id: Id, needs: [Need]) {
+  proved require @can_meet(needs)
+  claim @has_needs(id, needs)
+  claim every other: Id { other == id or keeps_needs(old self, self, other) }
+
   @needs.swap_remove(id)
   if needs.is_empty() { return }
 
   var numbered = Map<PoolId, u32>()
-  for name, units in units_by_pool(needs) {
+  listed = units_by_pool(needs)
+  for name, units in listed {
+    invariant every pool, amount in numbered {
+      pool < @stocks.size and 0 < amount <= @sizes.value_at(pool)
+    }
+
+    invariant every pool in 0..@sizes.size {
+      key = @sizes.key_at(pool)
+      (numbered.get(pool) else 0) == if _rest.has(key) { 0 } else { units_of(needs, key) }
+    }
+
     pool = @sizes.position(name) else panic("an unknown pool is refused")
     if units > 0 { numbered[pool] = u32(units) }
   }
@@ -38,6 +65,8 @@ pub fn Pools.set_needs(edit self, id: Id, needs: [Need]) {
 
 // Returns the pools that a task needs, in the order that they were given.
 pub fn Pools.needed_by(self, id: Id) -> List<PoolId> {
+  claim @are_needed_by(result, id)
+
   needs = @needs.get(id) else return []
   needs.keys().sorted()
 }
@@ -45,6 +74,11 @@ pub fn Pools.needed_by(self, id: Id) -> List<PoolId> {
 // Takes the next ready task's turn in a release, and returns whether it's held. There's a flag for
 // each pool, which says whether a task has reserved it.
 pub fn Pools.holds(self, id: Id, edit reserved: [Bool]) -> Bool {
+  proved require reserved.size == @stocks.size
+  claim result == (@needs_any(id, old reserved) or not @fits(id))
+  claim @takes_turn(id, old reserved, reserved)
+  claim never panics
+
   needs = @needs.get(id) else return false
   if needs.any((pool, _) => reserved[pool]) { return true }
 
@@ -60,28 +94,78 @@ pub fn Pools.holds(self, id: Id, edit reserved: [Bool]) -> Bool {
 }
 
 pub fn Pools.has_room_for(self, id: Id) -> Bool {
+  claim result == @fits(id)
+
   needs = @needs.get(id) else return true
   needs.all((pool, units) => units <= @stocks[pool].free)
 }
 
 pub fn Pools.take_units(edit self, id: Id) {
+  proved require @fits(id) and every stock in @stocks { not stock.holders.has(id) }
+  claim every pool, stock in @stocks {
+    every other: Id {
+      stock.holders.get(other)
+        == if other == id { @share(id, pool) } else { (old @stocks)[pool].holders.get(other) }
+    }
+  }
+
+  claim never panics
+
   needs = @needs.get(id) else return
   for pool, units in needs {
+    invariant @stocks.size == old @stocks.size and every other, stock in @stocks {
+      if needs.has(other) and not _rest.has(other) {
+        stock.free + stock.holders.values().sum() == @sizes.value_at(other) and every holder: Id {
+          stock.holders.get(holder)
+            == if holder == id {
+              needs.get(other)
+            } else {
+              (old @stocks)[other].holders.get(holder)
+            }
+        }
+      } else {
+        identical(stock, (old @stocks)[other])
+      }
+    }
+
     @stocks[pool].free -= units
     @stocks[pool].holders[id] = units
   }
 }
 
 pub fn Pools.give_back(edit self, id: Id) {
+  claim gives_back(old self, self, [id])
+
   needs = @needs.get(id) else return
-  for pool, units in needs {
-    @stocks[pool].free += units
-    @stocks[pool].holders.swap_remove(id)
+  for pool, _ in needs {
+    invariant @stocks.size == old @stocks.size and every other, stock in @stocks {
+      stock.free + stock.holders.values().sum() == @sizes.value_at(other) and every holder: Id {
+        stock.holders.get(holder)
+          == if holder == id and needs.has(other) and not _rest.has(other) {
+            none
+          } else {
+            (old @stocks)[other].holders.get(holder)
+          }
+      }
+    }
+
+    @stocks[pool].free += @stocks[pool].holders.swap_remove(id)
+      else panic("a running task holds what it needs")
   }
+}
+
+pub fn Pools.give_back_all(edit self, ids: [Id]) {
+  claim gives_back(old self, self, ids)
+
+  for id in ids { @give_back(id) }
 }
 
 // Adds up the units that are listed for each pool.
 pub fn units_by_pool(needs: [Need]) -> Map<Text, Int> {
+  claim every pool: Text {
+    result.has(pool) == names(needs, pool) and (result.get(pool) else 0) == units_of(needs, pool)
+  }
+
   var units = Map<Text, Int>()
   for need in needs { units.get_or_insert(need.pool, 0) += need.units }
 
@@ -92,4 +176,69 @@ pub fn units_by_pool(needs: [Need]) -> Map<Text, Int> {
 
 pub spec fn units_of(needs: [Need], pool: Text) -> Int {
   needs.sum(need => if need.pool == pool { Int(need.units) } else { 0 })
+}
+
+pub spec fn names(needs: [Need], pool: Text) -> Bool {
+  any need in needs { need.pool == pool }
+}
+
+// Each pool that's named exists, and is large enough.
+pub spec fn Pools.can_meet(self, needs: [Need]) -> Bool {
+  every need in needs {
+    @sizes.get(need.pool) is some(size) and units_of(needs, need.pool) <= size
+  }
+}
+
+// The units that a task needs of a pool, unless that's 0.
+spec fn Pools.share(self, id: Int, pool: Int) -> u32? {
+  (try @needs.get(try Id.of(id))).get(try PoolId.of(pool))
+}
+
+pub spec fn Pools.need(self, id: Int, pool: Int) -> Int { @share(id, pool) else 0 }
+
+pub spec fn Pools.has_needs(self, id: Id, needs: [Need]) -> Bool {
+  every pool in 0..@sizes.size { @need(id, pool) == units_of(needs, @sizes.key_at(pool)) }
+}
+
+pub spec fn keeps_needs(before: Pools, after: Pools, id: Int) -> Bool {
+  every pool: PoolId { after.need(id, pool) == before.need(id, pool) }
+}
+
+pub spec fn Pools.are_needed_by(self, needed: [PoolId], id: Int) -> Bool {
+  every pool: PoolId { needed.has(pool) == (@need(id, pool) > 0) }
+}
+
+pub spec fn Pools.are_same_for(self, id: Int, other: Int) -> Bool {
+  every pool in 0..@stocks.size { (@need(id, pool) > 0) == (@need(other, pool) > 0) }
+}
+
+pub spec fn Pools.is_short_of(self, id: Int, pool: Int) -> Bool {
+  @stocks.get(pool) is some(stock) and @need(id, pool) > stock.free
+}
+
+pub spec fn Pools.fits(self, id: Int) -> Bool {
+  every pool in 0..@stocks.size { not @is_short_of(id, pool) }
+}
+
+pub spec fn Pools.needs_any(self, id: Id, reserved: [Bool]) -> Bool {
+  any pool, flag in reserved { flag and @need(id, pool) > 0 }
+}
+
+pub spec fn Pools.takes_turn(self, id: Id, before: [Bool], after: [Bool]) -> Bool {
+  before.size == @stocks.size and after.size == @stocks.size and every pool, flag in after {
+    flag == (before[pool] or (@is_short_of(id, pool) and not @needs_any(id, before)))
+  }
+}
+
+// Each pool's holders are the running tasks that need it, and each holds just what it needs.
+pub spec fn Pools.are_taken_by(self, stages: [Stage]) -> Bool {
+  every pool, stock in @stocks {
+    every id: Id {
+      stock.holders.get(id) == if stages.get(id) == :running { @share(id, pool) } else { none }
+    }
+  }
+}
+
+pub spec fn Pools.units_in_use(self, pool: Int, stages: [Stage]) -> Int {
+  range_list(0, stages.size).sum(id => if stages.get(id) == :running { @need(id, pool) } else { 0 })
 }

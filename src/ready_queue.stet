@@ -4,7 +4,7 @@
 // waiting. So chains change as tasks are added, skipped or reopened. A change only forgets the
 // chains that it may affect, and they're measured again when a ready task needs them.
 
-part lanes, proofs/chains, proofs/ready_queue
+part holds, lanes, proofs/chains, proofs/holds, proofs/ready_queue
 
 import ./board { Board }
 import ./links { Id, Links }
@@ -41,6 +41,7 @@ pub type ReadyQueue {
   claim every lane in @lanes {
     is_heap(lane.items(), goes_before) and every entry in lane.items() { entry.id < @ranks.size }
   }
+  claim @combinations.size == @lanes.size
   claim @lane_by_task.size == @ranks.size and every lane in @lane_by_task { lane < @lanes.size }
   claim every id in @unranked { id < @ranks.size }
   claim every id in @newly_waiting { id < @ranks.size }
@@ -51,6 +52,7 @@ pub fn ReadyQueue.add_task(edit self, cost: u32, needed: [PoolId]) {
   claim if (old self).is_valid() { @is_valid() }
   claim @size() == (old self).size() + 1 and every id: Id { @phase(id) == (old self).phase(id) }
   claim keeps_other_ranks(old self, self, (old self).size()) and @cost((old self).size()) == cost
+  claim sets_lane(old self, self, (old self).size(), needed)
 
   @lane_by_task.push(@lane_for(needed))
   @ranks.push(Rank { cost })
@@ -63,6 +65,7 @@ pub fn ReadyQueue.add_again(edit self, id: Id, cost: u32, needed: [PoolId]) {
   }
 
   claim keeps_other_ranks(old self, self, id) and @cost(id) == cost
+  claim sets_lane(old self, self, id, needed)
 
   @lane_by_task[id] = @lane_for(needed)
   @ranks[id] = Rank { cost }
@@ -104,21 +107,39 @@ pub fn ReadyQueue.notice_all(edit self, board: Board, ids: [Id]) {
 pub fn ReadyQueue.pop(edit self, board: Board, pools: Pools) -> Id? {
   proved require @is_valid() and @size() == board.stages.size
   proved require @has_sound_chains(board.links) and @is_current_but_for(board, [])
+  proved require @has_lanes_for(pools)
+  spec order = (old self).line(board)
   claim never panics except [totals.add]
   claim @is_valid() and @has_sound_chains(board.links)
-  claim if result is some(id) { (old self).goes_first(board, id) }
+  claim if result is some(id) { order.goes_first(pools, id) } else { order.holds_all(pools) }
   claim if result is some(id) {
     (old self).phase(id) is :ready and sets_phase(old self, self, id, :closed)
   } else {
-    keeps_phases(old self, self) and every id: Id { @phase(id) is not :ready }
+    keeps_phases(old self, self)
   }
 
   var line = @line_up(board), reserved = List.filled(pools.stocks.size, false)
+  spec var passed = List<Id>()
   while line.pop(goes_before) is some(entry) {
-    if not pools.holds(entry.id, edit reserved) {
+    invariant is_heap(line.items(), goes_before)
+      and order.has_passed(pools, passed, reserved, line.items())
+    invariant every id in passed { not order.may_release(pools, id) }
+    invariant every id in 0..@size() {
+      if order.is_ready(id) {
+        passed.has(id) or order.is_blocked(pools, id) or @is_led_by(order, id, line.items())
+      }
+    }
+
+    spec earlier = reserved
+    is_held = pools.holds(entry.id, edit reserved)
+    proof turn_follows_the_rule(order, pools, passed, earlier, reserved, entry.id)
+    if not is_held {
       @ranks[entry.id].phase = :closed
       return entry.id
     }
+
+    proof the_rest_of_the_lane_is_blocked(order, pools, entry.id)
+    spec passed += [entry.id]
   }
 
   none
@@ -127,16 +148,61 @@ pub fn ReadyQueue.pop(edit self, board: Board, pools: Pools) -> Id? {
 // Goes through the ready tasks up to this one, and returns those of its pools that are then
 // reserved.
 pub fn ReadyQueue.pools_holding(edit self, board: Board, pools: Pools, id: Id) -> List<PoolId> {
+  proved require @is_valid() and @size() == board.stages.size
+  proved require @has_sound_chains(board.links) and @is_current_but_for(board, [])
+  proved require @has_lanes_for(pools)
+  spec order = (old self).line(board)
+  claim @is_valid() and @has_sound_chains(board.links) and keeps_phases(old self, self)
+  claim every pool: PoolId { result.has(pool) == order.is_held_by(pools, id, pool) }
+
   if @ranks[id].phase is not :ready { return [] }
 
   var line = @line_up(board), reserved = List.filled(pools.stocks.size, false)
   last = Entry { chain: @ranks[id].chain else panic("a ready task has been measured"), id }
+  spec var passed = List<Id>()
   while line.pop(goes_before) is some(entry) and not goes_before(last, entry) {
-    if pools.holds(entry.id, edit reserved) { continue }
+    invariant is_heap(line.items(), goes_before)
+      and order.has_passed(pools, passed, reserved, line.items())
+    invariant every other in passed { not order.is_ahead(id, other) }
+    invariant every other in 0..@size() {
+      if order.is_ready(other) and not order.is_ahead(id, other) and not pools.fits(other) {
+        passed.has(other)
+          or order.is_blocked(pools, other)
+          or @is_led_by(order, other, line.items())
+      }
+    }
+
+    spec earlier = reserved
+    is_held = pools.holds(entry.id, edit reserved)
+    proof turn_follows_the_rule(order, pools, passed, earlier, reserved, entry.id)
+    proof the_rest_of_the_lane_is_blocked(order, pools, entry.id)
+    spec passed += [entry.id]
+    prove every other in 0..@size() {
+      if order.is_ready(other) and not order.is_ahead(id, other) and not pools.fits(other) {
+        passed.has(other)
+          or order.is_blocked(pools, other)
+          or @is_led_by(order, other, line.items())
+          or (not is_held and @lane_by_task[other] == @lane_by_task[entry.id])
+      }
+    }
+
+    if is_held { continue }
+    spec rest = line.items()
 
     // This task is passed over, so a later one in its lane may still reserve a pool.
     if @first_misfit(pools, @lane_by_task[entry.id], last) is some(next) {
+      proof the_rest_of_the_lane_is_blocked(order, pools, next.id)
+      prove pools.are_same_for(next.id, entry.id) and not order.is_ahead(next.id, entry.id)
       line.push(next, goes_before)
+      prove line.items().has(next) and every other in rest { line.items().has(other) }
+      prove every other in 0..@size() {
+        if order.is_ready(other)
+            and not order.is_ahead(id, other)
+            and not pools.fits(other)
+            and @lane_by_task[other] == @lane_by_task[entry.id] {
+          not order.is_ahead(other, next.id)
+        }
+      }
     }
   }
 
@@ -215,7 +281,7 @@ fn ReadyQueue.add_entries(edit self, board: Board) {
   claim stays_sound(old self, self, board.links)
 
   // Starts afresh if most entries are out of date, so that they can't fill the memory.
-  if @count_entries() > 2 * @ranks.size {
+  if @has_more_entries_than(2 * @ranks.size) {
     for edit lane in @lanes { lane.clear() }
     @unranked = List.filled_by(@ranks.size, id => id)
   }
@@ -357,12 +423,20 @@ spec fn ReadyQueue.longest_after(self, board: Board, id: Id, count: Int) -> Int 
   max(others, @cost(next) + @longest_after(board, next, board.links.successors[next].size))
 }
 
-// No ready task has a longer chain, or an equal one and an earlier id.
-pub spec fn ReadyQueue.goes_first(self, board: Board, id: Id) -> Bool {
-  every other in 0..board.stages.size {
-    if board.may_start(other) {
-      @chain(board, other) < @chain(board, id)
-        or (@chain(board, other) == @chain(board, id) and id <= other)
+// Each task is in the lane for the pools that it needs.
+pub spec fn ReadyQueue.has_lanes_for(self, pools: Pools) -> Bool {
+  every id, lane in @lane_by_task {
+    @combinations.keys().get(lane) is some(needed) and pools.are_needed_by(needed, id)
+  }
+}
+
+pub spec fn sets_lane(before: ReadyQueue, after: ReadyQueue, id: Int, needed: [PoolId]) -> Bool {
+  every other, lane in after.lane_by_task {
+    if other == id {
+      after.combinations.key_at(lane) == needed
+    } else {
+      before.lane_by_task.get(other) == lane
+        and after.combinations.key_at(lane) == before.combinations.key_at(lane)
     }
   }
 }

@@ -12,6 +12,8 @@ fn Schedule.new(costs: [u32], edges: [(Id, Id)]) -> Schedule {
   schedule
 }
 
+fn ReadyQueue.count_entries(self) -> Int { @lanes.sum(lane => lane.size) }
+
 fn Schedule.pop(edit self) -> Id? {
   id = try @queue.pop(@board, Pools(Map()))
   expect @board.release(id)

@@ -10,8 +10,8 @@ type Undone { reopened: List<Id> = [], canceled: List<Id> = [], withdrawn: List<
 // Reopens a task and all that depended on its outcome.
 fn State.redo(edit self, start: Id) -> Retry {
   proved require @is_consistent() and @has_started(start)
-  proved require @is_settled_but_for([])
-  claim @is_settled_but_for([])
+  proved require @is_settled_but_for([]) and @pools.are_taken_by(@board.stages)
+  claim @is_settled_but_for([]) and @pools.are_taken_by(@board.stages)
   claim @is_consistent() and keeps_history(old self, self) and keeps_costs(old self, self)
   claim (old self).undoes_just_enough(start, (old self).stages_after(result))
   claim carries_out(old self, self, result) and keeps_holding_up(old self, self)
@@ -20,7 +20,8 @@ fn State.redo(edit self, start: Id) -> Retry {
   claim @are_true(result.skipped) and @has_the_new_skips(result.skipped, old @board.stages)
 
   undone = @undo_from(start)
-  for id in undone.canceled { @pools.give_back(id) }
+  @pools.give_back_all(undone.canceled)
+  prove @pools.are_taken_by(@board.stages)
   var report = @report(undone)
   prove (old self).stages_after(report) == @board.stages and (old self).is_accurate(report) by {
     report_is_accurate(old self, self, undone, report)

@@ -61,6 +61,12 @@ spec fn keeps_costs(before: State, after: State) -> Bool {
   }
 }
 
+spec fn keeps_needs(before: State, after: State) -> Bool {
+  every id: Id {
+    if before.exists(id) { pools.keeps_needs(before.pools, after.pools, id) }
+  }
+}
+
 // ## Statuses and outcomes
 
 spec fn State.is_at(self, name: Str, stage: Stage) -> Bool {
@@ -102,8 +108,10 @@ spec fn records_outcome(before: State, after: State, name: Text, outcome: Outcom
 // ## Releases and their inputs
 
 spec fn State.goes_first(self, name: Text) -> Bool {
-  @ids.get(name) is some(id) and @queue.goes_first(@board, id)
+  @ids.get(name) is some(id) and @queue.line(@board).goes_first(@pools, id)
 }
+
+spec fn State.holds_every_ready_task(self) -> Bool { @queue.line(@board).holds_all(@pools) }
 
 // Whether a task has been released, and was given this predecessor's outcome.
 spec fn State.was_given(self, id: Id, predecessor: Id) -> Bool {
@@ -155,6 +163,36 @@ spec fn State.is_justified(self, id: Id) -> Bool {
 
 spec fn State.count_inputs(self, id: Id, among: [Id]) -> Int {
   among.count(other => @was_given(id, other))
+}
+
+// ## Pools
+
+// The tasks are in the graph with their needs, which the pools are large enough for.
+spec fn State.has_needs_of(self, tasks: [Task]) -> Bool {
+  every task in tasks {
+    @ids.get(task.name) is some(id)
+      and @pools.has_needs(id, task.needs)
+      and @pools.can_meet(task.needs)
+  }
+}
+
+spec fn State.is_described_by(self, pool: Int, report: Pool) -> Bool {
+  0 <= pool < @pools.sizes.size
+    and report.name == @pools.sizes.key_at(pool)
+    and report.size == @pools.sizes.value_at(pool)
+    and report.free == @pools.stocks[pool].free
+    and every attempt: Attempt {
+      report.holders.has(attempt)
+        == (@is_running(attempt) and @pools.need(@ids[attempt.name], pool) > 0)
+    }
+}
+
+spec fn State.is_held_by_just(self, name: Str, names: [Text]) -> Bool {
+  @ids.get(name) is some(id) and every pool_name: Text {
+    names.has(pool_name)
+      == (@pools.sizes.position(pool_name) is some(pool)
+        and @queue.line(@board).is_held_by(@pools, id, pool))
+  }
 }
 
 // ## Skips
@@ -296,9 +334,8 @@ spec fn State.has_fault(self, tasks: [Task], refusal: Refusal) -> Bool {
     :too_late_for(name) => any names: List<Text> {
       are_new_predecessors(tasks, name, names) and @would_regret(name, names.size)
     }
-    :unknown_pool(name, pool) => not @pools.sizes.has(pool) and any task in tasks {
-      task.name == name and any need in task.needs { need.pool == pool }
-    }
+    :unknown_pool(name, pool) => not @pools.sizes.has(pool)
+      and any task in tasks { task.name == name and pools.names(task.needs, pool) }
     :needs_too_much(name, pool) => @pools.sizes.get(pool) is some(size) and any task in tasks {
       task.name == name and pools.units_of(task.needs, pool) > size
     }

@@ -30,6 +30,7 @@ type State {
     max(record.added_at, max(record.released_at, record.ended_at)) <= @event_count
   }
   claim @event_count >= 0 and every record in @records { record.added_at >= 0 }
+  claim @queue.has_lanes_for(@pools)
   // Names and ids correspond, one to one.
   claim @records.size == @board.stages.size and @records.size == @queue.size()
   claim every id, record in @records { @ids.get(record.name) == id }
@@ -144,6 +145,9 @@ fn State.status_of(self, id: Id) -> Status {
 }
 
 fn State.describe_pool(self, pool: PoolId) -> Pool {
+  proved require @pools.are_taken_by(@board.stages)
+  claim @is_described_by(pool, result)
+
   stock = @pools.stocks[pool]
   Pool {
     name: @pools.sizes.key_at(pool),

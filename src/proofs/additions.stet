@@ -5,6 +5,7 @@ part of readytasks
 spec fn State.is_plan_for(self, tasks: [Task], addition: Addition) -> Bool {
   @are_next_ids(tasks, addition.new_ids)
     and (every task in tasks { gets_enough_edges(task, addition.new_ids, addition.edges) })
+    and (every task in tasks { @pools.can_meet(task.needs) })
     and @keeps_verdicts(addition.edges)
     and addition.placement.allows(@board.links, addition.edges)
     and @are_declared_edges(tasks, addition.new_ids, addition.edges)

@@ -25,3 +25,30 @@ spec fn only_measures(before: ReadyQueue, after: ReadyQueue) -> Bool {
 spec fn ReadyQueue.has_all(self, ids: [Id]) -> Bool {
   every id in ids { id < @ranks.size }
 }
+
+// Each ready task has an entry with its true chain.
+spec fn ReadyQueue.is_lined_up(self, order: Line) -> Bool {
+  order.ready.size == @ranks.size and every id, rank in @ranks {
+    (rank.phase is :ready) == order.is_ready(id)
+      and if rank.phase is :ready {
+        rank.chain is some(chain)
+          and chain == order.chain(id)
+          and @lanes[@lane_by_task[id]].items().has(Entry { chain, id })
+      }
+  }
+}
+
+// These entries include the first task of each of the first `count` lanes.
+spec fn ReadyQueue.has_firsts(self, order: Line, entries: [Entry], count: Int) -> Bool {
+  order.has_entries(entries) and every id, lane in @lane_by_task {
+    if order.is_ready(id) and lane < count { @is_led_by(order, id, entries) }
+  }
+}
+
+spec fn keeps_good_entries(before: ReadyQueue, after: ReadyQueue) -> Bool {
+  after.lanes.size == before.lanes.size and every lane, entries in before.lanes {
+    every entry in entries.items() {
+      if before.is_up_to_date(entry, lane) { after.lanes[lane].items().has(entry) }
+    }
+  }
+}

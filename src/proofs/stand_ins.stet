@@ -223,6 +223,14 @@ proof fn parents_stand_in(
   }
 
   prove every edge: Edge { edges.has(edge) == stands_in(before, after, edge) }
+  prove every id, ids in before.board.links.predecessors {
+    every child in ids {
+      if not after.exists(child) and after.needs_all(id) {
+        before.stand_in(child, after.board.stages) is some(parent)
+          and edges.has(Edge { from: parent, to: id })
+      }
+    }
+  }
 }
 
 proof fn same_stand_in(state: State, child: Id, earlier: [Stage], later: [Stage]) {

@@ -1,0 +1,78 @@
+// Why going through the lanes' first tasks gives the same answers as going through every ready
+// task.
+
+part of ready_queue
+
+proof fn fewer_are_ahead(line: Line, earlier: Int, later: Int) {
+  about line.is_ahead(earlier, later), line.count_ahead(later)
+  claim if line.is_ahead(earlier, later) { line.count_ahead(earlier) < line.count_ahead(later) }
+}
+
+spec fn Line.has_entries(self, entries: [Entry]) -> Bool {
+  every entry in entries { @is_ready(entry.id) and entry.chain == @chain(entry.id) }
+}
+
+// One of the entries is this task's, or is ahead of it in its lane.
+spec fn ReadyQueue.is_led_by(self, order: Line, id: Int, entries: [Entry]) -> Bool {
+  any entry in entries {
+    @lane_by_task.get(entry.id) == @lane_by_task.get(id) and not order.is_ahead(id, entry.id)
+  }
+}
+
+// These tasks have had their turns, ahead of these entries.
+spec fn Line.has_passed(
+  self,
+  pools: Pools,
+  passed: [Id],
+  reserved: [Bool],
+  entries: [Entry],
+) -> Bool {
+  @has_entries(entries)
+    and reserved.size == pools.stocks.size
+    and (every pool, flag in reserved {
+      flag == any id in passed { @reserves(pools, id, pool) }
+    })
+    and every id in passed {
+      every entry in entries { not @is_ahead(entry.id, id) }
+    }
+}
+
+proof fn turn_follows_the_rule(
+  line: Line,
+  pools: Pools,
+  passed: [Id],
+  before: [Bool],
+  after: [Bool],
+  id: Id,
+) {
+  require line.ready.size <= 1 << 56 and line.is_ready(id) and pools.takes_turn(id, before, after)
+  require every pool, flag in before {
+    flag == any other in passed { line.reserves(pools, other, pool) }
+  }
+
+  require every other in passed { not line.is_ahead(id, other) }
+  require every other: Id {
+    if line.is_ahead(other, id) {
+      passed.has(other) or line.is_blocked(pools, other) or pools.fits(other)
+    }
+  }
+
+  claim line.may_release(pools, id) == (pools.fits(id) and not pools.needs_any(id, before))
+  claim every pool, flag in after { flag == (before[pool] or line.reserves(pools, id, pool)) }
+
+  prove if line.is_blocked(pools, id) { pools.needs_any(id, before) }
+  prove if pools.needs_any(id, before) {
+    line.is_blocked(pools, id) or (passed.has(id) and not pools.fits(id))
+  }
+}
+
+proof fn the_rest_of_the_lane_is_blocked(line: Line, pools: Pools, id: Id) {
+  require line.is_ready(id)
+  claim every other in 0..line.ready.size {
+    if not line.may_release(pools, id)
+        and line.is_ahead(id, other)
+        and pools.are_same_for(id, other) {
+      line.is_blocked(pools, other)
+    }
+  }
+}

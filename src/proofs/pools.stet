@@ -1,0 +1,61 @@
+// Why the pools' counts are right.
+
+part of pools
+
+pub spec fn gives_back(before: Pools, after: Pools, ids: [Id]) -> Bool {
+  after.stocks.size == before.stocks.size and every pool, stock in after.stocks {
+    every id: Id {
+      stock.holders.get(id)
+        == if ids.has(id) and before.need(id, pool) > 0 {
+          none
+        } else {
+          before.stocks[pool].holders.get(id)
+        }
+    }
+  }
+}
+
+pub proof fn idle_pools_fit_all(pools: Pools, stages: [Stage]) {
+  require pools.are_taken_by(stages)
+  claim stages.has(:running) or every id: Id { pools.fits(id) }
+}
+
+pub proof fn holders_add_up(pools: Pools, pool: PoolId, stages: [Stage]) {
+  require pools.are_taken_by(stages)
+  claim if pools.stocks.get(pool) is some(stock) {
+    stock.holders.values().sum() == pools.units_in_use(pool, stages)
+  }
+
+  if pools.stocks.get(pool) is some(stock) {
+    sum_by_ids(stock.holders.entry_list(), stages.size)
+    prove every id in 0..stages.size {
+      units_at(stock.holders.entry_list(), id)
+        == if stages.get(id) == :running { pools.need(id, pool) } else { 0 }
+    } by {
+      one_entry_counts(stock.holders.entry_list(), id)
+    }
+  }
+}
+
+spec fn units_at(entries: [MapEntry<Id, u32>], id: Int) -> Int {
+  entries.sum(entry => if entry.key == id { Int(entry.value) } else { 0 })
+}
+
+proof fn sum_by_ids(entries: [MapEntry<Id, u32>], count: Int) {
+  require count >= 0
+  claim entries.sum(entry => if entry.key < count { Int(entry.value) } else { 0 })
+    == range_list(0, count).sum(id => units_at(entries, id))
+
+  if count > 0 {
+    sum_by_ids(entries, count - 1)
+    prove entries.sum(entry => if entry.key < count { Int(entry.value) } else { 0 })
+      == entries.sum(entry => if entry.key < count - 1 { Int(entry.value) } else { 0 })
+        + units_at(entries, count - 1)
+  }
+}
+
+proof fn one_entry_counts(entries: [MapEntry<Id, u32>], id: Int) {
+  require entries.all_distinct(entry => entry.key)
+  claim every entry in entries { entry.key != id or units_at(entries, id) == entry.value }
+  claim entries.any(entry => entry.key == id) or units_at(entries, id) == 0
+}
