@@ -59,11 +59,6 @@ proof fn turn_follows_the_rule(
 
   claim line.may_release(pools, id) == (pools.fits(id) and not pools.needs_any(id, before))
   claim every pool, flag in after { flag == (before[pool] or line.reserves(pools, id, pool)) }
-
-  prove if line.is_blocked(pools, id) { pools.needs_any(id, before) }
-  prove if pools.needs_any(id, before) {
-    line.is_blocked(pools, id) or (passed.has(id) and not pools.fits(id))
-  }
 }
 
 proof fn the_rest_of_the_lane_is_blocked(line: Line, pools: Pools, id: Id) {

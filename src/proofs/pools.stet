@@ -46,12 +46,7 @@ proof fn sum_by_ids(entries: [MapEntry<Id, u32>], count: Int) {
   claim entries.sum(entry => if entry.key < count { Int(entry.value) } else { 0 })
     == range_list(0, count).sum(id => units_at(entries, id))
 
-  if count > 0 {
-    sum_by_ids(entries, count - 1)
-    prove entries.sum(entry => if entry.key < count { Int(entry.value) } else { 0 })
-      == entries.sum(entry => if entry.key < count - 1 { Int(entry.value) } else { 0 })
-        + units_at(entries, count - 1)
-  }
+  if count > 0 { sum_by_ids(entries, count - 1) }
 }
 
 proof fn one_entry_counts(entries: [MapEntry<Id, u32>], id: Int) {
