@@ -103,10 +103,7 @@ pub fn Pools.has_room_for(self, id: Id) -> Bool {
 pub fn Pools.take_units(edit self, id: Id) {
   proved require @fits(id) and every stock in @stocks { not stock.holders.has(id) }
   claim every pool, stock in @stocks {
-    every other: Id {
-      stock.holders.get(other)
-        == if other == id { @share(id, pool) } else { (old @stocks)[pool].holders.get(other) }
-    }
+    sets_holder((old @stocks)[pool], stock, id, @share(id, pool))
   }
 
   claim never panics
@@ -115,14 +112,7 @@ pub fn Pools.take_units(edit self, id: Id) {
   for pool, units in needs {
     invariant @stocks.size == old @stocks.size and every other, stock in @stocks {
       if needs.has(other) and not _rest.has(other) {
-        stock.free + stock.holders.values().sum() == @sizes.value_at(other) and every holder: Id {
-          stock.holders.get(holder)
-            == if holder == id {
-              needs.get(other)
-            } else {
-              (old @stocks)[other].holders.get(holder)
-            }
-        }
+        sets_holder((old @stocks)[other], stock, id, needs.get(other))
       } else {
         identical(stock, (old @stocks)[other])
       }
@@ -139,13 +129,10 @@ pub fn Pools.give_back(edit self, id: Id) {
   needs = @needs.get(id) else return
   for pool, _ in needs {
     invariant @stocks.size == old @stocks.size and every other, stock in @stocks {
-      stock.free + stock.holders.values().sum() == @sizes.value_at(other) and every holder: Id {
-        stock.holders.get(holder)
-          == if holder == id and needs.has(other) and not _rest.has(other) {
-            none
-          } else {
-            (old @stocks)[other].holders.get(holder)
-          }
+      if needs.has(other) and not _rest.has(other) {
+        sets_holder((old @stocks)[other], stock, id, none)
+      } else {
+        identical(stock, (old @stocks)[other])
       }
     }
 

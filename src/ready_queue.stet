@@ -165,11 +165,7 @@ pub fn ReadyQueue.pools_holding(edit self, board: Board, pools: Pools, id: Id) -
       and order.has_passed(pools, passed, reserved, line.items())
     invariant every other in passed { not order.is_ahead(id, other) }
     invariant every other in 0..@size() {
-      if order.is_ready(other) and not order.is_ahead(id, other) and not pools.fits(other) {
-        passed.has(other)
-          or order.is_blocked(pools, other)
-          or @is_led_by(order, other, line.items())
-      }
+      order.is_accounted_for(pools, id, passed, other) or @is_led_by(order, other, line.items())
     }
 
     spec earlier = reserved
@@ -178,32 +174,20 @@ pub fn ReadyQueue.pools_holding(edit self, board: Board, pools: Pools, id: Id) -
     proof the_rest_of_the_lane_is_blocked(order, pools, entry.id)
     spec passed += [entry.id]
     prove every other in 0..@size() {
-      if order.is_ready(other) and not order.is_ahead(id, other) and not pools.fits(other) {
-        passed.has(other)
-          or order.is_blocked(pools, other)
-          or @is_led_by(order, other, line.items())
-          or (not is_held and @lane_by_task[other] == @lane_by_task[entry.id])
-      }
+      order.is_accounted_for(pools, id, passed, other)
+        or @is_led_by(order, other, line.items())
+        or (not is_held and @lane_by_task[other] == @lane_by_task[entry.id])
     }
 
     if is_held { continue }
-    spec rest = line.items()
 
     // This task is passed over, so a later one in its lane may still reserve a pool.
-    if @first_misfit(pools, @lane_by_task[entry.id], last) is some(next) {
-      proof the_rest_of_the_lane_is_blocked(order, pools, next.id)
-      prove pools.are_same_for(next.id, entry.id) and not order.is_ahead(next.id, entry.id)
-      line.push(next, goes_before)
-      prove line.items().has(next) and every other in rest { line.items().has(other) }
-      prove every other in 0..@size() {
-        if order.is_ready(other)
-            and not order.is_ahead(id, other)
-            and not pools.fits(other)
-            and @lane_by_task[other] == @lane_by_task[entry.id] {
-          not order.is_ahead(other, next.id)
-        }
-      }
-    }
+    next = @first_misfit(pools, @lane_by_task[entry.id], last) else continue
+    proof the_rest_of_the_lane_is_blocked(order, pools, next.id)
+    prove pools.are_same_for(next.id, entry.id) and not order.is_ahead(next.id, entry.id)
+    spec rest = line.items()
+    line.push(next, goes_before)
+    proof pushing_keeps_leaders(self, order, rest, line.items(), next)
   }
 
   pools.needed_by(id).filter(pool => reserved[pool])

@@ -37,6 +37,34 @@ spec fn Line.has_passed(
     }
 }
 
+// The task has had its turn, or reserves nothing by the time that `last` has had its own.
+spec fn Line.is_accounted_for(self, pools: Pools, last: Id, passed: [Id], id: Id) -> Bool {
+  passed.has(id)
+    or not @is_ready(id)
+    or @is_ahead(last, id)
+    or pools.fits(id)
+    or @is_blocked(pools, id)
+}
+
+proof fn pushing_keeps_leaders(
+  queue: ReadyQueue,
+  order: Line,
+  before: [Entry],
+  after: [Entry],
+  next: Entry,
+) {
+  require is_permutation(after, before + [next])
+  claim every id in 0..queue.size() {
+    if queue.is_led_by(order, id, before)
+        or (queue.lane_by_task.get(id) == queue.lane_by_task.get(next.id)
+          and not order.is_ahead(id, next.id)) {
+      queue.is_led_by(order, id, after)
+    }
+  }
+
+  prove after.has(next) and every entry in before { after.has(entry) }
+}
+
 proof fn turn_follows_the_rule(
   line: Line,
   pools: Pools,

@@ -2,6 +2,14 @@
 
 part of pools
 
+// This task now holds these units. The other holders are as they were, and so is the total.
+pub spec fn sets_holder(before: Stock, after: Stock, id: Id, units: u32?) -> Bool {
+  after.free + after.holders.values().sum() == before.free + before.holders.values().sum()
+    and every other: Id {
+      after.holders.get(other) == if other == id { units } else { before.holders.get(other) }
+    }
+}
+
 pub spec fn gives_back(before: Pools, after: Pools, ids: [Id]) -> Bool {
   after.stocks.size == before.stocks.size and every pool, stock in after.stocks {
     every id: Id {

@@ -141,6 +141,9 @@ proof fn inheriting_is_safe(before: State, after: State, added: [Edge]) {
 
   prove after.board.has_no_loose_edges()
   prove after.knows_its_children()
+
+  // The next step only just passes without this one.
+  prove every edge in added { links.sources(added, edge.to).has(edge.from) }
   prove after.knows_what_is_inherited()
 }
 
@@ -223,6 +226,8 @@ proof fn parents_stand_in(
   }
 
   prove every edge: Edge { edges.has(edge) == stands_in(before, after, edge) }
+  prove every id: Id { after.exists(id) == isolated.exists(id) }
+  prove only_adds_stand_ins(before, after)
   prove every id, ids in before.board.links.predecessors {
     every child in ids {
       if not after.exists(child) and after.needs_all(id) {
