@@ -1,7 +1,7 @@
 # readytasks
 A Stet package that follows a dependency graph as work finishes, and says what may start next. Your
-build tool or pipeline runs the tasks. The tracker releases them, longest remaining chain first,
-spreads skips from failures, and works out what a retry has to redo.
+build tool or pipeline runs the tasks. The tracker releases them, longest remaining chain first, once
+there's room for them. It spreads skips from failures, and works out what a retry has to redo.
 
 Add it to your program with `stet add PATH/TO/THIS/FOLDER local/readytasks`.
 
@@ -51,8 +51,8 @@ A chain's length is the sum of its tasks' `cost`, which is 1 unless you give it.
 ## Calls
 | Call | What it does |
 |-|-|
-| `Tracker(tasks)` | Starts tracking a graph. |
-| `release()` | Hands out the next attempt, or returns none if nothing is ready now. |
+| `Tracker(tasks)`, `Tracker(tasks, pool_sizes)` | Starts tracking a graph. |
+| `release()` | Hands out the next attempt, or returns none if no task is ready, or all that are ready are held. |
 | `finish(attempt, outcome)` | Records `:succeeded` or `:failed`, and returns the new skips. |
 | `add_children(attempt, tasks)` | Adds tasks for a running attempt, and returns the new skips. |
 | `retry(name)` | Reopens a failed, succeeded or running task, and whatever depended on its outcome. |
@@ -60,6 +60,8 @@ A chain's length is the sum of its tasks' `cost`, which is 1 unless you give it.
 | `status(name)`, `statuses()` | Say whether tasks are waiting, ready, running, succeeded, failed or skipped. |
 | `causes(name)`, `skips()` | Name the original failures behind one skip, or behind each. |
 | `is_finished()` | Says whether every task has ended. |
+| `pools()` | Lists each pool's size, its free units, and the running attempts that hold the rest. |
+| `held_by(name)` | Lists the pools that hold a task, or returns none if there's no such task. |
 
 A call that can't be carried out fails with a `Refusal`, such as `:cycle(names)`, and changes nothing.
 
@@ -100,13 +102,66 @@ Task { name: "unpack", after: ["mirror", "pick"], condition: :any_succeeded },
 succeed only if one of those did. Retrying "search" then makes "pick" wait again, so "unpack" isn't
 skipped while there may be more to try.
 
+## Pools
+A pool is a number of units, such as connections or gigabytes, that running tasks share. A ready task is
+*held* until there's room for it.
+
+```stet
+import local/readytasks { Need, Task, Tracker }
+
+fn main() {
+  tasks = [
+    Task { name: "load", cost: 9, needs: [Need { pool: "db" }, Need { pool: "memory", units: 2 }] },
+    Task { name: "link", cost: 8, needs: [Need { pool: "memory", units: 4 }] },
+    Task { name: "lint", needs: [Need { pool: "memory" }] },
+    Task { name: "report", needs: [Need { pool: "db" }] },
+  ]
+
+  var tracker = Tracker(tasks, Map.of_pairs([("db", 2), ("memory", 4)]))
+  while tracker.release() is some(attempt) { Console.print("running {attempt.name}") }
+  for pool in tracker.pools() { Console.print("{pool.name} has {pool.free} of {pool.size} free") }
+  for task in tasks {
+    if tracker.held_by(task.name) is some(pools) and not pools.is_empty() {
+      Console.print("{task.name} is held by {pools.join(", ")}")
+    }
+  }
+}
+```
+```text
+running load
+running report
+db has 0 of 2 free
+memory has 2 of 4 free
+link is held by memory
+lint is held by memory
+```
+
+"lint" would fit, but "link" is ahead of it, and has reserved the memory so that small tasks can't
+starve it. Each release goes through the ready tasks in order, with no pool reserved at first:
+1. A task that needs a reserved pool is held, and reserves nothing.
+2. Otherwise, a task that needs more of some pools than is free is held, and reserves just those.
+3. Otherwise, that task is released.
+
+An attempt takes its units when it's released, and gives them back when it succeeds, fails or is
+canceled by a retry. A held task's status is still ready. `held_by` goes through the tasks in the same
+way, passing over those that could be released, and gives those of the task's pools that are then
+reserved.
+
+A task that names an unknown pool is refused with `:unknown_pool`, even for 0 units, and one that needs
+more than a pool's size with `:needs_too_much`. If a task lists a pool twice, it needs the sum.
+
+**Don't have a running task wait for other tasks while it holds units.** A parent keeps its units
+while it runs. If it waits for a child that's held until they're free, neither will ever end, and the
+tracker can't tell. That can happen even to a child that would fit, if a bigger task has reserved the
+pool. Let the parent finish, and put the rest of its work in a task that comes after the children.
+
 ## What's proved
 These hold for any graph, after any calls. The claims are in readytasks.stet and src/laws.stet, and
-src/rules.stet defines their terms.
+src/rules.stet, src/holds.stet and src/pools.stet define their terms.
 
 **What it holds**
-- The tracker holds just the tasks, conditions, costs and edges that it was given, and the edges that
-  parents have taken over, each edge once. They stay until a retry withdraws their task.
+- The tracker holds just the pools, tasks, conditions, costs, needs and edges that it was given, and the
+  edges that parents have taken over, each edge once. They stay until a retry withdraws their task.
 - An outcome is accepted exactly when its attempt is running, and so only once. It's recorded as
   given, and the only other tasks that end are those that it skips.
 - `status`, `statuses`, `inputs` and `is_finished` report what it holds.
@@ -121,10 +176,19 @@ src/rules.stet defines their terms.
 - A task is released only when its predecessors' outcomes meet its condition. They go on meeting it
   until the task is reopened or withdrawn.
 - No attempt is released twice, even if its task is withdrawn and added again.
-- No ready task has a longer remaining chain than the one that's released.
-- `release` returns none exactly when no task is ready. Until every task has ended, one is ready or
-  running.
+- The task that's released isn't held, and every ready task that has a longer remaining chain is.
+- `release` returns none exactly when every ready task is held, and no task or pool then changes. A task
+  that needs no pool is never held.
+- Until every task has ended, one is ready or running. If none is running, `release` then gives a task.
 - `release` can't panic, unless a count of calls or a chain's length overflows 64 bits.
+
+**Pools**
+- A pool's free units are its size less what its running attempts need, and never below zero. `pools`
+  reports that, and exactly those attempts, for each pool in the order given.
+- Tasks are held just as the three rules above say.
+- `held_by` names exactly the pools that hold a task, and at least one if it's held. It changes no task,
+  cost or pool, and nor does it change the order of release.
+- No task is accepted that names an unknown pool, or needs more than a pool's size.
 
 **Skips**
 - A task that hasn't been released is skipped exactly when its condition couldn't be met even if all
@@ -157,22 +221,27 @@ panic.
 - A task's first attempt has the number 1.
 - Of two equal chains, the task whose name was first added goes first. Lists come in that order, with
   no repeats.
+- `held_by` lists its pools in the order given.
 - Where a retry's new edges would make a loop together, which of them is left out.
 - Calls end, and the other calls don't panic.
 
 The tests compare every call with a slow, plain model, on random runs in which tasks overlap. Their
-graphs start with 1 to 200 tasks, with costs up to the largest. test/release_order.stet runs 100,000
-tasks with failures, children and retries, and every 2,500 attempts it checks the order of all that's
-ready.
+graphs start with 1 to 200 tasks, with costs up to the largest. Those with pools start with up to 5
+pools and 39 tasks. test/release_order.stet runs 100,000 tasks with failures, children and retries,
+and every 2,500 attempts it checks the order of all that's ready.
 
 ## Speed
 test/large_graphs.stet runs six awkward shapes of 100,000 tasks, each in about a second or less. With
-a million tasks, five take 2 to 4 seconds, and the peak memory is about 900 MB. The sixth takes about
+a million tasks, five take 2 to 4 seconds, and the peak memory is about 950 MB. The sixth takes about
 100 seconds, since 40% of its tasks are skipped, as in the table's first row.
 
 test/growth.stet checks that three kinds of call stay quick in a large graph: an addition that names
 tasks that are close together, a call that skips many tasks with few causes each, and a retry in which
 parents stand in for many children.
+
+test/large_pools.stet runs 100,000 tasks with half of them held at once, and asks what holds each. Their
+needs all differ in amount. That takes under half a second with one pool, and about 2 seconds over 100
+combinations of pools.
 
 A call can still cost a pass over much of the graph, so a run that keeps making such calls takes time
 that grows with the square of its size. These were measured with 100,000 tasks:
@@ -183,6 +252,11 @@ that grows with the square of its size. These were measured with 100,000 tasks:
 | One task needs all the others, and 1% of them fail and are retried | 4 to 11 | Each skip and retry has all the ready tasks ranked again. |
 | 50,000 ready tasks each add a child to the chain that they all lead to | 100 | Each addition has them all ranked again. |
 | 50,000 parents' children hold up one task, and every parent is retried | 3 to 4 | Each withdrawal goes through that task's edges. |
+| The ready tasks need 1,000 different combinations of pools, or 10,000 | 10, or 120 | Each `release` and `held_by` looks at every combination that a task has needed. |
+| 50,000 ready tasks need a pool that has room, and `held_by` is asked about each | 60 | Each call goes through the tasks that share pools with one that it passes over. |
+
+So to ask about many tasks, wait until `release` has returned none. Held tasks count as ready in the
+second and third rows, so a full pool can make those more likely.
 
 An addition that names tasks that are far apart may search all that's between them for a loop, and so
 may later ones in that stretch. The same goes for an edge that a parent takes over. If those edges would
