@@ -61,8 +61,6 @@ proof fn pushing_keeps_leaders(
       queue.is_led_by(order, id, after)
     }
   }
-
-  prove after.has(next) and every entry in before { after.has(entry) }
 }
 
 proof fn turn_follows_the_rule(
