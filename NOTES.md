@@ -1,9 +1,13 @@
 # Notes
 
 ## Open questions about the spec
-- **Should a need of 0 units of an unknown pool be refused?** Needing 0 units is the same as not needing
-  the pool, but naming an unknown pool is refused. For now it's refused, so that a misspelled name is
-  caught whatever its amount.
+- **What should a size below the units in use do?** The ticket allows any size, but running attempts
+  keep their units, and free units are never below zero (rules 10 and 11). For now it's refused, and the
+  refusal says how many are in use. Letting the pool stay overdrawn until they end would change rule 10.
+- **What should a size below a task's need do?** That task could never be released, and the work would
+  stall (rule 7). For now it's refused, and the refusal names the task. That goes for a task that has
+  ended too, since a retry could reopen it (rule 9). So one large task that ran at night keeps its pool
+  from going below its need by day. The other choice is to accept the size, and refuse such a retry.
 
 ## Rules that must always hold
 1. No task is handed out twice for one attempt, and a late result from an old attempt never counts.
@@ -19,6 +23,7 @@
    withdrawn children held it up, unless waiting would make a loop.
 9. A retry never creates a loop or stalls the work.
 10. A pool's free units are always its size less what its running attempts need, and never below zero.
+11. Changing a size never releases, cancels, skips or reopens a task, and a running attempt keeps its units.
 
 ## Other rules
 - Of two ready tasks with equal chains, the one whose name was first added goes first. Lists of tasks
@@ -55,8 +60,12 @@
   succeeds, fails or is canceled, even by a retry that withdraws its task.
 - A child has only its own needs, and its parent keeps its units while it runs. A task that's added again
   has its new needs.
-- A task that names an unknown pool, or needs more than a pool's size, has its whole graph or addition
-  refused. If it lists a pool twice, it needs the sum. A pool's size may be 0.
+- A task that names an unknown pool, even for 0 units, or needs more than a pool's size at the time, has
+  its whole graph or addition refused. If it lists a pool twice, it needs the sum. A pool's size may be 0.
+- A pool can be given a new size between any two calls. Every later call goes by it, even after a retry,
+  and the pool keeps its place in the order of pools.
+- A new size is refused if the pool is unknown, or else if more units are in use, or else if a task needs
+  more. Of such tasks, the first added is named. A withdrawn task's needs don't count.
 - Each release goes through the ready tasks in order, with no pool reserved at first. One that needs a
   reserved pool is held, and reserves nothing. Otherwise, one that needs more of some pools than is free
   is held, and reserves just those. Otherwise it's released.
@@ -69,4 +78,5 @@
   in README.md's table are acceptable, but mustn't get slower. So is one slow retry, when thousands of
   parents' edges would make loops.
 - A run of 100,000 tasks, with half of them held at once, takes a few seconds, even if their needs all
-  differ in amount, over 100 combinations of pools.
+  differ in amount, over 100 combinations of pools. So does one in which sizes change a few hundred times.
+- The few percent that pools cost a program without any is acceptable.
