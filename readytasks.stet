@@ -80,8 +80,12 @@ pub type Refusal =
   | not_released(Text)
   // The task names a pool that the tracker wasn't given.
   | unknown_pool(task: Text, pool: Text)
-  // The task needs more than the pool's size, so it could never be released.
+  // The task needs more than the pool's size, or its new size, so it could never be released.
   | needs_too_much(task: Text, pool: Text)
+  // The tracker wasn't given the pool that's to be resized.
+  | no_such_pool(Text)
+  // Running attempts hold this many of the pool's units, which is more than its new size.
+  | units_in_use(pool: Text, units: u32)
 
 Refusal is Shown {
   fn text(self) -> Text {
@@ -95,6 +99,8 @@ Refusal is Shown {
       :not_released(name) => "{name} is waiting, ready or skipped, so it can't be retried"
       :unknown_pool(task, pool) => "{task} names the pool {pool}, but there's no such pool"
       :needs_too_much(task, pool) => "{task} needs more units than the pool {pool} has"
+      :no_such_pool(pool) => "there's no pool named {pool}"
+      :units_in_use(pool, units) => "the pool {pool} can't be smaller than the {units} in use"
     }
   }
 }
@@ -112,8 +118,9 @@ pub type Tracker { state: State }
   claim every pub method {
     keeps_history(old @state, @state) and keeps_costs(old @state, @state)
   }
-  claim every pub method {
-    keeps_needs(old @state, @state) and identical(@state.pools.sizes, old @state.pools.sizes)
+  claim every pub method { keeps_needs(old @state, @state) }
+  claim every pub method except [resize_pool] {
+    identical(@state.pools.sizes, old @state.pools.sizes)
   }
   // An edge only counts as inherited if a retry added it.
   claim every pub method except [retry] { identical(@state.inherited, old @state.inherited) }
@@ -289,6 +296,20 @@ pub fn Tracker.retry(edit self, name: Str) -> Retry fails Refusal {
   id = @state.find(name) else fail :unknown_task(name)
   if not @state.is_released(id) { fail :not_released(name) }
   @state.redo(id)
+}
+
+// Gives a pool a new size, which later calls go by. This releases nothing. The size has to cover
+// the units that are in use, and each task's need, even if it has ended, since a retry could reopen
+// it.
+pub fn Tracker.resize_pool(edit self, name: Str, size: u32) fails Refusal {
+  pool = @state.pools.sizes.position(name) else fail :no_such_pool(name)
+  in_use = @state.pools.taken(pool)
+  if size < in_use { fail :units_in_use(name, in_use) }
+  if @state.pools.first_too_large(pool, size, @state.board.stages) is some(id) {
+    fail :needs_too_much(@state.records[id].name, name)
+  }
+
+  @state.pools.resize(pool, size)
 }
 
 // Returns the predecessors whose outcomes a running attempt may use. They're those that had

@@ -536,6 +536,8 @@ test "a refusal explains itself" {
     :not_released("a"),
     :unknown_pool("a", "gpu"),
     :needs_too_much("a", "db"),
+    :no_such_pool("gpu"),
+    :units_in_use("db", 3),
   ]
 
   expect refusals.map(refusal => "{refusal}") == [
@@ -548,6 +550,8 @@ test "a refusal explains itself" {
     "a is waiting, ready or skipped, so it can't be retried",
     "a names the pool gpu, but there's no such pool",
     "a needs more units than the pool db has",
+    "there's no pool named gpu",
+    "the pool db can't be smaller than the 3 in use",
   ]
 }
 

@@ -147,6 +147,26 @@ pub fn Pools.give_back_all(edit self, ids: [Id]) {
   for id in ids { @give_back(id) }
 }
 
+// Returns the units that running tasks hold.
+pub fn Pools.taken(self, pool: PoolId) -> u32 { @sizes.value_at(pool) - @stocks[pool].free }
+
+// Returns the first task that hasn't been withdrawn, and needs more of a pool than this size.
+pub fn Pools.first_too_large(self, pool: PoolId, size: u32, stages: [Stage]) -> Id? {
+  if size >= @sizes.value_at(pool) { return none }
+  for id, stage in stages {
+    if stage is not :withdrawn and @needs.get(id)?.get(pool) is some(units) and units > size {
+      return id
+    }
+  }
+
+  none
+}
+
+pub fn Pools.resize(edit self, pool: PoolId, size: u32) {
+  @stocks[pool].free = size - @taken(pool)
+  @sizes.value_at(pool) = size
+}
+
 // Adds up the units that are listed for each pool.
 pub fn units_by_pool(needs: [Need]) -> Map<Text, Int> {
   claim every pool: Text {

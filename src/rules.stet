@@ -339,7 +339,7 @@ spec fn State.has_fault(self, tasks: [Task], refusal: Refusal) -> Bool {
     :needs_too_much(name, pool) => @pools.sizes.get(pool) is some(size) and any task in tasks {
       task.name == name and pools.units_of(task.needs, pool) > size
     }
-    :not_running(_) | :not_released(_) => false
+    :not_running(_) | :not_released(_) | :no_such_pool(_) | :units_in_use(_, _) => false
   }
 }
 

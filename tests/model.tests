@@ -87,7 +87,7 @@ pub fn Model.refuses(self, tasks: [Task], refusal: Refusal) -> Bool {
       and tasks.any(task => task.name == name and task.needs.any(need => need.pool == pool))
     :needs_too_much(name, pool) => @pool_sizes.get(pool) is some(size)
       and tasks.any(task => task.name == name and units(task.needs, pool) > size)
-    :not_running(_) | :not_released(_) => false
+    :not_running(_) | :not_released(_) | :no_such_pool(_) | :units_in_use(_, _) => false
   }
 }
 
