@@ -243,6 +243,17 @@ pub fn Model.pools(self) -> List<Pool> {
   })
 }
 
+// Gives a pool a new size, or else returns the reason that it can't have it.
+pub fn Model.resize_pool(edit self, pool: Str, size: u32) -> Refusal? {
+  if not @pool_sizes.has(pool) { return :no_such_pool(pool) }
+  in_use = @holders(pool).sum(name => @need(name, pool))
+  if in_use > size { return :units_in_use(pool, u32(in_use)) }
+  too_large = @names().filter(name => @need(name, pool) > size)
+  if too_large.first() is some(name) { return :needs_too_much(name, pool) }
+  @pool_sizes[pool] = size
+  none
+}
+
 // Goes through every ready task in order, and gives the pools that hold each.
 pub fn Model.holds(self) -> Map<Text, List<Text>> {
   (statuses, chains) = (@statuses(), @chains())

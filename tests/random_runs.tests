@@ -27,6 +27,7 @@ type Scale {
   children_at_once: Size,
   attempts_per_failure: Size,
   pool_sizes: Map<Text, u32> = Map(),
+  resizes_pools: Bool = false,
 }
 
 const small_scale = Scale {
@@ -58,15 +59,12 @@ fn Trial.start(scale: Scale, take rng: random.Rng, take tasks: List<Task>) -> Tr
 
 fn random_pools(seed: u64) -> Map<Text, u32> {
   var rng = random.new(~seed), sizes = Map<Text, u32>()
-  for _ in 0..1 + rng.below(5) {
-    sizes["pool {rng.below(9)}"] = if rng.below(8) == 0 {
-      u32.max_value()
-    } else {
-      u32(rng.below(7))
-    }
-  }
-
+  for _ in 0..1 + rng.below(5) { sizes["pool {rng.below(9)}"] = random_size(edit rng) }
   sizes
+}
+
+fn random_size(edit rng: random.Rng) -> u32 {
+  if rng.below(8) == 0 { u32.max_value() } else { u32(rng.below(7)) }
 }
 
 // These fit the pools, and come in any order. Some are for 0 units, and some list a pool twice.
@@ -209,6 +207,20 @@ fn Trial.retry_task(edit self, name: Str) {
   }
 }
 
+// The pool is sometimes unknown, and the size is often too small.
+fn Trial.resize_pool(edit self) {
+  pool = @rng.choice(@scale.pool_sizes.keys() + ["unknown"]) else panic("the list isn't empty")
+  size = random_size(edit @rng)
+  expected = @model.resize_pool(pool, size)
+  @tracker.resize_pool(pool, size) catch refusal {
+    expect expected == refusal
+    return
+  }
+
+  expect expected is none
+  @scale.pool_sizes[pool] = size
+}
+
 fn Trial.note_holds(edit self, earlier: Model, withdrawn: [Text]) {
   @holds.retain(hold => not withdrawn.has(hold.task) and not withdrawn.has(hold.parent))
   for task in @model.names() {
@@ -272,6 +284,7 @@ fn run_trial(take trial: Trial) {
       else => trial.retry()
     }
 
+    if trial.scale.resizes_pools and trial.rng.below(2) == 0 { trial.resize_pool() }
     trial.compare()
   }
 }
@@ -286,6 +299,15 @@ test "it agrees when tasks need pools" (seed: u64) {
   for offset in 0..10 {
     own_seed = seed +% u64(offset)
     run_trial(Trial.small(own_seed, Scale { ..small_scale, pool_sizes: random_pools(own_seed) }))
+  }
+}
+
+test "it agrees when the pools' sizes change" (seed: u64) {
+  set_time_limit(120s)
+  for offset in 0..10 {
+    own_seed = seed +% u64(offset)
+    scale = Scale { ..small_scale, pool_sizes: random_pools(own_seed), resizes_pools: true }
+    run_trial(Trial.small(own_seed, scale))
   }
 }
 
@@ -327,6 +349,7 @@ fn Trial.run_to_end(edit self) {
       else => @retry()
     }
 
+    if @scale.resizes_pools and @rng.below(2) == 0 { @resize_pool() }
     @compare()
   }
 
@@ -349,6 +372,15 @@ test "it agrees on dozens of tasks that compete for pools" (seed: u64) {
   var rng = random.new(seed)
   var trial =
     Trial.large(seed, 10 + rng.below(30), 4 + rng.below(80), 2 << rng.below(8), random_pools(seed))
+  trial.run_to_end()
+}
+
+test "dozens of tasks still run to the end after their pools' sizes have changed" (seed: u64) {
+  set_time_limit(120s)
+  var rng = random.new(seed)
+  var trial =
+    Trial.large(seed, 10 + rng.below(30), 4 + rng.below(80), 2 << rng.below(8), random_pools(seed))
+  trial.scale.resizes_pools = true
   trial.run_to_end()
 }
 
