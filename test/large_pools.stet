@@ -1,11 +1,12 @@
-// Runs large graphs in which half the tasks are held at once, and prints how long each took. The
-// argument is the number of tasks in each.
+// Runs large graphs in which many tasks are held at once, or a pool keeps shrinking, and prints how
+// long each took. The argument is the number of tasks in each.
 
 import random
 import readytasks { Attempt, Need, Task, Tracker }
 
 const pool_size: u32 = 4_000_000
 const combination_count = 100
+const resize_count = 500
 
 // A release that went through every held task would take hundreds of times as long as the build.
 const slowest_ratio = 100
@@ -24,6 +25,9 @@ fn main() {
     rng.shuffle(edit pools)
     copy pools[..20]
   }))
+
+  run_shrinking(size, 1)
+  run_shrinking(size, 20)
 }
 
 // A hog fills every pool while the tasks that need none are run. The others have longer chains, and
@@ -66,6 +70,44 @@ fn run(title: Str, size: Size, pool_count: Size, combinations: [List<Int>]) {
 
   taken = Clock.monotonic() - start
   Console.print("{taken.ms()} ms, with {build.ms()} to build and {asked.ms()} to ask why: {title}")
+  if taken > build * slowest_ratio { panic("too slow: {title}") }
+}
+
+// Every task needs every pool, and every new size is smaller, which is the kind that has to be
+// checked against the tasks.
+fn run_shrinking(size: Size, pool_count: Size) {
+  var rng = random.new(3)
+  pools = List.filled_by(pool_count, pool => "pool {pool}")
+  tasks = List.filled_by(size, at => Task {
+    name: "task {at}",
+    cost: u32(rng.below(size)),
+    needs: pools.map(pool => Need { pool, units: u32(pool_size / 8 + at) }),
+  })
+
+  start = Clock.monotonic()
+  var tracker = Tracker(tasks, Map.of(pools, pool => (pool, pool_size)))
+  build = Clock.monotonic() - start
+
+  var resizing = 0s
+  for round in 1..=resize_count {
+    for _ in 0..size / resize_count {
+      attempt = tracker.release() else panic("the work has stalled")
+      tracker.finish(attempt, :succeeded)
+    }
+
+    before = Clock.monotonic()
+    tracker.resize_pool(pools[round % pool_count], u32(pool_size - round))
+    resizing += Clock.monotonic() - before
+  }
+
+  if drain(edit tracker) != size % resize_count { panic("the tasks didn't all run once") }
+
+  taken = Clock.monotonic() - start
+  title = "{resize_count} smaller sizes for {pool_count.with_noun("pool", "pools")}"
+  Console.print(
+    "{taken.ms()} ms, with {build.ms()} to build and {resizing.ms()} to resize: {title}"
+  )
+
   if taken > build * slowest_ratio { panic("too slow: {title}") }
 }
 
