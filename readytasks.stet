@@ -5,7 +5,7 @@ pub module
 
 part src/additions, src/laws, src/retries, src/rules, src/stand_ins, src/state
 part src/proofs/additions, src/proofs/first_causes, src/proofs/refusals
-part src/proofs/releases, src/proofs/retries, src/proofs/stand_ins
+part src/proofs/releases, src/proofs/retries, src/proofs/sizes, src/proofs/stand_ins
 
 import ./src/board { Board, Stage }
 import ./src/causes
@@ -106,10 +106,11 @@ Refusal is Shown {
 }
 
 pub type Tracker { state: State }
-  // src/laws.stet has what follows from these three.
+  // src/laws.stet has what follows from these four.
   claim @state.is_consistent()
   claim @state.is_settled_but_for([])
   claim @state.pools.are_taken_by(@state.board.stages)
+  claim @state.pools.are_large_enough_for(@state.board.stages)
   // A name keeps its id, and so its count of attempts, which only `release` changes.
   claim every pub method {
     every name, id in old @state.ids { @state.ids.get(name) == id }
@@ -150,6 +151,7 @@ pub fn Tracker.new(tasks: [Task], pool_sizes: Map<Text, u32> = Map()) -> Tracker
   spec empty = state
   addition = state.check_addition(tasks)
   _ = state.add(tasks, addition, none)
+  proof new_tasks_fit(empty, state, tasks)
   prove every names: List<Text> { not is_declared_loop(tasks, names) } by {
     no_loop_was_added(empty, state, tasks, names)
   }
@@ -265,7 +267,9 @@ pub fn Tracker.add_children(edit self, parent: Attempt, children: [Task]) -> ign
 
   parent_id = @state.running_id(parent)
   addition = @state.check_addition(children)
-  @state.add(children, addition, parent_id)
+  skips = @state.add(children, addition, parent_id)
+  proof new_tasks_fit(old @state, @state, children)
+  skips
 }
 
 // Reopens a task that has failed, has succeeded or is still running, and whatever depended on its
@@ -295,15 +299,30 @@ pub fn Tracker.retry(edit self, name: Str) -> Retry fails Refusal {
 
   id = @state.find(name) else fail :unknown_task(name)
   if not @state.is_released(id) { fail :not_released(name) }
-  @state.redo(id)
+  report = @state.redo(id)
+  proof retry_brings_no_task_back(old @state, @state, report)
+  report
 }
 
 // Gives a pool a new size, which later calls go by. This releases nothing. The size has to cover
 // the units that are in use, and each task's need, even if it has ended, since a retry could reopen
 // it.
 pub fn Tracker.resize_pool(edit self, name: Str, size: u32) fails Refusal {
+  claim succeeds == (old @state).can_resize(name, size)
+  claim if fails refusal { (old @state).rules_out_size(name, size, refusal) }
+  claim if succeeds {
+    pools.sets_size(old @state.pools, @state.pools, name, size)
+  } else {
+    identical(self, old self)
+  }
+
+  // No task is released, canceled, skipped or reopened, and running attempts keep their units.
+  claim identical(@state, State { ..old @state, pools: @state.pools })
+  claim pools.keeps_holders(old @state.pools, @state.pools)
+
   pool = @state.pools.sizes.position(name) else fail :no_such_pool(name)
   in_use = @state.pools.taken(pool)
+  proof pools.holders_add_up(@state.pools, pool, @state.board.stages)
   if size < in_use { fail :units_in_use(name, in_use) }
   if @state.pools.first_too_large(pool, size, @state.board.stages) is some(id) {
     fail :needs_too_much(@state.records[id].name, name)

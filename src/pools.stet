@@ -16,7 +16,8 @@ pub data Stock { free: u32, holders: Map<Id, u32> = Map() }
 pub type Pools {
   pub readonly sizes: Map<Text, u32>,
   pub readonly stocks: List<Stock>,
-  // This leaves out needs of 0 units, and tasks that list no needs.
+  // This leaves out needs of 0 units, and tasks that list no needs. A withdrawn task's needs stay,
+  // and may be more than a pool's size once that has shrunk.
   needs: Map<Id, Map<PoolId, u32>> = Map(),
 }
   claim @stocks.size == @sizes.size
@@ -25,7 +26,7 @@ pub type Pools {
     stock.free + stock.holders.values().sum() == @sizes.value_at(pool)
   }
   claim every _, needs in @needs {
-    every pool, units in needs { pool < @stocks.size and 0 < units <= @sizes.value_at(pool) }
+    every pool, units in needs { pool < @stocks.size and units > 0 }
   }
 
 pub fn Pools.new(take sizes: Map<Text, u32>) -> Pools {
@@ -47,10 +48,7 @@ pub fn Pools.set_needs(edit self, id: Id, needs: [Need]) {
   var numbered = Map<PoolId, u32>()
   listed = units_by_pool(needs)
   for name, units in listed {
-    invariant every pool, amount in numbered {
-      pool < @stocks.size and 0 < amount <= @sizes.value_at(pool)
-    }
-
+    invariant every pool, amount in numbered { pool < @stocks.size and amount > 0 }
     invariant every pool in 0..@sizes.size {
       key = @sizes.key_at(pool)
       (numbered.get(pool) else 0) == if _rest.has(key) { 0 } else { units_of(needs, key) }
@@ -152,6 +150,10 @@ pub fn Pools.taken(self, pool: PoolId) -> u32 { @sizes.value_at(pool) - @stocks[
 
 // Returns the first task that hasn't been withdrawn, and needs more of a pool than this size.
 pub fn Pools.first_too_large(self, pool: PoolId, size: u32, stages: [Stage]) -> Id? {
+  proved require pool < @stocks.size and @are_large_enough_for(stages)
+  claim result == range_list(0, stages.size)
+    .find_where(id => { stages.get(id) != :withdrawn and @need(id, pool) > size })
+
   if size >= @sizes.value_at(pool) { return none }
   for id, stage in stages {
     if stage is not :withdrawn and @needs.get(id)?.get(pool) is some(units) and units > size {
@@ -163,6 +165,9 @@ pub fn Pools.first_too_large(self, pool: PoolId, size: u32, stages: [Stage]) -> 
 }
 
 pub fn Pools.resize(edit self, pool: PoolId, size: u32) {
+  proved require pool < @stocks.size and size >= @taken(pool)
+  claim sets_size(old self, self, (old @sizes).key_at(pool), size) and keeps_holders(old self, self)
+
   @stocks[pool].free = size - @taken(pool)
   @sizes.value_at(pool) = size
 }
@@ -209,6 +214,29 @@ pub spec fn Pools.has_needs(self, id: Id, needs: [Need]) -> Bool {
 
 pub spec fn keeps_needs(before: Pools, after: Pools, id: Int) -> Bool {
   every pool: PoolId { after.need(id, pool) == before.need(id, pool) }
+}
+
+// The task needs no more of any pool than its size.
+pub spec fn Pools.could_fit(self, id: Int) -> Bool {
+  every pool in 0..@sizes.size { @need(id, pool) <= @sizes.value_at(pool) }
+}
+
+pub spec fn Pools.are_large_enough_for(self, stages: [Stage]) -> Bool {
+  every id, stage in stages { stage is :withdrawn or @could_fit(id) }
+}
+
+// The pools are in the same order. This one has this size, and the others have their old ones.
+pub spec fn sets_size(before: Pools, after: Pools, name: Str, size: u32) -> Bool {
+  after.sizes.size == before.sizes.size and every pool in 0..after.sizes.size {
+    key = before.sizes.key_at(pool)
+    after.sizes.key_at(pool) == key
+      and after.sizes.value_at(pool) == if key == name { size } else { before.sizes.value_at(pool) }
+  }
+}
+
+pub spec fn keeps_holders(before: Pools, after: Pools) -> Bool {
+  after.stocks.size == before.stocks.size
+    and every pool, stock in after.stocks { identical(stock.holders, before.stocks[pool].holders) }
 }
 
 pub spec fn Pools.are_needed_by(self, needed: [PoolId], id: Int) -> Bool {

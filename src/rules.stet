@@ -176,6 +176,27 @@ spec fn State.has_needs_of(self, tasks: [Task]) -> Bool {
   }
 }
 
+// The pool exists, and this size covers both its running attempts and each task in the graph.
+spec fn State.can_resize(self, name: Str, size: u32) -> Bool {
+  @pools.sizes.position(name) is some(pool)
+    and @pools.units_in_use(pool, @board.stages) <= size
+    and every id: Id {
+      if @exists(id) { @pools.need(id, pool) <= size }
+    }
+}
+
+// Whether giving the pool this size has the fault that a refusal names.
+spec fn State.rules_out_size(self, name: Str, size: u32, refusal: Refusal) -> Bool {
+  pool = @pools.sizes.position(name) else return refusal is :no_such_pool(named) and named == name
+  match refusal {
+    :units_in_use(named, units) =>
+      named == name and units == @pools.units_in_use(pool, @board.stages) and units > size
+    :needs_too_much(task, named) =>
+      named == name and @find(task) is some(id) and @pools.need(id, pool) > size
+    else => false
+  }
+}
+
 spec fn State.is_described_by(self, pool: Int, report: Pool) -> Bool {
   0 <= pool < @pools.sizes.size
     and report.name == @pools.sizes.key_at(pool)

@@ -24,8 +24,17 @@ pub spec fn gives_back(before: Pools, after: Pools, ids: [Id]) -> Bool {
 }
 
 pub proof fn idle_pools_fit_all(pools: Pools, stages: [Stage]) {
-  require pools.are_taken_by(stages)
-  claim stages.has(:running) or every id: Id { pools.fits(id) }
+  require pools.are_taken_by(stages) and pools.are_large_enough_for(stages)
+  claim stages.has(:running) or every id, stage in stages { stage is :withdrawn or pools.fits(id) }
+}
+
+pub proof fn met_needs_fit(pools: Pools, id: Id, needs: [Need]) {
+  require pools.has_needs(id, needs) and pools.can_meet(needs)
+  claim pools.could_fit(id)
+
+  prove every pool in 0..pools.sizes.size {
+    names(needs, pools.sizes.key_at(pool)) or units_of(needs, pools.sizes.key_at(pool)) == 0
+  }
 }
 
 pub proof fn holders_add_up(pools: Pools, pool: PoolId, stages: [Stage]) {
