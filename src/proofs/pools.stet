@@ -31,10 +31,6 @@ pub proof fn idle_pools_fit_all(pools: Pools, stages: [Stage]) {
 pub proof fn met_needs_fit(pools: Pools, id: Id, needs: [Need]) {
   require pools.has_needs(id, needs) and pools.can_meet(needs)
   claim pools.could_fit(id)
-
-  prove every pool in 0..pools.sizes.size {
-    names(needs, pools.sizes.key_at(pool)) or units_of(needs, pools.sizes.key_at(pool)) == 0
-  }
 }
 
 pub proof fn holders_add_up(pools: Pools, pool: PoolId, stages: [Stage]) {
