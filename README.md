@@ -56,6 +56,7 @@ A chain's length is the sum of its tasks' `cost`, which is 1 unless you give it.
 | `finish(attempt, outcome)` | Records `:succeeded` or `:failed`, and returns the new skips. |
 | `add_children(attempt, tasks)` | Adds tasks for a running attempt, and returns the new skips. |
 | `retry(name)` | Reopens a failed, succeeded or running task, and whatever depended on its outcome. |
+| `resize_pool(name, size)` | Gives a pool a new size, which later calls go by. |
 | `inputs(attempt)` | Lists the predecessors whose outcomes a running attempt may use. |
 | `status(name)`, `statuses()` | Say whether tasks are waiting, ready, running, succeeded, failed or skipped. |
 | `causes(name)`, `skips()` | Name the original failures behind one skip, or behind each. |
@@ -155,6 +156,29 @@ while it runs. If it waits for a child that's held until they're free, neither w
 tracker can't tell. That can happen even to a child that would fit, if a bigger task has reserved the
 pool. Let the parent finish, and put the rest of its work in a task that comes after the children.
 
+### Changing a pool's size
+`tracker.resize_pool("db", 2)` gives a pool a new size, which stays until you change it again. It
+releases nothing itself, so call `release` for the held tasks that now fit. It's refused with the first
+of these that applies:
+
+| Refusal | When | What to do |
+|-|-|-|
+| `:no_such_pool(pool)` | The tracker wasn't given that pool. | Give every pool at the start, if need be with size 0. |
+| `:units_in_use(pool, units)` | Running attempts hold more than the new size. | Bring the pool down as they end, as below. |
+| `:needs_too_much(task, pool)` | A task needs more than the new size, and so could never be released. | Keep the size at that need or above. |
+
+**A task that has ended still counts,** since a retry could reopen it. Only a withdrawn one doesn't. So
+if a pool will have to go down to 2, give no task a need of more than 2.
+
+**To shrink a busy pool,** call this before each release. It takes away the units that are free, so no
+new attempt gets any until the pool is down to the size that you want.
+
+```stet
+fn move_toward(edit tracker: Tracker, pool: Str, size: u32) {
+  tracker.resize_pool(pool, size) catch :units_in_use(_, units) { tracker.resize_pool(pool, units) }
+}
+```
+
 ## What's proved
 These hold for any graph, after any calls. The claims are in readytasks.stet and src/laws.stet, and
 src/rules.stet, src/holds.stet and src/pools.stet define their terms.
@@ -170,7 +194,7 @@ src/rules.stet, src/holds.stet and src/pools.stet define their terms.
 **Refusals**
 - A refusal's reason is true. So a good graph is never refused, and nor is a running attempt's good
   addition.
-- A refused `finish`, `add_children` or `retry` changes nothing.
+- A refused `finish`, `add_children`, `retry` or `resize_pool` changes nothing.
 
 **Releases**
 - A task is released only when its predecessors' outcomes meet its condition. They go on meeting it
@@ -188,7 +212,12 @@ src/rules.stet, src/holds.stet and src/pools.stet define their terms.
 - Tasks are held just as the three rules above say.
 - `held_by` names exactly the pools that hold a task, and at least one if it's held. It changes no task,
   cost or pool, and nor does it change the order of release.
-- No task is accepted that names an unknown pool, or needs more than a pool's size.
+- No task is accepted that names an unknown pool, and no task in the graph ever needs more than a pool's
+  size.
+- `resize_pool` is accepted exactly when the pool exists, and the size covers both the units in use and
+  each task's need. The pool then has that size and its old place, and the other pools are as they were.
+  No other call changes a size.
+- Changing a size changes no task, and every running attempt keeps its units.
 
 **Skips**
 - A task that hasn't been released is skipped exactly when its condition couldn't be met even if all
@@ -222,13 +251,14 @@ panic.
 - Of two equal chains, the task whose name was first added goes first. Lists come in that order, with
   no repeats.
 - `held_by` lists its pools in the order given.
+- Where a new size has several faults, which one its refusal names.
 - Where a retry's new edges would make a loop together, which of them is left out.
 - Calls end, and the other calls don't panic.
 
 The tests compare every call with a slow, plain model, on random runs in which tasks overlap. Their
 graphs start with 1 to 200 tasks, with costs up to the largest. Those with pools start with up to 5
-pools and 39 tasks. test/release_order.stet runs 100,000 tasks with failures, children and retries,
-and every 2,500 attempts it checks the order of all that's ready.
+pools and 39 tasks, and some keep changing the pools' sizes. test/release_order.stet runs 100,000 tasks
+with failures, children and retries, and every 2,500 attempts it checks the order of all that's ready.
 
 ## Speed
 test/large_graphs.stet runs six awkward shapes of 100,000 tasks, each in about a second or less. With
@@ -242,6 +272,11 @@ parents stand in for many children.
 test/large_pools.stet runs 100,000 tasks with half of them held at once, and asks what holds each. Their
 needs all differ in amount. That takes under half a second with one pool, and about 2 seconds over 100
 combinations of pools.
+
+A larger or equal size takes next to no time, and nor does one that's refused for the units in use. Any
+other smaller size is checked against every task. The same script makes 500 of those in a run of 100,000
+tasks, which takes under a second in all if each task needs one pool, and about 5 seconds if each needs 20.
+Bringing a busy pool down makes one for each attempt that ends on the way.
 
 A call can still cost a pass over much of the graph, so a run that keeps making such calls takes time
 that grows with the square of its size. These were measured with 100,000 tasks:

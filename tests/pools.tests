@@ -390,3 +390,22 @@ test "a withdrawn task's need doesn't keep a pool large, and can't come back onc
   expect tracker.release() == second("scan")
   expect tracker.add_children(second("scan"), children) fails :needs_too_much("p", "db")
 }
+
+// This is README.md's example.
+fn move_toward(edit tracker: Tracker, pool: Str, size: u32) {
+  tracker.resize_pool(pool, size) catch :units_in_use(_, units) { tracker.resize_pool(pool, units) }
+}
+
+test "a busy pool can be brought down as its attempts end, and starts no more until it's there" {
+  var tracker = track([db(8)], List.filled_by(12, at => Task { name: "{at}", needs: [db(1)] }))
+  var sizes = List<u32>(), started = List<Int>()
+  for attempt in release_all(edit tracker) {
+    tracker.finish(attempt, :succeeded)
+    move_toward(edit tracker, "db", 2)
+    sizes.push(tracker.pools()[0].size)
+    started.push(release_all(edit tracker).size)
+  }
+
+  expect sizes == [7, 6, 5, 4, 3, 2, 2, 2]
+  expect started == [0, 0, 0, 0, 0, 0, 1, 1]
+}
