@@ -183,35 +183,40 @@ fn move_toward(edit tracker: Tracker, pool: Str, size: u32) {
 These hold for any graph, after any calls. The claims are in readytasks.stet and src/laws.stet, and
 src/rules.stet, src/holds.stet and src/pools.stet define their terms.
 
-**What it holds**
-- The tracker holds just the pools, tasks, conditions, costs, needs and edges that it was given, and the
-  edges that parents have taken over, each edge once. They stay until a retry withdraws their task.
+**The graph**
+- The tracker has just the pools and tasks that you gave it. A task keeps its condition, cost and needs
+  until a retry withdraws it, and an edge stays until one of its two tasks is withdrawn.
+- No edge counts twice. The only edges that you didn't give are those that parents take over in a retry.
 - An outcome is accepted exactly when its attempt is running, and so only once. It's recorded as
   given, and the only other tasks that end are those that it skips.
-- `status`, `statuses`, `inputs` and `is_finished` report what it holds.
-- The graph never has a loop, even after a retry, and `Tracker` and `add_children` refuse tasks that would make one.
+- `status`, `statuses`, `inputs` and `is_finished` answer truly.
+- The graph never has a loop, even after a retry. `Tracker` and `add_children` refuse tasks that would
+  make one.
 
 **Refusals**
-- A refusal's reason is true. So a good graph is never refused, and nor is a running attempt's good
-  addition.
+- A refusal's reason is true. So a graph with no fault is never refused, and nor are faultless children
+  of a running attempt.
 - A refused `finish`, `add_children`, `retry` or `resize_pool` changes nothing.
 
 **Releases**
 - A task is released only when its predecessors' outcomes meet its condition. They go on meeting it
   until the task is reopened or withdrawn.
 - No attempt is released twice, even if its task is withdrawn and added again.
-- The task that's released isn't held, and every ready task that has a longer remaining chain is.
+- Of the ready tasks that aren't held, `release` gives one with the longest remaining chain. A chain
+  counts the task itself, and after it only tasks that are still waiting.
 - `release` returns none exactly when every ready task is held, and no task or pool then changes. A task
   that needs no pool is never held.
-- Until every task has ended, one is ready or running. If none is running, `release` then gives a task.
+- If nothing is running and some task hasn't ended, `release` gives a task.
 - `release` can't panic, unless a count of calls or a chain's length overflows 64 bits.
 
 **Pools**
-- A pool's free units are its size less what its running attempts need, and never below zero. `pools`
-  reports that, and exactly those attempts, for each pool in the order given.
-- Tasks are held just as the three rules above say.
-- `held_by` names exactly the pools that hold a task, and at least one if it's held. It changes no task,
-  cost or pool, and nor does it change the order of release.
+- A pool's free units are its size less what its running attempts need, and never below zero.
+- `pools` lists the pools in the order given, each with its true size, free units and holders.
+- Tasks are held just as the three rules under "Pools" say. That doesn't limit how long one is held:
+  small tasks can keep overtaking a task that needs two pools, by filling each pool while it waits for
+  the other.
+- `held_by` names exactly the pools that hold a task, and at least one if it's held. Asking changes no
+  task, no pool and no later release.
 - No task is accepted that names an unknown pool, and no task in the graph ever needs more than a pool's
   size.
 - `resize_pool` is accepted exactly when the pool exists, and the size covers both the units in use and
@@ -229,22 +234,23 @@ src/rules.stet, src/holds.stet and src/pools.stet define their terms.
 
 **Retries**
 - A retry is accepted exactly when its task is running, has succeeded or has failed.
-- It undoes that task, and then, for each task that it undoes: the attempts that had it as an input,
-  the skips whose conditions could be met if the undone tasks succeeded, and its children. If it
-  withdraws a task, it also undoes the parents of later children that named that task. An edge that a
-  parent took over doesn't count as named. Withdrawn tasks count as undone, so a skip may be undone and
-  then made again without them.
-- It undoes nothing else: no smaller set of tasks would meet those rules.
-- If an `:all_succeeded` or `:all_ended` task stays and loses a predecessor, it then waits for the
-  nearest task above that one that stays, unless that would make a loop. Neither of the two is left
-  running, succeeded or failed, so the task can't start until that parent has ended afresh.
-- It adds no other edge.
-- Its result lists exactly what it has reopened, withdrawn and canceled.
+- It undoes that task, then each of these in turn, and nothing else:
+  - The children of an undone task. They're withdrawn, which counts as undone too.
+  - An attempt that had an undone task as an input.
+  - A skip whose condition could be met if the undone tasks succeeded. The task is skipped again if it
+    can't do without the withdrawn ones.
+  - A parent whose child listed a withdrawn task in `after` or `before`.
+- If a withdrawn child held up an `:all_succeeded` or `:all_ended` task that stays, that task now waits
+  for the child's nearest ancestor that stays to end again, unless that would make a loop. A retry adds
+  no other edge.
+- That wait is for the ancestor alone. If a grandchild of "scan" held up "link", then "link" can start as
+  soon as "scan" ends, before the grandchild is added again. To prevent that, have the child in between
+  list "link" in `before` too.
+- A retry's result lists exactly what it has reopened, withdrawn and canceled.
 
 Apart from `release`, the proofs don't rule out a panic. They don't show that any call ends, or how
-long it takes. They assume the claims of Stet's own libraries, and that memory doesn't run out. One rule
-rests on a check at run time: each loop is checked before `:cycle` reports it, and a false one would
-panic.
+long it takes. They assume the claims of Stet's own libraries, and that memory doesn't run out. That a
+`:cycle` names a real loop is checked on every call that reports one, and a false one would panic.
 
 ## What's only tested
 - A task's first attempt has the number 1.
