@@ -1,13 +1,7 @@
 # Notes
 
 ## Open questions about the spec
-- **What should a size below the units in use do?** The ticket allows any size, but running attempts
-  keep their units, and free units are never below zero (rules 10 and 11). For now it's refused, and the
-  refusal says how many are in use. Letting the pool stay overdrawn until they end would change rule 10.
-- **What should a size below a task's need do?** That task could never be released, and the work would
-  stall (rule 7). For now it's refused, and the refusal names the task. That goes for a task that has
-  ended too, since a retry could reopen it (rule 9). So one large task that ran at night keeps its pool
-  from going below its need by day. The other choice is to accept the size, and refuse such a retry.
+None.
 
 ## Rules that must always hold
 1. No task is handed out twice for one attempt, and a late result from an old attempt never counts.
@@ -19,8 +13,10 @@
 6. Of the ready tasks that aren't held, the one with the longest remaining chain goes first.
 7. The work never stalls: until every task has ended, one is ready or running. Nor do pools stall it: if
    nothing is running and a task hasn't ended, `release` gives a task.
-8. A task that needs all its predecessors never starts, after a retry, ahead of the parent whose
-   withdrawn children held it up, unless waiting would make a loop.
+8. A task that stays through a retry, and needs all its predecessors, never starts ahead of the parent
+   whose withdrawn children held it up, unless waiting would make a loop. The wait is for that parent
+   alone, and not for new children that don't name the task. A task that's withdrawn and added again has
+   only the edges that it's given afresh.
 9. A retry never creates a loop or stalls the work.
 10. A pool's free units are always its size less what its running attempts need, and never below zero.
 11. Changing a size never releases, cancels, skips or reopens a task, and a running attempt keeps its units.
@@ -65,7 +61,8 @@
 - A pool can be given a new size between any two calls. Every later call goes by it, even after a retry,
   and the pool keeps its place in the order of pools.
 - A new size is refused if the pool is unknown, or else if more units are in use, or else if a task needs
-  more. Of such tasks, the first added is named. A withdrawn task's needs don't count.
+  more, even one that has ended. Of such tasks, the first added is named. A withdrawn task's needs don't
+  count.
 - Each release goes through the ready tasks in order, with no pool reserved at first. One that needs a
   reserved pool is held, and reserves nothing. Otherwise, one that needs more of some pools than is free
   is held, and reserves just those. Otherwise it's released.
@@ -74,6 +71,8 @@
 - The pools that hold a task are those of its own that are reserved by the time that it has been gone
   through. The tasks ahead of it that could be released are passed over, and take no units. Asking changes
   no later answer.
+- Three limits that README.md warns of are accepted: small tasks can overtake one that needs two pools, a
+  retry can skip a task that has alternatives, and a parent that holds units can wait for ever.
 - Graphs have up to about 100,000 tasks, and the order of release is exact at any size. The slow runs
   in README.md's table are acceptable, but mustn't get slower. So is one slow retry, when thousands of
   parents' edges would make loops.

@@ -80,7 +80,7 @@ to catch and ignore.
 makes "link" wait for "scan", and so for the children that its new attempt adds. If the parent is
 withdrawn too, the nearest task above it that stays takes its place. The new edge is an ordinary one:
 "scan" is now an input of "link", and its failure skips "link". It stays until one of the two is
-withdrawn. There are three limits:
+withdrawn. There are four limits:
 - Only an `:all_succeeded` or `:all_ended` task gains the edge, since a parent's success is no
   substitute for a child's. An `:any_succeeded` or `:at_least` task is judged without the children at
   once. It may be skipped, and the new attempt's children are then refused with `:too_late_for`, until
@@ -89,6 +89,8 @@ withdrawn. There are three limits:
   "link", directly or not, "link" can start first. The edges are tried in the order in which the tasks
   that would wait were first added.
 - Nothing holds "link" until a child first names it, unless you list "scan" in its `after`.
+- Only a task that stays gains the edge. If "link" is itself a child, and is withdrawn and added again, it
+  has only the edges that it's given afresh. So list "scan" in its `after` each time that you add it.
 
 **To offer alternatives safely,** put a task in between that waits for the parent:
 

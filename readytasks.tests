@@ -445,6 +445,23 @@ test "an edge that a parent took over passes up again, and has no task redone fo
   tracker.expect_link_after(again)
 }
 
+test "a task that's withdrawn and added again only waits for a parent that it lists" {
+  var tracker = Tracker([Task { name: "plan", cost: 9 }, Task { name: "scan" }])
+  (plan, scan) = (tracker.start("plan"), tracker.start("scan"))
+  tracker.add_children(plan, [Task { name: "link", after: ["plan"] }])
+  tracker.add_children(scan, [Task { name: "a.c", before: ["link"] }])
+  tracker.finish(scan, :succeeded)
+  retry = tracker.retry("plan")
+  expect retry.reopened == ["plan", "scan"] and retry.withdrawn == ["link", "a.c"]
+
+  lists_scan = each(false, true)
+  again = tracker.start("plan")
+  after: List<Text> = if lists_scan { ["plan", "scan"] } else { ["plan"] }
+  tracker.add_children(again, [Task { name: "link", after }])
+  tracker.finish(again, :succeeded)
+  expect tracker.status("link") == if lists_scan { :waiting } else { :ready }
+}
+
 test "an edge that was once taken over counts as named when it's later declared" {
   var (tracker, _) = sub_stands_in()
   expect tracker.retry("plan").withdrawn == ["link"]
