@@ -2,12 +2,10 @@
 // time that it takes to build the graph, so the machine's speed doesn't matter.
 
 import random
-import readytasks { Attempt, Refusal, Task, Tracker }
+import readytasks { Attempt, Task, Tracker }
+import ./support/runs { check_speed, start }
 
 const size = 20_000
-
-// Work that grows with the square of the size takes a hundred times as long as the build, or more.
-const slowest_ratio = 20
 
 // How the graph gets into the tracker: at the start, or as the children of one task.
 type Origin = given | added_at_once | added_one_by_one
@@ -34,27 +32,6 @@ fn main() {
   children_along_a_chain()
   fallbacks_after_a_skipped_chain()
 }
-
-// The work gets three tries, in case the machine was busy.
-fn check_speed(title: Str, tasks: [Task], tracker: Tracker, work: fn(edit Tracker) fails Refusal) {
-  for _ in 0..3 {
-    var trial = copy tracker
-    build = time_of(() => { _ = Tracker(tasks) })
-    taken = time_of(() => work(edit trial))
-    Console.print("{taken.ms()} ms, and {build.ms()} ms to build: {title}")
-    if taken <= build * slowest_ratio { return }
-  }
-
-  panic("too slow: {title}")
-}
-
-fn time_of(work: fn() fails Refusal) -> Duration {
-  start = Clock.monotonic()
-  work()
-  Clock.monotonic() - start
-}
-
-fn start(edit tracker: Tracker) -> Attempt { tracker.release() else panic("nothing is ready") }
 
 fn chain() -> List<Task> {
   List.filled_by(size, at => Task { name: "{at}", after: if at > 0 { ["{at - 1}"] } else { [] } })

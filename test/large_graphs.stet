@@ -2,7 +2,8 @@
 // roughly the number of tasks in each.
 
 import random
-import readytasks { Attempt, Condition, Outcome, Task, Tracker }
+import readytasks { Condition, Task, Tracker }
+import ./support/runs { check, drain, in_a_chain, numbered, succeed_all, time_of }
 
 fn main() {
   size = Env.args().first()?.to_int() else 100_000
@@ -15,40 +16,11 @@ fn main() {
 }
 
 fn timed(title: Str, work: fn() fails readytasks.Refusal) {
-  start = Clock.monotonic()
-  work()
-  Console.print("{(Clock.monotonic() - start).ms()} ms: {title}")
-}
-
-fn numbered(prefix: Str, count: Size) -> List<Text> { List.filled_by(count, at => "{prefix} {at}") }
-
-// Runs the tasks with 8 workers, and returns the number of attempts.
-fn drain(
-  edit tracker: Tracker,
-  perform: fn(edit Tracker, Attempt) -> Outcome fails readytasks.Refusal,
-) -> Int {
-  var running = Deque<Attempt>(), count = 0
-  while not tracker.is_finished() {
-    while running.size < 8 and tracker.release() is some(attempt) { running.push_back(attempt) }
-    attempt = running.pop_front() else panic("the work has stalled")
-    outcome = perform(edit tracker, attempt)
-    tracker.finish(attempt, outcome)
-    count += 1
-  }
-
-  count
-}
-
-fn succeed_all(edit tracker: Tracker) -> Int { drain(edit tracker, (edit _, _) => :succeeded) }
-
-fn check(what: Str, actual: Int, expected: Int) {
-  if actual != expected { panic("{what}: {actual}, and not {expected}") }
+  Console.print("{time_of(work).ms()} ms: {title}")
 }
 
 fn failing_chain(size: Size) {
-  names = numbered("step", size)
-  var tracker =
-    Tracker(List.filled_by(size, at => Task { name: names[at], after: names[max(0, at - 1)..at] }))
+  var tracker = Tracker(in_a_chain(numbered("step", size)))
   check("attempts", drain(edit tracker, (edit _, _) => :failed), 1)
   check("skips", tracker.skips().count(skip => skip.causes == ["step 0"]), size - 1)
   check("reopened", tracker.retry("step 0").reopened.size, size)

@@ -1,0 +1,73 @@
+// What the scripts share, to run large graphs and to judge the runs.
+
+import readytasks { Attempt, Outcome, Refusal, Task, Tracker }
+
+// Work that grows with the square of the size takes a hundred times as long as the build, or more.
+const slowest_ratio = 20
+
+pub fn numbered(prefix: Str, count: Size) -> List<Text> {
+  List.filled_by(count, at => "{prefix} {at}")
+}
+
+// Each task waits for the one before it.
+pub fn in_a_chain(names: [Text]) -> List<Task> {
+  List.filled_by(names.size, at => Task { name: names[at], after: names[max(0, at - 1)..at] })
+}
+
+pub fn start(edit tracker: Tracker) -> Attempt { tracker.release() else panic("nothing is ready") }
+
+// Runs the tasks with 8 workers, and returns the number of attempts. `end` has to finish the
+// attempt that it's given, which is the oldest.
+pub fn run(edit tracker: Tracker, end: fn(edit Tracker, Attempt) fails Refusal) -> Int {
+  var running = Deque<Attempt>(), count = 0
+  while not tracker.is_finished() {
+    while running.size < 8 and tracker.release() is some(attempt) { running.push_back(attempt) }
+    end(edit tracker, running.pop_front() else panic("the work has stalled"))
+    count += 1
+  }
+
+  count
+}
+
+// The same, where `perform` only gives each attempt's outcome.
+pub fn drain(
+  edit tracker: Tracker,
+  perform: fn(edit Tracker, Attempt) -> Outcome fails Refusal,
+) -> Int {
+  run(edit tracker, (edit live, attempt) => {
+    outcome = perform(edit live, attempt)
+    live.finish(attempt, outcome)
+  })
+}
+
+pub fn succeed_all(edit tracker: Tracker) -> Int { drain(edit tracker, (edit _, _) => :succeeded) }
+
+pub fn check(what: Str, actual: Int, expected: Int) {
+  if actual != expected { panic("{what}: {actual}, and not {expected}") }
+}
+
+pub fn time_of(work: fn() fails Refusal) -> Duration {
+  began = Clock.monotonic()
+  work()
+  Clock.monotonic() - began
+}
+
+// Compares the work's time with the time that it takes to build a graph of these tasks, so that the
+// machine's speed doesn't matter. The work gets three tries, in case the machine was busy.
+pub fn check_speed(
+  title: Str,
+  tasks: [Task],
+  tracker: Tracker,
+  work: fn(edit Tracker) fails Refusal,
+) {
+  pool_sizes = Map.of(tracker.pools(), pool => (pool.name, pool.size))
+  for _ in 0..3 {
+    var trial = copy tracker
+    build = time_of(() => { _ = Tracker(tasks, pool_sizes) })
+    taken = time_of(() => work(edit trial))
+    Log.line("{taken.ms()} ms, and {build.ms()} ms to build: {title}")
+    if taken <= build * slowest_ratio { return }
+  }
+
+  panic("too slow: {title}")
+}
