@@ -17,6 +17,8 @@ fn Tracker.run(edit self, name: Str, outcome: Outcome) -> ignorable List<Skip> {
   @finish(attempt, outcome)
 }
 
+fn skip(name: Str, blamed: [Text]) -> Skip { Skip { name, causes: blamed } }
+
 test "tasks with nothing to wait for are released once, longest chain first" {
   var tracker = Tracker([
     Task { name: "link", after: ["compile"] },
@@ -164,6 +166,25 @@ test "a skip stands until its last cause is retried" {
   expect tracker.retry("a").reopened == ["a"]
   expect tracker.causes("join") == ["b"]
   expect tracker.retry("b").reopened == ["b", "join"]
+}
+
+test "skips that had the same causes can come to differ, and earlier answers don't change" {
+  var tracker = Tracker(
+    ["a", "b", "c"].map(name => Task { name }) + [
+      Task { name: "link", after: ["a", "b"] },
+      Task { name: "t1", after: ["link"] },
+      Task { name: "t2", after: ["link", "c"] },
+    ]
+  )
+
+  (a, b, c) = (tracker.start("a"), tracker.start("b"), tracker.start("c"))
+  first = tracker.finish(a, :failed)
+  expect tracker.finish(b, :failed) == [] and tracker.finish(c, :failed) == []
+  second = tracker.skips()
+  expect tracker.retry("a") == Retry { reopened: ["a"] }
+  expect tracker.skips() == [skip("link", ["b"]), skip("t1", ["b"]), skip("t2", ["b", "c"])]
+  expect second == [skip("link", ["a", "b"]), skip("t1", ["a", "b"]), skip("t2", ["a", "b", "c"])]
+  expect first == [skip("link", ["a"]), skip("t1", ["a"]), skip("t2", ["a"])]
 }
 
 fn scan_then_link() -> Tracker {
