@@ -1,12 +1,21 @@
 // Checks that many skips with the same long list of causes take little memory and time.
 
+import random
 import readytasks { Skip, Task, Tracker }
 import unix
-import ./support/runs { check, check_speed, numbered, run }
+import ./support/runs { check, check_speed, numbered, run, start }
 
 const most_bytes = 1_000_000_000
 
+// The calls that return skips.
+type Call = finish | add_children | retry | skips
+
 fn main() {
+  var rng = random.new(1)
+  for call in Call.all {
+    for links in [1, 2, 5] { same_causes_by_any_route(edit rng, call, links) }
+  }
+
   shards_before_reports()
   compiles_before_tests(10_000)
   compiles_before_tests(50_000)
@@ -65,5 +74,57 @@ fn compiles_before_tests(count: Size) {
     })
 
     check_skips(tracker.skips(), ["link"] + tests, compiles)
+  })
+}
+
+// However their causes reach them, and whichever call returns them, skips with the same causes cost
+// little more than one does. Here the links come after all the compiles between them, and each test
+// comes after all the links, so whatever else it comes after adds no cause.
+fn same_causes_by_any_route(edit rng: random.Rng, call: Call, link_count: Size) {
+  (compiles, links) = (numbered("compile", 5_000), numbered("link", link_count))
+  var tasks = [Task { name: "root", cost: 100_000 }] + links.map(name => Task { name })
+  for name in compiles {
+    tasks.push(Task { name, before: List.filled_by(2, _ => links[rng.below(link_count)]) })
+    tasks.push(Task { name: "check {name}", after: [name] })
+  }
+
+  names = numbered("test", 15_000)
+  tests = List.filled_by(names.size, at => {
+    compile = compiles[rng.below(compiles.size)]
+    after: List<Text> = match rng.below(5) {
+      0 => copy links + [compile]
+      1 => copy links + ["check {compile}"]
+      2 if at > 0 => [names[at - 1], compile]
+      3 if at > 0 => [names[rng.below(at)], names[rng.below(at)]]
+      else => links
+    }
+
+    Task { name: names[at], after, condition: :any_succeeded }
+  })
+
+  // The tests' last hope is a child, so that a retry can take it away.
+  var tracker = Tracker(if call is :add_children { tasks } else { tasks + tests })
+  root = start(edit tracker)
+  attempts = compiles.map(_ => start(edit tracker))
+  if call is :finish | :retry {
+    tracker.add_children(root, [Task { name: "cache", before: names }])
+  }
+
+  for attempt in attempts { tracker.finish(attempt, :failed) }
+
+  title = "{call} after {link_count.with_noun("link", "links")}"
+  check_speed(title, tasks + tests, tracker, (edit trial) => {
+    skips = match call {
+      :finish => {
+        cache = start(edit trial)
+        trial.finish(cache, :failed)
+      }
+      :add_children => trial.add_children(root, tests)
+      :retry => trial.retry(root.name).skipped
+      :skips => trial.skips()
+    }
+
+    causes = compiles + if call is :finish { ["cache"] } else { List<Text>() }
+    check_skips(skips.last_items(names.size), names, causes)
   })
 }
