@@ -8,7 +8,7 @@ part src/proofs/additions, src/proofs/first_causes, src/proofs/refusals
 part src/proofs/releases, src/proofs/retries, src/proofs/sizes, src/proofs/stand_ins
 
 import ./src/board { Board, Stage }
-import ./src/causes
+import ./src/causes { Causes }
 import ./src/conditions { Tally }
 import ./src/links { Edge, Id, Placement }
 import ./src/paths
@@ -42,8 +42,9 @@ pub data Task {
 pub data Attempt { name: Text, number: Int }
 
 // A task that won't run. Its causes are the failed tasks that lead to it, either directly or
-// through other skipped tasks.
-pub data Skip { name: Text, causes: List<Text> }
+// through other skipped tasks. The skips from one call share a list if they have the same causes.
+// Read it as any other list, or as `skip.causes.value` where you need the list itself.
+pub data Skip { name: Text, causes: Frozen<List<Text>> }
 
 pub type Status = waiting | ready | running | succeeded | failed | skipped
 
@@ -381,7 +382,7 @@ pub fn Tracker.causes(self, name: Str) -> List<Text>? {
   }
 
   id = try @state.find(name)
-  if @state.board.stages[id] is :skipped { @state.explain([id])[0].causes } else { none }
+  if @state.board.stages[id] is :skipped { @state.explain([id])[0].causes.value } else { none }
 }
 
 // Returns every task that's skipped, with its causes as they stand now.

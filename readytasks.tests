@@ -17,7 +17,7 @@ fn Tracker.run(edit self, name: Str, outcome: Outcome) -> ignorable List<Skip> {
   @finish(attempt, outcome)
 }
 
-fn skip(name: Str, blamed: [Text]) -> Skip { Skip { name, causes: blamed } }
+fn skip(name: Str, blamed: [Text]) -> Skip { Skip { name, causes: Frozen.of(copy blamed) } }
 
 test "tasks with nothing to wait for are released once, longest chain first" {
   var tracker = Tracker([
@@ -98,8 +98,7 @@ fn pipeline() -> Tracker {
 
 test "a failure skips what needed it, and the clean-up still runs" {
   var tracker = pipeline()
-  expect tracker.run("build", :failed)
-    == [Skip { name: "test", causes: ["build"] }, Skip { name: "deploy", causes: ["build"] }]
+  expect tracker.run("build", :failed) == [skip("test", ["build"]), skip("deploy", ["build"])]
   expect not tracker.is_finished()
   tracker.run("clean up", :succeeded)
   expect tracker.is_finished()
@@ -233,8 +232,7 @@ test "a child that needs a task that has already failed is skipped at once" {
   var tracker = fan_in(:all_ended)
   tracker.run("a", :failed)
   b = tracker.start("b")
-  expect tracker.add_children(b, [Task { name: "d", after: ["a"] }])
-    == [Skip { name: "d", causes: ["a"] }]
+  expect tracker.add_children(b, [Task { name: "d", after: ["a"] }]) == [skip("d", ["a"])]
 }
 
 test "a child can't take the name of an existing task" {
@@ -286,7 +284,7 @@ test "a task is skipped if a withdrawn child was its last hope" {
   search = tracker.start("search")
   tracker.add_children(search, [Task { name: "other mirror", before: ["unpack"] }])
   expect tracker.finish(mirror, :failed) == []
-  expect tracker.retry("search").skipped == [Skip { name: "unpack", causes: ["mirror"] }]
+  expect tracker.retry("search").skipped == [skip("unpack", ["mirror"])]
 
   // The new attempt can only add the child again once the skip's cause has been retried too.
   again = tracker.start("search")
@@ -301,7 +299,7 @@ test "a task that only withdrawn children held up is no longer skipped, and wait
   scan = tracker.start("scan")
   tracker.add_children(scan, [compile("a.c")])
   tracker.finish(scan, :succeeded)
-  expect tracker.run("a.c", :failed) == [Skip { name: "link", causes: ["a.c"] }]
+  expect tracker.run("a.c", :failed) == [skip("link", ["a.c"])]
   expect tracker.retry("scan") == Retry { reopened: ["scan", "link"], withdrawn: ["a.c"] }
   expect tracker.release_all() == ["scan"] and tracker.status("link") == :waiting
 }
@@ -342,8 +340,7 @@ test "a task that withdrawn children held up waits for their parent, and for its
 
 test "a parent that stands in for its children is a cause of skips" {
   var (tracker, scan) = scan_again(:all_succeeded)
-  expect tracker.finish(scan, :failed)
-    == [Skip { name: "link", causes: ["scan"] }, Skip { name: "deploy", causes: ["scan"] }]
+  expect tracker.finish(scan, :failed) == [skip("link", ["scan"]), skip("deploy", ["scan"])]
   expect tracker.retry("scan") == Retry { reopened: ["scan", "link", "deploy"] }
 }
 
@@ -390,7 +387,7 @@ test "a task that stays skipped gains the parent too" {
   libs = tracker.start("libs")
   scan = tracker.start("scan")
   tracker.add_children(scan, [compile("a.c")])
-  expect tracker.finish(libs, :failed) == [Skip { name: "link", causes: ["libs"] }]
+  expect tracker.finish(libs, :failed) == [skip("link", ["libs"])]
   expect tracker.retry("scan") == Retry { reopened: ["scan"], canceled: [scan], withdrawn: ["a.c"] }
   expect tracker.causes("link") == ["libs"]
   again = tracker.start("scan")
@@ -506,7 +503,7 @@ test "alternatives that come before a task in between can be offered again after
   tracker.run("mirror", :failed)
   if each(false, true) {
     tracker.finish(first, :succeeded)
-    expect tracker.run("pick", :failed) == [Skip { name: "unpack", causes: ["mirror", "pick"] }]
+    expect tracker.run("pick", :failed) == [skip("unpack", ["mirror", "pick"])]
   }
 
   expect tracker.retry("search").skipped == []
@@ -534,7 +531,7 @@ test "a skip that needed a withdrawn child's failure is undone, even if it's the
     reopened: ["search", "unpack", "clean up"],
     canceled: [search],
     withdrawn: ["other mirror"],
-    skipped: [Skip { name: "unpack", causes: ["mirror"] }],
+    skipped: [skip("unpack", ["mirror"])],
   }
 }
 

@@ -5,24 +5,26 @@ part proofs/causes
 
 import graph
 import ./board { Board }
+import ./id_lists { IdLists, Union }
 import ./links { Id }
 
 // Up to this many skips each search the older skips for themselves. With more, it pays to work out
 // the older ones' causes first.
 const most_separate_searches = 16
 
-// An older skip's causes are only kept if there are no more than this. Otherwise a chain that gains
-// a cause at each step would take memory that grows with the square of its length.
-const most_kept_causes = 64
+// A longer list of causes is passed on whole from one skip to the next, and not one cause at a
+// time.
+const longest_short_list = 64
+
+// Each skip has the number of a list, and skips with the same causes have the same one.
+pub data Causes { lists: IdLists, numbers: Map<Id, Size> = Map() }
+
+pub fn Causes.list(self, number: Size) -> [Id] { @lists.lists.key_at(number) }
 
 // For each of these skipped tasks, finds the failed tasks that lead to it, either directly or
-// through other skipped tasks. Each list is sorted. The result may have other skips too.
-pub fn original_failures(board: Board, skipped: [Id]) -> Map<Id, List<Id>> {
-  claim every _, failures in result {
-    every id in failures { board.stages.get(id) == :failed }
-  }
-
-  claim are_known(board, result)
+// through other skipped tasks. The result may have other skips too.
+pub fn original_failures(board: Board, skipped: [Id]) -> Causes {
+  claim result.are_right(board)
 
   wanted = Set.of(skipped)
   ids = if skipped.size > most_separate_searches {
@@ -31,13 +33,20 @@ pub fn original_failures(board: Board, skipped: [Id]) -> Map<Id, List<Id>> {
     copy skipped
   }
 
-  var known = Map<Id, List<Id>>()
+  // Older skips get no more long lists once these have this many causes in all. Otherwise a chain
+  // that gains a cause at each step would take memory that grows with the square of its length.
+  room = longest_short_list * ids.size
+  var known = Causes { lists: IdLists.new() }
   for id in upstream_first(board, ids) {
-    invariant are_known(board, known)
+    invariant known.are_right(board)
 
     if not wanted.has(id) and needs_a_search(board, id, known) { continue }
     failures = trace_back(board, id, known)
-    if wanted.has(id) or failures.size <= most_kept_causes { known[id] = failures }
+    is_short = failures.lists.is_empty() and failures.ids.size <= longest_short_list
+    if wanted.has(id) or is_short or known.lists.total_size <= room {
+      number = known.lists.add(failures)
+      known.numbers[id] = number
+    }
   }
 
   known
@@ -48,8 +57,8 @@ fn with_older_skips(board: Board, ids: [Id]) -> List<Id> {
   graph.reachable(ids, id => skipped_predecessors(board, id)).keys()
 }
 
-fn needs_a_search(board: Board, id: Id, known: Map<Id, List<Id>>) -> Bool {
-  skipped_predecessors(board, id).any(other => not known.has(other))
+fn needs_a_search(board: Board, id: Id, known: Causes) -> Bool {
+  skipped_predecessors(board, id).any(other => not known.numbers.has(other))
 }
 
 fn skipped_predecessors(board: Board, id: Id) -> List<Id> {
@@ -70,38 +79,38 @@ fn upstream_first(board: Board, ids: [Id]) -> List<Id> {
   order
 }
 
-fn trace_back(board: Board, start: Id, known: Map<Id, List<Id>>) -> List<Id> {
-  proved require are_known(board, known)
-  claim every id in result { board.stages.get(id) == :failed }
+fn trace_back(board: Board, start: Id, known: Causes) -> Union {
+  proved require known.are_right(board)
+  spec lists = known.lists.lists
+  claim id_lists.is_among(result, lists)
   claim every failure: Id {
-    result.has(failure) == is_behind_any(board, failure, board.links.predecessors[start])
+    result.has(failure, lists) == is_behind_any(board, failure, board.links.predecessors[start])
   }
 
-  var failures = List<Id>(), seen = Set<Id>(), stack = copy board.links.predecessors[start]
+  var failures = Union {}, seen = Set<Id>(), stack = copy board.links.predecessors[start]
   while stack.pop() is some(id) {
-    invariant every other: Id {
-      failures.has(other) == (seen.has(other) and board.stages.get(other) == :failed)
-    }
+    invariant id_lists.is_among(failures, lists)
 
     // Nothing is found that isn't behind the start.
     invariant every failure: Id {
-      if failures.has(failure) or is_behind_any(board, failure, stack) {
+      if failures.has(failure, lists) or is_behind_any(board, failure, stack) {
         is_behind_any(board, failure, board.links.predecessors[start])
       }
     }
 
     // Nothing is passed over.
     invariant are_reached(board, board.links.predecessors[start], seen, stack)
-    invariant every other in seen {
-      if board.stages.get(other) == :skipped {
-        are_reached(board, known.get(other) else board.links.predecessors[other], seen, stack)
-      }
-    }
+    invariant every other in seen { is_followed(board, known, other, failures, seen, stack) }
 
     match board.stages[id] {
-      :failed => if seen.add(id) { failures.push(id) }
+      :failed => if seen.add(id) { failures.ids.push(id) }
       :skipped => if seen.add(id) {
-        stack.extend(known.get(id) else board.links.predecessors[id])
+        match known.numbers.get(id) {
+          none => stack.extend(board.links.predecessors[id])
+          some(number) if known.list(number).size > longest_short_list =>
+            failures.lists.push(number)
+          some(number) => stack.extend(known.list(number))
+        }
       }
       :open | :running | :succeeded | :withdrawn => {}
     }
@@ -109,13 +118,15 @@ fn trace_back(board: Board, start: Id, known: Map<Id, List<Id>>) -> List<Id> {
 
   prove every failure: Id {
     every id in board.links.predecessors[start] {
-      if is_behind(board, failure, id) { failures.has(failure) }
+      if is_behind(board, failure, id) { failures.has(failure, lists) }
     }
   } by {
-    search_is_complete(board, known, seen, failure, id)
+    search_is_complete(board, known, failures, seen, failure, id)
   }
 
-  failures.sort()
+  failures.ids.sort()
+  failures.lists.sort()
+  failures.lists.dedup()
   failures
 }
 
@@ -132,10 +143,11 @@ pub spec fn is_behind(board: Board, failure: Int, id: Id) -> Bool {
 }
 
 // Each skipped task here has exactly the failures that are behind it.
-pub spec fn are_known(board: Board, known: Map<Id, List<Id>>) -> Bool {
-  every id, failures in known {
-    if board.stages.get(id) == :skipped {
-      every failure: Id { failures.has(failure) == is_behind(board, failure, id) }
-    }
+pub spec fn Causes.are_right(self, board: Board) -> Bool {
+  every id, number in @numbers {
+    number < @lists.lists.size
+      and if board.stages.get(id) == :skipped {
+        every failure: Id { @list(number).has(failure) == is_behind(board, failure, id) }
+      }
   }
 }

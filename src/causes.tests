@@ -1,3 +1,8 @@
+fn lists_for(board: Board, skipped: [Id]) -> Map<Id, List<Id>> {
+  found = original_failures(board, skipped)
+  Map.of(found.numbers.keys(), id => (id, copy found.list(found.numbers[id])))
+}
+
 test "a skip names each failure once, and none that a task in between got past" {
   // 0 and 1 fail, and lead to the diamond 3, 4, 5, 6. 2 fails too, but 7 runs all the same.
   var board = Board.new()
@@ -17,13 +22,13 @@ test "a skip names each failure once, and none that a task in between got past" 
   expect board.release(7)
   board.finish(7, :succeeded)
   expect board.spread_skips([3]).sorted() == [3, 4, 5, 6]
-  expect original_failures(board, [6]) == Map.of_pairs([(6, [0, 1])])
-  expect original_failures(board, [6, 5, 4]) == Map.of_pairs([(4, [0]), (5, [0, 1]), (6, [0, 1])])
+  expect lists_for(board, [6]) == Map.of_pairs([(6, [0, 1])])
+  expect lists_for(board, [6, 5, 4]) == Map.of_pairs([(4, [0]), (5, [0, 1]), (6, [0, 1])])
 }
 
 test "causes are the same on either side of the limits on searches and on what's kept" {
   // Each odd task is skipped, and waits for the odd one before it and for a failure of its own.
-  steps = most_kept_causes + 3
+  steps = 5 * longest_short_list
   var board = Board.new()
   for step in 0..steps {
     (failure, skip) = (board.add_task(:all_succeeded), board.add_task(:all_succeeded))
@@ -34,13 +39,17 @@ test "causes are the same on either side of the limits on searches and on what's
     expect board.spread_skips([skip]) == [skip]
   }
 
-  causes = each(most_kept_causes - 1..steps + 1)
+  causes = each(longest_short_list - 1..steps + 1)
   followers =
     List.filled_by(most_separate_searches + each(0, 1), _ => board.add_task(:all_succeeded))
   for id in followers { board.link(2 * causes - 1, id) }
   expect board.spread_skips(followers).sorted() == followers
 
   found = original_failures(board, followers)
-  expect followers.all(id => found[id] == List.filled_by(causes, step => Id(2 * step)))
-  expect found.all((id, failures) => followers.has(id) or failures.size <= most_kept_causes)
+  number = found.numbers[followers[0]]
+  expect found.list(number) == List.filled_by(causes, step => Id(2 * step))
+  expect followers.all(id => found.numbers[id] == number)
+
+  // Beyond the room, there's the list that filled it and the followers' own.
+  expect found.lists.total_size <= longest_short_list * (causes + followers.size) + 2 * causes
 }

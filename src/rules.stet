@@ -219,7 +219,7 @@ spec fn State.is_held_by_just(self, name: Str, names: [Text]) -> Bool {
 // ## Skips
 
 spec fn State.are_true(self, skips: [Skip]) -> Bool {
-  every skip in skips { @is_skipped_for(skip.name, skip.causes) }
+  every skip in skips { @is_skipped_for(skip.name, skip.causes.value) }
 }
 
 // The task is skipped, each task that's blamed has itself failed, and they're exactly the failures

@@ -127,8 +127,24 @@ fn State.explain(self, skipped: [Id]) -> List<Skip> {
   claim if every id in skipped { @board.stages.get(id) == :skipped } { @are_true(result) }
   claim every id, record in @records { has_skip(result, record.name) == skipped.has(id) }
 
-  failures = causes.original_failures(@board, skipped)
-  skipped.map(id => Skip { name: @records[id].name, causes: @names(failures[id]) })
+  found = causes.original_failures(@board, skipped)
+  names = @name_causes(found, skipped)
+  skipped.map(id => Skip { name: @records[id].name, causes: names[found.numbers[id]] })
+}
+
+// Names the tasks in these skips' lists of causes, once for each list.
+fn State.name_causes(self, found: Causes, skipped: [Id]) -> Map<Size, Frozen<List<Text>>> {
+  claim every number, names in result { @are_names_in(found, number, names.value) }
+
+  var named = Map<Size, Frozen<List<Text>>>()
+  for id in skipped {
+    invariant every number, names in named { @are_names_in(found, number, names.value) }
+
+    number = found.numbers[id]
+    if not named.has(number) { named[number] = Frozen.of(@names(found.list(number))) }
+  }
+
+  named
 }
 
 fn State.status_of(self, id: Id) -> Status {

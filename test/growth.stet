@@ -137,7 +137,9 @@ fn fallbacks_after_a_skipped_chain() {
   cache = start(edit tracker)
   check_speed("one failure skips many fallbacks", tasks, tracker, (edit trial) => {
     skips = trial.finish(cache, :failed)
-    if skips.count(skip => skip.causes == ["0", "cache"]) != size { panic("the skips are wrong") }
+    if skips.count(skip => skip.causes.value == ["0", "cache"]) != size {
+      panic("the skips are wrong")
+    }
   })
 }
 
@@ -172,7 +174,7 @@ fn skips_after_older_skips(edit rng: random.Rng, call: Call, failures: Size) {
 
       blamed = sources.map(task => task.name)
         + if call is :finish { [cache.name] } else { List<Text>() }
-      if skips.count(skip => skip.causes == blamed) != fallbacks.size {
+      if skips.count(skip => skip.causes.value == blamed) != fallbacks.size {
         panic("the skips are wrong")
       }
     },

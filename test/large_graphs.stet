@@ -22,7 +22,7 @@ fn timed(title: Str, work: fn() fails readytasks.Refusal) {
 fn failing_chain(size: Size) {
   var tracker = Tracker(in_a_chain(numbered("step", size)))
   check("attempts", drain(edit tracker, (edit _, _) => :failed), 1)
-  check("skips", tracker.skips().count(skip => skip.causes == ["step 0"]), size - 1)
+  check("skips", tracker.skips().count(skip => skip.causes.value == ["step 0"]), size - 1)
   check("reopened", tracker.retry("step 0").reopened.size, size)
   check("attempts", succeed_all(edit tracker), size)
 }

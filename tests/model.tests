@@ -367,7 +367,7 @@ fn is_open(status: Status) -> Bool { status is :waiting | :ready }
 
 pub fn Model.skips(self) -> List<Skip> {
   causes = @causes()
-  @names().filter_map(name => Skip { name, causes: try causes.get(name) })
+  @names().filter_map(name => Skip { name, causes: Frozen.of(try causes.get(name)) })
 }
 
 fn Model.skips_since(self, earlier: [Skip]) -> List<Skip> {

@@ -251,7 +251,7 @@ fn Trial.compare(edit self) {
   expect @tracker.statuses() == expected
   for name, status in expected {
     expect @tracker.status(name) == status
-    expect @tracker.causes(name) == skips.first_where(skip => skip.name == name)?.causes
+    expect @tracker.causes(name) == skips.first_where(skip => skip.name == name)?.causes.value
   }
 
   statuses = expected.values()

@@ -12,26 +12,46 @@ spec fn are_reached(board: Board, ids: [Id], seen: Set<Id>, stack: [Id]) -> Bool
   }
 }
 
+// The search has taken this task's failures, or will get to the tasks that they're behind.
+spec fn is_followed(
+  board: Board,
+  known: Causes,
+  id: Id,
+  failures: Union,
+  seen: Set<Id>,
+  stack: [Id],
+) -> Bool {
+  match board.stages.get(id) {
+    some(:failed) => failures.ids.has(id)
+    some(:skipped) => match known.numbers.get(id) {
+      none => are_reached(board, board.links.predecessors_of(id), seen, stack)
+      some(number) => failures.lists.has(number)
+        or (number < known.lists.lists.size and are_reached(board, known.list(number), seen, stack))
+    }
+    else => true
+  }
+}
+
 proof fn search_is_complete(
   board: Board,
-  known: Map<Id, List<Id>>,
+  known: Causes,
+  failures: Union,
   seen: Set<Id>,
   failure: Id,
   id: Id,
 ) {
-  require are_known(board, known)
-  require every other in seen {
-    if board.stages.get(other) == :skipped {
-      are_reached(board, known.get(other) else board.links.predecessors[other], seen, [])
-    }
-  }
+  require known.are_right(board)
+  require every other in seen { is_followed(board, known, other, failures, seen, []) }
+
+  spec is_found = failures.has(failure, known.lists.lists)
 
   decreases board.links.levels.at(id)
-  claim if seen.has(id) and is_behind(board, failure, id) { seen.has(failure) }
+
+  claim if seen.has(id) and is_behind(board, failure, id) { is_found }
 
   prove every other in board.links.predecessors_of(id) {
-    if seen.has(other) and is_behind(board, failure, other) { seen.has(failure) }
+    if seen.has(other) and is_behind(board, failure, other) { is_found }
   } by {
-    search_is_complete(board, known, seen, failure, other)
+    search_is_complete(board, known, failures, seen, failure, other)
   }
 }
