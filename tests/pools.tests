@@ -391,6 +391,19 @@ test "a withdrawn task's need doesn't keep a pool large, and can't come back onc
   expect tracker.add_children(second("scan"), children) fails :needs_too_much("p", "db")
 }
 
+test "a size is refused for the first task that's still too large for it, even one that has ended" {
+  var tracker = track([db(8)], [Task { name: "scan", cost: 9 }, Task { name: "a", needs: [db(3)] }])
+  expect tracker.release() == first("scan")
+  tracker.add_children(first("scan"), [Task { name: "big", needs: [db(4)] }])
+  expect tracker.resize_pool("db", 3) fails :needs_too_much("big", "db")
+  expect tracker.resize_pool("db", 2) fails :needs_too_much("a", "db")
+  expect tracker.retry("scan").withdrawn == ["big"]
+  tracker.resize_pool("db", 3)
+  expect release_all(edit tracker) == [second("scan"), first("a")]
+  tracker.finish(first("a"), :succeeded)
+  expect tracker.resize_pool("db", 2) fails :needs_too_much("a", "db")
+}
+
 // This is README.md's example.
 fn move_toward(edit tracker: Tracker, pool: Str, size: u32) {
   tracker.resize_pool(pool, size) catch :units_in_use(_, units) { tracker.resize_pool(pool, units) }
