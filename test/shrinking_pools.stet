@@ -1,9 +1,19 @@
-// Checks that bringing a busy pool down, in the way that README.md shows, stays quick.
+// Checks that changing a pool's size stays quick, however often it's done.
 
+import random
 import readytasks { Attempt, Need, Task, Tracker }
-import ./support/runs { check, check_speed, numbered }
+import ./support/runs { check, check_speed, numbered, start }
 
-fn main() { between_200_and_20() }
+const task_count = 50_000
+
+fn main() {
+  var rng = random.new(1)
+  for withdrawn in [0, 1, task_count / 10] {
+    for large in [0, 1, 20] { any_sizes(edit rng, withdrawn, large) }
+  }
+
+  between_200_and_20()
+}
 
 fn move_toward(edit tracker: Tracker, pool: Str, size: u32) {
   tracker.resize_pool(pool, size) catch :units_in_use(_, units) { tracker.resize_pool(pool, units) }
@@ -30,5 +40,39 @@ fn between_200_and_20() {
     }
 
     check("successes", trial.statuses().count((_, status) => status is :succeeded), tasks.size)
+  })
+}
+
+// A new size is quick whether it's accepted or refused, wherever the large tasks are, and however
+// many that were larger still have been withdrawn.
+fn any_sizes(edit rng: random.Rng, withdrawn_count: Size, large_count: Size) {
+  var tasks = numbered("query", task_count).map(name => query(name))
+  for _ in 0..large_count {
+    tasks[rng.below(task_count)].needs[0].units = u32(2 + rng.below(500))
+  }
+
+  large = tasks.filter(task => task.needs[0].units > 1)
+
+  parents: List<Task> = [Task { name: "scan", cost: 2 }, Task { name: "guess" }]
+  var tracker = Tracker(parents, Map.of_pairs([("db", 1_000)]))
+  (scan, guess) = (start(edit tracker), start(edit tracker))
+  for task in tasks {
+    tracker.add_children(scan, [task])
+    if rng.below(task_count) < withdrawn_count {
+      tracker.add_children(guess, [query("instead of {task.name}", u32(1 + rng.below(1_000)))])
+    }
+  }
+
+  _ = tracker.retry(guess.name)
+  sizes = List.filled_by(task_count / 2, _ => u32(1 + rng.below(1_000)))
+  title = "{large_count} large tasks, and about {withdrawn_count} withdrawn"
+  check_speed(title, tasks, tracker, (edit trial) => {
+    for wanted in sizes {
+      var named: Text? = none
+      trial.resize_pool("db", wanted) catch :needs_too_much(name, _) { named = name }
+      if named != large.first_where(task => task.needs[0].units > wanted)?.name {
+        panic("a size had the wrong answer")
+      }
+    }
   })
 }
