@@ -13,12 +13,18 @@ pub data Need { pool: Text, units: u32 = 1 }
 // A pool's units, which are either free or taken by a running task.
 pub data Stock { free: u32, holders: Map<Id, u32> = Map() }
 
+// Tasks are grouped by id into blocks of this many, so that a smaller size needn't be checked
+// against each task.
+const block_size = 128
+
 pub type Pools {
   pub readonly sizes: Map<Text, u32>,
   pub readonly stocks: List<Stock>,
   // This leaves out needs of 0 units, and tasks that list no needs. A withdrawn task's needs stay,
   // and may be more than a pool's size once that has shrunk.
   needs: Map<Id, Map<PoolId, u32>> = Map(),
+  // For each block, the most that one of its tasks needs of each pool. Withdrawn tasks don't count.
+  peaks: List<Map<PoolId, u32>> = [],
 }
   claim @stocks.size == @sizes.size
   // No unit is lost, or taken twice.
@@ -39,7 +45,7 @@ pub fn Pools.new(take sizes: Map<Text, u32>) -> Pools {
 // Replaces any needs that the task had before it was withdrawn.
 pub fn Pools.set_needs(edit self, id: Id, needs: [Need]) {
   proved require @can_meet(needs)
-  claim @has_needs(id, needs)
+  claim @has_needs(id, needs) and @is_under_peaks(id) and keeps_peaks(old self, self)
   claim every other: Id { other == id or keeps_needs(old self, self, other) }
 
   @needs.swap_remove(id)
@@ -59,6 +65,42 @@ pub fn Pools.set_needs(edit self, id: Id, needs: [Need]) {
   }
 
   @needs[id] = numbered
+  @raise_peaks(id)
+}
+
+fn Pools.raise_peaks(edit self, id: Id) {
+  claim @is_under_peaks(id) and keeps_peaks(old self, self)
+
+  needs = @needs.get(id) else return
+  block = id / block_size
+  @peaks.grow_to(block + 1, Map())
+  for pool, units in needs {
+    invariant block < @peaks.size and keeps_peaks(old self, self)
+    invariant every other, amount in needs { _rest.has(other) or amount <= @peak(block, other) }
+
+    edit peak = @peaks[block].get_or_insert(pool, 0)
+    peak = max(peak, units)
+  }
+}
+
+// Stops counting these tasks, which have been withdrawn, toward their blocks' peaks.
+pub fn Pools.lower_peaks(edit self, withdrawn: [Id], stages: [Stage]) {
+  proved require @has_peaks_for(stages)
+  claim @has_peaks_for(stages)
+
+  blocks = Set.of(withdrawn.filter(id => @needs.has(id)).map(id => id / block_size))
+  for block in blocks {
+    invariant @has_peaks_for(stages)
+
+    @peaks[block].clear()
+    for id in block * block_size..min((block + 1) * block_size, stages.size) {
+      invariant every other, stage in stages {
+        stage is :withdrawn or @is_under_peaks(other) or id <= other < (block + 1) * block_size
+      }
+
+      if stages[id] is not :withdrawn { @raise_peaks(id) }
+    }
+  }
 }
 
 // Returns the pools that a task needs, in the order that they were given.
@@ -150,14 +192,25 @@ pub fn Pools.taken(self, pool: PoolId) -> u32 { @sizes.value_at(pool) - @stocks[
 
 // Returns the first task that hasn't been withdrawn, and needs more of a pool than this size.
 pub fn Pools.first_too_large(self, pool: PoolId, size: u32, stages: [Stage]) -> Id? {
-  proved require pool < @stocks.size and @are_large_enough_for(stages)
-  claim result == range_list(0, stages.size)
-    .find_where(id => { stages.get(id) != :withdrawn and @need(id, pool) > size })
+  proved require pool < @stocks.size and @are_large_enough_for(stages) and @has_peaks_for(stages)
+  claim @are_within(pool, size, stages, result else stages.size)
+  claim if result is some(id) {
+    id < stages.size and stages[id] is not :withdrawn and @need(id, pool) > size
+  }
 
   if size >= @sizes.value_at(pool) { return none }
-  for id, stage in stages {
-    if stage is not :withdrawn and @needs.get(id)?.get(pool) is some(units) and units > size {
-      return id
+  for block, peaks in @peaks {
+    invariant @are_within(pool, size, stages, block * block_size)
+
+    if (peaks.get(pool) else 0) <= size { continue }
+    for id in block * block_size..min((block + 1) * block_size, stages.size) {
+      invariant @are_within(pool, size, stages, id)
+
+      if stages[id] is not :withdrawn
+          and @needs.get(id)?.get(pool) is some(units)
+          and units > size {
+        return id
+      }
     }
   }
 

@@ -21,6 +21,7 @@ fn State.redo(edit self, start: Id) -> Retry {
 
   undone = @undo_from(start)
   @pools.give_back_all(undone.canceled)
+  @pools.lower_peaks(undone.withdrawn, @board.stages)
   prove @pools.are_taken_by(@board.stages)
   var report = @report(undone)
   prove (old self).stages_after(report) == @board.stages and (old self).is_accurate(report) by {

@@ -30,7 +30,7 @@ type State {
     max(record.added_at, max(record.released_at, record.ended_at)) <= @event_count
   }
   claim @event_count >= 0 and every record in @records { record.added_at >= 0 }
-  claim @queue.has_lanes_for(@pools)
+  claim @queue.has_lanes_for(@pools) and @pools.has_peaks_for(@board.stages)
   // Names and ids correspond, one to one.
   claim @records.size == @board.stages.size and @records.size == @queue.size()
   claim every id, record in @records { @ids.get(record.name) == id }

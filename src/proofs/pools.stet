@@ -67,3 +67,22 @@ proof fn one_entry_counts(entries: [MapEntry<Id, u32>], id: Int) {
   claim every entry in entries { entry.key != id or units_at(entries, id) == entry.value }
   claim entries.any(entry => entry.key == id) or units_at(entries, id) == 0
 }
+
+spec fn Pools.peak(self, block: Int, pool: PoolId) -> Int { @peaks.get(block)?.get(pool) else 0 }
+
+pub spec fn Pools.is_under_peaks(self, id: Int) -> Bool {
+  every pool: PoolId { @need(id, pool) <= @peak(id / block_size, pool) }
+}
+
+pub spec fn Pools.has_peaks_for(self, stages: [Stage]) -> Bool {
+  every id, stage in stages { stage is :withdrawn or @is_under_peaks(id) }
+}
+
+pub spec fn keeps_peaks(before: Pools, after: Pools) -> Bool {
+  every block: Size, pool: PoolId { after.peak(block, pool) >= before.peak(block, pool) }
+}
+
+// Each task before `end` has been withdrawn, or needs no more of the pool than this size.
+pub spec fn Pools.are_within(self, pool: PoolId, size: u32, stages: [Stage], end: Int) -> Bool {
+  every id, stage in stages { id >= end or stage is :withdrawn or @need(id, pool) <= size }
+}
