@@ -4,6 +4,7 @@
 part proofs/board
 
 import ./conditions { Condition, Tally, Verdict }
+import ./drafts
 import ./links { Edge, Id, Links, Placement }
 import ./paths
 import ./totals
@@ -57,8 +58,7 @@ pub fn Board.add_again(edit self, id: Id, condition: Condition) {
 }
 
 pub fn Board.link(edit self, from: Id, to: Id) {
-  proved require @links.levels.at(from) < @links.levels.at(to)
-  proved require @links.depth(from) <= @links.depth(to)
+  proved require @links.depth(from) < @links.depth(to)
 
   @links.link(from, to)
   adjust(edit @tallies[to], @stages[from], 1)
@@ -109,7 +109,7 @@ pub fn Board.link_unless_looping(edit self, edges: [Edge]) -> List<Edge> {
       added.push(edge)
     } else {
       // One search finds all the loops from this task, which may be many and long.
-      upstream = paths.leading_to(@links, by_source[edge.from].map(other => other.to), edge.from)
+      upstream = drafts.leading_to(@links, by_source[edge.from].map(other => other.to), edge.from)
       looping.extend(upstream.map(to => Edge { from: edge.from, to }))
     }
   }

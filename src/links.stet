@@ -6,23 +6,18 @@ pub type Id = Size
 // `to` waits for `from`.
 pub data Edge { from: Id, to: Id }
 
-// A number for each task. If every edge leads to a higher one, there's no loop.
-pub spec data Levels { values: List<Int> = [] }
-
-// A task is never shallower than its predecessors, so a search for a path needn't go deeper than
-// the path's end. Unlike levels, depths exist at run time, and may tie.
-pub type Depth = Int where 0 <= it <= greatest_depth
-
-pub const greatest_depth = 1 << 60
+// Every edge leads to a deeper task. So there's no loop, and a search for a path needn't go deeper
+// than the path's end.
+pub type Depth = i128
 
 // Makes room for new edges. It only lists the depths that change.
-pub data Placement { depths: Map<Id, Depth>, levels: ProofOnly<Levels> }
+pub data Placement { depths: Map<Id, Depth> = Map() }
 
 pub type Links {
   pub readonly predecessors: List<List<Id>> = [],
   pub readonly successors: List<List<Id>> = [],
   pub readonly depths: List<Depth> = [],
-  pub readonly levels: ProofOnly<Levels> = proof_only(Levels {}),
+  pub readonly edge_count: Int = 0,
 }
   claim @predecessors.size == @successors.size and @depths.size == @successors.size
   claim every ids in @predecessors {
@@ -44,9 +39,8 @@ pub type Links {
     every from in ids { @successors[from].has(to) }
   }
   // There's never a loop.
-  claim @levels.rise_along(@predecessors)
   claim every to, ids in @predecessors {
-    every from in ids { @depths[from] <= @depths[to] }
+    every from in ids { @depths[from] < @depths[to] }
   }
 
 pub fn Links.new() -> Links {
@@ -68,16 +62,14 @@ pub fn Links.add_task(edit self) {
 
 pub fn Links.place(edit self, placement: Placement) {
   proved require placement.allows(self, [])
-  claim @levels == placement.levels
   claim every id, depth in @depths { depth == (old self).depth_with(placement.depths, id) }
 
   for id, depth in placement.depths { @depths[id] = depth }
-  @levels = placement.levels
 }
 
 pub fn Links.link(edit self, from: Id, to: Id) {
   require from < @successors.size and to < @predecessors.size
-  proved require @levels.at(from) < @levels.at(to) and @depth(from) <= @depth(to)
+  proved require @depth(from) < @depth(to)
   claim @predecessors.size == old @predecessors.size
   claim keeps_successors(old self, self)
   claim @predecessors[to] == (old @predecessors)[to] + [from]
@@ -87,6 +79,7 @@ pub fn Links.link(edit self, from: Id, to: Id) {
 
   @successors[from].push(to)
   @predecessors[to].push(from)
+  @edge_count += 1
 }
 
 // Removes every edge of these tasks, and returns them with their former neighbors.
@@ -113,6 +106,7 @@ pub fn Links.isolate(edit self, ids: Set<Id>) -> Set<Id> {
       }
     }
 
+    had = @successors[id].size
     if ids.has(id) {
       @predecessors[id].clear()
       @successors[id].clear()
@@ -120,6 +114,8 @@ pub fn Links.isolate(edit self, ids: Set<Id>) -> Set<Id> {
       @predecessors[id].retain(other => not ids.has(other))
       @successors[id].retain(other => not ids.has(other))
     }
+
+    @edge_count -= had - @successors[id].size
   }
 
   prove every from in 0..@successors.size {
@@ -191,37 +187,21 @@ fn Links.with_neighbors(self, ids: Set<Id>) -> Set<Id> {
 
 // The claims are written in terms of these definitions.
 
-pub spec fn Levels.at(self, id: Int) -> Int { max(@values.get(id) else 0, 0) }
+// This is never negative, and falls toward a task's predecessors, so a recursion over them ends.
+pub spec fn Links.level(self, id: Int) -> Int { @depth(id) - Depth.min_value() }
 
-// This falls along every edge, so a recursion over successors ends.
-pub spec fn Levels.headroom(self, id: Int) -> Int {
-  claim result >= 0
+// The same, for successors.
+pub spec fn Links.headroom(self, id: Int) -> Int { Depth.max_value() - @depth(id) }
 
-  highest(@values) - @at(id)
-}
-
-pub spec fn Levels.rise_along(self, predecessors: [List<Id>]) -> Bool {
-  every to, ids in predecessors {
-    every from in ids { @at(from) < @at(to) }
-  }
-}
-
-// Whether they rise along the existing edges and these new ones.
-pub spec fn Levels.allow(self, links: Links, edges: [Edge]) -> Bool {
-  @rise_along(links.predecessors) and every edge in edges { @at(edge.from) < @at(edge.to) }
-}
-
+// With these depths changed, the existing edges and these new ones all lead to deeper tasks.
 pub spec fn Placement.allows(self, links: Links, edges: [Edge]) -> Bool {
-  @levels.allow(links, edges) and links.has_room_with(@depths, edges)
-}
-
-// With these depths changed, neither an existing edge nor a new one would lead to a shallower task.
-pub spec fn Links.has_room_with(self, changes: Map<Id, Depth>, edges: [Edge]) -> Bool {
-  (every to, ids in @predecessors {
-    every from in ids { @depth_with(changes, from) <= @depth_with(changes, to) }
+  (every to, ids in links.predecessors {
+    every from in ids {
+      links.depth_with(@depths, from) < links.depth_with(@depths, to)
+    }
   })
     and every edge in edges {
-      @depth_with(changes, edge.from) <= @depth_with(changes, edge.to)
+      links.depth_with(@depths, edge.from) < links.depth_with(@depths, edge.to)
     }
 }
 
@@ -241,7 +221,7 @@ pub spec fn Links.predecessors_of(self, id: Int) -> [Id] {
 
 // Whether `to` is `from`, or waits for it, directly or through other tasks.
 pub spec fn Links.leads_to(self, from: Id, to: Id) -> Bool {
-  decreases @levels.at(to)
+  decreases @level(to)
 
   from == to or any other in @predecessors_of(to) { @leads_to(from, other) }
 }
@@ -257,7 +237,7 @@ pub proof fn path_remains(before: Links, after: Links, from: Id, to: Id) {
     every other in ids { after.predecessors_of(id).has(other) }
   }
 
-  decreases before.levels.at(to)
+  decreases before.level(to)
   claim if before.leads_to(from, to) { after.leads_to(from, to) }
 
   if before.predecessors_of(to).first_where(other => before.leads_to(from, other)) is some(other) {
@@ -297,15 +277,6 @@ pub spec fn spared(neighbors: [Id], id: Id, ids: Set<Id>) -> [Id] {
   }
 
   neighbors.filter(other => not ids.has(id) and not ids.has(other))
-}
-
-// The largest of these values and 0.
-pub spec fn highest(values: [Int]) -> Int {
-  claim result >= 0 and every value in values { value <= result }
-  claim result == 0 or values.has(result)
-
-  last = values.last() else return 0
-  max(highest(values[..values.size - 1]), last)
 }
 
 pub spec fn keeps_successors(before: Links, after: Links) -> Bool {

@@ -14,7 +14,7 @@ type Part { kind: Kind, chain: Chain, after: List<Size> }
 
 // The argument is the number of graphs to draw.
 fn main() {
-  for seed in 0..(Env.args().first()?.to_int() else 40) { any_repeated_addition(u64(seed)) }
+  for seed in 0..(Env.args().first()?.to_int() else 120) { any_repeated_addition(u64(seed)) }
 
   a_compile_and_its_test_together()
   compiles_after_headers(headers_first: false)

@@ -117,8 +117,8 @@ proof fn edges_are_as_declared(before: State, after: State, tasks: [Task], addit
 
 proof fn levels_fall(state: State, names: [Text], last: Int) {
   require state.is_loop([], names) and 0 <= last < names.size
-  claim state.board.links.levels.at(state.ids[names[last]])
-    <= state.board.links.levels.at(state.ids[names[0]])
+  claim state.board.links.level(state.ids[names[last]])
+    <= state.board.links.level(state.ids[names[0]])
 
   if last > 0 { levels_fall(state, names, last - 1) }
 }

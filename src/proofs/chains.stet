@@ -205,7 +205,7 @@ proof fn known_chain_is_right(first: ReadyQueue, queue: ReadyQueue, board: Board
   require first.is_current_but_for(board, [])
     and keeps_phases(first, queue)
     and queue.is_sound_but_for(board.links, [])
-  decreases board.links.levels.headroom(id)
+  decreases board.links.headroom(id)
   claim if queue.known(id) is some(chain) { chain == first.chain(board, id) }
 
   if queue.known(id) is some(chain) {
