@@ -39,22 +39,81 @@ fn ReadyQueue.line_up(edit self, board: Board) -> Heap<Entry> {
   claim @is_lined_up(order) and is_heap(result.items(), goes_before)
   claim @has_firsts(order, result.items(), @lanes.size)
 
+  @renew_hubs(board)
+  spec renewed = self
   @lengthen_chains(board)
   @add_entries(board)
-  prove every id in 0..@size() {
-    if @known(id) is some(chain) { chain == (old self).chain(board, id) }
-  } by {
-    known_chain_is_right(old self, self, board, id)
-  }
+  proof hubs_stay_sound(renewed, self, board.links)
+  @update_offers(board)
+  @measure_hubs(board.links)
+  prove @is_lined_up(order) by { lining_up_is_right(old self, self, board) }
 
   var firsts = List<Entry>()
   for lane in 0..@lanes.size {
     invariant @is_lined_up(order) and @has_firsts(order, firsts, lane)
+    invariant @has_sound_hubs(board.links)
 
-    if @first_in(lane) is some(entry) { firsts.push(entry) }
+    if @first_with_hubs(lane, proof_only(order), proof_only(board.links)) is some(entry) {
+      firsts.push(entry)
+    }
   }
 
   Heap.of(firsts, goes_before)
+}
+
+// Returns the lane's first task, with its whole chain.
+fn ReadyQueue.first_with_hubs(
+  edit self,
+  lane: Size,
+  order: ProofOnly<Line>,
+  links: ProofOnly<Links>,
+) -> Entry? {
+  proved require lane < @lanes.size and @is_lined_up(order) and @has_sound_hubs(links)
+  claim never panics except [totals.add]
+  claim @is_lined_up(order) and @has_sound_hubs(links)
+  claim if result is some(first) {
+    order.has_entries([first]) and @lane_by_task.get(first.id) == lane
+  }
+
+  claim every id, other in @lane_by_task {
+    if order.is_ready(id) and other == lane {
+      result is some(first) and not order.is_ahead(id, first.id)
+    }
+  }
+
+  var first = try @first_in(lane)
+  spec earlier = self
+  prove @is_lined_up(order) and @has_sound_hubs(links)
+  spec own = first
+  for _, edit hub in @hubs {
+    invariant every other: Id { @hubs.has(other) == earlier.hubs.has(other) }
+    invariant every other, done in @hubs {
+      keeps_up_to_date_entries(earlier.hubs[other], done, @ranks, @lane_by_task)
+        and (_rest.has(other) or done.is_led_by(first, lane, @ranks, @lane_by_task))
+    }
+
+    invariant not goes_before(own, first)
+      and order.is_ready(first.id)
+      and @lane_by_task.get(first.id) == lane
+      and first.chain <= order.chain(first.id)
+
+    if hub.first_in(lane, @ranks, @lane_by_task) is some(entry) and goes_before(entry, first) {
+      first = entry
+    }
+  }
+
+  proof dropping_keeps_hubs(earlier, self, links, order)
+  prove every id, other in @lane_by_task {
+    if order.is_ready(id) and other == lane { not is_ahead(order.chain(id), id, first) }
+  } by {
+    prove every hub_id, hub in @hubs {
+      if order.is_ready(id) and other == lane and hub.distances.get(id) is some(chain) {
+        hub.has_entry(lane, Entry { chain, id }) and not is_ahead(chain + hub.chain, id, first)
+      }
+    }
+  }
+
+  first
 }
 
 fn ReadyQueue.first_in(edit self, lane: Size) -> Entry? {
@@ -80,24 +139,49 @@ fn ReadyQueue.first_in(edit self, lane: Size) -> Entry? {
 }
 
 // Returns the lane's first task that needs more than is free, unless that comes after `last`.
-fn ReadyQueue.first_misfit(self, pools: Pools, lane: Size, last: Entry) -> Entry? {
+fn ReadyQueue.first_misfit(
+  self,
+  pools: Pools,
+  lane: Size,
+  last: Entry,
+  order: ProofOnly<Line>,
+) -> Entry? {
   proved require lane < @lanes.size and @has_lanes_for(pools)
+  proved require @is_lined_up(order) and order.has_entries([last])
   claim if result is some(first) {
-    first.id < @size() and @is_up_to_date(first, lane) and not pools.fits(first.id)
+    order.has_entries([first]) and @lane_by_task.get(first.id) == lane and not pools.fits(first.id)
   }
 
-  claim every entry in @lanes[lane].items() {
-    if @is_up_to_date(entry, lane) and not pools.fits(entry.id) and not goes_before(last, entry) {
-      result is some(first) and not goes_before(entry, first)
+  claim every id, other in @lane_by_task {
+    if order.is_ready(id)
+        and other == lane
+        and not pools.fits(id)
+        and not order.is_ahead(last.id, id) {
+      result is some(first) and not order.is_ahead(id, first.id)
     }
   }
 
   if @combinations.key_at(lane).is_empty() { return none }
 
   var found: Entry? = none
-  for entry in @lanes[lane].unordered() {
-    if goes_before(found else last, entry) { continue }
-    if @is_up_to_date(entry, lane) and not pools.has_room_for(entry.id) { found = entry }
+  for at, entry in @lanes[lane].unordered() {
+    invariant if found is some(first) {
+      order.has_entries([first])
+        and @lane_by_task.get(first.id) == lane
+        and not pools.fits(first.id)
+    }
+
+    invariant every done in @lanes[lane].unordered()[..at] {
+      if @is_up_to_date(done, lane)
+          and not pools.fits(done.id)
+          and not order.is_ahead(last.id, done.id) {
+        found is some(first) and not order.is_ahead(done.id, first.id)
+      }
+    }
+
+    whole = @with_hubs(entry)
+    if goes_before(found else last, whole) { continue }
+    if @is_up_to_date(entry, lane) and not pools.has_room_for(entry.id) { found = whole }
   }
 
   found

@@ -17,7 +17,7 @@ pub type Links {
   pub readonly predecessors: List<List<Id>> = [],
   pub readonly successors: List<List<Id>> = [],
   pub readonly depths: List<Depth> = [],
-  pub readonly edge_count: Int = 0,
+  pub readonly edge_count: Size = 0,
 }
   claim @predecessors.size == @successors.size and @depths.size == @successors.size
   claim every ids in @predecessors {

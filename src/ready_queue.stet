@@ -4,25 +4,29 @@
 // waiting. So chains change as tasks are added, skipped or reopened. A change only forgets the
 // chains that it may affect, and they're measured again when a ready task needs them.
 
-part holds, lanes, proofs/chains, proofs/holds, proofs/ready_queue
+part holds, hubs, lanes, proofs/chains, proofs/holds, proofs/hubs, proofs/ready_queue
 
 import ./board { Board }
-import ./links { Id, Links }
+import ./links { Edge, Id, Links }
 import ./pools { PoolId, Pools }
 import ./totals
 
 pub type Phase = waiting | ready | closed
 
 // If a task's chain is known, then so are those of its waiting successors, unless they're newly
-// waiting.
+// waiting or are hubs. This chain stops short of any hub, as hubs.stet explains.
 type Rank {
   cost: u32,
   phase: Phase = :closed,
+  is_hub: Bool = false,
   chain: Int? = none,
   // At least this many successors give it that chain, so it stands until they've all stopped
   // waiting.
   ties: Int = 0,
 }
+
+// Whether its predecessors' chains run on through the task.
+fn Rank.is_followed(self) -> Bool { @phase is :waiting and not @is_hub }
 
 type Entry { chain: Int, id: Id }
 
@@ -37,6 +41,12 @@ pub type ReadyQueue {
   unranked: List<Id> = [],
   // The tasks that have begun to wait since the last pop.
   newly_waiting: List<Id> = [],
+  // The tasks whose chains have been forgotten since the last pop.
+  forgotten: List<Id> = [],
+  hubs: Map<Id, Hub> = Map(),
+  // For each task, about how much work has been caused by forgetting its chain.
+  blame: List<Blame> = [],
+  next_hub: Id? = none,
 }
   claim every lane in @lanes {
     is_heap(lane.items(), goes_before) and every entry in lane.items() { entry.id < @ranks.size }
@@ -45,6 +55,8 @@ pub type ReadyQueue {
   claim @lane_by_task.size == @ranks.size and every lane in @lane_by_task { lane < @lanes.size }
   claim every id in @unranked { id < @ranks.size }
   claim every id in @newly_waiting { id < @ranks.size }
+  claim every id in @forgotten { id < @ranks.size }
+  claim @blame.size == @ranks.size and if @next_hub is some(id) { id < @ranks.size }
 
 pub fn ReadyQueue.new() -> ReadyQueue { ReadyQueue {} }
 
@@ -56,6 +68,7 @@ pub fn ReadyQueue.add_task(edit self, cost: u32, needed: [PoolId]) {
 
   @lane_by_task.push(@lane_for(needed))
   @ranks.push(Rank { cost })
+  @blame.push(0)
 }
 
 pub fn ReadyQueue.add_again(edit self, id: Id, cost: u32, needed: [PoolId]) {
@@ -79,16 +92,47 @@ pub fn ReadyQueue.notice(edit self, board: Board, id: Id) {
   claim @is_valid() and sets_phase(old self, self, id, phase_by_rule(board, id))
 
   phase = phase_of(board, id)
+  if phase == @ranks[id].phase { return }
+  was_followed = @ranks[id].is_followed()
+  @set_phase(board.links, id, phase)
+  proof recount_ties(old self, self, board.links, id)
+  spec earlier = self
+  if was_followed { @shorten_chains(board, id) }
+  proof hubs_stay_sound(earlier, self, board.links)
+}
+
+fn ReadyQueue.set_phase(edit self, links: Links, id: Id, phase: Phase) {
+  proved require @size() == links.successors.size and id < @size() and phase != @phase(id)
+  proved require @is_valid() and @has_sound_hubs(links)
+  claim @is_valid() and @has_sound_hubs(links)
+  claim @newly_waiting == old @newly_waiting + if phase is :waiting { [id] } else { [] }
+  claim @ranks == (old @ranks).with_item_at(id, (old @ranks)[id].in_phase(phase))
+
   previous = replace(edit @ranks[id].phase, phase)
-  if phase == previous { return }
   if phase is :ready { @unranked.push(id) }
-  if phase is :waiting { @newly_waiting.push(id) }
+  if phase is :waiting {
+    @newly_waiting.push(id)
+    @forgotten.push(id)
+  }
 
   // A closed task's chain isn't kept up to date.
   if phase is :waiting or previous is :closed { @ranks[id].chain = none }
+  if replace(edit @ranks[id].is_hub, false) { @hubs.retain((other, _) => other != id) }
+  predecessors: [Id] = if phase is :waiting or previous is :waiting {
+    links.predecessors[id]
+  } else {
+    []
+  }
 
-  proof recount_ties(old self, self, board.links, id)
-  if previous is :waiting { @shorten_chains(board, id) }
+  @alert_hubs(id, predecessors)
+  prove every hub_id, hub in @hubs {
+    (old @hubs).get(hub_id) is some(earlier)
+      and hub.offers.items() == earlier.offers.items()
+      and earlier.has_offers(hub_id, old @ranks, links, old @forgotten)
+      and hub.has_offers(hub_id, @ranks, links, @forgotten)
+  }
+
+  proof alerting_is_enough(old self, self, links, id, predecessors)
 }
 
 pub fn ReadyQueue.notice_all(edit self, board: Board, ids: [Id]) {
@@ -134,7 +178,9 @@ pub fn ReadyQueue.pop(edit self, board: Board, pools: Pools) -> Id? {
     is_held = pools.holds(entry.id, edit reserved)
     proof turn_follows_the_rule(order, pools, passed, earlier, reserved, entry.id)
     if not is_held {
+      spec lined_up = self
       @ranks[entry.id].phase = :closed
+      proof closing_keeps_hubs(lined_up, self, board.links, entry.id)
       return entry.id
     }
 
@@ -158,7 +204,8 @@ pub fn ReadyQueue.pools_holding(edit self, board: Board, pools: Pools, id: Id) -
   if @ranks[id].phase is not :ready { return [] }
 
   var line = @line_up(board), reserved = List.filled(pools.stocks.size, false)
-  last = Entry { chain: @ranks[id].chain else panic("a ready task has been measured"), id }
+  chain = @ranks[id].chain else panic("a ready task has been measured")
+  last = @with_hubs(Entry { chain, id })
   spec var passed = List<Id>()
   while line.pop(goes_before) is some(entry) and not goes_before(last, entry) {
     invariant is_heap(line.items(), goes_before)
@@ -182,7 +229,7 @@ pub fn ReadyQueue.pools_holding(edit self, board: Board, pools: Pools, id: Id) -
     if is_held { continue }
 
     // This task is passed over, so a later one in its lane may still reserve a pool.
-    next = @first_misfit(pools, @lane_by_task[entry.id], last) else continue
+    next = @first_misfit(pools, @lane_by_task[entry.id], last, proof_only(order)) else continue
     proof the_rest_of_the_lane_is_blocked(order, pools, next.id)
     prove pools.are_same_for(next.id, entry.id) and not order.is_ahead(next.id, entry.id)
     spec rest = line.items()
@@ -224,12 +271,12 @@ fn ReadyQueue.shorten_chains(edit self, board: Board, id: Id) {
 
 // Forgets the chains that the newly waiting tasks make longer.
 fn ReadyQueue.lengthen_chains(edit self, board: Board) {
-  proved require @size() == board.stages.size and @has_sound_chains(board.links)
+  proved require @size() == board.stages.size and @is_sound_but_for(board.links, @newly_waiting)
   claim never panics except [totals.add]
   claim keeps_tasks(old self, self)
-  claim @has_sound_chains(board.links) and @newly_waiting.is_empty()
+  claim @is_sound_but_for(board.links, []) and @newly_waiting.is_empty()
 
-  ids = replace(edit @newly_waiting, []).filter(id => @ranks[id].phase is :waiting)
+  ids = replace(edit @newly_waiting, []).filter(id => @ranks[id].is_followed())
 
   // All are measured first, or a chain could be measured and forgotten once for each of them.
   for at, id in ids {
@@ -288,6 +335,7 @@ fn ReadyQueue.forget_chains(edit self, board: Board, take ids: List<Id>) {
   claim keeps_known_chains(old self, self, board.links)
   claim every id in ids { @known(id) is none }
 
+  start = @forgotten.size
   while ids.pop() is some(id) {
     invariant only_forgets(old self, self, board.links, ids)
     invariant every other in old ids { @known(other) is none or ids.has(other) }
@@ -295,6 +343,7 @@ fn ReadyQueue.forget_chains(edit self, board: Board, take ids: List<Id>) {
     invariant keeps_tasks(old self, self)
 
     if @ranks[id].chain.take() is none { continue }
+    @forgotten.push(id)
     match @ranks[id].phase {
       :waiting => ids.extend(board.links.predecessors[id])
       :ready => @unranked.push(id)
@@ -303,6 +352,7 @@ fn ReadyQueue.forget_chains(edit self, board: Board, take ids: List<Id>) {
   }
 
   proof forgetting_is_safe(old self, self, board.links)
+  @share_blame(board.links, start)
 }
 
 // Returns a task's chain. This keeps its own stack, since a chain can be deeper than the call
@@ -328,7 +378,7 @@ fn ReadyQueue.measure(edit self, board: Board, start: Id) -> Int {
       invariant @is_longest(longest, ties, board.links.successors[id][..at])
       invariant if stack.last() == id { @are_measured(board.links.successors[id][..at]) }
 
-      if @ranks[successor].phase is not :waiting { continue }
+      if not @ranks[successor].is_followed() { continue }
       match @ranks[successor].chain {
         none => stack.push(successor)
         some(chain) if chain > longest => (longest, ties) = (chain, 1)

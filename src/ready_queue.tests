@@ -1,3 +1,5 @@
+import random
+
 type Schedule { board: Board, queue: ReadyQueue }
 
 fn Schedule.new(costs: [u32], edges: [(Id, Id)]) -> Schedule {
@@ -76,4 +78,54 @@ test "tasks share a lane only if they need the same pools, and the order runs ac
 
   expect schedule.queue.lane_by_task == [0, 1, 2, 0, 1]
   expect List.filled_by(6, _ => schedule.pop()) == [4, 3, 2, 1, 0, none]
+}
+
+// The ready task that a new queue, which has no hubs, would give.
+fn Schedule.plain_first(self) -> Id? {
+  var plain = ReadyQueue.new()
+  for rank in @queue.ranks { plain.add_task(rank.cost, []) }
+  for id in 0..@board.stages.size { plain.notice(@board, id) }
+  plain.pop(@board, Pools(Map()))
+}
+
+test "the order is the same whichever tasks are hubs, as tasks leave and come back" (seed: u64) {
+  var rng = random.new(seed)
+  edges = List.filled_by(120, _ => {
+    from = rng.below(59)
+    (Id(from), Id(from + 1 + rng.below(min(59 - from, 15))))
+  })
+
+  var schedule = Schedule(List.filled_by(60, _ => u32(rng.below(5))), Set.of(edges).keys())
+  for _ in 0..150 {
+    id = rng.below(60)
+    match schedule.board.stages[id] {
+      :open => if rng.below(4) == 0 { schedule.board.withdraw(id) }
+      :withdrawn => schedule.board.add_again(id, :all_succeeded)
+      else => schedule.board.reopen(id)
+    }
+
+    schedule.queue.notice_all(schedule.board, schedule.board.links.with_successors([id]))
+    schedule.queue.next_hub = rng.below(60)
+    expected = schedule.plain_first()
+    expect schedule.pop() == expected and schedule.queue.hubs.size <= most_hubs
+    released = expected else continue
+    schedule.board.finish(released, :succeeded)
+    schedule.queue.notice_all(schedule.board, schedule.board.links.successors[released])
+  }
+}
+
+test "a task whose chain keeps changing becomes a hub, and the sources then keep their entries" {
+  // Fifty sources lead to 50, which leads to fifty tasks that leave one by one, the longest first.
+  edges = List.filled_by(50, source => (Id(source), Id(50)))
+    + List.filled_by(50, at => (Id(50), Id(51 + at)))
+  var schedule = Schedule(List.filled_by(101, id => u32(200 - id)), edges)
+  for source in 0..50 {
+    schedule.board.withdraw(51 + source)
+    schedule.queue.notice(schedule.board, 51 + source)
+    if source > 20 {
+      expect schedule.queue.hubs.keys() == [50] and schedule.queue.unranked.is_empty()
+    }
+
+    expect schedule.pop() == source
+  }
 }

@@ -2,4 +2,4 @@
 
 // Adds to a count of attempts or events, or to a chain's length. It takes 2^63 calls, or a chain of
 // over 2^31 tasks, to overflow one.
-pub fn add(total: Int, amount: u32) -> Int { total + amount }
+pub fn add(total: Int, amount: Int) -> Int { total + amount }

@@ -390,6 +390,35 @@ test "it agrees on deep and wide graphs, with costs that often tie or that fill 
   trial.run_to_end()
 }
 
+// Many tasks lead to two builds, whose tests can each start without them. So the builds' chains
+// keep changing, and the queue makes hubs of them.
+fn Trial.with_builds(seed: u64) -> Trial {
+  var rng = random.new(seed)
+  builds: List<Text> = ["build 0", "build 1"]
+  var tasks = builds.map(name => Task { name, condition: :all_ended })
+  for number in 0..40 {
+    after = some_of(edit rng, tasks[2..].map(task => task.name), 20)
+    before = builds[..1] + some_of(edit rng, builds[1..], 2)
+    tasks.push(Task { name: "load {number}", after, before, cost: u32(rng.below(3)) })
+  }
+
+  for number in 0..50 {
+    cache = Task { name: "cache {number}", cost: 50 }
+    after = [cache.name] + builds[rng.below(2)..]
+    cost = u32(100 * number)
+    tasks.extend([cache, Task { name: "test {number}", after, condition: :any_succeeded, cost }])
+  }
+
+  scale = Scale { ..small_scale, attempts_per_failure: 20, pool_sizes: random_pools(seed) }
+  Trial.start(scale, rng, tasks)
+}
+
+test "it agrees when many tasks lead to chains that keep changing" {
+  set_time_limit(120s)
+  var trial = Trial.with_builds(u64(each(0..8)))
+  trial.run_to_end()
+}
+
 // Only root ever ends. That starts the scans, though they also come after some of the links, which
 // the gate keeps waiting. So the edges that parents take over often make loops, alone or together.
 fn Trial.tangled(seed: u64) -> Trial {

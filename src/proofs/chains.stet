@@ -13,7 +13,11 @@ spec fn ReadyQueue.offer(self, id: Int) -> Int? { offer(@ranks, id) }
 
 spec fn offer(ranks: [Rank], id: Int) -> Int? {
   rank = try ranks.get(id)
-  if rank.phase is :waiting { rank.chain } else { none }
+  if rank.is_followed() { rank.chain } else { none }
+}
+
+spec fn is_followed(ranks: [Rank], id: Int) -> Bool {
+  ranks.get(id) is some(rank) and rank.is_followed()
 }
 
 spec fn count_offers(ranks: [Rank], ids: [Id], length: Int) -> Int {
@@ -44,7 +48,7 @@ spec fn ReadyQueue.are_reached_with(self, links: Links, length: Int?, predecesso
 
 // The chain of `from` isn't too short for this successor.
 spec fn ReadyQueue.allows_for(self, from: Int, to: Int) -> Bool {
-  if @known(from) is some(chain) and @phase(to) is :waiting {
+  if @known(from) is some(chain) and is_followed(@ranks, to) {
     @offer(to) is some(length) and length + @cost(from) <= chain
   }
 }
@@ -57,11 +61,11 @@ spec fn ReadyQueue.is_sound_but_for(self, links: Links, newcomers: [Id]) -> Bool
 }
 
 pub spec fn ReadyQueue.has_sound_chains(self, links: Links) -> Bool {
-  @is_sound_but_for(links, @newly_waiting)
+  @is_sound_but_for(links, @newly_waiting) and @has_sound_hubs(links)
 }
 
 spec fn ReadyQueue.are_measured(self, ids: [Id]) -> Bool {
-  every id in ids { @phase(id) is not :waiting or @offer(id) is not none }
+  every id in ids { not is_followed(@ranks, id) or @offer(id) is not none }
 }
 
 spec fn ReadyQueue.knows_successors(self, links: Links) -> Bool {
@@ -174,7 +178,14 @@ proof fn measuring_is_safe(
   require before.size() == links.successors.size
     and id < before.size()
     and before.ranks[id].chain is none
-  require keeps_phases(before, after) and keeps_other_ranks(before, after, id)
+  require keeps_phases(before, after) and every other: Id {
+    if other == id {
+      is_followed(after.ranks, id) == is_followed(before.ranks, id)
+    } else {
+      after.ranks.get(other) == before.ranks.get(other)
+    }
+  }
+
   require after.ranks[id].chain is some(chain) and chain == longest + after.cost(id)
   require before.is_longest(longest, after.ranks[id].ties, links.successors[id])
     and before.are_measured(links.successors[id])
@@ -201,39 +212,30 @@ proof fn longest_is_the_maximum(queue: ReadyQueue, board: Board, id: Id, count: 
   if count > 0 { longest_is_the_maximum(queue, board, id, count - 1) }
 }
 
-proof fn known_chain_is_right(first: ReadyQueue, queue: ReadyQueue, board: Board, id: Id) {
-  require first.is_current_but_for(board, [])
-    and keeps_phases(first, queue)
-    and queue.is_sound_but_for(board.links, [])
-  decreases board.links.headroom(id)
-  claim if queue.known(id) is some(chain) { chain == first.chain(board, id) }
-
-  if queue.known(id) is some(chain) {
-    ids = board.links.successors[id]
-    prove every next in ids {
-      if queue.phase(next) is :waiting { queue.offer(next) == first.chain(board, next) }
-    } by {
-      known_chain_is_right(first, queue, board, next)
-    }
-
-    longest_is_the_maximum(first, board, id, ids.size)
-    prove queue.is_reached(board.links, id, 0)
-    prove chain == queue.cost(id) or any next in ids { queue.offer(next) == chain - queue.cost(id) }
-  }
-}
-
 pub spec fn keeps_other_ranks(before: ReadyQueue, after: ReadyQueue, id: Int) -> Bool {
-  after.newly_waiting == before.newly_waiting and every other: Id {
-    other == id or after.ranks.get(other) == before.ranks.get(other)
-  }
+  keeps_lists(before, after)
+    and not (after.ranks.get(id)?.is_hub else false)
+    and every other: Id { other == id or is_same_task(before, after, other) }
 }
 
 // Only closed tasks have been added or changed.
 pub spec fn keeps_open_ranks(before: ReadyQueue, after: ReadyQueue) -> Bool {
-  after.newly_waiting == before.newly_waiting and every id: Id {
+  keeps_lists(before, after) and after.size() >= before.size() and every id: Id {
     after.phase(id) == before.phase(id)
-      and (after.phase(id) is :closed or after.ranks.get(id) == before.ranks.get(id))
+      and (is_same_task(before, after, id)
+        or (after.ranks.get(id) is some(rank) and rank.phase is :closed and not rank.is_hub))
   }
+}
+
+spec fn keeps_lists(before: ReadyQueue, after: ReadyQueue) -> Bool {
+  after.newly_waiting == before.newly_waiting
+    and after.forgotten == before.forgotten
+    and identical(after.hubs, before.hubs)
+}
+
+spec fn is_same_task(before: ReadyQueue, after: ReadyQueue, id: Id) -> Bool {
+  after.ranks.get(id) == before.ranks.get(id)
+    and after.lane_by_task.get(id) == before.lane_by_task.get(id)
 }
 
 // An edge to or from a closed task is no part of any chain, so it can be added.
@@ -250,6 +252,7 @@ pub proof fn linking_is_safe(before: ReadyQueue, after: ReadyQueue, earlier: Lin
 
   claim after.has_sound_chains(later)
 
+  relinking_keeps_hubs(before, after, earlier, later)
   prove every id in 0..after.ranks.size {
     if after.known(id) is not none { after.true_ties(later, id) >= before.true_ties(earlier, id) }
   } by {

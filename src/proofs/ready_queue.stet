@@ -14,28 +14,51 @@ spec fn ReadyQueue.has_every_ready_task(self) -> Bool {
 }
 
 spec fn keeps_tasks(before: ReadyQueue, after: ReadyQueue) -> Bool {
-  keeps_phases(before, after) and if before.has_every_ready_task() { after.has_every_ready_task() }
+  keeps_phases(before, after)
+    and keeps_offers(before, after)
+    and if before.has_every_ready_task() { after.has_every_ready_task() }
 }
 
 spec fn only_measures(before: ReadyQueue, after: ReadyQueue) -> Bool {
-  keeps_phases(before, after)
-    and every id, rank in before.ranks { rank.chain is none or after.ranks[id] == rank }
+  keeps_phases(before, after) and every id, rank in before.ranks {
+    after.ranks[id].is_hub == rank.is_hub and (rank.chain is none or after.ranks[id] == rank)
+  }
 }
 
 spec fn ReadyQueue.has_all(self, ids: [Id]) -> Bool {
   every id in ids { id < @ranks.size }
 }
 
-// Each ready task has an entry with its true chain.
+// Each ready task has an entry with its own chain, and its whole chain is the true one.
 spec fn ReadyQueue.is_lined_up(self, order: Line) -> Bool {
-  order.ready.size == @ranks.size and every id, rank in @ranks {
-    (rank.phase is :ready) == order.is_ready(id)
-      and if rank.phase is :ready {
-        rank.chain is some(chain)
-          and chain == order.chain(id)
-          and @lanes[@lane_by_task[id]].items().has(Entry { chain, id })
-      }
+  order.ready.size == @ranks.size
+    and (every _, hub in @hubs { hub.due.is_empty() })
+    and every id, rank in @ranks {
+      (rank.phase is :ready) == order.is_ready(id)
+        and if rank.phase is :ready {
+          rank.chain is some(chain)
+            and @is_whole_chain(order.chain(id), id, chain)
+            and @lanes[@lane_by_task[id]].items().has(Entry { chain, id })
+        }
+    }
+}
+
+proof fn lining_up_is_right(first: ReadyQueue, queue: ReadyQueue, board: Board) {
+  require first.is_current_but_for(board, []) and keeps_phases(first, queue)
+  require queue.is_valid() and queue.unranked.is_empty() and queue.is_sound_but_for(board.links, [])
+  require queue.has_sound_hubs(board.links) and queue.has_measured_hubs(board.links)
+  claim queue.is_lined_up(first.line(board))
+
+  prove every id in 0..queue.size() {
+    if queue.own_chain(id) is some(own) { queue.is_whole_chain(first.chain(board, id), id, own) }
+  } by {
+    whole_chain_is_right(first, queue, board, id)
   }
+}
+
+spec fn Rank.in_phase(self, phase: Phase) -> Rank {
+  chain = if phase is :waiting or @phase is :closed { none } else { @chain }
+  Rank { ..self, phase, is_hub: false, chain }
 }
 
 // These entries include the first task of each of the first `count` lanes.
