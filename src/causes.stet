@@ -40,6 +40,13 @@ pub fn original_failures(board: Board, skipped: [Id]) -> Causes {
   for id in upstream_first(board, ids) {
     invariant known.are_right(board)
 
+    if board.links.predecessors[id] is [only]
+        and board.stages[only] is :skipped
+        and known.numbers.get(only) is some(number) {
+      known.numbers[id] = number
+      continue
+    }
+
     if not wanted.has(id) and needs_a_search(board, id, known) { continue }
     failures = trace_back(board, id, known)
     is_short = failures.lists.is_empty() and failures.ids.size <= longest_short_list

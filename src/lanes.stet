@@ -82,6 +82,8 @@ fn ReadyQueue.first_with_hubs(
   }
 
   var first = try @first_in(lane)
+  if @hubs.is_empty() { return first }
+
   spec earlier = self
   prove @is_lined_up(order) and @has_sound_hubs(links)
   spec own = first
@@ -163,6 +165,7 @@ fn ReadyQueue.first_misfit(
 
   if @combinations.key_at(lane).is_empty() { return none }
 
+  has_hubs = not @hubs.is_empty()
   var found: Entry? = none
   for at, entry in @lanes[lane].unordered() {
     invariant if found is some(first) {
@@ -179,7 +182,7 @@ fn ReadyQueue.first_misfit(
       }
     }
 
-    whole = @with_hubs(entry)
+    whole = if has_hubs { @with_hubs(entry) } else { entry }
     if goes_before(found else last, whole) { continue }
     if @is_up_to_date(entry, lane) and not pools.has_room_for(entry.id) { found = whole }
   }

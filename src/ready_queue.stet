@@ -265,7 +265,17 @@ fn ReadyQueue.shorten_chains(edit self, board: Board, id: Id) {
     spec earlier = self
     @ranks[predecessor].ties -= 1
     proof recount_ties(earlier, self, board.links, id)
-    if @ranks[predecessor].ties <= 0 { @forget_chains(board, [predecessor]) }
+    if @ranks[predecessor].ties > 0 { continue }
+
+    // There may be a great many ready ones, and no chain runs through those.
+    if @ranks[predecessor].phase is :ready {
+      spec untied = self
+      @ranks[predecessor].chain = none
+      @unranked.push(predecessor)
+      proof forgetting_is_safe(untied, self, board.links)
+    } else {
+      @forget_chains(board, [predecessor])
+    }
   }
 }
 

@@ -127,6 +127,8 @@ fn State.explain(self, skipped: [Id]) -> List<Skip> {
   claim if every id in skipped { @board.stages.get(id) == :skipped } { @are_true(result) }
   claim every id, record in @records { has_skip(result, record.name) == skipped.has(id) }
 
+  // Most calls skip nothing.
+  if skipped.is_empty() { return [] }
   found = causes.original_failures(@board, skipped)
   names = @name_causes(found, skipped)
   skipped.map(id => Skip { name: @records[id].name, causes: names[found.numbers[id]] })

@@ -114,7 +114,10 @@ spec fn keeps_offers(before: ReadyQueue, after: ReadyQueue) -> Bool {
   (every id in before.forgotten { after.forgotten.has(id) }) and every id, rank in before.ranks {
     after.ranks.get(id) is some(now)
       and now.is_hub == rank.is_hub
-      and (rank.chain is none or now.chain == rank.chain or after.forgotten.has(id))
+      and (not rank.is_followed()
+        or rank.chain is none
+        or now.chain == rank.chain
+        or after.forgotten.has(id))
   }
 }
 
