@@ -77,5 +77,8 @@ None.
   in README.md's table are acceptable, but mustn't get slower. So is one slow retry, when thousands of
   parents' edges would make loops.
 - A run of 100,000 tasks, with half of them held at once, takes a few seconds, even if their needs all
-  differ in amount, over 100 combinations of pools. So does one in which sizes change a few hundred times.
+  differ in amount, over 100 combinations of pools. So does one in which sizes change a few hundred times,
+  even if a busy pool is brought down a step at a time.
+- Children can be added one at a time or together, to a graph that's listed in any order, in a few seconds
+  for such a run. Many skips with the same causes take a few seconds too, and under 1 GB.
 - The few percent that pools cost a program without any is acceptable.

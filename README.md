@@ -66,6 +66,10 @@ A chain's length is the sum of its tasks' `cost`, which is 1 unless you give it.
 
 A call that can't be carried out fails with a `Refusal`, such as `:cycle(names)`, and changes nothing.
 
+**A skip's `causes`** is a `Frozen<List<Text>>`, since the skips from one call share a list if they have
+the same causes. You can loop over it, index it and call a list's methods on it. To compare it with a list,
+or to pass it as one, write `skip.causes.value`.
+
 **Children** are ordinary tasks. One waits for its parent only if it lists it in `after`, and holds
 up the tasks that it lists in `before`, as in
 `Task { name: "compile a.c", after: ["scan"], before: ["link"] }`. Have "link" wait for "scan" too,
@@ -261,47 +265,60 @@ long it takes. They assume the claims of Stet's own libraries, and that memory d
 - `held_by` lists its pools in the order given.
 - Where a new size has several faults, which one its refusal names.
 - Where a retry's new edges would make a loop together, which of them is left out.
+- Skips with the same causes share their list.
 - Calls end, and the other calls don't panic.
 
 The tests compare every call with a slow, plain model, on random runs in which tasks overlap. Their
 graphs start with 1 to 200 tasks, with costs up to the largest. Those with pools start with up to 5
-pools and 39 tasks, and some keep changing the pools' sizes. test/release_order.stet runs 100,000 tasks
+pools and 142 tasks, and some keep changing the pools' sizes. test/release_order.stet runs 100,000 tasks
 with failures, children and retries, and every 2,500 attempts it checks the order of all that's ready.
 
 ## Speed
 test/large_graphs.stet runs six awkward shapes of 100,000 tasks, each in about a second or less. With
-a million tasks, five take 2 to 4 seconds, and the peak memory is about 950 MB. The sixth takes about
-100 seconds, since 40% of its tasks are skipped, as in the table's first row.
-
-test/growth.stet checks that three kinds of call stay quick in a large graph: an addition that names
-tasks that are close together, a call that skips many tasks with few causes each, and a retry in which
-parents stand in for many children.
+a million tasks, five take 1 to 3 seconds, and the peak memory is about 950 MB. The sixth takes about
+70 seconds, since 40% of its tasks are skipped, as in the table's first row.
 
 test/large_pools.stet runs 100,000 tasks with half of them held at once, and asks what holds each. Their
-needs all differ in amount. That takes under half a second with one pool, and about 2 seconds over 100
-combinations of pools.
+needs all differ in amount. That takes under half a second with one pool, and 1 to 2 seconds over 100
+combinations of pools. It also makes 500 smaller sizes in a run, which takes under a second in all, even
+if each task needs 20 pools.
 
-A larger or equal size takes next to no time, and nor does one that's refused for the units in use. Any
-other smaller size is checked against every task. The same script makes 500 of those in a run of 100,000
-tasks, which takes under a second in all if each task needs one pool, and about 5 seconds if each needs 20.
-Bringing a busy pool down makes one for each attempt that ends on the way.
+Five more scripts check that these stay quick, on drawn graphs. Each of their runs of up to 100,000 tasks
+takes under a second.
+
+| Script in test/ | What stays quick |
+|-|-|
+| growth.stet | An addition that names tasks that are close together, a call that skips many tasks with few causes each, and a retry in which parents stand in for many children. |
+| growing_graphs.stet | Adding children in a repeated pattern, however the tasks are listed, and however the children are split among calls. |
+| changing_chains.stet | A run in which many ready or held tasks lead to a few whose chains keep changing. |
+| shrinking_pools.stet | Any new size, accepted or refused, and so bringing a busy pool down. |
+| shared_causes.stet | A call that returns many skips with the same causes. 50,000 skips with 50,000 causes take under 200 MB. |
+
+**Skips with different long lists of causes each have their own,** which takes about 65 bytes a cause if
+names are short. If each of 5,000 steps in a chain has a failure of its own, `skips` returns 12.5 million
+causes, in a second and 800 MB. With 10,000 steps it would take four times that. Nor do two calls share
+their lists. If you expect such a run, find the failed and skipped tasks by `statuses`, and ask `causes`
+about one skip at a time. `finish`, `add_children` and `retry` always list the causes of their new skips.
 
 A call can still cost a pass over much of the graph, so a run that keeps making such calls takes time
-that grows with the square of its size. These were measured with 100,000 tasks:
+that grows with the square of its size. These have about 100,000 tasks, and slow/slow_runs.stet times them.
 
-| The run | Seconds | Why |
-|-|-|-|
-| 33,000 separate failures each skip a task at the end of a long skipped chain | 50 | Each call traces back through the older skips. |
-| One task needs all the others, and 1% of them fail and are retried | 4 to 11 | Each skip and retry has all the ready tasks ranked again. |
-| 50,000 ready tasks each add a child to the chain that they all lead to | 100 | Each addition has them all ranked again. |
-| 50,000 parents' children hold up one task, and every parent is retried | 3 to 4 | Each withdrawal goes through that task's edges. |
-| The ready tasks need 1,000 different combinations of pools, or 10,000 | 10, or 120 | Each `release` and `held_by` looks at every combination that a task has needed. |
-| 50,000 ready tasks need a pool that has room, and `held_by` is asked about each | 60 | Each call goes through the tasks that share pools with one that it passes over. |
+| The run | Seconds | Why | A way round it |
+|-|-|-|-|
+| 33,000 separate failures each skip a task at the end of a long skipped chain | 30 | Each call traces back through the older skips. | |
+| One task needs all the others, and 1% of them fail and are retried | 3 | Each skip and retry has all the ready tasks ranked again. | Retry the running attempt, without reporting its failure. |
+| Every hundredth step of one chain fails, and is retried at once | 12 | Each failure skips the rest of the chain. | The same. |
+| 50,000 ready tasks each add a child to the chain that they all lead to | 17 | Each addition has part of the chain measured again. | |
+| A task streams out a chain of children one at a time, while they run | 4 | The same. | Add them all before releasing any. |
+| 50,000 held tasks lead to 40 builds, whose tests stop waiting one by one | 3 | The ranking only keeps up cheaply with 16 such tasks at once. | |
+| 50,000 parents' children hold up one task, and every parent is retried | 3 to 4 | Each withdrawal goes through that task's edges. | |
+| The tasks need 1,000 different combinations of pools, or 10,000 | 1 to 10, or 10 to 120 | Each `release` and `held_by` looks at every combination that a task has needed, even if no such task is ready. | Use fewer pools. |
+| Each two steps of one chain share a lock, which is a pool of size 1 | 11 | The same. | Leave out a lock whose tasks are already in order. |
+| 50,000 ready tasks need a pool that has room, and `held_by` is asked about each | 30 | Each call goes through the tasks that share pools with one that it passes over. | Ask once `release` has returned none. |
+| Every task needs one pool, and `held_by` is asked about the last after each `finish` | 150 | The same. | The same. |
 
-So to ask about many tasks, wait until `release` has returned none. Held tasks count as ready in the
-second and third rows, so a full pool can make those more likely.
+Held tasks count as ready here, so a full pool can make these more likely.
 
-An addition that names tasks that are far apart may search all that's between them for a loop, and so
-may later ones in that stretch. The same goes for an edge that a parent takes over. If those edges would
+An addition that names tasks that are far apart may search all that's between them for a loop, and does
+each time if it's refused for one. The same goes for an edge that a parent takes over. If those edges would
 make long loops, a retry searches once for each parent, which takes 1 to 10 seconds for 1,000 parents.
-Older skips that have over 64 causes are searched once for each new skip, even within one call.
