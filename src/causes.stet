@@ -40,6 +40,7 @@ pub fn original_failures(board: Board, skipped: [Id]) -> Causes {
   for id in upstream_first(board, ids) {
     invariant known.are_right(board)
 
+    // A skip that only comes after another has that one's causes.
     if board.links.predecessors[id] is [only]
         and board.stages[only] is :skipped
         and known.numbers.get(only) is some(number) {

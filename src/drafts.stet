@@ -68,8 +68,6 @@ pub fn Draft.make_room(edit self, links: Links, edge: Edge) fails Blocked {
 
   var budget = 8
   while @depth(links, edge.from) >= @depth(links, edge.to) {
-    invariant @placement.allows(links, @edges)
-
     if not @move_past(links, :downstream, edge.to, edge.from, budget) {
       _ = @move_past(links, :upstream, edge.from, edge.to, budget)
     }

@@ -63,8 +63,6 @@ fn ReadyQueue.renew_hubs(edit self, board: Board) {
   claim keeps_phases(old self, self) and @is_valid() and @has_sound_chains(board.links)
 
   for id in @hubs.keys() {
-    invariant keeps_phases(old self, self) and @is_valid() and @has_sound_chains(board.links)
-
     is_crowded = @next_hub is not none and @hubs.size >= most_hubs
     if @hubs.get(id) is some(hub) and (hub.allowance < 0 or is_crowded) { @retire_hub(board, id) }
   }
@@ -235,13 +233,7 @@ fn push_by_depth(edit heap: Heap<Id>, ids: [Id], links: Links) {
     heap.items().has(id) == ((old heap).items().has(id) or ids.has(id))
   }
 
-  for at, id in ids {
-    invariant every other: Id {
-      heap.items().has(other) == ((old heap).items().has(other) or ids[..at].has(other))
-    }
-
-    heap.push(id, (a, b) => is_deeper(links, a, b))
-  }
+  for id in ids { heap.push(id, (a, b) => is_deeper(links, a, b)) }
 }
 
 fn is_deeper(links: Links, a: Id, b: Id) -> Bool {

@@ -51,7 +51,6 @@ fn ReadyQueue.line_up(edit self, board: Board) -> Heap<Entry> {
   var firsts = List<Entry>()
   for lane in 0..@lanes.size {
     invariant @is_lined_up(order) and @has_firsts(order, firsts, lane)
-    invariant @has_sound_hubs(board.links)
 
     if @first_with_hubs(lane, proof_only(order), proof_only(board.links)) is some(entry) {
       firsts.push(entry)

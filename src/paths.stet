@@ -90,10 +90,6 @@ fn with_edges_from(links: Links, ids: [Id], take edges: List<Edge>) -> List<Edge
   }
 
   for at, from in ids {
-    invariant every edge in edges {
-      (old edges).has(edge) or links.predecessors_of(edge.to).has(edge.from)
-    }
-
     invariant every done, successors in links.successors {
       every to in successors {
         if ids[..at].has(done) { edges.has(Edge { from: done, to }) }

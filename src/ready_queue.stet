@@ -2,7 +2,8 @@
 //
 // A task's chain is its own cost, plus the longest chain among its successors that are still
 // waiting. So chains change as tasks are added, skipped or reopened. A change only forgets the
-// chains that it may affect, and they're measured again when a ready task needs them.
+// chains that it may affect, and they're measured again when a ready task needs them. Where that
+// keeps happening to the same ones, hubs.stet stops the change from spreading.
 
 part holds, hubs, lanes, proofs/chains, proofs/holds, proofs/hubs, proofs/ready_queue
 

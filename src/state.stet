@@ -140,8 +140,6 @@ fn State.name_causes(self, found: Causes, skipped: [Id]) -> Map<Size, Frozen<Lis
 
   var named = Map<Size, Frozen<List<Text>>>()
   for id in skipped {
-    invariant every number, names in named { @are_names_in(found, number, names.value) }
-
     number = found.numbers[id]
     if not named.has(number) { named[number] = Frozen.of(@names(found.list(number))) }
   }

@@ -186,9 +186,6 @@ proof fn alerting_is_enough(
     } by {
       prove earlier.due.has(other)
         or earlier.is_right_at(other, hub_id, before.ranks, before.lane_by_task, links)
-      prove hub.due.has(other) or every next in links.successors[other] {
-        hub.distance_offered(after.ranks, next) == earlier.distance_offered(before.ranks, next)
-      }
     }
   }
 }
