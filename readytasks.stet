@@ -192,6 +192,8 @@ pub fn Tracker.release(edit self) -> Attempt? {
     if result is none and (old @state.board).may_start(id) {
       not @state.pools.are_needed_by([], id)
     }
+  } by {
+    ready_queue.held_task_needs_a_pool((old @state.queue).line(old @state.board), @state.pools, id)
   }
 
   claim never panics except [totals.add]
