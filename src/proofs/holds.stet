@@ -100,8 +100,4 @@ proof fn the_rest_of_the_lane_is_blocked(line: Line, pools: Pools, id: Id) {
 
 pub proof fn held_task_needs_a_pool(line: Line, pools: Pools, id: Id) {
   claim if line.holds_all(pools) and line.is_ready(id) { not pools.are_needed_by([], id) }
-
-  if line.holds_all(pools) and line.is_ready(id) {
-    prove any pool in 0..pools.stocks.size { pools.need(id, pool) > 0 }
-  }
 }
