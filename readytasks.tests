@@ -602,3 +602,78 @@ test "the largest costs and counts don't overflow" {
     "a"
   )
 }
+
+test "a task that waits for no successes starts at once, and has no inputs" {
+  var tracker = Tracker([
+    Task { name: "warm" },
+    Task { name: "serve", after: ["warm"], condition: :at_least(0) },
+  ])
+
+  (warm, serve) = (tracker.start("warm"), tracker.start("serve"))
+  expect warm.number == 1 and serve.number == 1 and tracker.inputs(serve) == []
+  tracker.finish(warm, :succeeded)
+  expect tracker.inputs(serve) == []
+  expect tracker.retry("warm") == Retry { reopened: ["warm"] }
+  expect tracker.status("serve") == :running
+}
+
+test "children can run after their parent has failed, until it's retried" {
+  var tracker = Tracker([Task { name: "scan" }])
+  scan = tracker.start("scan")
+  tracker.add_children(scan, [Task { name: "a" }, Task { name: "b", after: ["scan"] }])
+  expect tracker.finish(scan, :failed) == [skip("b", ["scan"])]
+  a = Attempt { name: "a", number: 1 }
+  expect tracker.release() == a
+  expect tracker.retry("scan") == Retry { reopened: ["scan"], canceled: [a], withdrawn: ["a", "b"] }
+}
+
+test "retrying an input reopens a task, even if its other inputs would be enough" {
+  var tracker = Tracker([
+    Task { name: "a" },
+    Task { name: "b" },
+    Task { name: "join", after: ["a", "b"], condition: :any_succeeded },
+  ])
+
+  (a, b) = (tracker.start("a"), tracker.start("b"))
+  for attempt in [a, b] { tracker.finish(attempt, :succeeded) }
+  join = tracker.start("join")
+  expect tracker.inputs(join) == ["a", "b"]
+  tracker.finish(join, :succeeded)
+  expect tracker.retry("a") == Retry { reopened: ["a", "join"] }
+  expect tracker.status("a") == :ready and tracker.status("join") == :ready
+  expect tracker.release() == Attempt { name: "a", number: 2 }
+  expect tracker.release() == Attempt { name: "join", number: 2 }
+  expect tracker.inputs(Attempt { name: "join", number: 2 }) == ["b"]
+}
+
+test "a child can come before a task that would have been released or skipped all the same" {
+  var tracker = Tracker([
+    Task { name: "mirror" },
+    Task { name: "libs" },
+    Task { name: "scan" },
+    Task { name: "unpack", after: ["mirror"], condition: :any_succeeded },
+    Task { name: "link", after: ["libs"] },
+  ])
+
+  (mirror, libs, scan) = (tracker.start("mirror"), tracker.start("libs"), tracker.start("scan"))
+  tracker.finish(mirror, :succeeded)
+  expect tracker.finish(libs, :failed) == [skip("link", ["libs"])]
+  unpack = tracker.start("unpack")
+  expect tracker.add_children(scan, [Task { name: "extra", before: ["unpack", "link"] }]) == []
+  expect tracker.inputs(unpack) == ["mirror"]
+  expect tracker.run("extra", :failed) == []
+  expect tracker.status("unpack") == :running and tracker.causes("link") == ["libs", "extra"]
+}
+
+test "a child that's added again keeps the place in which its name was first added" {
+  var tracker = Tracker([Task { name: "scan", cost: 9 }])
+  scan = tracker.start("scan")
+  tracker.add_children(scan, [Task { name: "a" }, Task { name: "b" }])
+  expect tracker.retry("scan").withdrawn == ["a", "b"]
+  again = tracker.start("scan")
+  expect again.number == 2
+  children = [Task { name: "z", cost: 0 }] + ["c", "b", "a"].map(name => Task { name })
+  tracker.add_children(again, children)
+  for name in ["a", "b", "c", "z"] { expect tracker.release() == Attempt { name, number: 1 } }
+  expect tracker.statuses().keys() == ["scan", "a", "b", "z", "c"]
+}

@@ -422,3 +422,64 @@ test "a busy pool can be brought down as its attempts end, and starts no more un
   expect sizes == [7, 6, 5, 4, 3, 2, 2, 2]
   expect started == [0, 0, 0, 0, 0, 0, 1, 1]
 }
+
+test "a size is refused for the units in use before any task's need, and then changes nothing" {
+  var tracker = track(
+    [gpu(1), db(3)],
+    [
+      Task { name: "hog", cost: 9, needs: [db(2), gpu(1)] },
+      Task { name: "big", needs: [db(3), gpu(1)] },
+    ],
+  )
+
+  expect release_all(edit tracker) == [first("hog")]
+  expect tracker.held_by("big") == ["gpu", "db"]
+  expect tracker.resize_pool("db", 1) fails :units_in_use("db", 2)
+  expect tracker.resize_pool("db", 2) fails :needs_too_much("big", "db")
+  expect tracker.pools()[1] == Pool { name: "db", size: 3, free: 1, holders: [first("hog")] }
+}
+
+// The loads are held, and their chain runs through build to the longest test that's still waiting.
+// Each test that runs shortens it by 1, and once test 501 has, it ties with solo's. This runs the
+// tests up to `last_test`, and then frees the pool.
+fn loads_and_solo(last_test: Int) -> Tracker {
+  var tasks =
+    List.filled_by(2_000, at => Task { name: "load {at}", before: ["build"], needs: [db(1)] })
+  tasks.push(Task { name: "build" })
+  for at in 0..1_000 {
+    after: List<Text> = ["cache {at}", "build"]
+    tasks.push(Task { name: "cache {at}" })
+    tasks.push(Task { name: "test {at}", after, condition: :any_succeeded, cost: u32(1_000 - at) })
+  }
+
+  var tracker = track([db(1)], tasks + [Task { name: "solo", cost: 500, needs: [db(1)] }])
+  expect tracker.release() == first("load 0")
+  for at in 0..=last_test {
+    for attempt in [first("cache {at}"), first("test {at}")] {
+      expect tracker.release() == attempt
+      tracker.finish(attempt, :succeeded)
+    }
+  }
+
+  tracker.finish(first("load 0"), :succeeded)
+  tracker
+}
+
+test "thousands of held tasks stay ahead of a later one while their shrinking chain ties with it" {
+  var tracker = loads_and_solo(last_test: 501)
+  expect tracker.release() == first("load 1")
+  expect tracker.release() == first("cache 502")
+}
+
+test "they fall behind it as soon as their chain is the shorter" {
+  var tracker = loads_and_solo(last_test: 502)
+  expect tracker.release() == first("solo")
+  expect tracker.release() == first("cache 503")
+}
+
+test "they go ahead again when a retry lengthens their chain" {
+  var tracker = loads_and_solo(last_test: 502)
+  expect tracker.retry("cache 0").reopened == ["cache 0", "test 0"]
+  expect tracker.release() == first("load 1")
+  expect tracker.release() == second("cache 0")
+}
