@@ -1,8 +1,8 @@
-// A waiting task whose chain keeps changing, at great cost, is made a hub. The chains in the ranks
+// A waiting task whose chain keeps changing, at great cost, is made a hub. Other tasks' own chains
 // then stop short of it. It keeps each task's distance from it instead, and the ready ones in order
-// of that distance, so a change to its own chain leaves all of those as they are.
+// of that distance, so a change to the hub's chain leaves all of those as they are.
 //
-// A task's whole chain is the one in its rank, or its distance from a hub plus that hub's chain,
+// A task's whole chain is its own chain, or its distance from a hub plus that hub's own chain,
 // whichever is the longest. So which tasks are hubs only affects the speed.
 
 part of ready_queue
@@ -16,21 +16,21 @@ const most_hubs = 16
 type Blame = Int where 0 <= it <= 1 << 60
 
 type Hub {
-  // Its chain as of the last release, which stops short of other hubs. Its rank has none.
-  chain: Int = 0,
-  // Its successors' chains, so that it needn't go through them all when the longest leaves.
+  // This is as of the last release, and stops short of other hubs. The hub's rank has none.
+  own_chain: Int = 0,
+  // Its successors' own chains, so that it needn't go through them all when the longest leaves.
   offers: Heap<Entry> = Heap(),
   // The longest chain from each task that leads here through waiting ones, without the hub's cost.
   distances: Map<Id, Int> = Map(),
-  // These are numbered as the queue's are, and their entries have distances in place of chains.
+  // These are numbered as the queue's are, and order the ready tasks by their distances.
   lanes: Map<Size, Heap<Entry>> = Map(),
   // The tasks whose distances may have changed.
   due: List<Id>,
   // How many more tasks and edges it may look at. It's then retired, in case it no longer pays.
   allowance: Int,
 }
-  claim is_heap(@offers.items(), goes_before)
-  claim every _, lane in @lanes { is_heap(lane.items(), goes_before) }
+  claim is_heap(@offers.items(), is_longer)
+  claim every _, lane in @lanes { is_heap(lane.items(), is_longer) }
 
 // ## Choosing hubs
 
@@ -95,7 +95,7 @@ fn ReadyQueue.retire_hub(edit self, board: Board, id: Id) {
 
   @hubs.retain((other, _) => other != id)
   @ranks[id].is_hub = false
-  @ranks[id].chain = none
+  @ranks[id].own_chain = none
   @newly_waiting.push(id)
   @forgotten.push(id)
   proof recount_ties(old self, self, board.links, id)
@@ -151,12 +151,12 @@ fn ReadyQueue.offer_to_hubs(edit self, board: Board, id: Id) {
     spec earlier = self
     chain = @measure(board, id)
     proof hubs_stay_sound(earlier, self, board.links)
-    @add_offer(other, Entry { chain, id }, proof_only(board.links))
+    @add_offer(other, Entry { length: chain, id }, proof_only(board.links))
   }
 }
 
 fn ReadyQueue.add_offer(edit self, hub_id: Id, entry: Entry, links: ProofOnly<Links>) {
-  proved require @has_sound_hubs(links) and @hubs.has(hub_id) and @offer(entry.id) == entry.chain
+  proved require @has_sound_hubs(links) and @hubs.has(hub_id) and @offer(entry.id) == entry.length
   claim never panics
   claim @has_sound_hubs(links)
   claim every other: Id {
@@ -164,7 +164,7 @@ fn ReadyQueue.add_offer(edit self, hub_id: Id, entry: Entry, links: ProofOnly<Li
   }
 
   edit hub = @hubs[hub_id]
-  hub.offers.push(entry, goes_before)
+  hub.offers.push(entry, is_longer)
   hub.spend(1)
 }
 
@@ -184,22 +184,22 @@ fn Hub.measure_chain(edit self, own_id: Id, ranks: [Rank], links: Links) {
   proved require own_id < ranks.size and ranks.size == links.successors.size
   proved require @has_offers(own_id, ranks, links, [])
   claim never panics except [totals.add]
-  claim @has_offers(own_id, ranks, links, []) and is_chain_of(@chain, own_id, ranks, links)
+  claim @has_offers(own_id, ranks, links, []) and is_chain_of(@own_chain, own_id, ranks, links)
 
-  @chain = ranks[own_id].cost
+  @own_chain = ranks[own_id].cost
   while @offers.peek() is some(entry) {
     invariant @has_offers(own_id, ranks, links, [])
 
     is_up_to_date = ranks.get(entry.id) is some(rank)
       and rank.is_followed()
-      and rank.chain == entry.chain
+      and rank.own_chain == entry.length
       and links.has(Edge { from: own_id, to: entry.id })
     if is_up_to_date {
-      @chain = totals.add(entry.chain, ranks[own_id].cost)
+      @own_chain = totals.add(entry.length, ranks[own_id].cost)
       return
     }
 
-    @offers.pop(goes_before)
+    @offers.pop(is_longer)
   }
 }
 
@@ -269,7 +269,7 @@ fn Hub.measure_distance(
 
   distance = longest else return @distances.swap_remove(id) is not none
   if ranks[id].phase is :ready {
-    @lanes.get_or_insert(lane_by_task[id], Heap()).push(Entry { chain: distance, id }, goes_before)
+    @lanes.get_or_insert(lane_by_task[id], Heap()).push(Entry { length: distance, id }, is_longer)
   }
 
   is_changed = @distances.get(id) != distance
@@ -286,7 +286,7 @@ fn Hub.spend(edit self, work: Int) {
 // ## Ranking with them
 
 // Returns the lane's task that has the longest chain through this hub, with that chain.
-fn Hub.first_in(edit self, lane: Size, ranks: [Rank], lane_by_task: [Size]) -> Entry? {
+fn Hub.first_in(edit self, lane: Size, ranks: [Rank], lane_by_task: [Size]) -> Contender? {
   proved require lane_by_task.size == ranks.size
   claim never panics except [totals.add]
   claim keeps_up_to_date_entries(old self, self, ranks, lane_by_task)
@@ -302,10 +302,10 @@ fn Hub.first_in(edit self, lane: Size, ranks: [Rank], lane_by_task: [Size]) -> E
     invariant keeps_up_to_date_entries(old self, self, ranks, lane_by_task)
 
     if @is_up_to_date(entry, lane, ranks, lane_by_task) {
-      return Entry { chain: totals.add(entry.chain, @chain), id: entry.id }
+      return Contender { chain: totals.add(entry.length, @own_chain), id: entry.id }
     }
 
-    @lanes[lane].pop(goes_before)
+    @lanes[lane].pop(is_longer)
   }
 
   none
@@ -314,17 +314,16 @@ fn Hub.first_in(edit self, lane: Size, ranks: [Rank], lane_by_task: [Size]) -> E
 fn Hub.is_up_to_date(self, entry: Entry, lane: Size, ranks: [Rank], lane_by_task: [Size]) -> Bool {
   ranks.get(entry.id)?.phase == :ready
     and lane_by_task.get(entry.id) == lane
-    and @distances.get(entry.id) == entry.chain
+    and @distances.get(entry.id) == entry.length
 }
 
-// Gives an entry its task's whole chain, in place of the one in its rank.
-fn ReadyQueue.with_hubs(self, entry: Entry) -> Entry {
-  claim result.id == entry.id and @is_whole_chain(result.chain, entry.id, entry.chain)
+fn ReadyQueue.whole_chain(self, id: Id, own_chain: Int) -> Int {
+  claim @is_whole_chain(result, id, own_chain)
 
-  var chain = entry.chain
+  var chain = own_chain
   for _, hub in @hubs {
-    if hub.distances.get(entry.id) is some(distance) { chain = max(chain, distance + hub.chain) }
+    if hub.distances.get(id) is some(distance) { chain = max(chain, distance + hub.own_chain) }
   }
 
-  Entry { chain, id: entry.id }
+  chain
 }

@@ -4,6 +4,14 @@
 
 part of ready_queue
 
+// A task in a heap that gives the longest first. The length only orders it within that heap, and
+// the field that has the heap says what it measures.
+type Entry { length: Int, id: Id }
+
+fn is_longer(a: Entry, b: Entry) -> Bool {
+  a.length > b.length or (a.length == b.length and a.id < b.id)
+}
+
 fn ReadyQueue.lane_for(edit self, needed: [PoolId]) -> Size {
   claim result < @lanes.size and @combinations.key_at(result) == needed
   claim @lanes.size >= old @lanes.size and every lane in 0..old @lanes.size {
@@ -30,7 +38,7 @@ fn ReadyQueue.has_more_entries_than(self, limit: Int) -> Bool {
 }
 
 // Brings the chains up to date, and returns the first task of each lane.
-fn ReadyQueue.line_up(edit self, board: Board) -> Heap<Entry> {
+fn ReadyQueue.line_up(edit self, board: Board) -> Heap<Contender> {
   proved require @is_valid() and @size() == board.stages.size
   proved require @has_sound_chains(board.links) and @is_current_but_for(board, [])
   spec order = (old self).line(board)
@@ -48,12 +56,12 @@ fn ReadyQueue.line_up(edit self, board: Board) -> Heap<Entry> {
   @measure_hubs(board.links)
   prove @is_lined_up(order) by { lining_up_is_right(old self, self, board) }
 
-  var firsts = List<Entry>()
+  var firsts = List<Contender>()
   for lane in 0..@lanes.size {
     invariant @is_lined_up(order) and @has_firsts(order, firsts, lane)
 
-    if @first_with_hubs(lane, proof_only(order), proof_only(board.links)) is some(entry) {
-      firsts.push(entry)
+    if @first_with_hubs(lane, proof_only(order), proof_only(board.links)) is some(first) {
+      firsts.push(first)
     }
   }
 
@@ -66,12 +74,12 @@ fn ReadyQueue.first_with_hubs(
   lane: Size,
   order: ProofOnly<Line>,
   links: ProofOnly<Links>,
-) -> Entry? {
+) -> Contender? {
   proved require lane < @lanes.size and @is_lined_up(order) and @has_sound_hubs(links)
   claim never panics except [totals.add]
   claim @is_lined_up(order) and @has_sound_hubs(links)
   claim if result is some(first) {
-    order.has_entries([first]) and @lane_by_task.get(first.id) == lane
+    order.are_true([first]) and @lane_by_task.get(first.id) == lane
   }
 
   claim every id, other in @lane_by_task {
@@ -80,7 +88,9 @@ fn ReadyQueue.first_with_hubs(
     }
   }
 
-  var first = try @first_in(lane)
+  // A hub may give this task a longer chain, but it then offers that, or one that's further ahead.
+  entry = try @first_in(lane)
+  var first = Contender { chain: entry.length, id: entry.id }
   if @hubs.is_empty() { return first }
 
   spec earlier = self
@@ -98,8 +108,8 @@ fn ReadyQueue.first_with_hubs(
       and @lane_by_task.get(first.id) == lane
       and first.chain <= order.chain(first.id)
 
-    if hub.first_in(lane, @ranks, @lane_by_task) is some(entry) and goes_before(entry, first) {
-      first = entry
+    if hub.first_in(lane, @ranks, @lane_by_task) is some(rival) and goes_before(rival, first) {
+      first = rival
     }
   }
 
@@ -108,8 +118,9 @@ fn ReadyQueue.first_with_hubs(
     if order.is_ready(id) and other == lane { not is_ahead(order.chain(id), id, first) }
   } by {
     prove every hub_id, hub in @hubs {
-      if order.is_ready(id) and other == lane and hub.distances.get(id) is some(chain) {
-        hub.has_entry(lane, Entry { chain, id }) and not is_ahead(chain + hub.chain, id, first)
+      if order.is_ready(id) and other == lane and hub.distances.get(id) is some(length) {
+        hub.has_entry(lane, Entry { length, id })
+          and not is_ahead(length + hub.own_chain, id, first)
       }
     }
   }
@@ -124,7 +135,7 @@ fn ReadyQueue.first_in(edit self, lane: Size) -> Entry? {
   claim if result is some(first) {
     first.id < @size()
       and @is_up_to_date(first, lane)
-      and every entry in @lanes[lane].items() { not goes_before(entry, first) }
+      and every entry in @lanes[lane].items() { not is_longer(entry, first) }
   } else {
     @lanes[lane].items().is_empty()
   }
@@ -133,7 +144,7 @@ fn ReadyQueue.first_in(edit self, lane: Size) -> Entry? {
     invariant keeps_good_entries(old self, self)
 
     if @is_up_to_date(entry, lane) { return entry }
-    @lanes[lane].pop(goes_before)
+    @lanes[lane].pop(is_longer)
   }
 
   none
@@ -144,13 +155,13 @@ fn ReadyQueue.first_misfit(
   self,
   pools: Pools,
   lane: Size,
-  last: Entry,
+  last: Contender,
   order: ProofOnly<Line>,
-) -> Entry? {
+) -> Contender? {
   proved require lane < @lanes.size and @has_lanes_for(pools)
-  proved require @is_lined_up(order) and order.has_entries([last])
+  proved require @is_lined_up(order) and order.are_true([last])
   claim if result is some(first) {
-    order.has_entries([first]) and @lane_by_task.get(first.id) == lane and not pools.fits(first.id)
+    order.are_true([first]) and @lane_by_task.get(first.id) == lane and not pools.fits(first.id)
   }
 
   claim every id, other in @lane_by_task {
@@ -165,12 +176,10 @@ fn ReadyQueue.first_misfit(
   if @combinations.key_at(lane).is_empty() { return none }
 
   has_hubs = not @hubs.is_empty()
-  var found: Entry? = none
+  var found: Contender? = none
   for at, entry in @lanes[lane].unordered() {
     invariant if found is some(first) {
-      order.has_entries([first])
-        and @lane_by_task.get(first.id) == lane
-        and not pools.fits(first.id)
+      order.are_true([first]) and @lane_by_task.get(first.id) == lane and not pools.fits(first.id)
     }
 
     invariant every done in @lanes[lane].unordered()[..at] {
@@ -181,9 +190,10 @@ fn ReadyQueue.first_misfit(
       }
     }
 
-    whole = if has_hubs { @with_hubs(entry) } else { entry }
-    if goes_before(found else last, whole) { continue }
-    if @is_up_to_date(entry, lane) and not pools.has_room_for(entry.id) { found = whole }
+    chain = if has_hubs { @whole_chain(entry.id, entry.length) } else { entry.length }
+    contender = Contender { chain, id: entry.id }
+    if goes_before(found else last, contender) { continue }
+    if @is_up_to_date(entry, lane) and not pools.has_room_for(entry.id) { found = contender }
   }
 
   found
@@ -191,5 +201,5 @@ fn ReadyQueue.first_misfit(
 
 fn ReadyQueue.is_up_to_date(self, entry: Entry, lane: Size) -> Bool {
   rank = @ranks[entry.id]
-  rank.phase is :ready and rank.chain == entry.chain and @lane_by_task[entry.id] == lane
+  rank.phase is :ready and rank.own_chain == entry.length and @lane_by_task[entry.id] == lane
 }

@@ -3,7 +3,8 @@
 // A task's chain is its own cost, plus the longest chain among its successors that are still
 // waiting. So chains change as tasks are added, skipped or reopened. A change only forgets the
 // chains that it may affect, and they're measured again when a ready task needs them. Where that
-// keeps happening to the same ones, hubs.stet stops the change from spreading.
+// keeps happening to the same ones, hubs.stet stops the change from spreading. So what's measured
+// is each task's own chain, which stops short of any hub, and the hubs add the rest.
 
 part holds, hubs, lanes, proofs/chains, proofs/holds, proofs/hubs, proofs/ready_queue
 
@@ -14,28 +15,28 @@ import ./totals
 
 pub type Phase = waiting | ready | closed
 
-// If a task's chain is known, then so are those of its waiting successors, unless they're newly
-// waiting or are hubs. This chain stops short of any hub, as hubs.stet explains.
+// If a task's own chain is known, then so are those of its waiting successors, unless they're newly
+// waiting or are hubs.
 type Rank {
   cost: u32,
   phase: Phase = :closed,
   is_hub: Bool = false,
-  chain: Int? = none,
+  own_chain: Int? = none,
   // At least this many successors give it that chain, so it stands until they've all stopped
   // waiting.
   ties: Int = 0,
 }
 
-// Whether its predecessors' chains run on through the task.
+// Whether its predecessors' own chains run on through the task.
 fn Rank.is_followed(self) -> Bool { @phase is :waiting and not @is_hub }
 
-type Entry { chain: Int, id: Id }
+// A ready task that's in line for a release, with its whole chain.
+type Contender { chain: Int, id: Id }
 
 pub type ReadyQueue {
   ranks: List<Rank> = [],
   combinations: Set<List<PoolId>> = Set(),
-  // There's a lane for each combination. An entry stays in it when its task's chain, phase
-  // or lane changes, and is dropped when it comes up.
+  // There's a lane for each combination, in which the ready tasks are ordered by their own chains.
   lanes: List<Heap<Entry>> = [],
   lane_by_task: List<Size> = [],
   // The ready tasks that need a new entry.
@@ -50,7 +51,7 @@ pub type ReadyQueue {
   next_hub: Id? = none,
 }
   claim every lane in @lanes {
-    is_heap(lane.items(), goes_before) and every entry in lane.items() { entry.id < @ranks.size }
+    is_heap(lane.items(), is_longer) and every entry in lane.items() { entry.id < @ranks.size }
   }
   claim @combinations.size == @lanes.size
   claim @lane_by_task.size == @ranks.size and every lane in @lane_by_task { lane < @lanes.size }
@@ -117,7 +118,7 @@ fn ReadyQueue.set_phase(edit self, links: Links, id: Id, phase: Phase) {
   }
 
   // A closed task's chain isn't kept up to date.
-  if phase is :waiting or previous is :closed { @ranks[id].chain = none }
+  if phase is :waiting or previous is :closed { @ranks[id].own_chain = none }
   if replace(edit @ranks[id].is_hub, false) { @hubs.retain((other, _) => other != id) }
   predecessors: [Id] = if phase is :waiting or previous is :waiting {
     links.predecessors[id]
@@ -165,7 +166,7 @@ pub fn ReadyQueue.pop(edit self, board: Board, pools: Pools) -> Id? {
 
   var line = @line_up(board), reserved = List.filled(pools.stocks.size, false)
   spec var passed = List<Id>()
-  while line.pop(goes_before) is some(entry) {
+  while line.pop(goes_before) is some(first) {
     invariant is_heap(line.items(), goes_before)
       and order.has_passed(pools, passed, reserved, line.items())
     invariant every id in passed { not order.may_release(pools, id) }
@@ -176,17 +177,17 @@ pub fn ReadyQueue.pop(edit self, board: Board, pools: Pools) -> Id? {
     }
 
     spec earlier = reserved
-    is_held = pools.holds(entry.id, edit reserved)
-    proof turn_follows_the_rule(order, pools, passed, earlier, reserved, entry.id)
+    is_held = pools.holds(first.id, edit reserved)
+    proof turn_follows_the_rule(order, pools, passed, earlier, reserved, first.id)
     if not is_held {
       spec lined_up = self
-      @ranks[entry.id].phase = :closed
-      proof closing_keeps_hubs(lined_up, self, board.links, entry.id)
-      return entry.id
+      @ranks[first.id].phase = :closed
+      proof closing_keeps_hubs(lined_up, self, board.links, first.id)
+      return first.id
     }
 
-    proof the_rest_of_the_lane_is_blocked(order, pools, entry.id)
-    spec passed += [entry.id]
+    proof the_rest_of_the_lane_is_blocked(order, pools, first.id)
+    spec passed += [first.id]
   }
 
   none
@@ -205,10 +206,10 @@ pub fn ReadyQueue.pools_holding(edit self, board: Board, pools: Pools, id: Id) -
   if @ranks[id].phase is not :ready { return [] }
 
   var line = @line_up(board), reserved = List.filled(pools.stocks.size, false)
-  chain = @ranks[id].chain else panic("a ready task has been measured")
-  last = @with_hubs(Entry { chain, id })
+  own_chain = @ranks[id].own_chain else panic("a ready task has been measured")
+  last = Contender { chain: @whole_chain(id, own_chain), id }
   spec var passed = List<Id>()
-  while line.pop(goes_before) is some(entry) and not goes_before(last, entry) {
+  while line.pop(goes_before) is some(first) and not goes_before(last, first) {
     invariant is_heap(line.items(), goes_before)
       and order.has_passed(pools, passed, reserved, line.items())
     invariant every other in passed { not order.is_ahead(id, other) }
@@ -217,22 +218,22 @@ pub fn ReadyQueue.pools_holding(edit self, board: Board, pools: Pools, id: Id) -
     }
 
     spec earlier = reserved
-    is_held = pools.holds(entry.id, edit reserved)
-    proof turn_follows_the_rule(order, pools, passed, earlier, reserved, entry.id)
-    proof the_rest_of_the_lane_is_blocked(order, pools, entry.id)
-    spec passed += [entry.id]
+    is_held = pools.holds(first.id, edit reserved)
+    proof turn_follows_the_rule(order, pools, passed, earlier, reserved, first.id)
+    proof the_rest_of_the_lane_is_blocked(order, pools, first.id)
+    spec passed += [first.id]
     prove every other in 0..@size() {
       order.is_accounted_for(pools, id, passed, other)
         or @is_led_by(order, other, line.items())
-        or (not is_held and @lane_by_task[other] == @lane_by_task[entry.id])
+        or (not is_held and @lane_by_task[other] == @lane_by_task[first.id])
     }
 
     if is_held { continue }
 
     // This task is passed over, so a later one in its lane may still reserve a pool.
-    next = @first_misfit(pools, @lane_by_task[entry.id], last, proof_only(order)) else continue
+    next = @first_misfit(pools, @lane_by_task[first.id], last, proof_only(order)) else continue
     proof the_rest_of_the_lane_is_blocked(order, pools, next.id)
-    prove pools.are_same_for(next.id, entry.id) and not order.is_ahead(next.id, entry.id)
+    prove pools.are_same_for(next.id, first.id) and not order.is_ahead(next.id, first.id)
     spec rest = line.items()
     line.push(next, goes_before)
     proof pushing_keeps_leaders(self, order, rest, line.items(), next)
@@ -241,7 +242,7 @@ pub fn ReadyQueue.pools_holding(edit self, board: Board, pools: Pools, id: Id) -
   pools.needed_by(id).filter(pool => reserved[pool])
 }
 
-fn goes_before(a: Entry, b: Entry) -> Bool {
+fn goes_before(a: Contender, b: Contender) -> Bool {
   a.chain > b.chain or (a.chain == b.chain and a.id < b.id)
 }
 
@@ -253,16 +254,16 @@ fn phase_of(board: Board, id: Id) -> Phase {
 fn ReadyQueue.shorten_chains(edit self, board: Board, id: Id) {
   proved require @size() == board.stages.size
   proved require id < @size() and @phase(id) is not :waiting
-  proved require @are_reached_with(board.links, @ranks[id].chain, board.links.predecessors[id])
+  proved require @are_reached_with(board.links, @ranks[id].own_chain, board.links.predecessors[id])
   claim keeps_tasks(old self, self) and keeps_bounds(old self, self, board.links)
   claim @are_reached_with(board.links, none, [])
 
-  chain = @ranks[id].chain else return
+  chain = @ranks[id].own_chain else return
   for at, predecessor in board.links.predecessors[id] {
     invariant keeps_tasks(old self, self) and keeps_bounds(old self, self, board.links)
     invariant @are_reached_with(board.links, chain, board.links.predecessors[id][at..])
 
-    if @ranks[predecessor].chain != chain + @ranks[predecessor].cost { continue }
+    if @ranks[predecessor].own_chain != chain + @ranks[predecessor].cost { continue }
     spec earlier = self
     @ranks[predecessor].ties -= 1
     proof recount_ties(earlier, self, board.links, id)
@@ -271,7 +272,7 @@ fn ReadyQueue.shorten_chains(edit self, board: Board, id: Id) {
     // There may be a great many ready ones, and no chain runs through those.
     if @ranks[predecessor].phase is :ready {
       spec untied = self
-      @ranks[predecessor].chain = none
+      @ranks[predecessor].own_chain = none
       @unranked.push(predecessor)
       proof forgetting_is_safe(untied, self, board.links)
     } else {
@@ -302,9 +303,9 @@ fn ReadyQueue.lengthen_chains(edit self, board: Board) {
     invariant @knows_successors(board.links)
 
     // If this chain has been forgotten again, then so have its predecessors'.
-    chain = @ranks[id].chain else continue
+    chain = @ranks[id].own_chain else continue
     outgrown = board.links.predecessors[id].filter(predecessor => {
-      @ranks[predecessor].chain is some(known)
+      @ranks[predecessor].own_chain is some(known)
         and known < totals.add(chain, @ranks[predecessor].cost)
     })
 
@@ -333,7 +334,7 @@ fn ReadyQueue.add_entries(edit self, board: Board) {
 
     if @ranks[id].phase is :ready {
       chain = @measure(board, id)
-      @lanes[@lane_by_task[id]].push(Entry { chain, id }, goes_before)
+      @lanes[@lane_by_task[id]].push(Entry { length: chain, id }, is_longer)
     }
   }
 }
@@ -353,7 +354,7 @@ fn ReadyQueue.forget_chains(edit self, board: Board, take ids: List<Id>) {
     invariant @has_all(ids)
     invariant keeps_tasks(old self, self)
 
-    if @ranks[id].chain.take() is none { continue }
+    if @ranks[id].own_chain.take() is none { continue }
     @forgotten.push(id)
     match @ranks[id].phase {
       :waiting => ids.extend(board.links.predecessors[id])
@@ -371,16 +372,16 @@ fn ReadyQueue.forget_chains(edit self, board: Board, take ids: List<Id>) {
 fn ReadyQueue.measure(edit self, board: Board, start: Id) -> Int {
   proved require @size() == board.stages.size and start < @size()
   claim never panics except [totals.add]
-  claim only_measures(old self, self) and @ranks.get(start)?.chain == result
+  claim only_measures(old self, self) and @ranks.get(start)?.own_chain == result
   claim stays_sound(old self, self, board.links)
 
   var stack: List<Id> = [start]
   while stack.pop() is some(id) {
     invariant only_measures(old self, self)
-    invariant @ranks.get(start)?.chain is not none or stack.has(start)
+    invariant @ranks.get(start)?.own_chain is not none or stack.has(start)
     invariant @has_all(stack) and stays_sound(old self, self, board.links)
 
-    if @ranks[id].chain is not none { continue }
+    if @ranks[id].own_chain is not none { continue }
 
     // The task is visited again after any successors that haven't been measured.
     stack.push(id)
@@ -390,7 +391,7 @@ fn ReadyQueue.measure(edit self, board: Board, start: Id) -> Int {
       invariant if stack.last() == id { @are_measured(board.links.successors[id][..at]) }
 
       if not @ranks[successor].is_followed() { continue }
-      match @ranks[successor].chain {
+      match @ranks[successor].own_chain {
         none => stack.push(successor)
         some(chain) if chain > longest => (longest, ties) = (chain, 1)
         some(chain) => ties += Int(chain == longest)
@@ -399,13 +400,13 @@ fn ReadyQueue.measure(edit self, board: Board, start: Id) -> Int {
 
     if stack.last() == id {
       spec earlier = self
-      @ranks[id].chain = totals.add(longest, @ranks[id].cost)
+      @ranks[id].own_chain = totals.add(longest, @ranks[id].cost)
       @ranks[id].ties = ties
       proof measuring_is_safe(earlier, self, board.links, id, longest)
     }
   }
 
-  @ranks[start].chain else panic("the start is measured before it leaves the stack")
+  @ranks[start].own_chain else panic("the start is measured before it leaves the stack")
 }
 
 // The claims are written in terms of these definitions.

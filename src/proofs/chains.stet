@@ -5,7 +5,7 @@ part of ready_queue
 
 // A closed task's chain isn't used, so it needn't be right.
 spec fn ReadyQueue.known(self, id: Int) -> Int? {
-  if @phase(id) is :closed { none } else { @ranks.get(id)?.chain }
+  if @phase(id) is :closed { none } else { @ranks.get(id)?.own_chain }
 }
 
 // What a task adds to its predecessors' chains.
@@ -13,7 +13,7 @@ spec fn ReadyQueue.offer(self, id: Int) -> Int? { offer(@ranks, id) }
 
 spec fn offer(ranks: [Rank], id: Int) -> Int? {
   rank = try ranks.get(id)
-  if rank.is_followed() { rank.chain } else { none }
+  if rank.is_followed() { rank.own_chain } else { none }
 }
 
 spec fn is_followed(ranks: [Rank], id: Int) -> Bool {
@@ -99,7 +99,7 @@ spec fn stays_sound(before: ReadyQueue, after: ReadyQueue, links: Links) -> Bool
 spec fn only_forgets(before: ReadyQueue, after: ReadyQueue, links: Links, left: [Id]) -> Bool {
   after.ranks.size == before.ranks.size and every id, rank in after.ranks {
     rank == before.ranks[id]
-      or (rank == Rank { ..before.ranks[id], chain: none }
+      or (rank == Rank { ..before.ranks[id], own_chain: none }
         and if rank.phase is :waiting {
           every other in links.predecessors_of(id) { after.known(other) is none or left.has(other) }
         })
@@ -177,7 +177,7 @@ proof fn measuring_is_safe(
 ) {
   require before.size() == links.successors.size
     and id < before.size()
-    and before.ranks[id].chain is none
+    and before.ranks[id].own_chain is none
   require keeps_phases(before, after) and every other: Id {
     if other == id {
       is_followed(after.ranks, id) == is_followed(before.ranks, id)
@@ -186,7 +186,7 @@ proof fn measuring_is_safe(
     }
   }
 
-  require after.ranks[id].chain is some(chain) and chain == longest + after.cost(id)
+  require after.ranks[id].own_chain is some(chain) and chain == longest + after.cost(id)
   require before.is_longest(longest, after.ranks[id].ties, links.successors[id])
     and before.are_measured(links.successors[id])
   claim stays_sound(before, after, links)

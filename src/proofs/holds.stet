@@ -8,32 +8,36 @@ proof fn fewer_are_ahead(line: Line, earlier: Int, later: Int) {
   claim if line.is_ahead(earlier, later) { line.count_ahead(earlier) < line.count_ahead(later) }
 }
 
-spec fn Line.has_entries(self, entries: [Entry]) -> Bool {
-  every entry in entries { @is_ready(entry.id) and entry.chain == @chain(entry.id) }
-}
-
-// One of the entries is this task's, or is ahead of it in its lane.
-spec fn ReadyQueue.is_led_by(self, order: Line, id: Int, entries: [Entry]) -> Bool {
-  any entry in entries {
-    @lane_by_task.get(entry.id) == @lane_by_task.get(id) and not order.is_ahead(id, entry.id)
+// Each is ready, and has its true chain.
+spec fn Line.are_true(self, contenders: [Contender]) -> Bool {
+  every contender in contenders {
+    @is_ready(contender.id) and contender.chain == @chain(contender.id)
   }
 }
 
-// These tasks have had their turns, ahead of these entries.
+// One of the contenders is this task, or is ahead of it in its lane.
+spec fn ReadyQueue.is_led_by(self, order: Line, id: Int, contenders: [Contender]) -> Bool {
+  any contender in contenders {
+    @lane_by_task.get(contender.id) == @lane_by_task.get(id)
+      and not order.is_ahead(id, contender.id)
+  }
+}
+
+// These tasks have had their turns, ahead of these contenders.
 spec fn Line.has_passed(
   self,
   pools: Pools,
   passed: [Id],
   reserved: [Bool],
-  entries: [Entry],
+  contenders: [Contender],
 ) -> Bool {
-  @has_entries(entries)
+  @are_true(contenders)
     and reserved.size == pools.stocks.size
     and (every pool, flag in reserved {
       flag == any id in passed { @reserves(pools, id, pool) }
     })
     and every id in passed {
-      every entry in entries { not @is_ahead(entry.id, id) }
+      every contender in contenders { not @is_ahead(contender.id, id) }
     }
 }
 
@@ -49,9 +53,9 @@ spec fn Line.is_accounted_for(self, pools: Pools, last: Id, passed: [Id], id: Id
 proof fn pushing_keeps_leaders(
   queue: ReadyQueue,
   order: Line,
-  before: [Entry],
-  after: [Entry],
-  next: Entry,
+  before: [Contender],
+  after: [Contender],
+  next: Contender,
 ) {
   require is_permutation(after, before + [next])
   claim every id in 0..queue.size() {

@@ -52,8 +52,8 @@ spec fn Hub.is_right_at(
   rank.phase is :closed
     or (links.successors.get(id) is some(ids)
       and @is_distance(@distances.get(id), id, own_id, ranks, ids)
-      and if rank.phase is :ready and @distances.get(id) is some(chain) {
-        lane_by_task.get(id) is some(lane) and @has_entry(lane, Entry { chain, id })
+      and if rank.phase is :ready and @distances.get(id) is some(length) {
+        lane_by_task.get(id) is some(lane) and @has_entry(lane, Entry { length, id })
       })
 }
 
@@ -71,7 +71,7 @@ spec fn Hub.is_right_but_for(
 }
 
 spec fn Hub.has_offer(self, ranks: [Rank], id: Id) -> Bool {
-  offer(ranks, id) is some(chain) and @offers.items().has(Entry { chain, id })
+  offer(ranks, id) is some(length) and @offers.items().has(Entry { length, id })
 }
 
 spec fn Hub.has_offers(self, own_id: Id, ranks: [Rank], links: Links, forgotten: [Id]) -> Bool {
@@ -103,7 +103,7 @@ spec fn is_chain_of(chain: Int, id: Id, ranks: [Rank], links: Links) -> Bool {
 
 spec fn ReadyQueue.has_measured_hubs(self, links: Links) -> Bool {
   every id, hub in @hubs {
-    hub.due.is_empty() and is_chain_of(hub.chain, id, @ranks, links)
+    hub.due.is_empty() and is_chain_of(hub.own_chain, id, @ranks, links)
   }
 }
 
@@ -115,8 +115,8 @@ spec fn keeps_offers(before: ReadyQueue, after: ReadyQueue) -> Bool {
     after.ranks.get(id) is some(now)
       and now.is_hub == rank.is_hub
       and (not rank.is_followed()
-        or rank.chain is none
-        or now.chain == rank.chain
+        or rank.own_chain is none
+        or now.own_chain == rank.own_chain
         or after.forgotten.has(id))
   }
 }
@@ -216,7 +216,7 @@ proof fn dropping_keeps_hubs(before: ReadyQueue, after: ReadyQueue, links: Links
 
   prove after.has_sound_hubs(links)
   prove every id in 0..before.size() {
-    if before.ranks[id].chain is some(own) and before.is_whole_chain(order.chain(id), id, own) {
+    if before.ranks[id].own_chain is some(own) and before.is_whole_chain(order.chain(id), id, own) {
       after.is_whole_chain(order.chain(id), id, own)
     }
   } by {
@@ -262,23 +262,23 @@ proof fn relinking_keeps_hubs(before: ReadyQueue, after: ReadyQueue, earlier: Li
 
 // ## Whole chains
 
-spec fn Hub.chain_from(self, id: Id) -> Int? { (try @distances.get(id)) + @chain }
+spec fn Hub.chain_from(self, id: Id) -> Int? { (try @distances.get(id)) + @own_chain }
 
-spec fn is_ahead(chain: Int, id: Id, other: Entry) -> Bool {
+spec fn is_ahead(chain: Int, id: Id, other: Contender) -> Bool {
   chain > other.chain or (chain == other.chain and id < other.id)
 }
 
 // None of the lane's entries gives its task a chain that's ahead of this one.
 spec fn Hub.is_led_by(
   self,
-  first: Entry?,
+  first: Contender?,
   lane: Size,
   ranks: [Rank],
   lane_by_task: [Size],
 ) -> Bool {
   every entry: Entry {
     if @has_entry(lane, entry) and @is_up_to_date(entry, lane, ranks, lane_by_task) {
-      first is some(leader) and not is_ahead(entry.chain + @chain, entry.id, leader)
+      first is some(leader) and not is_ahead(entry.length + @own_chain, entry.id, leader)
     }
   }
 }
@@ -294,7 +294,7 @@ spec fn ReadyQueue.is_whole_chain(self, whole: Int, id: Id, own: Int) -> Bool {
 
 // The task's chain as far as any hub.
 spec fn ReadyQueue.own_chain(self, id: Id) -> Int? {
-  if @hubs.get(id) is some(hub) { hub.chain } else { @known(id) }
+  if @hubs.get(id) is some(hub) { hub.own_chain } else { @known(id) }
 }
 
 proof fn whole_chain_is_right(first: ReadyQueue, queue: ReadyQueue, board: Board, id: Id) {

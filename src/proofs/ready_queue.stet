@@ -9,7 +9,8 @@ spec fn ReadyQueue.has_every_ready_task(self) -> Bool {
   every id, rank in @ranks {
     rank.phase is not :ready
       or @unranked.has(id)
-      or (rank.chain is some(chain) and @lanes[@lane_by_task[id]].items().has(Entry { chain, id }))
+      or (rank.own_chain is some(chain)
+        and @lanes[@lane_by_task[id]].items().has(Entry { length: chain, id }))
   }
 }
 
@@ -21,7 +22,7 @@ spec fn keeps_tasks(before: ReadyQueue, after: ReadyQueue) -> Bool {
 
 spec fn only_measures(before: ReadyQueue, after: ReadyQueue) -> Bool {
   keeps_phases(before, after) and every id, rank in before.ranks {
-    after.ranks[id].is_hub == rank.is_hub and (rank.chain is none or after.ranks[id] == rank)
+    after.ranks[id].is_hub == rank.is_hub and (rank.own_chain is none or after.ranks[id] == rank)
   }
 }
 
@@ -36,9 +37,9 @@ spec fn ReadyQueue.is_lined_up(self, order: Line) -> Bool {
     and every id, rank in @ranks {
       (rank.phase is :ready) == order.is_ready(id)
         and if rank.phase is :ready {
-          rank.chain is some(chain)
+          rank.own_chain is some(chain)
             and @is_whole_chain(order.chain(id), id, chain)
-            and @lanes[@lane_by_task[id]].items().has(Entry { chain, id })
+            and @lanes[@lane_by_task[id]].items().has(Entry { length: chain, id })
         }
     }
 }
@@ -57,14 +58,14 @@ proof fn lining_up_is_right(first: ReadyQueue, queue: ReadyQueue, board: Board) 
 }
 
 spec fn Rank.in_phase(self, phase: Phase) -> Rank {
-  chain = if phase is :waiting or @phase is :closed { none } else { @chain }
-  Rank { ..self, phase, is_hub: false, chain }
+  own_chain = if phase is :waiting or @phase is :closed { none } else { @own_chain }
+  Rank { ..self, phase, is_hub: false, own_chain }
 }
 
-// These entries include the first task of each of the first `count` lanes.
-spec fn ReadyQueue.has_firsts(self, order: Line, entries: [Entry], count: Int) -> Bool {
-  order.has_entries(entries) and every id, lane in @lane_by_task {
-    if order.is_ready(id) and lane < count { @is_led_by(order, id, entries) }
+// These contenders include the first task of each of the first `count` lanes.
+spec fn ReadyQueue.has_firsts(self, order: Line, contenders: [Contender], count: Int) -> Bool {
+  order.are_true(contenders) and every id, lane in @lane_by_task {
+    if order.is_ready(id) and lane < count { @is_led_by(order, id, contenders) }
   }
 }
 
