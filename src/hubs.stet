@@ -186,21 +186,14 @@ fn Hub.measure_chain(edit self, own_id: Id, ranks: [Rank], links: Links) {
   claim never panics except [totals.add]
   claim @has_offers(own_id, ranks, links, []) and is_chain_of(@own_chain, own_id, ranks, links)
 
-  @own_chain = ranks[own_id].cost
-  while @offers.peek() is some(entry) {
-    invariant @has_offers(own_id, ranks, links, [])
-
-    is_up_to_date = ranks.get(entry.id) is some(rank)
+  longest = first_in(edit @offers, entry => {
+    ranks.get(entry.id) is some(rank)
       and rank.is_followed()
       and rank.own_chain == entry.length
       and links.has(Edge { from: own_id, to: entry.id })
-    if is_up_to_date {
-      @own_chain = totals.add(entry.length, ranks[own_id].cost)
-      return
-    }
+  })
 
-    @offers.pop(is_longer)
-  }
+  @own_chain = totals.add(longest?.length else 0, ranks[own_id].cost)
 }
 
 // Measures the distances that are due, and those that they change in turn. The deepest tasks go
@@ -286,7 +279,7 @@ fn Hub.spend(edit self, work: Int) {
 // ## Ranking with them
 
 // Returns the lane's task that has the longest chain through this hub, with that chain.
-fn Hub.first_in(edit self, lane: Size, ranks: [Rank], lane_by_task: [Size]) -> Contender? {
+fn Hub.first_by_distance(edit self, lane: Size, ranks: [Rank], lane_by_task: [Size]) -> Contender? {
   proved require lane_by_task.size == ranks.size
   claim never panics except [totals.add]
   claim keeps_up_to_date_entries(old self, self, ranks, lane_by_task)
@@ -298,23 +291,12 @@ fn Hub.first_in(edit self, lane: Size, ranks: [Rank], lane_by_task: [Size]) -> C
       and @chain_from(first.id) == first.chain
   }
 
-  while (try @lanes.get(lane)).peek() is some(entry) {
-    invariant keeps_up_to_date_entries(old self, self, ranks, lane_by_task)
+  edit entries = try @lanes.get(lane)
+  first = try first_in(edit entries, entry => {
+    is_up_to_date(entry, @distances.get(entry.id), lane, ranks, lane_by_task)
+  })
 
-    if @is_up_to_date(entry, lane, ranks, lane_by_task) {
-      return Contender { chain: totals.add(entry.length, @own_chain), id: entry.id }
-    }
-
-    @lanes[lane].pop(is_longer)
-  }
-
-  none
-}
-
-fn Hub.is_up_to_date(self, entry: Entry, lane: Size, ranks: [Rank], lane_by_task: [Size]) -> Bool {
-  ranks.get(entry.id)?.phase == :ready
-    and lane_by_task.get(entry.id) == lane
-    and @distances.get(entry.id) == entry.length
+  Contender { chain: totals.add(first.length, @own_chain), id: first.id }
 }
 
 fn ReadyQueue.whole_chain(self, id: Id, own_chain: Int) -> Int {

@@ -12,6 +12,43 @@ fn is_longer(a: Entry, b: Entry) -> Bool {
   a.length > b.length or (a.length == b.length and a.id < b.id)
 }
 
+// Returns the first entry that's still good, and drops those that are ahead of it. Entries aren't
+// removed when they go out of date, since finding one would take a search.
+fn first_in(edit entries: Heap<Entry>, is_good: pure fn(Entry) -> Bool) -> Entry? {
+  proved require is_heap(entries.items(), is_longer)
+  claim never panics
+  claim is_heap(entries.items(), is_longer)
+  claim every entry in entries.items() { (old entries).items().has(entry) }
+  claim every entry in (old entries).items() { entries.items().has(entry) or not is_good(entry) }
+  claim if result is some(first) {
+    entries.items().has(first)
+      and is_good(first)
+      and every entry in entries.items() { not is_longer(entry, first) }
+  } else {
+    entries.items().is_empty()
+  }
+
+  while entries.peek() is some(entry) {
+    if is_good(entry) { return entry }
+    entries.pop(is_longer)
+  }
+
+  none
+}
+
+// Whether an entry's task is still ready, still in this lane, and still has the entry's length.
+fn is_up_to_date(
+  entry: Entry,
+  length: Int?,
+  lane: Size,
+  ranks: [Rank],
+  lane_by_task: [Size],
+) -> Bool {
+  length == entry.length
+    and ranks.get(entry.id)?.phase == :ready
+    and lane_by_task.get(entry.id) == lane
+}
+
 fn ReadyQueue.lane_for(edit self, needed: [PoolId]) -> Size {
   claim result < @lanes.size and @combinations.key_at(result) == needed
   claim @lanes.size >= old @lanes.size and every lane in 0..old @lanes.size {
@@ -89,7 +126,7 @@ fn ReadyQueue.first_with_hubs(
   }
 
   // A hub may give this task a longer chain, but it then offers that, or one that's further ahead.
-  entry = try @first_in(lane)
+  entry = try @first_by_own_chain(lane)
   var first = Contender { chain: entry.length, id: entry.id }
   if @hubs.is_empty() { return first }
 
@@ -108,7 +145,8 @@ fn ReadyQueue.first_with_hubs(
       and @lane_by_task.get(first.id) == lane
       and first.chain <= order.chain(first.id)
 
-    if hub.first_in(lane, @ranks, @lane_by_task) is some(rival) and goes_before(rival, first) {
+    if hub.first_by_distance(lane, @ranks, @lane_by_task) is some(rival)
+        and goes_before(rival, first) {
       first = rival
     }
   }
@@ -128,26 +166,21 @@ fn ReadyQueue.first_with_hubs(
   first
 }
 
-fn ReadyQueue.first_in(edit self, lane: Size) -> Entry? {
+fn ReadyQueue.first_by_own_chain(edit self, lane: Size) -> Entry? {
   proved require lane < @lanes.size
   claim never panics
   claim keeps_good_entries(old self, self)
   claim if result is some(first) {
     first.id < @size()
-      and @is_up_to_date(first, lane)
+      and is_up_to_date(first, @ranks[first.id].own_chain, lane, @ranks, @lane_by_task)
       and every entry in @lanes[lane].items() { not is_longer(entry, first) }
   } else {
     @lanes[lane].items().is_empty()
   }
 
-  while @lanes[lane].peek() is some(entry) {
-    invariant keeps_good_entries(old self, self)
-
-    if @is_up_to_date(entry, lane) { return entry }
-    @lanes[lane].pop(is_longer)
-  }
-
-  none
+  first_in(edit @lanes[lane], entry => {
+    is_up_to_date(entry, @ranks.get(entry.id)?.own_chain, lane, @ranks, @lane_by_task)
+  })
 }
 
 // Returns the lane's first task that needs more than is free, unless that comes after `last`.
@@ -183,7 +216,7 @@ fn ReadyQueue.first_misfit(
     }
 
     invariant every done in @lanes[lane].unordered()[..at] {
-      if @is_up_to_date(done, lane)
+      if is_up_to_date(done, @ranks[done.id].own_chain, lane, @ranks, @lane_by_task)
           and not pools.fits(done.id)
           and not order.is_ahead(last.id, done.id) {
         found is some(first) and not order.is_ahead(done.id, first.id)
@@ -193,13 +226,11 @@ fn ReadyQueue.first_misfit(
     chain = if has_hubs { @whole_chain(entry.id, entry.length) } else { entry.length }
     contender = Contender { chain, id: entry.id }
     if goes_before(found else last, contender) { continue }
-    if @is_up_to_date(entry, lane) and not pools.has_room_for(entry.id) { found = contender }
+    if is_up_to_date(entry, @ranks[entry.id].own_chain, lane, @ranks, @lane_by_task)
+        and not pools.has_room_for(entry.id) {
+      found = contender
+    }
   }
 
   found
-}
-
-fn ReadyQueue.is_up_to_date(self, entry: Entry, lane: Size) -> Bool {
-  rank = @ranks[entry.id]
-  rank.phase is :ready and rank.own_chain == entry.length and @lane_by_task[entry.id] == lane
 }

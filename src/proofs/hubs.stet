@@ -198,7 +198,8 @@ spec fn keeps_up_to_date_entries(
   lane_by_task: [Size],
 ) -> Bool {
   identical(after, Hub { ..before, lanes: after.lanes }) and every lane: Size, entry: Entry {
-    if before.has_entry(lane, entry) and before.is_up_to_date(entry, lane, ranks, lane_by_task) {
+    if before.has_entry(lane, entry)
+        and is_up_to_date(entry, before.distances.get(entry.id), lane, ranks, lane_by_task) {
       after.has_entry(lane, entry)
     }
   }
@@ -277,7 +278,8 @@ spec fn Hub.is_led_by(
   lane_by_task: [Size],
 ) -> Bool {
   every entry: Entry {
-    if @has_entry(lane, entry) and @is_up_to_date(entry, lane, ranks, lane_by_task) {
+    if @has_entry(lane, entry)
+        and is_up_to_date(entry, @distances.get(entry.id), lane, ranks, lane_by_task) {
       first is some(leader) and not is_ahead(entry.length + @own_chain, entry.id, leader)
     }
   }

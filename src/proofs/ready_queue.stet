@@ -72,7 +72,10 @@ spec fn ReadyQueue.has_firsts(self, order: Line, contenders: [Contender], count:
 spec fn keeps_good_entries(before: ReadyQueue, after: ReadyQueue) -> Bool {
   after.lanes.size == before.lanes.size and every lane, entries in before.lanes {
     every entry in entries.items() {
-      if before.is_up_to_date(entry, lane) { after.lanes[lane].items().has(entry) }
+      own_chain = before.ranks[entry.id].own_chain
+      if is_up_to_date(entry, own_chain, lane, before.ranks, before.lane_by_task) {
+        after.lanes[lane].items().has(entry)
+      }
     }
   }
 }
