@@ -34,16 +34,15 @@ type Hub {
 
 // ## Choosing hubs
 
-// Blames each task that's been forgotten since `start` for the work of measuring it again, and for
-// the tasks that were forgotten after it.
-fn ReadyQueue.share_blame(edit self, links: Links, start: Size) {
-  proved require @size() == links.successors.size
+// Blames each of these tasks for the work of measuring it again, and for the tasks that were
+// forgotten after it. They're in the order that their chains were forgotten.
+fn ReadyQueue.share_blame(edit self, links: Links, forgotten: [Id]) {
+  proved require @size() == links.successors.size and @has_all(forgotten)
   claim never panics
 
-  for at in start..@forgotten.size {
-    id = @forgotten[at]
+  for at, id in forgotten {
     if not @ranks[id].is_followed() { continue }
-    blame = @blame[id] + links.successors[id].size + (@forgotten.size - at)
+    blame = @blame[id] + links.successors[id].size + (forgotten.size - at)
     if blame < patience * @ranks.size {
       @blame[id] = blame
       continue
@@ -51,7 +50,7 @@ fn ReadyQueue.share_blame(edit self, links: Links, start: Size) {
 
     // Once it's a hub, the tasks before it should have less to answer for.
     @next_hub = id
-    for other in @forgotten[at..] { @blame[other] = 0 }
+    for other in forgotten[at..] { @blame[other] = 0 }
     return
   }
 }
@@ -82,7 +81,7 @@ fn ReadyQueue.make_hub(edit self, board: Board, id: Id) {
   spec earlier = self
   @ranks[id].is_hub = true
   @hubs[id] = Hub { due: [id], allowance: patience * (@ranks.size + board.links.edge_count) }
-  @forgotten.extend(board.links.successors[id])
+  @unoffered.extend(board.links.successors[id])
   proof recount_ties(earlier, self, board.links, id)
   proof distances_stay_sound(earlier, self, board.links)
 }
@@ -97,7 +96,7 @@ fn ReadyQueue.retire_hub(edit self, board: Board, id: Id) {
   @ranks[id].is_hub = false
   @ranks[id].own_chain = none
   @newly_waiting.push(id)
-  @forgotten.push(id)
+  @unoffered.push(id)
   proof recount_ties(old self, self, board.links, id)
   proof distances_stay_sound(old self, self, board.links)
 }
@@ -120,19 +119,19 @@ fn Hub.alert(edit self, id: Id, predecessors: [Id]) {
   if not predecessors.is_empty() and @distances.has(id) { @due.extend(predecessors) }
 }
 
-// Gives the hubs the chains of those of their successors that had been forgotten.
+// Measures the unoffered tasks that follow a hub, and gives it their own chains.
 fn ReadyQueue.update_offers(edit self, board: Board) {
   proved require @size() == board.stages.size and @is_valid() and @has_sound_chains(board.links)
   claim never panics except [totals.add]
   claim only_measures(old self, self) and @is_valid() and @has_sound_chains(board.links)
-  claim @forgotten.is_empty()
+  claim @unoffered.is_empty()
 
-  if @hubs.is_empty() { @forgotten.clear() }
-  while @forgotten.last() is some(id) {
+  if @hubs.is_empty() { @unoffered.clear() }
+  while @unoffered.last() is some(id) {
     invariant only_measures(old self, self) and @is_valid() and @has_sound_chains(board.links)
 
     if @ranks[id].is_followed() { @offer_to_hubs(board, id) }
-    _ = @forgotten.pop()
+    _ = @unoffered.pop()
   }
 }
 
@@ -170,7 +169,7 @@ fn ReadyQueue.add_offer(edit self, hub_id: Id, entry: Entry, links: ProofOnly<Li
 
 fn ReadyQueue.measure_hubs(edit self, links: Links) {
   proved require @size() == links.successors.size and @has_sound_hubs(links)
-  proved require @forgotten.is_empty()
+  proved require @unoffered.is_empty()
   claim never panics except [totals.add]
   claim @has_sound_hubs(links) and @has_measured_hubs(links)
 

@@ -35,19 +35,22 @@ type Contender { chain: Int, id: Id }
 
 pub type ReadyQueue {
   ranks: List<Rank> = [],
+  // The tasks that have begun to wait, and so may lengthen their predecessors' chains.
+  newly_waiting: List<Id> = [],
+
   combinations: Set<List<PoolId>> = Set(),
   // There's a lane for each combination, in which the ready tasks are ordered by their own chains.
   lanes: List<Heap<Entry>> = [],
   lane_by_task: List<Size> = [],
   // The ready tasks that need a new entry.
   unranked: List<Id> = [],
-  // The tasks that have begun to wait since the last pop.
-  newly_waiting: List<Id> = [],
-  // The tasks whose chains have been forgotten since the last pop.
-  forgotten: List<Id> = [],
+
   hubs: Map<Id, Hub> = Map(),
+  // The tasks whose own chains have yet to be offered to any hubs among their predecessors.
+  unoffered: List<Id> = [],
   // For each task, about how much work has been caused by forgetting its chain.
   blame: List<Blame> = [],
+  // A task that has earned enough blame to be made a hub.
   next_hub: Id? = none,
 }
   claim every lane in @lanes {
@@ -57,7 +60,7 @@ pub type ReadyQueue {
   claim @lane_by_task.size == @ranks.size and every lane in @lane_by_task { lane < @lanes.size }
   claim every id in @unranked { id < @ranks.size }
   claim every id in @newly_waiting { id < @ranks.size }
-  claim every id in @forgotten { id < @ranks.size }
+  claim every id in @unoffered { id < @ranks.size }
   claim @blame.size == @ranks.size and if @next_hub is some(id) { id < @ranks.size }
 
 pub fn ReadyQueue.new() -> ReadyQueue { ReadyQueue {} }
@@ -114,7 +117,7 @@ fn ReadyQueue.set_phase(edit self, links: Links, id: Id, phase: Phase) {
   if phase is :ready { @unranked.push(id) }
   if phase is :waiting {
     @newly_waiting.push(id)
-    @forgotten.push(id)
+    @unoffered.push(id)
   }
 
   // A closed task's chain isn't kept up to date.
@@ -130,8 +133,8 @@ fn ReadyQueue.set_phase(edit self, links: Links, id: Id, phase: Phase) {
   prove every hub_id, hub in @hubs {
     (old @hubs).get(hub_id) is some(earlier)
       and hub.offers.items() == earlier.offers.items()
-      and earlier.has_offers(hub_id, old @ranks, links, old @forgotten)
-      and hub.has_offers(hub_id, @ranks, links, @forgotten)
+      and earlier.has_offers(hub_id, old @ranks, links, old @unoffered)
+      and hub.has_offers(hub_id, @ranks, links, @unoffered)
   }
 
   proof alerting_is_enough(old self, self, links, id, predecessors)
@@ -347,15 +350,16 @@ fn ReadyQueue.forget_chains(edit self, board: Board, take ids: List<Id>) {
   claim keeps_known_chains(old self, self, board.links)
   claim every id in ids { @known(id) is none }
 
-  start = @forgotten.size
+  var forgotten = List<Id>()
   while ids.pop() is some(id) {
     invariant only_forgets(old self, self, board.links, ids)
     invariant every other in old ids { @known(other) is none or ids.has(other) }
-    invariant @has_all(ids)
-    invariant keeps_tasks(old self, self)
+    invariant @has_all(ids) and @has_all(forgotten) and keeps_phases(old self, self)
+    invariant if (old self).has_every_ready_task() { @has_every_ready_task() }
+    invariant every other, rank in @ranks { rank == (old @ranks)[other] or forgotten.has(other) }
 
     if @ranks[id].own_chain.take() is none { continue }
-    @forgotten.push(id)
+    forgotten.push(id)
     match @ranks[id].phase {
       :waiting => ids.extend(board.links.predecessors[id])
       :ready => @unranked.push(id)
@@ -364,7 +368,8 @@ fn ReadyQueue.forget_chains(edit self, board: Board, take ids: List<Id>) {
   }
 
   proof forgetting_is_safe(old self, self, board.links)
-  @share_blame(board.links, start)
+  @share_blame(board.links, forgotten)
+  @unoffered.append(forgotten)
 }
 
 // Returns a task's chain. This keeps its own stack, since a chain can be deeper than the call

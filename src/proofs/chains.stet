@@ -229,7 +229,7 @@ pub spec fn keeps_open_ranks(before: ReadyQueue, after: ReadyQueue) -> Bool {
 
 spec fn keeps_lists(before: ReadyQueue, after: ReadyQueue) -> Bool {
   after.newly_waiting == before.newly_waiting
-    and after.forgotten == before.forgotten
+    and after.unoffered == before.unoffered
     and identical(after.hubs, before.hubs)
 }
 

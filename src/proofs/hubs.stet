@@ -74,9 +74,9 @@ spec fn Hub.has_offer(self, ranks: [Rank], id: Id) -> Bool {
   offer(ranks, id) is some(length) and @offers.items().has(Entry { length, id })
 }
 
-spec fn Hub.has_offers(self, own_id: Id, ranks: [Rank], links: Links, forgotten: [Id]) -> Bool {
+spec fn Hub.has_offers(self, own_id: Id, ranks: [Rank], links: Links, unoffered: [Id]) -> Bool {
   links.successors.get(own_id) is some(ids) and every id in ids {
-    not is_followed(ranks, id) or forgotten.has(id) or @has_offer(ranks, id)
+    not is_followed(ranks, id) or unoffered.has(id) or @has_offer(ranks, id)
   }
 }
 
@@ -87,7 +87,7 @@ spec fn ReadyQueue.is_offered(self, id: Id, hub_id: Id) -> Bool {
 spec fn ReadyQueue.has_sound_hubs(self, links: Links) -> Bool {
   (every id, rank in @ranks { rank.is_hub == @hubs.has(id) }) and every id, hub in @hubs {
     @phase(id) is :waiting
-      and hub.has_offers(id, @ranks, links, @forgotten)
+      and hub.has_offers(id, @ranks, links, @unoffered)
       and hub.is_right_but_for(hub.due, id, @ranks, @lane_by_task, links)
   }
 }
@@ -111,13 +111,13 @@ spec fn ReadyQueue.has_measured_hubs(self, links: Links) -> Bool {
 
 // Chains have only been measured, or forgotten where the hubs will hear of it.
 spec fn keeps_offers(before: ReadyQueue, after: ReadyQueue) -> Bool {
-  (every id in before.forgotten { after.forgotten.has(id) }) and every id, rank in before.ranks {
+  (every id in before.unoffered { after.unoffered.has(id) }) and every id, rank in before.ranks {
     after.ranks.get(id) is some(now)
       and now.is_hub == rank.is_hub
       and (not rank.is_followed()
         or rank.own_chain is none
         or now.own_chain == rank.own_chain
-        or after.forgotten.has(id))
+        or after.unoffered.has(id))
   }
 }
 
@@ -248,7 +248,7 @@ proof fn relinking_keeps_hubs(before: ReadyQueue, after: ReadyQueue, earlier: Li
   claim after.has_sound_hubs(later)
 
   prove every id, rank in after.ranks { rank.is_hub == after.hubs.has(id) }
-  prove every id, hub in after.hubs { hub.has_offers(id, after.ranks, later, after.forgotten) }
+  prove every id, hub in after.hubs { hub.has_offers(id, after.ranks, later, after.unoffered) }
   prove every hub_id, hub in after.hubs {
     every id: Id {
       hub.due.has(id) or hub.is_right_at(id, hub_id, after.ranks, after.lane_by_task, later)
