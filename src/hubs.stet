@@ -86,10 +86,12 @@ fn ReadyQueue.make_hub(edit self, board: Board, id: Id) {
   proof distances_stay_sound(earlier, self, board.links)
 }
 
+// The task counts as newly waiting, since its predecessors' own chains now have to run through it.
 fn ReadyQueue.retire_hub(edit self, board: Board, id: Id) {
   proved require @size() == board.stages.size and @is_valid() and @has_sound_chains(board.links)
   proved require @hubs.has(id)
   claim never panics
+  claim not @hubs.has(id)
   claim keeps_phases(old self, self) and @is_valid() and @has_sound_chains(board.links)
 
   @hubs.retain((other, _) => other != id)
@@ -103,12 +105,16 @@ fn ReadyQueue.retire_hub(edit self, board: Board, id: Id) {
 
 // ## Keeping them up to date
 
-// Tells the hubs that a task's phase has changed, which may change these predecessors' distances
-// too.
-fn ReadyQueue.alert_hubs(edit self, id: Id, predecessors: [Id]) {
-  claim every other: Id { @hubs.has(other) == (old @hubs).has(other) }
-  claim every other, hub in @hubs { is_alerted((old @hubs)[other], hub, id, predecessors) }
+// Tells the hubs that a task has left its previous phase.
+fn ReadyQueue.alert_hubs(edit self, links: Links, id: Id, previous: Phase) {
+  proved require @size() == links.successors.size and id < @size()
+  claim are_alerted(old self, self, links, id, previous)
 
+  is_waiting = @ranks[id].phase is :waiting
+  if is_waiting { @unoffered.push(id) }
+
+  // A distance only runs through waiting tasks, so no other change affects the predecessors'.
+  predecessors: [Id] = if is_waiting or previous is :waiting { links.predecessors[id] } else { [] }
   for _, edit hub in @hubs { hub.alert(id, predecessors) }
 }
 

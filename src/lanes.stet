@@ -74,6 +74,31 @@ fn ReadyQueue.has_more_entries_than(self, limit: Int) -> Bool {
   false
 }
 
+// Does the measuring that the changes since the last call have put off.
+fn ReadyQueue.refresh(edit self, board: Board) {
+  proved require @is_valid() and @size() == board.stages.size
+  proved require @has_sound_chains(board.links) and @is_current_but_for(board, [])
+  claim never panics except [totals.add]
+  claim @is_valid() and @has_sound_chains(board.links) and keeps_phases(old self, self)
+  claim @is_lined_up((old self).line(board))
+
+  // This is first, since the hubs decide where the own chains stop.
+  @renew_hubs(board)
+  spec renewed = self
+
+  // This is the last step that forgets chains, so those that the rest measure will stand.
+  @lengthen_chains(board)
+
+  // These two pass the new chains on, to the lanes and to the hubs.
+  @add_entries(board)
+  proof hubs_stay_sound(renewed, self, board.links)
+  @update_offers(board)
+
+  // A hub takes its own chain from its offers, so it needs them all by now.
+  @measure_hubs(board.links)
+  proof lining_up_is_right(old self, self, board)
+}
+
 // Brings the chains up to date, and returns the first task of each lane.
 fn ReadyQueue.line_up(edit self, board: Board) -> Heap<Contender> {
   proved require @is_valid() and @size() == board.stages.size
@@ -84,15 +109,7 @@ fn ReadyQueue.line_up(edit self, board: Board) -> Heap<Contender> {
   claim @is_lined_up(order) and is_heap(result.items(), goes_before)
   claim @has_firsts(order, result.items(), @lanes.size)
 
-  @renew_hubs(board)
-  spec renewed = self
-  @lengthen_chains(board)
-  @add_entries(board)
-  proof hubs_stay_sound(renewed, self, board.links)
-  @update_offers(board)
-  @measure_hubs(board.links)
-  prove @is_lined_up(order) by { lining_up_is_right(old self, self, board) }
-
+  @refresh(board)
   var firsts = List<Contender>()
   for lane in 0..@lanes.size {
     invariant @is_lined_up(order) and @has_firsts(order, firsts, lane)

@@ -96,48 +96,33 @@ pub fn ReadyQueue.notice(edit self, board: Board, id: Id) {
   claim @has_sound_chains(board.links)
   claim @is_valid() and sets_phase(old self, self, id, phase_by_rule(board, id))
 
-  phase = phase_of(board, id)
-  if phase == @ranks[id].phase { return }
-  was_followed = @ranks[id].is_followed()
-  @set_phase(board.links, id, phase)
-  proof recount_ties(old self, self, board.links, id)
-  spec earlier = self
-  if was_followed { @shorten_chains(board, id) }
-  proof hubs_stay_sound(earlier, self, board.links)
+  (previous, phase) = (@ranks[id].phase, phase_of(board, id))
+  if phase == previous { return }
+
+  // Only a waiting task can be a hub.
+  if @ranks[id].is_hub { @retire_hub(board, id) }
+  spec retired = self
+  @set_phase(id, phase)
+  @alert_hubs(board.links, id, previous)
+  proof alerting_is_enough(retired, self, board.links, id)
+  proof recount_ties(retired, self, board.links, id)
+  spec alerted = self
+  if previous is :waiting { @shorten_chains(board, id) }
+  proof hubs_stay_sound(alerted, self, board.links)
 }
 
-fn ReadyQueue.set_phase(edit self, links: Links, id: Id, phase: Phase) {
-  proved require @size() == links.successors.size and id < @size() and phase != @phase(id)
-  proved require @is_valid() and @has_sound_hubs(links)
-  claim @is_valid() and @has_sound_hubs(links)
+fn ReadyQueue.set_phase(edit self, id: Id, phase: Phase) {
+  proved require id < @size() and phase != @phase(id) and @is_valid()
+  claim @is_valid()
   claim @newly_waiting == old @newly_waiting + if phase is :waiting { [id] } else { [] }
   claim @ranks == (old @ranks).with_item_at(id, (old @ranks)[id].in_phase(phase))
 
   previous = replace(edit @ranks[id].phase, phase)
   if phase is :ready { @unranked.push(id) }
-  if phase is :waiting {
-    @newly_waiting.push(id)
-    @unoffered.push(id)
-  }
+  if phase is :waiting { @newly_waiting.push(id) }
 
   // A closed task's chain isn't kept up to date.
   if phase is :waiting or previous is :closed { @ranks[id].own_chain = none }
-  if replace(edit @ranks[id].is_hub, false) { @hubs.retain((other, _) => other != id) }
-  predecessors: [Id] = if phase is :waiting or previous is :waiting {
-    links.predecessors[id]
-  } else {
-    []
-  }
-
-  @alert_hubs(id, predecessors)
-  prove every hub_id, hub in @hubs {
-    (old @hubs).get(hub_id) is some(earlier)
-      and hub.offers.items() == earlier.offers.items()
-      and earlier.has_offers(hub_id, old @ranks, links, old @unoffered)
-      and hub.has_offers(hub_id, @ranks, links, @unoffered)
-  }
-
-  proof alerting_is_enough(old self, self, links, id, predecessors)
 }
 
 pub fn ReadyQueue.notice_all(edit self, board: Board, ids: [Id]) {

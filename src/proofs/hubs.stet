@@ -156,28 +156,44 @@ spec fn is_alerted(before: Hub, after: Hub, id: Id, predecessors: [Id]) -> Bool 
   }
 }
 
-proof fn alerting_is_enough(
+// The hubs have been told that the task has left this phase, and are otherwise as they were.
+spec fn are_alerted(
   before: ReadyQueue,
   after: ReadyQueue,
   links: Links,
   id: Id,
-  predecessors: [Id],
-) {
+  previous: Phase,
+) -> Bool {
+  is_waiting = after.phase(id) is :waiting
+  predecessors: [Id] = if is_waiting or previous is :waiting {
+    links.predecessors_of(id)
+  } else {
+    []
+  }
+
+  after.unoffered == before.unoffered + (if is_waiting { [id] } else { [] })
+    and (every other: Id { after.hubs.has(other) == before.hubs.has(other) })
+    and every other, hub in after.hubs { is_alerted(before.hubs[other], hub, id, predecessors) }
+}
+
+proof fn alerting_is_enough(before: ReadyQueue, after: ReadyQueue, links: Links, id: Id) {
   require before.has_sound_hubs(links)
     and before.size() == links.successors.size
     and id < before.size()
-  require sets_phase(before, after, id, after.phase(id))
+    and not before.ranks[id].is_hub
+  require after.ranks == before.ranks.with_item_at(id, before.ranks[id].in_phase(after.phase(id)))
     and after.lane_by_task == before.lane_by_task
-  require every other in predecessors { other < before.size() }
-  require if before.phase(id) is :waiting or after.phase(id) is :waiting {
-    predecessors == links.predecessors[id]
+  require are_alerted(before, after, links, id, before.phase(id))
+  claim after.has_sound_hubs(links)
+
+  prove every hub_id, hub in after.hubs {
+    before.hubs.get(hub_id) is some(earlier)
+      and hub.offers.items() == earlier.offers.items()
+      and earlier.has_offers(hub_id, before.ranks, links, before.unoffered)
+      and hub.has_offers(hub_id, after.ranks, links, after.unoffered)
   }
 
-  require every hub_id, hub in after.hubs {
-    before.hubs.get(hub_id) is some(earlier) and is_alerted(earlier, hub, id, predecessors)
-  }
-
-  claim every hub_id, hub in after.hubs {
+  prove every hub_id, hub in after.hubs {
     hub.is_right_but_for(hub.due, hub_id, after.ranks, after.lane_by_task, links)
   } by {
     earlier = before.hubs[hub_id]

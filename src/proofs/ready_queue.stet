@@ -59,7 +59,7 @@ proof fn lining_up_is_right(first: ReadyQueue, queue: ReadyQueue, board: Board) 
 
 spec fn Rank.in_phase(self, phase: Phase) -> Rank {
   own_chain = if phase is :waiting or @phase is :closed { none } else { @own_chain }
-  Rank { ..self, phase, is_hub: false, own_chain }
+  Rank { ..self, phase, own_chain }
 }
 
 // These contenders include the first task of each of the first `count` lanes.
