@@ -57,9 +57,9 @@ fn ReadyQueue.share_blame(edit self, links: Links, forgotten: [Id]) {
 
 // Retires the hubs that have used up their allowances, and makes any new one.
 fn ReadyQueue.renew_hubs(edit self, board: Board) {
-  proved require @size() == board.stages.size and @is_valid() and @has_sound_chains(board.links)
+  proved require @is_sound(board.links)
   claim never panics
-  claim keeps_phases(old self, self) and @is_valid() and @has_sound_chains(board.links)
+  claim keeps_phases(old self, self) and @is_sound(board.links)
 
   for id in @hubs.keys() {
     is_crowded = @next_hub is not none and @hubs.size >= most_hubs
@@ -71,10 +71,9 @@ fn ReadyQueue.renew_hubs(edit self, board: Board) {
 }
 
 fn ReadyQueue.make_hub(edit self, board: Board, id: Id) {
-  proved require @size() == board.stages.size and @is_valid() and @has_sound_chains(board.links)
-  proved require id < @size() and @ranks[id].is_followed()
+  proved require @is_sound(board.links) and id < @size() and @ranks[id].is_followed()
   claim never panics
-  claim keeps_phases(old self, self) and @is_valid() and @has_sound_chains(board.links)
+  claim keeps_phases(old self, self) and @is_sound(board.links)
 
   @forget_chains(board, [id])
   proof hubs_stay_sound(old self, self, board.links)
@@ -88,11 +87,10 @@ fn ReadyQueue.make_hub(edit self, board: Board, id: Id) {
 
 // The task counts as newly waiting, since its predecessors' own chains now have to run through it.
 fn ReadyQueue.retire_hub(edit self, board: Board, id: Id) {
-  proved require @size() == board.stages.size and @is_valid() and @has_sound_chains(board.links)
-  proved require @hubs.has(id)
+  proved require @is_sound(board.links) and @hubs.has(id)
   claim never panics
   claim not @hubs.has(id)
-  claim keeps_phases(old self, self) and @is_valid() and @has_sound_chains(board.links)
+  claim keeps_phases(old self, self) and @is_sound(board.links)
 
   @hubs.retain((other, _) => other != id)
   @ranks[id].is_hub = false
@@ -127,14 +125,14 @@ fn Hub.alert(edit self, id: Id, predecessors: [Id]) {
 
 // Measures the unoffered tasks that follow a hub, and gives it their own chains.
 fn ReadyQueue.update_offers(edit self, board: Board) {
-  proved require @size() == board.stages.size and @is_valid() and @has_sound_chains(board.links)
+  proved require @is_sound(board.links)
   claim never panics except [totals.add]
-  claim only_measures(old self, self) and @is_valid() and @has_sound_chains(board.links)
+  claim only_measures(old self, self) and @is_sound(board.links)
   claim @unoffered.is_empty()
 
   if @hubs.is_empty() { @unoffered.clear() }
   while @unoffered.last() is some(id) {
-    invariant only_measures(old self, self) and @is_valid() and @has_sound_chains(board.links)
+    invariant only_measures(old self, self) and @is_sound(board.links)
 
     if @ranks[id].is_followed() { @offer_to_hubs(board, id) }
     _ = @unoffered.pop()
@@ -142,14 +140,13 @@ fn ReadyQueue.update_offers(edit self, board: Board) {
 }
 
 fn ReadyQueue.offer_to_hubs(edit self, board: Board, id: Id) {
-  proved require @size() == board.stages.size and @is_valid() and @has_sound_chains(board.links)
-  proved require id < @size() and @ranks[id].is_followed()
+  proved require @is_sound(board.links) and id < @size() and @ranks[id].is_followed()
   claim never panics except [totals.add]
-  claim only_measures(old self, self) and @is_valid() and @has_sound_chains(board.links)
+  claim only_measures(old self, self) and @is_sound(board.links)
   claim every other in board.links.predecessors[id] { @is_offered(id, other) }
 
   for at, other in board.links.predecessors[id] {
-    invariant only_measures(old self, self) and @is_valid() and @has_sound_chains(board.links)
+    invariant only_measures(old self, self) and @is_sound(board.links)
     invariant every done in board.links.predecessors[id][..at] { @is_offered(id, done) }
 
     if not @ranks[other].is_hub { continue }

@@ -76,10 +76,9 @@ fn ReadyQueue.has_more_entries_than(self, limit: Int) -> Bool {
 
 // Does the measuring that the changes since the last call have put off.
 fn ReadyQueue.refresh(edit self, board: Board) {
-  proved require @is_valid() and @size() == board.stages.size
-  proved require @has_sound_chains(board.links) and @is_current_but_for(board, [])
+  proved require @is_current(board)
   claim never panics except [totals.add]
-  claim @is_valid() and @has_sound_chains(board.links) and keeps_phases(old self, self)
+  claim @is_sound(board.links) and keeps_phases(old self, self)
   claim @is_lined_up((old self).line(board))
 
   // This is first, since the hubs decide where the own chains stop.
@@ -101,11 +100,10 @@ fn ReadyQueue.refresh(edit self, board: Board) {
 
 // Brings the chains up to date, and returns the first task of each lane.
 fn ReadyQueue.line_up(edit self, board: Board) -> Heap<Contender> {
-  proved require @is_valid() and @size() == board.stages.size
-  proved require @has_sound_chains(board.links) and @is_current_but_for(board, [])
+  proved require @is_current(board)
   spec order = (old self).line(board)
   claim never panics except [totals.add]
-  claim @is_valid() and @has_sound_chains(board.links) and keeps_phases(old self, self)
+  claim @is_sound(board.links) and keeps_phases(old self, self)
   claim @is_lined_up(order) and is_heap(result.items(), goes_before)
   claim @has_firsts(order, result.items(), @lanes.size)
 

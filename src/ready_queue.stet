@@ -66,7 +66,7 @@ pub type ReadyQueue {
 pub fn ReadyQueue.new() -> ReadyQueue { ReadyQueue {} }
 
 pub fn ReadyQueue.add_task(edit self, cost: u32, needed: [PoolId]) {
-  claim if (old self).is_valid() { @is_valid() }
+  claim if (old self).has_every_ready_task() { @has_every_ready_task() }
   claim @size() == (old self).size() + 1 and every id: Id { @phase(id) == (old self).phase(id) }
   claim keeps_other_ranks(old self, self, (old self).size()) and @cost((old self).size()) == cost
   claim sets_lane(old self, self, (old self).size(), needed)
@@ -77,7 +77,7 @@ pub fn ReadyQueue.add_task(edit self, cost: u32, needed: [PoolId]) {
 }
 
 pub fn ReadyQueue.add_again(edit self, id: Id, cost: u32, needed: [PoolId]) {
-  claim if (old self).is_valid() { @is_valid() }
+  claim if (old self).has_every_ready_task() { @has_every_ready_task() }
   claim @size() == (old self).size() and every other: Id {
     @phase(other) == if other == id { :closed } else { (old self).phase(other) }
   }
@@ -91,10 +91,8 @@ pub fn ReadyQueue.add_again(edit self, id: Id, cost: u32, needed: [PoolId]) {
 
 // Catches up with the board. Call it for each task whose stage or verdict may have changed.
 pub fn ReadyQueue.notice(edit self, board: Board, id: Id) {
-  proved require @is_valid() and @size() == board.stages.size
-  proved require @has_sound_chains(board.links)
-  claim @has_sound_chains(board.links)
-  claim @is_valid() and sets_phase(old self, self, id, phase_by_rule(board, id))
+  proved require @is_sound(board.links)
+  claim @is_sound(board.links) and sets_phase(old self, self, id, phase_by_rule(board, id))
 
   (previous, phase) = (@ranks[id].phase, phase_of(board, id))
   if phase == previous { return }
@@ -112,8 +110,8 @@ pub fn ReadyQueue.notice(edit self, board: Board, id: Id) {
 }
 
 fn ReadyQueue.set_phase(edit self, id: Id, phase: Phase) {
-  proved require id < @size() and phase != @phase(id) and @is_valid()
-  claim @is_valid()
+  proved require id < @size() and phase != @phase(id) and @has_every_ready_task()
+  claim @has_every_ready_task()
   claim @newly_waiting == old @newly_waiting + if phase is :waiting { [id] } else { [] }
   claim @ranks == (old @ranks).with_item_at(id, (old @ranks)[id].in_phase(phase))
 
@@ -126,10 +124,8 @@ fn ReadyQueue.set_phase(edit self, id: Id, phase: Phase) {
 }
 
 pub fn ReadyQueue.notice_all(edit self, board: Board, ids: [Id]) {
-  proved require @is_valid() and @size() == board.stages.size
-  proved require @has_sound_chains(board.links)
-  claim @has_sound_chains(board.links)
-  claim @is_valid() and catches_up(old self, self, board)
+  proved require @is_sound(board.links)
+  claim @is_sound(board.links) and catches_up(old self, self, board)
   claim every id: Id {
     @phase(id) == if ids.has(id) { phase_by_rule(board, id) } else { (old self).phase(id) }
   }
@@ -139,12 +135,10 @@ pub fn ReadyQueue.notice_all(edit self, board: Board, ids: [Id]) {
 
 // Removes the ready task that has the longest chain, among those that no pool holds.
 pub fn ReadyQueue.pop(edit self, board: Board, pools: Pools) -> Id? {
-  proved require @is_valid() and @size() == board.stages.size
-  proved require @has_sound_chains(board.links) and @is_current_but_for(board, [])
-  proved require @has_lanes_for(pools)
+  proved require @is_current(board) and @has_lanes_for(pools)
   spec order = (old self).line(board)
   claim never panics except [totals.add]
-  claim @is_valid() and @has_sound_chains(board.links)
+  claim @is_sound(board.links)
   claim if result is some(id) { order.goes_first(pools, id) } else { order.holds_all(pools) }
   claim if result is some(id) {
     (old self).phase(id) is :ready and sets_phase(old self, self, id, :closed)
@@ -184,11 +178,9 @@ pub fn ReadyQueue.pop(edit self, board: Board, pools: Pools) -> Id? {
 // Goes through the ready tasks up to this one, and returns those of its pools that are then
 // reserved.
 pub fn ReadyQueue.pools_holding(edit self, board: Board, pools: Pools, id: Id) -> List<PoolId> {
-  proved require @is_valid() and @size() == board.stages.size
-  proved require @has_sound_chains(board.links) and @is_current_but_for(board, [])
-  proved require @has_lanes_for(pools)
+  proved require @is_current(board) and @has_lanes_for(pools)
   spec order = (old self).line(board)
-  claim @is_valid() and @has_sound_chains(board.links) and keeps_phases(old self, self)
+  claim @is_sound(board.links) and keeps_phases(old self, self)
   claim every pool: PoolId { result.has(pool) == order.is_held_by(pools, id, pool) }
 
   if @ranks[id].phase is not :ready { return [] }

@@ -16,8 +16,7 @@ spec fn State.is_consistent(self) -> Bool {
 
 // Apart from these tasks, the queue is up to date, and every hopeless task has been skipped.
 spec fn State.is_settled_but_for(self, ids: [Id]) -> Bool {
-  @queue.is_valid()
-    and @queue.has_sound_chains(@board.links)
+  @queue.is_sound(@board.links)
     and @queue.is_current_but_for(@board, ids)
     and @board.has_hope_but_for(ids)
 }

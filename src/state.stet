@@ -90,22 +90,16 @@ fn notice_skips(
   affected: [Id],
   skipped: [Id],
 ) {
-  proved require queue.is_valid()
-    and queue.has_sound_chains(after.links)
-    and queue.is_current_but_for(before, affected)
+  proved require queue.is_sound(after.links) and queue.is_current_but_for(before, affected)
   proved require board.only_skips(before, after) and after.have_spread_from(skipped, affected)
   proved require every id, stage in after.stages { skipped.has(id) == (stage != before.stages[id]) }
-  claim queue.is_valid()
-    and queue.has_sound_chains(after.links)
-    and ready_queue.catches_up(old queue, queue, after)
+  claim queue.is_sound(after.links) and ready_queue.catches_up(old queue, queue, after)
   claim queue.is_current_but_for(after, [])
 
   queue.notice_all(after, affected)
   spec var noticed = affected
   for at, id in skipped {
-    invariant queue.is_valid()
-      and queue.has_sound_chains(after.links)
-      and ready_queue.catches_up(old queue, queue, after)
+    invariant queue.is_sound(after.links) and ready_queue.catches_up(old queue, queue, after)
     invariant every other in noticed {
       queue.phase(other) == ready_queue.phase_by_rule(after, other)
     }

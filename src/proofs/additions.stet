@@ -225,7 +225,7 @@ proof fn skips_outlast_growth(before: State, after: State, edges: [Edge]) {
 }
 
 spec fn State.can_queue_grow(self) -> Bool {
-  @queue.is_valid()
+  @queue.has_every_ready_task()
     and @queue.size() == @records.size
     and every id: Id { @exists(id) or @queue.phase(id) is :closed }
 }

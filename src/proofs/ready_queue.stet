@@ -2,10 +2,19 @@
 
 part of ready_queue
 
-pub spec fn ReadyQueue.is_valid(self) -> Bool { @has_every_ready_task() }
+// What the queue keeps true between calls. All that it remembers about this graph is right, or is
+// listed to be put right.
+pub spec fn ReadyQueue.is_sound(self, links: Links) -> Bool {
+  @size() == links.successors.size and @has_every_ready_task() and @has_sound_chains(links)
+}
+
+// It has also noticed every change on the board.
+pub spec fn ReadyQueue.is_current(self, board: Board) -> Bool {
+  @is_sound(board.links) and @is_current_but_for(board, [])
+}
 
 // Each ready task has an entry that's up to date, or is due to get one.
-spec fn ReadyQueue.has_every_ready_task(self) -> Bool {
+pub spec fn ReadyQueue.has_every_ready_task(self) -> Bool {
   every id, rank in @ranks {
     rank.phase is not :ready
       or @unranked.has(id)
@@ -46,7 +55,9 @@ spec fn ReadyQueue.is_lined_up(self, order: Line) -> Bool {
 
 proof fn lining_up_is_right(first: ReadyQueue, queue: ReadyQueue, board: Board) {
   require first.is_current_but_for(board, []) and keeps_phases(first, queue)
-  require queue.is_valid() and queue.unranked.is_empty() and queue.is_sound_but_for(board.links, [])
+  require queue.has_every_ready_task()
+    and queue.unranked.is_empty()
+    and queue.is_sound_but_for(board.links, [])
   require queue.has_sound_hubs(board.links) and queue.has_measured_hubs(board.links)
   claim queue.is_lined_up(first.line(board))
 
