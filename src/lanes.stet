@@ -62,6 +62,29 @@ fn ReadyQueue.lane_for(edit self, needed: [PoolId]) -> Size {
   @lanes.size - 1
 }
 
+// Gives each ready task that needs one an entry in its lane.
+fn ReadyQueue.add_entries(edit self, board: Board) {
+  proved require @size() == board.stages.size and @has_every_ready_task()
+  claim never panics except [totals.add]
+  claim keeps_tasks(old self, self) and @unranked.is_empty()
+  claim stays_sound(old self, self, board.links)
+
+  // Starts afresh if most entries are out of date, so that they can't fill the memory.
+  if @has_more_entries_than(2 * @ranks.size) {
+    for edit lane in @lanes { lane.clear() }
+    @unranked = List.filled_by(@ranks.size, id => id)
+  }
+
+  while @unranked.pop() is some(id) {
+    invariant stays_sound(old self, self, board.links)
+
+    if @ranks[id].phase is :ready {
+      chain = @measure(board, id)
+      @lanes[@lane_by_task[id]].push(Entry { length: chain, id }, is_longer)
+    }
+  }
+}
+
 fn ReadyQueue.has_more_entries_than(self, limit: Int) -> Bool {
   require limit >= 0
 
@@ -72,30 +95,6 @@ fn ReadyQueue.has_more_entries_than(self, limit: Int) -> Bool {
   }
 
   false
-}
-
-// Does the measuring that the changes since the last call have put off.
-fn ReadyQueue.refresh(edit self, board: Board) {
-  proved require @is_current(board)
-  claim never panics except [totals.add]
-  claim @is_sound(board.links) and keeps_phases(old self, self)
-  claim @is_lined_up((old self).line(board))
-
-  // This is first, since the hubs decide where the own chains stop.
-  @renew_hubs(board)
-  spec renewed = self
-
-  // This is the last step that forgets chains, so those that the rest measure will stand.
-  @lengthen_chains(board)
-
-  // These two pass the new chains on, to the lanes and to the hubs.
-  @add_entries(board)
-  proof hubs_stay_sound(renewed, self, board.links)
-  @update_offers(board)
-
-  // A hub takes its own chain from its offers, so it needs them all by now.
-  @measure_hubs(board.links)
-  proof lining_up_is_right(old self, self, board)
 }
 
 // Brings the chains up to date, and returns the first task of each lane.
