@@ -4,7 +4,6 @@
 part proofs/board
 
 import ./conditions { Condition, Tally, Verdict }
-import ./drafts
 import ./links { Edge, Id, Links, Placement }
 import ./paths
 import ./totals
@@ -109,7 +108,7 @@ pub fn Board.link_unless_looping(edit self, edges: [Edge]) -> List<Edge> {
       added.push(edge)
     } else {
       // One search finds all the loops from this task, which may be many and long.
-      upstream = drafts.leading_to(@links, by_source[edge.from].map(other => other.to), edge.from)
+      upstream = @links.leading_to(by_source[edge.from].map(other => other.to), edge.from)
       looping.extend(upstream.map(to => Edge { from: edge.from, to }))
     }
   }

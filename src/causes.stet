@@ -140,7 +140,7 @@ fn trace_back(board: Board, start: Id, known: Causes) -> Union {
 
 // Whether `failure` has failed, and either is this task or leads to it through skipped tasks alone.
 pub spec fn is_behind(board: Board, failure: Int, id: Id) -> Bool {
-  decreases board.links.level(id)
+  decreases board.links.room_upstream(id)
   claim if result { board.stages.get(failure) == :failed }
 
   match board.stages.get(id) {

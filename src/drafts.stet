@@ -2,7 +2,7 @@
 
 part proofs/drafts
 
-import ./links { Depth, Edge, Id, Links, Placement }
+import ./links { Depth, Edge, Id, Links, Placement, path_starts_earlier }
 
 // Tasks are put this far apart where there's room, so that many more can go between them.
 pub const spacing: Depth = 1 << 64
@@ -31,11 +31,14 @@ pub type Draft {
 // There's no room for an edge, since these tasks include a path from its end back to its start.
 pub data Blocked { ids: List<Id> }
 
-// A task, and how far along it is.
-type Place { along: Depth, id: Id }
+// A task that a search has reached, and how far along it is.
+type Visit { along: Depth, id: Id }
 
 // The tasks that a search has gone through, and the one that it would have taken next.
-type Found { ids: List<Id>, next: Place? }
+type Found { ids: List<Id>, next: Visit? }
+
+// Where to put some tasks: a step apart, starting one step after the base.
+type Layout { base: Depth, step: Depth }
 
 pub fn Draft.new() -> Draft {
   claim result.edges.is_empty() and result.placement.depths.is_empty()
@@ -77,38 +80,49 @@ pub fn Draft.make_room(edit self, links: Links, edge: Edge) fails Blocked {
   }
 }
 
-// Moves `start`, and what it leads to this way, past `end`. Returns false if that's over the
-// budget.
+// Moves `start`, and what it leads to this way, past `end`. Returns false if the search didn't find
+// enough room within the budget.
 fn Draft.move_past(edit self, links: Links, way: Way, start: Id, end: Id, budget: Int) -> Bool
     fails Blocked {
   proved require @placement.allows(links, @edges)
   claim @placement.allows(links, @edges)
   claim if fails and @edges.is_empty() { way.leads_to(links, start, end) }
 
-  // The search goes on past `end` while its budget lasts, which finds more room.
-  found = @search(links, way, start, budget, place => place.id == end)
+  found = @search(links, way, start, end, budget)
   if found.next?.id == end { fail Blocked { ids: found.ids + [end] } }
+  layout = layout_for(found, @along(links, way, end)) else return false
+  @move_all(links, way, found, layout)
+  true
+}
 
-  // The more tasks move, the further apart they have to be, and they leave the nearer half of the
-  // room empty. Otherwise the next few edges would have the same tasks searched again.
-  (base, count) = (@along(links, way, end), found.ids.size)
+// Fits the tasks that were found between `behind` and the task that the search stopped at, or
+// returns none if that would crowd them.
+fn layout_for(found: Found, behind: Depth) -> Layout? {
+  claim if result is some(layout) { layout.has_room_for(found) }
+
+  // The tasks take the far half of the room, and leave the near half for later edges.
+  count = found.ids.size
   var step = if count == 1 { lone_spacing } else { spacing }
-  if found.next is some(next) { step = min(step, (next.along - base) / (2 * count + 1)) }
-  if count == 0 or step < count { return false }
+  if found.next is some(next) { step = min(step, (next.along - behind) / (2 * count + 1)) }
+
+  // A step of 1 would be correct, but the next few edges would have the same tasks searched again.
+  // So the more tasks move, the further apart they have to be, and a costly move buys room for many
+  // more edges. A search with a larger budget will get further, and so find more room.
+  if count == 0 or step < count { return none }
+  Layout { base: behind + step * count, step }
+}
+
+// Moves the tasks that were found, and keeps them in their order.
+fn Draft.move_all(edit self, links: Links, way: Way, found: Found, layout: Layout) {
+  proved require @placement.allows(links, @edges)
+  proved require @is_closed(found, links, way) and layout.has_room_for(found)
+  claim @placement.allows(links, @edges)
 
   order = Set.of(found.ids).keys().sorted_by(id => @along(links, way, id))
-  prove if found.next is some(next) { base + step * count + step * order.size < next.along }
-  @spread(links, way, order, base + step * count, step)
-  proof moving_is_safe(
-    old self,
-    self,
-    links,
-    way,
-    found,
-    order,
-    base + step * count + step * order.size,
-  )
-  true
+  spec last = layout.base + layout.step * order.size
+  prove if found.next is some(next) { last < next.along }
+  @spread(links, way, order, layout.base, layout.step)
+  proof moving_is_safe(old self, self, links, way, found, order, last)
 }
 
 // Puts these tasks a step apart, after `base`. One that's already further along stays where it is,
@@ -117,38 +131,21 @@ fn Draft.spread(edit self, links: Links, way: Way, order: [Id], base: Depth, ste
   proved require step > 0 and order.all_distinct(id => id)
   claim has_spread(old self, self, links, way, order, base + step * order.size)
 
-  var place = base
+  var target = base
   for at, id in order {
-    invariant place == base + step * at
-    invariant has_spread(old self, self, links, way, order[..at], place)
+    invariant target == base + step * at
+    invariant has_spread(old self, self, links, way, order[..at], target)
 
-    place += step
-    along = max(place, @along(links, way, id))
+    target += step
+    along = max(target, @along(links, way, id))
     @placement.depths[id] = if way is :downstream { along } else { -along }
   }
 }
 
-// Returns those of `ids` that lead to `end`.
-pub fn leading_to(links: Links, ids: [Id], end: Id) -> List<Id> {
-  claim every id in result { links.leads_to(id, end) }
-
-  shallowest = ids.map(id => links.depths[id]).min() else return []
-  found =
-    Draft.new().search(links, :upstream, end, Int.max_value(), place => place.along > -shallowest)
-  wanted = Set.of(ids)
-  found.ids.filter(id => wanted.has(id))
-}
-
-// Goes through `start` and what it leads to this way, nearest first. It stops before a task that
-// `is_too_far` picks, or that would take the count of tasks and edges over the budget.
-fn Draft.search(
-  self,
-  links: Links,
-  way: Way,
-  start: Id,
-  budget: Int,
-  is_too_far: pure fn(Place) -> Bool,
-) -> Found {
+// Goes through `start` and what it leads to this way, nearest first. It stops before `end`, or
+// before a task that would take the count of tasks and edges over the budget. It doesn't stop at
+// `end`'s depth, since the further it gets, the more room there is for the tasks that it has found.
+fn Draft.search(self, links: Links, way: Way, start: Id, end: Id, budget: Int) -> Found {
   claim @is_closed(result, links, way)
   claim every id: Id {
     if @edges.is_empty() and (result.ids.has(id) or result.next?.id == id) {
@@ -156,9 +153,9 @@ fn Draft.search(
     }
   }
 
-  var ids = List<Id>(), frontier = Heap<Place>(), left = budget
+  var ids = List<Id>(), frontier = Heap<Visit>(), left = budget
   @push_all(edit frontier, links, way, [start])
-  while frontier.pop(is_nearer) is some(place) {
+  while frontier.pop(is_nearer) is some(visit) {
     invariant is_heap(frontier.items(), is_nearer)
       and @is_bounded_by(ids, frontier.items(), links, way, [])
     invariant if @edges.is_empty() {
@@ -166,14 +163,14 @@ fn Draft.search(
         and every other in frontier.items() { way.leads_to(links, start, other.id) }
     }
 
-    prove @is_bounded_by(ids, frontier.items(), links, way, [place.id])
+    prove @is_bounded_by(ids, frontier.items(), links, way, [visit.id])
 
     // A task that's reached in several ways comes up that many times in a row.
-    id = place.id
+    id = visit.id
     if ids.last() == id { continue }
     (existing, added) = (neighbors(links, way, id), @new_neighbors(way, id))
     left -= 1 + existing.size + added.size
-    if left < 0 or is_too_far(place) { return Found { ids, next: place } }
+    if left < 0 or id == end { return Found { ids, next: visit } }
     ids.push(id)
     prove every other: Id {
       @is_step(links, way, id, other) == (existing.has(other) or added.has(other))
@@ -189,7 +186,7 @@ fn Draft.search(
   Found { ids, next: none }
 }
 
-fn Draft.push_all(self, edit frontier: Heap<Place>, links: Links, way: Way, ids: [Id]) {
+fn Draft.push_all(self, edit frontier: Heap<Visit>, links: Links, way: Way, ids: [Id]) {
   proved require is_heap(frontier.items(), is_nearer)
   claim is_heap(frontier.items(), is_nearer)
   claim @has_pushed((old frontier).items(), frontier.items(), links, way, ids)
@@ -198,11 +195,11 @@ fn Draft.push_all(self, edit frontier: Heap<Place>, links: Links, way: Way, ids:
     invariant is_heap(frontier.items(), is_nearer)
     invariant @has_pushed((old frontier).items(), frontier.items(), links, way, ids[..at])
 
-    frontier.push(Place { along: @along(links, way, id), id }, is_nearer)
+    frontier.push(Visit { along: @along(links, way, id), id }, is_nearer)
   }
 }
 
-fn is_nearer(a: Place, b: Place) -> Bool {
+fn is_nearer(a: Visit, b: Visit) -> Bool {
   a.along < b.along or (a.along == b.along and a.id < b.id)
 }
 

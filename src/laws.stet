@@ -25,7 +25,7 @@ pub proof fn every_skip_has_a_cause(tracker: Tracker, name: Str, blamed: [Text])
 pub proof fn there_is_no_loop(tracker: Tracker, names: [Text]) {
   claim not tracker.state.is_loop([], names)
 
-  if tracker.state.is_loop([], names) { levels_fall(tracker.state, names, names.size - 1) }
+  if tracker.state.is_loop([], names) { depths_fall(tracker.state, names, names.size - 1) }
 }
 
 // While any task hasn't ended, one is ready or running.

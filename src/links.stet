@@ -146,6 +146,29 @@ pub fn Links.has(self, edge: Edge) -> Bool {
   }
 }
 
+// Returns those of `ids` that lead to `end`.
+pub fn Links.leading_to(self, ids: [Id], end: Id) -> List<Id> {
+  claim every id in result { @leads_to(id, end) }
+
+  // A path from one of them only gets deeper, so the search needn't go above the shallowest.
+  shallowest = ids.map(id => @depths[id]).min() else return []
+  var seen = Set.of([end]), stack: List<Id> = [end]
+  while stack.pop() is some(id) {
+    invariant every other in seen { @leads_to(other, end) }
+    invariant every other in stack { @leads_to(other, end) }
+
+    for predecessor in @predecessors[id] {
+      invariant every other in seen { @leads_to(other, end) }
+      invariant every other in stack { @leads_to(other, end) }
+
+      proof path_starts_earlier(self, predecessor, id, end)
+      if @depths[predecessor] >= shallowest and seen.add(predecessor) { stack.push(predecessor) }
+    }
+  }
+
+  ids.filter(id => seen.has(id))
+}
+
 pub fn Links.edges_of(self, id: Id) -> List<Edge> {
   claim every edge: Edge {
     result.has(edge)
@@ -188,10 +211,10 @@ fn Links.with_neighbors(self, ids: Set<Id>) -> Set<Id> {
 // The claims are written in terms of these definitions.
 
 // This is never negative, and falls toward a task's predecessors, so a recursion over them ends.
-pub spec fn Links.level(self, id: Int) -> Int { @depth(id) - Depth.min_value() }
+pub spec fn Links.room_upstream(self, id: Int) -> Int { @depth(id) - Depth.min_value() }
 
 // The same, for successors.
-pub spec fn Links.headroom(self, id: Int) -> Int { Depth.max_value() - @depth(id) }
+pub spec fn Links.room_downstream(self, id: Int) -> Int { Depth.max_value() - @depth(id) }
 
 // With these depths changed, the existing edges and these new ones all lead to deeper tasks.
 pub spec fn Placement.allows(self, links: Links, edges: [Edge]) -> Bool {
@@ -221,7 +244,7 @@ pub spec fn Links.predecessors_of(self, id: Int) -> [Id] {
 
 // Whether `to` is `from`, or waits for it, directly or through other tasks.
 pub spec fn Links.leads_to(self, from: Id, to: Id) -> Bool {
-  decreases @level(to)
+  decreases @room_upstream(to)
 
   from == to or any other in @predecessors_of(to) { @leads_to(from, other) }
 }
@@ -237,11 +260,22 @@ pub proof fn path_remains(before: Links, after: Links, from: Id, to: Id) {
     every other in ids { after.predecessors_of(id).has(other) }
   }
 
-  decreases before.level(to)
+  decreases before.room_upstream(to)
   claim if before.leads_to(from, to) { after.leads_to(from, to) }
 
   if before.predecessors_of(to).first_where(other => before.leads_to(from, other)) is some(other) {
     path_remains(before, after, from, other)
+  }
+}
+
+// A path can be extended at its start.
+pub proof fn path_starts_earlier(links: Links, id: Id, next: Id, end: Id) {
+  require links.predecessors_of(next).has(id) and links.leads_to(next, end)
+  decreases links.room_upstream(end)
+  claim links.leads_to(id, end)
+
+  if links.predecessors_of(end).first_where(other => links.leads_to(next, other)) is some(other) {
+    path_starts_earlier(links, id, next, other)
   }
 }
 

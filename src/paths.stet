@@ -25,13 +25,19 @@ pub fn check_for_loop(links: Links, new_ids: [Id], edges: [Edge]) -> Placement f
     invariant draft.edges == edges[..at] and draft.placement.allows(links, edges[..at])
 
     if draft.work > allowance { return place_all(links, new_ids, edges) }
-    draft.add(links, edge) catch blocked {
-      _ = sort(new_ids, with_edges_from(links, blocked.ids, edges))
-      panic("tasks that block an edge make a loop with it")
-    }
+    draft.add(links, edge) catch blocked { fail loop_among(links, new_ids, blocked.ids, edges) }
   }
 
   draft.placement
+}
+
+// A search that's blocked knows which tasks it went through, but not by which edges. So this finds
+// the loop by trying to sort those tasks, which has to fail.
+fn loop_among(links: Links, new_ids: [Id], blocking: [Id], edges: [Edge]) -> Loop {
+  claim is_loop(links, edges, result.ids)
+
+  _ = sort(new_ids, with_edges_from(links, blocking, edges)) catch found { return found }
+  panic("tasks that block an edge make a loop with it")
 }
 
 // Makes room for one more edge between existing tasks, or returns none if it would make a loop.
@@ -47,6 +53,7 @@ pub fn place_edge(links: Links, edge: Edge) -> Placement? {
   draft.placement
 }
 
+// Gives every task a new depth, by sorting the whole graph.
 fn place_all(links: Links, new_ids: [Id], edges: [Edge]) -> Placement fails Loop {
   claim if succeeds { result.allows(links, edges) }
   claim if fails found { is_loop(links, edges, found.ids) }

@@ -24,7 +24,7 @@ test "an edge gets room unless it closes a loop, whichever side of it is the sma
   ends: List<Id> = [0, 5, 30, 50, 70, 95, 99, 100, 150, 199]
   edge = Edge { from: each(ends), to: each(ends) }
   is_loop = edge.from / 100 == edge.to / 100 and edge.to <= edge.from
-  expect drafts.leading_to(rows, [edge.to], edge.from).has(edge.to) == is_loop
+  expect rows.leading_to([edge.to], edge.from).has(edge.to) == is_loop
   placement = place_edge(rows, edge)
   expect (placement is none) == is_loop
   rows.place(placement else return)

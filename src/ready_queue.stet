@@ -306,7 +306,7 @@ pub spec fn ReadyQueue.chain(self, board: Board, id: Id) -> Int {
 
 // The longest chain among those of a task's first `count` successors that are waiting.
 spec fn ReadyQueue.longest_after(self, board: Board, id: Id, count: Int) -> Int {
-  decreases (board.links.headroom(id), max(count, 0))
+  decreases (board.links.room_downstream(id), max(count, 0))
 
   successors = board.links.successors.get(id) else return 0
   next = successors.get(count - 1) else return 0

@@ -115,12 +115,12 @@ proof fn edges_are_as_declared(before: State, after: State, tasks: [Task], addit
   }
 }
 
-proof fn levels_fall(state: State, names: [Text], last: Int) {
+proof fn depths_fall(state: State, names: [Text], last: Int) {
   require state.is_loop([], names) and 0 <= last < names.size
-  claim state.board.links.level(state.ids[names[last]])
-    <= state.board.links.level(state.ids[names[0]])
+  claim state.board.links.depth(state.ids[names[last]])
+    <= state.board.links.depth(state.ids[names[0]])
 
-  if last > 0 { levels_fall(state, names, last - 1) }
+  if last > 0 { depths_fall(state, names, last - 1) }
 }
 
 proof fn no_loop_was_added(before: State, after: State, tasks: [Task], names: [Text]) {
@@ -133,7 +133,7 @@ proof fn no_loop_was_added(before: State, after: State, tasks: [Task], names: [T
       edge_is_held(before, after, tasks, names.get(at + 1) else names[0], name)
     }
 
-    levels_fall(after, names, names.size - 1)
+    depths_fall(after, names, names.size - 1)
   }
 }
 

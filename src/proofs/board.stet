@@ -104,7 +104,7 @@ pub proof fn something_is_active(board: Board, id: Id) {
   require board.has_hope_but_for([])
     and board.has_no_loose_edges()
     and board.stages.get(id) == :open
-  decreases board.links.level(id)
+  decreases board.links.room_upstream(id)
   claim any other, stage in board.stages { stage is :running or board.may_start(other) }
 
   ids = board.links.predecessors[id]

@@ -45,7 +45,7 @@ proof fn search_is_complete(
 
   spec is_found = failures.has(failure, known.lists.lists)
 
-  decreases board.links.level(id)
+  decreases board.links.room_upstream(id)
 
   claim if seen.has(id) and is_behind(board, failure, id) { is_found }
 

@@ -25,15 +25,15 @@ spec fn Draft.position(self, links: Links, way: Way, id: Id) -> Int {
 spec fn Draft.is_bounded_by(
   self,
   ids: [Id],
-  frontier: [Place],
+  frontier: [Visit],
   links: Links,
   way: Way,
   due: [Id],
 ) -> Bool {
-  (every place in frontier { place.along == @position(links, way, place.id) })
+  (every visit in frontier { visit.along == @position(links, way, visit.id) })
     and every id: Id, other: Id {
       if ids.has(id) and @is_step(links, way, id, other) {
-        ids.has(other) or due.has(other) or frontier.any(place => place.id == other)
+        ids.has(other) or due.has(other) or frontier.any(visit => visit.id == other)
       }
     }
 }
@@ -48,18 +48,23 @@ spec fn Draft.is_closed(self, found: Found, links: Links, way: Way) -> Bool {
   }
 }
 
+// The tasks that were found all fit before the one that the search stopped at.
+spec fn Layout.has_room_for(self, found: Found) -> Bool {
+  @step > 0 and if found.next is some(next) { @base + @step * found.ids.size < next.along }
+}
+
 spec fn Draft.has_pushed(
   self,
-  before: [Place],
-  after: [Place],
+  before: [Visit],
+  after: [Visit],
   links: Links,
   way: Way,
   ids: [Id],
 ) -> Bool {
-  (every place in before { after.has(place) })
-    and (every id in ids { after.any(place => place.id == id) })
-    and every place in after {
-      before.has(place) or (ids.has(place.id) and place.along == @position(links, way, place.id))
+  (every visit in before { after.has(visit) })
+    and (every id in ids { after.any(visit => visit.id == id) })
+    and every visit in after {
+      before.has(visit) or (ids.has(visit.id) and visit.along == @position(links, way, visit.id))
     }
 }
 
@@ -127,15 +132,5 @@ proof fn path_goes_on(draft: Draft, links: Links, way: Way, start: Id, id: Id) {
     if way is :upstream and links.predecessors_of(id).has(other) and links.leads_to(id, start) {
       path_starts_earlier(links, other, id, start)
     }
-  }
-}
-
-proof fn path_starts_earlier(links: Links, id: Id, next: Id, end: Id) {
-  require links.predecessors_of(next).has(id) and links.leads_to(next, end)
-  decreases links.level(end)
-  claim links.leads_to(id, end)
-
-  if links.predecessors_of(end).first_where(other => links.leads_to(next, other)) is some(other) {
-    path_starts_earlier(links, id, next, other)
   }
 }

@@ -108,7 +108,7 @@ proof fn founders_are_spared(state: State, id: Id, among: [Id], withdrawn: Set<I
 proof fn failure_is_behind(state: State, id: Id) {
   require state.all_have_enough_founders() and state.board.has_only_hopeless_skips()
   require state.board.stages.get(id) is some(:failed | :skipped)
-  decreases state.board.links.level(id)
+  decreases state.board.links.room_upstream(id)
   claim any failure in 0..state.records.size { causes.is_behind(state.board, failure, id) }
 
   if state.board.stages[id] is :skipped {

@@ -319,7 +319,7 @@ proof fn whole_chain_is_right(first: ReadyQueue, queue: ReadyQueue, board: Board
   require first.is_current_but_for(board, []) and keeps_phases(first, queue)
   require queue.is_sound_but_for(board.links, [])
   require queue.has_sound_hubs(board.links) and queue.has_measured_hubs(board.links)
-  decreases board.links.headroom(id)
+  decreases board.links.room_downstream(id)
   claim if queue.own_chain(id) is some(own) {
     queue.is_whole_chain(first.chain(board, id), id, own)
   }
