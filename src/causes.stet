@@ -16,57 +16,75 @@ const most_separate_searches = 16
 // time.
 const longest_short_list = 64
 
+// The older skips get no more long lists once all the lists have this many causes for each skip.
+// Otherwise a chain that gains a cause at each step would take memory that grows with the square of
+// its length.
+const allowance_per_skip = 64
+
 // Each skip has the number of a list, and skips with the same causes have the same one.
 pub data Causes { lists: IdLists, numbers: Map<Id, Size> = Map() }
 
-pub fn Causes.list(self, number: Size) -> [Id] { @lists.lists.key_at(number) }
+pub fn Causes.list(self, number: Size) -> [Id] { @lists.by_number.key_at(number) }
 
 // For each of these skipped tasks, finds the failed tasks that lead to it, either directly or
 // through other skipped tasks. The result may have other skips too.
 pub fn original_failures(board: Board, skipped: [Id]) -> Causes {
   claim result.are_right(board)
 
-  wanted = Set.of(skipped)
-  ids = if skipped.size > most_separate_searches {
-    with_older_skips(board, skipped)
-  } else {
-    copy skipped
-  }
-
-  // Older skips get no more long lists once these have this many causes in all. Otherwise a chain
-  // that gains a cause at each step would take memory that grows with the square of its length.
-  room = longest_short_list * ids.size
+  (wanted, ids) = (Set.of(skipped), skips_to_visit(board, skipped))
   var known = Causes { lists: IdLists.new() }
   for id in upstream_first(board, ids) {
     invariant known.are_right(board)
 
-    // A skip that only comes after another has that one's causes.
-    if board.links.predecessors[id] is [only]
-        and board.stages[only] is :skipped
-        and known.numbers.get(only) is some(number) {
+    if known.number_passed_on(board, id) is some(number) {
       known.numbers[id] = number
-      continue
-    }
-
-    if not wanted.has(id) and needs_a_search(board, id, known) { continue }
-    failures = trace_back(board, id, known)
-    is_short = failures.lists.is_empty() and failures.ids.size <= longest_short_list
-    if wanted.has(id) or is_short or known.lists.total_size <= room {
-      number = known.lists.add(failures)
-      known.numbers[id] = number
+    } else if wanted.has(id) {
+      known.add(proof_only(board), id, trace_back(board, id, known))
+    } else {
+      known.add_if_cheap(board, id, allowance_per_skip * ids.size)
     }
   }
 
   known
 }
 
+fn skips_to_visit(board: Board, skipped: [Id]) -> List<Id> {
+  if skipped.size > most_separate_searches {
+    with_older_skips(board, skipped)
+  } else {
+    copy skipped
+  }
+}
+
+// A skip that only comes after another has that one's list.
+fn Causes.number_passed_on(self, board: Board, id: Id) -> Size? {
+  [only] = board.links.predecessors[id] else return none
+  if board.stages[only] is :skipped { @numbers.get(only) } else { none }
+}
+
+fn Causes.add(edit self, board: ProofOnly<Board>, id: Id, failures: Union) {
+  proved require @are_right(board) and @are_behind(failures, board, id)
+  claim @are_right(board)
+
+  number = @lists.add(failures)
+  @numbers[id] = number
+}
+
+// An older skip's causes only serve to shorten later searches. So it's left out if it would take a
+// search of its own, or a long list when the allowance has been used up.
+fn Causes.add_if_cheap(edit self, board: Board, id: Id, allowance: Int) {
+  proved require @are_right(board)
+  claim @are_right(board)
+
+  if skipped_predecessors(board, id).any(other => not @numbers.has(other)) { return }
+  failures = trace_back(board, id, self)
+  is_short = failures.numbers.is_empty() and failures.ids.size <= longest_short_list
+  if is_short or @lists.total_size <= allowance { @add(proof_only(board), id, failures) }
+}
+
 // Returns these tasks, and the skips that lead to them through skipped tasks alone.
 fn with_older_skips(board: Board, ids: [Id]) -> List<Id> {
   graph.reachable(ids, id => skipped_predecessors(board, id)).keys()
-}
-
-fn needs_a_search(board: Board, id: Id, known: Causes) -> Bool {
-  skipped_predecessors(board, id).any(other => not known.numbers.has(other))
 }
 
 fn skipped_predecessors(board: Board, id: Id) -> List<Id> {
@@ -87,13 +105,11 @@ fn upstream_first(board: Board, ids: [Id]) -> List<Id> {
   order
 }
 
+// Searches upstream for a skip's causes, and takes those of any known skip that it meets.
 fn trace_back(board: Board, start: Id, known: Causes) -> Union {
   proved require known.are_right(board)
-  spec lists = known.lists.lists
-  claim id_lists.is_among(result, lists)
-  claim every failure: Id {
-    result.has(failure, lists) == is_behind_any(board, failure, board.links.predecessors[start])
-  }
+  spec lists = known.lists.by_number
+  claim known.are_behind(result, board, start)
 
   var failures = Union {}, seen = Set<Id>(), stack = copy board.links.predecessors[start]
   while stack.pop() is some(id) {
@@ -116,7 +132,7 @@ fn trace_back(board: Board, start: Id, known: Causes) -> Union {
         match known.numbers.get(id) {
           none => stack.extend(board.links.predecessors[id])
           some(number) if known.list(number).size > longest_short_list =>
-            failures.lists.push(number)
+            failures.numbers.push(number)
           some(number) => stack.extend(known.list(number))
         }
       }
@@ -133,8 +149,8 @@ fn trace_back(board: Board, start: Id, known: Causes) -> Union {
   }
 
   failures.ids.sort()
-  failures.lists.sort()
-  failures.lists.dedup()
+  failures.numbers.sort()
+  failures.numbers.dedup()
   failures
 }
 
@@ -153,7 +169,7 @@ pub spec fn is_behind(board: Board, failure: Int, id: Id) -> Bool {
 // Each skipped task here has exactly the failures that are behind it.
 pub spec fn Causes.are_right(self, board: Board) -> Bool {
   every id, number in @numbers {
-    number < @lists.lists.size
+    number < @lists.by_number.size
       and if board.stages.get(id) == :skipped {
         every failure: Id { @list(number).has(failure) == is_behind(board, failure, id) }
       }

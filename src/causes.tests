@@ -50,6 +50,6 @@ test "causes are the same on either side of the limits on searches and on what's
   expect found.list(number) == List.filled_by(causes, step => Id(2 * step))
   expect followers.all(id => found.numbers[id] == number)
 
-  // Beyond the room, there's the list that filled it and the followers' own.
-  expect found.lists.total_size <= longest_short_list * (causes + followers.size) + 2 * causes
+  // Beyond the allowance, there's the list that filled it and the followers' own.
+  expect found.lists.total_size <= allowance_per_skip * (causes + followers.size) + 2 * causes
 }

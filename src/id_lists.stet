@@ -4,40 +4,41 @@
 import ./links { Id }
 
 // Some lists, by their numbers, and some more tasks.
-pub data Union { lists: List<Size> = [], ids: List<Id> = [] }
+pub data Union { numbers: List<Size> = [], ids: List<Id> = [] }
 
 pub type IdLists {
-  pub readonly lists: Set<List<Id>> = Set(),
+  // A list's number is its position here.
+  pub readonly by_number: Set<List<Id>> = Set(),
   // The lists' sizes, added up.
   pub readonly total_size: Int = 0,
   made: Map<Union, Size> = Map(),
 }
   claim every union, number in @made {
-    number < @lists.size
-      and is_among(union, @lists)
-      and is_list_of(@lists.key_at(number), union, @lists)
+    number < @by_number.size
+      and is_among(union, @by_number)
+      and is_list_of(@by_number.key_at(number), union, @by_number)
   }
 
 pub fn IdLists.new() -> IdLists { IdLists {} }
 
 // Returns the number of the list that has just the union's tasks.
 pub fn IdLists.add(edit self, union: Union) -> Size {
-  proved require is_among(union, @lists)
-  claim (old @lists).keys().is_prefix_of(@lists.keys())
-  claim result < @lists.size and is_list_of(@lists.key_at(result), union, old @lists)
+  proved require is_among(union, @by_number)
+  claim (old @by_number).keys().is_prefix_of(@by_number.keys())
+  claim result < @by_number.size and is_list_of(@by_number.key_at(result), union, old @by_number)
 
-  if union.lists.is_empty() { return @merge(union) }
+  if union.numbers.is_empty() { return @merge(union) }
 
   // Unions often differ only in tasks that their lists have anyway.
-  base = @merge_once(Union { lists: union.lists })
-  more = union.ids.filter(id => not is_listed(id, @lists.key_at(base)))
-  if more.is_empty() { base } else { @merge_once(Union { lists: [base], ids: more }) }
+  base = @merge_once(Union { numbers: union.numbers })
+  more = union.ids.filter(id => not is_listed(id, @by_number.key_at(base)))
+  if more.is_empty() { base } else { @merge_once(Union { numbers: [base], ids: more }) }
 }
 
 fn IdLists.merge_once(edit self, take union: Union) -> Size {
-  proved require is_among(union, @lists)
-  claim (old @lists).keys().is_prefix_of(@lists.keys())
-  claim result < @lists.size and is_list_of(@lists.key_at(result), union, old @lists)
+  proved require is_among(union, @by_number)
+  claim (old @by_number).keys().is_prefix_of(@by_number.keys())
+  claim result < @by_number.size and is_list_of(@by_number.key_at(result), union, old @by_number)
 
   if @made.get(union) is some(number) { return number }
   number = @merge(union)
@@ -46,23 +47,23 @@ fn IdLists.merge_once(edit self, take union: Union) -> Size {
 }
 
 fn IdLists.merge(edit self, union: Union) -> Size {
-  proved require is_among(union, @lists)
-  claim (old @lists).keys().is_prefix_of(@lists.keys())
-  claim result < @lists.size and is_list_of(@lists.key_at(result), union, old @lists)
+  proved require is_among(union, @by_number)
+  claim (old @by_number).keys().is_prefix_of(@by_number.keys())
+  claim result < @by_number.size and is_list_of(@by_number.key_at(result), union, old @by_number)
 
   var ids = copy union.ids
-  for at, number in union.lists {
-    invariant is_list_of(ids, Union { lists: union.lists[..at], ids: union.ids }, @lists)
+  for at, number in union.numbers {
+    invariant is_list_of(ids, Union { numbers: union.numbers[..at], ids: union.ids }, @by_number)
 
-    ids.extend(@lists.key_at(number))
+    ids.extend(@by_number.key_at(number))
   }
 
   ids.sort()
   ids.dedup()
-  if @lists.position(ids) is some(number) { return number }
+  if @by_number.position(ids) is some(number) { return number }
   @total_size += ids.size
-  @lists.add(ids)
-  @lists.size - 1
+  @by_number.add(ids)
+  @by_number.size - 1
 }
 
 fn is_listed(id: Id, sorted: [Id]) -> Bool {
@@ -72,11 +73,11 @@ fn is_listed(id: Id, sorted: [Id]) -> Bool {
 // The claims are written in terms of these definitions.
 
 pub spec fn is_among(union: Union, lists: Set<List<Id>>) -> Bool {
-  every number in union.lists { number < lists.size }
+  every number in union.numbers { number < lists.size }
 }
 
 pub spec fn Union.has(self, id: Id, lists: Set<List<Id>>) -> Bool {
-  @ids.has(id) or any number in @lists { number < lists.size and lists.key_at(number).has(id) }
+  @ids.has(id) or any number in @numbers { number < lists.size and lists.key_at(number).has(id) }
 }
 
 pub spec fn is_list_of(ids: [Id], union: Union, lists: Set<List<Id>>) -> Bool {

@@ -177,3 +177,12 @@ fn State.names(self, ids: [Id]) -> List<Text> {
 fn State.latest_attempt(self, id: Id) -> Attempt {
   Attempt { name: @records[id].name, number: @board.attempts[id] }
 }
+
+// The claims are written in terms of this definition.
+
+// These are the names of just the tasks in the list that has this number.
+spec fn State.are_names_in(self, found: Causes, number: Size, names: [Text]) -> Bool {
+  number < found.lists.by_number.size
+    and (every id, record in @records { names.has(record.name) == found.list(number).has(id) })
+    and every name in names { @ids.get(name) is some(id) and found.list(number).has(id) }
+}

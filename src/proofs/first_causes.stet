@@ -122,10 +122,3 @@ proof fn failure_is_behind(state: State, id: Id) {
     }
   }
 }
-
-// These are the names of just the tasks in the list that has this number.
-spec fn State.are_names_in(self, found: Causes, number: Size, names: [Text]) -> Bool {
-  number < found.lists.lists.size
-    and (every id, record in @records { names.has(record.name) == found.list(number).has(id) })
-    and every name in names { @ids.get(name) is some(id) and found.list(number).has(id) }
-}
