@@ -134,7 +134,7 @@ pub type Tracker { state: State }
 // Starts tracking a graph, whose tasks may be listed in any order. Each pool has a name and a size.
 pub fn Tracker.new(tasks: [Task], pool_sizes: Map<Text, u32> = Map()) -> Tracker fails Refusal {
   claim if succeeds {
-    result.state.holds_just(tasks) and result.state.inherited.is_empty()
+    result.state.has_just(tasks) and result.state.inherited.is_empty()
   }
 
   claim if succeeds {
@@ -177,7 +177,7 @@ pub fn Tracker.release(edit self) -> Attempt? {
 
   // Unless a pool holds it, no ready task is kept back, or passed over for one with a shorter
   // chain.
-  claim (result is none) == (old @state).holds_every_ready_task()
+  claim (result is none) == (old @state).is_every_ready_task_held()
   claim if result is some(attempt) { (old @state).goes_first(attempt.name) }
 
   // Pools never stall the work, or keep back a task that needs none of them.
@@ -199,7 +199,7 @@ pub fn Tracker.release(edit self) -> Attempt? {
   claim never panics except [totals.add]
 
   id = try @state.queue.pop(@state.board, @state.pools)
-  if not @state.board.release(id) { panic("the queue only holds tasks that are ready") }
+  if not @state.board.release(id) { panic("the queue only gives tasks that are ready") }
   @state.pools.take_units(id)
   @state.records[id].released_at = @state.count_event()
   proof release_stands(old @state, @state, id)

@@ -111,9 +111,9 @@ pub fn Pools.needed_by(self, id: Id) -> List<PoolId> {
   needs.keys().sorted()
 }
 
-// Takes the next ready task's turn in a release, and returns whether it's held. There's a flag for
-// each pool, which says whether a task has reserved it.
-pub fn Pools.holds(self, id: Id, edit reserved: [Bool]) -> Bool {
+// Takes the next ready task's turn in a release, in which it may reserve pools, and returns whether
+// it's held. There's a flag for each pool, which says whether a task has reserved it.
+pub fn Pools.take_turn(self, id: Id, edit reserved: [Bool]) -> Bool {
   proved require reserved.size == @stocks.size
   claim result == (@needs_any(id, old reserved) or not @fits(id))
   claim @takes_turn(id, old reserved, reserved)

@@ -160,7 +160,7 @@ pub fn ReadyQueue.pop(edit self, board: Board, pools: Pools) -> Id? {
     }
 
     spec earlier = reserved
-    is_held = pools.holds(first.id, edit reserved)
+    is_held = pools.take_turn(first.id, edit reserved)
     proof turn_follows_the_rule(order, pools, passed, earlier, reserved, first.id)
     if not is_held {
       spec lined_up = self
@@ -199,7 +199,7 @@ pub fn ReadyQueue.pools_holding(edit self, board: Board, pools: Pools, id: Id) -
     }
 
     spec earlier = reserved
-    is_held = pools.holds(first.id, edit reserved)
+    is_held = pools.take_turn(first.id, edit reserved)
     proof turn_follows_the_rule(order, pools, passed, earlier, reserved, first.id)
     proof the_rest_of_the_lane_is_blocked(order, pools, first.id)
     spec passed += [first.id]

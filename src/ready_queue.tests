@@ -37,7 +37,7 @@ test "a skipped task no longer counts toward a chain" {
 }
 
 test "entries that are out of date don't pile up" {
-  // Ten sources lead to the hub 10, whose chain changes whenever 11 leaves or comes back.
+  // Ten sources lead to task 10, whose chain changes whenever 11 leaves or comes back.
   edges = List.filled_by(10, source => (Id(source), Id(10))) + [(Id(10), Id(11))]
   var schedule = Schedule(List.filled(12, u32(1)), edges)
   for source in 0..10 {

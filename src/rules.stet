@@ -33,10 +33,10 @@ spec fn State.knows_its_children(self) -> Bool {
   }
 }
 
-// Each inherited edge is in the graph, and enters a task that needs all its predecessors.
+// Each inherited edge is in the graph, and enters a task that waits for all its predecessors.
 spec fn State.knows_what_is_inherited(self) -> Bool {
   every edge in @inherited {
-    @needs_all(edge.to) and @board.links.predecessors[edge.to].has(edge.from)
+    @waits_for_all(edge.to) and @board.links.predecessors[edge.to].has(edge.from)
   }
 }
 
@@ -110,7 +110,7 @@ spec fn State.goes_first(self, name: Text) -> Bool {
   @ids.get(name) is some(id) and @queue.line(@board).goes_first(@pools, id)
 }
 
-spec fn State.holds_every_ready_task(self) -> Bool { @queue.line(@board).holds_all(@pools) }
+spec fn State.is_every_ready_task_held(self) -> Bool { @queue.line(@board).holds_all(@pools) }
 
 // Whether a task has been released, and was given this predecessor's outcome.
 spec fn State.was_given(self, id: Id, predecessor: Id) -> Bool {
@@ -262,7 +262,7 @@ spec fn declares(tasks: [Task], earlier: Text, later: Text) -> Bool {
 
 // The task is in the graph with its condition and cost, and hasn't been released. The tasks that it
 // names are there too.
-spec fn State.holds(self, task: Task) -> Bool {
+spec fn State.has_new_task(self, task: Task) -> Bool {
   @ids.get(task.name) is some(id)
     and @board.conditions[id] == task.condition
     and @queue.cost(id) == task.cost
@@ -276,8 +276,8 @@ spec fn State.has_neighbors_of(self, task: Task) -> Bool {
 }
 
 // The graph has these tasks, and each edge that they declare once, and nothing else.
-spec fn State.holds_just(self, tasks: [Task]) -> Bool {
-  (every task in tasks { @holds(task) })
+spec fn State.has_just(self, tasks: [Task]) -> Bool {
+  (every task in tasks { @has_new_task(task) })
     and (every record in @records {
       any task in tasks { task.name == record.name }
     })
@@ -292,7 +292,7 @@ spec fn State.holds_just(self, tasks: [Task]) -> Bool {
 // The graph has gained these tasks, and each edge that they declare once. The other tasks are as
 // they were, apart from new skips.
 spec fn adds_just(before: State, after: State, tasks: [Task]) -> Bool {
-  (every task in tasks { before.find(task.name) is none and after.holds(task) })
+  (every task in tasks { before.find(task.name) is none and after.has_new_task(task) })
     and (every id, record in after.records {
       (any task in tasks { task.name == record.name })
         or (id < before.records.size
@@ -493,18 +493,18 @@ spec fn only_adds_stand_ins(before: State, after: State) -> Bool {
 
 // Whether the edge would take the place of a withdrawn child's.
 spec fn stands_in(before: State, after: State, edge: Edge) -> Bool {
-  after.needs_all(edge.to) and any child in before.board.links.predecessors_of(edge.to) {
+  after.waits_for_all(edge.to) and any child in before.board.links.predecessors_of(edge.to) {
     not after.exists(child) and before.stand_in(child, after.board.stages) == edge.from
   }
 }
 
-// Each task that has lost a predecessor, and needs all of them, now waits for that one's stand-in,
-// unless that would make a loop. Neither of the two has started.
+// Each task that has lost a predecessor, and waits for all of them, now waits for that one's
+// stand-in, unless that would make a loop. Neither of the two has started.
 spec fn keeps_holding_up(before: State, after: State) -> Bool {
   stages = after.board.stages
   every id, ids in before.board.links.predecessors {
     every child in ids {
-      if stages.get(child) == :withdrawn and after.needs_all(id) {
+      if stages.get(child) == :withdrawn and after.waits_for_all(id) {
         before.stand_in(child, stages) is some(parent)
           and not after.has_started(parent)
           and not after.has_started(id)
@@ -515,7 +515,7 @@ spec fn keeps_holding_up(before: State, after: State) -> Bool {
 }
 
 // The task is in the graph, and waits for every one of its predecessors.
-spec fn State.needs_all(self, id: Id) -> Bool {
+spec fn State.waits_for_all(self, id: Id) -> Bool {
   @exists(id) and @board.conditions[id] is :all_succeeded | :all_ended
 }
 

@@ -14,8 +14,8 @@ fn State.stand_in_edges(self, withdrawn: [Id]) -> List<Edge> {
     invariant every edge: Edge { edges.has(edge) == @would_replace(edge, withdrawn[..at]) }
 
     parent = stand_ins[child]
-    held = @board.links.successors[child].filter(id => @accepts_stand_ins(id))
-    edges.extend(held.map(id => Edge { from: parent, to: id }))
+    successors = @board.links.successors[child].filter(id => @accepts_stand_ins(id))
+    edges.extend(successors.map(id => Edge { from: parent, to: id }))
   }
 
   edges.keys().sorted_by(edge => (edge.to, edge.from))

@@ -1,4 +1,4 @@
-// What a tracker holds, and the steps that its calls share.
+// What a tracker keeps, and the steps that its calls share.
 
 part of readytasks
 

@@ -14,7 +14,7 @@ type Origin = given | added_at_once | added_one_by_one
 type Call = finish | add_children | retry
 
 // Where the tasks that children hold up are, in relation to the children's parents.
-type Held = apart | upstream
+type Position = apart | upstream
 
 fn main() {
   var rng = random.new(1)
@@ -184,7 +184,7 @@ fn skips_after_older_skips(edit rng: random.Rng, call: Call, failures: Size) {
 // A retry that has parents stand in for many children is quick, whether or not that makes loops,
 // and however the tasks are listed. The parents come after one long chain, and their children hold
 // up each step of another.
-fn parents_stand_in(edit rng: random.Rng, held: Held, parent_count: Size) {
+fn parents_stand_in(edit rng: random.Rng, position: Position, parent_count: Size) {
   setup = List.filled_by(size, at => Task {
     name: "setup {at}",
     after: if at > 0 { ["setup {at - 1}"] } else { [] },
@@ -194,7 +194,7 @@ fn parents_stand_in(edit rng: random.Rng, held: Held, parent_count: Size) {
   last = "setup {size - 1}"
   parents = List.filled_by(parent_count, number => Task {
     name: "parent {number}",
-    after: if held is :upstream { [last, "{size - 1}"] } else { [last] },
+    after: if position is :upstream { [last, "{size - 1}"] } else { [last] },
     condition: :any_succeeded,
     cost: 2 * size,
   })
@@ -214,10 +214,10 @@ fn parents_stand_in(edit rng: random.Rng, held: Held, parent_count: Size) {
     attempts = parents.map(_ => start(edit tracker))
     for at, child in children { tracker.add_children(attempts[at % parent_count], [child]) }
 
-    title = "a retry of {parent_count.with_noun("parent", "parents")}, {held}"
+    title = "a retry of {parent_count.with_noun("parent", "parents")}, {position}"
     check_speed(title, whole, tracker, (edit trial) => {
       if trial.retry(last).withdrawn.size != size { panic("the wrong tasks were withdrawn") }
-      if (trial.status("0") == :ready) != (held is :upstream) { panic("the wrong tasks wait") }
+      if (trial.status("0") == :ready) != (position is :upstream) { panic("the wrong tasks wait") }
     })
   }
 }

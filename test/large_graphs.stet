@@ -10,7 +10,7 @@ fn main() {
   timed("a chain that fails and is retried", () => failing_chain(size))
   timed("a wide join", () => wide_join(size))
   timed("random layers, with failures and retries", () => random_layers(size))
-  timed("skips below a hub, one at a time", () => skips_below_hub(size))
+  timed("skips below a join, one at a time", () => skips_below_a_join(size))
   timed("many parents that add children", () => many_parents(size))
   timed("children that add children", () => nested_children(size))
 }
@@ -63,13 +63,13 @@ fn random_layers(size: Size) {
   check("successes", tracker.statuses().count((_, status) => status is :succeeded), size)
 }
 
-// Each skip could change the chain of every task above the hub.
-fn skips_below_hub(size: Size) {
+// Each skip could change the chain of every task above the join.
+fn skips_below_a_join(size: Size) {
   sources = numbered("source", size / 3)
-  var tasks = sources.map(name => Task { name }) + [Task { name: "hub", after: sources }]
+  var tasks = sources.map(name => Task { name }) + [Task { name: "join", after: sources }]
   for name in numbered("fixture", size / 3) {
     tasks.push(Task { name, cost: 10 })
-    tasks.push(Task { name: "test with {name}", after: ["hub", name] })
+    tasks.push(Task { name: "test with {name}", after: ["join", name] })
   }
 
   var tracker = Tracker(tasks)

@@ -57,9 +57,9 @@ fn random_nodes(edit rng: random.Rng) -> List<Node> {
 
   // A child holds up those of its parent's successors that can't have been decided yet.
   for parent in 0..nodes.size by 2 {
-    held = nodes[parent].successors.filter(at => nodes[at].task.condition is :all_ended)
-    nodes[parent + 1].task.before = held.map(at => "{at}")
-    nodes[parent + 1].successors = held
+    cleanups = nodes[parent].successors.filter(at => nodes[at].task.condition is :all_ended)
+    nodes[parent + 1].task.before = cleanups.map(at => "{at}")
+    nodes[parent + 1].successors = cleanups
   }
 
   nodes

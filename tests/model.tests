@@ -23,7 +23,7 @@ type ModelTask {
 pub type Model {
   pool_sizes: Map<Text, u32>,
   tasks: Map<Text, ModelTask> = Map(),
-  // This also holds the order in which names were first added.
+  // This also has the order in which names were first added.
   attempts: Map<Text, Int> = Map(),
 }
 
@@ -147,8 +147,8 @@ pub fn Model.leads_to(self, earlier: Str, later: Str) -> Bool {
   seen.has(earlier)
 }
 
-// The predecessors of a task that needs all of them. For any other task, it's empty.
-pub fn Model.needs(self, name: Str) -> List<Text> {
+// The predecessors of a task that waits for all of them. For any other task, it's empty.
+pub fn Model.required_predecessors(self, name: Str) -> List<Text> {
   task = @tasks[name]
   if task.condition is :all_succeeded | :all_ended { task.after } else { [] }
 }
@@ -325,9 +325,11 @@ fn Model.withdraw(edit self, withdrawn: [Text]) {
   for name in @names() { @tasks[name].after.retain(other => not withdrawn.has(other)) }
 
   for name in @names() {
-    parents = whole.needs(name).filter(other => withdrawn.has(other)).filter_map(child => {
-      whole.ancestors(child).filter(other => not withdrawn.has(other)).first()
-    })
+    parents = whole.required_predecessors(name)
+      .filter(other => withdrawn.has(other))
+      .filter_map(child => {
+        whole.ancestors(child).filter(other => not withdrawn.has(other)).first()
+      })
 
     for parent in @names().filter(other => parents.has(other)) {
       var trial = copy self

@@ -12,11 +12,11 @@ type Trial {
   model: Model,
   // Every attempt so far, including those that are no longer running.
   released: List<Attempt> = [],
-  holds: List<Hold> = [],
+  stand_ins: List<StandInEdge> = [],
 }
 
 // The task was held up by a descendant of this parent, until a retry withdrew it.
-type Hold { task: Text, parent: Text }
+type StandInEdge { task: Text, parent: Text }
 
 type Scale {
   // Each cost is below this.
@@ -201,7 +201,7 @@ fn Trial.retry_task(edit self, name: Str) {
     earlier = copy @model
     retry = @tracker.retry(name)
     expect retry == @model.retry(name)
-    @note_holds(earlier, retry.withdrawn)
+    @note_stand_ins(earlier, retry.withdrawn)
   } else {
     expect @tracker.retry(name) fails :not_released(_)
   }
@@ -221,28 +221,28 @@ fn Trial.resize_pool(edit self) {
   @scale.pool_sizes[pool] = size
 }
 
-fn Trial.note_holds(edit self, earlier: Model, withdrawn: [Text]) {
-  @holds.retain(hold => not withdrawn.has(hold.task) and not withdrawn.has(hold.parent))
+fn Trial.note_stand_ins(edit self, earlier: Model, withdrawn: [Text]) {
+  @stand_ins.retain(edge => not withdrawn.has(edge.task) and not withdrawn.has(edge.parent))
   for task in @model.names() {
-    for child in earlier.needs(task).filter(other => withdrawn.has(other)) {
+    for child in earlier.required_predecessors(task).filter(other => withdrawn.has(other)) {
       parent = earlier.ancestors(child).first_where(other => not withdrawn.has(other))
         else panic("the first tasks are never withdrawn")
-      if not @model.leads_to(task, parent) { @holds.push(Hold { task, parent }) }
+      if not @model.leads_to(task, parent) { @stand_ins.push(StandInEdge { task, parent }) }
     }
   }
 }
 
 // Whatever the model says, no task gets ahead of the parent whose children held it up.
-fn Trial.check_holds(self) {
+fn Trial.check_stand_ins(self) {
   statuses = @tracker.statuses()
-  for hold in @holds {
-    expect statuses[hold.task] is :waiting | :skipped or has_ended(statuses[hold.parent])
+  for edge in @stand_ins {
+    expect statuses[edge.task] is :waiting | :skipped or has_ended(statuses[edge.parent])
   }
 }
 
 fn Trial.compare(edit self) {
   if not @scale.pool_sizes.is_empty() { @compare_holds() }
-  @check_holds()
+  @check_stand_ins()
   for attempt in @released.filter(attempt => @model.is_running(attempt)) {
     expect @tracker.inputs(attempt) == @model.inputs(attempt.name)
   }

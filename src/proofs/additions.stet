@@ -130,14 +130,14 @@ proof fn no_loop_was_added(before: State, after: State, tasks: [Task], names: [T
 
   if before.is_loop(tasks, names) {
     prove every at, name in names { after.waits_for(name, names.get(at + 1) else names[0]) } by {
-      edge_is_held(before, after, tasks, names.get(at + 1) else names[0], name)
+      edge_is_in_graph(before, after, tasks, names.get(at + 1) else names[0], name)
     }
 
     depths_fall(after, names, names.size - 1)
   }
 }
 
-proof fn edge_is_held(before: State, after: State, tasks: [Task], earlier: Text, later: Text) {
+proof fn edge_is_in_graph(before: State, after: State, tasks: [Task], earlier: Text, later: Text) {
   require adds_just(before, after, tasks)
   require every name, id in before.ids { after.ids.get(name) == id }
   require before.waits_for(later, earlier) or declares(tasks, earlier, later)

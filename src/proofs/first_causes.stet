@@ -83,7 +83,7 @@ proof fn founders_outlast_retry(before: State, after: State, start: Id, withdraw
   require before.all_have_enough_founders() and before.knows_its_children()
   require before.knows_what_is_inherited()
   claim every id in 0..after.records.size {
-    if after.exists(id) and not after.needs_all(id) { after.has_enough_founders(id) }
+    if after.exists(id) and not after.waits_for_all(id) { after.has_enough_founders(id) }
   } by {
     ids = before.board.links.predecessors[id]
     if before.records[id].parent is some(parent) {

@@ -14,7 +14,7 @@ spec fn State.are_all_withdrawn_children(self, ids: [Id]) -> Bool {
 }
 
 spec fn State.would_replace(self, edge: Edge, children: [Id]) -> Bool {
-  @needs_all(edge.to) and any child in children {
+  @waits_for_all(edge.to) and any child in children {
     @board.links.predecessors[edge.to].has(child) and @stand_in(child, @board.stages) == edge.from
   }
 }
@@ -27,7 +27,7 @@ spec fn State.is_edge_of_any(self, edge: Edge, ids: [Id]) -> Bool {
 spec fn State.can_inherit(self, edge: Edge) -> Bool {
   @board.stages.get(edge.from) == :open
     and @queue.phase(edge.from) is :closed
-    and @needs_all(edge.to)
+    and @waits_for_all(edge.to)
     and not @has_started(edge.to)
 }
 
@@ -71,10 +71,10 @@ proof fn stand_ins_are_reopened(
     stand_in_is_reopened(before, after, undone, child)
   }
 
-  // A task that needs all its predecessors had the child as an input, if it had started.
+  // A task that waits for all its predecessors had the child as an input, if it had started.
   prove every id, ids in before.board.links.predecessors {
     every child in ids {
-      if not after.exists(child) and after.needs_all(id) { not after.has_started(id) }
+      if not after.exists(child) and after.waits_for_all(id) { not after.has_started(id) }
     }
   } by {
     prove if before.has_started(id) { before.was_given(id, child) }
@@ -111,7 +111,7 @@ proof fn inheriting_is_safe(before: State, after: State, added: [Edge]) {
   claim after.is_consistent() and keeps_history(before, after)
 
   prove every id in 0..after.records.size {
-    if before.has_started(id) or not before.needs_all(id) {
+    if before.has_started(id) or not before.waits_for_all(id) {
       after.board.links.predecessors[id] == before.board.links.predecessors[id]
     }
   } by {
@@ -136,7 +136,7 @@ proof fn inheriting_is_safe(before: State, after: State, added: [Edge]) {
     if stage is :skipped { not after.board.can_be_met(id) }
   } by {
     prove not before.board.can_be_met(id)
-    cases before.needs_all(id)
+    cases before.waits_for_all(id)
   }
 
   prove after.board.has_no_loose_edges()
@@ -230,7 +230,7 @@ proof fn parents_stand_in(
   prove only_adds_stand_ins(before, after)
   prove every id, ids in before.board.links.predecessors {
     every child in ids {
-      if not after.exists(child) and after.needs_all(id) {
+      if not after.exists(child) and after.waits_for_all(id) {
         before.stand_in(child, after.board.stages) is some(parent)
           and edges.has(Edge { from: parent, to: id })
       }
