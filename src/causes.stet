@@ -106,7 +106,7 @@ fn upstream_first(board: Board, ids: [Id]) -> List<Id> {
 }
 
 // Searches upstream for a skip's causes, and takes those of any known skip that it meets.
-fn trace_back(board: Board, start: Id, known: Causes) -> Union {
+inline fn trace_back(board: Board, start: Id, known: Causes) -> Union {
   proved require known.are_right(board)
   spec lists = known.lists.by_number
   claim known.are_behind(result, board, start)

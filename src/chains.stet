@@ -67,7 +67,7 @@ fn ReadyQueue.lengthen_chains(edit self, board: Board) {
       outgrown.has(other) or @allows_for(other, id)
     }
 
-    @forget_chains(board, outgrown)
+    if not outgrown.is_empty() { @forget_chains(board, outgrown) }
   }
 }
 
@@ -79,16 +79,16 @@ fn ReadyQueue.forget_chains(edit self, board: Board, take ids: List<Id>) {
   claim keeps_known_chains(old self, self, board.links)
   claim every id in ids { @known(id) is none }
 
-  var forgotten = List<Id>()
+  @forgotten.clear()
   while ids.pop() is some(id) {
     invariant only_forgets(old self, self, board.links, ids)
     invariant every other in old ids { @known(other) is none or ids.has(other) }
-    invariant @has_all(ids) and @has_all(forgotten) and keeps_phases(old self, self)
+    invariant @has_all(ids) and keeps_phases(old self, self)
     invariant if (old self).has_every_ready_task() { @has_every_ready_task() }
-    invariant every other, rank in @ranks { rank == (old @ranks)[other] or forgotten.has(other) }
+    invariant every other, rank in @ranks { rank == (old @ranks)[other] or @forgotten.has(other) }
 
     if @ranks[id].own_chain.take() is none { continue }
-    forgotten.push(id)
+    @forgotten.push(id)
     match @ranks[id].phase {
       :waiting => ids.extend(board.links.predecessors[id])
       :ready => @unranked.push(id)
@@ -97,8 +97,8 @@ fn ReadyQueue.forget_chains(edit self, board: Board, take ids: List<Id>) {
   }
 
   proof forgetting_is_safe(old self, self, board.links)
-  @share_blame(board.links, forgotten)
-  @unoffered.append(forgotten)
+  @share_blame(board.links)
+  @unoffered.extend(@forgotten)
 }
 
 // Returns a task's chain. This keeps its own stack, since a chain can be deeper than the call

@@ -34,15 +34,15 @@ type Hub {
 
 // ## Choosing hubs
 
-// Blames each of these tasks for the work of measuring it again, and for the tasks that were
-// forgotten after it. They're in the order that their chains were forgotten.
-fn ReadyQueue.share_blame(edit self, links: Links, forgotten: [Id]) {
-  proved require @size() == links.successors.size and @has_all(forgotten)
+// Blames each task whose chain has just been forgotten for the work of measuring it again, and for
+// the tasks that were forgotten after it.
+fn ReadyQueue.share_blame(edit self, links: Links) {
+  proved require @size() == links.successors.size
   claim never panics
 
-  for at, id in forgotten {
+  for at, id in @forgotten {
     if not @ranks[id].is_followed() { continue }
-    blame = @blame[id] + links.successors[id].size + (forgotten.size - at)
+    blame = @blame[id] + links.successors[id].size + (@forgotten.size - at)
     if blame < patience * @ranks.size {
       @blame[id] = blame
       continue
@@ -50,7 +50,7 @@ fn ReadyQueue.share_blame(edit self, links: Links, forgotten: [Id]) {
 
     // Once it's a hub, the tasks before it should have less to answer for.
     @next_hub = id
-    for other in forgotten[at..] { @blame[other] = 0 }
+    for other in @forgotten[at..] { @blame[other] = 0 }
     return
   }
 }
@@ -207,8 +207,8 @@ fn Hub.measure_distances(edit self, own_id: Id, ranks: [Rank], lane_by_task: [Si
   claim @is_right_but_for([], own_id, ranks, lane_by_task, links) and @due.is_empty()
 
   var due = Heap<Id>(), last: Id? = none
-  push_by_depth(edit due, replace(edit @due, []), links)
-  while due.pop((a, b) => is_deeper(links, a, b)) is some(id) {
+  links.push_by_depth(edit due, replace(edit @due, []))
+  while links.pop_deepest(edit due) is some(id) {
     invariant @is_right_but_for(due.items(), own_id, ranks, lane_by_task, links)
     invariant if last is some(done) { @is_right_at(done, own_id, ranks, lane_by_task, links) }
 
@@ -217,22 +217,9 @@ fn Hub.measure_distances(edit self, own_id: Id, ranks: [Rank], lane_by_task: [Si
     @spend(1 + links.successors[id].size)
     is_changed = @measure_distance(id, own_id, ranks, lane_by_task, links)
     if is_changed and ranks[id].phase is :waiting {
-      push_by_depth(edit due, links.predecessors[id], links)
+      links.push_by_depth(edit due, links.predecessors[id])
     }
   }
-}
-
-fn push_by_depth(edit heap: Heap<Id>, ids: [Id], links: Links) {
-  claim never panics
-  claim every id: Id {
-    heap.items().has(id) == ((old heap).items().has(id) or ids.has(id))
-  }
-
-  for id in ids { heap.push(id, (a, b) => is_deeper(links, a, b)) }
-}
-
-fn is_deeper(links: Links, a: Id, b: Id) -> Bool {
-  (links.depths.get(a) else 0, a) > (links.depths.get(b) else 0, b)
 }
 
 // Works out a task's distance from its successors', and returns whether it has changed.

@@ -14,7 +14,7 @@ fn is_longer(a: Entry, b: Entry) -> Bool {
 
 // Returns the first entry that's still good, and drops those that are ahead of it. Entries aren't
 // removed when they go out of date, since finding one would take a search.
-fn first_in(edit entries: Heap<Entry>, is_good: pure fn(Entry) -> Bool) -> Entry? {
+inline fn first_in(edit entries: Heap<Entry>, is_good: pure fn(Entry) -> Bool) -> Entry? {
   proved require is_heap(entries.items(), is_longer)
   claim never panics
   claim is_heap(entries.items(), is_longer)
@@ -29,6 +29,12 @@ fn first_in(edit entries: Heap<Entry>, is_good: pure fn(Entry) -> Bool) -> Entry
   }
 
   while entries.peek() is some(entry) {
+    invariant is_heap(entries.items(), is_longer)
+    invariant every other in entries.items() { (old entries).items().has(other) }
+    invariant every other in (old entries).items() {
+      entries.items().has(other) or not is_good(other)
+    }
+
     if is_good(entry) { return entry }
     entries.pop(is_longer)
   }
@@ -44,8 +50,8 @@ fn is_up_to_date(
   ranks: [Rank],
   lane_by_task: [Size],
 ) -> Bool {
-  length == entry.length
-    and ranks.get(entry.id)?.phase == :ready
+  ranks.get(entry.id)?.phase == :ready
+    and length == entry.length
     and lane_by_task.get(entry.id) == lane
 }
 
@@ -193,7 +199,7 @@ fn ReadyQueue.first_by_own_chain(edit self, lane: Size) -> Entry? {
   }
 
   first_in(edit @lanes[lane], entry => {
-    is_up_to_date(entry, @ranks.get(entry.id)?.own_chain, lane, @ranks, @lane_by_task)
+    is_up_to_date(entry, @ranks[entry.id].own_chain, lane, @ranks, @lane_by_task)
   })
 }
 

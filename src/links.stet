@@ -150,23 +150,43 @@ pub fn Links.has(self, edge: Edge) -> Bool {
 pub fn Links.leading_to(self, ids: [Id], end: Id) -> List<Id> {
   claim every id in result { @leads_to(id, end) }
 
-  // A path from one of them only gets deeper, so the search needn't go above the shallowest.
+  // The deepest task goes first, so one that's reached in several ways comes up that many times in
+  // a row. A path only gets deeper, so the search can stop at the shallowest of those that it
+  // wants.
   shallowest = ids.map(id => @depths[id]).min() else return []
-  var seen = Set.of([end]), stack: List<Id> = [end]
-  while stack.pop() is some(id) {
-    invariant every other in seen { @leads_to(other, end) }
-    invariant every other in stack { @leads_to(other, end) }
+  wanted = Set.of(ids)
+  var found = List<Id>(), frontier = Heap<Id>(), last: Id? = none
+  @push_by_depth(edit frontier, [end])
+  while @pop_deepest(edit frontier) is some(id) and @depths[id] >= shallowest {
+    invariant every other in found { @leads_to(other, end) }
+    invariant every other in frontier.items() { @leads_to(other, end) }
 
-    for predecessor in @predecessors[id] {
-      invariant every other in seen { @leads_to(other, end) }
-      invariant every other in stack { @leads_to(other, end) }
-
-      proof path_starts_earlier(self, predecessor, id, end)
-      if @depths[predecessor] >= shallowest and seen.add(predecessor) { stack.push(predecessor) }
+    if last == id { continue }
+    last = id
+    if wanted.has(id) { found.push(id) }
+    prove every other in @predecessors[id] { @leads_to(other, end) } by {
+      path_starts_earlier(self, other, id, end)
     }
+
+    @push_by_depth(edit frontier, @predecessors[id])
   }
 
-  ids.filter(id => seen.has(id))
+  found
+}
+
+pub inline fn Links.push_by_depth(self, edit heap: Heap<Id>, ids: [Id]) {
+  claim never panics
+  claim every id: Id {
+    heap.items().has(id) == ((old heap).items().has(id) or ids.has(id))
+  }
+
+  for id in ids { heap.push(id, (a, b) => @is_deeper(a, b)) }
+}
+
+pub fn Links.pop_deepest(self, edit heap: Heap<Id>) -> Id? { heap.pop((a, b) => @is_deeper(a, b)) }
+
+fn Links.is_deeper(self, a: Id, b: Id) -> Bool {
+  (@depths.get(a) else 0, a) > (@depths.get(b) else 0, b)
 }
 
 pub fn Links.edges_of(self, id: Id) -> List<Edge> {

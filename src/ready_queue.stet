@@ -49,6 +49,9 @@ pub type ReadyQueue {
   hubs: Map<Id, Hub> = Map(),
   // The tasks whose own chains have yet to be offered to any hubs among their predecessors.
   unoffered: List<Id> = [],
+  // The tasks whose chains `forget_chains` forgot in its latest call, in order. It's kept here so
+  // that each call needn't allocate a list.
+  forgotten: List<Id> = [],
   // For each task, about how much work has been caused by forgetting its chain.
   blame: List<Blame> = [],
   // A task that has earned enough blame to be made a hub.
@@ -62,6 +65,7 @@ pub type ReadyQueue {
   claim every id in @unranked { id < @ranks.size }
   claim every id in @newly_waiting { id < @ranks.size }
   claim every id in @unoffered { id < @ranks.size }
+  claim every id in @forgotten { id < @ranks.size }
   claim @blame.size == @ranks.size and if @next_hub is some(id) { id < @ranks.size }
 
 pub fn ReadyQueue.new() -> ReadyQueue { ReadyQueue {} }
