@@ -188,14 +188,21 @@ fn Hub.measure_chain(edit self, own_id: Id, ranks: [Rank], links: Links) {
   claim never panics except [totals.add]
   claim @has_offers(own_id, ranks, links, []) and is_chain_of(@own_chain, own_id, ranks, links)
 
-  longest = first_in(edit @offers, entry => {
-    ranks.get(entry.id) is some(rank)
+  @own_chain = ranks[own_id].cost
+  while @offers.peek() is some(entry) {
+    invariant @has_offers(own_id, ranks, links, [])
+
+    is_still_offered = ranks.get(entry.id) is some(rank)
       and rank.is_followed()
       and rank.own_chain == entry.length
       and links.has(Edge { from: own_id, to: entry.id })
-  })
+    if is_still_offered {
+      @own_chain = totals.add(entry.length, ranks[own_id].cost)
+      return
+    }
 
-  @own_chain = totals.add(longest?.length else 0, ranks[own_id].cost)
+    @offers.pop(is_longer)
+  }
 }
 
 // Measures the distances that are due, and those that they change in turn. The deepest tasks go

@@ -16,7 +16,6 @@ fn is_longer(a: Entry, b: Entry) -> Bool {
 // removed when they go out of date, since finding one would take a search.
 inline fn first_in(edit entries: Heap<Entry>, is_good: pure fn(Entry) -> Bool) -> Entry? {
   proved require is_heap(entries.items(), is_longer)
-  claim never panics
   claim is_heap(entries.items(), is_longer)
   claim every entry in entries.items() { (old entries).items().has(entry) }
   claim every entry in (old entries).items() { entries.items().has(entry) or not is_good(entry) }
@@ -125,7 +124,8 @@ fn ReadyQueue.line_up(edit self, board: Board) -> Heap<Contender> {
   Heap.of(firsts, goes_before)
 }
 
-// Returns the lane's first task, with its whole chain.
+// Returns the lane's first task, with its whole chain. That's either the first by its own chain, or
+// the first by its distance from some hub.
 fn ReadyQueue.first_with_hubs(
   edit self,
   lane: Size,
@@ -145,7 +145,7 @@ fn ReadyQueue.first_with_hubs(
     }
   }
 
-  // A hub may give this task a longer chain, but it then offers that, or one that's further ahead.
+  // If this task has a longer chain through a hub, that hub's first task will take its place.
   entry = try @first_by_own_chain(lane)
   var first = Contender { chain: entry.length, id: entry.id }
   if @hubs.is_empty() { return first }
