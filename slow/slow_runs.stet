@@ -2,7 +2,8 @@
 // five minutes, so the gate leaves it out. An argument picks the runs whose titles contain it.
 
 import readytasks { Attempt, Need, Refusal, Task, Tracker }
-import /test/support/runs { check, drain, in_a_chain, numbered, run, start, succeed_all, time_of }
+import /test/support/graphs { in_a_chain, numbered }
+import /test/support/runs { check, drain, run, start, succeed_all, time_of }
 
 const size = 100_000
 

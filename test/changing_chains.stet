@@ -2,7 +2,8 @@
 
 import random
 import readytasks { Need, Task, Tracker }
-import ./support/runs { check, check_speed, drain, numbered, start }
+import ./support/graphs { numbered }
+import ./support/runs { check, check_speed, drain, start }
 
 const load_count = 15_000
 

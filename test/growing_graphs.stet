@@ -2,9 +2,11 @@
 
 import random
 import readytasks { Attempt, Task, Tracker }
-import ./support/runs { check, check_speed, drain, numbered, start, succeed_all }
+import ./support/graphs { in_a_chain, numbered, random_graph }
+import ./support/runs { check, check_speed, drain, start, succeed_all }
 
 const row_size = 8_000
+const graph_size = 20_000
 
 // A part of a drawn graph, which is one task, a row of tasks, or a row of children. A row's tasks
 // may each wait for the one before, or for the one after.
@@ -20,7 +22,15 @@ fn main() {
   compiles_after_headers(headers_first: false)
   compiles_after_headers(headers_first: true)
   imports_and_their_indexes()
+  children_along_a_chain()
+
+  var rng = random.new(1)
+  for origin in Origin.all {
+    for span in [2, 5, 20] { children_between_neighbors(edit rng, origin, span) }
+  }
 }
+
+// ## Children in a repeated pattern
 
 fn check_loop(edit tracker: Tracker, parent: Attempt, children: [Task]) {
   _ = tracker.add_children(parent, children) catch :cycle(_) {
@@ -173,4 +183,91 @@ fn task_of(parts: [Part], at: Size, step: Size, is_there: fn(Size) -> Bool) -> T
   if step > 0 and part.chain is :forward { task.after.push("{at} {step - 1}") }
   if step > 0 and part.chain is :backward { task.before.push("{at} {step - 1}") }
   task
+}
+
+fn children_along_a_chain() {
+  steps = numbered("step", graph_size)
+  tasks = in_a_chain(steps)
+  children = List.filled_by(graph_size - 1, at => Task {
+    name: "child of {at}",
+    after: [steps[at]],
+    before: [steps[at + 1]],
+  })
+
+  check_speed("each step adds a child", tasks + children, Tracker(tasks), (edit tracker) => {
+    for child in children {
+      step = start(edit tracker)
+      tracker.add_children(step, [child])
+      tracker.finish(step, :succeeded)
+      attempt = start(edit tracker)
+      tracker.finish(attempt, :succeeded)
+    }
+  })
+}
+
+// ## Children among tasks that are close together
+
+// How the graph gets into the tracker: at the start, or as the children of one task.
+type Origin = given | added_at_once | added_one_by_one
+
+// Returns a tracker of these tasks, and a running attempt that can add more.
+fn track(tasks: [Task], origin: Origin) -> (Tracker, Attempt) {
+  frame: List<Task> = [
+    Task { name: "root", cost: 2 * graph_size },
+    Task { name: "end", after: ["root"] },
+  ]
+  var tracker = Tracker(if origin is :given { frame + tasks } else { frame })
+  root = start(edit tracker)
+  children = tasks.map(task => Task { ..task, before: ["end"] })
+  match origin {
+    :given => {}
+    :added_at_once => _ = tracker.add_children(root, children)
+    :added_one_by_one => for child in children { tracker.add_children(root, [child]) }
+  }
+
+  (tracker, root)
+}
+
+// An addition that only names tasks that are close together is quick, wherever they are, and
+// whether or not it would make a loop.
+fn children_between_neighbors(edit rng: random.Rng, origin: Origin, span: Size) {
+  tasks = random_graph(edit rng, graph_size, span)
+  (tracker, root) = track(tasks, origin)
+  additions = List.filled_by(graph_size / 10, number => random_addition(edit rng, tasks, number))
+  check_speed("children in a graph of span {span}, {origin}", tasks, tracker, (edit trial) => {
+    for addition in additions {
+      var is_refused = false
+      _ = trial.add_children(root, addition.children) catch :cycle(_) { is_refused = true }
+      if is_refused != addition.is_loop { panic("the wrong additions were refused") }
+    }
+  })
+}
+
+type Addition { children: List<Task>, is_loop: Bool = false }
+
+fn random_addition(edit rng: random.Rng, tasks: [Task], number: Int) -> Addition {
+  var at = 1 + rng.below(tasks.size - 1)
+  later = tasks[at].name
+  for _ in 0..1 + rng.below(3) {
+    if rng.choice(tasks[at].after)?.to_int() is some(predecessor) { at = predecessor }
+  }
+
+  earlier = tasks[at].name
+  (first, second) = (Task { name: "first {number}" }, Task { name: "second {number}" })
+  match rng.below(4) {
+    0 => Addition { children: [Task { ..first, after: [earlier], before: [later] }] }
+    1 => Addition {
+      children: [
+        Task { ..first, after: [earlier] },
+        Task { ..second, after: [first.name], before: [later] },
+      ],
+    }
+    2 => Addition {
+      children: [Task { ..first, before: [earlier] }, Task { ..second, after: [later] }],
+    }
+    else => Addition {
+      children: [Task { ..first, after: [later], before: [earlier] }],
+      is_loop: true,
+    }
+  }
 }

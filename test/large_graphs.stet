@@ -3,7 +3,8 @@
 
 import random
 import readytasks { Condition, Task, Tracker }
-import ./support/runs { check, drain, in_a_chain, numbered, succeed_all, time_of }
+import ./support/graphs { in_a_chain, numbered }
+import ./support/runs { check, drain, succeed_all, time_of }
 
 fn main() {
   size = Env.args().first()?.to_int() else 100_000

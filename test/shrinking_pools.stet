@@ -2,7 +2,8 @@
 
 import random
 import readytasks { Attempt, Need, Task, Tracker }
-import ./support/runs { check, check_speed, numbered, start }
+import ./support/graphs { numbered }
+import ./support/runs { check, check_speed, start }
 
 const task_count = 50_000
 

@@ -1,18 +1,9 @@
-// What the scripts share, to run large graphs and to judge the runs.
+// Runs large graphs for the scripts, and judges the runs.
 
 import readytasks { Attempt, Outcome, Refusal, Task, Tracker }
 
 // Work that grows with the square of the size takes a hundred times as long as the build, or more.
 const slowest_ratio = 20
-
-pub fn numbered(prefix: Str, count: Size) -> List<Text> {
-  List.filled_by(count, at => "{prefix} {at}")
-}
-
-// Each task waits for the one before it.
-pub fn in_a_chain(names: [Text]) -> List<Task> {
-  List.filled_by(names.size, at => Task { name: names[at], after: names[max(0, at - 1)..at] })
-}
 
 pub fn start(edit tracker: Tracker) -> Attempt { tracker.release() else panic("nothing is ready") }
 

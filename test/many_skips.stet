@@ -1,11 +1,14 @@
-// Checks that many skips with the same long list of causes take little memory and time.
+// Checks that a call that returns many skips takes little time and memory, even if they have a long
+// list of causes, or come after many older skips.
 
 import random
 import readytasks { Skip, Task, Tracker }
 import unix
-import ./support/runs { check, check_speed, numbered, run, start }
+import ./support/graphs { in_a_chain, numbered, random_graph }
+import ./support/runs { check, check_speed, run, start }
 
 const most_bytes = 1_000_000_000
+const older_skips = 20_000
 
 // The calls that return skips.
 type Call = finish | add_children | retry | skips
@@ -19,7 +22,15 @@ fn main() {
   shards_before_reports()
   compiles_before_tests(10_000)
   compiles_before_tests(50_000)
+
+  for call in Call.all {
+    for failures in [1, 4, 16] { skips_after_older_skips(edit rng, call, failures) }
+  }
+
+  fallbacks_after_a_skipped_chain()
 }
+
+// ## Skips with the same long list of causes
 
 // The skips are of these tasks, and each has these causes. Comparing them all would take far longer
 // than the call, so most skips have one cause compared, and about ten have all of theirs.
@@ -127,4 +138,68 @@ fn same_causes_by_any_route(edit rng: random.Rng, call: Call, link_count: Size) 
     causes = compiles + if call is :finish { ["cache"] } else { List<Text>() }
     check_skips(skips.last_items(names.size), names, causes)
   })
+}
+
+// ## Skips that come after many older skips
+
+fn fallbacks_after_a_skipped_chain() {
+  steps = numbered("step", older_skips)
+  fallbacks = List.filled_by(older_skips, number => Task {
+    name: "fallback {number}",
+    after: [steps[steps.size - 1], "cache"],
+    condition: :any_succeeded,
+  })
+
+  tasks = in_a_chain(steps) + [Task { name: "cache" }] + fallbacks
+  var tracker = Tracker(tasks)
+  first = start(edit tracker)
+  tracker.finish(first, :failed)
+  cache = start(edit tracker)
+  check_speed("one failure skips many fallbacks", tasks, tracker, (edit trial) => {
+    skips = trial.finish(cache, :failed)
+    if skips.count(skip => skip.causes.value == ["step 0", "cache"]) != fallbacks.size {
+      panic("the skips are wrong")
+    }
+  })
+}
+
+// A call that skips many tasks is quick, wherever among the older skips their predecessors are.
+fn skips_after_older_skips(edit rng: random.Rng, call: Call, failures: Size) {
+  sources = List.filled_by(failures, number => Task { name: "source {number}", before: ["0"] })
+  fallbacks = List.filled_by(older_skips / 10, number => Task {
+    name: "fallback {number}",
+    after: List.filled_by(2, _ => "{rng.below(older_skips)}"),
+    condition: :any_succeeded,
+  })
+
+  // The fallbacks' last hope is a child, so that a retry can take it away.
+  tasks = sources + random_graph(edit rng, older_skips, 1 + rng.below(20)) + fallbacks
+  var tracker = Tracker([Task { name: "root", cost: 2 * older_skips }] + tasks)
+  root = start(edit tracker)
+  tracker.add_children(root, [Task { name: "cache", before: fallbacks.map(task => task.name) }])
+  attempts = sources.map(_ => start(edit tracker))
+  for attempt in attempts { tracker.finish(attempt, :failed) }
+
+  cache = start(edit tracker)
+  if call is :skips { tracker.finish(cache, :failed) }
+  check_speed(
+    "{call} after {failures.with_noun("failure", "failures")}",
+    tasks,
+    tracker,
+    (edit trial) => {
+      skips = match call {
+        :finish => trial.finish(cache, :failed)
+        :add_children =>
+          trial.add_children(root, fallbacks.map(task => Task { ..task, name: "late {task.name}" }))
+        :retry => trial.retry(root.name).skipped
+        :skips => trial.skips().filter(skip => skip.name.starts_with("fallback"))
+      }
+
+      blamed = sources.map(task => task.name)
+        + if call is :finish | :skips { [cache.name] } else { List<Text>() }
+      if skips.count(skip => skip.causes.value == blamed) != fallbacks.size {
+        panic("the skips are wrong")
+      }
+    },
+  )
 }
