@@ -14,6 +14,7 @@ fn main() {
   }
 
   between_200_and_20()
+  for pool_count in [1, 20] { ever_smaller_sizes(pool_count) }
 }
 
 fn move_toward(edit tracker: Tracker, pool: Str, size: u32) {
@@ -41,6 +42,36 @@ fn between_200_and_20() {
     }
 
     check("successes", trial.statuses().count((_, status) => status is :succeeded), tasks.size)
+  })
+}
+
+// Every task needs every pool, and every new size is smaller, which is the kind that has to be
+// checked against the tasks.
+fn ever_smaller_sizes(pool_count: Size) {
+  (size, rounds, first_size) = (100_000, 500, 4_000_000)
+  var rng = random.new(3)
+  pools = numbered("pool", pool_count)
+  tasks = List.filled_by(size, at => Task {
+    name: "task {at}",
+    cost: u32(rng.below(size)),
+    needs: pools.map(pool => Need { pool, units: u32(first_size / 8 + at) }),
+  })
+
+  tracker = Tracker(tasks, Map.of(pools, pool => (pool, u32(first_size))))
+  title = "{rounds} smaller sizes for {pool_count.with_noun("pool", "pools")}"
+  check_speed(title, tasks, tracker, (edit trial) => {
+    for round in 1..=rounds {
+      for _ in 0..size / rounds {
+        attempt = start(edit trial)
+        trial.finish(attempt, :succeeded)
+      }
+
+      trial.resize_pool(pools[round % pool_count], u32(first_size - round))
+    }
+
+    if trial.release() is not none or not trial.is_finished() {
+      panic("the tasks didn't all run once")
+    }
   })
 }
 

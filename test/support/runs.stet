@@ -2,22 +2,30 @@
 
 import readytasks { Attempt, Outcome, Refusal, Task, Tracker }
 
-// Work that grows with the square of the size takes a hundred times as long as the build, or more.
-const slowest_ratio = 20
-
 pub fn start(edit tracker: Tracker) -> Attempt { tracker.release() else panic("nothing is ready") }
 
-// Runs the tasks with 8 workers, and returns the number of attempts. `end` has to finish the
-// attempt that it's given, which is the oldest.
-pub fn run(edit tracker: Tracker, end: fn(edit Tracker, Attempt) fails Refusal) -> Int {
+// Runs all that can be run with this many workers, and returns the number of attempts. `end` has to
+// finish the attempt that it's given, which is the oldest.
+pub fn run_until_idle(
+  edit tracker: Tracker,
+  workers: Int,
+  end: fn(edit Tracker, Attempt) fails Refusal,
+) -> Int {
   var running = Deque<Attempt>(), count = 0
-  while not tracker.is_finished() {
-    while running.size < 8 and tracker.release() is some(attempt) { running.push_back(attempt) }
-    end(edit tracker, running.pop_front() else panic("the work has stalled"))
+  loop {
+    while running.size < workers and tracker.release() is some(attempt) {
+      running.push_back(attempt)
+    }
+
+    end(edit tracker, running.pop_front() else return count)
     count += 1
   }
+}
 
-  count
+// Runs the whole graph in that way, with 8 workers.
+pub fn run(edit tracker: Tracker, end: fn(edit Tracker, Attempt) fails Refusal) -> Int {
+  count = run_until_idle(edit tracker, 8, end)
+  if tracker.is_finished() { count } else { panic("the work has stalled") }
 }
 
 // The same, where `perform` only gives each attempt's outcome.
@@ -44,12 +52,14 @@ pub fn time_of(work: fn() fails Refusal) -> Duration {
 }
 
 // Compares the work's time with the time that it takes to build a graph of these tasks, so that the
-// machine's speed doesn't matter. The work gets three tries, in case the machine was busy.
+// machine's speed doesn't matter. The work gets three tries, in case the machine was busy. Work
+// that grows with the square of the size takes a hundred times as long as the build, or more.
 pub fn check_speed(
   title: Str,
   tasks: [Task],
   tracker: Tracker,
   work: fn(edit Tracker) fails Refusal,
+  slowest_ratio: Int = 20,
 ) {
   pool_sizes = Map.of(tracker.pools(), pool => (pool.name, pool.size))
   for _ in 0..3 {
