@@ -2,7 +2,7 @@
 
 import random
 import readytasks { Need, Task, Tracker }
-import ./support/graphs { numbered }
+import ./support/graphs { loads_before_builds, numbered }
 import ./support/runs { check, check_speed, drain, start }
 
 const load_count = 15_000
@@ -22,19 +22,11 @@ fn main() {
     }
   }
 
-  loads_before_build()
+  one_large_build()
 }
 
-fn loads_before_build() {
-  var tasks = numbered("load", 50_000)
-    .map(name => Task { name, before: ["build"], needs: [Need { pool: "db" }] })
-  tasks.push(Task { name: "build" })
-  for at, name in numbered("cache", 25_000) {
-    cost = u32(1 + 7_919 * at % 1_000_000)
-    test = Task { name: "test {at}", after: [name, "build"], condition: :any_succeeded, cost }
-    tasks.extend([Task { name }, test])
-  }
-
+fn one_large_build() {
+  tasks = loads_before_builds(100_000, 1)
   tracker = Tracker(tasks, Map.of_pairs([("db", 2)]))
   var early = copy tracker
   if List.filled_by(3, _ => start(edit early).name) != ["load 0", "load 1", "cache 9976"] {

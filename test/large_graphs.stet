@@ -4,7 +4,7 @@
 import random
 import readytasks { Condition, Task, Tracker }
 import ./support/graphs { in_a_chain, numbered }
-import ./support/runs { check, drain, succeed_all, time_of }
+import ./support/runs { check, drain, fail_those, succeed_all, timed }
 
 fn main() {
   size = Env.args().first()?.to_int() else 100_000
@@ -14,10 +14,6 @@ fn main() {
   timed("skips below a join, one at a time", () => skips_below_a_join(size))
   timed("many parents that add children", () => many_parents(size))
   timed("children that add children", () => nested_children(size))
-}
-
-fn timed(title: Str, work: fn() fails readytasks.Refusal) {
-  Console.print("{time_of(work).ms()} ms: {title}")
 }
 
 fn failing_chain(size: Size) {
@@ -74,13 +70,7 @@ fn skips_below_a_join(size: Size) {
   }
 
   var tracker = Tracker(tasks)
-  attempts = drain(edit tracker, (edit _, attempt) => if attempt.name.starts_with("fixture") {
-    :failed
-  } else {
-    :succeeded
-  })
-
-  check("attempts", attempts, size / 3 * 2 + 1)
+  check("attempts", fail_those(edit tracker, "fixture"), size / 3 * 2 + 1)
 }
 
 // Each addition could make a loop through any of the tests.

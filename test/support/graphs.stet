@@ -1,7 +1,7 @@
 // The shapes of graph that several scripts use.
 
 import random
-import readytasks { Task }
+import readytasks { Need, Task }
 
 pub fn numbered(prefix: Str, count: Size) -> List<Text> {
   List.filled_by(count, at => "{prefix} {at}")
@@ -18,4 +18,25 @@ pub fn random_graph(edit rng: random.Rng, size: Size, span: Size) -> List<Task> 
     name: "{at}",
     after: List.filled_by(min(at, 3), _ => "{at - 1 - rng.below(min(at, span))}"),
   })
+}
+
+// Half of the tasks are loads, which need the pool "db" and each lead to one of the builds. Each
+// build's tests can start from a cache instead, so its chain shrinks as they stop waiting.
+pub fn loads_before_builds(size: Size, build_count: Size) -> List<Task> {
+  builds = numbered("build", build_count)
+  var tasks = List.filled_by(size / 2, at => Task {
+    name: "load {at}",
+    before: [builds[at % build_count]],
+    needs: [Need { pool: "db" }],
+  })
+
+  tasks.extend(builds.map(name => Task { name }))
+  for at, name in numbered("cache", size / 4) {
+    after: List<Text> = [name, builds[at % build_count]]
+    cost = u32(1 + 7_919 * at % 1_000_000)
+    tasks.push(Task { name })
+    tasks.push(Task { name: "test {at}", after, condition: :any_succeeded, cost })
+  }
+
+  tasks
 }

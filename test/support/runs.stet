@@ -41,14 +41,25 @@ pub fn drain(
 
 pub fn succeed_all(edit tracker: Tracker) -> Int { drain(edit tracker, (edit _, _) => :succeeded) }
 
+// Fails the tasks whose names begin with this, and has the others succeed.
+pub fn fail_those(edit tracker: Tracker, prefix: Str) -> Int {
+  drain(edit tracker, (edit _, attempt) => {
+    if attempt.name.starts_with(prefix) { :failed } else { :succeeded }
+  })
+}
+
 pub fn check(what: Str, actual: Int, expected: Int) {
   if actual != expected { panic("{what}: {actual}, and not {expected}") }
 }
 
-pub fn time_of(work: fn() fails Refusal) -> Duration {
+fn time_of(work: fn() fails Refusal) -> Duration {
   began = Clock.monotonic()
   work()
   Clock.monotonic() - began
+}
+
+pub fn timed(title: Str, work: fn() fails Refusal) {
+  Console.print("{time_of(work).ms()} ms: {title}")
 }
 
 // Compares the work's time with the time that it takes to build a graph of these tasks, so that the
