@@ -1,32 +1,15 @@
-import readytasks { Attempt, Need, Pool, Status, Task, Tracker }
+// Examples of what tasks need of pools, and of how pools hold them.
 
-fn db(units: u32) -> Need { Need { pool: "db", units } }
+import readytasks { Pool, Task, Tracker }
+import ./helpers { db, first, gpu, memory, release_all, second, track }
 
-fn gpu(units: u32) -> Need { Need { pool: "gpu", units } }
-
-fn memory(units: u32) -> Need { Need { pool: "memory", units } }
-
-fn first(name: Str) -> Attempt { Attempt { name, number: 1 } }
-
-// Each pool is given as a need for all of it.
-fn track(pools: [Need], tasks: [Task]) -> Tracker {
-  Tracker(tasks, Map.of(pools, whole => (whole.pool, whole.units)))
-}
-
-fn second(name: Str) -> Attempt { Attempt { name, number: 2 } }
-
-// Releases until it's given none.
-fn release_all(edit tracker: Tracker) -> List<Attempt> {
-  var attempts = List<Attempt>()
-  while tracker.release() is some(attempt) { attempts.push(attempt) }
-  attempts
-}
+// ## Needs
 
 test "a need that could never be met refuses the whole graph or addition" {
-  expect track([db(2)], [Task { name: "a", needs: [gpu(1)] }]) fails :unknown_pool("a", "gpu")
-  expect track([db(2)], [Task { name: "a", needs: [db(3)] }]) fails :needs_too_much("a", "db")
+  expect track([("db", 2)], [Task { name: "a", needs: [gpu(1)] }]) fails :unknown_pool("a", "gpu")
+  expect track([("db", 2)], [Task { name: "a", needs: [db(3)] }]) fails :needs_too_much("a", "db")
 
-  var tracker = track([db(2)], [Task { name: "scan" }])
+  var tracker = track([("db", 2)], [Task { name: "scan" }])
   expect tracker.release() == first("scan")
   children = [Task { name: "p", needs: [db(2)] }, Task { name: "q", needs: [db(3)] }]
   expect tracker.add_children(first("scan"), children) fails :needs_too_much("q", "db")
@@ -36,14 +19,15 @@ test "a need that could never be met refuses the whole graph or addition" {
 test "an unknown pool is refused even for 0 units, and an empty pool isn't" {
   tasks = [Task { name: "a", needs: [gpu(0)] }]
   expect Tracker(tasks) fails :unknown_pool("a", "gpu")
-  expect track([gpu(0)], tasks).status("a") == :ready
+  expect track([("gpu", 0)], tasks).status("a") == :ready
 }
 
 test "a pool that's listed twice is needed for the sum, however large" {
   most = u32.max_value()
-  expect track([db(most)], [Task { name: "a", needs: [db(most - 1), db(1)] }]).status("a") == :ready
+  expect track([("db", most)], [Task { name: "a", needs: [db(most - 1), db(1)] }]).status("a")
+    == :ready
   tasks = [Task { name: "a", needs: [db(most), db(1)] }]
-  expect track([db(most)], tasks) fails :needs_too_much("a", "db")
+  expect track([("db", most)], tasks) fails :needs_too_much("a", "db")
 }
 
 test "a task that has needs can still be a key" {
@@ -51,9 +35,11 @@ test "a task that has needs can still be a key" {
   expect Set.of([task, task, Task { name: "a" }]).size == 2
 }
 
+// ## Holding tasks
+
 test "a small task doesn't overtake a big one that's waiting for room" {
   var tracker = track(
-    [memory(4)],
+    [("memory", 4)],
     [
       Task { name: "x", cost: 9, needs: [memory(2)] },
       Task { name: "link", cost: 8, needs: [memory(4)] },
@@ -75,7 +61,7 @@ test "a small task doesn't overtake a big one that's waiting for room" {
 
 test "a held task only reserves the pools that it's short of" {
   var tracker = track(
-    [db(1), gpu(1)],
+    [("db", 1), ("gpu", 1)],
     [
       Task { name: "a", cost: 9, needs: [db(1)] },
       Task { name: "b", cost: 8, needs: [db(1), gpu(1)] },
@@ -96,7 +82,7 @@ test "a held task only reserves the pools that it's short of" {
 
 test "a task that needs a reserved pool reserves nothing" {
   var tracker = track(
-    [db(1), memory(4)],
+    [("db", 1), ("memory", 4)],
     [
       Task { name: "a", cost: 9, needs: [db(1), memory(2)] },
       Task { name: "b", cost: 8, needs: [db(1)] },
@@ -110,50 +96,9 @@ test "a task that needs a reserved pool reserves nothing" {
   expect release_all(edit tracker) == [first("d")]
 }
 
-test "a canceled attempt gives its units back once, even if it reports late" {
-  var tracker = track(
-    [db(1)],
-    [
-      Task { name: "extract" },
-      Task { name: "load", after: ["extract"], cost: 5, needs: [db(1)] },
-      Task { name: "report", needs: [db(1)] },
-    ],
-  )
-
-  expect tracker.release() == first("extract")
-  tracker.finish(first("extract"), :succeeded)
-  expect release_all(edit tracker) == [first("load")]
-  expect tracker.retry("extract").canceled == [first("load")]
-  expect tracker.pools() == [Pool { name: "db", size: 1, free: 1, holders: [] }]
-  expect release_all(edit tracker) == [second("extract"), first("report")]
-  expect tracker.finish(first("load"), :succeeded) fails :not_running(_)
-  expect tracker.pools() == [Pool { name: "db", size: 1, free: 0, holders: [first("report")] }]
-  tracker.finish(second("extract"), :succeeded)
-  expect tracker.release() is none
-}
-
-test "a withdrawn child gives its units back, and has its new needs when it's added again" {
-  var tracker = track([db(2)], [Task { name: "scan", needs: [db(1)] }])
-  expect tracker.release() == first("scan")
-  tracker.add_children(first("scan"), [
-    Task { name: "p", needs: [db(1)] },
-    Task { name: "q", needs: [db(1)] },
-  ])
-
-  expect release_all(edit tracker) == [first("p")]
-  retry = tracker.retry("scan")
-  expect retry.canceled == [first("scan"), first("p")] and retry.withdrawn == ["p", "q"]
-  expect tracker.pools()[0].free == 2
-  expect tracker.release() == second("scan")
-  tracker.add_children(second("scan"), [Task { name: "p", needs: [db(2)] }])
-  expect tracker.release() is none
-  tracker.finish(second("scan"), :succeeded)
-  expect tracker.release() == second("p")
-}
-
 test "a held task that goes back to waiting no longer reserves its pool" {
   var tracker = track(
-    [memory(4)],
+    [("memory", 4)],
     [
       Task { name: "scan", cost: 9, needs: [memory(1)] },
       Task { name: "link", cost: 8, needs: [memory(4)] },
@@ -169,7 +114,7 @@ test "a held task that goes back to waiting no longer reserves its pool" {
 
 test "a held task's chain and inputs are as they stand when it's released" {
   var tracker = track(
-    [db(1)],
+    [("db", 1)],
     [
       Task { name: "hog", cost: 9, needs: [db(1)] },
       Task { name: "m1" },
@@ -191,9 +136,90 @@ test "a held task's chain and inputs are as they stand when it's released" {
   expect tracker.inputs(first("a")) == ["m1", "m2"]
 }
 
+// ## Asking about pools
+
+test "pools are listed as they were given, and their holders as they were first added" {
+  var tracker = track(
+    [("memory", 8), ("db", 2), ("gpu", 0)],
+    [
+      Task { name: "a", needs: [db(1), memory(0)] },
+      Task { name: "b", cost: 2, needs: [db(1), memory(2), memory(3)] },
+    ],
+  )
+
+  expect release_all(edit tracker) == [first("b"), first("a")]
+  expect tracker.pools() == [
+    Pool { name: "memory", size: 8, free: 3, holders: [first("b")] },
+    Pool { name: "db", size: 2, free: 0, holders: [first("a"), first("b")] },
+    Pool { name: "gpu", size: 0, free: 0, holders: [] },
+  ]
+}
+
+test "asking what holds a task passes over those that could be released, and takes no units" {
+  var tracker = track(
+    [("memory", 4), ("db", 1)],
+    [
+      Task { name: "x", cost: 9, needs: [memory(2)] },
+      Task { name: "fits", cost: 8, needs: [memory(2)] },
+      Task { name: "also fits", cost: 7, needs: [memory(2)] },
+      Task { name: "big", cost: 6, needs: [memory(3)] },
+      Task { name: "small", cost: 5, needs: [db(1), memory(1)] },
+    ],
+  )
+
+  expect tracker.release() == first("x")
+  expect tracker.held_by("x") == [] and tracker.held_by("nobody") is none
+  expect tracker.held_by("fits") == [] and tracker.held_by("also fits") == []
+  expect tracker.held_by("big") == ["memory"] and tracker.held_by("small") == ["memory"]
+  expect release_all(edit tracker) == [first("fits")]
+}
+
+// ## Retries
+
+test "a canceled attempt gives its units back once, even if it reports late" {
+  var tracker = track(
+    [("db", 1)],
+    [
+      Task { name: "extract" },
+      Task { name: "load", after: ["extract"], cost: 5, needs: [db(1)] },
+      Task { name: "report", needs: [db(1)] },
+    ],
+  )
+
+  expect tracker.release() == first("extract")
+  tracker.finish(first("extract"), :succeeded)
+  expect release_all(edit tracker) == [first("load")]
+  expect tracker.retry("extract").canceled == [first("load")]
+  expect tracker.pools() == [Pool { name: "db", size: 1, free: 1, holders: [] }]
+  expect release_all(edit tracker) == [second("extract"), first("report")]
+  expect tracker.finish(first("load"), :succeeded) fails :not_running(_)
+  expect tracker.pools() == [Pool { name: "db", size: 1, free: 0, holders: [first("report")] }]
+  tracker.finish(second("extract"), :succeeded)
+  expect tracker.release() is none
+}
+
+test "a withdrawn child gives its units back, and has its new needs when it's added again" {
+  var tracker = track([("db", 2)], [Task { name: "scan", needs: [db(1)] }])
+  expect tracker.release() == first("scan")
+  tracker.add_children(first("scan"), [
+    Task { name: "p", needs: [db(1)] },
+    Task { name: "q", needs: [db(1)] },
+  ])
+
+  expect release_all(edit tracker) == [first("p")]
+  retry = tracker.retry("scan")
+  expect retry.canceled == [first("scan"), first("p")] and retry.withdrawn == ["p", "q"]
+  expect tracker.pools()[0].free == 2
+  expect tracker.release() == second("scan")
+  tracker.add_children(second("scan"), [Task { name: "p", needs: [db(2)] }])
+  expect tracker.release() is none
+  tracker.finish(second("scan"), :succeeded)
+  expect tracker.release() == second("p")
+}
+
 test "a child that's added again with other pools doesn't keep its old place in line" {
   var tracker = track(
-    [db(2), gpu(1)],
+    [("db", 2), ("gpu", 1)],
     [
       Task { name: "scan", cost: 9, needs: [gpu(1)] },
       Task { name: "hog", cost: 8, needs: [db(2)] },
@@ -212,232 +238,7 @@ test "a child that's added again with other pools doesn't keep its old place in 
   expect release_all(edit tracker) == [first("early"), first("late")]
 }
 
-test "pools are listed as they were given, and their holders as they were first added" {
-  var tracker = track(
-    [memory(8), db(2), gpu(0)],
-    [
-      Task { name: "a", needs: [db(1), memory(0)] },
-      Task { name: "b", cost: 2, needs: [db(1), memory(2), memory(3)] },
-    ],
-  )
-
-  expect release_all(edit tracker) == [first("b"), first("a")]
-  expect tracker.pools() == [
-    Pool { name: "memory", size: 8, free: 3, holders: [first("b")] },
-    Pool { name: "db", size: 2, free: 0, holders: [first("a"), first("b")] },
-    Pool { name: "gpu", size: 0, free: 0, holders: [] },
-  ]
-}
-
-test "asking what holds a task passes over those that could be released, and takes no units" {
-  var tracker = track(
-    [memory(4), db(1)],
-    [
-      Task { name: "x", cost: 9, needs: [memory(2)] },
-      Task { name: "fits", cost: 8, needs: [memory(2)] },
-      Task { name: "also fits", cost: 7, needs: [memory(2)] },
-      Task { name: "big", cost: 6, needs: [memory(3)] },
-      Task { name: "small", cost: 5, needs: [db(1), memory(1)] },
-    ],
-  )
-
-  expect tracker.release() == first("x")
-  expect tracker.held_by("x") == [] and tracker.held_by("nobody") is none
-  expect tracker.held_by("fits") == [] and tracker.held_by("also fits") == []
-  expect tracker.held_by("big") == ["memory"] and tracker.held_by("small") == ["memory"]
-  expect release_all(edit tracker) == [first("fits")]
-}
-
-fn three_queries() -> List<Task> { ["a", "b", "c"].map(name => Task { name, needs: [db(1)] }) }
-
-test "a larger size releases nothing itself, and later releases use the room" {
-  var tracker = track([db(1)], three_queries())
-  expect release_all(edit tracker) == [first("a")]
-  tracker.resize_pool("db", 3)
-  expect tracker.pools() == [Pool { name: "db", size: 3, free: 2, holders: [first("a")] }]
-  expect tracker.status("b") == :ready and tracker.status("c") == :ready
-  expect tracker.held_by("b") == []
-  expect release_all(edit tracker) == [first("b"), first("c")]
-}
-
-test "a smaller size holds tasks that would have fitted" {
-  var tracker = track([db(3)], three_queries())
-  tracker.resize_pool("db", 1)
-  expect release_all(edit tracker) == [first("a")]
-  expect tracker.held_by("b") == ["db"]
-  tracker.finish(first("a"), :succeeded)
-  expect release_all(edit tracker) == [first("b")]
-}
-
-test "a big task reserves a pool that has shrunk" {
-  var tracker = track(
-    [memory(8)],
-    [
-      Task { name: "x", cost: 9, needs: [memory(2)] },
-      Task { name: "link", cost: 8, needs: [memory(4)] },
-      Task { name: "y", needs: [memory(1)] },
-    ],
-  )
-
-  expect tracker.release() == first("x")
-  tracker.resize_pool("memory", 5)
-  expect tracker.pools()[0].free == 3
-  expect tracker.release() is none
-  expect tracker.held_by("link") == ["memory"] and tracker.held_by("y") == ["memory"]
-  tracker.finish(first("x"), :succeeded)
-  expect release_all(edit tracker) == [first("link"), first("y")]
-  expect tracker.pools()[0].free == 0
-}
-
-test "a resized pool keeps its place, and the others are untouched" {
-  var tracker = track(
-    [db(1), gpu(1)],
-    [
-      Task { name: "a", cost: 9, needs: [db(1)] },
-      Task { name: "b", cost: 8, needs: [db(1), gpu(1)] },
-      Task { name: "c", cost: 7, needs: [gpu(1)] },
-    ],
-  )
-
-  expect tracker.release() == first("a")
-  tracker.resize_pool("db", 2)
-  expect release_all(edit tracker) == [first("b")]
-  expect tracker.held_by("c") == ["gpu"]
-  expect tracker.pools() == [
-    Pool { name: "db", size: 2, free: 0, holders: [first("a"), first("b")] },
-    Pool { name: "gpu", size: 1, free: 0, holders: [first("b")] },
-  ]
-}
-
-test "additions go by the new size" {
-  var tracker = track([db(2)], [Task { name: "scan" }])
-  expect tracker.release() == first("scan")
-  children = [Task { name: "p", needs: [db(3)] }]
-  expect tracker.add_children(first("scan"), children) fails :needs_too_much("p", "db")
-  tracker.resize_pool("db", 3)
-  tracker.add_children(first("scan"), children)
-  expect tracker.release() == first("p")
-}
-
-test "a retry doesn't put a size back" {
-  var tracker = track([db(1)], three_queries()[..2])
-  expect tracker.release() == first("a")
-  tracker.resize_pool("db", 2)
-  expect tracker.retry("a").canceled == [first("a")]
-  expect tracker.pools() == [Pool { name: "db", size: 2, free: 2, holders: [] }]
-  expect release_all(edit tracker) == [second("a"), first("b")]
-}
-
-test "a pool that exists can be given the same size, or the largest" {
-  var tracker = track([db(2)], [Task { name: "a", needs: [db(1)] }])
-  expect tracker.release() == first("a")
-  expect tracker.resize_pool("gpu", 1) fails :no_such_pool("gpu")
-  expect tracker.pools().map(pool => pool.name) == ["db"]
-  tracker.resize_pool("db", 2)
-  expect tracker.pools()[0].free == 1
-  tracker.resize_pool("db", 4_294_967_295)
-  expect tracker.pools()[0].free == 4_294_967_294
-  tracker.finish(first("a"), :succeeded)
-  expect tracker.pools()[0].free == 4_294_967_295
-}
-
-test "a pool can shrink to the units in use, and no further until they're given back" {
-  var tracker = track([db(8)], three_queries())
-  running = release_all(edit tracker)
-  expect tracker.resize_pool("db", 2) fails :units_in_use("db", 3)
-  expect tracker.pools() == [Pool { name: "db", size: 8, free: 5, holders: running }]
-  tracker.resize_pool("db", 3)
-  expect tracker.pools() == [Pool { name: "db", size: 3, free: 0, holders: running }]
-  tracker.finish(first("a"), :succeeded)
-  tracker.resize_pool("db", 2)
-  expect tracker.pools() == [Pool { name: "db", size: 2, free: 0, holders: running[1..] }]
-}
-
-test "a pool can't shrink below a task's need, since now or after a retry the work would stall" {
-  var tracker = track(
-    [db(8)],
-    [Task { name: "extract" }, Task { name: "load", after: ["extract"], needs: [db(1), db(3)] }],
-  )
-
-  status = each(Status.waiting, :ready, :succeeded, :failed, :skipped)
-  if status is not :waiting {
-    expect tracker.release() == first("extract")
-    tracker.finish(first("extract"), if status is :skipped { :failed } else { :succeeded })
-  }
-
-  if status is :succeeded | :failed {
-    expect tracker.release() == first("load")
-    tracker.finish(first("load"), if status is :failed { :failed } else { :succeeded })
-  }
-
-  expect tracker.status("load") == status
-  expect tracker.resize_pool("db", 3) fails :needs_too_much("load", "db")
-  expect tracker.pools()[0].size == 8
-  tracker.resize_pool("db", 4)
-  if status is not :waiting { _ = tracker.retry("extract") }
-  while tracker.release() is some(attempt) { tracker.finish(attempt, :succeeded) }
-  expect tracker.status("load") == :succeeded
-}
-
-test "a withdrawn task's need doesn't keep a pool large, and can't come back once it has shrunk" {
-  var tracker = track([db(4)], [Task { name: "scan", needs: [db(0)] }])
-  expect tracker.release() == first("scan")
-  children = [Task { name: "p", needs: [db(3)] }, Task { name: "q", needs: [db(4)] }]
-  tracker.add_children(first("scan"), children)
-  expect tracker.resize_pool("db", 0) fails :needs_too_much("p", "db")
-  expect tracker.retry("scan").withdrawn == ["p", "q"]
-  tracker.resize_pool("db", 0)
-  expect tracker.release() == second("scan")
-  expect tracker.add_children(second("scan"), children) fails :needs_too_much("p", "db")
-}
-
-test "a size is refused for the first task that's still too large for it, even one that has ended" {
-  var tracker = track([db(8)], [Task { name: "scan", cost: 9 }, Task { name: "a", needs: [db(3)] }])
-  expect tracker.release() == first("scan")
-  tracker.add_children(first("scan"), [Task { name: "big", needs: [db(4)] }])
-  expect tracker.resize_pool("db", 3) fails :needs_too_much("big", "db")
-  expect tracker.resize_pool("db", 2) fails :needs_too_much("a", "db")
-  expect tracker.retry("scan").withdrawn == ["big"]
-  tracker.resize_pool("db", 3)
-  expect release_all(edit tracker) == [second("scan"), first("a")]
-  tracker.finish(first("a"), :succeeded)
-  expect tracker.resize_pool("db", 2) fails :needs_too_much("a", "db")
-}
-
-// This is README.md's example.
-fn move_toward(edit tracker: Tracker, pool: Str, size: u32) {
-  tracker.resize_pool(pool, size) catch :units_in_use(_, units) { tracker.resize_pool(pool, units) }
-}
-
-test "a busy pool can be brought down as its attempts end, and starts no more until it's there" {
-  var tracker = track([db(8)], List.filled_by(12, at => Task { name: "{at}", needs: [db(1)] }))
-  var sizes = List<u32>(), started = List<Int>()
-  for attempt in release_all(edit tracker) {
-    tracker.finish(attempt, :succeeded)
-    move_toward(edit tracker, "db", 2)
-    sizes.push(tracker.pools()[0].size)
-    started.push(release_all(edit tracker).size)
-  }
-
-  expect sizes == [7, 6, 5, 4, 3, 2, 2, 2]
-  expect started == [0, 0, 0, 0, 0, 0, 1, 1]
-}
-
-test "a size is refused for the units in use before any task's need, and then changes nothing" {
-  var tracker = track(
-    [gpu(1), db(3)],
-    [
-      Task { name: "hog", cost: 9, needs: [db(2), gpu(1)] },
-      Task { name: "big", needs: [db(3), gpu(1)] },
-    ],
-  )
-
-  expect release_all(edit tracker) == [first("hog")]
-  expect tracker.held_by("big") == ["gpu", "db"]
-  expect tracker.resize_pool("db", 1) fails :units_in_use("db", 2)
-  expect tracker.resize_pool("db", 2) fails :needs_too_much("big", "db")
-  expect tracker.pools()[1] == Pool { name: "db", size: 3, free: 1, holders: [first("hog")] }
-}
+// ## Held tasks whose chain keeps changing
 
 // The loads are held, and their chain runs through build to the longest test that's still waiting.
 // Each test that runs shortens it by 1, and once test 501 has, it ties with solo's. This runs the
@@ -452,7 +253,7 @@ fn loads_and_solo(last_test: Int) -> Tracker {
     tasks.push(Task { name: "test {at}", after, condition: :any_succeeded, cost: u32(1_000 - at) })
   }
 
-  var tracker = track([db(1)], tasks + [Task { name: "solo", cost: 500, needs: [db(1)] }])
+  var tracker = track([("db", 1)], tasks + [Task { name: "solo", cost: 500, needs: [db(1)] }])
   expect tracker.release() == first("load 0")
   for at in 0..=last_test {
     for attempt in [first("cache {at}"), first("test {at}")] {
