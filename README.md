@@ -1,9 +1,11 @@
 # readytasks
-A Stet package that follows a dependency graph as work finishes, and says what may start next. Your
-build tool or pipeline runs the tasks. The tracker releases them, longest remaining chain first, once
-there's room for them. It spreads skips from failures, and works out what a retry has to redo.
+This Stet package tells a build tool or a data pipeline which task may start next. You give it a graph of
+tasks, run those that it releases, and report how each one ended. It releases the task with the longest
+remaining chain first, skips those that a failure has ruled out, and works out what a retry has to redo.
 
-Add it to your program with `stet add PATH/TO/THIS/FOLDER local/readytasks`.
+## Running a graph
+Add the package to your program with `stet add PATH/TO/THIS/FOLDER local/readytasks`. Then put this in
+src/main.stet, and start it with `stet run`.
 
 ```stet
 import local/readytasks { Outcome, Task, Tracker }
@@ -35,18 +37,60 @@ running clean up
 to redo: test, deploy, clean up
 ```
 
-demo/main.stet is a longer example, with two workers, children and a retry. A Tracker is a plain
-value that does no input or output, so keep it in the loop that hands out your work.
+Each run of a task is an *attempt*. The tracker does no input or output, so keep it in the loop that hands
+out your work. It can do three more things, and demo/main.stet shows the first two with a pair of workers.
+- A running task can add *children*, which are tasks that it has only just found out about.
+- A *retry* reopens a task and whatever depended on its outcome. It *withdraws* the children of the attempts
+  that it undoes, which takes them out of the graph.
+- A *pool* limits how much of something, such as memory, the running tasks use. A ready task is *held* until
+  its pools have room for it.
 
-## Conditions
-| `condition` | The task is ready once | It's skipped once |
-|-|-|-|
-| `:all_succeeded` (the default) | every predecessor has succeeded | one has failed or been skipped |
-| `:any_succeeded` | one has succeeded | all have failed or been skipped |
-| `:at_least(n)` | n have succeeded | fewer than n still could |
-| `:all_ended` | all have succeeded, failed or been skipped | never |
+## What's proved
+These hold for any graph, after any calls. The claims are in readytasks.stet and src/laws.stet.
 
-A chain's length is the sum of its tasks' `cost`, which is 1 unless you give it.
+- **The graph** has just the tasks, edges and pools that you gave it, apart from what retries withdraw and
+  the edges that parents take over. A task keeps its condition, cost and needs, no edge counts twice, and
+  there's never a loop. `status`, `statuses`, `inputs` and `is_finished` answer truly.
+- **A task is released** only when its condition is met, and that stays met until the task is reopened or
+  withdrawn. No attempt is released twice, even if its task is withdrawn and added again.
+- **The longest chain goes first,** of the ready tasks that aren't held. `release` returns none exactly when
+  there's no such task, and no task or pool then changes.
+- **The work never stalls.** If nothing is running and some task hasn't ended, `release` gives a task.
+- **An outcome is accepted** exactly when its attempt is running, and so only once. It's recorded as given,
+  and the only other tasks that end are those that it skips.
+- **A task is skipped** exactly when it hasn't been released, and its condition can no longer be met. `finish`,
+  `add_children` and `retry` return just the skips that they make, and `skips` returns them all. A skip's causes
+  are exactly the failed tasks that lead to it, directly or through other skips, and there's at least one.
+- **A retry is accepted** exactly when its task is running, has succeeded or has failed. It undoes just what's
+  listed under [Retries](#retries), and reports exactly what it has reopened, withdrawn and canceled. Parents
+  stand in for their withdrawn children unless that would make a loop, and it adds no other edge.
+- **A pool's free units** are its size less what its running attempts need, and never below zero. No task in
+  the graph names an unknown pool, or needs more than a pool's size. Tasks are held just as the three rules
+  under [Pools](#pools) say, so one that needs no pool never is.
+- **`pools` and `held_by` answer truly.** `pools` keeps the order that you gave. `held_by` names at least one
+  pool for a held task, and asking it changes no task, pool or later release.
+- **A new size is accepted** exactly when the pool exists, and the size covers both the units in use and each
+  task's need. It changes no task and no other pool, and running attempts keep their units. No other call
+  changes a size.
+- **A refusal's reason is true,** so a faultless graph is never refused, and nor are a running attempt's
+  faultless children. A refused call changes nothing.
+- **`release` can't panic,** unless a count of calls or a chain's length overflows 64 bits.
+
+The proofs assume the claims of Stet's own libraries, and that memory doesn't run out. That a `:cycle`
+refusal names a real loop is checked on every call that reports one, and a false one would panic.
+
+## What's only tested
+- Calls end, and are as quick as [Speed](#speed) says. Those other than `release` don't panic.
+- A task's first attempt has the number 1.
+- Of two tasks with equal chains, the one whose name was first added goes first. Apart from a loop, lists of
+  tasks come in that order, with no repeats. `held_by` lists its pools in the order given.
+- A new size that has several faults is refused for the first of them.
+- When a retry's new edges would make a loop together, the later one is left out.
+- Skips with the same causes share their list.
+
+The tests in tests/ give examples by subject, and compare every call with a slow, plain model on random runs
+that start with up to 200 tasks. The scripts in test/ check speed and the order of release on graphs of up to
+100,000. `stet prove` runs the proofs, and `stet test --scripts` runs all of those tests.
 
 ## Calls
 | Call | What it does |
@@ -66,35 +110,51 @@ A chain's length is the sum of its tasks' `cost`, which is 1 unless you give it.
 
 A call that can't be carried out fails with a `Refusal`, such as `:cycle(names)`, and changes nothing.
 
-**A skip's `causes`** is a `Frozen<List<Text>>`, since the skips from one call share a list if they have
-the same causes. You can loop over it, index it and call a list's methods on it. To compare it with a list,
-or to pass it as one, write `skip.causes.value`.
+A skip's `causes` is a `Frozen<List<Text>>`, since the skips from one call share a list if they have the same
+causes. You can read it as any other list, but write `skip.causes.value` to compare it or pass it as one.
 
-**Children** are ordinary tasks. One waits for its parent only if it lists it in `after`, and holds
-up the tasks that it lists in `before`, as in
-`Task { name: "compile a.c", after: ["scan"], before: ["link"] }`. Have "link" wait for "scan" too,
-or it may start before the children are first added.
+## Conditions
+| `condition` | The task is ready once | It's skipped once |
+|-|-|-|
+| `:all_succeeded` (the default) | every predecessor has succeeded | one has failed or been skipped |
+| `:any_succeeded` | one has succeeded | all have failed or been skipped |
+| `:at_least(n)` | n have succeeded | fewer than n still could |
+| `:all_ended` | all have succeeded, failed or been skipped | never |
 
-**A retry** withdraws the children of each attempt that it undoes, so the new attempt adds them
-afresh. Stop the attempts in its `canceled` list before you release more, since their tasks can be
-released again at once. If one reports late, `finish` refuses it with `:not_running`, which is safe
-to catch and ignore.
+A task's remaining chain is the task itself, and the longest path after it through tasks that are still
+waiting. Its length is the sum of their costs, and a `cost` is 1 unless you give it.
 
-**A parent stands in for its withdrawn children.** If "compile a.c" held up "link", retrying "scan"
-makes "link" wait for "scan", and so for the children that its new attempt adds. If the parent is
-withdrawn too, the nearest task above it that stays takes its place. The new edge is an ordinary one:
-"scan" is now an input of "link", and its failure skips "link". It stays until one of the two is
-withdrawn. There are four limits:
-- Only an `:all_succeeded` or `:all_ended` task gains the edge, since a parent's success is no
-  substitute for a child's. An `:any_succeeded` or `:at_least` task is judged without the children at
-  once. It may be skipped, and the new attempt's children are then refused with `:too_late_for`, until
-  you retry the skip's causes too.
-- An edge that would make a loop is left out, and the retry still succeeds. If "scan" comes after
-  "link", directly or not, "link" can start first. The edges are tried in the order in which the tasks
-  that would wait were first added.
-- Nothing holds "link" until a child first names it, unless you list "scan" in its `after`.
-- Only a task that stays gains the edge. If "link" is itself a child, and is withdrawn and added again, it
-  has only the edges that it's given afresh. So list "scan" in its `after` each time that you add it.
+## Children
+A child is an ordinary task. It waits for its parent only if it lists it in `after`, and it holds up the tasks
+that it lists in `before`, as in `Task { name: "compile a.c", after: ["scan"], before: ["link"] }`. Have
+"link" wait for "scan" too, or it may start before the children are first added.
+
+## Retries
+A retry undoes the task that you name, then each of these in turn, and nothing else:
+- It withdraws the children of an undone task, which counts as undoing them. The new attempt adds its own.
+- It reopens a task whose attempt had an undone task as an input.
+- It reopens a skipped task whose condition could be met if the undone tasks succeeded. The task is skipped
+  again if it can't do without the withdrawn ones.
+- It reopens a parent whose child listed a withdrawn task in `after` or `before`.
+
+**Stop the attempts in its `canceled` list before you release more,** since their tasks can be released again
+at once. If one reports late, `finish` refuses it with `:not_running`, which is safe to catch and ignore.
+
+### Parents stand in for their withdrawn children
+If "compile a.c" held up "link", then retrying "scan" makes "link" wait for "scan", and so for any new children
+that name it. If the parent is withdrawn too, the nearest task above it that stays takes its place. The new
+edge is an ordinary one, so "scan" is now an input of "link", and its failure skips "link". The edge stays
+until one of the two is withdrawn. There are four limits:
+- Only an `:all_succeeded` or `:all_ended` task gains the edge. An `:any_succeeded` or `:at_least` task is
+  judged without the children at once, and may be skipped. The new attempt's children are then refused with
+  `:too_late_for`, until you retry the skip's causes too.
+- An edge that would make a loop is left out, and the retry still succeeds. So if "scan" comes after "link",
+  directly or not, "link" can start first. The edges are tried in the order in which the tasks that would wait
+  were first added.
+- The wait is for the parent alone. If a grandchild of "scan" held up "link", then "link" can start as soon as
+  "scan" ends. To prevent that, have the child in between list "link" in `before` too.
+- Only a task that stays gains the edge. If "link" is withdrawn and added again, it has only the edges that
+  it's given afresh, so list "scan" in its `after` each time that you add it.
 
 **To offer alternatives safely,** put a task in between that waits for the parent:
 
@@ -110,8 +170,7 @@ succeed only if one of those did. Retrying "search" then makes "pick" wait again
 skipped while there may be more to try.
 
 ## Pools
-A pool is a number of units, such as connections or gigabytes, that running tasks share. A ready task is
-*held* until there's room for it.
+A pool is a number of units, such as connections or gigabytes, that running tasks share.
 
 ```stet
 import local/readytasks { Need, Task, Tracker }
@@ -149,6 +208,9 @@ starve it. Each release goes through the ready tasks in order, with no pool rese
 2. Otherwise, a task that needs more of some pools than is free is held, and reserves just those.
 3. Otherwise, that task is released.
 
+These rules don't limit how long a task is held. Small tasks can keep overtaking one that needs two pools, by
+filling each pool while it waits for the other.
+
 An attempt takes its units when it's released, and gives them back when it succeeds, fails or is
 canceled by a retry. A held task's status is still ready. `held_by` goes through the tasks in the same
 way, passing over those that could be released, and gives those of the task's pools that are then
@@ -185,128 +247,25 @@ fn move_toward(edit tracker: Tracker, pool: Str, size: u32) {
 }
 ```
 
-## What's proved
-These hold for any graph, after any calls. The claims are in readytasks.stet and src/laws.stet, and
-src/rules.stet, src/holds.stet and src/pools.stet define their terms.
-
-**The graph**
-- The tracker has just the pools and tasks that you gave it. A task keeps its condition, cost and needs
-  until a retry withdraws it, and an edge stays until one of its two tasks is withdrawn.
-- No edge counts twice. The only edges that you didn't give are those that parents take over in a retry.
-- An outcome is accepted exactly when its attempt is running, and so only once. It's recorded as
-  given, and the only other tasks that end are those that it skips.
-- `status`, `statuses`, `inputs` and `is_finished` answer truly.
-- The graph never has a loop, even after a retry. `Tracker` and `add_children` refuse tasks that would
-  make one.
-
-**Refusals**
-- A refusal's reason is true. So a graph with no fault is never refused, and nor are faultless children
-  of a running attempt.
-- A refused `finish`, `add_children`, `retry` or `resize_pool` changes nothing.
-
-**Releases**
-- A task is released only when its predecessors' outcomes meet its condition. They go on meeting it
-  until the task is reopened or withdrawn.
-- No attempt is released twice, even if its task is withdrawn and added again.
-- Of the ready tasks that aren't held, `release` gives one with the longest remaining chain. A chain
-  counts the task itself, and after it only tasks that are still waiting.
-- `release` returns none exactly when every ready task is held, and no task or pool then changes. A task
-  that needs no pool is never held.
-- If nothing is running and some task hasn't ended, `release` gives a task.
-- `release` can't panic, unless a count of calls or a chain's length overflows 64 bits.
-
-**Pools**
-- A pool's free units are its size less what its running attempts need, and never below zero.
-- `pools` lists the pools in the order given, each with its true size, free units and holders.
-- Tasks are held just as the three rules under "Pools" say. That doesn't limit how long one is held:
-  small tasks can keep overtaking a task that needs two pools, by filling each pool while it waits for
-  the other.
-- `held_by` names exactly the pools that hold a task, and at least one if it's held. Asking changes no
-  task, no pool and no later release.
-- No task is accepted that names an unknown pool, and no task in the graph ever needs more than a pool's
-  size.
-- `resize_pool` is accepted exactly when the pool exists, and the size covers both the units in use and
-  each task's need. The pool then has that size and its old place, and the other pools are as they were.
-  No other call changes a size.
-- Changing a size changes no task, and every running attempt keeps its units.
-
-**Skips**
-- A task that hasn't been released is skipped exactly when its condition couldn't be met even if all
-  its unfinished predecessors succeeded.
-- `finish`, `add_children` and `retry` return all the skips that they make, and no others. `skips`
-  returns all that there are.
-- Those calls and `causes` name exactly the failed tasks that lead to a skip, directly or through
-  other skipped tasks. There's always at least one.
-
-**Retries**
-- A retry is accepted exactly when its task is running, has succeeded or has failed.
-- It undoes that task, then each of these in turn, and nothing else:
-  - The children of an undone task. They're withdrawn, which counts as undone too.
-  - An attempt that had an undone task as an input.
-  - A skip whose condition could be met if the undone tasks succeeded. The task is skipped again if it
-    can't do without the withdrawn ones.
-  - A parent whose child listed a withdrawn task in `after` or `before`.
-- If a withdrawn child held up an `:all_succeeded` or `:all_ended` task that stays, that task now waits
-  for the child's nearest ancestor that stays to end again, unless that would make a loop. A retry adds
-  no other edge.
-- That wait is for the ancestor alone. If a grandchild of "scan" held up "link", then "link" can start as
-  soon as "scan" ends, before the grandchild is added again. To prevent that, have the child in between
-  list "link" in `before` too.
-- A retry's result lists exactly what it has reopened, withdrawn and canceled.
-
-Apart from `release`, the proofs don't rule out a panic. They don't show that any call ends, or how
-long it takes. They assume the claims of Stet's own libraries, and that memory doesn't run out. That a
-`:cycle` names a real loop is checked on every call that reports one, and a false one would panic.
-
-## What's only tested
-- A task's first attempt has the number 1.
-- Of two equal chains, the task whose name was first added goes first. Lists come in that order, with
-  no repeats.
-- `held_by` lists its pools in the order given.
-- Where a new size has several faults, which one its refusal names.
-- Where a retry's new edges would make a loop together, which of them is left out.
-- Skips with the same causes share their list.
-- Calls end, and the other calls don't panic.
-
-The tests compare every call with a slow, plain model, on random runs in which tasks overlap. Their
-graphs start with 1 to 200 tasks, with costs up to the largest. Those with pools start with up to 5
-pools and 142 tasks, and some keep changing the pools' sizes. test/release_order.stet runs 100,000 tasks
-with failures, children and retries, and every 2,500 attempts it checks the order of all that's ready.
-
 ## Speed
-test/large_graphs.stet runs six awkward shapes of 100,000 tasks, each in about a second or less. With
-a million tasks, five take 1 to 3 seconds, and the peak memory is about 950 MB. The sixth takes about
-70 seconds, since 40% of its tasks are skipped, as in the table's first row.
+A graph of 100,000 tasks usually runs in about a second or less, however its tasks are listed. It stays quick
+when children are added in a repeated pattern, one at a time or together, and when parents stand in for many of
+them. It stays quick when one call skips many tasks, and when a pool's size changes often. Half the tasks can be
+held at once, even if their needs all differ in amount, or they lead to a few tasks whose chains keep changing.
+With 100 combinations of pools, such a run takes 1 to 2 seconds.
 
-test/large_pools.stet runs 100,000 tasks with half of them held at once, and asks what holds each. Their
-needs all differ in amount. That takes under half a second with one pool, and 1 to 2 seconds over 100
-combinations of pools. It also makes 500 smaller sizes in a run, which takes under a second in all, even
-if each task needs 20 pools.
+A million tasks usually take 1 to 3 seconds, and about 950 MB. One run of that size takes about 70 seconds,
+since 40% of its tasks are skipped, as in the first row below.
 
-Five more scripts check that these stay quick, on drawn graphs. Each of their runs of up to 100,000 tasks
-takes under a second.
-
-| Script in test/ | What stays quick |
-|-|-|
-| growth.stet | An addition that names tasks that are close together, a call that skips many tasks with few causes each, and a retry in which parents stand in for many children. |
-| growing_graphs.stet | Adding children in a repeated pattern, however the tasks are listed, and however the children are split among calls. |
-| changing_chains.stet | A run in which many ready or held tasks lead to a few whose chains keep changing. |
-| shrinking_pools.stet | Any new size, accepted or refused, and so bringing a busy pool down. |
-| shared_causes.stet | A call that returns many skips with the same causes. 50,000 skips with 50,000 causes take under 200 MB. |
-
-**Skips with different long lists of causes each have their own,** which takes about 65 bytes a cause if
-names are short. If each of 5,000 steps in a chain has a failure of its own, `skips` returns 12.5 million
-causes, in a second and 800 MB. With 10,000 steps it would take four times that. Nor do two calls share
-their lists. If you expect such a run, find the failed and skipped tasks by `statuses`, and ask `causes`
-about one skip at a time. `finish`, `add_children` and `retry` always list the causes of their new skips.
-
-A call can still cost a pass over much of the graph, so a run that keeps making such calls takes time
-that grows with the square of its size. These have about 100,000 tasks, and slow/slow_runs.stet times them.
+### Slow runs
+Some calls cost a pass over much of the graph, so a run that keeps making them takes time that grows with the
+square of its size. These runs have about 100,000 tasks, and slow/slow_runs.stet times them. A held task counts
+as ready here, so a full pool makes them more likely.
 
 | The run | Seconds | Why | A way round it |
 |-|-|-|-|
 | 33,000 separate failures each skip a task at the end of a long skipped chain | 30 | Each call traces back through the older skips. | |
-| One task needs all the others, and 1% of them fail and are retried | 3 | Each skip and retry has all the ready tasks ranked again. | Retry the running attempt, without reporting its failure. |
+| One task waits for all the others, and 1% of them fail and are retried | 3 | Each skip and retry has all the ready tasks ranked again. | Retry the running attempt, without reporting its failure. |
 | Every hundredth step of one chain fails, and is retried at once | 12 | Each failure skips the rest of the chain. | The same. |
 | 50,000 ready tasks each add a child to the chain that they all lead to | 17 | Each addition has part of the chain measured again. | |
 | A task streams out a chain of children one at a time, while they run | 4 | The same. | Add them all before releasing any. |
@@ -317,8 +276,12 @@ that grows with the square of its size. These have about 100,000 tasks, and slow
 | 50,000 ready tasks need a pool that has room, and `held_by` is asked about each | 30 | Each call goes through the tasks that share pools with one that it passes over. | Ask once `release` has returned none. |
 | Every task needs one pool, and `held_by` is asked about the last after each `finish` | 150 | The same. | The same. |
 
-Held tasks count as ready here, so a full pool can make these more likely.
+**Checking for a loop can be slow.** An addition that names tasks that are far apart may search all that's
+between them, and does so each time if it's refused for a loop. The same goes for an edge that a parent takes
+over. A retry in which 1,000 parents' edges would make long loops takes 1 to 10 seconds.
 
-An addition that names tasks that are far apart may search all that's between them for a loop, and does
-each time if it's refused for one. The same goes for an edge that a parent takes over. If those edges would
-make long loops, a retry searches once for each parent, which takes 1 to 10 seconds for 1,000 parents.
+**Skips with different long lists of causes take a lot of memory.** 50,000 skips that share 50,000 causes take
+under 200 MB, but each different list takes about 65 bytes a cause, and two calls never share their lists. If
+each of 5,000 steps in a chain has a failure of its own, `skips` takes a second and 800 MB, and 10,000 steps
+would take four times that. If you expect such a run, find the skipped tasks by `statuses`, and ask `causes`
+about one at a time. `finish`, `add_children` and `retry` always list the causes of their new skips.

@@ -1,5 +1,5 @@
-// A slow, plain tracker, written from SPEC.md and NOTES.md. It keeps no counts, queue or skips, and
-// works each answer out from the outcomes.
+// A slow, plain tracker, written from SPEC.md, README.md and NOTES.md. It keeps no counts, queue or
+// skips, and works each answer out from the outcomes.
 
 import readytasks { Attempt, Condition, Need, Outcome, Pool, Refusal, Retry, Skip, Status, Task }
 
