@@ -109,50 +109,67 @@ fn ReadyQueue.line_up(edit self, board: Board) -> Heap<Contender> {
   claim never panics except [totals.add]
   claim @is_sound(board.links) and keeps_phases(old self, self)
   claim @is_lined_up(order) and is_heap(result.items(), goes_before)
-  claim @has_firsts(order, result.items(), @lanes.size)
+  claim @has_firsts(order, result.items())
 
   @refresh(board)
-  var firsts = List<Contender>()
-  for lane in 0..@lanes.size {
-    invariant @is_lined_up(order) and @has_firsts(order, firsts, lane)
+  var firsts = @firsts_by_own_chain(proof_only(order))
 
-    if @first_with_hubs(lane, proof_only(order), proof_only(board.links)) is some(first) {
-      firsts.push(first)
+  // Most runs have no hubs, so they're kept out of the loop over the lanes.
+  if @hubs.is_empty() { return Heap.of(firsts, goes_before) }
+  spec own_firsts = firsts
+  for at in 0..firsts.size {
+    invariant @is_lined_up(order)
+      and @has_sound_hubs(board.links)
+      and firsts.size == own_firsts.size
+    invariant every done in 0..at {
+      @is_first(order, firsts[done])
+        and @lane_by_task.get(firsts[done].id) == @lane_by_task.get(own_firsts[done].id)
     }
+
+    invariant every later in at..firsts.size { firsts[later] == own_firsts[later] }
+
+    firsts[at] = @first_with_hubs(firsts[at], proof_only(order), proof_only(board.links))
   }
 
   Heap.of(firsts, goes_before)
 }
 
-// Returns the lane's first task, with its whole chain. That's either the first by its own chain, or
-// the first by its distance from some hub.
+// Returns the task of each lane that would be first if its own chain were its whole chain.
+fn ReadyQueue.firsts_by_own_chain(edit self, order: ProofOnly<Line>) -> List<Contender> {
+  proved require @is_lined_up(order)
+  claim never panics
+  claim @is_lined_up(order) and @has_own_firsts(order, result, @lanes.size)
+
+  var firsts = List<Contender>()
+  for lane in 0..@lanes.size {
+    invariant @is_lined_up(order) and @has_own_firsts(order, firsts, lane)
+
+    // There may be thousands of empty lanes, and this is the quickest way past them.
+    if @lanes[lane].is_empty() { continue }
+    entry = @first_by_own_chain(lane) else continue
+    firsts.push(Contender { chain: entry.length, id: entry.id })
+  }
+
+  firsts
+}
+
+// Returns the true first task of a lane, with its whole chain. That's either `own`, which is first
+// by its own chain, or the first by its distance from some hub. If `own` has a longer chain through
+// a hub, that hub's first task takes its place.
 fn ReadyQueue.first_with_hubs(
   edit self,
-  lane: Size,
+  own: Contender,
   order: ProofOnly<Line>,
   links: ProofOnly<Links>,
-) -> Contender? {
-  proved require lane < @lanes.size and @is_lined_up(order) and @has_sound_hubs(links)
+) -> Contender {
+  proved require @is_lined_up(order) and @has_sound_hubs(links) and @is_own_first(order, own)
   claim never panics except [totals.add]
   claim @is_lined_up(order) and @has_sound_hubs(links)
-  claim if result is some(first) {
-    order.are_true([first]) and @lane_by_task.get(first.id) == lane
-  }
+  claim @is_first(order, result) and @lane_by_task.get(result.id) == @lane_by_task.get(own.id)
 
-  claim every id, other in @lane_by_task {
-    if order.is_ready(id) and other == lane {
-      result is some(first) and not order.is_ahead(id, first.id)
-    }
-  }
-
-  // If this task has a longer chain through a hub, that hub's first task will take its place.
-  entry = try @first_by_own_chain(lane)
-  var first = Contender { chain: entry.length, id: entry.id }
-  if @hubs.is_empty() { return first }
-
+  lane = @lane_by_task[own.id]
+  var first = own
   spec earlier = self
-  prove @is_lined_up(order) and @has_sound_hubs(links)
-  spec own = first
   for _, edit hub in @hubs {
     invariant every other: Id { @hubs.has(other) == earlier.hubs.has(other) }
     invariant every other, done in @hubs {

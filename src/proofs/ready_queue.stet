@@ -73,10 +73,38 @@ spec fn Rank.in_phase(self, phase: Phase) -> Rank {
   Rank { ..self, phase, own_chain }
 }
 
-// These contenders include the first task of each of the first `count` lanes.
-spec fn ReadyQueue.has_firsts(self, order: Line, contenders: [Contender], count: Int) -> Bool {
-  order.are_true(contenders) and every id, lane in @lane_by_task {
-    if order.is_ready(id) and lane < count { @is_led_by(order, id, contenders) }
+// These contenders include the first task of each lane.
+spec fn ReadyQueue.has_firsts(self, order: Line, contenders: [Contender]) -> Bool {
+  order.are_true(contenders) and every id in 0..@size() {
+    if order.is_ready(id) { @is_led_by(order, id, contenders) }
+  }
+}
+
+// The contender has its true chain, and no task in its lane is ahead of it.
+spec fn ReadyQueue.is_first(self, order: Line, first: Contender) -> Bool {
+  order.are_true([first]) and every id, lane in @lane_by_task {
+    if @lane_by_task.get(first.id) == lane { not order.is_ahead(id, first.id) }
+  }
+}
+
+// The same, by own chains.
+spec fn ReadyQueue.is_own_first(self, order: Line, first: Contender) -> Bool {
+  order.is_ready(first.id)
+    and @ranks.get(first.id)?.own_chain == first.chain
+    and every id, lane in @lane_by_task {
+      if order.is_ready(id) and @lane_by_task.get(first.id) == lane {
+        @ranks[id].own_chain is some(chain) and not is_ahead(chain, id, first)
+      }
+    }
+}
+
+// Each contender is first by its own chain, and there's one for each of the first `count` lanes
+// that has a ready task.
+spec fn ReadyQueue.has_own_firsts(self, order: Line, firsts: [Contender], count: Int) -> Bool {
+  (every first in firsts { @is_own_first(order, first) }) and every id, lane in @lane_by_task {
+    if order.is_ready(id) and lane < count {
+      any first in firsts { @lane_by_task.get(first.id) == lane }
+    }
   }
 }
 
