@@ -34,6 +34,7 @@ pub fn original_failures(board: Board, skipped: [Id]) -> Causes {
   (wanted, ids) = (Set.of(skipped), skips_to_visit(board, skipped))
   var known = Causes { lists: IdLists.new() }
   for id in upstream_first(board, ids) {
+    // Each skip can rely on the causes of those before it.
     invariant known.are_right(board)
 
     if known.number_passed_on(board, id) is some(number) {

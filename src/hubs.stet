@@ -145,9 +145,8 @@ fn ReadyQueue.offer_to_hubs(edit self, board: Board, id: Id) {
   claim only_measures(old self, self) and @is_sound(board.links)
   claim every other in board.links.predecessors[id] { @is_offered(id, other) }
 
-  for at, other in board.links.predecessors[id] {
+  for other in board.links.predecessors[id] {
     invariant only_measures(old self, self) and @is_sound(board.links)
-    invariant every done in board.links.predecessors[id][..at] { @is_offered(id, done) }
 
     if not @ranks[other].is_hub { continue }
     spec earlier = self

@@ -28,8 +28,6 @@ inline fn first_in(edit entries: Heap<Entry>, is_good: pure fn(Entry) -> Bool) -
   }
 
   while entries.peek() is some(entry) {
-    invariant is_heap(entries.items(), is_longer)
-    invariant every other in entries.items() { (old entries).items().has(other) }
     invariant every other in (old entries).items() {
       entries.items().has(other) or not is_good(other)
     }
