@@ -135,7 +135,16 @@ fn ReadyQueue.update_offers(edit self, board: Board) {
     invariant only_measures(old self, self) and @is_sound(board.links)
 
     if @ranks[id].is_followed() { @offer_to_hubs(board, id) }
+    spec offered = self
     _ = @unoffered.pop()
+
+    // Stating this keeps the proof quick.
+    prove every hub_id, hub in @hubs {
+      hub.has_offers(hub_id, @ranks, board.links, @unoffered)
+    } by {
+      prove hub.has_offers(hub_id, @ranks, board.links, offered.unoffered)
+      prove every other in offered.unoffered { other == id or @unoffered.has(other) }
+    }
   }
 }
 
