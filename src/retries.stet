@@ -30,6 +30,12 @@ fn State.redo(edit self, start: Id) -> Retry {
 
   edges = @stand_in_edges(undone.withdrawn)
   proof stand_ins_are_reopened(old self, self, start, undone, edges)
+
+  // Stating this keeps the proof quick.
+  prove every edge in edges {
+    any child in undone.withdrawn { @board.links.successors[child].has(edge.to) }
+  }
+
   affected = @board.links.with_successors(undone.reopened + undone.withdrawn)
   prove every edge in edges { affected.has(edge.to) }
   @forget_inherited(undone.withdrawn)
